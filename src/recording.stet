@@ -1,0 +1,74 @@
+// What was seen of one launch of the stack, before any of it is interpreted.
+import ./lineage { ProcessId }
+
+// How long to wait between two looks at the stack.
+pub const look_interval = 20ms
+
+// A process that's gone within this time may only be a fork on its way to an exec, which one run
+// happens to catch and another doesn't.
+pub const blink = 250ms
+
+pub data PipeId { device: Int, inode: Int }
+pub type Side = reading | writing
+pub data PipeEnd { pipe: PipeId, side: Side }
+
+// One living process of the stack.
+pub data Member {
+  id: ProcessId,
+  parent_pid: Int,
+  session: Int,
+  command: Text,
+  pipe_ends: List<PipeEnd>?,  // This is none if the kernel won't show them.
+}
+
+// A series of looks that all found the same members, oldest first. The times are those of the first
+// look and the last, and count from the start of the recording.
+pub data Frame { first: Duration, last: Duration, members: List<Frozen<Member>> }
+
+pub type Recording { pub readonly frames: List<Frame> } where frames.size > 0
+
+pub fn Recording.new(members: [Member]) -> Recording {
+  Recording {
+    frames: [Frame { first: 0s, last: 0s, members: members.map(member => Frozen.of(member)) }],
+  }
+}
+
+pub fn Recording.length(self) -> Duration { @frames[@frames.size - 1].last }
+
+// Adds a look. Frames share the members that haven't changed, so that a long watch stays small.
+pub fn Recording.add(edit self, at: Duration, members: [Member]) {
+  latest = @frames.size - 1
+  known = Map.of(@frames[latest].members, member => (member.id, member))
+  shared_members = members.map(member => {
+    if known.get(member.id) is some(same) and same.value == member {
+      same
+    } else {
+      Frozen.of(member)
+    }
+  })
+
+  if shared_members == @frames[latest].members {
+    @frames[latest].last = at
+  } else {
+    @frames.push(Frame { first: at, last: at, members: shared_members })
+  }
+}
+
+test "looks that find the same members share a frame" {
+  api = Member {
+    id: ProcessId { pid: 5, started: 1 },
+    parent_pid: 4,
+    session: 4,
+    command: "api",
+    pipe_ends: none,
+  }
+
+  var recording = Recording.new([api])
+  recording.add(20ms, [api])
+  recording.add(40ms, [Member { ..api, command: "api: busy" }])
+  recording.add(60ms, [])
+  recording.add(80ms, [])
+  expect recording.frames.map(frame => (frame.first, frame.last, frame.members.size))
+    == [(0s, 20ms, 1), (40ms, 40ms, 1), (60ms, 80ms, 0)]
+  expect recording.length() == 80ms
+}
