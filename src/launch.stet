@@ -1,0 +1,100 @@
+// One running copy of the stack. No other module starts or signals a process.
+import exec
+import system
+import tasks
+import unix
+import ./lineage { Lineage, ProcessId }
+import ./procfs
+import ./recording { Member, look_interval }
+
+// How long the stack gets to remove its sockets and pid files after SIGTERM.
+pub const shutdown_grace = 2s
+
+// `log` is the file for the stack's output, which is otherwise discarded.
+pub data Stack { program: Text, arguments: List<Text>, log: Path? }
+
+pub type LaunchError =
+  | not_runnable
+  | not_started(system.FsError)
+  | lost_track
+  | not_killed(system.FsError)
+  | not_stopped
+
+pub LaunchError is Shown {
+  fn text(self) -> LogLine {
+    match self {
+      :not_runnable => "the command isn't a program, or a script with a #! line"
+      :not_started(reason) => "the command couldn't be started, or its log opened: {reason}"
+      :lost_track => "the launch can't be found in /proc"
+      :not_killed(reason) => "a member couldn't be killed: {reason}"
+      :not_stopped => "some of the stack's processes couldn't be stopped, and are still running"
+    }
+  }
+}
+
+// The runtime starts the command below a keeper process, which adopts the stack's orphans and kills
+// what's left if this program dies. The keeper is the lineage's root, and isn't a member.
+pub type Launch { child: exec.Child, lineage: Lineage }
+
+pub fn Launch.start(stack: Stack) -> Launch {
+  options = exec.Start {
+    output: if stack.log is some(log) { :file(log, :append) } else { :discard },
+    error: :same_as_output,
+    // The rest of the stack has to live on when the first process exits or is killed.
+    group: :tree(Duration.from_seconds(Int.max_value())),
+  }
+
+  // This program has other children if it was started by `exec` from a shell that had some.
+  inherited = own_children()
+  child = match exec.start(exec.any_program(stack.program, stack.arguments), options) {
+    :started(started) => started
+    :not_runnable => fail LaunchError.not_runnable
+    :failed(reason) => fail LaunchError.not_started(reason)
+  }
+
+  [keeper] = own_children().filter(id => not inherited.has(id)) else fail LaunchError.lost_track
+  Launch { child, lineage: Lineage.new(keeper) }
+}
+
+fn own_children() -> List<ProcessId> {
+  pid = Process.pid()
+  procfs.statuses().filter(status => status.entry.parent_pid == pid).map(status => status.entry.id)
+}
+
+// Returns the living members, oldest first, with parents before their children.
+pub fn Launch.look(edit self) -> List<Member> {
+  statuses = procfs.statuses()
+  by_id = Map.of(statuses, status => (status.entry.id, status))
+  entries = statuses.map(status => status.entry)
+  @lineage.update(entries)
+  @lineage.members(entries).filter_map(entry => procfs.member(by_id[entry.id]))
+}
+
+// Returns false if the process had already gone.
+pub fn Launch.signal(self, id: ProcessId, signal: unix.SignalKind) -> Bool {
+  claim before ProcessControl.signal_exact(pid, started, _) {
+    @lineage.has(ProcessId { pid, started })
+  }
+
+  if not @lineage.has(id) { panic("only a member of this launch may be signaled") }
+  match ProcessControl.signal_exact(id.pid, id.started, signal) {
+    :done => true
+    :failed(:missing) => false
+    :failed(reason) => fail LaunchError.not_killed(reason)
+  }
+}
+
+// Asks every member to end, and then has the keeper kill those that haven't.
+pub fn Launch.stop(edit self) {
+  for member in @look() { _ = @signal(member.id, :term) }
+  _ = tasks.limit_waits(shutdown_grace, () => exec.wait_for_end(@child))
+  _ = exec.stop(@child, :kill, 0s)
+
+  // The next launch would meet these in its ports and files.
+  give_up = Clock.monotonic() + 10s
+  while not @look().is_empty() {
+    if Clock.monotonic() > give_up or tasks.sleep(look_interval) is not :woke {
+      fail LaunchError.not_stopped
+    }
+  }
+}

@@ -1,0 +1,49 @@
+#!/usr/bin/env python3
+"""The program kills all that it launched, however it ends, and nothing else."""
+import os
+import signal
+import subprocess
+import sys
+
+sys.dont_write_bytecode = True
+from harness import QUICK, Run, wait_until
+
+# The first process exits at once. It leaves a daemon, and one that ignores SIGTERM.
+ESCAPING = ["sh", "-c", "(setsid sleep 301 &); (trap '' TERM; sleep 302 &)"]
+
+
+def stopped_by(number):
+    run = Run("--warmup", "60s", *ESCAPING)
+    wait_until(lambda: {"sleep 301", "sleep 302"} <= set(run.marked()))
+    run.process.send_signal(number)
+    if number == signal.SIGKILL:
+        wait_until(lambda: run.marked() == [])
+    assert run.finish(-number).out == ""
+
+
+def lookalikes_are_spared():
+    # One stranger is a neighbor. The other is the program's own child, from before an exec.
+    neighbor = subprocess.Popen(["sleep", "301"])
+    before_exec = 'env -u KILLWATCH_TEST sleep 302 > /dev/null 2>&1 & echo $! > pid; exec "$@"'
+    try:
+        run = Run(*QUICK, *ESCAPING, prefix=["sh", "-c", before_exec, "sh"]).finish(0)
+        assert run.out.count("sleep") == 2, run.out
+        assert neighbor.poll() is None
+        with open(f"/proc/{int(open('pid').read())}/cmdline") as command:
+            assert command.read() == "sleep\0" "302\0"
+    finally:
+        neighbor.kill()
+        os.kill(int(open("pid").read()), signal.SIGKILL)
+
+
+def missing_command():
+    run = Run("./no-such-stack").finish(2)
+    assert "couldn't be started" in run.err, run.err
+
+
+# A script that's run in the background starts with SIGINT ignored, and would pass that on.
+signal.signal(signal.SIGINT, signal.default_int_handler)
+for number in [signal.SIGINT, signal.SIGTERM, signal.SIGKILL]:
+    stopped_by(number)
+lookalikes_are_spared()
+missing_command()

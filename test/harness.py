@@ -1,0 +1,48 @@
+"""What the scripts share: running the built program, and finding what it left behind."""
+import os
+import subprocess
+import time
+import uuid
+
+PROGRAM = os.environ["PROGRAM"]
+QUICK = ["--warmup", "1s", "--deadline", "1500ms", "--settle", "1s"]
+
+
+class Run:
+    """One run of the program. All that it launches inherits a mark in its environment."""
+
+    def __init__(self, *arguments, prefix=()):
+        self.mark = uuid.uuid4().hex
+        self.process = subprocess.Popen(
+            [*prefix, PROGRAM, *arguments],
+            env={**os.environ, "KILLWATCH_TEST": self.mark},
+            stdout=subprocess.PIPE,
+            stderr=subprocess.PIPE,
+            text=True,
+        )
+
+    def marked(self):
+        """Returns the command lines of this run's living processes."""
+        found = []
+        for pid in filter(str.isdigit, os.listdir("/proc")):
+            try:
+                with open(f"/proc/{pid}/environ", "rb") as environment:
+                    if self.mark.encode() in environment.read():
+                        with open(f"/proc/{pid}/cmdline") as command:
+                            found.append(command.read().replace("\0", " ").strip())
+            except OSError:
+                continue
+        return found
+
+    def finish(self, exit_code, leaves=()):
+        self.out, self.err = self.process.communicate(timeout=240)
+        assert self.process.returncode == exit_code, (self.process.returncode, self.out, self.err)
+        assert self.marked() == list(leaves), self.marked()
+        return self
+
+
+def wait_until(condition):
+    give_up = time.monotonic() + 20
+    while not condition():
+        assert time.monotonic() < give_up, "it never happened"
+        time.sleep(0.02)
