@@ -1,0 +1,46 @@
+// A fork that doesn't exec has its parent's command line, as a preforking server's workers do. This
+// tells the two apart by *depth*: how many forks lie between a process and the one that ran exec.
+import ./lineage { ProcessId }
+import ./recording { Frame, Member, blink }
+
+// A depth follows the tree until it has held for longer than a blink, and is then fixed. So a
+// daemon that forks to detach itself ends up at depth 0, but a worker isn't promoted when its
+// master dies.
+data Standing { member: Frozen<Member>, depth: Int, since: Duration, is_fixed: Bool }
+
+// Returns the depth of each member of each frame.
+pub fn depths(frames: [Frame]) -> List<List<Int>> {
+  var previous = Map<ProcessId, Standing>(), all_depths = List<List<Int>>()
+  for index, frame in frames {
+    var by_pid = Map<Int, Standing>()
+    for member in frame.members {
+      var standing = Standing {
+        member,
+        depth: depth_below(by_pid.get(member.parent_pid), member),
+        since: frame.first,
+        is_fixed: index == 0,
+      }
+
+      if previous.get(member.id) is some(before)
+          and before.member.command == member.command
+          and (before.is_fixed or before.depth == standing.depth) {
+        standing = Standing { ..before, member }
+      }
+
+      if frame.last - standing.since > blink { standing.is_fixed = true }
+      by_pid[member.id.pid] = standing
+    }
+
+    all_depths.push(by_pid.map((_, standing) => standing.depth))
+    previous = Map.of_pairs(by_pid.map((_, standing) => (standing.member.id, standing)))
+  }
+
+  all_depths
+}
+
+// A fork that has started a session of its own has detached itself.
+fn depth_below(parent: Standing?, member: Member) -> Int {
+  above = parent else return 0
+  is_fork = above.member.command == member.command and above.member.session == member.session
+  if is_fork { above.depth + 1 } else { 0 }
+}

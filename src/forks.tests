@@ -1,0 +1,30 @@
+import ./scripted { Life, life, recorded }
+
+fn last_depths(lives: [Life]) -> List<Int> {
+  all_depths = depths(recorded(lives).frames)
+  all_depths[all_depths.size - 1]
+}
+
+test "a fork is one deeper than its parent, and an exec starts again" {
+  lives = [
+    life(2, "web"),
+    life(3, "web", parent: 2),
+    life(4, "web", parent: 3),
+    life(5, "helper", parent: 4),
+  ]
+
+  expect last_depths(lives) == [0, 1, 2, 0]
+}
+
+test "a worker isn't promoted when its master dies" {
+  expect last_depths([life(2, "web", until: 100ms), life(3, "web", parent: 2)]) == [1]
+  expect last_depths([life(2, "web", 1s, 2s), life(3, "web", 1s, parent: 2)]) == [1]
+}
+
+test "a daemon that forks to detach itself is no worker" {
+  expect last_depths([life(2, "db", 1s, 1200ms), life(3, "db", 1s, parent: 2)]) == [0]
+
+  var detached = life(3, "db", 1s, parent: 2)
+  detached.member.session = 3
+  expect last_depths([life(2, "db", 1s, 3s), detached]) == [0]
+}

@@ -1,0 +1,40 @@
+// Builds recordings from short descriptions, for the tests of other modules.
+import ./lineage { ProcessId }
+import ./recording { Member, PipeEnd, PipeId, Recording }
+
+// A member that's alive from `from` until just before `until`.
+pub data Life { member: Member, from: Duration, until: Duration }
+
+// Higher pids are younger. `writes` and `reads` are the numbers of the pipes that it holds.
+pub fn life(
+  pid: Int,
+  command: Str,
+  from: Duration = 0s,
+  until: Duration = 1h,
+  parent: Int = 1,
+  writes: [Int] = [],
+  reads: [Int] = [],
+) -> Life {
+  ends = writes.map(inode => PipeEnd { pipe: PipeId { device: 0, inode }, side: :writing })
+    + reads.map(inode => PipeEnd { pipe: PipeId { device: 0, inode }, side: :reading })
+  id = ProcessId { pid, started: pid }
+  Life {
+    member: Member { id, parent_pid: parent, session: 1, command, pipe_ends: ends },
+    from,
+    until,
+  }
+}
+
+// Looks at the lives every 100 ms, for 6 s.
+pub fn recorded(lives: [Life]) -> Recording {
+  var seen = Recording.new(alive_at(lives, 0s))
+  for tick in 1..=60 { seen.add(100ms * tick, alive_at(lives, 100ms * tick)) }
+  seen
+}
+
+fn alive_at(lives: [Life], time: Duration) -> List<Member> {
+  lives
+    .filter(one => one.from <= time < one.until)
+    .map(one => one.member)
+    .sorted_by(member => member.id.pid)
+}

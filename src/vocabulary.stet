@@ -1,0 +1,88 @@
+// Names commands in a way that's the same from one launch to the next. A temporary folder or a pid
+// in a command line differs each time, and comparing the undisturbed runs shows which words those
+// are.
+
+const separators = ascii_set(" \t\n/=:,")
+const wildcard = "*"
+
+// The words that every run had, and the shapes that every run had.
+pub type Vocabulary { words: Set<Text>, shapes: Set<Text> }
+
+// `runs` has the commands that were seen in each run.
+pub fn Vocabulary.learn(runs: [Set<Text>]) -> Vocabulary {
+  words = runs.map(commands => words_of(commands))
+  shapes = words.map(seen => Set.of(seen.map(word => shape_of(word))))
+  Vocabulary { words: common(words), shapes: common(shapes) }
+}
+
+// Masks the words that differed between runs.
+pub fn Vocabulary.exact_name(self, command: Str) -> Text { @masked(command, keeps_numbers: true) }
+
+// Masks every number too, so that `worker 1` and `worker 2` have one name.
+pub fn Vocabulary.family_name(self, command: Str) -> Text { @masked(command, keeps_numbers: false) }
+
+fn Vocabulary.masked(self, command: Str, keeps_numbers: Bool) -> Text {
+  // The program's own name is never hidden, or every unfamiliar program would look alike.
+  program_end = command.find_or_end(' ')
+  var name = "", at = 0
+  for word in command.split_in(separators) {
+    end = at + word.size
+    shape = shape_of(word)
+    if @words.has(word) and (keeps_numbers or end == program_end) {
+      name.add(word)
+    } else if @shapes.has(shape) or end == program_end or word.is_empty() {
+      name.add(shape)
+    } else {
+      name.add(wildcard)
+    }
+
+    if end < command.size { name.add(command[end..end + 1]) }
+    at = end + 1
+  }
+
+  name
+}
+
+// Replaces each run of digits with the wildcard.
+fn shape_of(word: Str) -> Text {
+  var shape = "", was_digit = false
+  for char in word.chars {
+    if not char.is_digit() { shape.push_char(char) } else if not was_digit { shape.add(wildcard) }
+
+    was_digit = char.is_digit()
+  }
+
+  shape
+}
+
+fn words_of(commands: Set<Text>) -> Set<Text> {
+  var words = Set<Text>()
+  for command in commands {
+    for word in command.split_in(separators) { words.add(word) }
+  }
+
+  words
+}
+
+fn common(sets: [Set<Text>]) -> Set<Text> {
+  first = sets.first() else return Set()
+  first.filter(word => sets.all(other => other.has(word)))
+}
+
+test "what differs between launches is masked, and the rest is kept" {
+  known = Vocabulary.learn([
+    Set.of(["python3 api.py --dir=/tmp/tmp.Xa9b/api --parent 411", "shard 1 run-411.sock"]),
+    Set.of(["python3 api.py --dir=/tmp/tmp.qQzz/api --parent 502", "shard 1 run-502.sock"]),
+  ])
+
+  expect known.exact_name("python3 api.py --dir=/tmp/tmp.NEW1/api --parent 9")
+    == "python3 api.py --dir=/tmp/*/api --parent *"
+  expect known.exact_name("shard 1 run-9.sock") == "shard 1 run-*.sock"
+  expect known.family_name("shard 1 run-9.sock") == "shard * run-*.sock"
+  expect known.family_name("python3 api.py") == "python3 api.py"
+  expect known.exact_name("/opt/pager naïve") == "/*/pager *"
+}
+
+test "a command that every run had keeps its name" (command: Text) {
+  expect Vocabulary.learn([Set.of([command]), Set.of([command])]).exact_name(command) == command
+}
