@@ -3,7 +3,8 @@
 // are.
 
 const separators = ascii_set(" \t\n/=:,")
-const wildcard = "*"
+const any_word = "*"
+const any_number = "#"
 
 // The words that every run had, and the shapes that every run had.
 pub type Vocabulary { words: Set<Text>, shapes: Set<Text> }
@@ -30,10 +31,13 @@ fn Vocabulary.masked(self, command: Str, keeps_numbers: Bool) -> Text {
     shape = shape_of(word)
     if @words.has(word) and (keeps_numbers or end == program_end) {
       name.add(word)
+    } else if shape == any_number {
+      // A random token may happen to be all digits in one launch.
+      name.add(if keeps_numbers { any_word } else { any_number })
     } else if @shapes.has(shape) or end == program_end or word.is_empty() {
       name.add(shape)
     } else {
-      name.add(wildcard)
+      name.add(any_word)
     }
 
     if end < command.size { name.add(command[end..end + 1]) }
@@ -43,11 +47,11 @@ fn Vocabulary.masked(self, command: Str, keeps_numbers: Bool) -> Text {
   name
 }
 
-// Replaces each run of digits with the wildcard.
+// Replaces each run of digits with one mark.
 fn shape_of(word: Str) -> Text {
   var shape = "", was_digit = false
   for char in word.chars {
-    if not char.is_digit() { shape.push_char(char) } else if not was_digit { shape.add(wildcard) }
+    if not char.is_digit() { shape.push_char(char) } else if not was_digit { shape.add(any_number) }
 
     was_digit = char.is_digit()
   }
@@ -77,8 +81,8 @@ test "what differs between launches is masked, and the rest is kept" {
 
   expect known.exact_name("python3 api.py --dir=/tmp/tmp.NEW1/api --parent 9")
     == "python3 api.py --dir=/tmp/*/api --parent *"
-  expect known.exact_name("shard 1 run-9.sock") == "shard 1 run-*.sock"
-  expect known.family_name("shard 1 run-9.sock") == "shard * run-*.sock"
+  expect known.exact_name("shard 1 run-9.sock") == "shard 1 run-#.sock"
+  expect known.family_name("shard 1 run-9.sock") == "shard # run-#.sock"
   expect known.family_name("python3 api.py") == "python3 api.py"
   expect known.exact_name("/opt/pager naïve") == "/*/pager *"
 }

@@ -1,0 +1,135 @@
+// Gives each member a role, so that a replacement is recognized although its pid and its parent are
+// new.
+import ./forks
+import ./recording { Frame, Member, Recording }
+import ./vocabulary { Vocabulary }
+
+// `name` is a command line with its changing parts masked. `depth` is as src/forks.stet has it.
+pub data Role { name: Text, depth: Int }
+
+// A position in a list of roles. Those of the undisturbed runs come first in every such list.
+pub type RoleId = Int
+
+// A stand-in has a role whose command line differs from its own, though only in the numbers.
+pub data Actor { member: Frozen<Member>, role: RoleId, is_stand_in: Bool }
+
+// A frame whose members have their roles.
+pub data Scene { first: Duration, last: Duration, actors: List<Actor> }
+
+pub data Play { roles: List<Role>, scenes: List<Scene> }
+
+// The two roles that a member could have: with its numbers kept, and with them masked.
+data Names { exact: Role, family: Role }
+
+// A role that was filled at every look keeps its numbers, so that `shard 1` and `shard 2` are told
+// apart. `count` is the fewest members that it had.
+data Seat { role: RoleId, count: Int }
+
+// The roles of the undisturbed runs, in the order in which they first appeared.
+pub type Roster {
+  vocabulary: Vocabulary,
+  ids: Map<Role, RoleId>,
+  seats_by_family: Map<Role, List<Seat>>,
+}
+
+pub fn Roster.learn(runs: [Recording]) -> Roster {
+  vocabulary = Vocabulary.learn(runs.map(run => commands_in(run)))
+  var fewest: Map<Role, Int>? = none, seen = Set<Names>()
+  for run in runs {
+    each_named_frame(vocabulary, run, (_, names) => {
+      var counts = Map<Role, Int>()
+      for one in names {
+        counts.increment(one.exact)
+        seen.add(one)
+      }
+
+      fewest = if fewest is some(so_far) { lower_of(so_far, counts) } else { counts }
+    })
+  }
+
+  always_filled = fewest else Map()
+  var ids = Map<Role, RoleId>(), seats_by_family = Map<Role, List<Seat>>()
+  for names in seen {
+    if always_filled.get(names.exact) is some(count) {
+      role = id_of(edit ids, names.exact)
+      seats_by_family.get_or_insert(names.family, []).push_unique(Seat { role, count })
+    } else {
+      _ = id_of(edit ids, names.family)
+    }
+  }
+
+  Roster { vocabulary, ids, seats_by_family }
+}
+
+pub fn Roster.roles(self) -> List<Role> { @ids.keys() }
+
+// Gives a role to each member of each frame. A member that fits no known role gets a new one.
+pub fn Roster.cast(self, run: Recording) -> Play {
+  var ids = copy @ids, scenes = List<Scene>()
+  each_named_frame(@vocabulary, run, (frame, names) => {
+    known = names.map(one => @ids.get(one.exact) else @ids.get(one.family))
+    var filled = Map<RoleId, Int>(), actors = List<Actor>()
+    for role in known.filter_map(found => found) { filled.increment(role) }
+
+    for at, member in frame.members {
+      if known[at] is some(role) {
+        actors.push(Actor { member, role, is_stand_in: false })
+      } else if @seats_by_family.get(names[at].family) is some(seats) {
+        // With no seat vacant, it's a duplicate.
+        seat = seats.first_where(one => (filled.get(one.role) else 0) < one.count) else seats[0]
+        filled.increment(seat.role)
+        actors.push(Actor { member, role: seat.role, is_stand_in: true })
+      } else {
+        stranger = Role { name: member.command, depth: names[at].exact.depth }
+        actors.push(Actor { member, role: id_of(edit ids, stranger), is_stand_in: false })
+      }
+    }
+
+    scenes.push(Scene { first: frame.first, last: frame.last, actors })
+  })
+
+  Play { roles: ids.keys(), scenes }
+}
+
+// Returns the members that have this role, oldest first.
+pub fn Scene.playing(self, role: RoleId) -> List<Frozen<Member>> {
+  @actors.filter(actor => actor.role == role).map(actor => actor.member)
+}
+
+fn id_of(edit ids: Map<Role, RoleId>, role: Role) -> RoleId {
+  next = ids.size
+  ids.get_or_insert(role, next)
+}
+
+fn commands_in(run: Recording) -> Set<Text> {
+  var commands = Set<Text>()
+  for frame in run.frames {
+    for member in frame.members { commands.add(member.command) }
+  }
+
+  commands
+}
+
+// Passes each frame to `visit`, along with the names of its members.
+fn each_named_frame(vocabulary: Vocabulary, run: Recording, visit: fn(Frame, [Names])) {
+  named = Map.of_pairs(commands_in(run).map(command => {
+    (command, (vocabulary.exact_name(command), vocabulary.family_name(command)))
+  }))
+
+  for index, depths in forks.depths(run.frames) {
+    frame = run.frames[index]
+    var names = List<Names>()
+    for at, member in frame.members {
+      (exact, family) = named[member.command]
+      depth = depths[at]
+      names.push(Names { exact: Role { name: exact, depth }, family: Role { name: family, depth } })
+    }
+
+    visit(frame, names)
+  }
+}
+
+// Returns the roles that are in both, each with the lower of its counts.
+fn lower_of(a: Map<Role, Int>, b: Map<Role, Int>) -> Map<Role, Int> {
+  Map.of_pairs(a.filter_map((role, count) => (role, min(count, try b.get(role)))))
+}

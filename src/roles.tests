@@ -1,0 +1,56 @@
+import ./scripted { Life, life, recorded }
+
+fn shards(folder: Str) -> List<Life> {
+  [
+    life(2, "boss /tmp/{folder}"),
+    life(3, "shard 1", parent: 2),
+    life(4, "shard 2", parent: 2),
+    life(5, "job 17", 1s, 2s, parent: 2),
+    life(6, "job 18", 3s, 4s, parent: 2),
+  ]
+}
+
+fn roster() -> Roster {
+  Roster.learn([recorded(shards("aXb")), recorded(shards("cYd"))])
+}
+
+// Returns the role of each member, with a question mark after a stand-in's.
+fn roles_of(commands: [Str]) -> List<Text> {
+  var lives = List<Life>()
+  for at, command in commands { lives.push(life(100 + at, command)) }
+  play = roster().cast(recorded(lives))
+  play.scenes[0].actors.map(actor => {
+    play.roles[actor.role].name + if actor.is_stand_in { "?" } else { "" }
+  })
+}
+
+test "members that stay keep their numbers, and those that come and go share a role" {
+  expect roster().roles().map(role => role.name) == ["boss /tmp/*", "shard 1", "shard 2", "job #"]
+}
+
+test "a replacement has its role whatever its pid, parent and temporary folder" {
+  expect roles_of(["shard 2", "boss /tmp/new", "job 99"]) == ["shard 2", "boss /tmp/*", "job #"]
+}
+
+test "a replacement with a new number takes the vacant seat" {
+  expect roles_of(["shard 3", "shard 1"]) == ["shard 2?", "shard 1"]
+  expect roles_of(["shard 3", "shard 4", "shard 5"]) == ["shard 1?", "shard 2?", "shard 1?"]
+}
+
+test "a second copy of one shard doesn't stand in for the other" {
+  expect roles_of(["shard 1", "shard 1"]) == ["shard 1", "shard 1"]
+}
+
+test "a word in a number's place is no replacement" {
+  expect roles_of(["shard 1", "shard repair"]) == ["shard 1", "shard repair"]
+}
+
+test "an unfamiliar program gets a role of its own" {
+  expect roles_of(["pager --urgent", "job 1 retry"]) == ["pager --urgent", "job 1 retry"]
+}
+
+test "a master and its forks have different roles" {
+  lives = [life(2, "web"), life(3, "web", parent: 2), life(4, "web", parent: 2)]
+  expect Roster.learn([recorded(lives), recorded(lives)]).roles()
+    == [Role { name: "web", depth: 0 }, Role { name: "web", depth: 1 }]
+}
