@@ -1,0 +1,181 @@
+// Learns how one count behaves when the stack is left alone, and finds where a trial departs from
+// that. A range wouldn't do: a pool of three that recycles its workers often has two, but it never
+// has two for long.
+import ./recording { blink }
+
+// A count that's held for less than this may fall between two looks, so it isn't expected.
+const glimpse = 50ms
+
+// A dip or a peak is unusual once it has lasted this many times the longest undisturbed one, and a
+// blink more.
+const margin = 3
+
+// A series of looks that all gave the same count, with the times of the first and the last.
+pub data Span { count: Int, first: Duration, last: Duration }
+
+// A count below `floor` or above `ceiling` is never normal, however briefly.
+pub data Bounds { floor: Int = 0, ceiling: Int? = none }
+
+pub fn Bounds.allow(self, count: Int) -> Bool {
+  claim result == (@floor <= count and if @ceiling is some(top) { count <= top })
+
+  @floor <= count and count <= (@ceiling else count)
+}
+
+// `dips[n]` is the longest time that the count spent at n or below, for each n below the count that
+// it keeps returning to. `peaks[n]` is the longest time above n, for each n below the most seen.
+pub data Habit { bounds: Bounds = Bounds {}, dips: List<Duration> = [], peaks: List<Duration> = [] }
+
+// The count that it keeps returning to. That's 0 for something rare or very brief.
+pub fn Habit.usual(self) -> Int { max(@dips.size, @bounds.floor) }
+
+pub fn Habit.most(self) -> Int { @peaks.size }
+
+// `runs` has the spans of each undisturbed run.
+pub fn Habit.learn(runs: [List<Span>], bounds: Bounds) -> Habit {
+  claim result.bounds == bounds
+
+  most = runs.filter_map(spans => highest_count(spans)).max() else 0
+  var habit = Habit { bounds }
+  for level in 0..most {
+    habit.peaks.push(longest_in_any(runs, above(level)))
+    if habit.dips.size == level and runs.all(spans => keeps_rising_above(spans, level)) {
+      habit.dips.push(longest_in_any(runs, up_to(level)))
+    }
+  }
+
+  habit
+}
+
+fn keeps_rising_above(spans: [Span], level: Int) -> Bool {
+  length = (spans.last() else return false).last
+  longest(spans, up_to(level)) * margin <= length
+    and stretches(spans, above(level)).any(stretch => stretch.at_least(spans) >= glimpse)
+}
+
+// Returns the time from which the count stays normal, or none if it isn't normal at the end.
+pub fn Habit.normal_from(self, spans: [Span]) -> Duration? {
+  // Every look that breaks the bounds is over by then.
+  claim if result is some(time) { @bounds.hold_from(spans, time) }
+
+  var overlong = List<Stretch>()
+  for level in 0..@dips.size { overlong.append(@unusual_dips(spans, level)) }
+  for level in @usual()..(highest_count(spans) else 0) {
+    overlong.append(@unusual_peaks(spans, level))
+  }
+
+  var time = try @bounds.held_from(spans)
+  for stretch in overlong { time = max(time, (try spans.get(stretch.end)).first) }
+  time
+}
+
+fn Bounds.held_from(self, spans: [Span]) -> Duration? {
+  claim if result is some(time) { @hold_from(spans, time) }
+  claim (result is none) == (spans.last() is some(span) and not @allow(span.count))
+
+  var time = 0s
+  for at, span in spans {
+    invariant every done in 0..at {
+      @allow(spans[done].count) or (done + 1 < spans.size and spans[done + 1].first <= time)
+    }
+
+    if not @allow(span.count) { time = max(time, (try spans.get(at + 1)).first) }
+  }
+
+  time
+}
+
+// Whether each span that's out of bounds has given way to the next by `time`.
+pub spec fn Bounds.hold_from(self, spans: [Span], time: Duration) -> Bool {
+  every at in 0..spans.size {
+    @allow(spans[at].count) or (at + 1 < spans.size and spans[at + 1].first <= time)
+  }
+}
+
+// Returns the lowest count that it fell to in a way that it never did undisturbed.
+pub fn Habit.unusual_low(self, spans: [Span]) -> Int? {
+  claim if result is some(level) { @is_evidence_of_fall(spans, level) }
+
+  for level in 0..@usual() {
+    if level < @bounds.floor and spans.any(span => span.count <= level) { return level }
+    if level < @dips.size and not @unusual_dips(spans, level).is_empty() { return level }
+  }
+
+  none
+}
+
+// Whether the count broke its floor, or stayed at `level` or below for far longer than it ever did
+// in the undisturbed runs.
+pub spec fn Habit.is_evidence_of_fall(self, spans: [Span], level: Int) -> Bool {
+  (level < @bounds.floor and any span in spans { span.count <= level })
+    or (0 <= level < @dips.size and any stretch: Stretch {
+      stretch.is_within(spans, up_to(level))
+        and spans[stretch.end - 1].last - spans[stretch.start].first > @dips[level] * 3 + 250ms
+    })
+}
+
+// Returns the highest count that it rose to in a way that it never did undisturbed.
+pub fn Habit.unusual_high(self, spans: [Span]) -> Int? {
+  highest = try highest_count(spans)
+  if @bounds.ceiling is some(top) and highest > top { return highest }
+  for level in reverse @usual()..highest {
+    if not @unusual_peaks(spans, level).is_empty() { return level + 1 }
+  }
+
+  none
+}
+
+fn Habit.unusual_dips(self, spans: [Span], level: Int) -> List<Stretch> {
+  stretches_beyond(spans, up_to(level), @dips[level])
+}
+
+fn Habit.unusual_peaks(self, spans: [Span], level: Int) -> List<Stretch> {
+  stretches_beyond(spans, above(level), @peaks.get(level) else 0s)
+}
+
+fn stretches_beyond(spans: [Span], band: Bounds, undisturbed: Duration) -> List<Stretch> {
+  stretches(spans, band).filter(stretch => stretch.at_least(spans) > undisturbed * margin + blink)
+}
+
+fn highest_count(spans: [Span]) -> Int? { spans.map(span => span.count).max() }
+fn up_to(level: Int) -> Bounds { Bounds { ceiling: level } }
+fn above(level: Int) -> Bounds { Bounds { floor: level + 1 } }
+
+// The spans from `start` up to `end`, which isn't included.
+pub data Stretch { start: Size, end: Size }
+
+spec fn Stretch.is_within(self, spans: [Span], band: Bounds) -> Bool {
+  @start < @end <= spans.size and every at in @start..@end { band.allow(spans[at].count) }
+}
+
+// It began and ended between two looks, so its length is only known to lie between these two.
+fn Stretch.at_least(self, spans: [Span]) -> Duration { spans[@end - 1].last - spans[@start].first }
+
+fn Stretch.at_most(self, spans: [Span]) -> Duration {
+  (spans.get(@end)?.first else spans[@end - 1].last)
+    - (spans.get(@start - 1)?.last else spans[@start].first)
+}
+
+// Returns each longest series of spans whose counts are in `band`.
+fn stretches(spans: [Span], band: Bounds) -> List<Stretch> {
+  claim every stretch in result { stretch.is_within(spans, band) }
+
+  var found = List<Stretch>(), start = 0
+  for at, span in spans {
+    if not band.allow(span.count) {
+      if start < at { found.push(Stretch { start, end: at }) }
+      start = at + 1
+    }
+  }
+
+  if start < spans.size { found.push(Stretch { start, end: spans.size }) }
+  found
+}
+
+fn longest(spans: [Span], band: Bounds) -> Duration {
+  stretches(spans, band).map(stretch => stretch.at_most(spans)).max() else 0s
+}
+
+fn longest_in_any(runs: [List<Span>], band: Bounds) -> Duration {
+  runs.map(spans => longest(spans, band)).max() else 0s
+}
