@@ -5,6 +5,7 @@ test "a wrong command line is refused before anything is launched" with scenario
   scenarios.run(main, autostart: false, () => {
     (arguments, message) = each(
       ("", "COMMAND"),
+      ("--runs 1 stack", "--runs: has to be at least 2"),
       ("--settle 0s stack", "--settle: has to be more than zero"),
       ("--deadline soon stack", "--deadline has to be a length of time"),
     )

@@ -5,7 +5,7 @@ import time
 import uuid
 
 PROGRAM = os.environ["PROGRAM"]
-QUICK = ["--warmup", "1s", "--deadline", "1500ms", "--settle", "1s"]
+QUICK = ["--runs", "2", "--warmup", "1s", "--deadline", "1500ms", "--settle", "1s"]
 
 
 class Run:

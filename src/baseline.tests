@@ -1,0 +1,48 @@
+import ./census { Link }
+import ./scripted { Life, life, recorded }
+
+fn learned(first: [Life], second: [Life]) -> Baseline {
+  Baseline.learn([recorded(first), recorded(second)])
+}
+
+test "members that last are steady, and so are the pipes between them" {
+  lives = [
+    life(2, "api", writes: [1]),
+    life(3, "worker", reads: [1]),
+    life(4, "worker", reads: [1]),
+  ]
+  normal = learned(lives, lives)
+  expect normal.habit(:role(1)).bounds == Bounds { floor: 2, ceiling: 2 }
+  expect normal.habit(:link(Link { from: 0, to: 1 }, :connections)).bounds.floor == 2
+
+  allows = [lives[..], lives[..2], [life(2, "api"), lives[1], lives[2]]].map(some_lives => {
+    normal.allows(normal.roster.cast(recorded(some_lives)).scenes[0])
+  })
+
+  expect allows == [true, false, false]
+}
+
+test "a role comes and goes if a member left in any run, though its count never moved" {
+  lasting = [life(2, "worker")]
+  normal = learned(lasting, [life(2, "worker", until: 3s), life(3, "worker", 3s)])
+  expect normal.steady(0) == 0 and normal.habit(:role(0)).usual() == 1
+}
+
+test "a fork on its way to an exec doesn't unsettle a role" {
+  lives = [life(2, "sh"), life(3, "sh", parent: 2)]
+  normal = learned(lives, [lives[0], lives[1], life(4, "sh", 1s, 1100ms, parent: 2)])
+  expect normal.habit(:role(1)).bounds == Bounds { floor: 1 }
+}
+
+test "a role whose pipes can't be read is noted" {
+  var vault = life(3, "vault")
+  vault.member.pipe_ends = none
+  expect learned([life(2, "api"), vault], [life(2, "api"), vault]).hidden.keys() == [1]
+}
+
+test "runs that show no normal state are refused" {
+  api = life(2, "api")
+  expect learned([api], [life(2, "api", until: 5s)]) fails NoBaseline.died_out
+  expect learned([api], [api, life(3, "db", 1s)]) fails NoBaseline.still_starting(_)
+  expect learned([api], [api, life(3, "api")]) fails NoBaseline.counts_differ(_, 1, 2)
+}
