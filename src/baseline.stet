@@ -121,7 +121,7 @@ fn steady_count(role: Role, runs: [Turnover]) -> Int {
 pub fn Baseline.habit(self, feature: Feature) -> Habit { @habits.get(feature) else Habit {} }
 
 // How many members the role keeps for good, which is 0 if its members come and go.
-pub fn Baseline.steady(self, role: RoleId) -> Int { @habit(:role(role)).bounds.floor }
+pub fn Baseline.steady(self, role: RoleId) -> Int { @habits.get(:role(role))?.bounds.floor else 0 }
 
 // Whether one look is enough to see that nothing is amiss, as far as one look can.
 pub fn Baseline.allows(self, scene: Scene) -> Bool {

@@ -1,6 +1,8 @@
 // Builds recordings from short descriptions, for the tests of other modules.
+import ./baseline { Baseline }
 import ./lineage { ProcessId }
 import ./recording { Member, PipeEnd, PipeId, Recording }
+import ./verdict { Observation }
 
 // A member that's alive from `from` until just before `until`.
 pub data Life { member: Member, from: Duration, until: Duration }
@@ -37,4 +39,35 @@ fn alive_at(lives: [Life], time: Duration) -> List<Member> {
     .filter(one => one.from <= time < one.until)
     .map(one => one.member)
     .sorted_by(member => member.id.pid)
+}
+
+// Processes that each live for `length`, one every `period`, up to `until`. Their pids start at
+// `pid`.
+pub fn relay(
+  pid: Int,
+  command: Str,
+  period: Duration,
+  length: Duration,
+  from: Duration = 0s,
+  until: Duration = 7s,
+) -> List<Life> {
+  var lives = List<Life>(), start = from
+  while start < until {
+    lives.push(life(pid + lives.size, command, start, min(start + length, until)))
+    start += period
+  }
+
+  lives
+}
+
+pub fn baseline_of(lives: [Life]) -> Baseline { Baseline.learn([recorded(lives), recorded(lives)]) }
+
+// A trial in which the process with the pid `victim` is killed after the first look.
+pub fn observed(normal: Baseline, lives: [Life], victim: Int) -> Observation {
+  cut_short =
+    lives.map(one => if one.member.id.pid == victim { Life { ..one, until: 1ms } } else { one })
+  scenes = normal.roster.cast(recorded(cut_short)).scenes
+  actor =
+    scenes[0].actors.first_where(one => one.member.id.pid == victim) else panic("no such victim")
+  Observation.new(normal, scenes, actor.member.id, actor.role)
 }

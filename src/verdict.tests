@@ -1,0 +1,117 @@
+import ./census { Link, Measure }
+import ./scripted { Life, baseline_of, life, observed, relay }
+
+const allowance = Allowance { deadline: 4s, settle: 2s }
+
+fn pair() -> List<Life> { [life(2, "api", writes: [1]), life(3, "ledger", reads: [1])] }
+
+// The verdict when the api is killed, and then these appear.
+fn after_api_dies(newcomers: [Life]) -> Verdict {
+  normal = baseline_of(pair())
+  judge(normal, observed(normal, pair() + newcomers, 2), allowance)
+}
+
+fn Verdict.lapsed(self) -> List<Feature> {
+  if self is :not_recovered(lapses) { lapses.map(lapse => lapse.feature) } else { [] }
+}
+
+test "a replacement on the same pipe is a recovery, up to the deadline" {
+  delay = each(100ms, 700ms, 4s)
+  expect after_api_dies([life(4, "api", delay, writes: [1])]) == :recovered(delay)
+}
+
+test "a replacement after the deadline is late" {
+  expect after_api_dies([life(4, "api", 4100ms, writes: [1])]) is :not_recovered(lapses)
+    and lapses[0] == Lapse { feature: :role(0), final_count: 1, settled_at: 4100ms }
+}
+
+test "a member that never returns is missed" {
+  expect after_api_dies([]) is :not_recovered(lapses)
+    and lapses[0] == Lapse { feature: :role(0), final_count: 0, settled_at: none }
+}
+
+test "a replacement that isn't connected is no recovery" {
+  link = Link { from: 0, to: 1 }
+  expect after_api_dies([life(4, "api", 1s, writes: [2])]).lapsed()
+    == Measure.all.map(measure => Feature.link(link, measure))
+}
+
+test "a recovery counts from the last relapse" {
+  tries = [life(4, "api", 100ms, 3s, writes: [1]), life(5, "api", 3500ms, writes: [1])]
+  expect after_api_dies(tries) == :recovered(3500ms)
+  expect after_api_dies([life(4, "api", 100ms, 5900ms, writes: [1])]).lapsed().has(:role(0))
+}
+
+test "a duplicate, however brief, or a lasting stranger spoils the settling period" {
+  back = life(4, "api", 100ms, writes: [1])
+  expect after_api_dies([back, life(5, "api", 5s, 5100ms)]).lapsed() == [Feature.role(0)]
+  expect after_api_dies([back, life(5, "pager", 1s)]).lapsed() == [Feature.role(2)]
+  expect after_api_dies([back, life(5, "logger", 5s, 5100ms)]) == :recovered(100ms)
+}
+
+test "a crash loop is no recovery, even if its count is always right" {
+  normal = baseline_of([life(2, "api")])
+  seen = observed(normal, relay(2, "api", 500ms, 500ms, from: -400ms), 2)
+  expect seen.timelines[:role(0)].size == 1
+  expect judge(normal, seen, allowance).lapsed() == [Feature.role(0)]
+}
+
+test "two writers that come back sharing one reader are no recovery" {
+  readers = [life(2, "sink", reads: [1]), life(3, "sink", reads: [2])]
+  lives = readers[..] + [life(4, "source", writes: [1]), life(5, "source", writes: [2])]
+  normal = baseline_of(lives)
+  seen = observed(normal, lives + [life(6, "source", 1s, writes: [1])], 5)
+  expect judge(normal, seen, allowance).lapsed()
+    == [Feature.link(Link { from: 1, to: 0 }, :readers)]
+}
+
+test "jobs may come and go through the settling period, but not stop" {
+  api = life(2, "api")
+  normal = baseline_of([api] + relay(100, "job", 700ms, 400ms))
+  back = [api, life(3, "api", 200ms)]
+  goes_on = observed(normal, back + relay(100, "job", 900ms, 300ms), 2)
+  expect judge(normal, goes_on, allowance) == :recovered(200ms)
+  stops = observed(normal, back + relay(100, "job", 700ms, 400ms, until: 1s), 2)
+  expect judge(normal, stops, allowance).lapsed() == [Feature.role(1)]
+}
+
+test "a killed job has to be followed by another, even where long gaps are normal" {
+  api = life(2, "api")
+  normal = baseline_of([api] + relay(100, "job", 2900ms, 1s))
+  expect judge(normal, observed(normal, [api, life(100, "job")], 100), allowance).lapsed()
+    == [Feature.role(1)]
+  expect judge(normal, observed(normal, [api] + relay(100, "job", 2900ms, 1s), 100), allowance)
+    == :recovered(2900ms)
+}
+
+type Tick = Int where 1 <= it <= 70
+data Newcomer { from: Tick, ticks: Tick, is_connected: Bool }
+type Newcomers = List<Newcomer> where it.size <= 3
+
+test "the verdict agrees with checking every look by hand" (newcomers: Newcomers) {
+  var lives = List<Life>()
+  for at, one in newcomers {
+    pipe = if one.is_connected { 1 } else { 2 }
+    lives.push(life(4 + at, "api", 100ms * one.from, 100ms * (one.from + one.ticks * 2), writes: [
+      pipe,
+    ]))
+  }
+
+  // Find the earliest look from which one connected api, the same one, runs alone to the end.
+  var expected: Duration? = none
+  for start in reverse 1..41 {
+    for candidate, one in newcomers {
+      var holds = true
+      for tick in start..=60 {
+        for at, other in lives {
+          if (other.from <= 100ms * tick < other.until) != (at == candidate) { holds = false }
+        }
+      }
+
+      if holds and one.is_connected { expected = 100ms * start }
+    }
+  }
+
+  verdict = after_api_dies(lives)
+  expect (if verdict is :recovered(after) { some(after) } else { none }) == expected
+}
