@@ -1,28 +1,87 @@
-// Runs the stack and records it.
+// Runs the stack, either undisturbed or with one kill, and records it.
 import tasks
+import ./baseline { Baseline }
 import ./launch { Launch, Stack }
+import ./lineage { ProcessId }
 import ./recording { Recording, look_interval }
-
-pub data Timing { warmup: Duration, deadline: Duration, settle: Duration }
+import ./trial { Findings, Target, Trial }
+import ./verdict { Allowance, Observation }
 
 // Undisturbed runs are watched for as long as trials are, so that the two can be compared.
-fn Timing.watch(self) -> Duration { @deadline + @settle }
+pub data Experiment { stack: Stack, warmup: Duration, allowance: Allowance }
 
-pub data Interrupted {}
+pub fn Experiment.undisturbed_run(self) -> Recording {
+  @with_launch(running => {
+    first_look = Recording.new(running.look())
+    watch(edit running, first_look, @allowance.watch(), victim: none)
+  })
+}
 
-fn pause(time: Duration) {
-  if tasks.sleep(time) is not :woke { fail Interrupted {} }
+// Each trial has a launch of its own, so that it can't inherit an earlier one's damage.
+pub fn Experiment.run_trial(self, normal: Baseline, target: Target) -> Trial {
+  length = @allowance.watch()
+  outcome = @with_launch(running => {
+    (before, victim) = kill_when_normal(edit running, normal, target, length) else return none
+    (watch(edit running, before, length, victim), victim)
+  })
+
+  (recorded, victim) = outcome else return Trial { target, findings: none }
+  seen = Observation.new(normal, normal.roster.cast(recorded), victim)
+  Trial { target, findings: Findings.new(normal, seen, @allowance) }
+}
+
+// Returns the last look before the kill, and who was killed. Returns none if there was no chance
+// within `patience`.
+fn kill_when_normal(
+  edit running: Launch,
+  normal: Baseline,
+  target: Target,
+  patience: Duration,
+) -> (Recording, ProcessId)? {
+  // At most one member is killed, and only right after a look that found the stack normal.
+  claim before Launch.signal(_, _, _) {
+    Launch.signal never returned true and last Baseline.allows returned true
+  }
+
+  give_up = Clock.monotonic() + patience
+  while Clock.monotonic() < give_up {
+    seen = Recording.new(running.look())
+    scene = normal.roster.cast(seen).scenes[0]
+    if normal.allows(scene)
+        and scene.playing(target.role).get(target.place) is some(victim)
+        and running.signal(victim.id, :kill) {
+      return (seen, victim.id)
+    }
+
+    pause(look_interval)
+  }
+
+  none
+}
+
+// A victim can take a while to die, and is left out so that its replacement doesn't seem a
+// duplicate.
+fn watch(
+  edit running: Launch,
+  take seen: Recording,
+  length: Duration,
+  victim: ProcessId?,
+) -> Recording {
+  start = Clock.monotonic()
+  while seen.length() < length {
+    pause(look_interval)
+    members = running.look().filter(member => member.id != victim)
+    seen.add(Clock.monotonic() - start, members)
+  }
+
+  seen
 }
 
 // Calls `work` with a fresh launch that has warmed up, and stops the launch however that ends.
-fn with_launch<R: Owned, E>(
-  stack: Stack,
-  warmup: Duration,
-  work: fn(edit Launch) -> R fails E,
-) -> R {
-  var running = Launch.start(stack)
+fn Experiment.with_launch<R: Owned, E>(self, work: fn(edit Launch) -> R fails E) -> R {
+  var running = Launch.start(@stack)
   outcome = {
-    pause(warmup)
+    pause(@warmup)
     work(edit running)
   } catch e {
     as_cleanup(() => running.stop())
@@ -33,19 +92,8 @@ fn with_launch<R: Owned, E>(
   outcome
 }
 
-fn watch(edit running: Launch, edit seen: Recording, length: Duration) {
-  start = Clock.monotonic()
-  while seen.length() < length {
-    pause(look_interval)
-    members = running.look()
-    seen.add(Clock.monotonic() - start, members)
-  }
-}
+pub data Interrupted {}
 
-pub fn undisturbed_run(stack: Stack, timing: Timing) -> Recording {
-  with_launch(stack, timing.warmup, running => {
-    var seen = Recording.new(running.look())
-    watch(edit running, edit seen, timing.watch())
-    seen
-  })
+fn pause(time: Duration) {
+  if tasks.sleep(time) is not :woke { fail Interrupted {} }
 }

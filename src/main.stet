@@ -4,11 +4,13 @@ import io
 import sockets
 import system
 import tasks
-import ./baseline { Baseline }
-import ./experiment { Timing }
+import ./baseline { Baseline, NoBaseline }
+import ./experiment { Experiment }
 import ./launch { Stack }
 import ./recording { Recording }
 import ./report
+import ./trial { Trial }
+import ./verdict { Allowance }
 
 // Only a member's own signal goes by pid. Nothing signals a bare pid or a process group.
 claim never uses ProcessControl except [launch.Launch.signal]
@@ -36,19 +38,33 @@ fn run(options: Options) -> u8 {
     log: options.log?.path(),
   }
 
-  timing = Timing { warmup: options.warmup, deadline: options.deadline, settle: options.settle }
-  var runs = List<Recording>()
-  for number in 1..=options.runs {
-    io.print_error("undisturbed run {number} of {options.runs}")
-    runs.push(experiment.undisturbed_run(stack, timing))
-  }
-
-  normal = Baseline.learn(runs) catch e {
-    return io.report(2, "killwatch: {system.unquoted_line(e.explanation())}")
+  allowance = Allowance { deadline: options.deadline, settle: options.settle }
+  plan = Experiment { stack, warmup: options.warmup, allowance }
+  normal = learn(plan, options.runs) catch NoBaseline(reason) {
+    return io.report(2, "killwatch: {system.unquoted_line(reason.explanation())}")
   }
 
   io.write_stdout(report.normal_state(normal))
-  0
+
+  targets = trial.targets(normal)
+  var trials = List<Trial>()
+  for at, target in targets {
+    io.print_error("trial {at + 1} of {targets.size}: {report.target_label(normal, target)}")
+    trials.push(plan.run_trial(normal, target))
+  }
+
+  io.write_stdout("\n" + report.results(normal, trials))
+  trial.exit_code(trials)
+}
+
+fn learn(plan: Experiment, run_count: Runs) -> Baseline {
+  var runs = List<Recording>()
+  for number in 1..=run_count {
+    io.print_error("undisturbed run {number} of {run_count}")
+    runs.push(plan.undisturbed_run())
+  }
+
+  Baseline.learn(runs)
 }
 
 fn main() -> u8 {

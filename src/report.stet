@@ -2,8 +2,11 @@
 import printf
 import unicode
 import ./baseline { Baseline }
+import ./census { Feature, Measure }
 import ./habit { Habit }
 import ./roles { Role, RoleId }
+import ./trial { Findings, Target, Trial }
+import ./verdict { Lapse }
 
 const label_width = 36
 
@@ -42,6 +45,84 @@ fn link_table(normal: Baseline, roles: [Role]) -> Text {
 
   unicode.format_table(rows, [])
 }
+
+// A row for each trial, then what happened in each, and a summary.
+pub fn results(normal: Baseline, trials: [Trial]) -> Text {
+  if trials.is_empty() {
+    return "No member stays long enough, or often enough, to be killed.\n"
+  }
+
+  var rows: List<List<Text>> = [["KILLED", "RECOVERY"]], details = ""
+  for trial in trials {
+    killed = target_label(normal, trial.target)
+    lines = if trial.findings is some(findings) {
+      rows.push([killed] + cells(findings))
+      story(normal, findings)
+    } else {
+      rows.push([killed, "not tested"])
+      ["nothing was killed, since this launch never looked normal with that member present"]
+    }
+
+    if not lines.is_empty() { details.add("\nKilling {killed}:\n  {lines.join("\n  ")}\n") }
+  }
+
+  recovered = trials.count(trial => trial.has_recovered())
+  summary = "The stack recovered in {recovered} of {trials.size.with_noun("trial", "trials")}."
+  "{unicode.format_table(rows, [])}{details}\n{summary}\n"
+}
+
+pub fn target_label(normal: Baseline, target: Target) -> Text {
+  name = label(normal.roster.roles(), target.role)
+  count = normal.habit(:role(target.role)).usual()
+  if count == 1 { name } else { "{name}, {target.place + 1} of {count}" }
+}
+
+fn cells(findings: Findings) -> List<Text> {
+  [if findings.verdict is :recovered(after) { seconds(after) } else { "FAILED" }]
+}
+
+fn story(normal: Baseline, findings: Findings) -> List<Text> {
+  var lines = List<Text>()
+  if findings.verdict is :not_recovered(lapses) {
+    for lapse in worth_telling(lapses) { lines.push(lapse_line(normal, findings.roles, lapse)) }
+  }
+
+  lines
+}
+
+// Roles come first. If a link's connections are wrong, its writers and readers add nothing.
+fn worth_telling(lapses: [Lapse]) -> List<Lapse> {
+  lapsed = Set.of(lapses.map(lapse => lapse.feature))
+  lapses
+    .filter(lapse => match lapse.feature {
+      :link(link, :writers | :readers) => not lapsed.has(:link(link, :connections))
+      else => true
+    })
+    .sorted_by(lapse => lapse.feature is :link(_, _))
+}
+
+fn lapse_line(normal: Baseline, roles: [Role], lapse: Lapse) -> Text {
+  subject = feature_label(roles, lapse.feature)
+  if lapse.settled_at is some(time) { return "unsettled: {subject}, until {seconds(time)}" }
+  usual = normal.habit(lapse.feature).usual()
+  "not normal: {subject}, {lapse.final_count} at the end and usually {usual}"
+}
+
+table measure_words(measure: Measure) -> Str {
+  :connections => "pipes"
+  :writers     => "writers on the pipes"
+  :readers     => "readers on the pipes"
+}
+
+fn feature_label(roles: [Role], feature: Feature) -> Text {
+  match feature {
+    :role(id) => label(roles, id)
+    :link(link, measure) =>
+      "{measure_words(measure)} from {label(roles, link.from)} to {label(roles, link.to)}"
+  }
+}
+
+fn seconds(time: Duration) -> Text { "{time.float_seconds().to_fixed(2)}s" }
 
 fn count_text(habit: Habit) -> Text {
   if habit.usual() == 0 { "up to {habit.most()}" } else { "{habit.usual()}" }

@@ -1,4 +1,5 @@
-import ./scripted { Life, life, recorded }
+import ./scripted { Life, life, observed, recorded }
+import ./verdict { Allowance }
 
 fn stack() -> List<Life> {
   var lives: List<Life> = [
@@ -29,6 +30,41 @@ test "the normal state lists roles and connections" {
 
     WRITER   READER      CONNECTIONS  BEHAVIOR
     [2] api  [3] ledger  1            steady
+
+    """
+}
+
+fn trial_of(role: RoleId, lives: [Life], victim: Int) -> Trial {
+  seen = observed(normal(), lives, victim)
+  findings = Findings.new(normal(), seen, Allowance { deadline: 4s, settle: 2s })
+  Trial { target: Target { role, place: 0 }, findings }
+}
+
+test "the results have a row for each trial, and say what went wrong" {
+  trials = [
+    trial_of(0, stack() + [life(5, "/srv/bin/boss", 4500ms)], 2),
+    trial_of(1, stack() + [life(5, "/srv/bin/api", 300ms, writes: [1])], 3),
+    trial_of(2, stack() + [life(5, "/srv/bin/ledger", 300ms, reads: [2])], 4),
+    Trial { target: Target { role: 3, place: 0 }, findings: none },
+  ]
+
+  expect results(normal(), trials) == """
+    KILLED      RECOVERY
+    [1] boss    FAILED
+    [2] api     0.30s
+    [3] ledger  FAILED
+    [4] job #   not tested
+
+    Killing [1] boss:
+      unsettled: [1] boss, until 4.50s
+
+    Killing [3] ledger:
+      not normal: pipes from [2] api to [3] ledger, 0 at the end and usually 1
+
+    Killing [4] job #:
+      nothing was killed, since this launch never looked normal with that member present
+
+    The stack recovered in 1 of 4 trials.
 
     """
 }

@@ -66,8 +66,6 @@ pub fn baseline_of(lives: [Life]) -> Baseline { Baseline.learn([recorded(lives),
 pub fn observed(normal: Baseline, lives: [Life], victim: Int) -> Observation {
   cut_short =
     lives.map(one => if one.member.id.pid == victim { Life { ..one, until: 1ms } } else { one })
-  scenes = normal.roster.cast(recorded(cut_short)).scenes
-  actor =
-    scenes[0].actors.first_where(one => one.member.id.pid == victim) else panic("no such victim")
-  Observation.new(normal, scenes, actor.member.id, actor.role)
+  killed = lives.first_where(one => one.member.id.pid == victim) else panic("no such victim")
+  Observation.new(normal, normal.roster.cast(recorded(cut_short)), killed.member.id)
 }

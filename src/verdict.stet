@@ -3,7 +3,7 @@ import ./baseline { Baseline }
 import ./census { Feature }
 import ./habit { Span }
 import ./lineage { ProcessId }
-import ./roles { RoleId, Scene }
+import ./roles { Play, Role, RoleId, Scene }
 
 // The stack has until `deadline` to get back to normal, and then has to stay so for `settle`.
 pub data Allowance { deadline: Duration, settle: Duration }
@@ -20,18 +20,17 @@ pub type Verdict = recovered(after: Duration) | not_recovered(List<Lapse>)
 pub data Observation {
   victim: ProcessId,
   victim_role: RoleId,
+  roles: List<Role>,
   scenes: List<Scene>,
   timelines: Map<Feature, List<Span>>,
 }
 
-pub fn Observation.new(
-  normal: Baseline,
-  take scenes: List<Scene>,
-  victim: ProcessId,
-  victim_role: RoleId,
-) -> Observation {
+pub fn Observation.new(normal: Baseline, take play: Play, victim: ProcessId) -> Observation {
+  Play { roles, scenes } = take play
+  victim_role = scenes[0].actors.first_where(actor => actor.member.id == victim)?.role
+    else panic("the victim was chosen from the first scene")
   timelines = census.timelines(scenes, normal.habits.keys())
-  Observation { victim, victim_role, scenes, timelines }
+  Observation { victim, victim_role, roles, scenes, timelines }
 }
 
 pub fn Observation.last_scene(self) -> read Scene { @scenes[@scenes.size - 1] }

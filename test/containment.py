@@ -26,8 +26,8 @@ def lookalikes_are_spared():
     neighbor = subprocess.Popen(["sleep", "301"])
     before_exec = 'env -u KILLWATCH_TEST sleep 302 > /dev/null 2>&1 & echo $! > pid; exec "$@"'
     try:
-        run = Run(*QUICK, *ESCAPING, prefix=["sh", "-c", before_exec, "sh"]).finish(0)
-        assert run.out.count("sleep") == 2, run.out
+        run = Run(*QUICK, *ESCAPING, prefix=["sh", "-c", before_exec, "sh"]).finish(1)
+        assert "recovered in 0 of 2 trials" in run.out, run.out
         assert neighbor.poll() is None
         with open(f"/proc/{int(open('pid').read())}/cmdline") as command:
             assert command.read() == "sleep\0" "302\0"

@@ -1,0 +1,42 @@
+// Which members get a trial, and what a trial found.
+import ./baseline { Baseline }
+import ./roles { Role, RoleId }
+import ./verdict { Allowance, Observation, Verdict }
+
+// A member, by its role and by its place in that role from the oldest, which is 0.
+pub data Target { role: RoleId, place: Int }
+
+// `roles` has the undisturbed runs' roles, and then any that only this trial saw.
+pub data Findings { roles: List<Role>, verdict: Verdict }
+
+// `findings` is none if the launch never looked normal with its target present, so nothing was
+// killed.
+pub data Trial { target: Target, findings: Findings? }
+
+// Returns one target for each member that the stack usually has.
+pub fn targets(normal: Baseline) -> List<Target> {
+  var all = List<Target>()
+  for role in 0..normal.roster.roles().size {
+    for place in 0..normal.habit(:role(role)).usual() { all.push(Target { role, place }) }
+  }
+
+  all
+}
+
+pub fn Findings.new(normal: Baseline, seen: Observation, allowance: Allowance) -> Findings {
+  Findings { roles: seen.roles, verdict: verdict.judge(normal, seen, allowance) }
+}
+
+pub fn Trial.has_recovered(self) -> Bool { @findings?.verdict is some(:recovered(_)) }
+pub fn Trial.has_failed(self) -> Bool { @findings?.verdict is some(:not_recovered(_)) }
+
+// 0 if the stack repaired itself every time, 1 if it didn't, and 2 if the evidence is incomplete.
+pub fn exit_code(trials: [Trial]) -> u8 {
+  claim (result == 0)
+    == (trials.size > 0 and every trial in trials {
+      trial.findings is some(findings) and findings.verdict is :recovered(_)
+    })
+
+  if trials.any(trial => trial.has_failed()) { return 1 }
+  if trials.is_empty() or trials.any(trial => trial.findings is none) { 2 } else { 0 }
+}

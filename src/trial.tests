@@ -1,0 +1,16 @@
+import ./scripted { baseline_of, life, relay }
+
+test "each steady member and each usual worker gets a turn, but a rare process doesn't" {
+  steady = [life(2, "boss"), life(3, "api"), life(4, "api"), life(5, "cron", 2s, 2500ms)]
+  normal = baseline_of(steady + relay(100, "job", 1s, 800ms))
+  roles = normal.roster.roles()
+  expect targets(normal).map(target => "{roles[target.role].name} {target.place}")
+    == ["boss 0", "api 0", "api 1", "job 0"]
+}
+
+test "a failure outweighs a trial that couldn't be made" {
+  target = Target { role: 0, place: 0 }
+  untested = Trial { target, findings: none }
+  failed = Trial { target, findings: Findings { roles: [], verdict: :not_recovered([]) } }
+  expect exit_code([untested]) == 2 and exit_code([untested, failed]) == 1
+}
