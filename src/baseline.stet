@@ -2,12 +2,17 @@
 import printf
 import ./census { Feature }
 import ./habit { Bounds, Habit }
+import ./lifespan { ExitAge }
 import ./lineage { ProcessId }
 import ./recording { Recording, blink }
 import ./roles { Play, Role, RoleId, Roster, Scene }
 
-// `hidden` has the roles whose pipes the kernel wouldn't show.
-pub data Baseline { roster: Roster, habits: Map<Feature, Habit>, hidden: Set<RoleId> }
+pub data Baseline {
+  roster: Roster,
+  habits: Map<Feature, Habit>,
+  too_young: Map<RoleId, Duration>,  // For roles whose members exit at a regular age.
+  hidden: Set<RoleId>,               // The roles whose pipes the kernel wouldn't show.
+}
 
 pub type NoBaseline = died_out | still_starting(Role) | counts_differ(Role, Int, Int)
 
@@ -28,10 +33,12 @@ pub fn Baseline.learn(runs: [Recording]) -> Baseline {
   roster = Roster.learn(runs)
   plays = runs.map(run => roster.cast(run))
   turnovers = plays.map(play => turnover_in(play))
-  var steady = List<Int>(), hidden = Set<RoleId>()
+  var steady = List<Int>(), too_young = Map<RoleId, Duration>(), hidden = Set<RoleId>()
   for id, role in roster.roles() {
     steady.push(steady_count(role, turnovers.map(by_role => by_role[id])))
     if turnovers.any(by_role => by_role[id].hides_pipes) { hidden.add(id) }
+    exits = turnovers.flat_map(by_role => by_role[id].exits)
+    if lifespan.too_young_to_exit(exits) is some(age) { too_young[id] = age }
   }
 
   lines = plays.map(play => census.timelines(play.scenes))
@@ -53,7 +60,7 @@ pub fn Baseline.learn(runs: [Recording]) -> Baseline {
     habits[feature] = Habit.learn(spans, bounds)
   }
 
-  Baseline { roster, habits, hidden }
+  Baseline { roster, habits, too_young, hidden }
 }
 
 // A fork's role has no ceiling, since each program that its parent starts has that role at first.
@@ -62,12 +69,14 @@ fn role_bounds(role: Role, steady: Int, counts: [Int]) -> Bounds {
   Bounds { floor: steady, ceiling: if is_exact { steady } else { none } }
 }
 
-// What a role's members did in one run. Those that were there for no more than a blink don't count.
+// What a role's members did in one run. Those that were there for no more than a blink only count
+// in `exits`.
 data Turnover {
   lasting: Int = 0,
   has_arrivals: Bool = false,
   has_departures: Bool = false,
   hides_pipes: Bool = false,
+  exits: List<ExitAge> = [],
 }
 
 // One process's time in one role, by the positions of its first scene and its last.
@@ -85,13 +94,20 @@ fn turnover_in(play: Play) -> List<Turnover> {
   }
 
   var by_role = List.filled(play.roles.size, Turnover {})
-  for (_, role), stint in stints {
+  for (id, role), stint in stints {
     has_arrived = stint.first > 0
     has_departed = stint.last < play.scenes.size - 1
-    length = play.scenes[stint.last].last - play.scenes[stint.first].first
-    if (has_arrived or has_departed) and length <= blink { continue }
-
+    last_seen = play.scenes[stint.last].last
     edit turnover = by_role[role]
+    if has_departed {
+      turnover.exits.push(ExitAge {
+        at_least: id.age_at(play.origin + last_seen),
+        at_most: id.age_at(play.origin + play.scenes[stint.last + 1].first),
+      })
+    }
+
+    length = last_seen - play.scenes[stint.first].first
+    if (has_arrived or has_departed) and length <= blink { continue }
     if has_arrived { turnover.has_arrivals = true }
     if has_departed { turnover.has_departures = true }
     if not has_arrived and not has_departed { turnover.lasting += 1 }

@@ -1,9 +1,10 @@
 // Runs the stack, either undisturbed or with one kill, and records it.
 import tasks
+import unix
 import ./baseline { Baseline }
 import ./launch { Launch, Stack }
 import ./lineage { ProcessId }
-import ./recording { Recording, look_interval }
+import ./recording { Member, Recording, look_interval }
 import ./trial { Findings, Target, Trial }
 import ./verdict { Allowance, Observation }
 
@@ -12,7 +13,7 @@ pub data Experiment { stack: Stack, warmup: Duration, allowance: Allowance }
 
 pub fn Experiment.undisturbed_run(self) -> Recording {
   @with_launch(running => {
-    first_look = Recording.new(running.look())
+    first_look = running.look()
     watch(edit running, first_look, @allowance.watch(), victim: none)
   })
 }
@@ -37,7 +38,7 @@ fn kill_when_normal(
   normal: Baseline,
   target: Target,
   patience: Duration,
-) -> (Recording, ProcessId)? {
+) -> (List<Member>, ProcessId)? {
   // At most one member is killed, and only right after a look that found the stack normal.
   claim before Launch.signal(_, _, _) {
     Launch.signal never returned true and last Baseline.allows returned true
@@ -45,12 +46,12 @@ fn kill_when_normal(
 
   give_up = Clock.monotonic() + patience
   while Clock.monotonic() < give_up {
-    seen = Recording.new(running.look())
-    scene = normal.roster.cast(seen).scenes[0]
+    members = running.look()
+    scene = normal.roster.cast(Recording.new(uptime(), members)).scenes[0]
     if normal.allows(scene)
         and scene.playing(target.role).get(target.place) is some(victim)
         and running.signal(victim.id, :kill) {
-      return (seen, victim.id)
+      return (members, victim.id)
     }
 
     pause(look_interval)
@@ -63,11 +64,12 @@ fn kill_when_normal(
 // duplicate.
 fn watch(
   edit running: Launch,
-  take seen: Recording,
+  first_look: [Member],
   length: Duration,
   victim: ProcessId?,
 ) -> Recording {
   start = Clock.monotonic()
+  var seen = Recording.new(uptime(), first_look)
   while seen.length() < length {
     pause(look_interval)
     members = running.look().filter(member => member.id != victim)
@@ -91,6 +93,8 @@ fn Experiment.with_launch<R: Owned, E>(self, work: fn(edit Launch) -> R fails E)
   as_cleanup(() => running.stop())
   outcome
 }
+
+fn uptime() -> Duration { 1us * (Process.read_clock(:since_boot) / 1000) }
 
 pub data Interrupted {}
 

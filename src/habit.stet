@@ -114,6 +114,13 @@ pub spec fn Habit.is_evidence_of_fall(self, spans: [Span], level: Int) -> Bool {
     })
 }
 
+// Returns when the count began its longest stay at `level` or below. It has to have had one.
+pub fn start_of_longest_dip(spans: [Span], level: Int) -> Duration {
+  dips = stretches(spans, up_to(level))
+  dip = dips.max_by(stretch => stretch.at_least(spans)) else panic("the count never fell so low")
+  spans[dip.start].first
+}
+
 // Returns the highest count that it rose to in a way that it never did undisturbed.
 pub fn Habit.unusual_high(self, spans: [Span]) -> Int? {
   highest = try highest_count(spans)

@@ -3,6 +3,9 @@
 // The kernel reuses a pid, so it takes the start time as well to name one process.
 pub data ProcessId { pid: Int, started: Int }
 
+// `started` counts hundredths of a second from the machine's boot.
+pub fn ProcessId.age_at(self, uptime: Duration) -> Duration { uptime - 10ms * @started }
+
 // One row of the machine's process table.
 pub data Entry { id: ProcessId, parent_pid: Int }
 

@@ -25,10 +25,13 @@ pub data Member {
 // look and the last, and count from the start of the recording.
 pub data Frame { first: Duration, last: Duration, members: List<Frozen<Member>> }
 
-pub type Recording { pub readonly frames: List<Frame> } where frames.size > 0
+// `origin` is the machine's uptime at the start.
+pub type Recording { pub readonly origin: Duration, pub readonly frames: List<Frame> }
+  where frames.size > 0
 
-pub fn Recording.new(members: [Member]) -> Recording {
+pub fn Recording.new(origin: Duration, members: [Member]) -> Recording {
   Recording {
+    origin,
     frames: [Frame { first: 0s, last: 0s, members: members.map(member => Frozen.of(member)) }],
   }
 }
@@ -63,7 +66,7 @@ test "looks that find the same members share a frame" {
     pipe_ends: none,
   }
 
-  var recording = Recording.new([api])
+  var recording = Recording.new(1h, [api])
   recording.add(20ms, [api])
   recording.add(40ms, [Member { ..api, command: "api: busy" }])
   recording.add(60ms, [])

@@ -4,6 +4,7 @@ import unicode
 import ./baseline { Baseline }
 import ./census { Feature, Measure }
 import ./habit { Habit }
+import ./losses { Loss }
 import ./roles { Role, RoleId }
 import ./trial { Findings, Target, Trial }
 import ./verdict { Lapse }
@@ -52,7 +53,7 @@ pub fn results(normal: Baseline, trials: [Trial]) -> Text {
     return "No member stays long enough, or often enough, to be killed.\n"
   }
 
-  var rows: List<List<Text>> = [["KILLED", "RECOVERY"]], details = ""
+  var rows: List<List<Text>> = [["KILLED", "RECOVERY", "KNOCK-ON"]], details = ""
   for trial in trials {
     killed = target_label(normal, trial.target)
     lines = if trial.findings is some(findings) {
@@ -63,7 +64,7 @@ pub fn results(normal: Baseline, trials: [Trial]) -> Text {
       ["nothing was killed, since this launch never looked normal with that member present"]
     }
 
-    if not lines.is_empty() { details.add("\nKilling {killed}:\n  {lines.join("\n  ")}\n") }
+    details.add("\nKilling {killed}:\n  {lines.join("\n  ")}\n")
   }
 
   recovered = trials.count(trial => trial.has_recovered())
@@ -78,16 +79,26 @@ pub fn target_label(normal: Baseline, target: Target) -> Text {
 }
 
 fn cells(findings: Findings) -> List<Text> {
-  [if findings.verdict is :recovered(after) { seconds(after) } else { "FAILED" }]
+  [
+    if findings.verdict is :recovered(after) { seconds(after) } else { "FAILED" },
+    "{findings.losses.sum(loss => loss.casualties)}",
+  ]
 }
 
 fn story(normal: Baseline, findings: Findings) -> List<Text> {
-  var lines = List<Text>()
+  var lines = findings.losses.map(loss => loss_line(findings.roles, loss))
   if findings.verdict is :not_recovered(lapses) {
     for lapse in worth_telling(lapses) { lines.push(lapse_line(normal, findings.roles, lapse)) }
   }
 
   lines
+}
+
+fn loss_line(roles: [Role], loss: Loss) -> Text {
+  fate = if loss.back_at is some(time) { "back at {seconds(time)}" } else { "never came back" }
+  name = label(roles, loss.role)
+  if loss.casualties == 0 { return "killed: {name}, {fate}" }
+  "fell with it: {loss.casualties} of {name} by {seconds(loss.fell_at)}, {fate}"
 }
 
 // Roles come first. If a link's connections are wrong, its writers and readers add nothing.

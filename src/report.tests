@@ -41,24 +41,34 @@ fn trial_of(role: RoleId, lives: [Life], victim: Int) -> Trial {
 }
 
 test "the results have a row for each trial, and say what went wrong" {
+  var both_restart = stack()
+  both_restart[2].until = 200ms
+  both_restart.push(life(5, "/srv/bin/api", 300ms, writes: [2]))
+  both_restart.push(life(6, "/srv/bin/ledger", 300ms, reads: [2]))
   trials = [
     trial_of(0, stack() + [life(5, "/srv/bin/boss", 4500ms)], 2),
-    trial_of(1, stack() + [life(5, "/srv/bin/api", 300ms, writes: [1])], 3),
+    trial_of(1, both_restart, 3),
     trial_of(2, stack() + [life(5, "/srv/bin/ledger", 300ms, reads: [2])], 4),
     Trial { target: Target { role: 3, place: 0 }, findings: none },
   ]
 
   expect results(normal(), trials) == """
-    KILLED      RECOVERY
-    [1] boss    FAILED
-    [2] api     0.30s
-    [3] ledger  FAILED
+    KILLED      RECOVERY    KNOCK-ON
+    [1] boss    FAILED      0
+    [2] api     0.30s       1
+    [3] ledger  FAILED      0
     [4] job #   not tested
 
     Killing [1] boss:
+      killed: [1] boss, back at 4.50s
       unsettled: [1] boss, until 4.50s
 
+    Killing [2] api:
+      killed: [2] api, back at 0.30s
+      fell with it: 1 of [3] ledger by 0.20s, back at 0.30s
+
     Killing [3] ledger:
+      killed: [3] ledger, back at 0.30s
       not normal: pipes from [2] api to [3] ledger, 0 at the end and usually 1
 
     Killing [4] job #:

@@ -16,7 +16,7 @@ pub data Actor { member: Frozen<Member>, role: RoleId, is_stand_in: Bool }
 // A frame whose members have their roles.
 pub data Scene { first: Duration, last: Duration, actors: List<Actor> }
 
-pub data Play { roles: List<Role>, scenes: List<Scene> }
+pub data Play { origin: Duration, roles: List<Role>, scenes: List<Scene> }
 
 // The two roles that a member could have: with its numbers kept, and with them masked.
 data Names { exact: Role, family: Role }
@@ -88,7 +88,7 @@ pub fn Roster.cast(self, run: Recording) -> Play {
     scenes.push(Scene { first: frame.first, last: frame.last, actors })
   })
 
-  Play { roles: ids.keys(), scenes }
+  Play { origin: run.origin, roles: ids.keys(), scenes }
 }
 
 // Returns the members that have this role, oldest first.

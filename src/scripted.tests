@@ -4,10 +4,13 @@ import ./lineage { ProcessId }
 import ./recording { Member, PipeEnd, PipeId, Recording }
 import ./verdict { Observation }
 
+const origin = 1h
+
 // A member that's alive from `from` until just before `until`.
 pub data Life { member: Member, from: Duration, until: Duration }
 
-// Higher pids are younger. `writes` and `reads` are the numbers of the pipes that it holds.
+// Members are listed in the order of their pids. `writes` and `reads` are the numbers of the pipes
+// that it holds.
 pub fn life(
   pid: Int,
   command: Str,
@@ -19,7 +22,7 @@ pub fn life(
 ) -> Life {
   ends = writes.map(inode => PipeEnd { pipe: PipeId { device: 0, inode }, side: :writing })
     + reads.map(inode => PipeEnd { pipe: PipeId { device: 0, inode }, side: :reading })
-  id = ProcessId { pid, started: pid }
+  id = ProcessId { pid, started: (origin + from) / 10ms }
   Life {
     member: Member { id, parent_pid: parent, session: 1, command, pipe_ends: ends },
     from,
@@ -29,7 +32,7 @@ pub fn life(
 
 // Looks at the lives every 100 ms, for 6 s.
 pub fn recorded(lives: [Life]) -> Recording {
-  var seen = Recording.new(alive_at(lives, 0s))
+  var seen = Recording.new(origin, alive_at(lives, 0s))
   for tick in 1..=60 { seen.add(100ms * tick, alive_at(lives, 100ms * tick)) }
   seen
 }

@@ -1,5 +1,6 @@
 // Which members get a trial, and what a trial found.
 import ./baseline { Baseline }
+import ./losses { Loss }
 import ./roles { Role, RoleId }
 import ./verdict { Allowance, Observation, Verdict }
 
@@ -7,7 +8,7 @@ import ./verdict { Allowance, Observation, Verdict }
 pub data Target { role: RoleId, place: Int }
 
 // `roles` has the undisturbed runs' roles, and then any that only this trial saw.
-pub data Findings { roles: List<Role>, verdict: Verdict }
+pub data Findings { roles: List<Role>, verdict: Verdict, losses: List<Loss> }
 
 // `findings` is none if the launch never looked normal with its target present, so nothing was
 // killed.
@@ -24,7 +25,11 @@ pub fn targets(normal: Baseline) -> List<Target> {
 }
 
 pub fn Findings.new(normal: Baseline, seen: Observation, allowance: Allowance) -> Findings {
-  Findings { roles: seen.roles, verdict: verdict.judge(normal, seen, allowance) }
+  Findings {
+    roles: seen.roles,
+    verdict: verdict.judge(normal, seen, allowance),
+    losses: losses.find(normal, seen),
+  }
 }
 
 pub fn Trial.has_recovered(self) -> Bool { @findings?.verdict is some(:recovered(_)) }

@@ -1,4 +1,4 @@
-import ./scripted { baseline_of, life, relay }
+import ./scripted { baseline_of, life, observed, relay }
 
 test "each steady member and each usual worker gets a turn, but a rare process doesn't" {
   steady = [life(2, "boss"), life(3, "api"), life(4, "api"), life(5, "cron", 2s, 2500ms)]
@@ -11,6 +11,12 @@ test "each steady member and each usual worker gets a turn, but a rare process d
 test "a failure outweighs a trial that couldn't be made" {
   target = Target { role: 0, place: 0 }
   untested = Trial { target, findings: none }
-  failed = Trial { target, findings: Findings { roles: [], verdict: :not_recovered([]) } }
+  normal = baseline_of([life(2, "api")])
+  seen = observed(normal, [life(2, "api")], 2)
+  failed = Trial {
+    target,
+    findings: Findings.new(normal, seen, Allowance { deadline: 4s, settle: 2s }),
+  }
+
   expect exit_code([untested]) == 2 and exit_code([untested, failed]) == 1
 }

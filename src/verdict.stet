@@ -1,7 +1,7 @@
 // Decides whether the stack recovered from one kill.
 import ./baseline { Baseline }
 import ./census { Feature }
-import ./habit { Span }
+import ./habit { Habit, Span }
 import ./lineage { ProcessId }
 import ./roles { Play, Role, RoleId, Scene }
 
@@ -20,17 +20,18 @@ pub type Verdict = recovered(after: Duration) | not_recovered(List<Lapse>)
 pub data Observation {
   victim: ProcessId,
   victim_role: RoleId,
+  origin: Duration,
   roles: List<Role>,
   scenes: List<Scene>,
   timelines: Map<Feature, List<Span>>,
 }
 
 pub fn Observation.new(normal: Baseline, take play: Play, victim: ProcessId) -> Observation {
-  Play { roles, scenes } = take play
+  Play { origin, roles, scenes } = take play
   victim_role = scenes[0].actors.first_where(actor => actor.member.id == victim)?.role
     else panic("the victim was chosen from the first scene")
   timelines = census.timelines(scenes, normal.habits.keys())
-  Observation { victim, victim_role, roles, scenes, timelines }
+  Observation { victim, victim_role, origin, roles, scenes, timelines }
 }
 
 pub fn Observation.last_scene(self) -> read Scene { @scenes[@scenes.size - 1] }
@@ -90,15 +91,16 @@ fn settling_time(
 
   // However patient its habit is, the victim's role has to make up for the victim.
   if role == seen.victim_role {
-    wanted = min(spans[0].count, habit.usual())
-    time = max(time, try reached_at(spans, wanted, seen.scenes[1].first))
+    time = max(time, try refilled_at(habit, spans, seen.scenes[1].first))
   }
 
   time
 }
 
-// Returns the first time, from `start` on, at which the count was at least `wanted`.
-pub fn reached_at(spans: [Span], wanted: Int, start: Duration) -> Duration? {
+// Returns the first time, from `start` on, at which a role had as many members as before the kill,
+// or as many as it usually has.
+pub fn refilled_at(habit: Habit, spans: [Span], start: Duration) -> Duration? {
+  wanted = min(spans[0].count, habit.usual())
   span = try spans.first_where(one => one.last >= start and one.count >= wanted)
   max(span.first, start)
 }

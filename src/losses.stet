@@ -1,0 +1,85 @@
+// Finds who fell with the victim, and who came back.
+import ./baseline { Baseline }
+import ./habit { Habit, Span }
+import ./lineage { ProcessId }
+import ./roles { RoleId }
+import ./verdict { Observation }
+
+// What one role lost. `casualties` leaves out the victim. `back_at` is when the role was first at
+// full strength again, and is none if it never was.
+pub data Loss { role: RoleId, casualties: Int, fell_at: Duration, back_at: Duration? }
+
+// A member from before the kill, other than the victim, and the first look that didn't find it.
+data Death { id: ProcessId, role: RoleId, at: Duration, age: Duration }
+
+// How many casualties a role had, and when the last of them fell.
+data Toll { count: Int = 0, at: Duration = 0s }
+
+// Returns a loss for the victim's role, and then for each other role that had casualties.
+pub fn find(normal: Baseline, seen: Observation) -> List<Loss> {
+  steady = verdict.steady_members(normal, seen.scenes[0])
+  var by_role = Map.of_pairs([(seen.victim_role, List<Death>())])
+  for death in deaths(seen) { by_role.get_or_insert(death.role, []).push(death) }
+
+  var losses = List<Loss>()
+  for role, fallen in by_role {
+    habit = normal.habit(:role(role))
+    spans = seen.timelines[:role(role)]
+    has_victim = role == seen.victim_role
+    toll = if normal.steady(role) > 0 {
+      toll_of(fallen.filter(death => steady.has(death.id)))
+    } else {
+      routine_toll(fallen, normal.too_young.get(role), habit, spans, has_victim)
+    }
+
+    if toll.count == 0 and not has_victim { continue }
+    fell_at = max(toll.at, seen.scenes[1].first)
+    back_at = verdict.refilled_at(habit, spans, fell_at)
+    losses.push(Loss { role, casualties: toll.count, fell_at, back_at })
+  }
+
+  losses
+}
+
+// The toll in a role whose members come and go, where dying is no evidence by itself. If they live
+// for a regular time, a casualty is one that died young. Otherwise only their number can tell.
+fn routine_toll(
+  fallen: [Death],
+  too_young: Duration?,
+  usually: Habit,
+  spans: [Span],
+  has_victim: Bool,
+) -> Toll {
+  claim 0 <= result.count <= fallen.size
+  claim if too_young is some(age) { result.count == fallen.count(death => death.age < age) }
+  claim if too_young is none and result.count > 0 {
+    any level: Int { usually.is_evidence_of_fall(spans, level) }
+  }
+
+  if too_young is some(age) { return toll_of(fallen.filter(death => death.age < age)) }
+  level = usually.unusual_low(spans) else return Toll {}
+  missing = min(spans[0].count, usually.usual()) - level - if has_victim { 1 } else { 0 }
+  count = min(missing, fallen.size)
+  if count > 0 { Toll { count, at: habit.start_of_longest_dip(spans, level) } } else { Toll {} }
+}
+
+fn toll_of(casualties: [Death]) -> Toll {
+  Toll { count: casualties.size, at: casualties.map(death => death.at).max() else 0s }
+}
+
+// Returns the deaths in the order in which they happened.
+fn deaths(seen: Observation) -> List<Death> {
+  var last_seen = Map<ProcessId, Int>()
+  for at, scene in seen.scenes {
+    for actor in scene.actors { last_seen[actor.member.id] = at }
+  }
+
+  found = seen.scenes[0].actors.filter_map(actor => {
+    id = actor.member.id
+    if id == seen.victim { return none }
+    at = (try seen.scenes.get(last_seen[id] + 1)).first
+    Death { id, role: actor.role, at, age: id.age_at(seen.origin + at) }
+  })
+
+  found.sorted_by(death => death.at)
+}
