@@ -2,7 +2,7 @@
 // the pipe connections between roles.
 import ./habit { Span }
 import ./lineage { ProcessId }
-import ./recording { PipeId }
+import ./recording { PipeId, Side }
 import ./roles { RoleId, Scene }
 
 // Members of `from` can write to a pipe that members of `to` can read.
@@ -20,13 +20,16 @@ pub data Holders {
   readers: Map<RoleId, Set<ProcessId>> = Map(),
 }
 
+pub fn Holders.on(self, side: Side) -> edit Map<RoleId, Set<ProcessId>> {
+  if side is :writing { @writers } else { @readers }
+}
+
 pub fn pipes(scene: Scene) -> Map<PipeId, Holders> {
   var found = Map<PipeId, Holders>()
   for actor in scene.actors {
     for end in actor.member.pipe_ends else continue {
       edit holders = found.get_or_insert(end.pipe, Holders {})
-      edit by_role = if end.side is :writing { holders.writers } else { holders.readers }
-      by_role.get_or_insert(actor.role, Set()).add(actor.member.id)
+      holders.on(end.side).get_or_insert(actor.role, Set()).add(actor.member.id)
     }
   }
 

@@ -12,6 +12,10 @@ pub data PipeId { device: Int, inode: Int }
 pub type Side = reading | writing
 pub data PipeEnd { pipe: PipeId, side: Side }
 
+pub fn Side.opposite(self) -> Side {
+  if self is :reading { :writing } else { :reading }
+}
+
 // One living process of the stack.
 pub data Member {
   id: ProcessId,

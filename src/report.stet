@@ -4,6 +4,7 @@ import unicode
 import ./baseline { Baseline }
 import ./census { Feature, Measure }
 import ./habit { Habit }
+import ./leftovers { Duplicate, Stranding }
 import ./losses { Loss }
 import ./roles { Role, RoleId }
 import ./trial { Findings, Target, Trial }
@@ -53,7 +54,8 @@ pub fn results(normal: Baseline, trials: [Trial]) -> Text {
     return "No member stays long enough, or often enough, to be killed.\n"
   }
 
-  var rows: List<List<Text>> = [["KILLED", "RECOVERY", "KNOCK-ON"]], details = ""
+  var rows: List<List<Text>> = [["KILLED", "RECOVERY", "KNOCK-ON", "DUPLICATES", "STRANDED"]]
+  var details = ""
   for trial in trials {
     killed = target_label(normal, trial.target)
     lines = if trial.findings is some(findings) {
@@ -82,13 +84,23 @@ fn cells(findings: Findings) -> List<Text> {
   [
     if findings.verdict is :recovered(after) { seconds(after) } else { "FAILED" },
     "{findings.losses.sum(loss => loss.casualties)}",
+    "{findings.duplicates.sum(duplicate => duplicate.extra)}",
+    "{Set.of(findings.stranded.values().flat_map(ids => ids.keys())).size}",
   ]
 }
 
 fn story(normal: Baseline, findings: Findings) -> List<Text> {
-  var lines = findings.losses.map(loss => loss_line(findings.roles, loss))
+  roles = findings.roles
+  var lines = findings.losses.map(loss => loss_line(roles, loss))
+  for stand_in in findings.stand_ins {
+    command = printf.replace_control_chars(stand_in.command)
+    lines.push("renumbered: `{command}` is counted as {label(roles, stand_in.role)}")
+  }
+
+  for duplicate in findings.duplicates { lines.push(duplicate_line(roles, duplicate)) }
+  for stranding, ids in findings.stranded { lines.push(stranded_line(roles, stranding, ids.size)) }
   if findings.verdict is :not_recovered(lapses) {
-    for lapse in worth_telling(lapses) { lines.push(lapse_line(normal, findings.roles, lapse)) }
+    for lapse in worth_telling(lapses) { lines.push(lapse_line(normal, roles, lapse)) }
   }
 
   lines
@@ -99,6 +111,16 @@ fn loss_line(roles: [Role], loss: Loss) -> Text {
   name = label(roles, loss.role)
   if loss.casualties == 0 { return "killed: {name}, {fate}" }
   "fell with it: {loss.casualties} of {name} by {seconds(loss.fell_at)}, {fate}"
+}
+
+fn duplicate_line(roles: [Role], duplicate: Duplicate) -> Text {
+  fate = if duplicate.left == 0 { "for a while" } else { "{duplicate.left} still there at the end" }
+  "duplicated: {duplicate.extra} extra of {label(roles, duplicate.role)}, {fate}"
+}
+
+fn stranded_line(roles: [Role], stranding: Stranding, count: Int) -> Text {
+  action = if stranding.side is :reading { "reading from" } else { "writing to" }
+  "stranded: {count} of {label(roles, stranding.role)}, {action} a dead {label(roles, stranding.partner)}"
 }
 
 // Roles come first. If a link's connections are wrong, its writers and readers add nothing.

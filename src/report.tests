@@ -46,21 +46,26 @@ test "the results have a row for each trial, and say what went wrong" {
   both_restart.push(life(5, "/srv/bin/api", 300ms, writes: [2]))
   both_restart.push(life(6, "/srv/bin/ledger", 300ms, reads: [2]))
   trials = [
-    trial_of(0, stack() + [life(5, "/srv/bin/boss", 4500ms)], 2),
+    trial_of(
+      0,
+      stack() + [life(5, "/srv/bin/boss", 4500ms), life(6, "/srv/bin/ledger", 1s, 2s)],
+      2,
+    ),
     trial_of(1, both_restart, 3),
     trial_of(2, stack() + [life(5, "/srv/bin/ledger", 300ms, reads: [2])], 4),
     Trial { target: Target { role: 3, place: 0 }, findings: none },
   ]
 
   expect results(normal(), trials) == """
-    KILLED      RECOVERY    KNOCK-ON
-    [1] boss    FAILED      0
-    [2] api     0.30s       1
-    [3] ledger  FAILED      0
+    KILLED      RECOVERY    KNOCK-ON  DUPLICATES  STRANDED
+    [1] boss    FAILED      0         1           0
+    [2] api     0.30s       1         0           0
+    [3] ledger  FAILED      0         0           1
     [4] job #   not tested
 
     Killing [1] boss:
       killed: [1] boss, back at 4.50s
+      duplicated: 1 extra of [3] ledger, for a while
       unsettled: [1] boss, until 4.50s
 
     Killing [2] api:
@@ -69,6 +74,7 @@ test "the results have a row for each trial, and say what went wrong" {
 
     Killing [3] ledger:
       killed: [3] ledger, back at 0.30s
+      stranded: 1 of [2] api, writing to a dead [3] ledger
       not normal: pipes from [2] api to [3] ledger, 0 at the end and usually 1
 
     Killing [4] job #:

@@ -1,5 +1,7 @@
 // Which members get a trial, and what a trial found.
 import ./baseline { Baseline }
+import ./leftovers { Duplicate, StandIn, Stranding }
+import ./lineage { ProcessId }
 import ./losses { Loss }
 import ./roles { Role, RoleId }
 import ./verdict { Allowance, Observation, Verdict }
@@ -8,7 +10,14 @@ import ./verdict { Allowance, Observation, Verdict }
 pub data Target { role: RoleId, place: Int }
 
 // `roles` has the undisturbed runs' roles, and then any that only this trial saw.
-pub data Findings { roles: List<Role>, verdict: Verdict, losses: List<Loss> }
+pub data Findings {
+  roles: List<Role>,
+  verdict: Verdict,
+  losses: List<Loss>,
+  duplicates: List<Duplicate>,
+  stand_ins: List<StandIn>,
+  stranded: Map<Stranding, Set<ProcessId>>,
+}
 
 // `findings` is none if the launch never looked normal with its target present, so nothing was
 // killed.
@@ -25,10 +34,14 @@ pub fn targets(normal: Baseline) -> List<Target> {
 }
 
 pub fn Findings.new(normal: Baseline, seen: Observation, allowance: Allowance) -> Findings {
+  lost = losses.find(normal, seen)
   Findings {
     roles: seen.roles,
     verdict: verdict.judge(normal, seen, allowance),
-    losses: losses.find(normal, seen),
+    losses: lost,
+    duplicates: leftovers.duplicates(normal, seen),
+    stand_ins: leftovers.stand_ins(seen),
+    stranded: leftovers.stranded(normal, seen, lost, allowance.settle),
   }
 }
 

@@ -1,0 +1,59 @@
+import ./scripted { Life, baseline_of, life, observed, relay }
+
+fn pair() -> List<Life> {
+  [life(2, "api 1", writes: [1]), life(3, "ledger", reads: [1])]
+}
+
+fn duplicates_after(newcomers: [Life]) -> List<Duplicate> {
+  normal = baseline_of(pair())
+  duplicates(normal, observed(normal, pair() + newcomers, 2))
+}
+
+// Who is stranded when process 2 is killed.
+fn strandings(undisturbed: [Life], trial: [Life]) -> List<Stranding> {
+  normal = baseline_of(undisturbed)
+  seen = observed(normal, trial, 2)
+  stranded(normal, seen, losses.find(normal, seen), 2s).keys()
+}
+
+const ledger_on_api = Stranding { role: 1, side: :reading, partner: 0 }
+
+test "a duplicate is reported whether or not it stays, and a replacement or a stranger isn't one" {
+  back = life(4, "api 1", 1s)
+  expect duplicates_after([back, life(5, "pager", 1s)]) == []
+  expect duplicates_after([back, life(5, "ledger", 1s)])
+    == [Duplicate { role: 1, extra: 1, left: 1 }]
+  expect duplicates_after([back, life(5, "api 2", 1s, 2s)])
+    == [Duplicate { role: 0, extra: 1, left: 0 }]
+}
+
+test "a replacement with another number is pointed out" {
+  seen = observed(baseline_of(pair()), pair() + [life(4, "api 2", 1s)], 2)
+  expect stand_ins(seen) == [StandIn { role: 0, command: "api 2" }]
+}
+
+test "a survivor is stranded unless a replacement joins its pipe and stays" {
+  expect strandings(pair(), pair()) == [ledger_on_api]
+  expect strandings(pair(), pair() + [life(4, "api 1", 1s, writes: [2])]) == [ledger_on_api]
+  expect strandings(pair(), pair() + [life(4, "api 1", 1s, 2s, writes: [1])]) == [ledger_on_api]
+  expect strandings(pair(), pair() + [life(4, "api 1", 1s, writes: [1])]) == []
+}
+
+test "a supervisor that keeps both ends doesn't hide a stranded reader" {
+  stack = pair() + [life(4, "boss", writes: [1], reads: [1])]
+  expect strandings(stack, stack) == [ledger_on_api, Stranding { ..ledger_on_api, role: 2 }]
+}
+
+test "a survivor that lets go of the pipe, or dies, isn't stranded" {
+  until_then = [pair()[0], life(3, "ledger", until: 1s, reads: [1])]
+  var let_go = life(3, "ledger")
+  let_go.from = 1s
+  expect strandings(pair(), until_then) == []
+  expect strandings(pair(), until_then[..] + [let_go]) == []
+}
+
+test "a job's routine exit strands nobody" {
+  var stack = [life(2, "api"), life(3, "logger", reads: [1])][..] + relay(100, "job", 1s, 500ms)
+  stack[2] = life(100, "job", until: 500ms, writes: [1])
+  expect strandings(stack, stack) == []
+}
