@@ -1,5 +1,6 @@
 """What the scripts share: running the built program, and finding what it left behind."""
 import os
+import re
 import subprocess
 import time
 import uuid
@@ -46,3 +47,17 @@ def wait_until(condition):
     while not condition():
         assert time.monotonic() < give_up, "it never happened"
         time.sleep(0.02)
+
+
+def table(report):
+    """Returns each trial's row, as (killed, recovery, knock-on, duplicates, stranded)."""
+    rows = report.split("\nKILLED")[1].split("\n\n")[0].splitlines()[1:]
+    return [tuple(re.split(r"  +", re.sub(r"^\[\d+\] ", "", row))) for row in rows]
+
+
+def outcomes(report):
+    """Like `table`, with "ok" in place of each recovery time."""
+    return [
+        (killed, re.sub(r"^[\d.]+s$", "ok", recovery), *map(int, counts))
+        for killed, recovery, *counts in table(report)
+    ]
