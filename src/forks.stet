@@ -1,7 +1,7 @@
 // A fork that doesn't exec has its parent's command line, as a preforking server's workers do. This
 // tells the two apart by *depth*: how many forks lie between a process and the one that ran exec.
 import ./lineage { ProcessId }
-import ./recording { Frame, Member, blink }
+import ./recording { Member, Recording, blink }
 
 // A depth follows the tree until it has held for longer than a blink, and is then fixed. So a
 // daemon that forks to detach itself ends up at depth 0, but a worker isn't promoted when its
@@ -9,18 +9,19 @@ import ./recording { Frame, Member, blink }
 data Standing { member: Frozen<Member>, depth: Int, since: Duration, is_fixed: Bool }
 
 // Returns the depth of each member of each frame.
-pub fn depths(frames: [Frame]) -> List<List<Int>> {
+pub fn depths(run: Recording) -> List<List<Int>> {
   var previous = Map<ProcessId, Standing>(), all_depths = List<List<Int>>()
-  for index, frame in frames {
-    var by_pid = Map<Int, Standing>()
+  for index, frame in run.frames {
+    var by_pid = Map<Int, Standing>(), commands = Set<Str>()
     for member in frame.members {
-      var standing = Standing {
-        member,
-        depth: depth_below(by_pid.get(member.parent_pid), member),
-        since: frame.first,
-        is_fixed: index == 0,
-      }
+      var depth = depth_below(by_pid.get(member.parent_pid), member)
 
+      // A fork on its way to an exec may already have lost its parent, or left its session.
+      is_new_fork = not member.has_run_exec and member.id.age_at(run.origin + frame.last) <= blink
+      if is_new_fork and commands.has(member.command) { depth = max(depth, 1) }
+      commands.add(member.command)
+
+      var standing = Standing { member, depth, since: frame.first, is_fixed: index == 0 }
       if previous.get(member.id) is some(before)
           and before.member.command == member.command
           and (before.is_fixed or before.depth == standing.depth) {

@@ -1,7 +1,7 @@
 import ./scripted { Life, life, recorded }
 
 fn last_depths(lives: [Life]) -> List<Int> {
-  all_depths = depths(recorded(lives).frames)
+  all_depths = depths(recorded(lives))
   all_depths[all_depths.size - 1]
 }
 
@@ -27,4 +27,11 @@ test "a daemon that forks to detach itself is no worker" {
   var detached = life(3, "db", 1s, parent: 2)
   detached.member.session = 3
   expect last_depths([life(2, "db", 1s, 3s), detached]) == [0]
+}
+
+test "an orphaned fork is no copy of an older member, unless it runs exec or stays" {
+  (has_run_exec, until, depth) = each((false, 1200ms, 1), (true, 1200ms, 0), (false, 2s, 0))
+  var orphan = life(3, "sh", 1s, until)
+  orphan.member.has_run_exec = has_run_exec
+  expect depths(recorded([life(2, "sh"), orphan]))[1] == [0, depth]
 }

@@ -5,10 +5,13 @@ import tasks
 import unix
 import ./lineage { Lineage, ProcessId }
 import ./procfs
-import ./recording { Member, look_interval }
+import ./recording { Member, PipeEnd, look_interval }
 
 // How long the stack gets to remove its sockets and pid files after SIGTERM.
 pub const shutdown_grace = 2s
+
+// How much processor time a look may spend on making sure that pipes were closed.
+const recheck_time = 5ms
 
 // `log` is the file for the stack's output, which is otherwise discarded.
 pub data Stack { program: Text, arguments: List<Text>, log: Path? }
@@ -33,8 +36,9 @@ pub LaunchError is Shown {
 }
 
 // The runtime starts the command below a keeper process, which adopts the stack's orphans and kills
-// what's left if this program dies. The keeper is the lineage's root, and isn't a member.
-pub type Launch { child: exec.Child, lineage: Lineage }
+// what's left if this program dies. The keeper is the lineage's root, and isn't a member. `held`
+// has the pipes that each member had at the last look.
+pub type Launch { child: exec.Child, lineage: Lineage, held: Map<ProcessId, List<PipeEnd>> = Map() }
 
 pub fn Launch.start(stack: Stack) -> Launch {
   options = exec.Start {
@@ -67,8 +71,27 @@ pub fn Launch.look(edit self) -> List<Member> {
   by_id = Map.of(statuses, status => (status.entry.id, status))
   entries = statuses.map(status => status.entry)
   @lineage.update(entries)
-  @lineage.members(entries).filter_map(entry => procfs.member(by_id[entry.id]))
+  var members = @lineage.members(entries).filter_map(entry => procfs.member(by_id[entry.id]))
+
+  // A process may move a pipe to another descriptor while they're being read, as a shell does for
+  // each redirection. So look again before believing that it has closed one.
+  give_up = cpu_time() + recheck_time
+  while members.any(member => @has_let_go(member)) and cpu_time() < give_up {
+    members = members.filter_map(member => {
+      if @has_let_go(member) { procfs.member(by_id[member.id]) } else { member }
+    })
+  }
+
+  @held = Map.of(members, member => (member.id, member.pipe_ends else []))
+  members
 }
+
+fn Launch.has_let_go(self, member: Member) -> Bool {
+  before = @held.get(member.id) else return false
+  member.pipe_ends is some(ends) and ends != before and not Set.of(ends).has_all(Set.of(before))
+}
+
+fn cpu_time() -> Duration { 1us * (Process.read_clock(:thread) / 1000) }
 
 // Returns false if the process had already gone.
 pub fn Launch.signal(self, id: ProcessId, signal: unix.SignalKind) -> Bool {

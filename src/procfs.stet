@@ -7,7 +7,14 @@ import ./lineage { Entry, ProcessId }
 import ./recording { Member, PipeEnd, PipeId, Side }
 
 // What /proc/PID/stat says. `has_exited` is about the main thread alone.
-pub data Status { entry: Entry, name: Text, session: Int, has_exited: Bool, threads: Int }
+pub data Status {
+  entry: Entry,
+  name: Text,
+  session: Int,
+  has_run_exec: Bool,
+  has_exited: Bool,
+  threads: Int,
+}
 
 pub data Unreadable { path: Text }
 
@@ -16,6 +23,7 @@ pub Unreadable is Shown {
 }
 
 const exiting_flag = 0x4  // PF_EXITING
+const fork_flag = 0x40    // PF_FORKNOEXEC
 
 fn parse_status(line: [u8]) -> Status? {
   // The name is in parentheses, and may itself contain spaces and parentheses.
@@ -24,7 +32,8 @@ fn parse_status(line: [u8]) -> Status? {
   fields = (try tail).words().list()
 
   // proc(5) numbers the fields from 1, and the state is its third.
-  [state, parent_pid, _, session, _, _, flags, ..] = fields else return none
+  [state, parent_pid, _, session, _, _, flag_digits, ..] = fields else return none
+  flags = try flag_digits.to_int()
   threads = try fields.get(20 - 3)
   started = try fields.get(22 - 3)
   id = ProcessId { pid: try pid.to_int(), started: try started.to_int() }
@@ -32,7 +41,8 @@ fn parse_status(line: [u8]) -> Status? {
     entry: Entry { id, parent_pid: try parent_pid.to_int() },
     name: (try name).utf8_lossy(),
     session: try session.to_int(),
-    has_exited: state == "Z" or state == "X" or ((try flags.to_int()) & exiting_flag) != 0,
+    has_run_exec: (flags & fork_flag) == 0,
+    has_exited: state == "Z" or state == "X" or (flags & exiting_flag) != 0,
     threads: try threads.to_int(),
   }
 }
@@ -92,6 +102,7 @@ pub fn member(status: Status) -> Member? {
     parent_pid: status.entry.parent_pid,
     session: status.session,
     command: if command.is_empty() { "[{status.name}]" } else { command },
+    has_run_exec: status.has_run_exec,
     pipe_ends: pipe_ends(pid, thread) catch io.Error { reason: :denied, .. } { none },
   }
 }

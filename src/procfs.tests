@@ -8,6 +8,7 @@ test "a stat line is read, whatever the name holds" {
     entry: Entry { id: ProcessId { pid: 2324, started: 9270 }, parent_pid: 2321 },
     name,
     session: 1426,
+    has_run_exec: true,
     has_exited: false,
     threads: 3,
   }
@@ -17,6 +18,10 @@ test "a zombie has exited, and so has a process that's on its way out" {
   expect parse_status(stat_line("api", "Z"))?.has_exited == true
   expect parse_status(stat_line("api", "R", 0x400004))?.has_exited == true
   expect parse_status(stat_line("api", "T"))?.has_exited == false
+}
+
+test "a fork is known for one until its exec" {
+  expect parse_status(stat_line("sh", "R", 0x400040))?.has_run_exec == false
 }
 
 test "a stat line that's cut short is refused" {

@@ -22,6 +22,7 @@ pub data Member {
   parent_pid: Int,
   session: Int,
   command: Text,
+  has_run_exec: Bool,         // This is false from a fork until its first exec.
   pipe_ends: List<PipeEnd>?,  // This is none if the kernel won't show them.
 }
 
@@ -67,6 +68,7 @@ test "looks that find the same members share a frame" {
     parent_pid: 4,
     session: 4,
     command: "api",
+    has_run_exec: true,
     pipe_ends: none,
   }
 

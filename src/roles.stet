@@ -116,7 +116,7 @@ fn each_named_frame(vocabulary: Vocabulary, run: Recording, visit: fn(Frame, [Na
     (command, (vocabulary.exact_name(command), vocabulary.family_name(command)))
   }))
 
-  for index, depths in forks.depths(run.frames) {
+  for index, depths in forks.depths(run) {
     frame = run.frames[index]
     var names = List<Names>()
     for at, member in frame.members {

@@ -24,7 +24,14 @@ pub fn life(
     + reads.map(inode => PipeEnd { pipe: PipeId { device: 0, inode }, side: :reading })
   id = ProcessId { pid, started: (origin + from) / 10ms }
   Life {
-    member: Member { id, parent_pid: parent, session: 1, command, pipe_ends: ends },
+    member: Member {
+      id,
+      parent_pid: parent,
+      session: 1,
+      command,
+      has_run_exec: true,
+      pipe_ends: ends,
+    },
     from,
     until,
   }
