@@ -50,7 +50,17 @@ fn run(options: Options) -> u8 {
   var trials = List<Trial>()
   for at, target in targets {
     io.print_error("trial {at + 1} of {targets.size}: {report.target_label(normal, target)}")
-    trials.push(plan.run_trial(normal, target))
+    finished = plan.run_trial(normal, target) catch e {
+      // The trials so far may have taken hours.
+      if at > 0 {
+        stopped = "The run was stopped after {at} of its {targets.size} trials.\n"
+        as_cleanup(() => io.write_stdout("\n{report.results(normal, trials)}{stopped}"))
+      }
+
+      fail e
+    }
+
+    trials.push(finished)
   }
 
   io.write_stdout("\n" + report.results(normal, trials))

@@ -41,8 +41,6 @@ def missing_command():
     assert "couldn't be started" in run.err, run.err
 
 
-# A script that's run in the background starts with SIGINT ignored, and would pass that on.
-signal.signal(signal.SIGINT, signal.default_int_handler)
 for number in [signal.SIGINT, signal.SIGTERM, signal.SIGKILL]:
     stopped_by(number)
 lookalikes_are_spared()

@@ -1,12 +1,16 @@
 """What the scripts share: running the built program, and finding what it left behind."""
 import os
 import re
+import signal
 import subprocess
 import time
 import uuid
 
 PROGRAM = os.environ["PROGRAM"]
 QUICK = ["--runs", "2", "--warmup", "1s", "--deadline", "1500ms", "--settle", "1s"]
+
+# A script that's run in the background starts with SIGINT ignored, and would pass that on.
+signal.signal(signal.SIGINT, signal.default_int_handler)
 
 
 class Run:
