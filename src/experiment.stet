@@ -47,7 +47,7 @@ fn kill_when_normal(
   give_up = Clock.monotonic() + patience
   while Clock.monotonic() < give_up {
     members = running.look()
-    scene = normal.roster.cast(Recording.new(uptime(), members)).scenes[0]
+    scene = normal.roster.cast(Recording.new(uptime(), members).without_glimpses()).scenes[0]
     if normal.allows(scene)
         and scene.playing(target.role).get(target.place) is some(victim)
         and running.signal(victim.id, :kill) {
@@ -76,7 +76,7 @@ fn watch(
     seen.add(Clock.monotonic() - start, members)
   }
 
-  seen
+  seen.without_glimpses()
 }
 
 // Calls `work` with a fresh launch that has warmed up, and stops the launch however that ends.

@@ -1,10 +1,7 @@
 // Learns how one count behaves when the stack is left alone, and finds where a trial departs from
 // that. A range wouldn't do: a pool of three that recycles its workers often has two, but it never
 // has two for long.
-import ./recording { blink }
-
-// A count that's held for less than this may fall between two looks, so it isn't expected.
-const glimpse = 50ms
+import ./recording { blink, glimpse }
 
 // A dip or a peak is unusual once it has lasted this many times the longest undisturbed one, and a
 // blink more.

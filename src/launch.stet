@@ -71,7 +71,10 @@ pub fn Launch.look(edit self) -> List<Member> {
   by_id = Map.of(statuses, status => (status.entry.id, status))
   entries = statuses.map(status => status.entry)
   @lineage.update(entries)
-  var members = @lineage.members(entries).filter_map(entry => procfs.member(by_id[entry.id]))
+
+  // The youngest are read first, since they're the likeliest to be gone by the end of a long look.
+  youngest_first = @lineage.members(entries).reversed()
+  var members = youngest_first.filter_map(entry => procfs.member(by_id[entry.id])).reversed()
 
   // A process may move a pipe to another descriptor while they're being read, as a shell does for
   // each redirection. So look again before believing that it has closed one.
@@ -99,6 +102,8 @@ pub fn Launch.signal(self, id: ProcessId, signal: unix.SignalKind) -> Bool {
     @lineage.has(ProcessId { pid, started })
   }
 
+  claim never uses ProcessControl except [ProcessControl.signal_exact]
+
   if not @lineage.has(id) { panic("only a member of this launch may be signaled") }
   match ProcessControl.signal_exact(id.pid, id.started, signal) {
     :done => true
@@ -113,9 +118,12 @@ pub fn Launch.stop(edit self) {
   _ = tasks.limit_waits(shutdown_grace, () => exec.wait_for_end(@child))
   _ = exec.stop(@child, :kill, 0s)
 
-  // The next launch would meet these in its ports and files.
+  // There can be some left if the keeper itself was killed. The next launch mustn't meet them.
   give_up = Clock.monotonic() + 10s
-  while not @look().is_empty() {
+  loop {
+    left = @look()
+    if left.is_empty() { return }
+    for member in left { _ = @signal(member.id, :kill) }
     if Clock.monotonic() > give_up or tasks.sleep(look_interval) is not :woke {
       fail LaunchError.not_stopped
     }

@@ -126,11 +126,12 @@ fn pipe_ends(pid: Int, thread: Int) -> List<PipeEnd>? {
   folder: Path = "/proc/{pid}/task/{thread}"
   var ends = Set<PipeEnd>()
   for fd in numbers_in("{folder}/fd") {
-    pipe = pipe_at("{folder}/fd/{fd}") else continue
+    pipe = pipe_at(folder, fd) else continue
     fdinfo = read_if_there("{folder}/fdinfo/{fd}") else continue
 
-    // The descriptor may have been closed and opened again for something else meanwhile.
-    if pipe_at("{folder}/fd/{fd}") != pipe { continue }
+    // The descriptor may have been closed and opened again for something else meanwhile. Since
+    // Linux 5.14, fdinfo says which file it's about.
+    if not fdinfo.contains("\nino:\t{pipe.inode}\n") and pipe_at(folder, fd) != pipe { continue }
     sides = parse_sides(fdinfo) else fail Unreadable { path: "/proc/{pid}/fdinfo/{fd}" }
     for side in sides { ends.add(PipeEnd { pipe, side }) }
   }
@@ -139,7 +140,18 @@ fn pipe_ends(pid: Int, thread: Int) -> List<PipeEnd>? {
 }
 
 // The link leads out of /proc by design. Only its target's kind and number are read.
-fn pipe_at(link: Path) -> PipeId? {
-  target = try file_details.metadata(link.any_links(), follow: true)
+fn pipe_at(folder: Path, fd: Int) -> PipeId? {
+  link: Path = "{folder}/fd/{fd}"
+  found = file_details.metadata(
+    link.any_links(),
+    follow: true,
+  ) catch io.Error { reason: :denied, .. } {
+    // A link that changes while it's followed is denied too. If it's the kernel that hides this
+    // process's descriptors, then this read fails as well.
+    _ = read_if_there("{folder}/fdinfo/{fd}")
+    none
+  }
+
+  target = try found
   if target.kind is :pipe { PipeId { device: target.device, inode: target.inode } } else { none }
 }

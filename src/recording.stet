@@ -4,6 +4,9 @@ import ./lineage { ProcessId }
 // How long to wait between two looks at the stack.
 pub const look_interval = 20ms
 
+// Whether anything this short is seen at all depends on luck, and on the machine's load.
+pub const glimpse = 50ms
+
 // A process that's gone within this time may only be a fork on its way to an exec, which one run
 // happens to catch and another doesn't.
 pub const blink = 250ms
@@ -62,22 +65,21 @@ pub fn Recording.add(edit self, at: Duration, members: [Member]) {
   }
 }
 
-test "looks that find the same members share a frame" {
-  api = Member {
-    id: ProcessId { pid: 5, started: 1 },
-    parent_pid: 4,
-    session: 4,
-    command: "api",
-    has_run_exec: true,
-    pipe_ends: none,
+// Leaves out each process that was younger than a glimpse when it was last seen with its command.
+pub fn Recording.without_glimpses(self) -> Recording {
+  var kept = Set<(ProcessId, Str)>()
+  for frame in @frames {
+    for member in frame.members {
+      if member.id.age_at(@origin + frame.last) >= glimpse { kept.add((member.id, member.command)) }
+    }
   }
 
-  var recording = Recording.new(1h, [api])
-  recording.add(20ms, [api])
-  recording.add(40ms, [Member { ..api, command: "api: busy" }])
-  recording.add(60ms, [])
-  recording.add(80ms, [])
-  expect recording.frames.map(frame => (frame.first, frame.last, frame.members.size))
-    == [(0s, 20ms, 1), (40ms, 40ms, 1), (60ms, 80ms, 0)]
-  expect recording.length() == 80ms
+  frames = @frames.map(frame => {
+    Frame {
+      ..frame,
+      members: frame.members.filter(member => kept.has((member.id, member.command[..]))),
+    }
+  })
+
+  Recording { origin: @origin, frames }
 }

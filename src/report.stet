@@ -16,6 +16,10 @@ const label_width = 36
 pub fn normal_state(normal: Baseline) -> Text {
   roles = normal.roster.roles()
   var text = role_table(normal, roles) + "\n" + link_table(normal, roles)
+  if normal.habits.any((feature, habit) => feature is :role(_) and habit.usual() == 0) {
+    text.add("\nWhat's rare or brief isn't killed, and isn't missed if it stays away.\n")
+  }
+
   for id in normal.hidden {
     text.add("The pipes of {label(roles, id)} can't be read by this user, and aren't checked.\n")
   }
@@ -173,9 +177,15 @@ fn behavior(habit: Habit) -> Text {
 
 fn tag(id: RoleId) -> Text { "[{id + 1}]" }
 
-// A role's number and a short form of its command, without folders.
+// A role's number and a short form of its command. Folders are the first thing to go.
 fn label(roles: [Role], id: RoleId) -> Text {
-  words = roles[id].name.words().map(word => word.cut_last('/').1 else word)
+  name = roles[id].name
+  var words = List<Str>()
+  for word in name.words() {
+    keeps_folder = not words.is_empty() and name.size <= label_width
+    words.push(if keeps_folder { word } else { word.cut_last('/').1 else word })
+  }
+
   "{tag(id)} {shortened(words.join(" "))}{fork_note(roles[id])}"
 }
 

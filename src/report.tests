@@ -31,6 +31,8 @@ test "the normal state lists roles and connections" {
     WRITER   READER      CONNECTIONS  BEHAVIOR
     [2] api  [3] ledger  1            steady
 
+    What's rare or brief isn't killed, and isn't missed if it stays away.
+
     """
 }
 

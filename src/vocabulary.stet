@@ -29,7 +29,7 @@ fn Vocabulary.masked(self, command: Str, keeps_numbers: Bool) -> Text {
   for word in command.split_in(separators) {
     end = at + word.size
     shape = shape_of(word)
-    if @words.has(word) and (keeps_numbers or end == program_end) {
+    if @words.has(word) and (keeps_numbers or end <= program_end) {
       name.add(word)
     } else if shape == any_number {
       // A random token may happen to be all digits in one launch.

@@ -13,7 +13,7 @@ def check_tail_recovers(name, script):
     with open(name, "w") as file:
         file.write(script)
     report = Run(*QUICK, "sh", name).finish(1).out
-    assert ("tail -f null", "ok", 0, 0, 0) in outcomes(report), report
+    assert ("tail -f /dev/null", "ok", 0, 0, 0) in outcomes(report), report
     return report
 
 
@@ -23,6 +23,13 @@ sh -c 'while :; do : > /dev/null; done' | cat &
 {SUPERVISOR}
 """)
 assert re.search(r"done +\[\d\] cat +1 ", report), report
+
+# Descriptors that open and close all the time don't hide a pipe that stays.
+report = check_tail_recovers("churning.sh", f"""
+sh -c 'while :; do : 5< churning.sh; done' | cat &
+{SUPERVISOR}
+""")
+assert re.search(r"\] cat +1 +steady", report), report
 
 # Until its exec, each orphan has the command line of the shell that started it.
 check_tail_recovers("orphans.sh", f"""

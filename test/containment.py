@@ -36,6 +36,20 @@ def lookalikes_are_spared():
         os.kill(int(open("pid").read()), signal.SIGKILL)
 
 
+def keeper_is_killed():
+    run = Run("--warmup", "100ms", "--deadline", "1s", "--settle", "1s", "sh", "-c", """
+        (trap '' TERM; exec sleep 301) &
+        sleep 1
+        kill -9 $PPID
+    """)
+    for line in run.process.stderr:
+        if line.startswith("undisturbed run 2"):
+            assert run.marked().count("sleep 301") <= 1, run.marked()
+            break
+    run.process.terminate()
+    run.finish(-signal.SIGTERM)
+
+
 def missing_command():
     run = Run("./no-such-stack").finish(2)
     assert "couldn't be started" in run.err, run.err
@@ -44,4 +58,5 @@ def missing_command():
 for number in [signal.SIGINT, signal.SIGTERM, signal.SIGKILL]:
     stopped_by(number)
 lookalikes_are_spared()
+keeper_is_killed()
 missing_command()

@@ -45,8 +45,8 @@ zombie = start("zombie.sh", "tail -f /dev/null & exec sleep 304")
 
 report = mutual.finish(0).out
 assert outcomes(report) == [
-    ("bash mutual.sh left right *", "ok", 0, 0, 0),
-    ("bash mutual.sh right left *", "ok", 0, 0, 0),
+    ("bash mutual.sh left right ./*", "ok", 0, 0, 0),
+    ("bash mutual.sh right left ./*", "ok", 0, 0, 0),
 ], report
 
 report = named_pipe.finish(1).out
@@ -56,7 +56,7 @@ assert 0.5 <= float(writer[1].rstrip("s")) <= 1.5 and writer[2:] == ("0", "0", "
 assert open("fifo.log").read().count("started") == 2 + 3
 
 report = zombie.finish(1).out
-assert re.search(r"killed: \[2\] tail -f null, never came back", report), report
+assert re.search(r"killed: \[2\] tail -f /dev/null, never came back", report), report
 
 assert "ended by itself" in Run(*QUICK, "true").finish(2).err
 late = start("late.sh", "timeout 1.7 tail -f /dev/null; sleep 305")
