@@ -18,3 +18,38 @@
 4. A worker that routinely comes and goes isn't called a casualty without evidence from the
    undisturbed runs.
 5. Nothing that the tool launched is left running when it ends, however it ends.
+
+## Other rules
+Roles
+- A role is a command line. Words that differed between the undisturbed runs are masked as `*`, and
+  for members that come and go, numbers are masked as `#`.
+- A fork that keeps its parent's command line has a role of its own, and keeps it if it's orphaned.
+- A newcomer whose command line differs from a vacant role's only in its numbers takes that role,
+  and the report says so. If none is vacant, it's a duplicate.
+- A process that changes its command line changes its role. A zombie is dead.
+- A process that's younger than 50 ms when it's last seen is ignored.
+
+What's normal
+- A role is *steady* if its members lasted through every undisturbed run. It *comes and goes* if
+  any left but it kept returning to some count, and is otherwise *rare or brief*.
+- There are no trials if the stack ends by itself, if a role first appears after the warm-up and
+  stays, or if a steady role's count differs between runs.
+- A connection is one writer and one other reader of one pipe. The number of connections between
+  two roles has to hold, and so do the numbers of writers and of readers in them.
+- A steady role may never be short or doubled, and a steady connection may never be missing. Any
+  other dip or surplus, such as extra forks or an unfamiliar process, is abnormal once it has lasted
+  three times as long as the longest undisturbed one, and 250 ms more.
+
+Trials
+- A role gets a trial for each member that it usually has, oldest first. A rare or brief one gets
+  none.
+- A launch gets the deadline and the settling period to look normal with its victim present.
+  Otherwise the trial is "not tested".
+- The stack has to be normal from the deadline to the end of the settling period, with no steady
+  member replaced in that time. The victim's role has to have made up for it by the deadline.
+- In a role that comes and goes, if at least three undisturbed exits came at about the same age, a
+  casualty is a member that died well below that age. Otherwise the casualties are the members that
+  the role was abnormally short of.
+- A survivor is stranded if it holds the pipe through the settling period with nobody of the dead
+  partner's role on the other side.
+- After each launch, every member gets SIGTERM, and SIGKILL two seconds later.
