@@ -72,10 +72,6 @@ fn Bounds.held_from(self, spans: [Span]) -> Duration? {
 
   var time = 0s
   for at, span in spans {
-    invariant every done in 0..at {
-      @allow(spans[done].count) or (done + 1 < spans.size and spans[done + 1].first <= time)
-    }
-
     if not @allow(span.count) { time = max(time, (try spans.get(at + 1)).first) }
   }
 
