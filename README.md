@@ -46,6 +46,7 @@ the stack and prints the trials that were finished.
 ## What it can't see
 - It sees processes and pipes, named or not. It doesn't see sockets, or whether a process does its
   work, or processes that another daemon starts for the stack, as Docker and systemd do.
+- It doesn't reset the stack's files between launches, so have the command do that if it matters.
 - It looks every 20 ms, and about every 100 ms for a thousand processes.
 - A worker that's recycled less often than the deadline and settling period together looks steady,
   so lengthen those to cover its life. NOTES.md has the other rules by which it judges.

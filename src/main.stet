@@ -12,7 +12,7 @@ import ./report
 import ./trial { Trial }
 import ./verdict { Allowance }
 
-// Only a member's own signal goes by pid. Nothing signals a bare pid or a process group.
+// Every signal that's sent by pid goes through the check that it's for a member.
 claim never uses ProcessControl except [launch.Launch.signal]
 
 type Wait = Duration where it > 0s, "has to be more than zero"

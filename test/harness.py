@@ -65,3 +65,12 @@ def outcomes(report):
         (killed, re.sub(r"^[\d.]+s$", "ok", recovery), *map(int, counts))
         for killed, recovery, *counts in table(report)
     ]
+
+
+def check_recovery_beside(name, noise):
+    """Checks that a supervised process recovers cleanly while `noise` runs. Returns the report."""
+    with open(name, "w") as file:
+        file.write(f"{noise} &\nwhile :; do tail -f /dev/null; done\n")
+    report = Run(*QUICK, "sh", name).finish(1).out
+    assert ("tail -f /dev/null", "ok", 0, 0, 0) in outcomes(report), report
+    return report
