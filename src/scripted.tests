@@ -70,6 +70,28 @@ pub fn relay(
   lives
 }
 
+// The same process, showing these titles for these times over and over. It starts `phase` into
+// them. An `N` in a title is a job's number, which starts at `job` and goes up each time around.
+pub fn Life.cycling(
+  self,
+  titles: [(Str, Duration)],
+  phase: Duration = 0s,
+  job: Int = 0,
+) -> List<Life> {
+  var parts = List<Life>(), start = @from - phase, number = job
+  while start < 7s {
+    for (title, length) in titles {
+      member = Member { ..@member, command: title.replace("N", "{number}") }
+      parts.push(Life { member, from: max(start, @from), until: min(start + length, @until) })
+      start += length
+    }
+
+    number += 1
+  }
+
+  parts
+}
+
 pub fn baseline_of(lives: [Life]) -> Baseline { Baseline.learn([recorded(lives), recorded(lives)]) }
 
 // A trial in which the process with the pid `victim` is killed after the first look.

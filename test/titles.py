@@ -1,0 +1,64 @@
+#!/usr/bin/env python3
+"""Real workers that rewrite their command lines to show their state."""
+import os
+import re
+import sys
+
+sys.dont_write_bytecode = True
+from harness import Run, outcomes, table
+
+STACK = os.path.join(os.path.dirname(os.path.abspath(__file__)), "titled_stack.py")
+OPTIONS = ["--warmup", "1s", "--deadline", "2s", "--settle", "1s"]
+
+
+def start(*arguments):
+    return Run(*OPTIONS, sys.executable, STACK, *arguments)
+
+
+def roles(report):
+    """Returns each role's count and behavior."""
+    rows = report.split("\n\n")[0].splitlines()[1:]
+    return [tuple(re.split(r"  +", row)[1:3]) for row in rows]
+
+
+def check_quick_recoveries(report, name, count):
+    rows = [row for row in table(report) if row[0].startswith(name)]
+    assert len(rows) == count, report
+    for _, recovery, *harm in rows:
+        assert re.fullmatch(r"0\.[0-4]\ds", recovery) and harm == ["0", "0", "0"], report
+
+
+def check_healthy(run, workers):
+    report = run.finish(1).out
+    assert roles(report) == [("1", "steady"), (str(workers), "steady")], report
+    check_quick_recoveries(report, "worker", workers)
+    assert outcomes(report)[0][1:] == ("FAILED", 0, 0, 0), report
+    complaints = report.split("\nKilling [1]")[1].split("\n\n")[0].splitlines()[1:]
+    assert [line.split(" [1] ")[0] for line in complaints] == ["  killed:", "  not normal:"], report
+    assert f"recovered in {workers} of {workers + 1} trials" in report, report
+
+
+# The stacks mostly sleep, so they all run at once.
+singles = [start(times) for times in ["0.6,0.1", "0.55,0.3", "1.5,0.4", "0.5,0.02"]]
+three = start("0.3,0.2", "0.5,0.2", "0.7,0.2")
+disconnected = start("0.6,0.1", "--ledger", "--pipe")
+doubled = start("0.6,0.1", "--double")
+stuck = start("0.6,0.1", "--ledger", "--reconnect", "0,1000")
+slow_start = start("--api")
+
+for single in singles:
+    check_healthy(single, 1)
+check_healthy(three, 3)
+
+report = disconnected.finish(1).out
+assert re.search(r"\] worker: \w+ +\[\d\] ledger +1 +steady", report), report
+assert outcomes(report)[1][1:] == ("FAILED", 0, 0, 1), report
+
+report = doubled.finish(1).out
+assert outcomes(report)[1][1:] == ("FAILED", 0, 1, 0), report
+
+report = stuck.finish(1).out
+assert outcomes(report)[2] == ("ledger", "FAILED", 0, 0, 0), report
+
+slow_start.finish(2)
+assert slow_start.out == "" and "try a longer --warmup" in slow_start.err, slow_start.err
