@@ -1,5 +1,5 @@
 import ./baseline { Baseline, NoBaseline }
-import ./scripted { Life, baseline_of, life, observed }
+import ./scripted { Life, baseline_of, life, observed, recorded }
 import ./trial { Findings, Target }
 import ./verdict { Allowance }
 
@@ -37,4 +37,89 @@ test "a worker that shows its state is one steady member, and is back as soon as
 test "a title that comes after the warm-up and stays is refused" {
   api = life(3, "").cycling([("api: starting", 700ms), ("api: ready", 1h)])
   expect baseline_of([boss][..] + api) fails NoBaseline.still_starting(_)
+}
+
+// Ways in which real programs show their state. `W` is the worker's number, and `N` a job's. With
+// `forked`, the workers are forks of a master that always shows the first title.
+table Style     | resting: Str       | working: Str {
+  plain         | "worker: idle"     | "worker: busy"
+  numbered      | "worker W: idle"   | "worker W: busy"
+  numbered_last | "idle --shard W"   | "hard at work --shard W"
+  jobs          | "worker: idle"     | "worker: job N"
+  numbered_jobs | "worker W: load N" | "worker W: save N"
+  gauge         | "worker: 0 active" | "worker: 1 active"
+  forked        | "app"              | "app: busy"
+}
+
+type Ticks = Int where 1 <= it <= 14
+type Shift = Int where 0 <= it <= 27
+data Rhythm { resting: Ticks, working: Ticks }
+type Rhythms = List<Rhythm> where 1 <= it.size <= 3
+type Fate = replaced | renumbered | missing | doubled | disconnected
+data Pool { style: Style, rhythms: Rhythms, changes_titles: Bool }
+
+// A worker writes to the ledger's pipe. `shift` moves its rhythm, and its jobs' numbers.
+fn Pool.worker(
+  self,
+  pid: Int,
+  number: Int,
+  shift: Int,
+  from: Duration = 0s,
+  pipe: Int = 1,
+) -> List<Life> {
+  rhythm = @rhythms[(number - 1) % @rhythms.size]
+  resting = @style.resting.replace("W", "{number}")
+  working = @style.working.replace("W", "{number}")
+  process = life(pid, resting.replace("N", "0"), from, parent: 2, writes: [pipe])
+  if not @changes_titles { return [process] }
+  titles = [(resting[..], 100ms * rhythm.resting), (working[..], 100ms * rhythm.working)]
+  process.cycling(titles, 100ms * (shift * number), job: shift)
+}
+
+fn Pool.stack(self, shift: Int) -> List<Life> {
+  var lives: List<Life> = [
+    life(2, if @style is :forked { "app" } else { "boss" }),
+    life(3, "ledger", reads: [1]),
+  ]
+  for at in 0..@rhythms.size { lives += @worker(10 + at, at + 1, shift) }
+  lives
+}
+
+fn Pool.baseline(self, shifts: [Shift; 3]) -> Baseline {
+  Baseline.learn([recorded(@stack(shifts[0])), recorded(@stack(shifts[1]))])
+}
+
+// What's found when the first worker is killed, apart from how roles are spelled.
+fn Pool.findings(self, shifts: [Shift; 3], fate: Fate, delay: Duration) -> Findings {
+  shift = shifts[2]
+  newcomers: List<Life> = match fate {
+    :replaced => @worker(20, 1, shift + 1, delay)
+    :renumbered => @worker(20, 7, shift + 1, delay)
+    :missing => []
+    :doubled => @worker(20, 1, shift + 1, delay) + @worker(21, 1, shift + 2, delay)
+    :disconnected => @worker(20, 1, shift + 1, delay, pipe: 2)
+  }
+
+  found = findings(@baseline(shifts), @stack(shift) + newcomers, 10)
+  Findings { ..found, roles: [], stand_ins: [] }
+}
+
+test "changing titles makes no difference to what's learned, or to what a trial finds" (
+  style: Style,
+  rhythms: Rhythms,
+  shifts: [Shift; 3],
+  fate: Fate,
+  delay: Ticks,
+) {
+  changing = Pool { style, rhythms, changes_titles: true }
+  fixed = Pool { ..changing, changes_titles: false }
+  expect changing.baseline(shifts).habits == fixed.baseline(shifts).habits
+
+  found = changing.findings(shifts, fate, 100ms * delay)
+  expect found == fixed.findings(shifts, fate, 100ms * delay)
+  if fate is :replaced | :renumbered {
+    expect found.verdict == :recovered(100ms * delay)
+  } else {
+    expect found.verdict is :not_recovered(_)
+  }
 }
