@@ -8,6 +8,8 @@
   original count is zero.
 - **Is the launched command itself a member?** It's taken to be one, so a stack whose top
   supervisor has nobody to restart it fails that one trial.
+- **Do a master and its forks share a role if they share a title?** They're taken not to, as with
+  any other command line, or an extra worker could hide a missing master.
 
 ## Rules that must always hold
 1. Nothing is killed but processes that descend from the tool's own launch, even if a process ID is
@@ -18,6 +20,9 @@
 4. A worker that routinely comes and goes isn't called a casualty without evidence from the
    undisturbed runs.
 5. Nothing that the tool launched is left running when it ends, however it ends.
+6. My stack is never failed or refused because a member moves between titles that it also moved
+   between undisturbed.
+7. A missing, doubled or disconnected member fails the trial, whichever title it shows.
 
 ## Other rules
 Roles
@@ -26,8 +31,19 @@ Roles
 - A fork that keeps its parent's command line has a role of its own, and keeps it if it's orphaned.
 - A newcomer whose command line differs from a vacant role's only in its numbers takes that role,
   and the report says so. If none is vacant, it's a duplicate.
-- A process that changes its command line changes its role. A zombie is dead.
+- A process that changes its command line changes its role, unless it moves between that role's
+  titles. A zombie is dead.
 - A process that's younger than 50 ms when it's last seen is ignored.
+
+Titles
+- A role's *titles* are the command lines that an undisturbed member went back and forth between. One
+  that it only started with, or only ended up in, isn't among them.
+- If the members live through their runs, one may show a change and another the change back. A
+  member that comes and goes has to show both itself.
+- Any of the titles fills the role, and members that share a title share a role. The role is named
+  for the one that was shown the longest.
+- A number in a title is masked as `#`, unless all of the member's titles have it, as in
+  `shard 1: idle`, or the member came back to that very title.
 
 What's normal
 - A role is *steady* if its members lasted through every undisturbed run. It *comes and goes* if

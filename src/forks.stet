@@ -6,24 +6,26 @@ import ./recording { Member, Recording, blink }
 // A depth follows the tree until it has held for longer than a blink, and is then fixed. So a
 // daemon that forks to detach itself ends up at depth 0, but a worker isn't promoted when its
 // master dies.
-data Standing { member: Frozen<Member>, depth: Int, since: Duration, is_fixed: Bool }
+data Standing { member: Frozen<Member>, kin: Text, depth: Int, since: Duration, is_fixed: Bool }
 
-// Returns the depth of each member of each frame.
-pub fn depths(run: Recording) -> List<List<Int>> {
+// Returns the depth of each member of each frame. Command lines that have the same kin count as
+// one, so that a change of title changes no depth.
+pub fn depths(run: Recording, kin_of: fn(Str) -> Text) -> List<List<Int>> {
   var previous = Map<ProcessId, Standing>(), all_depths = List<List<Int>>()
   for index, frame in run.frames {
-    var by_pid = Map<Int, Standing>(), commands = Set<Str>()
+    var by_pid = Map<Int, Standing>(), commands = Set<Text>()
     for member in frame.members {
-      var depth = depth_below(by_pid.get(member.parent_pid), member)
+      kin = kin_of(member.command)
+      var depth = depth_below(by_pid.get(member.parent_pid), member, kin)
 
       // A fork on its way to an exec may already have lost its parent, or left its session.
       is_new_fork = not member.has_run_exec and member.id.age_at(run.origin + frame.last) <= blink
-      if is_new_fork and commands.has(member.command) { depth = max(depth, 1) }
-      commands.add(member.command)
+      if is_new_fork and commands.has(kin) { depth = max(depth, 1) }
+      commands.add(kin)
 
-      var standing = Standing { member, depth, since: frame.first, is_fixed: index == 0 }
+      var standing = Standing { member, kin, depth, since: frame.first, is_fixed: index == 0 }
       if previous.get(member.id) is some(before)
-          and before.member.command == member.command
+          and before.kin == kin
           and (before.is_fixed or before.depth == standing.depth) {
         standing = Standing { ..before, member }
       }
@@ -40,8 +42,8 @@ pub fn depths(run: Recording) -> List<List<Int>> {
 }
 
 // A fork that has started a session of its own has detached itself.
-fn depth_below(parent: Standing?, member: Member) -> Int {
+fn depth_below(parent: Standing?, member: Member, kin: Str) -> Int {
   above = parent else return 0
-  is_fork = above.member.command == member.command and above.member.session == member.session
+  is_fork = above.kin == kin and above.member.session == member.session
   if is_fork { above.depth + 1 } else { 0 }
 }

@@ -2,9 +2,11 @@
 // new.
 import ./forks
 import ./recording { Frame, Member, Recording }
+import ./titles { Naming, Titles }
 import ./vocabulary { Vocabulary }
 
-// `name` is a command line with its changing parts masked. `depth` is as src/forks.stet has it.
+// `name` is a command line with its changing parts masked, or the main one of several titles.
+// `depth` is as src/forks.stet has it.
 pub data Role { name: Text, depth: Int }
 
 // A position in a list of roles. Those of the undisturbed runs come first in every such list.
@@ -26,17 +28,13 @@ data Names { exact: Role, family: Role }
 data Seat { role: RoleId, count: Int }
 
 // The roles of the undisturbed runs, in the order in which they first appeared.
-pub type Roster {
-  vocabulary: Vocabulary,
-  ids: Map<Role, RoleId>,
-  seats_by_family: Map<Role, List<Seat>>,
-}
+pub type Roster { titles: Titles, ids: Map<Role, RoleId>, seats_by_family: Map<Role, List<Seat>> }
 
 pub fn Roster.learn(runs: [Recording]) -> Roster {
-  vocabulary = Vocabulary.learn(runs.map(run => commands_in(run)))
+  titles = Titles.learn(runs, Vocabulary.learn(runs.map(run => commands_in(run))))
   var fewest: Map<Role, Int>? = none, seen = Set<Names>()
   for run in runs {
-    each_named_frame(vocabulary, run, (_, names) => {
+    each_named_frame(titles, run, (_, names) => {
       var counts = Map<Role, Int>()
       for one in names {
         counts.increment(one.exact)
@@ -58,7 +56,7 @@ pub fn Roster.learn(runs: [Recording]) -> Roster {
     }
   }
 
-  Roster { vocabulary, ids, seats_by_family }
+  Roster { titles, ids, seats_by_family }
 }
 
 pub fn Roster.roles(self) -> List<Role> { @ids.keys() }
@@ -66,7 +64,7 @@ pub fn Roster.roles(self) -> List<Role> { @ids.keys() }
 // Gives a role to each member of each frame. A member that fits no known role gets a new one.
 pub fn Roster.cast(self, run: Recording) -> Play {
   var ids = copy @ids, scenes = List<Scene>()
-  each_named_frame(@vocabulary, run, (frame, names) => {
+  each_named_frame(@titles, run, (frame, names) => {
     known = names.map(one => @ids.get(one.exact) else @ids.get(one.family))
     var filled = Map<RoleId, Int>(), actors = List<Actor>()
     for role in known.filter_map(found => found) { filled.increment(role) }
@@ -111,16 +109,14 @@ fn commands_in(run: Recording) -> Set<Text> {
 }
 
 // Passes each frame to `visit`, along with the names of its members.
-fn each_named_frame(vocabulary: Vocabulary, run: Recording, visit: fn(Frame, [Names])) {
-  named = Map.of_pairs(commands_in(run).map(command => {
-    (command, (vocabulary.exact_name(command), vocabulary.family_name(command)))
-  }))
+fn each_named_frame(titles: Titles, run: Recording, visit: fn(Frame, [Names])) {
+  named = Map.of_pairs(commands_in(run).map(command => (command, titles.naming(command))))
 
-  for index, depths in forks.depths(run) {
+  for index, depths in forks.depths(run, command => named[command].kin) {
     frame = run.frames[index]
     var names = List<Names>()
     for at, member in frame.members {
-      (exact, family) = named[member.command]
+      Naming { exact, family, .. } = named[member.command]
       depth = depths[at]
       names.push(Names { exact: Role { name: exact, depth }, family: Role { name: family, depth } })
     }

@@ -96,8 +96,12 @@ pub fn baseline_of(lives: [Life]) -> Baseline { Baseline.learn([recorded(lives),
 
 // A trial in which the process with the pid `victim` is killed after the first look.
 pub fn observed(normal: Baseline, lives: [Life], victim: Int) -> Observation {
-  cut_short =
-    lives.map(one => if one.member.id.pid == victim { Life { ..one, until: 1ms } } else { one })
+  cut_short = lives.map(one => if one.member.id.pid == victim {
+    Life { ..one, until: min(one.until, 1ms) }
+  } else {
+    one
+  })
+
   killed = lives.first_where(one => one.member.id.pid == victim) else panic("no such victim")
   Observation.new(normal, normal.roster.cast(recorded(cut_short)), killed.member.id)
 }

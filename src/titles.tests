@@ -1,7 +1,8 @@
 import ./baseline { Baseline, NoBaseline }
-import ./scripted { Life, baseline_of, life, observed, recorded }
+import ./roles { Role }
+import ./scripted { Life, baseline_of, life, observed, recorded, relay }
 import ./trial { Findings, Target }
-import ./verdict { Allowance }
+import ./verdict { Allowance, Lapse }
 
 const allowance = Allowance { deadline: 4s, settle: 2s }
 const boss = life(2, "boss")
@@ -122,4 +123,54 @@ test "changing titles makes no difference to what's learned, or to what a trial 
   } else {
     expect found.verdict is :not_recovered(_)
   }
+}
+
+fn showing(titles: [(Str, Duration)]) -> List<Life> { life(3, "").cycling(titles) }
+
+test "a title that a worker starts with, or ends up in, isn't one that it moves between" {
+  back_and_forth = [("idle", 500ms), ("busy", 500ms), ("idle", 500ms), ("busy", 500ms)]
+  expect baseline_of(
+    showing([("starting", 700ms)][..] + back_and_forth + [("idle", 1h)])
+  ) fails NoBaseline.still_starting(Role { name: "idle", .. })
+  expect baseline_of(showing(back_and_forth[..] + [("stuck", 1h)])) fails NoBaseline.still_starting(
+    Role { name: "stuck", .. }
+  )
+}
+
+test "one run may show a change of title, and another the change back" {
+  runs = [showing([("idle", 4s), ("busy", 4s)]), showing([("busy", 3s), ("idle", 4s)])]
+  expect Baseline.learn(runs.map(run => recorded(run))).steady_counts() == [1]
+}
+
+test "members that share a title share a role, though one of them never changes its own" {
+  saver = life(4, "").cycling([("worker: idle", 1s), ("worker: saving", 1s)])
+  expect baseline_of(worker(3) + saver + [life(5, "worker: idle")]).steady_counts() == [3]
+}
+
+test "a second copy of one shard doesn't make up for another, whichever title it shows" {
+  style = each(Style.numbered, :numbered_last, :numbered_jobs)
+  rhythm = Rhythm { resting: 3, working: 2 }
+  pool = Pool { style, rhythms: [rhythm, rhythm], changes_titles: true }
+  found = findings(pool.baseline([0, 1, 2]), pool.stack(2) + pool.worker(20, 2, 40, 100ms), 10)
+  expect found.verdict is :not_recovered(_)
+  expect found.duplicates.map(duplicate => (duplicate.role, duplicate.extra)) == [(3, 1)]
+}
+
+test "an orphaned fork that changes its title doesn't become its master" {
+  forks = life(3, "", parent: 2).cycling([("app", 300ms), ("app: busy", 300ms)])
+  stack = [life(2, "app")][..] + forks
+  expect findings(baseline_of(stack), stack, 2).verdict
+    == :not_recovered([Lapse { feature: :role(0), final_count: 0, settled_at: none }])
+}
+
+test "workers that come and go have one role for their titles too" {
+  shifts = relay(100, "", 1s, 1s).flat_map(one => one.cycling([("idle", 300ms), ("busy", 200ms)]))
+  expect baseline_of(shifts).habits == baseline_of(relay(100, "idle", 1s, 1s)).habits
+}
+
+test "two programs that start one another keep their own roles" {
+  starts_right = life(4, "", 1s, 2s).cycling([("left", 100ms), ("right", 1h)])
+  starts_left = life(5, "", 3s, 4s).cycling([("right", 100ms), ("left", 1h)])
+  normal = baseline_of([life(2, "left"), life(3, "right")][..] + starts_right + starts_left)
+  expect normal.roster.roles().map(role => role.name) == ["left", "right"]
 }

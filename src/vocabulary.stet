@@ -17,16 +17,25 @@ pub fn Vocabulary.learn(runs: [Set<Text>]) -> Vocabulary {
 }
 
 // Masks the words that differed between runs.
-pub fn Vocabulary.exact_name(self, command: Str) -> Text { @masked(command, keeps_numbers: true) }
+pub fn Vocabulary.exact_name(self, command: Str) -> Text { @masked(command, _ => true) }
 
 // Masks every number too, so that `worker 1` and `worker 2` have one name.
-pub fn Vocabulary.family_name(self, command: Str) -> Text { @masked(command, keeps_numbers: false) }
+pub fn Vocabulary.family_name(self, command: Str) -> Text { @masked(command, _ => false) }
 
-fn Vocabulary.masked(self, command: Str, keeps_numbers: Bool) -> Text {
+// Masks the numbers in just those words whose positions are in `mask`.
+pub fn Vocabulary.name_with_mask(self, command: Str, mask: [Int]) -> Text {
+  @masked(command, position => not mask.has(position))
+}
+
+// Whether every run had this word.
+pub fn Vocabulary.knows(self, word: Str) -> Bool { @words.has(word) }
+
+fn Vocabulary.masked(self, command: Str, keeps_numbers_at: fn(Int) -> Bool) -> Text {
   // The program's own name is never hidden, or every unfamiliar program would look alike.
   program_end = command.find_or_end(' ')
   var name = "", at = 0
-  for word in command.split_in(separators) {
+  for position, word in words_in(command) {
+    keeps_numbers = keeps_numbers_at(position)
     end = at + word.size
     shape = shape_of(word)
     if @words.has(word) and (keeps_numbers or end <= program_end) {
@@ -59,10 +68,16 @@ fn shape_of(word: Str) -> Text {
   shape
 }
 
+pub fn words_in(command: Str) -> List<Str> { command.split_in(separators).list() }
+
+pub fn words_in_all(commands: [Text]) -> Set<Text> {
+  common(commands.map(command => words_of(Set.of([command]))))
+}
+
 fn words_of(commands: Set<Text>) -> Set<Text> {
   var words = Set<Text>()
   for command in commands {
-    for word in command.split_in(separators) { words.add(word) }
+    for word in words_in(command) { words.add(word) }
   }
 
   words
