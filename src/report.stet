@@ -31,10 +31,15 @@ fn role_table(normal: Baseline, roles: [Role]) -> Text {
   var rows: List<List<Text>> = [["ROLE", "COUNT", "BEHAVIOR", "COMMAND"]]
   for id, role in roles {
     habit = normal.habit(:role(id))
-    rows.push([tag(id), count_text(habit), behavior(habit), role.name + fork_note(role)])
+    command = titles_text(normal.roster.titles_of(id)) + fork_note(role)
+    rows.push([tag(id), count_text(habit), behavior(habit), command])
   }
 
   unicode.format_table(rows, [])
+}
+
+fn titles_text(titles: [Text]) -> Text {
+  titles.join(" | ") + if titles.size > 1 { " ({titles.size} titles)" } else { "" }
 }
 
 fn link_table(normal: Baseline, roles: [Role]) -> Text {

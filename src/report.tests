@@ -1,4 +1,4 @@
-import ./scripted { Life, life, observed, recorded }
+import ./scripted { Life, baseline_of, life, observed, recorded, relay }
 import ./verdict { Allowance }
 
 fn stack() -> List<Life> {
@@ -32,6 +32,22 @@ test "the normal state lists roles and connections" {
     [2] api  [3] ledger  1            steady
 
     What's rare or brief isn't killed, and isn't missed if it stays away.
+
+    """
+}
+
+test "a role with several titles lists them, the longest shown first" {
+  worker = life(2, "").cycling([("worker 1: job N", 200ms), ("worker 1: idle", 600ms)])
+  mailers = relay(100, "", 1200ms, 1s).flat_map(one => {
+    one.cycling([("mailer 1: idle", 200ms), ("mailer 1: sending", 400ms)])
+  })
+
+  expect normal_state(baseline_of(worker + mailers)) == """
+    ROLE  COUNT  BEHAVIOR        COMMAND
+    [1]   1      steady          worker 1: idle | worker 1: job # (2 titles)
+    [2]   1      comes and goes  mailer #: sending | mailer #: idle (2 titles)
+
+    No pipes connect the members.
 
     """
 }

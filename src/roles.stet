@@ -28,7 +28,12 @@ data Names { exact: Role, family: Role }
 data Seat { role: RoleId, count: Int }
 
 // The roles of the undisturbed runs, in the order in which they first appeared.
-pub type Roster { titles: Titles, ids: Map<Role, RoleId>, seats_by_family: Map<Role, List<Seat>> }
+pub type Roster {
+  titles: Titles,
+  ids: Map<Role, RoleId>,
+  seats_by_family: Map<Role, List<Seat>>,
+  titles_by_role: Map<RoleId, List<Text>>,
+}
 
 pub fn Roster.learn(runs: [Recording]) -> Roster {
   titles = Titles.learn(runs, Vocabulary.learn(runs.map(run => commands_in(run))))
@@ -47,19 +52,24 @@ pub fn Roster.learn(runs: [Recording]) -> Roster {
 
   always_filled = fewest else Map()
   var ids = Map<Role, RoleId>(), seats_by_family = Map<Role, List<Seat>>()
+  var titles_by_role = Map<RoleId, List<Text>>()
   for names in seen {
     if always_filled.get(names.exact) is some(count) {
       role = id_of(edit ids, names.exact)
       seats_by_family.get_or_insert(names.family, []).push_unique(Seat { role, count })
+      titles_by_role[role] = titles.known_as(names.exact.name)
     } else {
-      _ = id_of(edit ids, names.family)
+      titles_by_role[id_of(edit ids, names.family)] = titles.families_known_as(names.family.name)
     }
   }
 
-  Roster { titles, ids, seats_by_family }
+  Roster { titles, ids, seats_by_family, titles_by_role }
 }
 
 pub fn Roster.roles(self) -> List<Role> { @ids.keys() }
+
+// Returns what fills a role: its name, and then any other titles.
+pub fn Roster.titles_of(self, role: RoleId) -> [Text] { @titles_by_role[role] }
 
 // Gives a role to each member of each frame. A member that fits no known role gets a new one.
 pub fn Roster.cast(self, run: Recording) -> Play {

@@ -17,27 +17,27 @@ pub type Titles {
   main_families: Map<Text, Text>,
 }
 
-// A title as one process showed it, and for how long in all.
-data Sighting { command: Text, mask: List<Int>, title: Text, time: Duration }
+// A command that one process had in a cycle, and for how long in all.
+data Sighting { command: Text, mask: List<Int>, time: Duration }
 
 pub fn Titles.learn(runs: [Recording], vocabulary: Vocabulary) -> Titles {
   cycles = history.cycles(history.histories(runs), vocabulary)
   by_cycle = cycles.map(cycle => sightings_in(cycle, vocabulary))
-  sightings = by_cycle.flat_map(of_one => of_one)
-  masks = Set.of(sightings.map(one => one.mask))
-  known = Set.of(sightings.map(one => one.title))
+  var masks = Set<List<Int>>(), known = Set<Text>()
+  for sightings in by_cycle {
+    for one in sightings {
+      masks.add(one.mask)
+      known.add(vocabulary.name_with_mask(one.command, one.mask))
+    }
+  }
 
-  // One process's `job 7` is another's `job #`, and then they share a title.
-  overlaps = Set.of(sightings.map(one => one.command[..])).map(command => {
-    masks.map(mask => vocabulary.name_with_mask(command, mask)).filter(title => known.has(title))
+  main_titles = main_names(by_cycle, command => {
+    title_of(command, vocabulary, masks, title => known.has(title))
+      else panic("a command fits the title that was made from it")
   })
 
-  Titles {
-    vocabulary,
-    masks,
-    main_titles: main_names(by_cycle, one => one.title, overlaps),
-    main_families: main_names(by_cycle, one => vocabulary.family_name(one.command), []),
-  }
+  main_families = main_names(by_cycle, command => vocabulary.family_name(command))
+  Titles { vocabulary, masks, main_titles, main_families }
 }
 
 // A number may tell members apart, as in `shard 1: idle`, or be new each time, as in `job 17`. It's
@@ -46,33 +46,39 @@ fn sightings_in(cycle: History, vocabulary: Vocabulary) -> List<Sighting> {
   by_command = cycle.showings.group_by(showing => showing.command)
   constant = words_in_all(by_command.keys())
   by_command.map((command, showings) => {
-    var mask = List<Int>()
+    var mask = List<Int>(), time = 0s
     for at, word in words_in(command) {
       has_recurred = showings.size > 1 and vocabulary.knows(word)
       if not constant.has(word) and not has_recurred { mask.push(at) }
     }
 
-    var time = 0s
     for showing in showings { time += showing.last - showing.first }
-    Sighting { command, mask, title: vocabulary.name_with_mask(command, mask), time }
+    Sighting { command, mask, time }
   })
 }
 
-// Groups the names that share a cycle or an overlap, and leads from each to the one of its group
-// that was shown the longest. The map has the longest shown first.
-fn main_names(
-  by_cycle: [List<Sighting>],
-  name_of: fn(Sighting) -> Text,
-  overlaps: [List<Text>],
-) -> Map<Text, Text> {
-  var times = Map<Text, Duration>(), linked = copy overlaps
+// Returns the most general title that a command fits, so that `job 7` gives way to `job #`.
+fn title_of(
+  command: Str,
+  vocabulary: Vocabulary,
+  masks: Set<List<Int>>,
+  is_title: fn(Str) -> Bool,
+) -> Text? {
+  names = masks.map(mask => vocabulary.name_with_mask(command, mask))
+  names.filter(name => is_title(name)).max_by(title => title.count("#"))
+}
+
+// Groups the names that share a cycle, and leads from each to the one of its group that was shown
+// the longest. The map has the longest shown first.
+fn main_names(by_cycle: [List<Sighting>], name_of: fn(Str) -> Text) -> Map<Text, Text> {
+  var times = Map<Text, Duration>(), round_trips = List<List<Text>>()
   for sightings in by_cycle {
-    names = sightings.map(one => name_of(one))
+    names = sightings.map(one => name_of(one.command))
     for at, name in names { times.get_or_insert(name, 0s) += sightings[at].time }
-    linked.push(names)
+    round_trips.push(names + names.reversed())
   }
 
-  group_of = history.circuits(linked.map(names => names + names.reversed()))
+  group_of = history.circuits(round_trips)
   var main_of_group = Map<Int, Text>(), main = Map<Text, Text>()
   for name in times.keys().sorted_by(one => 0s - times[one]) {
     main[name] = main_of_group.get_or_insert(group_of[name], name)
@@ -82,15 +88,29 @@ fn main_names(
 }
 
 pub fn Titles.naming(self, command: Str) -> Naming {
-  exact = @vocabulary.exact_name(command)
+  title = title_of(command, @vocabulary, @masks, name => @main_titles.has(name))
+  main_title = title.map(found => copy @main_titles[found])
   family = @vocabulary.family_name(command)
-  main_title = @masks
-    .filter_map(mask => copy @main_titles.get(@vocabulary.name_with_mask(command, mask)))
-    .first()
   main_family = @main_families.get(family)
   Naming {
-    exact: main_title else exact,
+    exact: main_title else @vocabulary.exact_name(command),
     family: main_family else family,
     kin: main_title else main_family else command,
   }
+}
+
+// Each of these returns a name, and then the other titles that are taken for it.
+pub fn Titles.known_as(self, exact: Str) -> List<Text> { group_named(exact, @main_titles) }
+
+pub fn Titles.families_known_as(self, family: Str) -> List<Text> {
+  group_named(family, @main_families)
+}
+
+fn group_named(name: Str, mains: Map<Text, Text>) -> List<Text> {
+  var group: List<Text> = [name]
+  for title, main in mains {
+    if main == name and title != name { group.push(title) }
+  }
+
+  group
 }

@@ -31,6 +31,7 @@ def check_quick_recoveries(report, name, count):
 def check_healthy(run, workers):
     report = run.finish(1).out
     assert roles(report) == [("1", "steady"), (str(workers), "steady")], report
+    assert "worker: idle | worker: busy (2 titles)\n" in report, report
     check_quick_recoveries(report, "worker", workers)
     assert outcomes(report)[0][1:] == ("FAILED", 0, 0, 0), report
     complaints = report.split("\nKilling [1]")[1].split("\n\n")[0].splitlines()[1:]
