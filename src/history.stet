@@ -1,7 +1,7 @@
 // The command lines that each process had, and which of them it went back and forth between.
 import graph
 import ./lineage { ProcessId }
-import ./recording { Recording }
+import ./recording { Recording, blink }
 import ./vocabulary { Vocabulary }
 
 // A series of looks that found one process with one command line.
@@ -20,6 +20,11 @@ pub fn histories(runs: [Recording]) -> List<History> {
   }
 
   all
+}
+
+// Whether the recording's start or end cut the showing off too soon to tell what it was.
+pub fn Showing.is_at_edge(self, run: Recording) -> Bool {
+  @last <= blink or @first >= run.length() - blink
 }
 
 fn showings_in(run: Recording) -> Map<ProcessId, List<Showing>> {

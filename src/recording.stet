@@ -83,3 +83,33 @@ pub fn Recording.without_glimpses(self) -> Recording {
 
   Recording { origin: @origin, frames }
 }
+
+// A time, from `first` to `last`, in which a process is taken to have had `command`.
+pub data Alias { id: ProcessId, command: Text, first: Duration, last: Duration }
+
+// A frame is split where an alias ends. One has to begin with a frame, as any change does.
+pub fn Recording.with_aliases(self, aliases: [Alias]) -> Recording {
+  var frames = List<Frame>()
+  for frame in @frames {
+    var current = aliases.filter(alias => alias.first <= frame.first <= alias.last)
+    var first = frame.first
+    loop {
+      last = min(frame.last, current.map(alias => alias.last).min() else frame.last)
+      commands = Map.of(current, alias => (alias.id, alias.command))
+      members = frame.members.map(member => {
+        if commands.get(member.id) is some(command) {
+          Frozen.of(Member { ..member.value, command })
+        } else {
+          member
+        }
+      })
+
+      frames.push(Frame { first, last, members })
+      if last == frame.last { break }
+      current.retain(alias => alias.last > last)
+      first = last
+    }
+  }
+
+  Recording { origin: @origin, frames }
+}

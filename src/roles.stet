@@ -119,7 +119,8 @@ fn commands_in(run: Recording) -> Set<Text> {
 }
 
 // Passes each frame to `visit`, along with the names of its members.
-fn each_named_frame(titles: Titles, run: Recording, visit: fn(Frame, [Names])) {
+fn each_named_frame(titles: Titles, recorded: Recording, visit: fn(Frame, [Names])) {
+  run = titles.with_grace(recorded)
   named = Map.of_pairs(commands_in(run).map(command => (command, titles.naming(command))))
 
   for index, depths in forks.depths(run, command => named[command].kin) {

@@ -1,7 +1,7 @@
 // Some members show their state by rewriting their command lines. This learns which *titles* belong
 // together, and gives them one name, so that nothing else has to know of them.
 import ./history { History }
-import ./recording { Recording }
+import ./recording { Alias, Recording, blink }
 import ./vocabulary { Vocabulary, words_in, words_in_all }
 
 // A command's names, as src/vocabulary.stet has them, but with each title taken for its group's
@@ -10,18 +10,21 @@ pub data Naming { exact: Text, family: Text, kin: Text }
 
 // A title is a command's name with the numbers masked in some of its words, and `masks` has the
 // positions of those. The maps lead from each title, and each title's family, to the main one.
+// `familiar` has the families of the commands that the undisturbed runs had.
 pub type Titles {
   vocabulary: Vocabulary,
   masks: Set<List<Int>>,
   main_titles: Map<Text, Text>,
   main_families: Map<Text, Text>,
+  familiar: Set<Text>,
 }
 
 // A command that one process had in a cycle, and for how long in all.
 data Sighting { command: Text, mask: List<Int>, time: Duration }
 
 pub fn Titles.learn(runs: [Recording], vocabulary: Vocabulary) -> Titles {
-  cycles = history.cycles(history.histories(runs), vocabulary)
+  histories = history.histories(runs)
+  cycles = history.cycles(histories, vocabulary)
   by_cycle = cycles.map(cycle => sightings_in(cycle, vocabulary))
   var masks = Set<List<Int>>(), known = Set<Text>()
   for sightings in by_cycle {
@@ -37,7 +40,23 @@ pub fn Titles.learn(runs: [Recording], vocabulary: Vocabulary) -> Titles {
   })
 
   main_families = main_names(by_cycle, command => vocabulary.family_name(command))
-  Titles { vocabulary, masks, main_titles, main_families }
+  familiar =
+    Set.of(telling_commands(histories, runs).map(command => vocabulary.family_name(command)))
+  Titles { vocabulary, masks, main_titles, main_families, familiar }
+}
+
+// What's only seen at the edge of a run is left out, so that it gets the grace of an unfamiliar
+// title. It may be a rare title, which mustn't unsettle the role, or one from the member's start,
+// which mustn't fill it.
+fn telling_commands(histories: [History], runs: [Recording]) -> Set<Text> {
+  var commands = Set<Text>()
+  for one in histories {
+    for showing in one.showings {
+      if not showing.is_at_edge(runs[one.run]) { commands.add(showing.command) }
+    }
+  }
+
+  commands
 }
 
 // A number may tell members apart, as in `shard 1: idle`, or be new each time, as in `job 17`. It's
@@ -87,9 +106,12 @@ fn main_names(by_cycle: [List<Sighting>], name_of: fn(Str) -> Text) -> Map<Text,
   main
 }
 
+fn Titles.main_title(self, command: Str) -> Text? {
+  @main_titles[try title_of(command, @vocabulary, @masks, name => @main_titles.has(name))]
+}
+
 pub fn Titles.naming(self, command: Str) -> Naming {
-  title = title_of(command, @vocabulary, @masks, name => @main_titles.has(name))
-  main_title = title.map(found => copy @main_titles[found])
+  main_title = @main_title(command)
   family = @vocabulary.family_name(command)
   main_family = @main_families.get(family)
   Naming {
@@ -97,6 +119,48 @@ pub fn Titles.naming(self, command: Str) -> Naming {
     family: main_family else family,
     kin: main_title else main_family else command,
   }
+}
+
+// A member with titles keeps its role for the first blink of a stay in unfamiliar ones. This
+// returns the run as if it had kept its last title for that long.
+pub fn Titles.with_grace(self, run: Recording) -> Recording {
+  var aliases = List<Alias>()
+  for one in history.histories([run]) {
+    if one.showings.size == 1 { continue }
+    stays = one.showings.chunks_by(showing => @is_familiar(showing.command))
+    for at, stay in stays {
+      if @is_familiar(stay[0].command) { continue }
+      (first, last) = (stay[0].first, stay[stay.size - 1].last)
+
+      // If the recording began in the stay, the next title tells whose it is.
+      neighbor = if at > 0 {
+        stays[at - 1].last()
+      } else if first == 0s and last <= blink {
+        stays.get(1)?.first()
+      } else {
+        none
+      }
+
+      if neighbor is some(showing) and @is_title(showing.command) {
+        aliases.push(Alias {
+          id: one.id,
+          command: showing.command,
+          first,
+          last: min(last, first + blink),
+        })
+      }
+    }
+  }
+
+  run.with_aliases(aliases)
+}
+
+fn Titles.is_title(self, command: Str) -> Bool {
+  @main_families.has(@vocabulary.family_name(command)) or @main_title(command) is not none
+}
+
+fn Titles.is_familiar(self, command: Str) -> Bool {
+  @familiar.has(@vocabulary.family_name(command)) or @is_title(command)
 }
 
 // Each of these returns a name, and then the other titles that are taken for it.

@@ -1,4 +1,5 @@
 import ./baseline { Baseline, NoBaseline }
+import ./recording { Member }
 import ./roles { Role }
 import ./scripted { Life, baseline_of, life, observed, recorded, relay }
 import ./trial { Findings, Target }
@@ -173,4 +174,63 @@ test "two programs that start one another keep their own roles" {
   starts_left = life(5, "", 3s, 4s).cycling([("right", 100ms), ("left", 1h)])
   normal = baseline_of([life(2, "left"), life(3, "right")][..] + starts_right + starts_left)
   expect normal.roster.roles().map(role => role.name) == ["left", "right"]
+}
+
+// The lives, with `title` in place of their own for a time.
+fn interrupted(lives: [Life], title: Str, from: Duration, until: Duration) -> List<Life> {
+  around = lives.flat_map(one => [
+    Life { ..one, until: min(one.until, from) },
+    Life { ..one, from: max(one.from, until) },
+  ])
+  around + [Life { member: Member { ..lives[0].member, command: title }, from, until }]
+}
+
+fn beside_ledger(lives: [Life]) -> List<Life> { [boss, life(9, "ledger")][..] + lives }
+
+// What's found if the ledger is killed and comes back, while these do as they do.
+fn after_ledger_dies(normal: Baseline, lives: [Life]) -> Findings {
+  findings(normal, beside_ledger(lives) + [life(10, "ledger", 100ms)], 9)
+}
+
+type Tick = Int where 1 <= it <= 60
+
+test "an unfamiliar title is allowed for as long as an unfamiliar process is" (
+  start: Tick,
+  length: Ticks,
+) {
+  (from, until) = (100ms * start, 100ms * (start + length))
+  normal = baseline_of(beside_ledger(worker(3)))
+  retitled = after_ledger_dies(normal, interrupted(worker(3), "worker: reconnecting", from, until))
+  stranger = after_ledger_dies(normal, worker(3) + [life(4, "pager", from, until)])
+  expect retitled.losses == stranger.losses and retitled.duplicates == []
+  if stranger.verdict is :recovered(_) {
+    expect retitled.verdict == stranger.verdict
+  } else {
+    expect retitled.verdict is :not_recovered(_)
+  }
+}
+
+test "a member keeps its role for 250 ms of unfamiliar titles, however many, and then loses it" {
+  one_title = interrupted(worker(3), "worker: reconnecting", 5s, 1h)
+  lives = each(one_title, interrupted(one_title, "worker: giving up", 5200ms, 1h))
+  normal = baseline_of(beside_ledger(worker(3)))
+  spans = observed(normal, beside_ledger(lives), 9).timelines[:role(1)]
+  expect spans.map(span => (span.count, span.first, span.last))
+    == [(1, 0s, 5250ms), (0, 5250ms, 6s)]
+  expect after_ledger_dies(normal, lives).verdict is :not_recovered(_)
+}
+
+test "there's no grace for a member that has one title, or for another role's command" {
+  (lives, title) = each((showing([("worker", 1h)]), "worker: odd"), (worker(3), "boss"))
+  normal = baseline_of(beside_ledger(lives))
+  expect after_ledger_dies(normal, interrupted(lives, title, 5s, 5100ms)).verdict
+    is :not_recovered(_)
+}
+
+test "a title that's only caught at the edge of a run doesn't unsettle the role, or fill it" {
+  (from, until) = each((0s, 200ms), (5800ms, 1h))
+  normal = baseline_of(beside_ledger(interrupted(worker(3), "worker: starting", from, until)))
+  expect normal.steady_counts() == [1, 1, 1]
+  stuck = beside_ledger(worker(3)) + [life(4, "worker: starting", 100ms)]
+  expect findings(normal, stuck, 3).verdict is :not_recovered(_)
 }

@@ -45,6 +45,7 @@ three = start("0.3,0.2", "0.5,0.2", "0.7,0.2")
 disconnected = start("0.6,0.1", "--ledger", "--pipe")
 doubled = start("0.6,0.1", "--double")
 stuck = start("0.6,0.1", "--ledger", "--reconnect", "0,1000")
+blip = start("0.6,0.1", "--ledger", "--reconnect", "2.4,0.1")
 slow_start = start("--api")
 
 for single in singles:
@@ -60,6 +61,8 @@ assert outcomes(report)[1][1:] == ("FAILED", 0, 1, 0), report
 
 report = stuck.finish(1).out
 assert outcomes(report)[2] == ("ledger", "FAILED", 0, 0, 0), report
+
+check_quick_recoveries(blip.finish(1).out, "ledger", 1)
 
 slow_start.finish(2)
 assert slow_start.out == "" and "try a longer --warmup" in slow_start.err, slow_start.err
