@@ -44,6 +44,8 @@ Titles
   for the one that was shown the longest.
 - A number in a title is masked as `#`, unless all of the member's titles have it, as in
   `shard 1: idle`, or the member came back to that very title.
+- A word that only some runs caught in a title isn't masked as `*`, unless it has a digit, or some
+  process showed it all its life, or every run had a word of its own there.
 - A member with titles keeps its role for the first 250 ms of a stay in titles that no undisturbed
   run had. A title that was only seen in a run's first or last 250 ms, and wasn't seen to change
   back, counts as one of those. Another role's command line takes effect at once.

@@ -2,6 +2,7 @@
 // together, and gives them one name, so that nothing else has to know of them.
 import ./history { History }
 import ./recording { Alias, Recording, blink }
+import ./states
 import ./vocabulary { Vocabulary, words_in, words_in_all }
 
 // A command's names, as src/vocabulary.stet has them, but with each title taken for its group's
@@ -22,8 +23,9 @@ pub type Titles {
 // A command that one process had in a cycle, and for how long in all.
 data Sighting { command: Text, mask: List<Int>, time: Duration }
 
-pub fn Titles.learn(runs: [Recording], vocabulary: Vocabulary) -> Titles {
+pub fn Titles.learn(runs: [Recording], common: Vocabulary) -> Titles {
   histories = history.histories(runs)
+  vocabulary = common.including(states.state_words(histories, common, runs.size))
   cycles = history.cycles(histories, vocabulary)
   by_cycle = cycles.map(cycle => sightings_in(cycle, vocabulary))
   var masks = Set<List<Int>>(), known = Set<Text>()

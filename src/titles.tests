@@ -234,3 +234,45 @@ test "a title that's only caught at the edge of a run doesn't unsettle the role,
   stuck = beside_ledger(worker(3)) + [life(4, "worker: starting", 100ms)]
   expect findings(normal, stuck, 3).verdict is :not_recovered(_)
 }
+
+// An idle worker that shows each of these titles in turn, for 400 ms a second.
+fn errands(titles: [Text]) -> List<Life> {
+  var lives: List<Life> = [life(3, "worker: idle")]
+  for at, title in titles {
+    lives = interrupted(lives, title, 1s * (at + 1), 1s * (at + 1) + 400ms)
+  }
+
+  lives
+}
+
+fn learned_from(runs: [List<Text>]) -> Baseline {
+  Baseline.learn(runs.map(titles => recorded(beside_ledger(errands(titles)))))
+}
+
+type Errand = busy | saving
+
+test "a title that only some runs caught is familiar, and makes no other title so" (
+  runs: [Set<Errand>; 3],
+  shown: Errand,
+) {
+  normal = learned_from(runs.map(run => run.map(errand => "worker: {errand.name}")))
+  expect normal.steady_counts() == [1, 1, 1]
+  is_familiar = runs.any(run => run.has(shown))
+  expect after_ledger_dies(normal, errands(["worker: {shown.name}"])).verdict
+    == :recovered(if is_familiar { 100ms } else { 1400ms })
+  expect after_ledger_dies(normal, errands(["worker: reconnecting"])).verdict == :recovered(1400ms)
+}
+
+test "a word that's new in every run, or has a digit, is still masked in a title" {
+  (first, second) =
+    each(("worker: job abc", "worker: job xyz"), ("worker: job a7c", "worker: idle"))
+  normal = learned_from([[first], [second]])
+  expect after_ledger_dies(normal, errands(["worker: job new"])).verdict == :recovered(100ms)
+}
+
+test "a launch's folder is still masked, though a rare title has it" {
+  first = errands(["worker: saving /tmp/abc"]) + [life(4, "api /tmp/abc")]
+  second = errands([]) + [life(4, "api /tmp/xyz")]
+  expect Baseline.learn([recorded(first), recorded(second)]).roster.roles().map(role => role.name)
+    == ["worker: idle", "api /tmp/*"]
+}

@@ -16,6 +16,14 @@ pub fn Vocabulary.learn(runs: [Set<Text>]) -> Vocabulary {
   Vocabulary { words: common(words), shapes: common(shapes) }
 }
 
+// The same vocabulary, as if every run had had these words too.
+pub fn Vocabulary.including(self, words: Set<Text>) -> Vocabulary {
+  Vocabulary {
+    words: @words.union(words),
+    shapes: @shapes.union(Set.of(words.map(word => shape_of(word)))),
+  }
+}
+
 // Masks the words that differed between runs.
 pub fn Vocabulary.exact_name(self, command: Str) -> Text { @masked(command, _ => true) }
 
