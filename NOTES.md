@@ -37,7 +37,8 @@ Roles
 
 Titles
 - A role's *titles* are the command lines that an undisturbed member went back and forth between. One
-  that it only started with, or only ended up in, isn't among them.
+  that it only started with, or only ended up in, isn't among them, and nor is a command line
+  that's empty for a moment.
 - If the members live through their runs, one may show a change and another the change back. A
   member that comes and goes has to show both itself.
 - Any of the titles fills the role, and members that share a title share a role. The role is named

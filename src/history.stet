@@ -5,7 +5,7 @@ import ./recording { Recording, blink }
 import ./vocabulary { Vocabulary }
 
 // A series of looks that found one process with one command line.
-pub data Showing { command: Text, first: Duration, last: Duration }
+pub data Showing { command: Text, is_blank: Bool, first: Duration, last: Duration }
 
 // `run` is a position among the recordings. A process `lasts` if it lived through all of its run.
 pub data History { run: Int, id: ProcessId, lasts: Bool, showings: List<Showing> }
@@ -22,6 +22,15 @@ pub fn histories(runs: [Recording]) -> List<History> {
   all
 }
 
+// A command line is empty for a moment during an exec, and while some programs rewrite it. That's
+// no title, or unrelated members would come to share it.
+pub fn History.without_blanks(self) -> History {
+  History {
+    ..self,
+    showings: @showings.filter(one => not one.is_blank or one.last - one.first > blink),
+  }
+}
+
 // Whether the recording's start or end cut the showing off too soon to tell what it was.
 pub fn Showing.is_at_edge(self, run: Recording) -> Bool {
   @last <= blink or @first >= run.length() - blink
@@ -35,7 +44,12 @@ fn showings_in(run: Recording) -> Map<ProcessId, List<Showing>> {
       if edit showings.last() is some(showing) and showing.command == member.command {
         showing.last = frame.last
       } else {
-        showings.push(Showing { command: member.command, first: frame.first, last: frame.last })
+        showings.push(Showing {
+          command: member.command,
+          is_blank: member.is_blank,
+          first: frame.first,
+          last: frame.last,
+        })
       }
     }
   }

@@ -102,6 +102,7 @@ pub fn member(status: Status) -> Member? {
     parent_pid: status.entry.parent_pid,
     session: status.session,
     command: if command.is_empty() { "[{status.name}]" } else { command },
+    is_blank: command.is_empty(),
     has_run_exec: status.has_run_exec,
     pipe_ends: pipe_ends(pid, thread) catch io.Error { reason: :denied, .. } { none },
   }

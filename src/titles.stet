@@ -24,7 +24,7 @@ pub type Titles {
 data Sighting { command: Text, mask: List<Int>, time: Duration }
 
 pub fn Titles.learn(runs: [Recording], common: Vocabulary) -> Titles {
-  histories = history.histories(runs)
+  histories = history.histories(runs).map(one => one.without_blanks())
   vocabulary = common.including(states.state_words(histories, common, runs.size))
   cycles = history.cycles(histories, vocabulary)
   by_cycle = cycles.map(cycle => sightings_in(cycle, vocabulary))

@@ -276,3 +276,14 @@ test "a launch's folder is still masked, though a rare title has it" {
   expect Baseline.learn([recorded(first), recorded(second)]).roster.roles().map(role => role.name)
     == ["worker: idle", "api /tmp/*"]
 }
+
+test "members don't share a role for having both been caught with an empty command line" {
+  var stack = List<Life>()
+  for pid, name in ["mailer", "billing"] {
+    (idle, busy) = ("{name}: idle", "{name}: busy")
+    stack += life(pid + 2, "").cycling([(idle[..], 500ms), ("[app]", 100ms), (busy[..], 300ms)])
+  }
+
+  for edit one in stack { one.member.is_blank = one.member.command == "[app]" }
+  expect baseline_of(stack).steady_counts() == [1, 1]
+}

@@ -48,6 +48,20 @@ stuck = start("0.6,0.1", "--ledger", "--reconnect", "0,1000")
 blip = start("0.6,0.1", "--ledger", "--reconnect", "2.4,0.1")
 slow_start = start("--api")
 
+# These change their titles by exec, during which a command line is empty.
+with open("by_exec.sh", "w") as file:
+    file.write("""
+    [ $STATE = idle ] && STATE=busy || STATE=idle
+    read -t 0.01 <> nap
+    exec -a "$NAME: $STATE" bash < by_exec.sh
+    """)
+os.mkfifo("nap")
+by_exec = Run(*OPTIONS, "sh", "-c", """
+    export STATE=idle
+    NAME=mailer bash < by_exec.sh &
+    NAME=billing bash < by_exec.sh
+""")
+
 for single in singles:
     check_healthy(single, 1)
 check_healthy(three, 3)
@@ -63,6 +77,9 @@ report = stuck.finish(1).out
 assert outcomes(report)[2] == ("ledger", "FAILED", 0, 0, 0), report
 
 check_quick_recoveries(blip.finish(1).out, "ledger", 1)
+
+report = by_exec.finish(1).out
+assert roles(report) == [("1", "steady")] * 3 and report.count("(2 titles)") == 2, report
 
 slow_start.finish(2)
 assert slow_start.out == "" and "try a longer --warmup" in slow_start.err, slow_start.err
