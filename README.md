@@ -30,6 +30,10 @@ supervisor. This is part of the report:
 - KNOCK-ON counts the other members that died, and DUPLICATES the members too many at the worst.
 - STRANDED counts the survivors that still hold a pipe to a dead partner.
 
+A member that shows its state in its command line has one role for all of the titles that it goes
+back and forth between. The list of roles shows it as `worker: idle | worker: busy (2 titles)`, and
+the rest of the report uses the first of them.
+
 Options go before the command. Each launch takes the warm-up, the deadline and the settling period.
 
 | Option | Default | Meaning |
@@ -49,7 +53,12 @@ the stack and prints the trials that were finished.
 - It doesn't reset the stack's files between launches, so have the command do that if it matters.
 - It looks every 20 ms, and about every 100 ms for a thousand processes.
 - A worker that's recycled less often than the deadline and settling period together looks steady,
-  so lengthen those to cover its life. NOTES.md has the other rules by which it judges.
+  so lengthen those to cover its life.
+- A command line that first appears after the warm-up and then stays is refused, with the advice to
+  lengthen the warm-up. A title that changes too seldom to be seen changing back looks like this.
+  For that, lengthen the deadline or the settling period until a run sees it change back.
+
+NOTES.md has the other rules by which it judges.
 
 ## What's proved, and what's tested
 Proved, for any snapshots of /proc:
@@ -67,7 +76,8 @@ Proved, for any snapshots of /proc:
 Only tested, on made-up recordings and on real stacks of up to a thousand processes:
 - Reading /proc, finding the launch in it, and leaving nothing running.
 - Matching processes to roles, counting them and their pipes, and learning the bounds, limits and
-  dips that the proofs start from.
+  dips that the proofs start from. That includes learning a role's titles, and the 250 ms for which
+  a member keeps its role under an unfamiliar one.
 - That every member gets a trial, that a good stack passes, and the rest of the report.
 
 A process whose pipes this user may not read is named in the report. That's only tested on a made-up
