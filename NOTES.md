@@ -36,8 +36,8 @@ Roles
 - A process that's younger than 50 ms when it's last seen is ignored.
 
 Titles
-- A role's *titles* are the command lines that an undisturbed member went back and forth between. One
-  that it only started with, or only ended up in, isn't among them, and nor is a command line
+- A role's *titles* are the command lines that an undisturbed member went back and forth between.
+  One that it only started with, or only ended up in, isn't among them, and nor is a command line
   that's empty for a moment.
 - If the members live through their runs, one may show a change and another the change back. A
   member that comes and goes has to show both itself.
@@ -50,6 +50,8 @@ Titles
 - A member with titles keeps its role for the first 250 ms of a stay in titles that no undisturbed
   run had. A title that was only seen in a run's first or last 250 ms, and wasn't seen to change
   back, counts as one of those. Another role's command line takes effect at once.
+- Any other member keeps its role through an unfamiliar title that's seen for under 50 ms, if it
+  then changes back or the watch ends. The undisturbed runs may have missed one so brief.
 
 What's normal
 - A role is *steady* if its members lasted through every undisturbed run. It *comes and goes* if

@@ -76,7 +76,7 @@ Proved, for any snapshots of /proc:
 Only tested, on made-up recordings and on real stacks of up to a thousand processes:
 - Reading /proc, finding the launch in it, and leaving nothing running.
 - Matching processes to roles, counting them and their pipes, and learning the bounds, limits and
-  dips that the proofs start from. That includes learning a role's titles, and the 250 ms for which
+  dips that the proofs start from. That includes learning a role's titles, and the time for which
   a member keeps its role under an unfamiliar one.
 - That every member gets a trial, that a good stack passes, and the rest of the report.
 

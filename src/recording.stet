@@ -25,8 +25,8 @@ pub data Member {
   parent_pid: Int,
   session: Int,
   command: Text,
-  is_blank: Bool = false,  // The command line is empty, so `command` is the kernel's name for it.
-  has_run_exec: Bool,  // This is false from a fork until its first exec.
+  is_blank: Bool = false,     // If the command line is empty, `command` is the kernel's name.
+  has_run_exec: Bool,         // This is false from a fork until its first exec.
   pipe_ends: List<PipeEnd>?,  // This is none if the kernel won't show them.
 }
 

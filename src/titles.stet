@@ -1,7 +1,7 @@
 // Some members show their state by rewriting their command lines. This learns which *titles* belong
 // together, and gives them one name, so that nothing else has to know of them.
 import ./history { History }
-import ./recording { Alias, Recording, blink }
+import ./recording { Alias, Recording, blink, glimpse }
 import ./states
 import ./vocabulary { Vocabulary, words_in, words_in_all }
 
@@ -123,8 +123,8 @@ pub fn Titles.naming(self, command: Str) -> Naming {
   }
 }
 
-// A member with titles keeps its role for the first blink of a stay in unfamiliar ones. This
-// returns the run as if it had kept its last title for that long.
+// Returns the run as if each member had kept its command for as long as it's allowed to keep its
+// role under unfamiliar ones.
 pub fn Titles.with_grace(self, run: Recording) -> Recording {
   var aliases = List<Alias>()
   for one in history.histories([run]) {
@@ -133,23 +133,22 @@ pub fn Titles.with_grace(self, run: Recording) -> Recording {
     for at, stay in stays {
       if @is_familiar(stay[0].command) { continue }
       (first, last) = (stay[0].first, stay[stay.size - 1].last)
+      after = stays.get(at + 1)?.first()
 
-      // If the recording began in the stay, the next title tells whose it is.
-      neighbor = if at > 0 {
-        stays[at - 1].last()
-      } else if first == 0s and last <= blink {
-        stays.get(1)?.first()
-      } else {
-        none
-      }
+      // If the recording began in the stay, what came next tells whose it is.
+      before = if first == 0s and last <= blink { after } else { stays.get(at - 1)?.last() }
+      command = before?.command else continue
 
-      if neighbor is some(showing) and @is_title(showing.command) {
-        aliases.push(Alias {
-          id: one.id,
-          command: showing.command,
-          first,
-          last: min(last, first + blink),
-        })
+      // A member may have titles so brief that no undisturbed run caught one.
+      is_flicker = last - first < glimpse
+        and if after is some(next) {
+          @vocabulary.family_name(next.command) == @vocabulary.family_name(command)
+        } else {
+          last == run.length()
+        }
+
+      if @is_title(command) or is_flicker {
+        aliases.push(Alias { id: one.id, command, first, last: min(last, first + blink) })
       }
     }
   }

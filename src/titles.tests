@@ -223,8 +223,15 @@ test "a member keeps its role for 250 ms of unfamiliar titles, however many, and
 test "there's no grace for a member that has one title, or for another role's command" {
   (lives, title) = each((showing([("worker", 1h)]), "worker: odd"), (worker(3), "boss"))
   normal = baseline_of(beside_ledger(lives))
-  expect after_ledger_dies(normal, interrupted(lives, title, 5s, 5100ms)).verdict
+  expect after_ledger_dies(normal, interrupted(lives, title, 5s, 5200ms)).verdict
     is :not_recovered(_)
+}
+
+test "a title that's so brief that every undisturbed run missed it doesn't fail a trial" {
+  idle = [life(3, "worker: idle")]
+  look = each(100ms, 5s, 6s)
+  caught = interrupted(idle, "worker: busy", look, look + 20ms)
+  expect after_ledger_dies(baseline_of(beside_ledger(idle)), caught).verdict == :recovered(100ms)
 }
 
 test "a title that's only caught at the edge of a run doesn't unsettle the role, or fill it" {

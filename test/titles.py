@@ -9,6 +9,7 @@ from harness import Run, outcomes, table
 
 STACK = os.path.join(os.path.dirname(os.path.abspath(__file__)), "titled_stack.py")
 OPTIONS = ["--warmup", "1s", "--deadline", "2s", "--settle", "1s"]
+TITLES = "worker: idle | worker: busy (2 titles)\n"
 
 
 def start(*arguments):
@@ -31,16 +32,17 @@ def check_quick_recoveries(report, name, count):
 def check_healthy(run, workers):
     report = run.finish(1).out
     assert roles(report) == [("1", "steady"), (str(workers), "steady")], report
-    assert "worker: idle | worker: busy (2 titles)\n" in report, report
     check_quick_recoveries(report, "worker", workers)
     assert outcomes(report)[0][1:] == ("FAILED", 0, 0, 0), report
     complaints = report.split("\nKilling [1]")[1].split("\n\n")[0].splitlines()[1:]
     assert [line.split(" [1] ")[0] for line in complaints] == ["  killed:", "  not normal:"], report
     assert f"recovered in {workers} of {workers + 1} trials" in report, report
+    return report
 
 
 # The stacks mostly sleep, so they all run at once.
-singles = [start(times) for times in ["0.6,0.1", "0.55,0.3", "1.5,0.4", "0.5,0.02"]]
+singles = [start(times) for times in ["0.6,0.1", "0.55,0.3", "1.5,0.4"]]
+flickering = start("0.5,0.02")
 three = start("0.3,0.2", "0.5,0.2", "0.7,0.2")
 disconnected = start("0.6,0.1", "--ledger", "--pipe")
 doubled = start("0.6,0.1", "--double")
@@ -63,8 +65,11 @@ by_exec = Run(*OPTIONS, "sh", "-c", """
 """)
 
 for single in singles:
-    check_healthy(single, 1)
-check_healthy(three, 3)
+    assert TITLES in check_healthy(single, 1), single.out
+assert TITLES in check_healthy(three, 3), three.out
+
+# On a busy machine, every undisturbed look may miss a title this brief.
+check_healthy(flickering, 1)
 
 report = disconnected.finish(1).out
 assert re.search(r"\] worker: \w+ +\[\d\] ledger +1 +steady", report), report
