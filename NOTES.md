@@ -4,6 +4,9 @@
 - **Does a survivor that holds a dead partner's pipe spoil a recovery?** The spec only asks that
   counts and connections hold. So such a survivor is always reported, but by itself it doesn't fail
   the trial.
+- **Is a supervisor that keeps both ends of a pipe a partner of the members that use it?** Its
+  connections are counted, so a replacement has to hold both ends again. But its death strands no
+  member that still has another across from it, unless that one holds both ends too.
 - **Is a process that the undisturbed runs never showed a fault?** It's taken to be one, since its
   original count is zero.
 - **Is the launched command itself a member?** It's taken to be one, so a stack whose top
@@ -75,5 +78,6 @@ Trials
   casualty is a member that died well below that age. Otherwise the casualties are the members that
   the role was abnormally short of.
 - A survivor is stranded if it holds the pipe through the settling period with nobody of the dead
-  partner's role on the other side.
+  partner's role on the other side. If the dead one held both ends, any member that holds only the
+  other side will do.
 - After each launch, every member gets SIGTERM, and SIGKILL two seconds later.

@@ -24,6 +24,10 @@ pub fn Holders.on(self, side: Side) -> edit Map<RoleId, Set<ProcessId>> {
   if side is :writing { @writers } else { @readers }
 }
 
+pub fn Holders.has(self, side: Side, id: ProcessId) -> Bool {
+  @on(side).any((_, ids) => ids.has(id))
+}
+
 pub fn pipes(scene: Scene) -> Map<PipeId, Holders> {
   var found = Map<PipeId, Holders>()
   for actor in scene.actors {

@@ -66,7 +66,8 @@ pub fn stranded(
   found
 }
 
-data Suspect { survivor: ProcessId, pipe: PipeId, stranding: Stranding }
+// `lost_keeper` says that the dead held both ends, as a supervisor does to keep a pipe open.
+data Suspect { survivor: ProcessId, pipe: PipeId, stranding: Stranding, lost_keeper: Bool }
 
 // Returns each survivor that had a now dead process on the other side of a pipe.
 fn bereaved(pipes: Map<PipeId, Holders>, living: Set<ProcessId>) -> List<Suspect> {
@@ -75,9 +76,11 @@ fn bereaved(pipes: Map<PipeId, Holders>, living: Set<ProcessId>) -> List<Suspect
     for side in Side.all {
       for partner, partners in holders.on(side.opposite()) {
         if living.has_all(partners) { continue }
+        lost_keeper = partners.all(id => living.has(id) or holders.has(side, id))
         for role, ids in holders.on(side) {
+          stranding = Stranding { role, side, partner }
           for survivor in ids.intersection(living) {
-            suspects.push(Suspect { survivor, pipe, stranding: Stranding { role, side, partner } })
+            suspects.push(Suspect { survivor, pipe, stranding, lost_keeper })
           }
         }
       }
@@ -88,7 +91,12 @@ fn bereaved(pipes: Map<PipeId, Holders>, living: Set<ProcessId>) -> List<Suspect
 }
 
 fn Suspect.is_alone_on(self, holders: Holders) -> Bool {
-  has_partner = holders.on(@stranding.side.opposite()).get(@stranding.partner) is some(ids)
-    and census.has_other_than(ids, @survivor)
-  not has_partner and holders.on(@stranding.side).any((_, ids) => ids.has(@survivor))
+  side = @stranding.side
+  opposite = holders.on(side.opposite())
+  has_partner =
+    opposite.get(@stranding.partner) is some(ids) and census.has_other_than(ids, @survivor)
+
+  // A keeper only stood by, if a member that uses the pipe one way is still across from this one.
+  has_peer = @lost_keeper and opposite.any((_, ids) => ids.any(id => not holders.has(side, id)))
+  holders.has(side, @survivor) and not has_partner and not has_peer
 }

@@ -44,6 +44,40 @@ test "a supervisor that keeps both ends doesn't hide a stranded reader" {
   expect strandings(stack, stack) == [ledger_on_api, Stranding { ..ledger_on_api, role: 2 }]
 }
 
+// The supervisor is process 2, so it's the one that's killed.
+fn kept_pipe() -> List<Life> {
+  [
+    life(2, "boss", writes: [1], reads: [1]),
+    life(3, "api", writes: [1]),
+    life(4, "ledger", reads: [1]),
+  ]
+}
+
+test "members that still have each other aren't stranded when the keeper of their pipe dies" {
+  newcomers: List<Life> = each([], [life(5, "boss", 1s)])
+  expect strandings(kept_pipe(), kept_pipe() + newcomers) == []
+}
+
+test "a member is stranded if its partner falls with the keeper of their pipe" {
+  var trial = kept_pipe()
+  trial[1].until = 1s
+  expect strandings(kept_pipe(), trial) == [
+    Stranding { role: 2, side: :reading, partner: 0 },
+    Stranding { role: 2, side: :reading, partner: 1 },
+  ]
+}
+
+test "a server that opens its pipe both ways strands its client, even if a supervisor does too" {
+  var stack: List<Life> = [life(2, "server", writes: [1], reads: [1]), life(3, "api", writes: [1])]
+  if each(false, true) { stack.push(life(4, "boss", writes: [1], reads: [1])) }
+  expect strandings(stack, stack).has(Stranding { role: 1, side: :writing, partner: 0 })
+}
+
+test "another writer doesn't hide a dead one" {
+  stack = pair() + [life(4, "cron", writes: [1])]
+  expect strandings(stack, stack) == [ledger_on_api]
+}
+
 test "a survivor that lets go of the pipe, or dies, isn't stranded" {
   until_then = [pair()[0], life(3, "ledger", until: 1s, reads: [1])]
   var let_go = life(3, "ledger")

@@ -65,6 +65,21 @@ test "two writers that come back sharing one reader are no recovery" {
     == [Feature.link(Link { from: 1, to: 0 }, :readers)]
 }
 
+test "a supervisor that kept both ends of a pipe has to come back with both" {
+  stack = pair() + [life(4, "boss", writes: [1], reads: [1])]
+  normal = baseline_of(stack)
+  (writes, reads, lost): (List<Int>, List<Int>, List<Link>) = each(
+    ([1], [1], []),
+    ([1], [], [Link { from: 0, to: 2 }]),
+    ([], [1], [Link { from: 2, to: 1 }]),
+    ([2], [2], [Link { from: 0, to: 2 }, Link { from: 2, to: 1 }]),
+  )
+
+  seen = observed(normal, stack + [life(5, "boss", 1s, writes: writes, reads: reads)], 4)
+  expect Set.of(judge(normal, seen, allowance).lapsed())
+    == Set.of(lost.flat_map(link => Measure.all.map(measure => Feature.link(link, measure))))
+}
+
 test "jobs may come and go through the settling period, but not stop" {
   api = life(2, "api")
   normal = baseline_of([api] + relay(100, "job", 700ms, 400ms))

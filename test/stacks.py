@@ -53,6 +53,10 @@ report = named_pipe.finish(1).out
 assert re.search(r"sleep 303 +\[\d\] cat queue +1 +steady", report), report
 [writer] = [row for row in table(report) if row[0] == "sleep 303"]
 assert 0.5 <= float(writer[1].rstrip("s")) <= 1.5 and writer[2:] == ("0", "0", "0"), report
+
+# Without the supervisor, those two still have each other. Without the reader, both others are stuck.
+assert outcomes(report)[0] == ("sh fifo.sh", "FAILED", 0, 0, 0), report
+assert ("cat queue", "FAILED", 0, 0, 2) in outcomes(report), report
 assert open("fifo.log").read().count("started") == 2 + 3
 
 report = zombie.finish(1).out
