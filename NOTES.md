@@ -35,7 +35,7 @@ Roles
 - A newcomer whose command line differs from a vacant role's only in its numbers takes that role,
   and the report says so. If none is vacant, it's a duplicate.
 - A process that changes its command line changes its role, unless it moves between that role's
-  titles. A zombie is dead.
+  titles, or from one unfamiliar command line to another. A zombie is dead.
 - A process that's younger than 50 ms when it's last seen is ignored.
 
 Titles

@@ -1,6 +1,7 @@
 // Gives each member a role, so that a replacement is recognized although its pid and its parent are
 // new.
 import ./forks
+import ./lineage { ProcessId }
 import ./recording { Frame, Member, Recording }
 import ./titles { Naming, Titles }
 import ./vocabulary { Vocabulary }
@@ -73,7 +74,7 @@ pub fn Roster.titles_of(self, role: RoleId) -> [Text] { @titles_by_role[role] }
 
 // Gives a role to each member of each frame. A member that fits no known role gets a new one.
 pub fn Roster.cast(self, run: Recording) -> Play {
-  var ids = copy @ids, scenes = List<Scene>()
+  var ids = copy @ids, strangers = Map<ProcessId, RoleId>(), scenes = List<Scene>()
   each_named_frame(@titles, run, (frame, names) => {
     known = names.map(one => @ids.get(one.exact) else @ids.get(one.family))
     var filled = Map<RoleId, Int>(), actors = List<Actor>()
@@ -88,8 +89,10 @@ pub fn Roster.cast(self, run: Recording) -> Play {
         filled.increment(seat.role)
         actors.push(Actor { member, role: seat.role, is_stand_in: true })
       } else {
+        // It keeps its first role, or one that stayed could pass for a series of brief ones.
         stranger = Role { name: member.command, depth: names[at].exact.depth }
-        actors.push(Actor { member, role: id_of(edit ids, stranger), is_stand_in: false })
+        role = strangers.get_or_insert_by(member.id, () => id_of(edit ids, stranger))
+        actors.push(Actor { member, role, is_stand_in: false })
       }
     }
 

@@ -49,6 +49,13 @@ test "a duplicate, however brief, or a lasting stranger spoils the settling peri
   expect after_api_dies([back, life(5, "logger", 5s, 5100ms)]) == :recovered(100ms)
 }
 
+test "a stranger that stays spoils it too, however often it changes its title" {
+  titles = each([("restore: N%", 100ms)][..], [("paging", 200ms), ("waiting", 200ms)][..])
+  stranger = life(5, "", 1s).cycling(titles)
+  expect after_api_dies([life(4, "api", 100ms, writes: [1])] + stranger)
+    == :not_recovered([Lapse { feature: :role(2), final_count: 1, settled_at: none }])
+}
+
 test "a crash loop is no recovery, even if its count is always right" {
   normal = baseline_of([life(2, "api")])
   seen = observed(normal, relay(2, "api", 500ms, 500ms, from: -400ms), 2)

@@ -3,6 +3,7 @@
 Each operand is one worker's idle and busy times, as in 0.6,0.1.
 """
 import argparse
+import itertools
 import os
 import signal
 import time
@@ -14,6 +15,7 @@ parser.add_argument("--pipe", action="store_true", help="connect the first worke
 parser.add_argument("--double", action="store_true", help="replace a worker with two")
 parser.add_argument("--reconnect", help="when the workers react to the ledger's death, and how long")
 parser.add_argument("--api", action="store_true", help="add a member that's slow to start")
+parser.add_argument("--restore", action="store_true", help="start an endless job after a death")
 options = parser.parse_args()
 
 
@@ -57,6 +59,12 @@ def api():
     signal.pause()
 
 
+def restore():
+    for rows in itertools.count():
+        show(f"restore: {rows} rows")
+        time.sleep(0.05)
+
+
 def start(job, *arguments, keeps=None):
     pid = os.fork()
     if pid == 0:
@@ -84,6 +92,8 @@ while True:
     job, *arguments = children.pop(os.wait()[0])
     for _ in range(2 if options.double else 1):
         start(job, *arguments)
+    if options.restore:
+        start(restore)
     if job is ledger and options.reconnect:
         delay, _ = times(options.reconnect)
         time.sleep(delay)

@@ -49,6 +49,7 @@ doubled = start("0.6,0.1", "--double")
 stuck = start("0.6,0.1", "--ledger", "--reconnect", "0,1000")
 blip = start("0.6,0.1", "--ledger", "--reconnect", "2.4,0.1")
 slow_start = start("--api")
+restoring = start("--ledger", "--restore")
 
 # These change their titles by exec, during which a command line is empty.
 with open("by_exec.sh", "w") as file:
@@ -82,6 +83,10 @@ report = stuck.finish(1).out
 assert outcomes(report)[2] == ("ledger", "FAILED", 0, 0, 0), report
 
 check_quick_recoveries(blip.finish(1).out, "ledger", 1)
+
+report = restoring.finish(1).out
+assert outcomes(report)[1] == ("ledger", "FAILED", 0, 0, 0), report
+assert re.search(r"not normal: \[\d+\] restore: \d+ rows, 1 at the end and usually 0", report), report
 
 report = by_exec.finish(1).out
 assert roles(report) == [("1", "steady")] * 3 and report.count("(2 titles)") == 2, report
