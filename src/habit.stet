@@ -10,6 +10,13 @@ const margin = 3
 // A series of looks that all gave the same count, with the times of the first and the last.
 pub data Span { count: Int, first: Duration, last: Duration }
 
+pub spec fn are_in_order(spans: [Span]) -> Bool {
+  every at in 0..spans.size {
+    spans[at].first <= spans[at].last
+      and every earlier in 0..at { spans[earlier].last <= spans[at].first }
+  }
+}
+
 // A count below `floor` or above `ceiling` is never normal, however briefly.
 pub data Bounds { floor: Int = 0, ceiling: Int? = none }
 
@@ -55,14 +62,82 @@ pub fn Habit.normal_from(self, spans: [Span]) -> Duration? {
   // Every look that breaks the bounds is over by then.
   claim if result is some(time) { @bounds.hold_from(spans, time) }
 
-  var overlong = List<Stretch>()
-  for level in 0..@dips.size { overlong.append(@unusual_dips(spans, level)) }
-  for level in @usual()..(highest_count(spans) else 0) {
-    overlong.append(@unusual_peaks(spans, level))
-  }
+  // So is every dip and every peak that lasts too long.
+  claim if result is some(time) and are_in_order(spans) { @holds_from(spans, time) }
 
   var time = try @bounds.held_from(spans)
-  for stretch in overlong { time = max(time, (try spans.get(stretch.end)).first) }
+  for level in 0..@dips.size {
+    invariant @bounds.hold_from(spans, time)
+    invariant if are_in_order(spans) {
+      every done in 0..level { @long_dips_end_by(spans, done, time) }
+    }
+
+    time = max(time, try end_of_long_stays(spans, up_to(level), @dips[level]))
+  }
+
+  highest = highest_count(spans) else 0
+  for level in @usual()..highest {
+    invariant @bounds.hold_from(spans, time)
+    invariant if are_in_order(spans) {
+      (every done in 0..@dips.size { @long_dips_end_by(spans, done, time) })
+        and every done in @usual()..level { @long_peaks_end_by(spans, done, time) }
+    }
+
+    time = max(time, try end_of_long_stays(spans, above(level), @peaks.get(level) else 0s))
+  }
+
+  time
+}
+
+// Whether all that's abnormal in a count is over by `time`.
+pub spec fn Habit.holds_from(self, spans: [Span], time: Duration) -> Bool {
+  @bounds.hold_from(spans, time)
+    and (every level in 0..@dips.size { @long_dips_end_by(spans, level, time) })
+    and every level in @usual()..Int.max_value() { @long_peaks_end_by(spans, level, time) }
+}
+
+pub spec fn Habit.long_dips_end_by(self, spans: [Span], level: Int, time: Duration) -> Bool {
+  require 0 <= level < @dips.size
+
+  long_stays_end_by(spans, Bounds { ceiling: level }, @dips[level], time)
+}
+
+pub spec fn Habit.long_peaks_end_by(self, spans: [Span], level: Int, time: Duration) -> Bool {
+  require 0 <= level < Int.max_value()
+
+  long_stays_end_by(spans, Bounds { floor: level + 1 }, @peaks.get(level) else 0s, time)
+}
+
+// Whether each stay in `band` that lasts far longer than `undisturbed` has ended by `time`.
+pub spec fn long_stays_end_by(
+  spans: [Span],
+  band: Bounds,
+  undisturbed: Duration,
+  time: Duration,
+) -> Bool {
+  every stay: Stretch {
+    if stay.is_long_stay(spans, band, undisturbed) {
+      stay.end < spans.size and spans[stay.end].first <= time
+    }
+  }
+}
+
+// Returns none if such a stay lasts to the end.
+fn end_of_long_stays(spans: [Span], band: Bounds, undisturbed: Duration) -> Duration? {
+  claim if result is some(time) and are_in_order(spans) {
+    long_stays_end_by(spans, band, undisturbed, time)
+  }
+
+  overlong = stretches_beyond(spans, band, undisturbed)
+  var time = 0s
+  for at, stretch in overlong {
+    invariant every done in overlong[..at] {
+      done.end < spans.size and spans[done.end].first <= time
+    }
+
+    time = max(time, (try spans.get(stretch.end)).first)
+  }
+
   time
 }
 
@@ -102,8 +177,7 @@ pub fn Habit.unusual_low(self, spans: [Span]) -> Int? {
 pub spec fn Habit.is_evidence_of_fall(self, spans: [Span], level: Int) -> Bool {
   (level < @bounds.floor and any span in spans { span.count <= level })
     or (0 <= level < @dips.size and any stretch: Stretch {
-      stretch.is_within(spans, up_to(level))
-        and spans[stretch.end - 1].last - spans[stretch.start].first > @dips[level] * 3 + 250ms
+      stretch.is_long_stay(spans, Bounds { ceiling: level }, @dips[level])
     })
 }
 
@@ -134,6 +208,15 @@ fn Habit.unusual_peaks(self, spans: [Span], level: Int) -> List<Stretch> {
 }
 
 fn stretches_beyond(spans: [Span], band: Bounds, undisturbed: Duration) -> List<Stretch> {
+  claim every stretch in result { stretch.is_long_stay(spans, band, undisturbed) }
+  claim if are_in_order(spans) {
+    every stay: Stretch {
+      if stay.is_long_stay(spans, band, undisturbed) {
+        any stretch in result { stretch.covers(stay) }
+      }
+    }
+  }
+
   stretches(spans, band).filter(stretch => stretch.at_least(spans) > undisturbed * margin + blink)
 }
 
@@ -144,9 +227,15 @@ fn above(level: Int) -> Bounds { Bounds { floor: level + 1 } }
 // The spans from `start` up to `end`, which isn't included.
 pub data Stretch { start: Size, end: Size }
 
-spec fn Stretch.is_within(self, spans: [Span], band: Bounds) -> Bool {
+pub spec fn Stretch.is_within(self, spans: [Span], band: Bounds) -> Bool {
   @start < @end <= spans.size and every at in @start..@end { band.allow(spans[at].count) }
 }
+
+pub spec fn Stretch.is_long_stay(self, spans: [Span], band: Bounds, undisturbed: Duration) -> Bool {
+  @is_within(spans, band) and spans[@end - 1].last - spans[@start].first > undisturbed * 3 + 250ms
+}
+
+spec fn Stretch.covers(self, other: Stretch) -> Bool { @start <= other.start and other.end <= @end }
 
 // It began and ended between two looks, so its length is only known to lie between these two.
 fn Stretch.at_least(self, spans: [Span]) -> Duration { spans[@end - 1].last - spans[@start].first }
@@ -160,8 +249,22 @@ fn Stretch.at_most(self, spans: [Span]) -> Duration {
 fn stretches(spans: [Span], band: Bounds) -> List<Stretch> {
   claim every stretch in result { stretch.is_within(spans, band) }
 
+  claim every stay: Stretch {
+    if stay.is_within(spans, band) {
+      any stretch in result { stretch.covers(stay) }
+    }
+  }
+
   var found = List<Stretch>(), start = 0
   for at, span in spans {
+    invariant 0 <= start <= at and every done in start..at { band.allow(spans[done].count) }
+    invariant start == 0 or not band.allow(spans[start - 1].count)
+    invariant every stay: Stretch {
+      if stay.is_within(spans, band) and stay.start < start {
+        any stretch in found { stretch.covers(stay) }
+      }
+    }
+
     if not band.allow(span.count) {
       if start < at { found.push(Stretch { start, end: at }) }
       start = at + 1
