@@ -42,9 +42,22 @@ pub fn pipes(scene: Scene) -> Map<PipeId, Holders> {
 
 // Returns each count that isn't zero. A process that holds both ends isn't connected to itself.
 pub fn counts(scene: Scene) -> Map<Feature, Int> {
+  claim every role: RoleId { (result.get(:role(role)) else 0) == headcount(scene, role) }
+  claim every _, count in result { count >= 0 }
+
   var tally = Map<Feature, Int>(), connected = Set<(Feature, ProcessId)>()
-  for actor in scene.actors { tally.increment(:role(actor.role)) }
+  for at, actor in scene.actors {
+    invariant every role: RoleId {
+      (tally.get(:role(role)) else 0) == scene.actors[..at].count(one => one.role == role)
+    }
+
+    tally.increment(:role(actor.role))
+  }
+
   for _, holders in pipes(scene) {
+    invariant every role: RoleId { (tally.get(:role(role)) else 0) == headcount(scene, role) }
+    invariant every (feature, _) in connected { feature is :link(_, _) }
+
     for from, writers in holders.writers {
       for to, readers in holders.readers {
         link = Link { from, to }
@@ -62,8 +75,38 @@ pub fn counts(scene: Scene) -> Map<Feature, Int> {
     }
   }
 
-  for (feature, _) in connected { tally.increment(feature) }
+  for (feature, _) in connected {
+    invariant every role: RoleId { (tally.get(:role(role)) else 0) == headcount(scene, role) }
+
+    tally.increment(feature)
+  }
+
   tally
+}
+
+pub spec fn headcount(scene: Scene, role: RoleId) -> Int {
+  scene.actors.count(actor => actor.role == role)
+}
+
+// One of the numbers that `counts` gives.
+pub spec fn count_in(scene: Scene, feature: Feature) -> Int {
+  opaque
+
+  claim result >= 0
+
+  counted(scene, feature) else 0
+}
+
+// A proof may only suppose that a call returns if its result is optional.
+fn counted(scene: Scene, feature: Feature) -> Int? { counts(scene).get(feature) }
+
+// That number in each scene.
+pub spec fn looks(scenes: [Scene], feature: Feature) -> [Span] {
+  scenes.map(scene => Span {
+    count: count_in(scene, feature),
+    first: scene.first,
+    last: scene.last,
+  })
 }
 
 pub fn has_other_than(ids: Set<ProcessId>, id: ProcessId) -> Bool { ids.any(other => other != id) }
@@ -71,28 +114,65 @@ pub fn has_other_than(ids: Set<ProcessId>, id: ProcessId) -> Bool { ids.any(othe
 // Returns how each count changed over the scenes. The `expected` ones are there even if they're
 // always zero.
 pub fn timelines(scenes: [Scene], expected: [Feature] = []) -> Map<Feature, List<Span>> {
+  claim every feature, spans in result { spans == habit.merged(looks(scenes, feature)) }
+  claim every feature in expected { result.has(feature) }
+  claim every feature: Feature { result.has(feature) or is_absent(scenes, feature) }
+
   var lines = Map.of(expected, feature => (feature, List<Span>()))
   for index, scene in scenes {
+    invariant every feature, spans in lines {
+      spans == habit.merged(looks(scenes[..index], feature))
+    }
+
+    invariant every feature in expected { lines.has(feature) }
+    invariant every feature: Feature { lines.has(feature) or is_absent(scenes[..index], feature) }
+
     tally = counts(scene)
+    prove every feature: Feature { count_in(scene, feature) == (tally.get(feature) else 0) }
     for feature, _ in tally {
+      invariant every known, spans in lines { spans == habit.merged(looks(scenes[..index], known)) }
+      invariant every known in expected { lines.has(known) }
+      invariant every other: Feature {
+        lines.has(other)
+          or (is_absent(scenes[..index], other) and (_rest.has(other) or not tally.has(other)))
+      }
+
       if not lines.has(feature) { lines[feature] = absent_from(scenes[..index]) }
     }
 
+    prove every feature: Feature {
+      habit.merged(looks(scenes[..index + 1], feature))
+        == habit.with_look(habit.merged(looks(scenes[..index], feature)), Span {
+          count: count_in(scene, feature),
+          first: scene.first,
+          last: scene.last,
+        })
+    } by {
+      prove looks(scenes[..index + 1], feature)[..index] == looks(scenes[..index], feature)
+    }
+
+    spec before = lines
     for feature, edit spans in lines {
       count = tally.get(feature) else 0
-      if edit spans.last() is some(span) and span.count == count {
-        span.last = scene.last
-      } else {
-        spans.push(Span { count, first: scene.first, last: scene.last })
-      }
+      habit.add_look(edit spans, Span { count, first: scene.first, last: scene.last })
     }
   }
 
   lines
 }
 
+pub spec fn is_absent(scenes: [Scene], feature: Feature) -> Bool {
+  every scene in scenes { count_in(scene, feature) == 0 }
+}
+
 // The timeline of something that none of these scenes has.
 pub fn absent_from(scenes: [Scene]) -> List<Span> {
+  claim every feature: Feature {
+    if is_absent(scenes, feature) { result == habit.merged(looks(scenes, feature)) }
+  } by {
+    habit.merged_zeros(looks(scenes, feature))
+  }
+
   last = scenes.last() else return []
   [Span { count: 0, first: scenes[0].first, last: last.last }]
 }

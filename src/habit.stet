@@ -3,6 +3,8 @@
 // has two for long.
 import ./recording { blink, glimpse }
 
+part proofs/habit
+
 // A dip or a peak is unusual once it has lasted this many times the longest undisturbed one, and a
 // blink more.
 const margin = 3
@@ -14,6 +16,32 @@ pub spec fn are_in_order(spans: [Span]) -> Bool {
   every at in 0..spans.size {
     spans[at].first <= spans[at].last
       and every earlier in 0..at { spans[earlier].last <= spans[at].first }
+  }
+}
+
+// Joins each series of looks that gave the same count.
+pub spec fn merged(looks: [Span]) -> [Span] {
+  claim result.size <= looks.size and (result.size == 0) == (looks.size == 0)
+
+  look = looks.last() else return []
+  with_look(merged(looks[..looks.size - 1]), look)
+}
+
+pub spec fn with_look(spans: [Span], look: Span) -> [Span] {
+  if spans.last() is some(span) and span.count == look.count {
+    spans[..spans.size - 1] + [Span { ..span, last: look.last }]
+  } else {
+    spans + [look]
+  }
+}
+
+pub fn add_look(edit spans: List<Span>, look: Span) {
+  claim spans == with_look(old spans, look)
+
+  if edit spans.last() is some(span) and span.count == look.count {
+    span.last = look.last
+  } else {
+    spans.push(look)
   }
 }
 
