@@ -11,6 +11,8 @@ data Standing { member: Frozen<Member>, kin: Text, depth: Int, since: Duration, 
 // Returns the depth of each member of each frame. Command lines that have the same kin count as
 // one, so that a change of title changes no depth.
 pub fn depths(run: Recording, kin_of: fn(Str) -> Text) -> List<List<Int>> {
+  claim result.size == run.frames.size
+
   var previous = Map<ProcessId, Standing>(), all_depths = List<List<Int>>()
   for index, frame in run.frames {
     var by_pid = Map<Int, Standing>(), commands = Set<Text>()

@@ -34,9 +34,17 @@ pub data Member {
 // look and the last, and count from the start of the recording.
 pub data Frame { first: Duration, last: Duration, members: List<Frozen<Member>> }
 
+pub spec fn are_in_order(frames: [Frame]) -> Bool {
+  every at in 0..frames.size {
+    frames[at].first <= frames[at].last
+      and every earlier in 0..at { frames[earlier].last <= frames[at].first }
+  }
+}
+
 // `origin` is the machine's uptime at the start.
 pub type Recording { pub readonly origin: Duration, pub readonly frames: List<Frame> }
   where frames.size > 0
+  claim are_in_order(@frames)
 
 pub fn Recording.new(origin: Duration, members: [Member]) -> Recording {
   Recording {
@@ -49,6 +57,17 @@ pub fn Recording.length(self) -> Duration { @frames[@frames.size - 1].last }
 
 // Adds a look. Frames share the members that haven't changed, so that a long watch stays small.
 pub fn Recording.add(edit self, at: Duration, members: [Member]) {
+  require at >= @length()
+
+  // The look is kept as it was, and so are all the earlier ones.
+  claim @length() == at and @frames[@frames.size - 1].members.map(member => member.value) == members
+  claim every index, frame in old @frames {
+    index < @frames.size
+      and @frames[index].first == frame.first
+      and @frames[index].last >= frame.last
+      and @frames[index].members == frame.members
+  }
+
   latest = @frames.size - 1
   known = Map.of(@frames[latest].members, member => (member.id, member))
   shared_members = members.map(member => {
@@ -68,6 +87,17 @@ pub fn Recording.add(edit self, at: Duration, members: [Member]) {
 
 // Leaves out each process that was younger than a glimpse when it was last seen with its command.
 pub fn Recording.without_glimpses(self) -> Recording {
+  // It adds nothing, and leaves out no process that's older.
+  claim result.frames.size == @frames.size
+  claim every at, frame in @frames {
+    result.frames[at].first == frame.first
+      and result.frames[at].last == frame.last
+      and (every member in result.frames[at].members { frame.members.has(member) })
+      and every member in frame.members {
+        member.id.age_at(@origin + frame.last) < 50ms or result.frames[at].members.has(member)
+      }
+  }
+
   var kept = Set<(ProcessId, Str)>()
   for frame in @frames {
     for member in frame.members {
@@ -88,29 +118,92 @@ pub fn Recording.without_glimpses(self) -> Recording {
 // A time, from `first` to `last`, in which a process is taken to have had `command`.
 pub data Alias { id: ProcessId, command: Text, first: Duration, last: Duration }
 
+// Whether this is a part of `whole`'s time, with the same processes and pipes. Only their command
+// lines may differ.
+pub spec fn Frame.is_part_of(self, whole: Frame) -> Bool {
+  whole.first <= @first <= @last <= whole.last
+    and @members.size == whole.members.size
+    and every at, member in @members {
+      member.value == Member { ..whole.members[at].value, command: member.command }
+    }
+}
+
+// Whether `frames` has all that was `seen` and nothing else, apart from command lines.
+pub spec fn is_retitling(frames: [Frame], seen: [Frame]) -> Bool {
+  (every frame in frames {
+    any whole in seen { frame.is_part_of(whole) }
+  }) and every whole in seen { has_parts_until(frames, whole, whole.last) }
+}
+
+pub spec fn has_parts_until(frames: [Frame], whole: Frame, end: Duration) -> Bool {
+  every time: Duration {
+    if whole.first <= time <= end {
+      any frame in frames {
+        frame.is_part_of(whole) and frame.first <= time <= frame.last
+      }
+    }
+  }
+}
+
+// Whether each command line that differs from `whole`'s does so within an alias's time.
+pub spec fn Frame.follows(self, whole: Frame, aliases: [Alias]) -> Bool {
+  @is_part_of(whole) and every at, member in @members {
+    member.command == whole.members[at].command or any alias in aliases {
+      alias.id == member.id and alias.first <= @first and @last <= alias.last
+    }
+  }
+}
+
 // A frame is split where an alias ends. One has to begin with a frame, as any change does.
 pub fn Recording.with_aliases(self, aliases: [Alias]) -> Recording {
-  var frames = List<Frame>()
-  for frame in @frames {
-    var current = aliases.filter(alias => alias.first <= frame.first <= alias.last)
-    var first = frame.first
-    loop {
-      last = min(frame.last, current.map(alias => alias.last).min() else frame.last)
-      commands = Map.of(current, alias => (alias.id, alias.command))
-      members = frame.members.map(member => {
-        if commands.get(member.id) is some(command) {
-          Frozen.of(Member { ..member.value, command })
-        } else {
-          member
-        }
-      })
+  claim is_retitling(result.frames, @frames)
+  claim every frame in result.frames {
+    any whole in @frames { frame.follows(whole, aliases) }
+  }
 
-      frames.push(Frame { first, last, members })
-      if last == frame.last { break }
-      current.retain(alias => alias.last > last)
-      first = last
+  var frames = List<Frame>()
+  for at, frame in @frames {
+    invariant are_in_order(frames) and frames.size >= at
+    invariant every part in frames { at > 0 and part.last <= @frames[at - 1].last }
+    invariant every part in frames {
+      any whole in @frames { part.follows(whole, aliases) }
     }
+
+    invariant every done in 0..at { has_parts_until(frames, @frames[done], @frames[done].last) }
+
+    frames.append(frame.with_aliases(aliases))
   }
 
   Recording { origin: @origin, frames }
+}
+
+fn Frame.with_aliases(self, aliases: [Alias]) -> List<Frame> {
+  proved require @first <= @last
+  claim result.size > 0 and are_in_order(result) and has_parts_until(result, self, @last)
+  claim every part in result { part.follows(self, aliases) }
+
+  var current = aliases.filter(alias => alias.first <= @first <= alias.last)
+  var parts = List<Frame>(), first = @first
+  loop {
+    invariant @first <= first <= @last
+    invariant every alias in current { aliases.has(alias) and alias.first <= first <= alias.last }
+    invariant are_in_order(parts)
+      and every part in parts { part.last <= first and part.follows(self, aliases) }
+    invariant first == @first or has_parts_until(parts, self, first)
+
+    last = min(@last, current.map(alias => alias.last).min() else @last)
+    commands = Map.of(current, alias => (alias.id, alias.command))
+    members = @members.map(member => {
+      if commands.get(member.id) is some(command) {
+        Frozen.of(Member { ..member.value, command })
+      } else {
+        member
+      }
+    })
+
+    parts.push(Frame { first, last, members })
+    if last == @last { return parts }
+    current.retain(alias => alias.last > last)
+    first = last
+  }
 }

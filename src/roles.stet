@@ -21,6 +21,15 @@ pub data Scene { first: Duration, last: Duration, actors: List<Actor> }
 
 pub data Play { origin: Duration, roles: List<Role>, scenes: List<Scene> }
 
+// The scenes without their roles.
+pub spec fn frames_of(scenes: [Scene]) -> [Frame] {
+  scenes.map(scene => Frame {
+    first: scene.first,
+    last: scene.last,
+    members: scene.actors.map(actor => actor.member),
+  })
+}
+
 // The two roles that a member could have: with its numbers kept, and with them masked.
 data Names { exact: Role, family: Role }
 
@@ -40,7 +49,7 @@ pub fn Roster.learn(runs: [Recording]) -> Roster {
   titles = Titles.learn(runs, Vocabulary.learn(runs.map(run => commands_in(run))))
   var fewest: Map<Role, Int>? = none, seen = Set<Names>()
   for run in runs {
-    each_named_frame(titles, run, (_, names) => {
+    each_named_frame(titles, titles.with_grace(run), (_, names) => {
       var counts = Map<Role, Int>()
       for one in names {
         counts.increment(one.exact)
@@ -74,13 +83,23 @@ pub fn Roster.titles_of(self, role: RoleId) -> [Text] { @titles_by_role[role] }
 
 // Gives a role to each member of each frame. A member that fits no known role gets a new one.
 pub fn Roster.cast(self, run: Recording) -> Play {
+  // Every process that was seen has one role at each moment, and keeps its pipes.
+  claim recording.is_retitling(frames_of(result.scenes), run.frames)
+  claim result.scenes.size > 0 and recording.are_in_order(frames_of(result.scenes))
+
+  graced = @titles.with_grace(run)
   var ids = copy @ids, strangers = Map<ProcessId, RoleId>(), scenes = List<Scene>()
-  each_named_frame(@titles, run, (frame, names) => {
+  each_named_frame(@titles, graced, (frame, names) => {
+    invariant scenes.size <= graced.frames.size
+      and identical(frames_of(scenes), graced.frames[..scenes.size])
+
     known = names.map(one => @ids.get(one.exact) else @ids.get(one.family))
     var filled = Map<RoleId, Int>(), actors = List<Actor>()
     for role in known.filter_map(found => found) { filled.increment(role) }
 
     for at, member in frame.members {
+      invariant identical(actors.map(actor => actor.member), frame.members[..at])
+
       if known[at] is some(role) {
         actors.push(Actor { member, role, is_stand_in: false })
       } else if @seats_by_family.get(names[at].family) is some(seats) {
@@ -122,8 +141,7 @@ fn commands_in(run: Recording) -> Set<Text> {
 }
 
 // Passes each frame to `visit`, along with the names of its members.
-fn each_named_frame(titles: Titles, recorded: Recording, visit: fn(Frame, [Names])) {
-  run = titles.with_grace(recorded)
+fn each_named_frame(titles: Titles, run: Recording, visit: fn(Frame, [Names])) {
   named = Map.of_pairs(commands_in(run).map(command => (command, titles.naming(command))))
 
   for index, depths in forks.depths(run, command => named[command].kin) {

@@ -126,6 +126,9 @@ pub fn Titles.naming(self, command: Str) -> Naming {
 // Returns the run as if each member had kept its command for as long as it's allowed to keep its
 // role under unfamiliar ones.
 pub fn Titles.with_grace(self, run: Recording) -> Recording {
+  // No process or pipe is added or dropped at any moment.
+  claim recording.is_retitling(result.frames, run.frames)
+
   var aliases = List<Alias>()
   for one in history.histories([run]) {
     if one.showings.size == 1 { continue }
