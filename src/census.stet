@@ -2,8 +2,10 @@
 // the pipe connections between roles.
 import ./habit { Span }
 import ./lineage { ProcessId }
-import ./recording { PipeId, Side }
-import ./roles { RoleId, Scene }
+import ./recording { PipeEnd, PipeId, Side }
+import ./roles { Actor, RoleId, Scene }
+
+part counting
 
 // Members of `from` can write to a pipe that members of `to` can read.
 pub data Link { from: RoleId, to: RoleId }
@@ -40,70 +42,56 @@ pub fn pipes(scene: Scene) -> Map<PipeId, Holders> {
   found
 }
 
-// Returns each count that isn't zero. A process that holds both ends isn't connected to itself.
-pub fn counts(scene: Scene) -> Map<Feature, Int> {
-  claim every role: RoleId { (result.get(:role(role)) else 0) == headcount(scene, role) }
-  claim every _, count in result { count >= 0 }
-
-  var tally = Map<Feature, Int>(), connected = Set<(Feature, ProcessId)>()
-  for at, actor in scene.actors {
-    invariant every role: RoleId {
-      (tally.get(:role(role)) else 0) == scene.actors[..at].count(one => one.role == role)
-    }
-
-    tally.increment(:role(actor.role))
-  }
-
-  for _, holders in pipes(scene) {
-    invariant every role: RoleId { (tally.get(:role(role)) else 0) == headcount(scene, role) }
-    invariant every (feature, _) in connected { feature is :link(_, _) }
-
-    for from, writers in holders.writers {
-      for to, readers in holders.readers {
-        link = Link { from, to }
-        pairs = writers.size * readers.size - writers.count(id => readers.has(id))
-        if pairs == 0 { continue }
-        tally.get_or_insert(:link(link, :connections), 0) += pairs
-        for id in writers {
-          if has_other_than(readers, id) { connected.add((:link(link, :writers), id)) }
-        }
-
-        for id in readers {
-          if has_other_than(writers, id) { connected.add((:link(link, :readers), id)) }
-        }
-      }
-    }
-  }
-
-  for (feature, _) in connected {
-    invariant every role: RoleId { (tally.get(:role(role)) else 0) == headcount(scene, role) }
-
-    tally.increment(feature)
-  }
-
-  tally
-}
-
-pub spec fn headcount(scene: Scene, role: RoleId) -> Int {
-  scene.actors.count(actor => actor.role == role)
-}
-
-// One of the numbers that `counts` gives.
+// What each feature counts.
 pub spec fn count_in(scene: Scene, feature: Feature) -> Int {
   opaque
 
-  claim result >= 0
+  claim 0 <= result
 
-  counted(scene, feature) else 0
+  match feature {
+    :role(role) => scene.actors.count(actor => actor.role == role)
+    :link(link, measure) => scene.actors.sum(actor => share_of(actor, scene, link, measure))
+  }
 }
 
-// A proof may only suppose that a call returns if its result is optional.
-fn counted(scene: Scene, feature: Feature) -> Int? { counts(scene).get(feature) }
+// What one member adds to a link's count.
+pub spec fn share_of(actor: Actor, scene: Scene, link: Link, measure: Measure) -> Int {
+  claim 0 <= result
 
-// That number in each scene.
+  match measure {
+    :connections if actor.role == link.from => partners(actor, scene, :writing, link.to)
+    :writers if actor.role == link.from => min(1, partners(actor, scene, :writing, link.to))
+    :readers if actor.role == link.to => min(1, partners(actor, scene, :reading, link.from))
+    else => 0
+  }
+}
+
+// The members of `role` that are across from the actor, on each pipe that it holds on `side`.
+pub spec fn partners(actor: Actor, scene: Scene, side: Side, role: RoleId) -> Int {
+  claim 0 <= result
+
+  ends_of(actor).sum(end => if end.side == side { across(actor, scene, end, role) } else { 0 })
+}
+
+// A process that holds both ends isn't connected to itself.
+pub spec fn across(actor: Actor, scene: Scene, end: PipeEnd, role: RoleId) -> Int {
+  far_end = PipeEnd { pipe: end.pipe, side: if end.side is :reading { :writing } else { :reading } }
+  holders = scene.actors.count(other => holds(other, role, far_end))
+  max(0, holders - Int(holds(actor, role, far_end)))
+}
+
+pub spec fn holds(actor: Actor, role: RoleId, end: PipeEnd) -> Bool {
+  actor.role == role and ends_of(actor).has(end)
+}
+
+pub spec fn ends_of(actor: Actor) -> [PipeEnd] { actor.member.pipe_ends else [] }
+
+// A feature's count in each scene. One that's too large for an Int would make `counts` panic.
 pub spec fn looks(scenes: [Scene], feature: Feature) -> [Span] {
+  claim result.size == scenes.size
+
   scenes.map(scene => Span {
-    count: count_in(scene, feature),
+    count: min(count_in(scene, feature), Int.max_value()),
     first: scene.first,
     last: scene.last,
   })
