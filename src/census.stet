@@ -97,6 +97,11 @@ pub spec fn looks(scenes: [Scene], feature: Feature) -> [Span] {
   })
 }
 
+pub proof fn looks_are_in_order(scenes: [Scene], feature: Feature) {
+  require recording.are_in_order(roles.frames_of(scenes))
+  claim habit.are_in_order(looks(scenes, feature))
+}
+
 pub fn has_other_than(ids: Set<ProcessId>, id: ProcessId) -> Bool { ids.any(other => other != id) }
 
 // Returns how each count changed over the scenes. The `expected` ones are there even if they're

@@ -3,7 +3,10 @@ import ./baseline { Baseline }
 import ./census { Feature }
 import ./habit { Habit, Span }
 import ./lineage { ProcessId }
-import ./roles { Play, Role, RoleId, Scene }
+import ./recording
+import ./roles { Play, Role, RoleId, Scene, frames_of }
+
+part proofs/verdict
 
 // The stack has until `deadline` to get back to normal, and then has to stay so for `settle`.
 pub data Allowance { deadline: Duration, settle: Duration }
@@ -17,16 +20,24 @@ pub data Lapse { feature: Feature, final_count: Int, settled_at: Duration? }
 pub type Verdict = recovered(after: Duration) | not_recovered(List<Lapse>)
 
 // What a trial saw. The first scene is from just before the kill, and times count from the kill.
-pub data Observation {
-  victim: ProcessId,
-  victim_role: RoleId,
-  origin: Duration,
-  roles: List<Role>,
-  scenes: List<Scene>,
-  timelines: Map<Feature, List<Span>>,
+pub type Observation {
+  pub readonly victim: ProcessId,
+  pub readonly victim_role: RoleId,
+  pub readonly origin: Duration,
+  pub readonly roles: List<Role>,
+  pub readonly scenes: List<Scene>,
+  pub readonly timelines: Map<Feature, List<Span>>,
 }
+  claim recording.are_in_order(frames_of(@scenes))
+  claim every feature, spans in @timelines { spans == habit.merged(census.looks(@scenes, feature)) }
+  claim every feature: Feature {
+    @timelines.has(feature) or census.is_absent(@scenes, feature)
+  }
 
 pub fn Observation.new(normal: Baseline, take play: Play, victim: ProcessId) -> Observation {
+  proved require recording.are_in_order(frames_of(play.scenes))
+  claim identical(result.scenes, (old play).scenes)
+
   Play { origin, roles, scenes } = take play
   victim_role = scenes[0].actors.first_where(actor => actor.member.id == victim)?.role
     else panic("the victim was chosen from the first scene")
@@ -46,10 +57,15 @@ pub fn judge(normal: Baseline, seen: Observation, allowance: Allowance) -> Verdi
     after <= allowance.deadline and after + allowance.settle <= seen.last_scene().last
   }
 
-  // From then on, no look found a steady role or connection missing, or a steady role doubled.
-  claim if result is :recovered(after) {
-    every feature, habit in normal.habits { habit.bounds.hold_from(seen.timelines[feature], after) }
-  }
+  // From then on, no count of members or of connections broke its bounds, or dipped or peaked for
+  // too long.
+  claim if result is :recovered(after) { seen.is_normal_from(normal, after) }
+
+  // So no look in the settling period found a steady member or connection missing.
+  claim if result is :recovered(_) { seen.keeps_floors_after(normal, allowance.deadline) }
+
+  // And nothing that the undisturbed runs never had was there for over 250 ms at the end.
+  claim if result is :recovered(_) { seen.ends_without_strangers(normal) }
 
   // A failure always comes with a reason.
   claim if result is :not_recovered(lapses) { lapses.size > 0 }
@@ -57,8 +73,8 @@ pub fn judge(normal: Baseline, seen: Observation, allowance: Allowance) -> Verdi
   replacements = last_replacements(normal, seen.scenes)
   var after = 0s, lapses = List<Lapse>()
   for feature, spans in seen.timelines {
-    invariant lapses.size > 0 or every done, habit in normal.habits {
-      _rest.has(done) or habit.bounds.hold_from(seen.timelines[done], after)
+    invariant lapses.size > 0 or every done, line in seen.timelines {
+      _rest.has(done) or normal.habit(done).holds_from(line, after)
     }
 
     settled_at = settling_time(normal, seen, feature, replacements)
@@ -69,7 +85,33 @@ pub fn judge(normal: Baseline, seen: Observation, allowance: Allowance) -> Verdi
     }
   }
 
-  if lapses.is_empty() { :recovered(after) } else { :not_recovered(lapses) }
+  if not lapses.is_empty() { return :not_recovered(lapses) }
+  proof timelines_hide_nothing(normal, seen, after)
+  proof normal_is_harmless(normal, seen, after)
+  :recovered(after)
+}
+
+pub spec fn Observation.is_normal_from(self, normal: Baseline, time: Duration) -> Bool {
+  every feature: Feature {
+    normal.habit(feature).holds_from(census.looks(@scenes, feature), time)
+  }
+}
+
+pub spec fn Observation.keeps_floors_after(self, normal: Baseline, time: Duration) -> Bool {
+  every scene in @scenes {
+    scene.last <= time or every feature, usually in normal.habits {
+      census.count_in(scene, feature) >= usually.bounds.floor
+    }
+  }
+}
+
+pub spec fn Observation.ends_without_strangers(self, normal: Baseline) -> Bool {
+  every feature: Feature {
+    normal.habits.has(feature) or every start in 0..@scenes.size {
+      @scenes[@scenes.size - 1].last - @scenes[start].first <= 250ms
+        or any at in start..@scenes.size { census.count_in(@scenes[at], feature) == 0 }
+    }
+  }
 }
 
 // Returns the time from which one count needs no more repair, or none if it does to the end.
@@ -80,18 +122,20 @@ fn settling_time(
   replacements: Map<RoleId, Duration>,
 ) -> Duration? {
   claim if result is some(time) {
-    normal.habit(feature).bounds.hold_from(seen.timelines[feature], time)
+    normal.habit(feature).holds_from(seen.timelines[feature], time)
   }
 
+  proof census.looks_are_in_order(seen.scenes, feature)
+  proof habit.merging_keeps_order(census.looks(seen.scenes, feature))
   spans = seen.timelines[feature]
-  habit = normal.habit(feature)
-  var time = try habit.normal_from(spans)
+  usually = normal.habit(feature)
+  var time = try usually.normal_from(spans)
   :role(role) = feature else return time
   if replacements.get(role) is some(replaced) { time = max(time, replaced) }
 
   // However patient its habit is, the victim's role has to make up for the victim.
   if role == seen.victim_role {
-    time = max(time, try refilled_at(habit, spans, seen.scenes[1].first))
+    time = max(time, try refilled_at(usually, spans, seen.scenes[1].first))
   }
 
   time
