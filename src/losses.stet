@@ -3,6 +3,7 @@ import ./baseline { Baseline }
 import ./habit { Habit, Span }
 import ./lineage { ProcessId }
 import ./roles { RoleId }
+import ./steady
 import ./verdict { Observation }
 
 // What one role lost. `casualties` leaves out the victim. `back_at` is when the role was first at
@@ -17,7 +18,7 @@ data Toll { count: Int = 0, at: Duration = 0s }
 
 // Returns a loss for the victim's role, and then for each other role that had casualties.
 pub fn find(normal: Baseline, seen: Observation) -> List<Loss> {
-  steady = verdict.steady_members(normal, seen.scenes[0])
+  staying = steady.members_in(normal, seen.scenes[0])
   var by_role = Map.of_pairs([(seen.victim_role, List<Death>())])
   for death in deaths(seen) { by_role.get_or_insert(death.role, []).push(death) }
 
@@ -27,7 +28,7 @@ pub fn find(normal: Baseline, seen: Observation) -> List<Loss> {
     spans = seen.timelines[:role(role)]
     has_victim = role == seen.victim_role
     toll = if normal.steady(role) > 0 {
-      toll_of(fallen.filter(death => steady.has(death.id)))
+      toll_of(fallen.filter(death => staying.has((death.id, role))))
     } else {
       routine_toll(fallen, normal.too_young.get(role), habit, spans, has_victim)
     }

@@ -5,6 +5,7 @@ import ./habit { Habit, Span }
 import ./lineage { ProcessId }
 import ./recording
 import ./roles { Play, Role, RoleId, Scene, frames_of }
+import ./steady
 
 part proofs/verdict
 
@@ -29,6 +30,7 @@ pub type Observation {
   pub readonly timelines: Map<Feature, List<Span>>,
 }
   claim recording.are_in_order(frames_of(@scenes))
+  claim @timelines.has(:role(@victim_role))
   claim every feature, spans in @timelines { spans == habit.merged(census.looks(@scenes, feature)) }
   claim every feature: Feature {
     @timelines.has(feature) or census.is_absent(@scenes, feature)
@@ -42,6 +44,7 @@ pub fn Observation.new(normal: Baseline, take play: Play, victim: ProcessId) -> 
   victim_role = scenes[0].actors.first_where(actor => actor.member.id == victim)?.role
     else panic("the victim was chosen from the first scene")
   timelines = census.timelines(scenes, normal.habits.keys())
+  prove census.count_in(scenes[0], :role(victim_role)) > 0
   Observation { victim, victim_role, origin, roles, scenes, timelines }
 }
 
@@ -61,6 +64,14 @@ pub fn judge(normal: Baseline, seen: Observation, allowance: Allowance) -> Verdi
   // too long.
   claim if result is :recovered(after) { seen.is_normal_from(normal, after) }
 
+  // Nor was any steady member replaced, however quickly.
+  claim if result is :recovered(after) {
+    every role: RoleId { steady.keeps_members_after(normal, seen.scenes, role, after) }
+  }
+
+  // By then, the victim's role had made up for the victim.
+  claim if result is :recovered(after) { seen.is_refilled_by(normal, after) }
+
   // So no look in the settling period found a steady member or connection missing.
   claim if result is :recovered(_) { seen.keeps_floors_after(normal, allowance.deadline) }
 
@@ -70,12 +81,18 @@ pub fn judge(normal: Baseline, seen: Observation, allowance: Allowance) -> Verdi
   // A failure always comes with a reason.
   claim if result is :not_recovered(lapses) { lapses.size > 0 }
 
-  replacements = last_replacements(normal, seen.scenes)
+  replacements = steady.last_replacements(normal, seen.scenes)
   var after = 0s, lapses = List<Lapse>()
   for feature, spans in seen.timelines {
     invariant lapses.size > 0 or every done, line in seen.timelines {
       _rest.has(done) or normal.habit(done).holds_from(line, after)
     }
+
+    invariant lapses.size > 0
+      or every role, time in replacements { _rest.has(:role(role)) or time <= after }
+    invariant lapses.size > 0
+      or _rest.has(:role(seen.victim_role))
+      or seen.is_refilled_by(normal, after)
 
     settled_at = settling_time(normal, seen, feature, replacements)
     if settled_at is some(time) and time <= allowance.deadline {
@@ -94,6 +111,15 @@ pub fn judge(normal: Baseline, seen: Observation, allowance: Allowance) -> Verdi
 pub spec fn Observation.is_normal_from(self, normal: Baseline, time: Duration) -> Bool {
   every feature: Feature {
     normal.habit(feature).holds_from(census.looks(@scenes, feature), time)
+  }
+}
+
+pub spec fn Observation.is_refilled_by(self, normal: Baseline, time: Duration) -> Bool {
+  spans = @timelines.get(:role(@victim_role)) else return false
+  @scenes.size > 1 and any span in spans {
+    span.first <= time
+      and span.last >= @scenes[1].first
+      and span.count >= min(spans[0].count, normal.habit(:role(@victim_role)).usual())
   }
 }
 
@@ -125,6 +151,11 @@ fn settling_time(
     normal.habit(feature).holds_from(seen.timelines[feature], time)
   }
 
+  claim if result is some(time) and feature is :role(role) {
+    (if replacements.get(role) is some(replaced) { replaced <= time })
+      and (role != seen.victim_role or seen.is_refilled_by(normal, time))
+  }
+
   proof census.looks_are_in_order(seen.scenes, feature)
   proof habit.merging_keeps_order(census.looks(seen.scenes, feature))
   spans = seen.timelines[feature]
@@ -147,31 +178,4 @@ pub fn refilled_at(habit: Habit, spans: [Span], start: Duration) -> Duration? {
   wanted = min(spans[0].count, habit.usual())
   span = try spans.first_where(one => one.last >= start and one.count >= wanted)
   max(span.first, start)
-}
-
-// Returns when each steady role's members last changed. A member that keeps crashing may be
-// restarted so quickly that no look finds its count wrong.
-fn last_replacements(normal: Baseline, scenes: [Scene]) -> Map<RoleId, Duration> {
-  var changed_at = Map<RoleId, Duration>(), previous = steady_members(normal, scenes[0])
-  for scene in scenes[1..] {
-    current = steady_members(normal, scene)
-    for id, role in current {
-      if previous.get(id) != role { changed_at[role] = scene.first }
-    }
-
-    previous = current
-  }
-
-  changed_at
-}
-
-// Returns the members that are meant to stay, which are the oldest in each steady role.
-pub fn steady_members(normal: Baseline, scene: Scene) -> Map<ProcessId, RoleId> {
-  var members = Map<ProcessId, RoleId>(), counts = Map<RoleId, Int>()
-  for actor in scene.actors {
-    counts.increment(actor.role)
-    if counts[actor.role] <= normal.steady(actor.role) { members[actor.member.id] = actor.role }
-  }
-
-  members
 }
