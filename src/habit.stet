@@ -59,17 +59,37 @@ pub fn Bounds.allow(self, count: Int) -> Bool {
 pub data Habit { bounds: Bounds = Bounds {}, dips: List<Duration> = [], peaks: List<Duration> = [] }
 
 // The count that it keeps returning to. That's 0 for something rare or very brief.
-pub fn Habit.usual(self) -> Int { max(@dips.size, @bounds.floor) }
+pub fn Habit.usual(self) -> Int {
+  claim result >= @dips.size and result >= @bounds.floor
+  claim result == @dips.size or result == @bounds.floor
+
+  max(@dips.size, @bounds.floor)
+}
 
 pub fn Habit.most(self) -> Int { @peaks.size }
 
 // `runs` has the spans of each undisturbed run.
 pub fn Habit.learn(runs: [List<Span>], bounds: Bounds) -> Habit {
   claim result.bounds == bounds
+  claim if every spans in runs { are_in_order(spans) } { result.is_learned_from(runs) }
 
   most = runs.filter_map(spans => highest_count(spans)).max() else 0
   var habit = Habit { bounds }
   for level in 0..most {
+    invariant habit.bounds == bounds and habit.dips.size <= habit.peaks.size == level
+    invariant if every spans in runs { are_in_order(spans) } {
+      (every done, time in habit.dips { is_longest(time, runs, Bounds { ceiling: done }) })
+        and (every done, time in habit.peaks { is_longest(time, runs, Bounds { floor: done + 1 }) })
+        and (habit.dips.size == level
+          or any spans in runs { not stays_above(spans, habit.dips.size) })
+    }
+
+    invariant every done in 0..habit.dips.size {
+      every spans in runs {
+        any span in spans { span.count > done }
+      }
+    }
+
     habit.peaks.push(longest_in_any(runs, above(level)))
     if habit.dips.size == level and runs.all(spans => keeps_rising_above(spans, level)) {
       habit.dips.push(longest_in_any(runs, up_to(level)))
@@ -79,7 +99,60 @@ pub fn Habit.learn(runs: [List<Span>], bounds: Bounds) -> Habit {
   habit
 }
 
+pub spec fn Habit.is_learned_from(self, runs: [[Span]]) -> Bool {
+  // Each dip and peak is the longest that there was, and no count was higher than the last peak.
+  (every level, time in @dips { is_longest(time, runs, Bounds { ceiling: level }) })
+    and (every level, time in @peaks { is_longest(time, runs, Bounds { floor: level + 1 }) })
+    and (every spans in runs {
+      every span in spans { span.count <= @peaks.size }
+    })
+    // Every run reached the usual count, and some run didn't stay above it.
+    and (every level in 0..@dips.size {
+      every spans in runs {
+        any span in spans { span.count > level }
+      }
+    })
+    and (runs.size == 0 or any spans in runs { not stays_above(spans, @dips.size) })
+}
+
+pub spec fn stays_above(spans: [Span], level: Int) -> Bool {
+  spans.size > 0
+    and spans[0].first >= 0s
+    and spans[spans.size - 1].last - spans[0].first >= 50ms
+    and every span in spans { span.count > level }
+}
+
+// Whether no stay in `band` was seen to last longer than `time`, and one may have lasted so long.
+pub spec fn is_longest(time: Duration, runs: [[Span]], band: Bounds) -> Bool {
+  (every spans in runs { has_no_longer_stay(spans, band, time) })
+    and (time == 0s or any spans in runs { may_have_stayed(spans, band, time) })
+}
+
+pub spec fn has_no_longer_stay(spans: [Span], band: Bounds, time: Duration) -> Bool {
+  every stay: Stretch {
+    if stay.is_within(spans, band) { spans[stay.end - 1].last - spans[stay.start].first <= time }
+  }
+}
+
+// A stay began after the look before it, and ended before the look after it.
+pub spec fn may_have_stayed(spans: [Span], band: Bounds, time: Duration) -> Bool {
+  any stay: Stretch {
+    stay.is_within(spans, band)
+      and time
+        <= (if stay.end < spans.size { spans[stay.end].first } else { spans[stay.end - 1].last })
+          - if stay.start > 0 { spans[stay.start - 1].last } else { spans[0].first }
+  }
+}
+
 fn keeps_rising_above(spans: [Span], level: Int) -> Bool {
+  claim if result {
+    any span in spans { span.count > level }
+  }
+
+  claim if are_in_order(spans) and stays_above(spans, level) { result } by {
+    prove Stretch { start: 0, end: spans.size }.is_within(spans, Bounds { floor: level + 1 })
+  }
+
   length = (spans.last() else return false).last
   longest(spans, up_to(level)) * margin <= length
     and stretches(spans, above(level)).any(stretch => stretch.at_least(spans) >= glimpse)
@@ -304,9 +377,14 @@ fn stretches(spans: [Span], band: Bounds) -> List<Stretch> {
 }
 
 fn longest(spans: [Span], band: Bounds) -> Duration {
+  claim if are_in_order(spans) { has_no_longer_stay(spans, band, result) }
+  claim result == 0s or may_have_stayed(spans, band, result)
+
   stretches(spans, band).map(stretch => stretch.at_most(spans)).max() else 0s
 }
 
 fn longest_in_any(runs: [List<Span>], band: Bounds) -> Duration {
+  claim if every spans in runs { are_in_order(spans) } { is_longest(result, runs, band) }
+
   runs.map(spans => longest(spans, band)).max() else 0s
 }
