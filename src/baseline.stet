@@ -2,10 +2,10 @@
 import printf
 import ./census { Feature }
 import ./habit { Bounds, Habit }
-import ./lifespan { ExitAge }
-import ./lineage { ProcessId }
-import ./recording { Recording, blink }
+import ./lifespan
+import ./recording { Recording }
 import ./roles { Play, Role, RoleId, Roster, Scene }
+import ./turnover { Turnover }
 
 pub data Baseline {
   roster: Roster,
@@ -32,7 +32,7 @@ pub fn Baseline.learn(runs: [Recording]) -> Baseline {
 
   roster = Roster.learn(runs)
   plays = runs.map(run => roster.cast(run))
-  turnovers = plays.map(play => turnover_in(play))
+  turnovers = plays.map(play => turnover.by_role(play))
   var steady = List<Int>(), too_young = Map<RoleId, Duration>(), hidden = Set<RoleId>()
   for id, role in roster.roles() {
     steady.push(steady_count(role, turnovers.map(by_role => by_role[id])))
@@ -67,54 +67,6 @@ pub fn Baseline.learn(runs: [Recording]) -> Baseline {
 fn role_bounds(role: Role, steady: Int, counts: [Int]) -> Bounds {
   is_exact = steady > 0 and role.depth == 0 and counts.all(count => count == steady)
   Bounds { floor: steady, ceiling: if is_exact { steady } else { none } }
-}
-
-// What a role's members did in one run. Those that were there for no more than a blink only count
-// in `exits`.
-data Turnover {
-  lasting: Int = 0,
-  has_arrivals: Bool = false,
-  has_departures: Bool = false,
-  hides_pipes: Bool = false,
-  exits: List<ExitAge> = [],
-}
-
-// One process's time in one role, by the positions of its first scene and its last.
-data Stint { first: Int, last: Int, shows_pipes: Bool = false }
-
-fn turnover_in(play: Play) -> List<Turnover> {
-  var stints = Map<(ProcessId, RoleId), Stint>()
-  for at, scene in play.scenes {
-    for actor in scene.actors {
-      edit stint =
-        stints.get_or_insert((actor.member.id, actor.role), Stint { first: at, last: at })
-      stint.last = at
-      if actor.member.pipe_ends is not none { stint.shows_pipes = true }
-    }
-  }
-
-  var by_role = List.filled(play.roles.size, Turnover {})
-  for (id, role), stint in stints {
-    has_arrived = stint.first > 0
-    has_departed = stint.last < play.scenes.size - 1
-    last_seen = play.scenes[stint.last].last
-    edit turnover = by_role[role]
-    if has_departed {
-      turnover.exits.push(ExitAge {
-        at_least: id.age_at(play.origin + last_seen),
-        at_most: id.age_at(play.origin + play.scenes[stint.last + 1].first),
-      })
-    }
-
-    length = last_seen - play.scenes[stint.first].first
-    if (has_arrived or has_departed) and length <= blink { continue }
-    if has_arrived { turnover.has_arrivals = true }
-    if has_departed { turnover.has_departures = true }
-    if not has_arrived and not has_departed { turnover.lasting += 1 }
-    if not stint.shows_pipes { turnover.hides_pipes = true }
-  }
-
-  by_role
 }
 
 // Returns how many members the role keeps for good, which is 0 if its members come and go.
