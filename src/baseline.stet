@@ -1,10 +1,10 @@
 // What's normal for the stack, as the undisturbed runs show it.
 import printf
 import ./census { Feature }
-import ./habit { Bounds, Habit }
+import ./habit { Bounds, Habit, Span }
 import ./lifespan
 import ./recording { Recording }
-import ./roles { Play, Role, RoleId, Roster, Scene }
+import ./roles { Play, Role, RoleId, Roster, Scene, frames_of }
 import ./turnover { Turnover }
 
 pub data Baseline {
@@ -26,6 +26,10 @@ pub fn NoBaseline.explanation(self) -> Text {
 }
 
 pub fn Baseline.learn(runs: [Recording]) -> Baseline {
+  claim if succeeds {
+    are_habits_of(result.habits, runs.map(run => result.roster.cast(run)))
+  }
+
   if runs.any(run => run.frames[run.frames.size - 1].members.is_empty()) {
     fail NoBaseline.died_out
   }
@@ -35,38 +39,147 @@ pub fn Baseline.learn(runs: [Recording]) -> Baseline {
   turnovers = plays.map(play => turnover.by_role(play))
   var steady = List<Int>(), too_young = Map<RoleId, Duration>(), hidden = Set<RoleId>()
   for id, role in roster.roles() {
-    steady.push(steady_count(role, turnovers.map(by_role => by_role[id])))
-    if turnovers.any(by_role => by_role[id].hides_pipes) { hidden.add(id) }
-    exits = turnovers.flat_map(by_role => by_role[id].exits)
+    invariant steady.size == id
+      and every done, count in steady { is_steady_count(count, plays, done) }
+
+    by_run = turnovers.map(by_role => by_role[id])
+    prove every at, play in plays {
+      by_run[at].lasting == turnover.lasting_in(play.scenes, id)
+        and by_run[at].has_departures == turnover.has_lost_member(play.scenes, id)
+    }
+
+    steady.push(steady_count(role, by_run))
+    if by_run.any(run => run.hides_pipes) { hidden.add(id) }
+    exits = by_run.flat_map(run => run.exits)
     if lifespan.too_young_to_exit(exits) is some(age) { too_young[id] = age }
   }
 
+  Baseline { roster, habits: habits_of(plays, steady), too_young, hidden }
+}
+
+// Whether there's a habit for all that the undisturbed runs had, with their own counts as its
+// bounds.
+pub spec fn are_habits_of(habits: Map<Feature, Habit>, plays: [Play]) -> Bool {
+  (every feature, usually in habits { is_habit_of(usually, plays, feature) })
+    and every feature: Feature {
+      habits.has(feature) or every play in plays { census.is_absent(play.scenes, feature) }
+    }
+}
+
+pub spec fn is_habit_of(usually: Habit, plays: [Play], feature: Feature) -> Bool {
+  runs = timelines_in(plays, feature)
+  Bounds { floor, ceiling } = usually.bounds
+  usually.is_learned_from(runs) and match feature {
+    :role(id) => is_steady_count(floor, plays, id)
+      and if is_exact(plays, id, floor) { ceiling == floor } else { ceiling is none }
+    :link(link, _) => ceiling is none
+      and if is_steady(plays, link.from) and is_steady(plays, link.to) {
+        is_least(floor, runs)
+      } else {
+        floor == 0
+      }
+  }
+}
+
+pub spec fn timelines_in(plays: [Play], feature: Feature) -> [[Span]] {
+  plays.map(play => habit.merged(census.looks(play.scenes, feature)))
+}
+
+// A role keeps the members that lasted through each run, unless it lost one in any.
+pub spec fn is_steady_count(count: Int, plays: [Play], role: RoleId) -> Bool {
+  if plays.size == 0 or any play in plays { turnover.has_lost_member(play.scenes, role) } {
+    count == 0
+  } else {
+    every play in plays { turnover.lasting_in(play.scenes, role) == count }
+  }
+}
+
+pub spec fn is_steady(plays: [Play], role: RoleId) -> Bool { not is_steady_count(0, plays, role) }
+
+pub spec fn is_exact(plays: [Play], role: RoleId, count: Int) -> Bool {
+  count > 0
+    and plays.first()?.roles.get(role)?.depth == 0
+    and every spans in timelines_in(plays, :role(role)) {
+      every span in spans { span.count == count }
+    }
+}
+
+pub spec fn is_least(count: Int, runs: [[Span]]) -> Bool {
+  (every spans in runs {
+    every span in spans { span.count >= count }
+  })
+    and any spans in runs {
+      any span in spans { span.count == count }
+    }
+}
+
+fn habits_of(plays: [Play], steady: [Int]) -> Map<Feature, Habit> {
+  proved require every play in plays { recording.are_in_order(frames_of(play.scenes)) }
+  proved require every role, count in steady { is_steady_count(count, plays, role) }
+  claim are_habits_of(result, plays)
+
   lines = plays.map(play => census.timelines(play.scenes))
+  features = Set.of(lines.flat_map(by_feature => by_feature.keys()))
+  prove every by_feature in lines {
+    every feature, _ in by_feature { features.has(feature) }
+  }
+
   var habits = Map<Feature, Habit>()
-  for feature in Set.of(lines.flat_map(by_feature => by_feature.keys())) {
-    spans = List.filled_by(runs.size, run => {
+  for feature in features {
+    invariant every done, usually in habits { is_habit_of(usually, plays, done) }
+    invariant every done in features { _rest.has(done) or habits.has(done) }
+
+    runs = List.filled_by(plays.size, run => {
       copy lines[run].get(feature) else census.absent_from(plays[run].scenes)
     })
 
-    counts = spans.flat_map(line => line.map(span => span.count))
-    bounds = match feature {
-      :role(id) => role_bounds(plays[0].roles[id], steady[id], counts)
-      :link(link, _) if steady[link.from] > 0 and steady[link.to] > 0 => Bounds {
-        floor: counts.min() else panic("a recording has a frame"),
-      }
-      :link(_, _) => Bounds {}
+    prove every run in 0..plays.size {
+      runs[run] == habit.merged(census.looks(plays[run].scenes, feature))
     }
 
-    habits[feature] = Habit.learn(spans, bounds)
+    habits[feature] = habit_of(feature, runs, plays, steady)
   }
 
-  Baseline { roster, habits, too_young, hidden }
+  habits
+}
+
+fn habit_of(feature: Feature, runs: [List<Span>], plays: [Play], steady: [Int]) -> Habit {
+  proved require every play in plays { recording.are_in_order(frames_of(play.scenes)) }
+  proved require every role, count in steady { is_steady_count(count, plays, role) }
+  proved require runs == timelines_in(plays, feature)
+  claim is_habit_of(result, plays, feature)
+
+  prove every run in 0..runs.size { habit.are_in_order(runs[run]) } by {
+    census.looks_are_in_order(plays[run].scenes, feature)
+    habit.merging_keeps_order(census.looks(plays[run].scenes, feature))
+  }
+
+  counts = runs.flat_map(line => line.map(span => span.count))
+  prove every spans in runs {
+    every span in spans { counts.has(span.count) }
+  }
+
+  prove every count in counts {
+    any spans in runs {
+      any span in spans { span.count == count }
+    }
+  }
+
+  bounds = match feature {
+    :role(id) => role_bounds(plays[0].roles[id], steady[id], counts)
+    :link(link, _) if steady[link.from] > 0 and steady[link.to] > 0 => Bounds {
+      floor: counts.min() else panic("a recording has a frame"),
+    }
+    :link(_, _) => Bounds {}
+  }
+
+  Habit.learn(runs, bounds)
 }
 
 // A fork's role has no ceiling, since each program that its parent starts has that role at first.
 fn role_bounds(role: Role, steady: Int, counts: [Int]) -> Bounds {
-  is_exact = steady > 0 and role.depth == 0 and counts.all(count => count == steady)
-  Bounds { floor: steady, ceiling: if is_exact { steady } else { none } }
+  has_ceiling = steady > 0 and role.depth == 0 and counts.all(count => count == steady)
+  Bounds { floor: steady, ceiling: if has_ceiling { steady } else { none } }
 }
 
 // Returns how many members the role keeps for good, which is 0 if its members come and go.
@@ -86,13 +199,28 @@ fn steady_count(role: Role, runs: [Turnover]) -> Int {
 }
 
 // Something that the undisturbed runs never had is normally absent.
-pub fn Baseline.habit(self, feature: Feature) -> Habit { @habits.get(feature) else Habit {} }
+pub fn Baseline.habit(self, feature: Feature) -> Habit {
+  claim if @habits.get(feature) is some(learned) {
+    result == learned
+  } else {
+    result.bounds == Bounds { floor: 0, ceiling: none }
+      and result.dips.size == 0
+      and result.peaks.size == 0
+  }
+
+  @habits.get(feature) else Habit {}
+}
 
 // How many members the role keeps for good, which is 0 if its members come and go.
 pub fn Baseline.steady(self, role: RoleId) -> Int { @habits.get(:role(role))?.bounds.floor else 0 }
 
 // Whether one look is enough to see that nothing is amiss, as far as one look can.
 pub fn Baseline.allows(self, scene: Scene) -> Bool {
+  claim result == every feature, usually in @habits {
+    count = census.count_in(scene, feature)
+    usually.bounds.floor <= count and if usually.bounds.ceiling is some(top) { count <= top }
+  }
+
   counts = census.counts(scene)
-  @habits.all((feature, habit) => habit.bounds.allow(counts.get(feature) else 0))
+  @habits.all((feature, usually) => usually.bounds.allow(counts.get(feature) else 0))
 }

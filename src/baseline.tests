@@ -46,3 +46,35 @@ test "runs that show no normal state are refused" {
   expect learned([api], [api, life(3, "db", 1s)]) fails NoBaseline.still_starting(_)
   expect learned([api], [api, life(3, "api")]) fails NoBaseline.counts_differ(_, 1, 2)
 }
+
+type Kind = api | worker | job
+type Tick = Int where 0 <= it <= 70
+data Visit { kind: Kind, from: Tick, ticks: Tick, writes: Bool }
+type Visits = List<Visit> where it.size <= 6
+
+// Each kind starts out with one member, which some of the visitors outlive.
+fn with_visitors(visits: Visits, first_exit: Duration) -> List<Life> {
+  var lives: List<Life> = [
+    life(2, "api", reads: [1]),
+    life(3, "worker", writes: [1]),
+    life(4, "job", until: first_exit, writes: [1]),
+  ]
+
+  for at, visit in visits {
+    (from, until) = (100ms * visit.from, 100ms * min(60, visit.from + visit.ticks))
+    pipes: List<Int> = if visit.writes { [1] } else { [] }
+    lives.push(life(10 + at, visit.kind.name, from, until, writes: pipes))
+  }
+
+  lives
+}
+
+test "nothing that an undisturbed run did is abnormal" (first: Visits, second: Visits, exit: Tick) {
+  runs = [first, second].map(visits => recorded(with_visitors(visits, 100ms * exit)))
+  normal = Baseline.learn(runs)
+  for run in runs {
+    for feature, spans in census.timelines(normal.roster.cast(run).scenes, normal.habits.keys()) {
+      expect normal.habit(feature).normal_from(spans) == 0s
+    }
+  }
+}

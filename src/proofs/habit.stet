@@ -108,3 +108,15 @@ pub proof fn merging_hides_nothing(usually: Habit, looks: [Span], time: Duration
     )
   }
 }
+
+pub proof fn merging_keeps_counts(looks: [Span]) {
+  claim every look in looks {
+    any span in merged(looks) { span.count == look.count }
+  }
+
+  claim every span in merged(looks) {
+    any look in looks { span.count == look.count }
+  }
+
+  if looks.size > 0 { merging_keeps_counts(looks[..looks.size - 1]) }
+}
