@@ -30,6 +30,12 @@ pub fn Baseline.learn(runs: [Recording]) -> Baseline {
     are_habits_of(result.habits, runs.map(run => result.roster.cast(run)))
   }
 
+  claim if succeeds {
+    every feature, _ in result.habits {
+      if feature is :role(id) { 0 <= id < result.roster.roles().size }
+    }
+  }
+
   if runs.any(run => run.frames[run.frames.size - 1].members.is_empty()) {
     fail NoBaseline.died_out
   }
@@ -117,6 +123,9 @@ fn habits_of(plays: [Play], steady: [Int]) -> Map<Feature, Habit> {
   proved require every play in plays { recording.are_in_order(frames_of(play.scenes)) }
   proved require every role, count in steady { is_steady_count(count, plays, role) }
   claim are_habits_of(result, plays)
+  claim every feature, _ in result {
+    if feature is :role(id) { 0 <= id < steady.size }
+  }
 
   lines = plays.map(play => census.timelines(play.scenes))
   features = Set.of(lines.flat_map(by_feature => by_feature.keys()))
@@ -148,6 +157,7 @@ fn habit_of(feature: Feature, runs: [List<Span>], plays: [Play], steady: [Int]) 
   proved require every role, count in steady { is_steady_count(count, plays, role) }
   proved require runs == timelines_in(plays, feature)
   claim is_habit_of(result, plays, feature)
+  claim if feature is :role(id) { 0 <= id < steady.size }
 
   prove every run in 0..runs.size { habit.are_in_order(runs[run]) } by {
     census.looks_are_in_order(plays[run].scenes, feature)

@@ -20,6 +20,11 @@ pub fn Experiment.undisturbed_run(self) -> Recording {
 
 // Each trial has a launch of its own, so that it can't inherit an earlier one's damage.
 pub fn Experiment.run_trial(self, normal: Baseline, target: Target) -> Trial {
+  claim if succeeds { result.target == target and Launch.start.calls.size == 1 }
+  claim kill_when_normal.calls.size <= 1
+  claim before kill_when_normal(_, _, chosen, _) { chosen == target }
+  claim if succeeds and result.findings is not none { kill_when_normal returned some(_) }
+
   length = @allowance.watch()
   outcome = @with_launch(running => {
     (before, victim) = kill_when_normal(edit running, normal, target, length) else return none
@@ -43,6 +48,14 @@ fn kill_when_normal(
   claim before Launch.signal(_, _, _) {
     Launch.signal never returned true and last Baseline.allows returned true
   }
+
+  // It's the target, and no victim is reported unless it was sent SIGKILL.
+  claim before Launch.signal(_, id, _) {
+    last Baseline.allows(_, scene) returned true
+      and scene.playing(target.role).get(target.place)?.id == id
+  }
+
+  claim if succeeds and result is some((_, id)) { Launch.signal(_, id, :kill) returned true }
 
   give_up = Clock.monotonic() + patience
   while Clock.monotonic() < give_up {
@@ -81,6 +94,8 @@ fn watch(
 
 // Calls `work` with a fresh launch that has warmed up, and stops the launch however that ends.
 fn Experiment.with_launch<R: Owned, E>(self, work: fn(edit Launch) -> R fails E) -> R {
+  claim after Launch.start returned _ { Launch.stop called }
+
   var running = Launch.start(@stack)
   outcome = {
     pause(@warmup)

@@ -32,6 +32,11 @@ data Options {
 Options is cli.Cli { command as "COMMAND", arguments as "ARGUMENT" }
 
 fn run(options: Options) -> u8 {
+  // It only reports success after a trial of each member, and a recovery in each.
+  claim if succeeds and result == 0 {
+    any run_trials(_, _) returned trials { trial.exit_code(trials) == 0 }
+  }
+
   stack = Stack {
     program: options.command.text(),
     arguments: options.arguments.texts(),
@@ -45,10 +50,23 @@ fn run(options: Options) -> u8 {
   }
 
   io.write_stdout(report.normal_state(normal))
+  trials = run_trials(plan, normal)
+  io.write_stdout("\n" + report.results(normal, trials))
+  trial.exit_code(trials)
+}
+
+fn run_trials(plan: Experiment, normal: Baseline) -> List<Trial> {
+  claim if succeeds {
+    result.map(one => one.target) == trial.targets(normal)
+      and Experiment.run_trial.calls.size == result.size
+  }
 
   targets = trial.targets(normal)
   var trials = List<Trial>()
   for at, target in targets {
+    invariant trials.map(one => one.target) == targets[..at]
+      and Experiment.run_trial.calls.size == at
+
     io.print_error("trial {at + 1} of {targets.size}: {report.target_label(normal, target)}")
     finished = plan.run_trial(normal, target) catch e {
       // The trials so far may have taken hours.
@@ -63,8 +81,7 @@ fn run(options: Options) -> u8 {
     trials.push(finished)
   }
 
-  io.write_stdout("\n" + report.results(normal, trials))
-  trial.exit_code(trials)
+  trials
 }
 
 fn learn(plan: Experiment, run_count: Runs) -> Baseline {

@@ -123,6 +123,11 @@ pub fn Roster.cast(self, run: Recording) -> Play {
 
 // Returns the members that have this role, oldest first.
 pub fn Scene.playing(self, role: RoleId) -> List<Frozen<Member>> {
+  claim result.size == @actors.count(actor => actor.role == role)
+  claim every member in result {
+    any actor in @actors { actor.role == role and actor.member == member }
+  }
+
   @actors.filter(actor => actor.role == role).map(actor => actor.member)
 }
 

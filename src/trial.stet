@@ -25,15 +25,38 @@ pub data Trial { target: Target, findings: Findings? }
 
 // Returns one target for each member that the stack usually has.
 pub fn targets(normal: Baseline) -> List<Target> {
+  claim every target: Target {
+    result.count_of(target) == Int(
+      0 <= target.role < normal.roster.roles().size
+        and 0 <= target.place < normal.habit(:role(target.role)).usual()
+    )
+  }
+
   var all = List<Target>()
   for role in 0..normal.roster.roles().size {
-    for place in 0..normal.habit(:role(role)).usual() { all.push(Target { role, place }) }
+    invariant every target: Target {
+      all.count_of(target) == Int(
+        0 <= target.role < role and 0 <= target.place < normal.habit(:role(target.role)).usual()
+      )
+    }
+
+    spec before = all
+    for place in 0..normal.habit(:role(role)).usual() {
+      invariant every target: Target {
+        all.count_of(target)
+          == before.count_of(target) + Int(target.role == role and 0 <= target.place < place)
+      }
+
+      all.push(Target { role, place })
+    }
   }
 
   all
 }
 
 pub fn Findings.new(normal: Baseline, seen: Observation, allowance: Allowance) -> Findings {
+  claim result.verdict == verdict.judge(normal, seen, allowance)
+
   lost = losses.find(normal, seen)
   Findings {
     roles: seen.roles,
