@@ -1,7 +1,7 @@
 // The command lines that each process had, and which of them it went back and forth between.
 import graph
 import ./lineage { ProcessId }
-import ./recording { Recording, blink }
+import ./recording { Frame, Recording, blink }
 import ./vocabulary { Vocabulary }
 
 // A series of looks that found one process with one command line.
@@ -11,6 +11,10 @@ pub data Showing { command: Text, is_blank: Bool, first: Duration, last: Duratio
 pub data History { run: Int, id: ProcessId, lasts: Bool, showings: List<Showing> }
 
 pub fn histories(runs: [Recording]) -> List<History> {
+  claim every one in result {
+    0 <= one.run < runs.size and begin_at_changes(one.showings, runs[one.run].frames, one.id)
+  }
+
   var all = List<History>()
   for run, recording in runs {
     for id, showings in showings_in(recording) {
@@ -20,6 +24,31 @@ pub fn histories(runs: [Recording]) -> List<History> {
   }
 
   all
+}
+
+// Whether each showing begins with a look, and the look before that either didn't find the process
+// or found it in the previous showing. A look that lists it twice may hold that change itself.
+pub spec fn begin_at_changes(showings: [Showing], frames: [Frame], id: ProcessId) -> Bool {
+  every place in 0..showings.size {
+    any at in 0..frames.size { begins_at(showings, place, frames, at, id) }
+  }
+}
+
+pub spec fn begins_at(
+  showings: [Showing],
+  place: Int,
+  frames: [Frame],
+  at: Int,
+  id: ProcessId,
+) -> Bool {
+  require 0 <= place < showings.size, 0 <= at < frames.size
+
+  frames[at].first == showings[place].first
+    and (at == 0
+      or not frames[at - 1].has(id)
+      or (place > 0
+        and (frames[at - 1].shows(id, showings[place - 1].command)
+          or frames[at].shows(id, showings[place - 1].command))))
 }
 
 // A command line is empty for a moment during an exec, and while some programs rewrite it. That's
@@ -37,10 +66,26 @@ pub fn Showing.is_at_edge(self, run: Recording) -> Bool {
 }
 
 fn showings_in(run: Recording) -> Map<ProcessId, List<Showing>> {
+  claim every id, showings in result { begin_at_changes(showings, run.frames, id) }
+
   var by_process = Map<ProcessId, List<Showing>>()
-  for frame in run.frames {
-    for member in frame.members {
+  for at, frame in run.frames {
+    invariant every id, showings in by_process { begin_at_changes(showings, run.frames, id) }
+    invariant at == 0 or every member in run.frames[at - 1].members {
+      is_latest(by_process, member.id, run.frames[at - 1])
+    }
+
+    for place, member in frame.members {
+      invariant every id, showings in by_process { begin_at_changes(showings, run.frames, id) }
+      invariant at == 0 or every other in run.frames[at - 1].members {
+        is_latest(by_process, other.id, run.frames[at - 1])
+          or is_latest(by_process, other.id, frame)
+      }
+
+      invariant every other in frame.members[..place] { is_latest(by_process, other.id, frame) }
+
       edit showings = by_process.get_or_insert(member.id, [])
+      spec before = showings
       if edit showings.last() is some(showing) and showing.command == member.command {
         showing.last = frame.last
       } else {
@@ -50,11 +95,30 @@ fn showings_in(run: Recording) -> Map<ProcessId, List<Showing>> {
           first: frame.first,
           last: frame.last,
         })
+
+        prove begins_at(showings, showings.size - 1, run.frames, at, member.id)
       }
+
+      prove every done in 0..before.size {
+        every look in 0..run.frames.size {
+          if begins_at(before, done, run.frames, look, member.id) {
+            begins_at(showings, done, run.frames, look, member.id)
+          }
+        }
+      }
+
+      prove begin_at_changes(showings, run.frames, member.id)
     }
   }
 
   by_process
+}
+
+// Whether a process's latest showing has the command line that this frame shows.
+spec fn is_latest(by_process: Map<ProcessId, List<Showing>>, id: ProcessId, frame: Frame) -> Bool {
+  by_process.get(id) is some(showings)
+    and showings.last() is some(showing)
+    and frame.shows(id, showing.command)
 }
 
 // A command line with its numbers masked. The processes that last have no `owner`, so that one run

@@ -34,6 +34,14 @@ pub data Member {
 // look and the last, and count from the start of the recording.
 pub data Frame { first: Duration, last: Duration, members: List<Frozen<Member>> }
 
+pub spec fn Frame.has(self, id: ProcessId) -> Bool {
+  any member in @members { member.id == id }
+}
+
+pub spec fn Frame.shows(self, id: ProcessId, command: Str) -> Bool {
+  any member in @members { member.id == id and member.command == command }
+}
+
 pub spec fn are_in_order(frames: [Frame]) -> Bool {
   every at in 0..frames.size {
     frames[at].first <= frames[at].last
@@ -54,6 +62,15 @@ pub fn Recording.new(origin: Duration, members: [Member]) -> Recording {
 }
 
 pub fn Recording.length(self) -> Duration { @frames[@frames.size - 1].last }
+
+pub fn Recording.commands(self) -> Set<Text> {
+  var commands = Set<Text>()
+  for frame in @frames {
+    for member in frame.members { commands.add(member.command) }
+  }
+
+  commands
+}
 
 // Adds a look. Frames share the members that haven't changed, so that a long watch stays small.
 pub fn Recording.add(edit self, at: Duration, members: [Member]) {

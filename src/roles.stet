@@ -46,7 +46,7 @@ pub type Roster {
 }
 
 pub fn Roster.learn(runs: [Recording]) -> Roster {
-  titles = Titles.learn(runs, Vocabulary.learn(runs.map(run => commands_in(run))))
+  titles = Titles.learn(runs, Vocabulary.learn(runs.map(run => run.commands())))
   var fewest: Map<Role, Int>? = none, seen = Set<Names>()
   for run in runs {
     each_named_frame(titles, titles.with_grace(run), (_, names) => {
@@ -86,6 +86,9 @@ pub fn Roster.cast(self, run: Recording) -> Play {
   // Every process that was seen has one role at each moment, and keeps its pipes.
   claim recording.is_retitling(frames_of(result.scenes), run.frames)
   claim result.scenes.size > 0 and recording.are_in_order(frames_of(result.scenes))
+
+  // An unfamiliar title is excused for 250 ms at most.
+  claim titles.excuses_briefly(frames_of(result.scenes), run.frames, @titles.familiar_in(run))
 
   graced = @titles.with_grace(run)
   var ids = copy @ids, strangers = Map<ProcessId, RoleId>(), scenes = List<Scene>()
@@ -136,18 +139,9 @@ fn id_of(edit ids: Map<Role, RoleId>, role: Role) -> RoleId {
   ids.get_or_insert(role, next)
 }
 
-fn commands_in(run: Recording) -> Set<Text> {
-  var commands = Set<Text>()
-  for frame in run.frames {
-    for member in frame.members { commands.add(member.command) }
-  }
-
-  commands
-}
-
 // Passes each frame to `visit`, along with the names of its members.
 fn each_named_frame(titles: Titles, run: Recording, visit: fn(Frame, [Names])) {
-  named = Map.of_pairs(commands_in(run).map(command => (command, titles.naming(command))))
+  named = Map.of_pairs(run.commands().map(command => (command, titles.naming(command))))
 
   for index, depths in forks.depths(run, command => named[command].kin) {
     frame = run.frames[index]

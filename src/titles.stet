@@ -1,9 +1,12 @@
 // Some members show their state by rewriting their command lines. This learns which *titles* belong
 // together, and gives them one name, so that nothing else has to know of them.
-import ./history { History }
-import ./recording { Alias, Recording, blink, glimpse }
+import ./history { History, Showing }
+import ./lineage { ProcessId }
+import ./recording { Alias, Frame, Recording, blink, glimpse }
 import ./states
 import ./vocabulary { Vocabulary, words_in, words_in_all }
+
+part grace
 
 // A command's names, as src/vocabulary.stet has them, but with each title taken for its group's
 // main one. `kin` is the same for the titles of a group, and is otherwise the command itself.
@@ -123,48 +126,14 @@ pub fn Titles.naming(self, command: Str) -> Naming {
   }
 }
 
-// Returns the run as if each member had kept its command for as long as it's allowed to keep its
-// role under unfamiliar ones.
-pub fn Titles.with_grace(self, run: Recording) -> Recording {
-  // No process or pipe is added or dropped at any moment.
-  claim recording.is_retitling(result.frames, run.frames)
-
-  var aliases = List<Alias>()
-  for one in history.histories([run]) {
-    if one.showings.size == 1 { continue }
-    stays = one.showings.chunks_by(showing => @is_familiar(showing.command))
-    for at, stay in stays {
-      if @is_familiar(stay[0].command) { continue }
-      (first, last) = (stay[0].first, stay[stay.size - 1].last)
-      after = stays.get(at + 1)?.first()
-
-      // If the recording began in the stay, what came next tells whose it is.
-      before = if first == 0s and last <= blink { after } else { stays.get(at - 1)?.last() }
-      command = before?.command else continue
-
-      // A member may have titles so brief that no undisturbed run caught one.
-      is_flicker = last - first < glimpse
-        and if after is some(next) {
-          @vocabulary.family_name(next.command) == @vocabulary.family_name(command)
-        } else {
-          last == run.length()
-        }
-
-      if @is_title(command) or is_flicker {
-        aliases.push(Alias { id: one.id, command, first, last: min(last, first + blink) })
-      }
-    }
-  }
-
-  run.with_aliases(aliases)
-}
-
 fn Titles.is_title(self, command: Str) -> Bool {
   @main_families.has(@vocabulary.family_name(command)) or @main_title(command) is not none
 }
 
-fn Titles.is_familiar(self, command: Str) -> Bool {
-  @familiar.has(@vocabulary.family_name(command)) or @is_title(command)
+// Returns the run's command lines that the undisturbed runs had too.
+pub fn Titles.familiar_in(self, run: Recording) -> Set<Text> {
+  run.commands()
+    .filter(command => @familiar.has(@vocabulary.family_name(command)) or @is_title(command))
 }
 
 // Each of these returns a name, and then the other titles that are taken for it.
