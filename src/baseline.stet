@@ -36,6 +36,11 @@ pub fn Baseline.learn(runs: [Recording]) -> Baseline {
     }
   }
 
+  // No process that left a role in an undisturbed run was too young to.
+  claim if succeeds {
+    excuses_every_exit(result.too_young, runs.map(run => result.roster.cast(run)))
+  }
+
   if runs.any(run => run.frames[run.frames.size - 1].members.is_empty()) {
     fail NoBaseline.died_out
   }
@@ -48,6 +53,8 @@ pub fn Baseline.learn(runs: [Recording]) -> Baseline {
     invariant steady.size == id
       and every done, count in steady { is_steady_count(count, plays, done) }
 
+    invariant excuses_every_exit(too_young, plays)
+
     by_run = turnovers.map(by_role => by_role[id])
     prove every at, play in plays {
       by_run[at].lasting == turnover.lasting_in(play.scenes, id)
@@ -57,10 +64,22 @@ pub fn Baseline.learn(runs: [Recording]) -> Baseline {
     steady.push(steady_count(role, by_run))
     if by_run.any(run => run.hides_pipes) { hidden.add(id) }
     exits = by_run.flat_map(run => run.exits)
+    prove every exit in exits { exit.at_least <= exit.at_most }
+    prove every at, play in plays { turnover.has_every_exit(exits, play, id) } by {
+      prove turnover.has_every_exit(by_run[at].exits, play, id)
+      prove every exit in by_run[at].exits { exits.has(exit) }
+    }
+
     if lifespan.too_young_to_exit(exits) is some(age) { too_young[id] = age }
   }
 
   Baseline { roster, habits: habits_of(plays, steady), too_young, hidden }
+}
+
+pub spec fn excuses_every_exit(too_young: Map<RoleId, Duration>, plays: [Play]) -> Bool {
+  every role, age in too_young {
+    every play in plays { turnover.exits_no_younger_than(play, role, age) }
+  }
 }
 
 // Whether there's a habit for all that the undisturbed runs had, with their own counts as its

@@ -18,12 +18,26 @@ data Toll { count: Int = 0, at: Duration = 0s }
 
 // Returns a loss for the victim's role, and then for each other role that had casualties.
 pub fn find(normal: Baseline, seen: Observation) -> List<Loss> {
+  claim every loss in result {
+    loss.casualties == 0 or normal.steady(loss.role) > 0 or has_evidence(normal, seen, loss.role)
+  }
+
   staying = steady.members_in(normal, seen.scenes[0])
   var by_role = Map.of_pairs([(seen.victim_role, List<Death>())])
-  for death in deaths(seen) { by_role.get_or_insert(death.role, []).push(death) }
+  for death in deaths(seen) {
+    invariant every role, fallen in by_role {
+      every one in fallen { one.role == role and is_gone_by(seen, role, one.age) }
+    }
+
+    by_role.get_or_insert(death.role, []).push(death)
+  }
 
   var losses = List<Loss>()
   for role, fallen in by_role {
+    invariant every loss in losses {
+      loss.casualties == 0 or normal.steady(loss.role) > 0 or has_evidence(normal, seen, loss.role)
+    }
+
     habit = normal.habit(:role(role))
     spans = seen.timelines[:role(role)]
     has_victim = role == seen.victim_role
@@ -40,6 +54,26 @@ pub fn find(normal: Baseline, seen: Observation) -> List<Loss> {
   }
 
   losses
+}
+
+// Whether a role that comes and goes lost more than the undisturbed runs account for.
+pub spec fn has_evidence(normal: Baseline, seen: Observation, role: RoleId) -> Bool {
+  if normal.too_young.get(role) is some(limit) {
+    any age: Duration { age < limit and is_gone_by(seen, role, age) }
+  } else {
+    seen.timelines.get(:role(role)) is some(spans)
+      and any level: Int { normal.habit(:role(role)).is_evidence_of_fall(spans, level) }
+  }
+}
+
+// Whether a member from before the kill, other than the victim, was gone at this age.
+pub spec fn is_gone_by(seen: Observation, role: RoleId, age: Duration) -> Bool {
+  seen.scenes.size > 0 and any actor in seen.scenes[0].actors {
+    actor.role == role and actor.member.id != seen.victim and any scene in seen.scenes {
+      actor.member.id.age_at(seen.origin + scene.first) == age
+        and every other in scene.actors { other.member.id != actor.member.id }
+    }
+  }
 }
 
 // The toll in a role whose members come and go, where dying is no evidence by itself. If they live
@@ -70,9 +104,27 @@ fn toll_of(casualties: [Death]) -> Toll {
 
 // Returns the deaths in the order in which they happened.
 fn deaths(seen: Observation) -> List<Death> {
+  claim every death in result { is_gone_by(seen, death.role, death.age) }
+
   var last_seen = Map<ProcessId, Int>()
   for at, scene in seen.scenes {
-    for actor in scene.actors { last_seen[actor.member.id] = at }
+    invariant every done in 0..at {
+      every actor in seen.scenes[done].actors {
+        last_seen.get(actor.member.id) is some(last) and last >= done
+      }
+    }
+
+    for place, actor in scene.actors {
+      invariant every done in 0..at {
+        every other in seen.scenes[done].actors {
+          last_seen.get(other.member.id) is some(last) and last >= done
+        }
+      }
+
+      invariant every other in scene.actors[..place] { last_seen.get(other.member.id) == at }
+
+      last_seen[actor.member.id] = at
+    }
   }
 
   found = seen.scenes[0].actors.filter_map(actor => {

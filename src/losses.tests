@@ -25,6 +25,11 @@ test "a steady member that dies is a casualty, however late, and whether or not 
     == [("api", 0, some(500ms)), ("cache", 1, 200ms), ("ledger", 1, none)]
 }
 
+test "a passing fork that shares a steady role is no casualty" {
+  stack = [api, life(3, "sh"), life(4, "sh", parent: 3)]
+  expect losses_of(stack, stack[..] + [life(5, "sh", until: 100ms, parent: 3)]) == [api_is_gone]
+}
+
 test "a job that finishes on time is no casualty, even if no other follows it" {
   stack = [api] + relay(100, "job", 1s, 1s)
   expect losses_of(stack, stack) == [api_is_gone]
@@ -49,6 +54,19 @@ test "workers with irregular lives are casualties only if their number falls unu
     + relay(200, "worker", 2s, 2s, from: 200ms)
   expect losses_of(uneven_pool(), early_exit) == [api_is_gone]
   expect losses_of(uneven_pool(), uneven_pool(until: 100ms)) == [api_is_gone, ("worker", 2, none)]
+}
+
+test "a pool that's only short of the victim, or was short already, has no casualties" {
+  normal = baseline_of(uneven_pool())
+  one_slot = [api] + relay(100, "worker", 400ms, 300ms)
+  (lives, victim) = each((one_slot + [life(200, "worker")], 200), (one_slot, 2))
+  expect find(normal, observed(normal, lives, victim)).map(loss => loss.casualties) == [0]
+}
+
+test "a pool's casualties fell when its number did" {
+  normal = baseline_of(uneven_pool())
+  expect find(normal, observed(normal, uneven_pool(until: 1s), 2))[1]
+    == Loss { role: 1, casualties: 2, fell_at: 1s, back_at: none }
 }
 
 type Ticks = Int where 2 <= it <= 25

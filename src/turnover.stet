@@ -37,6 +37,39 @@ pub spec fn has_left(scenes: [Scene], id: ProcessId, role: RoleId) -> Bool {
   }
 }
 
+// Whether the process left the role for good after the scene at `at`.
+pub spec fn leaves_after(scenes: [Scene], at: Int, id: ProcessId, role: RoleId) -> Bool {
+  0 <= at < scenes.size - 1
+    and is_in(scenes[at], id, role)
+    and every later in at + 1..scenes.size { not is_in(scenes[later], id, role) }
+}
+
+// Whether every process that left the role was seen alive at this age or older.
+pub spec fn exits_no_younger_than(play: Play, role: RoleId, age: Duration) -> Bool {
+  every id: ProcessId {
+    every at in 0..play.scenes.size {
+      if leaves_after(play.scenes, at, id, role) {
+        id.age_at(play.origin + play.scenes[at].last) >= age
+      }
+    }
+  }
+}
+
+pub spec fn has_every_exit(exits: [ExitAge], play: Play, role: RoleId) -> Bool {
+  (every exit in exits { exit.at_least <= exit.at_most })
+    and every id: ProcessId { has_exit(exits, play, role, id) }
+}
+
+pub spec fn has_exit(exits: [ExitAge], play: Play, role: RoleId, id: ProcessId) -> Bool {
+  every at in 0..play.scenes.size {
+    if leaves_after(play.scenes, at, id, role) {
+      any exit in exits {
+        exit.at_least == id.age_at(play.origin + play.scenes[at].last)
+      }
+    }
+  }
+}
+
 pub fn by_role(play: Play) -> List<Turnover> {
   proved require play.scenes.size > 0 and recording.are_in_order(frames_of(play.scenes))
   claim result.size == play.roles.size
@@ -44,6 +77,8 @@ pub fn by_role(play: Play) -> List<Turnover> {
     turnover.lasting == lasting_in(play.scenes, role)
       and turnover.has_departures == has_lost_member(play.scenes, role)
   }
+
+  claim every role, turnover in result { has_every_exit(turnover.exits, play, role) }
 
   stints = stints_in(play.scenes)
   last_scene = play.scenes.size - 1
@@ -54,6 +89,16 @@ pub fn by_role(play: Play) -> List<Turnover> {
       one.has_departures == any other: ProcessId {
         not _rest.has((other, done)) and has_left(play.scenes, other, done)
       }
+    }
+
+    invariant every done, one in turnovers {
+      (every exit in one.exits { exit.at_least <= exit.at_most }) and every other: ProcessId {
+        _rest.has((other, done)) or has_exit(one.exits, play, done, other)
+      }
+    }
+
+    prove every at in 0..play.scenes.size {
+      if leaves_after(play.scenes, at, id, role) { at == stint.last }
     }
 
     has_arrived = stint.first > 0
@@ -78,6 +123,7 @@ pub fn by_role(play: Play) -> List<Turnover> {
 
   for at, actor in play.scenes[0].actors {
     invariant turnovers.size == play.roles.size
+    invariant every role, one in turnovers { has_every_exit(one.exits, play, role) }
     invariant every role, one in turnovers {
       one.has_departures == has_lost_member(play.scenes, role)
         and one.lasting == play.scenes[0].actors[..at].count(
