@@ -1,4 +1,4 @@
-import ./scripted { Life, life, recorded }
+import ./scripted { Life, life, recorded, relay }
 
 fn last_depths(lives: [Life]) -> List<Int> {
   all_depths = depths(recorded(lives), command => command)
@@ -19,6 +19,12 @@ test "a fork is one deeper than its parent, and an exec starts again" {
 test "a worker isn't promoted when its master dies" {
   expect last_depths([life(2, "web", until: 100ms), life(3, "web", parent: 2)]) == [1]
   expect last_depths([life(2, "web", 1s, 2s), life(3, "web", 1s, parent: 2)]) == [1]
+}
+
+test "a depth is fixed once it has held for a blink, though other members keep changing" {
+  lives =
+    [life(2, "web", 1s, 2s), life(3, "web", 1s, parent: 2)][..] + relay(9, "job", 100ms, 100ms)
+  expect last_depths(lives) == [1, 0]
 }
 
 test "a daemon that forks to detach itself is no worker" {

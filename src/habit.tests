@@ -55,6 +55,11 @@ test "something rare or very brief isn't missed" {
   expect habit.normal_from(spans_of("0000000000000000")) == 0s
 }
 
+test "a count is only usual if it's never away for more than a third of a run" {
+  expect learned(["1100011111111"]).usual() == 1
+  expect learned(["1100001111111"]).usual() == 0
+}
+
 test "something never seen is abnormal once it outlasts a blink" {
   expect Habit {}.normal_from(spans_of("0011100")) == 0s
   expect Habit {}.normal_from(spans_of("0011110")) == 600ms

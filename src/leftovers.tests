@@ -27,6 +27,14 @@ test "a duplicate is reported whether or not it stays, and a replacement or a st
     == [Duplicate { role: 0, extra: 1, left: 0 }]
 }
 
+test "a routine extra at the last look isn't a duplicate that's still there" {
+  pool = [life(2, "api")][..] + relay(100, "job", 1s, 1s)
+  normal = baseline_of(pool)
+  trial = pool + [life(200, "job", 1s, 3s), life(201, "job", 6s)]
+  expect duplicates(normal, observed(normal, trial, 2))
+    == [Duplicate { role: 1, extra: 1, left: 0 }]
+}
+
 test "a replacement with another number is pointed out" {
   seen = observed(baseline_of(pair()), pair() + [life(4, "api 2", 1s)], 2)
   expect stand_ins(seen) == [StandIn { role: 0, command: "api 2" }]
@@ -37,6 +45,7 @@ test "a survivor is stranded unless a replacement joins its pipe and stays" {
   expect strandings(pair(), pair() + [life(4, "api 1", 1s, writes: [2])]) == [ledger_on_api]
   expect strandings(pair(), pair() + [life(4, "api 1", 1s, 2s, writes: [1])]) == [ledger_on_api]
   expect strandings(pair(), pair() + [life(4, "api 1", 1s, writes: [1])]) == []
+  expect strandings(pair(), pair() + [life(4, "api 1", 1s, 5s, writes: [1])]) == []
 }
 
 test "a supervisor that keeps both ends doesn't hide a stranded reader" {
@@ -90,4 +99,15 @@ test "a job's routine exit strands nobody" {
   var stack = [life(2, "api"), life(3, "logger", reads: [1])][..] + relay(100, "job", 1s, 500ms)
   stack[2] = life(100, "job", until: 500ms, writes: [1])
   expect strandings(stack, stack) == []
+}
+
+test "a killed job strands nobody if the next one joins the pipe, even briefly" {
+  jobs = [life(2, "job", until: 1s, writes: [1]), life(4, "job", 2s, 3s, writes: [1])]
+  stack = [life(3, "logger", reads: [1])][..] + jobs
+  expect strandings(stack, stack) == []
+}
+
+test "a survivor that holds both ends is no partner for itself" {
+  stack = [life(2, "peer", writes: [1]), life(3, "peer", writes: [1], reads: [1])]
+  expect strandings(stack, stack) == [Stranding { role: 0, side: :reading, partner: 0 }]
 }

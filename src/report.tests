@@ -103,6 +103,30 @@ test "the results have a row for each trial, and say what went wrong" {
     """
 }
 
+test "the results count every casualty, and tell of readers that are left without a writer" {
+  readers = [life(2, "sink", reads: [1]), life(3, "sink", reads: [2])]
+  writers = [life(4, "source", writes: [1]), life(5, "source", writes: [2])]
+  usual = baseline_of(readers[..] + writers + [life(6, "cache"), life(7, "cache")])
+  lives = readers[..]
+    + writers
+    + [life(6, "cache", until: 1s), life(7, "cache", until: 1s)]
+    + [life(8, "source", 1s, writes: [1]), life(9, "cache", 2s), life(10, "cache", 2s)]
+  found = Findings.new(usual, observed(usual, lives, 5), Allowance { deadline: 4s, settle: 2s })
+  expect results(usual, [Trial { target: Target { role: 1, place: 1 }, findings: found }]) == """
+    KILLED              RECOVERY  KNOCK-ON  DUPLICATES  STRANDED
+    [2] source, 2 of 2  FAILED    2         0           1
+
+    Killing [2] source, 2 of 2:
+      killed: [2] source, back at 1.00s
+      fell with it: 2 of [3] cache by 1.00s, back at 2.00s
+      stranded: 1 of [1] sink, reading from a dead [2] source
+      not normal: readers on the pipes from [2] source to [1] sink, 1 at the end and usually 2
+
+    The stack recovered in 0 of 1 trial.
+
+    """
+}
+
 test "a label is short, and safe to print" {
   roles = [Role { name: "/bin/x \u{1b}[2J " + "é".repeat(30), depth: 1 }]
   expect label(roles, 0) == "[1] x \u{fffd}[2J {"é".repeat(12)}... (fork)"

@@ -37,6 +37,13 @@ test "a replacement with a new number takes the vacant seat" {
   expect roles_of(["shard 3", "shard 4", "shard 5"]) == ["shard 1?", "shard 2?", "shard 1?"]
 }
 
+test "a role has as many seats as it had members at every look" {
+  lives = [life(2, "shard 1"), life(3, "shard 2"), life(4, "shard 2"), life(5, "shard 1", 1s, 2s)]
+  known = Roster.learn([recorded(lives)])
+  trial = [life(2, "shard 1"), life(3, "shard 2"), life(6, "shard 3")]
+  expect known.cast(recorded(trial)).scenes[0].actors.map(actor => actor.role) == [0, 1, 1]
+}
+
 test "a second copy of one shard doesn't stand in for the other" {
   expect roles_of(["shard 1", "shard 1"]) == ["shard 1", "shard 1"]
 }
@@ -47,6 +54,12 @@ test "a word in a number's place is no replacement" {
 
 test "an unfamiliar program gets a role of its own" {
   expect roles_of(["pager --urgent", "job 1 retry"]) == ["pager --urgent", "job 1 retry"]
+}
+
+test "an unfamiliar fork doesn't fill its parent's role" {
+  play = roster().cast(recorded([life(2, "job 1"), life(3, "job 1", parent: 2)]))
+  expect play.scenes[0].actors.map(actor => play.roles[actor.role])
+    == [Role { name: "job #", depth: 0 }, Role { name: "job 1", depth: 1 }]
 }
 
 test "a master and its forks have different roles" {

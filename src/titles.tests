@@ -234,6 +234,24 @@ test "a title that's so brief that every undisturbed run missed it doesn't fail 
   expect after_ledger_dies(baseline_of(beside_ledger(idle)), caught).verdict == :recovered(100ms)
 }
 
+test "a brief title isn't excused if the member doesn't change back" {
+  normal = baseline_of(beside_ledger([life(3, "worker: idle")]))
+  lives = each(
+    interrupted([life(3, "worker: idle", until: 5020ms)], "worker: odd", 5s, 5020ms),
+    showing([("worker: idle", 5s), ("worker: odd", 20ms), ("boss", 1h)]),
+  )
+
+  spans = observed(normal, beside_ledger(lives), 9).timelines[:role(1)]
+  expect spans.map(span => (span.count, span.first)) == [(1, 0s), (0, 5s)]
+}
+
+test "a long stay at a watch's start doesn't take the role of the title that follows it" {
+  normal = baseline_of(beside_ledger(worker(3)))
+  lives = interrupted(worker(3), "worker: starting", 0s, 1s)
+  spans = observed(normal, beside_ledger(lives), 9).timelines[:role(1)]
+  expect spans.map(span => (span.count, span.first)) == [(0, 0s), (1, 1s)]
+}
+
 test "a title that's only caught at the edge of a run doesn't unsettle the role, or fill it" {
   (from, until) = each((0s, 200ms), (5800ms, 1h))
   normal = baseline_of(beside_ledger(interrupted(worker(3), "worker: starting", from, until)))
@@ -293,4 +311,10 @@ test "members don't share a role for having both been caught with an empty comma
 
   for edit one in stack { one.member.is_blank = one.member.command == "[app]" }
   expect baseline_of(stack).steady_counts() == [1, 1]
+}
+
+test "a command line that stays empty for longer than a moment is a title" {
+  var stack = showing([("mailer", 1s), ("[app]", 1s)])
+  for edit one in stack { one.member.is_blank = one.member.command == "[app]" }
+  expect baseline_of(stack).steady_counts() == [1]
 }
