@@ -21,6 +21,15 @@ def stopped_by(number):
     assert run.finish(-number).out == ""
 
 
+def whole_group_is_killed():
+    # This is how a CI runner ends a job that has timed out.
+    run = Run("--warmup", "60s", *ESCAPING, prefix=["setsid"])
+    wait_until(lambda: {"sleep 301", "sleep 302"} <= set(run.marked()))
+    os.killpg(run.process.pid, signal.SIGKILL)
+    wait_until(lambda: run.marked() == [])
+    run.finish(-signal.SIGKILL)
+
+
 def lookalikes_are_spared():
     # One stranger is a neighbor. The other is the program's own child, from before an exec.
     neighbor = subprocess.Popen(["sleep", "301"])
@@ -55,8 +64,9 @@ def missing_command():
     assert "couldn't be started" in run.err, run.err
 
 
-for number in [signal.SIGINT, signal.SIGTERM, signal.SIGKILL]:
+for number in [signal.SIGINT, signal.SIGTERM, signal.SIGHUP, signal.SIGKILL]:
     stopped_by(number)
+whole_group_is_killed()
 lookalikes_are_spared()
 keeper_is_killed()
 missing_command()

@@ -9,8 +9,9 @@ import uuid
 PROGRAM = os.environ["PROGRAM"]
 QUICK = ["--runs", "2", "--warmup", "1s", "--deadline", "1500ms", "--settle", "1s"]
 
-# A script that's run in the background starts with SIGINT ignored, and would pass that on.
+# A script in the background may start with these signals ignored, and would pass that on.
 signal.signal(signal.SIGINT, signal.default_int_handler)
+signal.signal(signal.SIGHUP, signal.SIG_DFL)
 
 
 class Run:

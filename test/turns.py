@@ -1,0 +1,29 @@
+#!/usr/bin/env python3
+"""The stack's own log shows that each trial killed one member of a fresh launch, each in turn."""
+import sys
+
+sys.dont_write_bytecode = True
+from harness import QUICK, Run
+
+# The three workers look alike, so only their supervisor can tell which of them was killed.
+with open("boss.py", "w") as file:
+    file.write("""
+import os, signal, time
+print("launch", flush=True)
+workers = {}
+for number in [1, 2, 3]:
+    workers[os.spawnlp(os.P_NOWAIT, "sleep", "sleep", "307")] = number
+    time.sleep(0.05)
+while True:
+    pid, status = os.wait()
+    if status == signal.SIGKILL:
+        print("killed", workers[pid], flush=True)
+        workers[os.spawnlp(os.P_NOWAIT, "sleep", "sleep", "307")] = workers[pid]
+""")
+
+report = Run(*QUICK, "--warmup", "2s", "--log", "boss.log", sys.executable, "boss.py").finish(1).out
+assert "recovered in 3 of 4 trials" in report, report
+
+# There are two undisturbed runs, and then the supervisor's own trial.
+launches = [text.strip() for text in open("boss.log").read().split("launch")[1:]]
+assert launches == ["", "", "", "killed 1", "killed 2", "killed 3"], launches
