@@ -86,15 +86,16 @@ pub spec fn holds(actor: Actor, role: RoleId, end: PipeEnd) -> Bool {
 
 pub spec fn ends_of(actor: Actor) -> [PipeEnd] { actor.member.pipe_ends else [] }
 
-// A feature's count in each scene. One that's too large for an Int would make `counts` panic.
 pub spec fn looks(scenes: [Scene], feature: Feature) -> [Span] {
   claim result.size == scenes.size
 
-  scenes.map(scene => Span {
-    count: min(count_in(scene, feature), Int.max_value()),
-    first: scene.first,
-    last: scene.last,
-  })
+  scenes.map(scene => look_at(scene, feature))
+}
+
+// A count that's too large for an Int would make `counts` panic.
+pub spec fn look_at(scene: Scene, feature: Feature) -> Span {
+  count = min(count_in(scene, feature), Int.max_value())
+  Span { count, first: scene.first, last: scene.last }
 }
 
 pub proof fn looks_are_in_order(scenes: [Scene], feature: Feature) {
@@ -121,7 +122,6 @@ pub fn timelines(scenes: [Scene], expected: [Feature] = []) -> Map<Feature, List
     invariant every feature: Feature { lines.has(feature) or is_absent(scenes[..index], feature) }
 
     tally = counts(scene)
-    prove every feature: Feature { count_in(scene, feature) == (tally.get(feature) else 0) }
     for feature, _ in tally {
       invariant every known, spans in lines { spans == habit.merged(looks(scenes[..index], known)) }
       invariant every known in expected { lines.has(known) }
@@ -133,25 +133,38 @@ pub fn timelines(scenes: [Scene], expected: [Feature] = []) -> Map<Feature, List
       if not lines.has(feature) { lines[feature] = absent_from(scenes[..index]) }
     }
 
-    prove every feature: Feature {
-      habit.merged(looks(scenes[..index + 1], feature))
-        == habit.with_look(habit.merged(looks(scenes[..index], feature)), Span {
-          count: count_in(scene, feature),
-          first: scene.first,
-          last: scene.last,
-        })
-    } by {
-      prove looks(scenes[..index + 1], feature)[..index] == looks(scenes[..index], feature)
-    }
-
     spec before = lines
-    for feature, edit spans in lines {
-      count = tally.get(feature) else 0
-      habit.add_look(edit spans, Span { count, first: scene.first, last: scene.last })
+    add_scene(edit lines, scene, tally)
+    prove every feature, spans in lines {
+      spans == habit.merged(looks(scenes[..index + 1], feature))
+    } by {
+      one_more_look(scenes, index, feature)
+      prove before.get(feature) == habit.merged(looks(scenes[..index], feature))
     }
   }
 
   lines
+}
+
+fn add_scene(edit lines: Map<Feature, List<Span>>, scene: Scene, tally: Map<Feature, Int>) {
+  proved require every feature: Feature { (tally.get(feature) else 0) == count_in(scene, feature) }
+  claim every feature: Feature { lines.has(feature) == (old lines).has(feature) }
+  claim every feature, spans in lines {
+    spans == habit.with_look((old lines)[feature], look_at(scene, feature))
+  }
+
+  for feature, edit spans in lines {
+    count = tally.get(feature) else 0
+    habit.add_look(edit spans, Span { count, first: scene.first, last: scene.last })
+  }
+}
+
+proof fn one_more_look(scenes: [Scene], at: Int, feature: Feature) {
+  require 0 <= at < scenes.size
+  claim habit.merged(looks(scenes[..at + 1], feature))
+    == habit.with_look(habit.merged(looks(scenes[..at], feature)), look_at(scenes[at], feature))
+
+  prove looks(scenes[..at + 1], feature)[..at] == looks(scenes[..at], feature)
 }
 
 pub spec fn is_absent(scenes: [Scene], feature: Feature) -> Bool {
