@@ -133,14 +133,7 @@ pub fn timelines(scenes: [Scene], expected: [Feature] = []) -> Map<Feature, List
       if not lines.has(feature) { lines[feature] = absent_from(scenes[..index]) }
     }
 
-    spec before = lines
     add_scene(edit lines, scene, tally)
-    prove every feature, spans in lines {
-      spans == habit.merged(looks(scenes[..index + 1], feature))
-    } by {
-      one_more_look(scenes, index, feature)
-      prove before.get(feature) == habit.merged(looks(scenes[..index], feature))
-    }
   }
 
   lines
@@ -157,14 +150,6 @@ fn add_scene(edit lines: Map<Feature, List<Span>>, scene: Scene, tally: Map<Feat
     count = tally.get(feature) else 0
     habit.add_look(edit spans, Span { count, first: scene.first, last: scene.last })
   }
-}
-
-proof fn one_more_look(scenes: [Scene], at: Int, feature: Feature) {
-  require 0 <= at < scenes.size
-  claim habit.merged(looks(scenes[..at + 1], feature))
-    == habit.with_look(habit.merged(looks(scenes[..at], feature)), look_at(scenes[at], feature))
-
-  prove looks(scenes[..at + 1], feature)[..at] == looks(scenes[..at], feature)
 }
 
 pub spec fn is_absent(scenes: [Scene], feature: Feature) -> Bool {

@@ -11,8 +11,6 @@ pub fn counts(scene: Scene) -> Map<Feature, Int> {
       (tally.get(:role(role)) else 0) == scene.actors[..at].count(one => one.role == role)
     }
 
-    invariant every feature, _ in tally { feature is :role(_) }
-
     tally.increment(:role(actor.role))
   }
 

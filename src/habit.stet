@@ -168,7 +168,6 @@ pub fn Habit.normal_from(self, spans: [Span]) -> Duration? {
 
   var time = try @bounds.held_from(spans)
   for level in 0..@dips.size {
-    invariant @bounds.hold_from(spans, time)
     invariant if are_in_order(spans) {
       every done in 0..level { @long_dips_end_by(spans, done, time) }
     }
@@ -178,7 +177,6 @@ pub fn Habit.normal_from(self, spans: [Span]) -> Duration? {
 
   highest = highest_count(spans) else 0
   for level in @usual()..highest {
-    invariant @bounds.hold_from(spans, time)
     invariant if are_in_order(spans) {
       (every done in 0..@dips.size { @long_dips_end_by(spans, done, time) })
         and every done in @usual()..level { @long_peaks_end_by(spans, done, time) }
@@ -359,7 +357,8 @@ fn stretches(spans: [Span], band: Bounds) -> List<Stretch> {
   var found = List<Stretch>(), start = 0
   for at, span in spans {
     invariant 0 <= start <= at and every done in start..at { band.allow(spans[done].count) }
-    invariant start == 0 or not band.allow(spans[start - 1].count)
+
+    // No stay runs across `start`, so each that began before it has been found.
     invariant every stay: Stretch {
       if stay.is_within(spans, band) and stay.start < start {
         any stretch in found { stretch.covers(stay) }

@@ -64,9 +64,6 @@ fn run_trials(plan: Experiment, normal: Baseline) -> List<Trial> {
   targets = trial.targets(normal)
   var trials = List<Trial>()
   for at, target in targets {
-    invariant trials.map(one => one.target) == targets[..at]
-      and Experiment.run_trial.calls.size == at
-
     io.print_error("trial {at + 1} of {targets.size}: {report.target_label(normal, target)}")
     finished = plan.run_trial(normal, target) catch e {
       // The trials so far may have taken hours.

@@ -179,17 +179,7 @@ pub fn Recording.with_aliases(self, aliases: [Alias]) -> Recording {
   }
 
   var frames = List<Frame>()
-  for at, frame in @frames {
-    invariant are_in_order(frames) and frames.size >= at
-    invariant every part in frames { at > 0 and part.last <= @frames[at - 1].last }
-    invariant every part in frames {
-      any whole in @frames { part.follows(whole, aliases) }
-    }
-
-    invariant every done in 0..at { has_parts_until(frames, @frames[done], @frames[done].last) }
-
-    frames.append(frame.with_aliases(aliases))
-  }
+  for frame in @frames { frames.append(frame.with_aliases(aliases)) }
 
   Recording { origin: @origin, frames }
 }

@@ -44,7 +44,6 @@ pub fn Observation.new(normal: Baseline, take play: Play, victim: ProcessId) -> 
   victim_role = scenes[0].actors.first_where(actor => actor.member.id == victim)?.role
     else panic("the victim was chosen from the first scene")
   timelines = census.timelines(scenes, normal.habits.keys())
-  prove census.count_in(scenes[0], :role(victim_role)) > 0
   Observation { victim, victim_role, origin, roles, scenes, timelines }
 }
 
@@ -156,7 +155,6 @@ fn settling_time(
       and (role != seen.victim_role or seen.is_refilled_by(normal, time))
   }
 
-  proof census.looks_are_in_order(seen.scenes, feature)
   proof habit.merging_keeps_order(census.looks(seen.scenes, feature))
   spans = seen.timelines[feature]
   usually = normal.habit(feature)

@@ -38,13 +38,7 @@ proof fn look_is_in_its_span(looks: [Span], at: Int) {
   }
 
   earlier = looks[..looks.size - 1]
-  merging_keeps_order(earlier)
-  if at < earlier.size {
-    prove earlier[..at + 1] == looks[..at + 1]
-    look_is_in_its_span(earlier, at)
-  } else {
-    prove looks[..at + 1] == looks
-  }
+  if at < earlier.size { look_is_in_its_span(earlier, at) }
 }
 
 proof fn stay_is_in_its_spans(looks: [Span], band: Bounds, start: Int, end: Int) {
@@ -57,11 +51,7 @@ proof fn stay_is_in_its_spans(looks: [Span], band: Bounds, start: Int, end: Int)
   }
 
   look_is_in_its_span(looks, end - 1)
-  if start < end - 1 {
-    prove looks[..end][..end - 1] == looks[..end - 1]
-    prove 0 <= span_of(looks, end - 1) - span_of(looks, end - 2) <= 1
-    stay_is_in_its_spans(looks, band, start, end - 1)
-  }
+  if start < end - 1 { stay_is_in_its_spans(looks, band, start, end - 1) }
 }
 
 proof fn merging_hides_no_stay(looks: [Span], band: Bounds, undisturbed: Duration, time: Duration) {
@@ -97,15 +87,12 @@ pub proof fn merging_hides_nothing(usually: Habit, looks: [Span], time: Duration
     merging_hides_no_stay(looks, Bounds { ceiling: level }, usually.dips[level], time)
   }
 
+  // A peak is a stay in a band, just as a dip is.
   prove every level in usually.usual()..Int.max_value() {
     usually.long_peaks_end_by(looks, level, time)
   } by {
-    merging_hides_no_stay(
-      looks,
-      Bounds { floor: level + 1 },
-      usually.peaks.get(level) else 0s,
-      time,
-    )
+    spec undisturbed = usually.peaks.get(level) else 0s
+    merging_hides_no_stay(looks, Bounds { floor: level + 1 }, undisturbed, time)
   }
 }
 

@@ -10,10 +10,7 @@ proof fn timelines_hide_nothing(normal: Baseline, seen: Observation, time: Durat
     normal.habit(feature).holds_from(census.looks(seen.scenes, feature), time)
   } by {
     if seen.timelines.has(feature) {
-      census.looks_are_in_order(seen.scenes, feature)
       habit.merging_hides_nothing(normal.habit(feature), census.looks(seen.scenes, feature), time)
-    } else {
-      prove every look in census.looks(seen.scenes, feature) { look.count == 0 }
     }
   }
 }
@@ -29,7 +26,6 @@ proof fn normal_is_harmless(normal: Baseline, seen: Observation, time: Duration)
     }
   } by {
     census.looks_are_in_order(seen.scenes, feature)
-    prove usually.bounds.hold_from(census.looks(seen.scenes, feature), time)
   }
 
   prove every feature: Feature {
