@@ -9,6 +9,9 @@
   member that still has another across from it, unless that one holds both ends too.
 - **Is a process that the undisturbed runs never showed a fault?** It's taken to be one, since its
   original count is zero.
+- **May a trial pass while a role that comes and goes is away?** It may, until the role has been
+  short for abnormally long, since the undisturbed runs are the only evidence. So a job with long
+  gaps can stop for good and still pass, unless it was the victim or the settling period is longer.
 - **Is the launched command itself a member?** It's taken to be one, so a stack whose top
   supervisor has nobody to restart it fails that one trial.
 - **Do a master and its forks share a role if they share a title?** They're taken not to, as with

@@ -28,7 +28,8 @@ supervisor. This is part of the report:
 
 - RECOVERY is the time from the kill until the stack was normal and stayed so.
 - KNOCK-ON counts the other members that died, and DUPLICATES the members too many at the worst.
-- STRANDED counts the survivors that still hold a pipe to a dead partner.
+- STRANDED counts the survivors that still hold a pipe to a dead partner. A supervisor that only
+  kept both ends open isn't one, for members that still have each other.
 
 A member that shows its state in its command line has one role for all of the titles that it goes
 back and forth between. The list of roles shows it as `worker: idle | worker: busy (2 titles)`, and
@@ -54,6 +55,9 @@ the stack and prints the trials that were finished.
 - It looks every 20 ms, and about every 100 ms for a thousand processes.
 - A worker that's recycled less often than the deadline and settling period together looks steady,
   so lengthen those to cover its life.
+- A role that comes and goes is only missed once it has been short for three times its longest
+  undisturbed gap, and 250 ms more. So if its gaps are long, it can stop after another member's
+  death and still pass. Make the settling period longer than that.
 - A command line that first appears after the warm-up and then stays is refused, with the advice to
   lengthen the warm-up. A title that changes too seldom to be seen changing back looks like this.
   For that, lengthen the deadline or the settling period until a run sees it change back.
@@ -61,24 +65,58 @@ the stack and prints the trials that were finished.
 NOTES.md has the other rules by which it judges.
 
 ## What's proved, and what's tested
-Proved, for any snapshots of /proc:
+The proofs are about the looks that were taken, and the role that each process was given in them.
+They say nothing of what happened between two looks.
+
+**Who is killed**
 - A process only joins a launch if a snapshot shows it as the child of the launch or of one of its
-  descendants, and no older than that parent. That the process being signaled has joined is checked
-  on every call, and each such signal names its start time as well as its pid.
-- The step that picks a victim kills at most one, and only after the stack has passed the check for
-  being normal.
-- A reported recovery is within the deadline, and a whole settling period was watched after it. From
-  then on, the counts stayed within the bounds that were learned for steady roles and their pipes.
-- In a role that comes and goes, a casualty died younger than the limit learned for that role, or
-  else the role's count fell for far longer than the longest undisturbed dip that was learned.
+  descendants, and no older than that parent. Each signal names its start time as well as its pid.
+- A run that finishes has had exactly one trial for each member that a role usually has, each in a
+  launch of its own. A role usually has at least its steady members, and at least as many as every
+  look of every undisturbed run found, if those runs lasted 50 ms or more.
+- A trial kills at most one member, which is the one in its target's role and place, and only after
+  a look at which every count was within its bounds. A trial that killed nobody has no verdict.
 - The trials give exit code 0 only if there was at least one, and all of them recovered.
 
-Only tested, on made-up recordings and on real stacks of up to a thousand processes:
-- Reading /proc, finding the launch in it, and leaving nothing running.
-- Matching processes to roles, counting them and their pipes, and learning the bounds, limits and
-  dips that the proofs start from. That includes learning a role's titles, and the time for which
-  a member keeps its role under an unfamiliar one.
-- That every member gets a trial, that a good stack passes, and the rest of the report.
+**What's counted**
+- A process that was 50 ms old or more is never left out as too brief.
+- The rules for titles and roles never add or drop a process or a pipe, at any moment. A stay in
+  unfamiliar titles is excused for its first 250 ms at most.
+- The counts of members, connections, writers and readers are those of the processes and pipes that
+  were seen. Joining them into timelines hides no dip or peak.
+
+**What's normal**
+- A role's floor is the number of members that lasted through each undisturbed run, or 0 if one
+  left after more than 250 ms. That's its ceiling too, if it's above 0, no look found another number
+  and the role isn't a fork's. The floor of a connection between steady roles is its lowest count.
+- The longest dips and peaks that are learned are those of the undisturbed runs, to within a look at
+  each end.
+
+**What's called a recovery**
+- It's within the deadline, and a whole settling period was watched after it. By then the victim's
+  role was back to its count from before the kill, or to its usual one.
+- From then on, no look found a count outside its bounds, and no steady member was replaced. No pool
+  stayed short or over for more than three times its longest undisturbed dip or peak and 250 ms,
+  and no unfamiliar role stayed filled for more than 250 ms.
+
+**Who is blamed**
+- A role that comes and goes only has casualties if a member was gone at a younger age than any that
+  left undisturbed, or if its count stayed low for longer than a recovery allows.
+
+**Checked at run time:** that the process being signaled has joined the launch, that looks are
+recorded in order, and that a trial was watched for its full length.
+
+**Only tested,** on made-up recordings and on real stacks of up to a thousand processes:
+- Reading /proc, finding the launch in it, working out a process's age, and passing what was seen in
+  a trial on to be judged.
+- That nothing is left running. It's proved only that the step which stops a launch is called,
+  unless the program panics or is killed.
+- Which role a process gets. That includes learning titles, which of them are familiar, that they
+  never fail a good stack, and that an unfamiliar process keeps one role as its title changes.
+- The usual count of a role that's sometimes below it, and that each place in a role is a different
+  member.
+- That a good stack passes, that real casualties are found, the duplicates, the stranded survivors
+  and the rest of the report.
 
 A process whose pipes this user may not read is named in the report. That's only tested on a made-up
 recording.

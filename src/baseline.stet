@@ -26,10 +26,12 @@ pub fn NoBaseline.explanation(self) -> Text {
 }
 
 pub fn Baseline.learn(runs: [Recording]) -> Baseline {
+  // What's normal is what was counted in these runs.
   claim if succeeds {
     are_habits_of(result.habits, runs.map(run => result.roster.cast(run)))
   }
 
+  // Each role that has a habit is in the roster, from which the trials are planned.
   claim if succeeds {
     every feature, _ in result.habits {
       if feature is :role(id) { 0 <= id < result.roster.roles().size }
@@ -241,7 +243,11 @@ pub fn Baseline.habit(self, feature: Feature) -> Habit {
 }
 
 // How many members the role keeps for good, which is 0 if its members come and go.
-pub fn Baseline.steady(self, role: RoleId) -> Int { @habits.get(:role(role))?.bounds.floor else 0 }
+pub fn Baseline.steady(self, role: RoleId) -> Int {
+  claim result == @habit(:role(role)).bounds.floor
+
+  @habits.get(:role(role))?.bounds.floor else 0
+}
 
 // Whether one look is enough to see that nothing is amiss, as far as one look can.
 pub fn Baseline.allows(self, scene: Scene) -> Bool {
