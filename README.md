@@ -70,10 +70,11 @@ They say nothing of what happened between two looks.
 
 **Who is killed**
 - A process only joins a launch if a snapshot shows it as the child of the launch or of one of its
-  descendants, and no older than that parent. Each signal names its start time as well as its pid.
-- A run that finishes has had exactly one trial for each member that a role usually has, each in a
-  launch of its own. A role usually has at least its steady members, and at least as many as every
-  look of every undisturbed run found, if those runs lasted 50 ms or more.
+  descendants, and no older than that parent. A signal to a member names its start time as well as
+  its pid.
+- Unless they're cut short, the trials are exactly one for each member that a role usually has, each
+  in a launch of its own. A role usually has at least its steady members, and at least the fewest
+  that any undisturbed look found, if those runs lasted 50 ms or more.
 - A trial kills at most one member, which is the one in its target's role and place, and only after
   a look at which every count was within its bounds. A trial that killed nobody has no verdict.
 - The trials give exit code 0 only if there was at least one, and all of them recovered.
