@@ -37,6 +37,11 @@ pub fn life(
   }
 }
 
+// The same lives, as forks that never ran exec.
+pub fn forked(lives: [Life]) -> List<Life> {
+  lives.map(one => Life { ..one, member: Member { ..one.member, has_run_exec: false } })
+}
+
 // Looks at the lives every 100 ms, for 6 s.
 pub fn recorded(lives: [Life]) -> Recording {
   var seen = Recording.new(origin, alive_at(lives, 0s))

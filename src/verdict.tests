@@ -1,5 +1,5 @@
 import ./census { Link, Measure }
-import ./scripted { Life, baseline_of, life, observed, relay }
+import ./scripted { Life, baseline_of, forked, life, observed, relay }
 
 const allowance = Allowance { deadline: 4s, settle: 2s }
 
@@ -104,6 +104,14 @@ test "a killed job has to be followed by another, even where long gaps are norma
     == [Feature.role(1)]
   expect judge(normal, observed(normal, [api] + relay(100, "job", 2900ms, 1s), 100), allowance)
     == :recovered(2900ms)
+}
+
+test "a fork that renames itself is back at once, however busy the rest of the stack is" {
+  workers = forked([life(3, "worker", parent: 2), life(4, "worker", parent: 2)])
+  stack = [life(2, "boss")][..] + workers + relay(100, "job", 100ms, 100ms)
+  normal = baseline_of(stack)
+  seen = observed(normal, stack + forked([life(5, "worker", 100ms, parent: 2)]), 3)
+  expect judge(normal, seen, allowance) == :recovered(100ms)
 }
 
 type Tick = Int where 1 <= it <= 70
