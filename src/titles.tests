@@ -58,7 +58,7 @@ type Shift = Int where 0 <= it <= 27
 data Rhythm { resting: Ticks, working: Ticks }
 type Rhythms = List<Rhythm> where 1 <= it.size <= 3
 type Fate = replaced | renumbered | missing | doubled | disconnected
-data Pool { style: Style, rhythms: Rhythms, changes_titles: Bool }
+data Pool { style: Style, rhythms: Rhythms, changes_titles: Bool, runs_exec: Bool = true }
 
 // A worker writes to the ledger's pipe. `shift` moves its rhythm, and its jobs' numbers.
 fn Pool.worker(
@@ -72,7 +72,8 @@ fn Pool.worker(
   rhythm = @rhythms[(number - 1) % @rhythms.size]
   resting = @style.resting.replace("W", "{number}")
   working = @style.working.replace("W", "{number}")
-  process = life(pid, resting.replace("N", "0"), from, parent: 2, writes: [pipe])
+  var process = life(pid, resting.replace("N", "0"), from, parent: 2, writes: [pipe])
+  process.member.has_run_exec = @runs_exec
   if not @changes_titles { return [process] }
   titles = [(resting[..], 100ms * rhythm.resting), (working[..], 100ms * rhythm.working)]
   process.cycling(titles, 100ms * (shift * number), job: shift)
@@ -124,6 +125,17 @@ test "changing titles makes no difference to what's learned, or to what a trial 
   } else {
     expect found.verdict is :not_recovered(_)
   }
+}
+
+test "it makes no difference whether a worker got its command line by exec" (
+  pool: Pool,
+  shifts: [Shift; 3],
+  fate: Fate,
+  delay: Ticks,
+) {
+  other = Pool { ..pool, runs_exec: not pool.runs_exec }
+  expect pool.baseline(shifts).habits == other.baseline(shifts).habits
+  expect pool.findings(shifts, fate, 100ms * delay) == other.findings(shifts, fate, 100ms * delay)
 }
 
 fn showing(titles: [(Str, Duration)]) -> List<Life> { life(3, "").cycling(titles) }
