@@ -15,15 +15,19 @@ pub fn depths(run: Recording, kin_of: fn(Str) -> Text) -> List<List<Int>> {
 
   var previous = Map<ProcessId, Standing>(), all_depths = List<List<Int>>()
   for index, frame in run.frames {
-    var by_pid = Map<Int, Standing>(), commands = Set<Text>()
+    var by_pid = Map<Int, Standing>(), commands = Set<Text>(), programs = Set<Text>()
     for member in frame.members {
       kin = kin_of(member.command)
-      var depth = depth_below(by_pid.get(member.parent_pid), member, kin)
+      parent = by_pid.get(member.parent_pid)
+      var depth = depth_below(parent, member, kin)
 
-      // A fork on its way to an exec may already have lost its parent, or left its session.
+      // A fork on its way to an exec may already have lost its parent, or left its session. But one
+      // that has a title which isn't its parent's, and which only forks have, chose that itself.
       is_new_fork = not member.has_run_exec and member.id.age_at(run.origin + frame.last) <= blink
-      if is_new_fork and commands.has(kin) { depth = max(depth, 1) }
+      is_renamed = parent is some(above) and above.kin != kin and not programs.has(kin)
+      if is_new_fork and commands.has(kin) and not is_renamed { depth = max(depth, 1) }
       commands.add(kin)
+      if member.has_run_exec { programs.add(kin) }
 
       var standing = Standing { member, kin, depth, since: frame.first, is_fixed: index == 0 }
       if previous.get(member.id) is some(before)

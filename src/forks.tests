@@ -1,4 +1,4 @@
-import ./scripted { Life, life, recorded, relay }
+import ./scripted { Life, forked, life, recorded, relay }
 
 fn last_depths(lives: [Life]) -> List<Int> {
   all_depths = depths(recorded(lives), command => command)
@@ -40,4 +40,9 @@ test "an orphaned fork is no copy of an older member, unless it runs exec or sta
   var orphan = life(3, "sh", 1s, until)
   orphan.member.has_run_exec = has_run_exec
   expect depths(recorded([life(2, "sh"), orphan]), command => command)[1] == [0, depth]
+}
+
+test "nor is it a copy when a supervisor in the stack has adopted it" {
+  lives = [life(2, "init"), life(3, "sh", parent: 2)][..] + forked([life(4, "sh", 1s, 1200ms, 2)])
+  expect depths(recorded(lives), command => command)[1] == [0, 0, 1]
 }
