@@ -114,6 +114,13 @@ test "a fork that renames itself is back at once, however busy the rest of the s
   expect judge(normal, seen, allowance) == :recovered(100ms)
 }
 
+test "a daemon is back, though its launcher waits for it to be ready" {
+  stack = [life(2, "boss")][..] + forked([life(3, "db")])
+  normal = baseline_of(stack)
+  restart = [life(4, "db", 100ms, 600ms, parent: 2)][..] + forked([life(5, "db", 200ms, parent: 4)])
+  expect judge(normal, observed(normal, stack + restart, 3), allowance) == :recovered(600ms)
+}
+
 type Tick = Int where 1 <= it <= 70
 data Newcomer { from: Tick, ticks: Tick, is_connected: Bool }
 type Newcomers = List<Newcomer> where it.size <= 3
