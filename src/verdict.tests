@@ -121,6 +121,39 @@ test "a daemon is back, though its launcher waits for it to be ready" {
   expect judge(normal, observed(normal, stack + restart, 3), allowance) == :recovered(600ms)
 }
 
+type Linger = Int where 0 <= it <= 12
+type Launchers = List<Linger> where 1 <= it.size <= 2
+type WorkerCount = Int where 0 <= it <= 2
+
+// Each launcher forks the next, and the last forks the daemon. The first is the last to leave,
+// since a fork that outstayed it couldn't be told from a daemon that crashed.
+fn daemon_start(launchers: Launchers, workers: WorkerCount) -> List<Life> {
+  var lives = List<Life>()
+  for at, ticks in launchers.sorted().reversed() {
+    lives.push(life(20 + at, "db", 100ms, 100ms * (1 + ticks), parent: 19 + at))
+  }
+
+  daemon = 20 + launchers.size
+  lives.push(life(daemon, "db", 100ms, parent: daemon - 1))
+  for at in 0..workers { lives.push(life(30 + at, "db", 100ms, parent: daemon)) }
+  lives[..1] + forked(lives[1..])
+}
+
+test "a daemon that's started again has the roles that it had, however slowly it detaches" (
+  launchers: Launchers,
+  workers: WorkerCount,
+) {
+  old_workers = List.filled_by(workers, at => life(4 + at, "db", parent: 3))
+  stack = [life(2, "boss")][..] + forked([life(3, "db")][..] + old_workers)
+  normal = baseline_of(stack)
+  fallen =
+    stack.map(one => if one.member.parent_pid == 3 { Life { ..one, until: 1ms } } else { one })
+  seen = observed(normal, fallen + daemon_start(launchers, workers), 3)
+  expect seen.last_scene().actors.map(actor => actor.role)
+    == seen.scenes[0].actors.map(actor => actor.role)
+  expect judge(normal, seen, allowance) is :recovered(_)
+}
+
 type Tick = Int where 1 <= it <= 70
 data Newcomer { from: Tick, ticks: Tick, is_connected: Bool }
 type Newcomers = List<Newcomer> where it.size <= 3
