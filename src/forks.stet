@@ -5,12 +5,24 @@ import ./recording { Member, Recording, blink }
 
 // A depth follows the tree until it has held for longer than a blink, and is then fixed. So a
 // daemon that forks to detach itself ends up at depth 0, but a worker isn't promoted when its
-// master dies.
-data Standing { member: Frozen<Member>, kin: Text, depth: Int, since: Duration, is_fixed: Bool }
+// master dies. A daemon's launcher may wait for it, so nothing is fixed while that's still above.
+data Standing {
+  member: Frozen<Member>,
+  kin: Text,
+  depth: Int,
+  since: Duration,
+  is_fixed: Bool,
+  has_launcher: Bool,
+}
 
 // Returns the depth of each member of each frame. Command lines that have the same kin count as
-// one, so that a change of title changes no depth.
-pub fn depths(run: Recording, kin_of: fn(Str) -> Text) -> List<List<Int>> {
+// one, so that a change of title changes no depth. `is_daemon` says whether a command line is one
+// that only forks normally have, so that a process which ran exec to get it is just a launcher.
+pub fn depths(
+  run: Recording,
+  kin_of: fn(Str) -> Text,
+  is_daemon: fn(Str) -> Bool,
+) -> List<List<Int>> {
   claim result.size == run.frames.size
 
   var previous = Map<ProcessId, Standing>(), all_depths = List<List<Int>>()
@@ -20,6 +32,9 @@ pub fn depths(run: Recording, kin_of: fn(Str) -> Text) -> List<List<Int>> {
       kin = kin_of(member.command)
       parent = by_pid.get(member.parent_pid)
       var depth = depth_below(parent, member, kin)
+      has_launcher = depth > 0
+        and parent is some(forker)
+        and (forker.has_launcher or (forker.member.has_run_exec and is_daemon(member.command)))
 
       // A fork on its way to an exec may already have lost its parent, or left its session. But one
       // that has a title which isn't its parent's, and which only forks have, chose that itself.
@@ -29,14 +44,22 @@ pub fn depths(run: Recording, kin_of: fn(Str) -> Text) -> List<List<Int>> {
       commands.add(kin)
       if member.has_run_exec { programs.add(kin) }
 
-      var standing = Standing { member, kin, depth, since: frame.first, is_fixed: index == 0 }
+      var standing = Standing {
+        member,
+        kin,
+        depth,
+        since: frame.first,
+        is_fixed: index == 0,
+        has_launcher,
+      }
+
       if previous.get(member.id) is some(before)
           and before.kin == kin
           and (before.is_fixed or before.depth == standing.depth) {
-        standing = Standing { ..before, member }
+        standing = Standing { ..before, member, has_launcher }
       }
 
-      if frame.last - standing.since > blink { standing.is_fixed = true }
+      if frame.last - standing.since > blink and not has_launcher { standing.is_fixed = true }
       by_pid[member.id.pid] = standing
     }
 

@@ -1,7 +1,7 @@
 import ./scripted { Life, forked, life, recorded, relay }
 
 fn last_depths(lives: [Life]) -> List<Int> {
-  all_depths = depths(recorded(lives), command => command)
+  all_depths = depths(recorded(lives), command => command, _ => false)
   all_depths[all_depths.size - 1]
 }
 
@@ -39,10 +39,10 @@ test "an orphaned fork is no copy of an older member, unless it runs exec or sta
   (has_run_exec, until, depth) = each((false, 1200ms, 1), (true, 1200ms, 0), (false, 2s, 0))
   var orphan = life(3, "sh", 1s, until)
   orphan.member.has_run_exec = has_run_exec
-  expect depths(recorded([life(2, "sh"), orphan]), command => command)[1] == [0, depth]
+  expect depths(recorded([life(2, "sh"), orphan]), command => command, _ => false)[1] == [0, depth]
 }
 
 test "nor is it a copy when a supervisor in the stack has adopted it" {
   lives = [life(2, "init"), life(3, "sh", parent: 2)][..] + forked([life(4, "sh", 1s, 1200ms, 2)])
-  expect depths(recorded(lives), command => command)[1] == [0, 0, 1]
+  expect depths(recorded(lives), command => command, _ => false)[1] == [0, 0, 1]
 }

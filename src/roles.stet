@@ -40,6 +40,7 @@ data Seat { role: RoleId, count: Int }
 // The roles of the undisturbed runs, in the order in which they first appeared.
 pub type Roster {
   titles: Titles,
+  daemons: Set<Text>,
   ids: Map<Role, RoleId>,
   seats_by_family: Map<Role, List<Seat>>,
   titles_by_role: Map<RoleId, List<Text>>,
@@ -47,9 +48,10 @@ pub type Roster {
 
 pub fn Roster.learn(runs: [Recording]) -> Roster {
   titles = Titles.learn(runs, Vocabulary.learn(runs.map(run => run.commands())))
+  daemons = daemons_in(runs, titles)
   var fewest: Map<Role, Int>? = none, seen = Set<Names>()
   for run in runs {
-    each_named_frame(titles, titles.with_grace(run), (_, names) => {
+    each_named_frame(titles, daemons, titles.with_grace(run), (_, names) => {
       var counts = Map<Role, Int>()
       for one in names {
         counts.increment(one.exact)
@@ -73,7 +75,20 @@ pub fn Roster.learn(runs: [Recording]) -> Roster {
     }
   }
 
-  Roster { titles, ids, seats_by_family, titles_by_role }
+  Roster { titles, daemons, ids, seats_by_family, titles_by_role }
+}
+
+// Returns the families that only forks had once the stack had started.
+fn daemons_in(runs: [Recording], titles: Titles) -> Set<Text> {
+  var of_forks = Set<Text>(), of_programs = Set<Text>()
+  for run in runs {
+    for member in run.frames[0].members {
+      edit families = if member.has_run_exec { of_programs } else { of_forks }
+      families.add(titles.naming(member.command).family)
+    }
+  }
+
+  of_forks.difference(of_programs)
 }
 
 pub fn Roster.roles(self) -> List<Role> { @ids.keys() }
@@ -92,7 +107,7 @@ pub fn Roster.cast(self, run: Recording) -> Play {
 
   graced = @titles.with_grace(run)
   var ids = copy @ids, strangers = Map<ProcessId, RoleId>(), scenes = List<Scene>()
-  each_named_frame(@titles, graced, (frame, names) => {
+  each_named_frame(@titles, @daemons, graced, (frame, names) => {
     invariant scenes.size <= graced.frames.size
       and identical(frames_of(scenes), graced.frames[..scenes.size])
 
@@ -140,10 +155,12 @@ fn id_of(edit ids: Map<Role, RoleId>, role: Role) -> RoleId {
 }
 
 // Passes each frame to `visit`, along with the names of its members.
-fn each_named_frame(titles: Titles, run: Recording, visit: fn(Frame, [Names])) {
+fn each_named_frame(titles: Titles, daemons: Set<Text>, run: Recording, visit: fn(Frame, [Names])) {
   named = Map.of_pairs(run.commands().map(command => (command, titles.naming(command))))
+  by_frame =
+    forks.depths(run, command => named[command].kin, command => daemons.has(named[command].family))
 
-  for index, depths in forks.depths(run, command => named[command].kin) {
+  for index, depths in by_frame {
     frame = run.frames[index]
     var names = List<Names>()
     for at, member in frame.members {

@@ -121,6 +121,13 @@ test "a daemon is back, though its launcher waits for it to be ready" {
   expect judge(normal, observed(normal, stack + restart, 3), allowance) == :recovered(600ms)
 }
 
+test "a worker isn't taken for a daemon, if its master is started again and crashes" {
+  stack = [life(2, "boss"), life(3, "web", parent: 2)][..] + forked([life(4, "web", parent: 3)])
+  normal = baseline_of(stack)
+  crash = [life(5, "web", 100ms, 1s, parent: 2)][..] + forked([life(6, "web", 200ms, parent: 5)])
+  expect judge(normal, observed(normal, stack + crash, 3), allowance).lapsed().has(:role(1))
+}
+
 type Linger = Int where 0 <= it <= 12
 type Launchers = List<Linger> where 1 <= it.size <= 2
 type WorkerCount = Int where 0 <= it <= 2
