@@ -67,3 +67,18 @@ test "a master and its forks have different roles" {
   expect Roster.learn([recorded(lives), recorded(lives)]).roles()
     == [Role { name: "web", depth: 0 }, Role { name: "web", depth: 1 }]
 }
+
+// Jobs with gaps between them, each with a random token.
+fn jobs_with(tokens: [Text]) -> Recording {
+  var lives: List<Life> = [life(2, "boss")]
+  for at, token in tokens {
+    lives.push(life(10 + at, "job {token} -n 5", 1s * at, 1s * at + 800ms))
+  }
+
+  recorded(lives)
+}
+
+test "a job has its role though its random token happens to be all digits" {
+  known = Roster.learn([jobs_with(["3fa9c2", "b7e01d"]), jobs_with(["c44f0a", "9d2e8b"])])
+  expect known.cast(jobs_with(["481920"])).roles == known.roles()
+}
