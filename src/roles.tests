@@ -82,3 +82,21 @@ test "a job has its role though its random token happens to be all digits" {
   known = Roster.learn([jobs_with(["3fa9c2", "b7e01d"]), jobs_with(["c44f0a", "9d2e8b"])])
   expect known.cast(jobs_with(["481920"])).roles == known.roles()
 }
+
+type HexDigit = Int where 0 <= it <= 15
+type Token = [HexDigit; 3]
+type Tokens = List<Token> where it.size <= 4
+
+fn spelled(tokens: [Token]) -> List<Text> {
+  tokens.map(token => token.map(digit => digit.hex(1)).join(""))
+}
+
+// Each run has one token that's like nothing in the other, which is what shows them to be random.
+// The rest are short, so that they often look alike by chance.
+test "jobs that differ only in a random token have one role" (runs: [Tokens; 2], trial: Tokens) {
+  first = spelled(runs[0])
+  second = spelled(runs[1]).filter(token => not first.has(token))  // A word in both is no token.
+  known = Roster.learn([jobs_with(first + ["3fa9c2"]), jobs_with(second + ["b7e01d"])])
+  expect known.cast(jobs_with(spelled(trial))).roles.map(role => role.name)
+    == ["boss", "job * -n #"]
+}
