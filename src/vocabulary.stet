@@ -6,19 +6,32 @@ const separators = ascii_set(" \t\n/=:,")
 const any_word = "*"
 const any_number = "#"
 
-// The words that every run had, and the shapes that every run had.
-pub type Vocabulary { words: Set<Text>, shapes: Set<Text> }
+// The words that every run had, and the shapes that every run had. `tokens` has the families in
+// which every run had a word of its own, by the positions of those words.
+pub type Vocabulary { words: Set<Text>, shapes: Set<Text>, tokens: Map<List<Int>, Set<Text>> }
 
 // `runs` has the commands that were seen in each run.
 pub fn Vocabulary.learn(runs: [Set<Text>]) -> Vocabulary {
   words = runs.map(commands => words_of(commands))
   shapes = words.map(seen => Set.of(seen.map(word => shape_of(word))))
-  Vocabulary { words: common(words), shapes: common(shapes) }
+  plain = Vocabulary { words: common(words), shapes: common(shapes), tokens: Map() }
+  var tokens = Map<List<Int>, Set<Text>>()
+  for family in common(runs.map(commands => Set.of(commands.map(one => plain.family_name(one))))) {
+    var positions = List<Int>()
+    for position, word in words_in(family) {
+      if word == any_word { positions.push(position) }
+    }
+
+    if not positions.is_empty() { tokens.get_or_insert(positions, Set()).add(family) }
+  }
+
+  Vocabulary { ..plain, tokens }
 }
 
 // The same vocabulary, as if every run had had these words too.
 pub fn Vocabulary.including(self, words: Set<Text>) -> Vocabulary {
   Vocabulary {
+    ..self,
     words: @words.union(words),
     shapes: @shapes.union(Set.of(words.map(word => shape_of(word)))),
   }
@@ -27,8 +40,16 @@ pub fn Vocabulary.including(self, words: Set<Text>) -> Vocabulary {
 // Masks the words that differed between runs.
 pub fn Vocabulary.exact_name(self, command: Str) -> Text { @masked(command, _ => true) }
 
-// Masks every number too, so that `worker 1` and `worker 2` have one name.
-pub fn Vocabulary.family_name(self, command: Str) -> Text { @masked(command, _ => false) }
+// Masks every number too, so that `worker 1` and `worker 2` have one name. A random token is still
+// one when it happens to be all digits, or to have a familiar shape.
+pub fn Vocabulary.family_name(self, command: Str) -> Text {
+  with_tokens = @tokens.filter_map((positions, families) => {
+    name = @masked(command, _ => false, tokens: positions)
+    if families.has(name) { name } else { none }
+  })
+
+  copy with_tokens.max_by(name => name.count(any_word)) else @masked(command, _ => false)
+}
 
 // Masks the numbers in just those words whose positions are in `mask`.
 pub fn Vocabulary.name_with_mask(self, command: Str, mask: [Int]) -> Text {
@@ -38,7 +59,12 @@ pub fn Vocabulary.name_with_mask(self, command: Str, mask: [Int]) -> Text {
 // Whether every run had this word.
 pub fn Vocabulary.knows(self, word: Str) -> Bool { @words.has(word) }
 
-fn Vocabulary.masked(self, command: Str, keeps_numbers_at: fn(Int) -> Bool) -> Text {
+fn Vocabulary.masked(
+  self,
+  command: Str,
+  keeps_numbers_at: fn(Int) -> Bool,
+  tokens: [Int] = [],
+) -> Text {
   // The program's own name is never hidden, or every unfamiliar program would look alike.
   program_end = command.find_or_end(' ')
   var name = "", at = 0
@@ -48,6 +74,8 @@ fn Vocabulary.masked(self, command: Str, keeps_numbers_at: fn(Int) -> Bool) -> T
     shape = shape_of(word)
     if @words.has(word) and (keeps_numbers or end <= program_end) {
       name.add(word)
+    } else if tokens.has(position) and not @words.has(word) {
+      name.add(any_word)
     } else if shape == any_number {
       // A random token may happen to be all digits in one launch.
       name.add(if keeps_numbers { any_word } else { any_number })
