@@ -169,6 +169,16 @@ test "a second copy of one shard doesn't make up for another, whichever title it
   expect found.duplicates.map(duplicate => (duplicate.role, duplicate.extra)) == [(3, 1)]
 }
 
+fn counting(pid: Int, shard: Int, from: Duration = 0s) -> List<Life> {
+  life(pid, "", from).cycling([("shard {shard}: N rows", 300ms)], job: 100 * pid)
+}
+
+test "nor does it if the shards' titles only count their work" {
+  stack = counting(3, 1) + counting(4, 2)
+  found = findings(baseline_of(stack), stack + counting(5, 2, from: 100ms), 3)
+  expect found.verdict is :not_recovered(_)
+}
+
 test "an orphaned fork that changes its title doesn't become its master" {
   forks = life(3, "", parent: 2).cycling([("app", 300ms), ("app: busy", 300ms)])
   stack = [life(2, "app")][..] + forks
