@@ -49,6 +49,7 @@ table Style     | resting: Str       | working: Str {
   numbered_last | "idle --shard W"   | "hard at work --shard W"
   jobs          | "worker: idle"     | "worker: job N"
   numbered_jobs | "worker W: load N" | "worker W: save N"
+  counter       | "worker W: N done" | "worker W: N done"
   gauge         | "worker: 0 active" | "worker: 1 active"
   forked        | "app"              | "app: busy"
 }
@@ -160,11 +161,14 @@ test "members that share a title share a role, though one of them never changes 
   expect baseline_of(worker(3) + saver + [life(5, "worker: idle")]).steady_counts() == [3]
 }
 
-test "a second copy of one shard doesn't make up for another, whichever title it shows" {
-  style = each(Style.numbered, :numbered_last, :numbered_jobs)
-  rhythm = Rhythm { resting: 3, working: 2 }
-  pool = Pool { style, rhythms: [rhythm, rhythm], changes_titles: true }
-  found = findings(pool.baseline([0, 1, 2]), pool.stack(2) + pool.worker(20, 2, 40, 100ms), 10)
+test "a second copy of one shard doesn't make up for another, whichever title it shows" (
+  rhythms: [Rhythm; 2],
+  shifts: [Shift; 3],
+) {
+  style = each(Style.all.filter(one => one.resting.contains("W")))
+  pool = Pool { style, rhythms: [rhythms[0], rhythms[1]], changes_titles: true }
+  lives = pool.stack(shifts[2]) + pool.worker(20, 2, 40, 100ms)
+  found = findings(pool.baseline(shifts), lives, 10)
   expect found.verdict is :not_recovered(_)
   expect found.duplicates.map(duplicate => (duplicate.role, duplicate.extra)) == [(3, 1)]
 }
