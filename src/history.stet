@@ -126,8 +126,9 @@ spec fn is_latest(by_process: Map<ProcessId, List<Showing>>, id: ProcessId, fram
 // that start one another would seem to be one.
 data State { owner: ProcessId?, family: Text }
 
-// Returns the parts of the histories in which a process only made changes that were seen undone.
-// That leaves out a title that it started with and left for good, and one that it ended up in.
+// Returns the parts of the histories in which a process only counted, or made changes that were
+// seen undone. That leaves out a title that it started with and left for good, and one that it
+// ended up in.
 pub fn cycles(histories: [History], vocabulary: Vocabulary) -> List<History> {
   changing = histories.filter(history => history.showings.size > 1)
   paths = changing.map(history => {
@@ -146,9 +147,11 @@ pub fn cycles(histories: [History], vocabulary: Vocabulary) -> List<History> {
       showings = history.showings[start..start + states.size]
       start += states.size
 
-      // If only the numbers change, it may just be counting.
+      // If only the numbers change, it may just be moving on. But one that lasts, and keeps
+      // changing them, is counting its work, and its other numbers still say who it is.
+      is_counting = history.lasts and showings.size > 2
       has_returned = Set.of(showings.map(showing => showing.command[..])).size < showings.size
-      if has_returned or states.any(state => state != states[0]) {
+      if has_returned or is_counting or states.any(state => state != states[0]) {
         found.push(History { ..history, showings })
       }
     }
