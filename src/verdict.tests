@@ -56,6 +56,13 @@ test "a stranger that stays spoils it too, however often it changes its title" {
     == :not_recovered([Lapse { feature: :role(2), final_count: 1, settled_at: none }])
 }
 
+test "so does an endless series of brief strangers, though each has a new number" {
+  var retries = relay(100, "", 200ms, 200ms, from: 1s)
+  for edit one in retries { one.member.command = "retry {one.member.id.pid}" }
+  expect after_api_dies([life(4, "api", 100ms, writes: [1])] + retries)
+    == :not_recovered([Lapse { feature: :role(2), final_count: 1, settled_at: none }])
+}
+
 test "a crash loop is no recovery, even if its count is always right" {
   normal = baseline_of([life(2, "api")])
   seen = observed(normal, relay(2, "api", 500ms, 500ms, from: -400ms), 2)
