@@ -121,6 +121,26 @@ test "a fork that renames itself is back at once, however busy the rest of the s
   expect judge(normal, seen, allowance) == :recovered(100ms)
 }
 
+type Stay = Int where 1 <= it <= 4
+data Attempt { stay: Stay, gap: Bool, number: u16 }
+
+test "the numbers in strangers' command lines make no difference to a verdict" (
+  attempts: List<Attempt>,
+  is_hex: Bool,
+) {
+  var start = 3s, alike = List<Life>(), numbered = List<Life>()
+  for at, one in attempts {
+    end = start + 100ms * one.stay
+    number = if is_hex { Int(one.number).hex(4) + "0" } else { "{one.number}" }
+    alike.push(life(100 + at, "retry --id 1", start, end))
+    numbered.push(life(100 + at, "retry --id {number}", start, end))
+    start = if one.gap { end + 100ms } else { end }
+  }
+
+  back = life(4, "api", 100ms, writes: [1])
+  expect after_api_dies([back] + numbered) == after_api_dies([back] + alike)
+}
+
 test "a daemon is back, though its launcher waits for it to be ready" {
   stack = [life(2, "boss")][..] + forked([life(3, "db")])
   normal = baseline_of(stack)
