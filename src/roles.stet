@@ -4,7 +4,7 @@ import ./forks
 import ./lineage { ProcessId }
 import ./recording { Frame, Member, Recording }
 import ./titles { Naming, Titles }
-import ./vocabulary { Vocabulary }
+import ./vocabulary { Vocabulary, without_numbers }
 
 // `name` is a command line with its changing parts masked, or the main one of several titles.
 // `depth` is as src/forks.stet has it.
@@ -106,7 +106,7 @@ pub fn Roster.cast(self, run: Recording) -> Play {
   claim titles.excuses_briefly(frames_of(result.scenes), run.frames, @titles.familiar_in(run))
 
   graced = @titles.with_grace(run)
-  var ids = copy @ids, strangers = Map<ProcessId, RoleId>(), scenes = List<Scene>()
+  var ids = copy @ids, strangers = Strangers {}, scenes = List<Scene>()
   each_named_frame(@titles, @daemons, graced, (frame, names) => {
     invariant scenes.size <= graced.frames.size
       and identical(frames_of(scenes), graced.frames[..scenes.size])
@@ -126,9 +126,7 @@ pub fn Roster.cast(self, run: Recording) -> Play {
         filled.increment(seat.role)
         actors.push(Actor { member, role: seat.role, is_stand_in: true })
       } else {
-        // It keeps its first role, or one that stayed could pass for a series of brief ones.
-        stranger = Role { name: member.command, depth: names[at].exact.depth }
-        role = strangers.get_or_insert_by(member.id, () => id_of(edit ids, stranger))
+        role = strangers.role_of(member, names[at].exact.depth, edit ids)
         actors.push(Actor { member, role, is_stand_in: false })
       }
     }
@@ -137,6 +135,20 @@ pub fn Roster.cast(self, run: Recording) -> Play {
   })
 
   Play { origin: run.origin, roles: ids.keys(), scenes }
+}
+
+// The roles of the members that fit no known one. A stranger keeps its first role, and shares it
+// with those that differ only in their numbers. Otherwise something that stayed could pass for a
+// series of unrelated brief things.
+data Strangers { by_process: Map<ProcessId, RoleId> = Map(), by_kind: Map<Role, RoleId> = Map() }
+
+fn Strangers.role_of(edit self, member: Member, depth: Int, edit ids: Map<Role, RoleId>) -> RoleId {
+  if @by_process.get(member.id) is some(role) { return role }
+  kind = Role { name: without_numbers(member.command), depth }
+  role =
+    @by_kind.get_or_insert_by(kind, () => id_of(edit ids, Role { name: member.command, depth }))
+  @by_process[member.id] = role
+  role
 }
 
 // Returns the members that have this role, oldest first.

@@ -104,6 +104,16 @@ fn shape_of(word: Str) -> Text {
   shape
 }
 
+// Masks each argument that has a digit. This needs no vocabulary, so it suits unfamiliar commands.
+pub fn without_numbers(command: Str) -> Text {
+  (program, arguments) = command.cut(' ')
+  words = words_in(arguments else "").map(word => {
+    if word.chars.any(char => char.is_digit()) { any_number } else { word }
+  })
+
+  "{shape_of(program)} {words.join(" ")}"
+}
+
 pub fn words_in(command: Str) -> List<Str> { command.split_in(separators).list() }
 
 pub fn words_in_all(commands: [Text]) -> Set<Text> {
