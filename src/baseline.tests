@@ -47,6 +47,14 @@ test "runs that show no normal state are refused" {
   expect learned([api], [api, life(3, "api")]) fails NoBaseline.counts_differ(_, 1, 2)
 }
 
+test "a member that lasts through one run, and dies for good in another, isn't taken for a job" {
+  api = life(2, "api")
+  expect learned(
+    [api, life(3, "ledger")],
+    [api, life(3, "ledger", until: 1s)],
+  ) fails NoBaseline.counts_differ(_, 0, 1)
+}
+
 type Kind = api | worker | job
 type Tick = Int where 0 <= it <= 70
 data Visit { kind: Kind, from: Tick, ticks: Tick, writes: Bool }
