@@ -86,3 +86,27 @@ test "nothing that an undisturbed run did is abnormal" (first: Visits, second: V
     }
   }
 }
+
+type Death = Int where 1 <= it <= 60
+type Deaths = List<Death?> where 1 <= it.size <= 3
+
+test "unless they're refused, members that nothing replaces are all tried if they last in any run" (
+  runs: [Deaths; 2],
+) {
+  recordings = runs.map(deaths => {
+    var lives: List<Life> = [life(2, "api")]
+    for at, death in deaths {
+      lives.push(life(3 + at, "ledger", until: 100ms * (death else 99)))
+    }
+
+    recorded(lives)
+  })
+
+  lasting = runs.map(deaths => deaths.count(death => death is none))
+  normal = Baseline.learn(recordings) catch _ {
+    expect lasting[0] != lasting[1]
+    return
+  }
+
+  expect normal.habit(:role(1)).usual() >= max(lasting[0], lasting[1])
+}
