@@ -63,6 +63,7 @@ pub fn Baseline.learn(runs: [Recording]) -> Baseline {
         and by_run[at].has_departures == turnover.has_lost_member(play.scenes, id)
     }
 
+    refuse_uneven_losses(role, by_run, plays.map(play => play.last_scene().playing(id).size))
     steady.push(steady_count(role, by_run))
     if by_run.any(run => run.hides_pipes) { hidden.add(id) }
     exits = by_run.flat_map(run => run.exits)
@@ -211,6 +212,18 @@ fn habit_of(feature: Feature, runs: [List<Span>], plays: [Play], steady: [Int]) 
 fn role_bounds(role: Role, steady: Int, counts: [Int]) -> Bounds {
   has_ceiling = steady > 0 and role.depth == 0 and counts.all(count => count == steady)
   Bounds { floor: steady, ceiling: if has_ceiling { steady } else { none } }
+}
+
+// Members don't come and go if none ever comes. So one that lasted through some run, and is missing
+// at the end of another, crashed there. `final_counts` has the role's count at each run's last
+// look.
+fn refuse_uneven_losses(role: Role, runs: [Turnover], final_counts: [Int]) {
+  if runs.any(run => run.has_arrivals) { return }
+  if final_counts.min() is some(fewest)
+      and runs.map(run => run.lasting).max() is some(most)
+      and fewest < most {
+    fail NoBaseline.counts_differ(role, fewest, most)
+  }
 }
 
 // Returns how many members the role keeps for good, which is 0 if its members come and go.

@@ -23,8 +23,8 @@ test "members that last are steady, and so are the pipes between them" {
 }
 
 test "a role comes and goes if a member left in any run, though its count never moved" {
-  lasting = [life(2, "worker")]
-  normal = learned(lasting, [life(2, "worker", until: 3s), life(3, "worker", 3s)])
+  (lasting, time) = ([life(2, "worker")], each(3s, 5900ms))
+  normal = learned(lasting, [life(2, "worker", until: time), life(3, "worker", time)])
   expect normal.steady(0) == 0 and normal.habit(:role(0)).usual() == 1
 }
 

@@ -21,6 +21,8 @@ pub data Scene { first: Duration, last: Duration, actors: List<Actor> }
 
 pub data Play { origin: Duration, roles: List<Role>, scenes: List<Scene> }
 
+pub fn Play.last_scene(self) -> read Scene { @scenes[@scenes.size - 1] }
+
 // The scenes without their roles.
 pub spec fn frames_of(scenes: [Scene]) -> [Frame] {
   scenes.map(scene => Frame {
