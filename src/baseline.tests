@@ -55,6 +55,23 @@ test "a member that lasts through one run, and dies for good in another, isn't t
   ) fails NoBaseline.counts_differ(_, 0, 1)
 }
 
+// An api that has the ledger's pipe open between each pair of these times.
+fn connected(times: [(Duration, Duration)]) -> List<Life> {
+  var lives: List<Life> = [life(3, "ledger", reads: [1])], closed = 0s
+  for (from, until) in times {
+    lives.push(Life { ..life(2, "api"), from: closed, until: from })
+    lives.push(Life { ..life(2, "api", writes: [1]), from, until })
+    closed = until
+  }
+
+  lives + [Life { ..life(2, "api"), from: closed }]
+}
+
+test "a connection that's made after the warm-up, and stays, is refused" {
+  late = connected([(3s, 1h)])
+  expect learned(late, late) fails _
+}
+
 type Kind = api | worker | job
 type Tick = Int where 0 <= it <= 70
 data Visit { kind: Kind, from: Tick, ticks: Tick, writes: Bool }
