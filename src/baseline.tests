@@ -127,3 +127,18 @@ test "unless they're refused, members that nothing replaces are all tried if the
 
   expect normal.habit(:role(1)).usual() >= max(lasting[0], lasting[1])
 }
+
+type Opening = Int where 0 <= it <= 56
+
+test "a connection that stays once it's made is missed if it's lost, or else the stack is refused" (
+  openings: [Opening; 2],
+) {
+  runs = openings.map(tick => connected([(100ms * tick, 1h)]))
+  normal = learned(runs[0], runs[1]) catch _ {
+    expect openings.any(tick => tick > 2)
+    return
+  }
+
+  lost = census.absent_from(normal.roster.cast(recorded(connected([]))).scenes)
+  expect normal.habit(:link(Link { from: 0, to: 1 }, :connections)).normal_from(lost) is none
+}
