@@ -3,7 +3,7 @@ import printf
 import ./census { Feature }
 import ./habit { Bounds, Habit, Span }
 import ./lifespan
-import ./recording { Recording }
+import ./recording { Recording, blink }
 import ./roles { Play, Role, RoleId, Roster, Scene, frames_of }
 import ./turnover { Turnover }
 
@@ -14,13 +14,18 @@ pub data Baseline {
   hidden: Set<RoleId>,               // The roles whose pipes the kernel wouldn't show.
 }
 
-pub type NoBaseline = died_out | still_starting(Role) | counts_differ(Role, Int, Int)
+pub type NoBaseline =
+  | died_out
+  | still_starting(Role)
+  | still_connecting(writer: Role, reader: Role)
+  | counts_differ(Role, Int, Int)
 
 pub fn NoBaseline.explanation(self) -> Text {
   printf.replace_control_chars(match self {
     :died_out => "the stack ended by itself in an undisturbed run; --log saves its output"
     :still_starting(role) =>
       "`{role.name}` started after the warm-up and stayed; try a longer --warmup"
+    :still_connecting(writer, reader) => "a pipe from `{writer.name}` to `{reader.name}` was opened after the warm-up and stayed; try a longer --warmup"
     :counts_differ(role, low, high) => "the stack has no one normal state: it kept {low} of `{role.name}` in one run and {high} in another"
   })
 }
@@ -144,9 +149,11 @@ pub spec fn is_least(count: Int, runs: [[Span]]) -> Bool {
 fn habits_of(plays: [Play], steady: [Int]) -> Map<Feature, Habit> {
   proved require every play in plays { recording.are_in_order(frames_of(play.scenes)) }
   proved require every role, count in steady { is_steady_count(count, plays, role) }
-  claim are_habits_of(result, plays)
-  claim every feature, _ in result {
-    if feature is :role(id) { 0 <= id < steady.size }
+  claim if succeeds { are_habits_of(result, plays) }
+  claim if succeeds {
+    every feature, _ in result {
+      if feature is :role(id) { 0 <= id < steady.size }
+    }
   }
 
   lines = plays.map(play => census.timelines(play.scenes))
@@ -168,10 +175,25 @@ fn habits_of(plays: [Play], steady: [Int]) -> Map<Feature, Habit> {
       runs[run] == habit.merged(census.looks(plays[run].scenes, feature))
     }
 
+    if feature is :link(link, :connections)
+        and steady[link.from] > 0
+        and steady[link.to] > 0
+        and is_still_rising(runs) {
+      fail NoBaseline.still_connecting(plays[0].roles[link.from], plays[0].roles[link.to])
+    }
+
     habits[feature] = habit_of(feature, runs, plays, steady)
   }
 
   habits
+}
+
+// Whether a count never fell, and rose in some run, with more than a blink on each side of that.
+fn is_still_rising(runs: [List<Span>]) -> Bool {
+  runs.all(spans => spans.map(span => span.count).is_sorted()) and runs.any(spans => {
+    end = spans[spans.size - 1].last
+    spans.any(span => span.first > blink and end - span.first > blink)
+  })
 }
 
 fn habit_of(feature: Feature, runs: [List<Span>], plays: [Play], steady: [Int]) -> Habit {

@@ -69,7 +69,12 @@ fn connected(times: [(Duration, Duration)]) -> List<Life> {
 
 test "a connection that's made after the warm-up, and stays, is refused" {
   late = connected([(3s, 1h)])
-  expect learned(late, late) fails _
+  expect learned(late, late) fails NoBaseline.still_connecting(Role { name: "api", .. }, _)
+}
+
+test "one that's seen to close too, or is only made at a run's edge, isn't" {
+  lives = connected(each([(1s, 2s), (3s, 1h)][..], [(200ms, 1h)][..], [(5800ms, 1h)][..]))
+  expect learned(lives, lives).steady(0) == 1
 }
 
 type Kind = api | worker | job
