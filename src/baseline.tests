@@ -22,6 +22,13 @@ test "members that last are steady, and so are the pipes between them" {
   expect allows == [true, false, false]
 }
 
+test "a launch with a spare fork, or with a stranger, isn't fit for a trial" {
+  lives = [life(2, "web"), life(3, "web", parent: 2)]
+  normal = learned(lives, lives)
+  extra = life(4, each("web", "restore"), parent: 2)
+  expect not normal.allows(normal.roster.cast(recorded(lives + [extra])).scenes[0])
+}
+
 test "a role comes and goes if a member left in any run, though its count never moved" {
   (lasting, time) = ([life(2, "worker")], each(3s, 5900ms))
   normal = learned(lasting, [life(2, "worker", until: time), life(3, "worker", time)])
