@@ -286,9 +286,12 @@ pub fn Baseline.steady(self, role: RoleId) -> Int {
 
 // Whether one look is enough to see that nothing is amiss, as far as one look can.
 pub fn Baseline.allows(self, scene: Scene) -> Bool {
-  claim result == every feature, usually in @habits {
-    count = census.count_in(scene, feature)
-    usually.bounds.floor <= count and if usually.bounds.ceiling is some(top) { count <= top }
+  // Each count is within its bounds, and there's no more of anything than was ever seen
+  // undisturbed.
+  claim result == every feature: Feature {
+    (count, usually) = (census.count_in(scene, feature), @habit(feature))
+    usually.bounds.floor <= count <= usually.peaks.size
+      and if usually.bounds.ceiling is some(top) { count <= top }
   }
 
   counts = census.counts(scene)
