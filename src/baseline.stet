@@ -296,4 +296,5 @@ pub fn Baseline.allows(self, scene: Scene) -> Bool {
 
   counts = census.counts(scene)
   @habits.all((feature, usually) => usually.bounds.allow(counts.get(feature) else 0))
+    and counts.all((feature, count) => count <= @habit(feature).most())
 }
