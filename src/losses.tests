@@ -41,6 +41,13 @@ test "a job that dies younger than any did undisturbed is a casualty" {
   expect losses_of([api] + relay(100, "job", 1s, 1s), trial) == [api_is_gone, ("job", 1, 200ms)]
 }
 
+test "permanent workers that die are casualties, though brief ones share their role" {
+  brief = [api] + relay(100, "worker", 500ms, 400ms)
+  stack = brief + [life(3, "worker", -2s), life(4, "worker", -2s)]
+  trial = brief + [life(3, "worker", -2s, 100ms), life(4, "worker", -2s, 100ms)]
+  expect losses_of(stack, trial) == [api_is_gone, ("worker", 2, none)]
+}
+
 // Two workers at a time, whose lives are of very different lengths.
 fn uneven_pool(until: Duration = 7s) -> List<Life> {
   [api]
