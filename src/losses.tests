@@ -88,3 +88,22 @@ test "workers that do just what they did undisturbed are never casualties" (slot
 
   expect losses_of(stack, stack) == [api_is_gone]
 }
+
+type Errand = Int where 3 <= it <= 10
+type Gap = Int where 0 <= it <= 7
+type Fates = List<Ticks?> where 1 <= it.size <= 3
+
+test "the casualties are just the permanent workers that fell, whatever errands run beside them" (
+  errand: Errand,
+  gap: Gap,
+  fates: Fates,
+) {
+  var stack = [api] + relay(100, "worker", 100ms * (errand + gap), 100ms * errand)
+  var trial = copy stack
+  for at, fate in fates {
+    stack.push(life(3 + at, "worker", -2s))
+    trial.push(life(3 + at, "worker", -2s, 100ms * (fate else 99)))
+  }
+
+  expect losses_of(stack, trial).sum(loss => loss.1) == fates.count(fate => fate is not none)
+}
