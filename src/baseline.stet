@@ -2,7 +2,7 @@
 import printf
 import ./census { Feature }
 import ./habit { Bounds, Habit, Span }
-import ./lifespan
+import ./lifespan { Lifespan }
 import ./recording { Recording, blink }
 import ./roles { Play, Role, RoleId, Roster, Scene, frames_of }
 import ./turnover { Turnover }
@@ -10,7 +10,7 @@ import ./turnover { Turnover }
 pub data Baseline {
   roster: Roster,
   habits: Map<Feature, Habit>,
-  too_young: Map<RoleId, Duration>,  // For roles whose members exit at a regular age.
+  lifespans: Map<RoleId, Lifespan>,  // For roles whose members exit at a regular age.
   hidden: Set<RoleId>,               // The roles whose pipes the kernel wouldn't show.
 }
 
@@ -45,7 +45,7 @@ pub fn Baseline.learn(runs: [Recording]) -> Baseline {
 
   // No process that left a role in an undisturbed run was too young to.
   claim if succeeds {
-    excuses_every_exit(result.too_young, runs.map(run => result.roster.cast(run)))
+    excuses_every_exit(result.lifespans, runs.map(run => result.roster.cast(run)))
   }
 
   if runs.any(run => run.frames[run.frames.size - 1].members.is_empty()) {
@@ -55,12 +55,12 @@ pub fn Baseline.learn(runs: [Recording]) -> Baseline {
   roster = Roster.learn(runs)
   plays = runs.map(run => roster.cast(run))
   turnovers = plays.map(play => turnover.by_role(play))
-  var steady = List<Int>(), too_young = Map<RoleId, Duration>(), hidden = Set<RoleId>()
+  var steady = List<Int>(), lifespans = Map<RoleId, Lifespan>(), hidden = Set<RoleId>()
   for id, role in roster.roles() {
     invariant steady.size == id
       and every done, count in steady { is_steady_count(count, plays, done) }
 
-    invariant excuses_every_exit(too_young, plays)
+    invariant excuses_every_exit(lifespans, plays)
 
     by_run = turnovers.map(by_role => by_role[id])
     prove every at, play in plays {
@@ -78,15 +78,15 @@ pub fn Baseline.learn(runs: [Recording]) -> Baseline {
       prove every exit in by_run[at].exits { exits.has(exit) }
     }
 
-    if lifespan.too_young_to_exit(exits) is some(age) { too_young[id] = age }
+    if lifespan.learn(exits) is some(routine) { lifespans[id] = routine }
   }
 
-  Baseline { roster, habits: habits_of(plays, steady), too_young, hidden }
+  Baseline { roster, habits: habits_of(plays, steady), lifespans, hidden }
 }
 
-pub spec fn excuses_every_exit(too_young: Map<RoleId, Duration>, plays: [Play]) -> Bool {
-  every role, age in too_young {
-    every play in plays { turnover.exits_no_younger_than(play, role, age) }
+pub spec fn excuses_every_exit(lifespans: Map<RoleId, Lifespan>, plays: [Play]) -> Bool {
+  every role, routine in lifespans {
+    every play in plays { turnover.exits_no_younger_than(play, role, routine.shortest) }
   }
 }
 

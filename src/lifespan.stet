@@ -11,22 +11,30 @@ const imprecision = 50ms
 // How old a process was at the last look that found it, and at the first that didn't.
 pub data ExitAge { at_least: Duration, at_most: Duration }
 
-// Returns an age that's well below that of any routine exit, or none if those are too irregular.
-pub fn too_young_to_exit(exits: [ExitAge]) -> Duration? {
-  claim if result is some(age) and exits.all(exit => exit.at_least <= exit.at_most) {
-    every exit in exits { age <= exit.at_least }
+// The ages at which an exit is routine, with room to spare on each side. There's more above, since
+// a kill may hold a job up without ending it.
+pub data Lifespan { shortest: Duration, longest: Duration }
+
+// Returns none if the exits are too few, or too irregular.
+pub fn learn(exits: [ExitAge]) -> Lifespan? {
+  claim if result is some(routine) and exits.all(exit => exit.at_least <= exit.at_most) {
+    every exit in exits {
+      routine.shortest <= exit.at_least and exit.at_most <= routine.longest
+    }
   }
 
   if exits.size < enough_exits { return none }
   shortest = try exits.map(exit => exit.at_least).min()
-  spread = (try exits.map(exit => exit.at_most).max()) - shortest
-  if spread > max(shortest / 2, blink) { none } else { shortest - spread - imprecision }
+  longest = try exits.map(exit => exit.at_most).max()
+  spread = longest - shortest
+  if spread > max(shortest / 2, blink) { return none }
+  Lifespan { shortest: shortest - spread - imprecision, longest: longest + max(longest / 2, blink) }
 }
 
 fn exits_at(ages: [Duration]) -> List<ExitAge> {
   ages.map(age => ExitAge { at_least: age, at_most: age + 20ms })
 }
 
-expect too_young_to_exit(exits_at([1s, 1100ms, 1s])) == 830ms
-expect too_young_to_exit(exits_at([1s, 1s])) is none
-expect too_young_to_exit(exits_at([1s, 300ms, 2s])) is none
+expect learn(exits_at([1s, 1100ms, 1s])) == Lifespan { shortest: 830ms, longest: 1680ms }
+expect learn(exits_at([1s, 1s])) is none
+expect learn(exits_at([1s, 300ms, 2s])) is none

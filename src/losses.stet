@@ -1,6 +1,7 @@
 // Finds who fell with the victim, and who came back.
 import ./baseline { Baseline }
 import ./habit { Habit, Span }
+import ./lifespan { Lifespan }
 import ./lineage { ProcessId }
 import ./roles { RoleId }
 import ./steady
@@ -44,7 +45,7 @@ pub fn find(normal: Baseline, seen: Observation) -> List<Loss> {
     toll = if normal.steady(role) > 0 {
       toll_of(fallen.filter(death => staying.has((death.id, role))))
     } else {
-      routine_toll(fallen, normal.too_young.get(role), habit, spans, has_victim)
+      routine_toll(fallen, normal.lifespans.get(role), habit, spans, has_victim)
     }
 
     if toll.count == 0 and not has_victim { continue }
@@ -58,11 +59,12 @@ pub fn find(normal: Baseline, seen: Observation) -> List<Loss> {
 
 // Whether a role that comes and goes lost more than the undisturbed runs account for.
 pub spec fn has_evidence(normal: Baseline, seen: Observation, role: RoleId) -> Bool {
-  if normal.too_young.get(role) is some(limit) {
-    any age: Duration { age < limit and is_gone_by(seen, role, age) }
-  } else {
-    seen.timelines.get(:role(role)) is some(spans)
-      and any level: Int { normal.habit(:role(role)).is_evidence_of_fall(spans, level) }
+  has_fallen = seen.timelines.get(:role(role)) is some(spans)
+    and any level: Int { normal.habit(:role(role)).is_evidence_of_fall(spans, level) }
+  routine = normal.lifespans.get(role) else return has_fallen
+  any age: Duration {
+    is_gone_by(seen, role, age)
+      and (age < routine.shortest or (age > routine.longest and has_fallen))
   }
 }
 
@@ -77,24 +79,38 @@ pub spec fn is_gone_by(seen: Observation, role: RoleId, age: Duration) -> Bool {
 }
 
 // The toll in a role whose members come and go, where dying is no evidence by itself. If they live
-// for a regular time, a casualty is one that died young. Otherwise only their number can tell.
+// for a regular time, one that died young is a casualty, and one that left on time isn't. For the
+// rest, only the role's count can tell.
 fn routine_toll(
   fallen: [Death],
-  too_young: Duration?,
+  lifespan: Lifespan?,
   usually: Habit,
   spans: [Span],
   has_victim: Bool,
 ) -> Toll {
-  claim 0 <= result.count <= fallen.size
-  claim if too_young is some(age) { result.count == fallen.count(death => death.age < age) }
-  claim if too_young is none and result.count > 0 {
-    any level: Int { usually.is_evidence_of_fall(spans, level) }
+  spec has_fallen = any level: Int { usually.is_evidence_of_fall(spans, level) }
+  claim if lifespan is some(routine) {
+    young = fallen.count(death => death.age < routine.shortest)
+    overdue = fallen.count(death => death.age > routine.longest)
+    young <= result.count <= young + if has_fallen { overdue } else { 0 }
+  } else {
+    0 <= result.count <= if has_fallen { fallen.size } else { 0 }
   }
 
-  if too_young is some(age) { return toll_of(fallen.filter(death => death.age < age)) }
+  routine = lifespan else return shortfall(usually, spans, Int(has_victim), fallen.size)
+  early = toll_of(fallen.filter(death => death.age < routine.shortest))
+  suspects = fallen.count(death => death.age > routine.longest)
+  late = shortfall(usually, spans, Int(has_victim) + early.count, suspects)
+  Toll { count: early.count + late.count, at: max(early.at, late.at) }
+}
+
+// How many of `suspects` deaths it takes to explain the role's fall, after `explained` others.
+fn shortfall(usually: Habit, spans: [Span], explained: Int, suspects: Size) -> Toll {
+  claim 0 <= result.count <= suspects
+  claim result.count == 0 or any level: Int { usually.is_evidence_of_fall(spans, level) }
+
   level = usually.unusual_low(spans) else return Toll {}
-  missing = min(spans[0].count, usually.usual()) - level - if has_victim { 1 } else { 0 }
-  count = min(missing, fallen.size)
+  count = min(min(spans[0].count, usually.usual()) - level - explained, suspects)
   if count > 0 { Toll { count, at: habit.start_of_longest_dip(spans, level) } } else { Toll {} }
 }
 
