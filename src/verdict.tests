@@ -104,6 +104,13 @@ test "jobs may come and go through the settling period, but not stop" {
   expect judge(normal, stops, allowance).lapsed() == [Feature.role(1)]
 }
 
+test "nor may they stop where long gaps are normal" {
+  api = life(2, "api")
+  normal = baseline_of([api] + relay(100, "job", 2800ms, 1s))
+  stops = observed(normal, [api, life(3, "api", 200ms), life(100, "job", until: 1s)], 2)
+  expect judge(normal, stops, allowance).lapsed() == [Feature.role(1)]
+}
+
 test "a killed job has to be followed by another, even where long gaps are normal" {
   api = life(2, "api")
   normal = baseline_of([api] + relay(100, "job", 2900ms, 1s))
