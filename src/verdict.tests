@@ -128,6 +128,40 @@ test "a fork that renames itself is back at once, however busy the rest of the s
   expect judge(normal, seen, allowance) == :recovered(100ms)
 }
 
+type Phase = Int where 3 <= it <= 17
+type Rounds = Int where 1 <= it <= 10
+
+// The verdict when the api is killed and comes back, beside these jobs.
+fn beside_jobs(routine: [Life], jobs: [Life]) -> Verdict {
+  api = life(2, "api")
+  normal = baseline_of([api] + routine)
+  judge(normal, observed(normal, [api, life(3, "api", 200ms)][..] + jobs, 2), allowance)
+}
+
+test "a job that stops for good is missed, if the next is 500 ms late by the end" (
+  work: Phase,
+  gap: Phase,
+  rounds: Rounds,
+) {
+  routine = relay(100, "job", 100ms * (work + gap), 100ms * work)
+  expect beside_jobs(routine, routine) == :recovered(200ms)
+  jobs = routine.first_items(min(rounds, 55 / (work + gap)))
+  expect beside_jobs(routine, jobs) is :not_recovered(_)
+}
+
+test "a rare job that hangs is one too many, if it's 500 ms late by the end" (
+  work: Phase,
+  extra_gap: Phase,
+  rounds: Rounds,
+) {
+  period = 2s + 100ms * (work + extra_gap)
+  routine = relay(100, "job", period, 100ms * work)
+  expect beside_jobs(routine, routine) == :recovered(200ms)
+  var jobs = copy routine.filter(one => one.until <= 5500ms).first_items(rounds)
+  jobs[jobs.size - 1].until = 1h
+  expect beside_jobs(routine, jobs) is :not_recovered(_)
+}
+
 type Stay = Int where 1 <= it <= 4
 data Attempt { stay: Stay, gap: Bool, number: u16 }
 
