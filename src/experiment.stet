@@ -13,8 +13,8 @@ pub data Experiment { stack: Stack, warmup: Duration, allowance: Allowance }
 
 pub fn Experiment.undisturbed_run(self) -> Recording {
   @with_launch(running => {
-    first_look = running.look()
-    watch(edit running, first_look, @allowance.watch(), victim: none)
+    var watch = Watch.new(running.look(), victim: none)
+    watch.until(@allowance.watch(), edit running)
   })
 }
 
@@ -25,15 +25,29 @@ pub fn Experiment.run_trial(self, normal: Baseline, target: Target) -> Trial {
   claim before kill_when_normal(_, _, chosen, _) { chosen == target }
   claim if succeeds and result.findings is not none { kill_when_normal returned some(_) }
 
-  length = @allowance.watch()
   outcome = @with_launch(running => {
-    (before, victim) = kill_when_normal(edit running, normal, target, length) else return none
-    (watch(edit running, before, length, victim), victim)
+    (before, victim) =
+      kill_when_normal(edit running, normal, target, @allowance.watch()) else return none
+    @observe(edit running, normal, before, victim)
   })
 
-  (recorded, victim) = outcome else return Trial { target, findings: none }
-  seen = Observation.new(normal, normal.roster.cast(recorded), victim)
+  seen = outcome else return Trial { target, findings: none }
   Trial { target, findings: Findings.new(normal, seen, @allowance) }
+}
+
+// Watches from the kill to the end of the settling period, and for longer if that leaves a doubt.
+fn Experiment.observe(
+  self,
+  edit running: Launch,
+  normal: Baseline,
+  before: [Member],
+  victim: ProcessId,
+) -> Observation {
+  var watch = Watch.new(before, victim)
+  recorded = watch.until(@allowance.watch(), edit running)
+  seen = Observation.new(normal, normal.roster.cast(recorded), victim)
+  length = verdict.overtime(normal, seen, @allowance) else return seen
+  Observation.new(normal, normal.roster.cast(watch.until(length, edit running)), victim)
 }
 
 // Returns the last look before the kill, and who was killed. Returns none if there was no chance
@@ -73,23 +87,23 @@ fn kill_when_normal(
   none
 }
 
-// A victim can take a while to die, and is left out so that its replacement doesn't seem a
-// duplicate.
-fn watch(
-  edit running: Launch,
-  first_look: [Member],
-  length: Duration,
-  victim: ProcessId?,
-) -> Recording {
-  start = Clock.monotonic()
-  var seen = Recording.new(uptime(), first_look)
-  while seen.length() < length {
+// A recording in progress. A victim can take a while to die, and is left out so that its
+// replacement doesn't seem a duplicate.
+type Watch { start: MonotonicTime, seen: Recording, victim: ProcessId? }
+
+fn Watch.new(first_look: [Member], victim: ProcessId?) -> Watch {
+  Watch { start: Clock.monotonic(), seen: Recording.new(uptime(), first_look), victim }
+}
+
+// Looks until the recording is `length` long, and returns all of it.
+fn Watch.until(edit self, length: Duration, edit running: Launch) -> Recording {
+  while @seen.length() < length {
     pause(look_interval)
-    members = running.look().filter(member => member.id != victim)
-    seen.add(Clock.monotonic() - start, members)
+    members = running.look().filter(member => member.id != @victim)
+    @seen.add(Clock.monotonic() - @start, members)
   }
 
-  seen.without_glimpses()
+  @seen.without_glimpses()
 }
 
 // Calls `work` with a fresh launch that has warmed up, and stops the launch however that ends.

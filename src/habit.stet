@@ -56,7 +56,13 @@ pub fn Bounds.allow(self, count: Int) -> Bool {
 
 // `dips[n]` is the longest time that the count spent at n or below, for each n below the count that
 // it keeps returning to. `peaks[n]` is the longest time above n, for each n below the most seen.
-pub data Habit { bounds: Bounds = Bounds {}, dips: List<Duration> = [], peaks: List<Duration> = [] }
+// It `swings` if it was seen both to rise and to fall.
+pub data Habit {
+  bounds: Bounds = Bounds {},
+  dips: List<Duration> = [],
+  peaks: List<Duration> = [],
+  swings: Bool = false,
+}
 
 // The count that it keeps returning to. That's 0 for something rare or very brief.
 pub fn Habit.usual(self) -> Int {
@@ -74,7 +80,10 @@ pub fn Habit.learn(runs: [List<Span>], bounds: Bounds) -> Habit {
   claim if every spans in runs { are_in_order(spans) } { result.is_learned_from(runs) }
 
   most = runs.filter_map(spans => highest_count(spans)).max() else 0
-  var habit = Habit { bounds }
+  counts = runs.map(spans => spans.map(span => span.count))
+  swings =
+    counts.any(run => not run.is_sorted()) and counts.any(run => not run.reversed().is_sorted())
+  var habit = Habit { bounds, swings }
   for level in 0..most {
     invariant habit.bounds == bounds and habit.dips.size <= habit.peaks.size == level
     invariant if every spans in runs { are_in_order(spans) } {
@@ -238,6 +247,58 @@ fn end_of_long_stays(spans: [Span], band: Bounds, undisturbed: Duration) -> Dura
   }
 
   time
+}
+
+// A dip or a peak that's still going on at the end may be for good. This finds those that had
+// already outlasted every undisturbed one by `time`, and returns how long a watch it takes to tell.
+// A count that doesn't swing is left out, since it didn't turn back in the undisturbed runs either.
+pub fn Habit.overdue_until(self, spans: [Span], time: Duration) -> Duration? {
+  claim if result is none and are_in_order(spans) { @has_nothing_overdue(spans, time) }
+
+  if not @swings { return none }
+  dips = List.filled_by(@dips.size, level => overdue_limit(spans, up_to(level), @dips[level], time))
+  peaks = List.filled_by(@peaks.size, level => {
+    if level < @usual() { none } else { overdue_limit(spans, above(level), @peaks[level], time) }
+  })
+
+  (dips + peaks).filter_map(limit => limit).max()
+}
+
+pub spec fn Habit.has_nothing_overdue(self, spans: [Span], time: Duration) -> Bool {
+  if not @swings { return true }
+  (every level, dip in @dips {
+    not ends_overdue(spans, Bounds { ceiling: level }, dip, time)
+  })
+    and every level, peak in @peaks {
+      level < @usual() or not ends_overdue(spans, Bounds { floor: level + 1 }, peak, time)
+    }
+}
+
+// Whether the count ends in a stay in `band` that was 250 ms longer than `undisturbed` by `time`.
+pub spec fn ends_overdue(
+  spans: [Span],
+  band: Bounds,
+  undisturbed: Duration,
+  time: Duration,
+) -> Bool {
+  any stay: Stretch {
+    stay.is_within(spans, band)
+      and stay.end == spans.size
+      and time - spans[stay.start].first > undisturbed + 250ms
+  }
+}
+
+// Returns when such a stay will have lasted too long, or none if there isn't one.
+fn overdue_limit(spans: [Span], band: Bounds, undisturbed: Duration, time: Duration) -> Duration? {
+  claim if result is none and are_in_order(spans) {
+    not ends_overdue(spans, band, undisturbed, time)
+  }
+
+  overdue = stretches(spans, band).filter(stretch => {
+    stretch.end == spans.size and time - spans[stretch.start].first > undisturbed + blink
+  })
+
+  spans[(try overdue.first()).start].first + undisturbed * margin + blink
 }
 
 fn Bounds.held_from(self, spans: [Span]) -> Duration? {

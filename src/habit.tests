@@ -65,6 +65,18 @@ test "something never seen is abnormal once it outlasts a blink" {
   expect Habit {}.normal_from(spans_of("0011110")) == 600ms
 }
 
+test "a dip that's late in ending is watched until it's too long, or ends" {
+  habit = learned(["1110001111000111"])
+  expect habit.dips == [400ms]
+  expect habit.overdue_until(spans_of("1111111110000000"), 1500ms) is none
+  expect habit.overdue_until(spans_of("1111111100000000"), 1500ms) == 2250ms
+  expect habit.overdue_until(spans_of("11111111000000000001"), 1500ms) is none
+}
+
+test "a count that only ever fell isn't waited for" {
+  expect learned(["1111111111111000"]).overdue_until(spans_of("1111111100000000"), 1500ms) is none
+}
+
 type Digit = u8 where '0' <= it <= '3'
 
 test "an undisturbed run is normal by its own habit" (first: List<Digit>, second: List<Digit>) {
@@ -73,5 +85,6 @@ test "an undisturbed run is normal by its own habit" (first: List<Digit>, second
   for spans in runs {
     expect habit.normal_from(spans) == 0s
     expect habit.unusual_low(spans) is none and habit.unusual_high(spans) is none
+    expect habit.overdue_until(spans, spans.last()?.last else 0s) is none
   }
 }

@@ -49,6 +49,15 @@ pub fn Observation.new(normal: Baseline, take play: Play, victim: ProcessId) -> 
 
 pub fn Observation.last_scene(self) -> read Scene { @scenes[@scenes.size - 1] }
 
+// Returns how long to watch in all, if a count that comes and goes is late and could still turn.
+pub fn overtime(normal: Baseline, seen: Observation, allowance: Allowance) -> Duration? {
+  limits = seen.timelines.filter_map((feature, spans) => {
+    normal.habit(feature).overdue_until(spans, allowance.watch())
+  })
+
+  limits.filter(limit => limit >= seen.last_scene().last).max()
+}
+
 pub fn judge(normal: Baseline, seen: Observation, allowance: Allowance) -> Verdict {
   require seen.last_scene().last >= allowance.watch()
   require normal.habits.all((feature, _) => seen.timelines.has(feature))
@@ -77,6 +86,13 @@ pub fn judge(normal: Baseline, seen: Observation, allowance: Allowance) -> Verdi
   // And nothing that the undisturbed runs never had was there for over 250 ms at the end.
   claim if result is :recovered(_) { seen.ends_without_strangers(normal) }
 
+  // Whatever was late in coming or going when the settling period ended was then seen to do so.
+  claim if result is :recovered(_) {
+    every feature, spans in seen.timelines {
+      normal.habit(feature).has_nothing_overdue(spans, allowance.watch())
+    }
+  }
+
   // A failure always comes with a reason.
   claim if result is :not_recovered(lapses) { lapses.size > 0 }
 
@@ -87,13 +103,17 @@ pub fn judge(normal: Baseline, seen: Observation, allowance: Allowance) -> Verdi
       _rest.has(done) or normal.habit(done).holds_from(line, after)
     }
 
+    invariant lapses.size > 0 or every done, line in seen.timelines {
+      _rest.has(done) or normal.habit(done).has_nothing_overdue(line, allowance.watch())
+    }
+
     invariant lapses.size > 0
       or every role, time in replacements { _rest.has(:role(role)) or time <= after }
     invariant lapses.size > 0
       or _rest.has(:role(seen.victim_role))
       or seen.is_refilled_by(normal, after)
 
-    settled_at = settling_time(normal, seen, feature, replacements)
+    settled_at = settling_time(normal, seen, feature, replacements, allowance.watch())
     if settled_at is some(time) and time <= allowance.deadline {
       after = max(after, time)
     } else {
@@ -145,9 +165,11 @@ fn settling_time(
   seen: Observation,
   feature: Feature,
   replacements: Map<RoleId, Duration>,
+  settling_end: Duration,
 ) -> Duration? {
   claim if result is some(time) {
     normal.habit(feature).holds_from(seen.timelines[feature], time)
+      and normal.habit(feature).has_nothing_overdue(seen.timelines[feature], settling_end)
   }
 
   claim if result is some(time) and feature is :role(role) {
@@ -158,6 +180,7 @@ fn settling_time(
   proof habit.merging_keeps_order(census.looks(seen.scenes, feature))
   spans = seen.timelines[feature]
   usually = normal.habit(feature)
+  if usually.overdue_until(spans, settling_end) is not none { return none }
   var time = try usually.normal_from(spans)
   :role(role) = feature else return time
   if replacements.get(role) is some(replaced) { time = max(time, replaced) }
