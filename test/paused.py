@@ -1,0 +1,46 @@
+#!/usr/bin/env python3
+"""Time in which the program wasn't looking, as after Ctrl-Z, is no evidence of anything."""
+import signal
+import sys
+import time
+
+sys.dont_write_bytecode = True
+from harness import QUICK, Run, table, wait_until
+
+# After the kill, the worker is doubled for a part of the settling period.
+with open("boss.py", "w") as file:
+    file.write("""
+import signal, subprocess, time
+def start():
+    return subprocess.Popen(["tail", "-f", "/dev/null"])
+start().wait()
+start()
+print("restarted", flush=True)
+time.sleep(1.7)
+double = start()
+time.sleep(0.5)
+double.kill()
+signal.pause()
+""")
+
+
+def pause(run):
+    run.process.send_signal(signal.SIGSTOP)
+    time.sleep(3)
+    run.process.send_signal(signal.SIGCONT)
+
+
+def paused_in_a_trial():
+    run = Run(*QUICK, "--log", "boss.log", sys.executable, "boss.py")
+    for line in run.process.stderr:
+        if line.startswith("trial 2"):
+            break
+    wait_until(lambda: "restarted" in open("boss.log").read())
+    time.sleep(0.3)
+    pause(run)
+    report = run.finish(1).out
+    assert table(report)[1] == ("tail -f /dev/null", "not tested"), report
+    assert "was paused" in report, report
+
+
+paused_in_a_trial()
