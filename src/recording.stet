@@ -4,6 +4,9 @@ import ./lineage { ProcessId }
 // How long to wait between two looks at the stack.
 pub const look_interval = 20ms
 
+// If two looks are further apart than this, too much may have been missed to judge by.
+pub const longest_gap = 2s
+
 // Whether anything this short is seen at all depends on luck, and on the machine's load.
 pub const glimpse = 50ms
 
@@ -75,6 +78,7 @@ pub fn Recording.commands(self) -> Set<Text> {
 // Adds a look. Frames share the members that haven't changed, so that a long watch stays small.
 pub fn Recording.add(edit self, at: Duration, members: [Member]) {
   require at >= @length()
+  proved require at - @length() <= longest_gap
 
   // The look is kept as it was, and so are all the earlier ones.
   claim @length() == at and @frames[@frames.size - 1].members.map(member => member.value) == members
