@@ -4,7 +4,7 @@ import unix
 import ./baseline { Baseline }
 import ./launch { Launch, Stack }
 import ./lineage { ProcessId }
-import ./recording { Member, Recording, look_interval }
+import ./recording { Member, Recording, longest_gap, look_interval }
 import ./trial { Findings, Target, Trial }
 import ./verdict { Allowance, Observation }
 
@@ -29,7 +29,9 @@ pub fn Experiment.run_trial(self, normal: Baseline, target: Target) -> Trial {
     (before, victim) =
       kill_when_normal(edit running, normal, target, @allowance.watch()) else return none
     @observe(edit running, normal, before, victim)
-  })
+  }) catch HeldUp(_) {
+    return Trial { target, findings: none, was_held_up: true }
+  }
 
   seen = outcome else return Trial { target, findings: none }
   Trial { target, findings: Findings.new(normal, seen, @allowance) }
@@ -100,7 +102,9 @@ fn Watch.until(edit self, length: Duration, edit running: Launch) -> Recording {
   while @seen.length() < length {
     pause(look_interval)
     members = running.look().filter(member => member.id != @victim)
-    @seen.add(Clock.monotonic() - @start, members)
+    at = Clock.monotonic() - @start
+    if at - @seen.length() > longest_gap { fail HeldUp {} }
+    @seen.add(at, members)
   }
 
   @seen.without_glimpses()
@@ -124,6 +128,14 @@ fn Experiment.with_launch<R: Owned, E>(self, work: fn(edit Launch) -> R fails E)
 }
 
 fn uptime() -> Duration { 1us * (Process.read_clock(:since_boot) / 1000) }
+
+pub data HeldUp {}
+
+pub HeldUp is Shown {
+  fn text(self) -> LogLine {
+    "this program was paused, or held up for over {longest_gap}, while it watched"
+  }
+}
 
 pub data Interrupted {}
 

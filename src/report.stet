@@ -72,7 +72,7 @@ pub fn results(normal: Baseline, trials: [Trial]) -> Text {
       story(normal, findings)
     } else {
       rows.push([killed, "not tested"])
-      ["nothing was killed, since this launch never looked normal with that member present"]
+      [why_untested(trial)]
     }
 
     details.add("\nKilling {killed}:\n  {lines.join("\n  ")}\n")
@@ -81,6 +81,14 @@ pub fn results(normal: Baseline, trials: [Trial]) -> Text {
   recovered = trials.count(trial => trial.has_recovered())
   summary = "The stack recovered in {recovered} of {trials.size.with_noun("trial", "trials")}."
   "{unicode.format_table(rows, [])}{details}\n{summary}\n"
+}
+
+fn why_untested(trial: Trial) -> Text {
+  if trial.was_held_up {
+    return "there's no verdict, since this program was paused or held up"
+  }
+
+  "nothing was killed, since this launch never looked normal with that member present"
 }
 
 pub fn target_label(normal: Baseline, target: Target) -> Text {

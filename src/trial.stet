@@ -20,8 +20,8 @@ pub data Findings {
 }
 
 // `findings` is none if the launch never looked normal with its target present, so nothing was
-// killed.
-pub data Trial { target: Target, findings: Findings? }
+// killed, or if this program was held up while it watched.
+pub data Trial { target: Target, findings: Findings?, was_held_up: Bool = false }
 
 // Returns one target for each member that the stack usually has.
 pub fn targets(normal: Baseline) -> List<Target> {

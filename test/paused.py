@@ -43,4 +43,13 @@ def paused_in_a_trial():
     assert "was paused" in report, report
 
 
+def paused_in_an_undisturbed_run():
+    run = Run("--warmup", "10ms", "--deadline", "30s", "sleep", "308")
+    wait_until(lambda: "sleep 308" in run.marked())
+    time.sleep(2)
+    pause(run)
+    assert "was paused" in run.finish(2).err, run.err
+
+
 paused_in_a_trial()
+paused_in_an_undisturbed_run()
