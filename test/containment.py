@@ -45,8 +45,8 @@ def lookalikes_are_spared():
         os.kill(int(open("pid").read()), signal.SIGKILL)
 
 
-def keeper_is_killed():
-    run = Run("--warmup", "100ms", "--deadline", "1s", "--settle", "1s", "sh", "-c", """
+def keeper_is_killed(warmup):
+    run = Run("--warmup", warmup, "--deadline", "1s", "--settle", "1s", "sh", "-c", """
         (trap '' TERM; exec sleep 301) &
         sleep 1
         kill -9 $PPID
@@ -68,5 +68,6 @@ for number in [signal.SIGINT, signal.SIGTERM, signal.SIGHUP, signal.SIGKILL]:
     stopped_by(number)
 whole_group_is_killed()
 lookalikes_are_spared()
-keeper_is_killed()
+keeper_is_killed("100ms")
+keeper_is_killed("2s")
 missing_command()
