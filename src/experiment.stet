@@ -140,5 +140,8 @@ pub HeldUp is Shown {
 pub data Interrupted {}
 
 fn pause(time: Duration) {
+  // A launch is never left alone for long, or its members could be lost with its keeper.
+  proved require time <= look_interval
+
   if tasks.sleep(time) is not :woke { fail Interrupted {} }
 }
