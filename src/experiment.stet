@@ -116,7 +116,7 @@ fn Experiment.with_launch<R: Owned, E>(self, work: fn(edit Launch) -> R fails E)
 
   var running = Launch.start(@stack)
   outcome = {
-    pause(@warmup)
+    warm_up(edit running, @warmup)
     work(edit running)
   } catch e {
     as_cleanup(() => running.stop())
@@ -125,6 +125,14 @@ fn Experiment.with_launch<R: Owned, E>(self, work: fn(edit Launch) -> R fails E)
 
   as_cleanup(() => running.stop())
   outcome
+}
+
+fn warm_up(edit running: Launch, length: Duration) {
+  end = Clock.monotonic() + length
+  while Clock.monotonic() < end {
+    running.follow()
+    pause(min(look_interval, end - Clock.monotonic()))
+  }
 }
 
 fn uptime() -> Duration { 1us * (Process.read_clock(:since_boot) / 1000) }

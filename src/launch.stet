@@ -65,6 +65,11 @@ fn own_children() -> List<ProcessId> {
   procfs.statuses().filter(status => status.entry.parent_pid == pid).map(status => status.entry.id)
 }
 
+// Notes who has joined the launch, without the cost of a look.
+pub fn Launch.follow(edit self) {
+  @lineage.update(procfs.statuses().map(status => status.entry))
+}
+
 // Returns the living members, oldest first, with parents before their children.
 pub fn Launch.look(edit self) -> List<Member> {
   statuses = procfs.statuses()
