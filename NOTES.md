@@ -9,9 +9,20 @@
   member that still has another across from it, unless that one holds both ends too.
 - **Is a process that the undisturbed runs never showed a fault?** It's taken to be one, since its
   original count is zero.
-- **May a trial pass while a role that comes and goes is away?** It may, until the role has been
-  short for abnormally long, since the undisturbed runs are the only evidence. So a job with long
-  gaps can stop for good and still pass, unless it was the victim or the settling period is longer.
+- **May a trial pass while a role that comes and goes is away?** It may, if at the end of the settling
+  period it's no more than 250 ms later than it ever was undisturbed. So a job that stops just before
+  then can pass. The alternative is to wait for every such role to return, in every trial.
+- **May a run exit with 0 though a rare or brief role was never killed or missed?** It may, and the
+  report says so. That includes a job that's away for over a third of a run at a time. The
+  alternative is exit code 2 for every stack that has one.
+- **Is an endless retry loop a fault, if its processes are brief?** It's taken to be one only if an
+  unfamiliar role stays filled for over 250 ms. A loop with gaps, or of different programs, passes.
+  The alternative is to fail any unfamiliar process in the settling period.
+- **Whose replacement is `worker 9`, if `worker 1` is steady and other `worker #` come and go?** It's
+  taken for one of the others, so the trial of `worker 1` fails. Otherwise a passing job could hide
+  a missing member.
+- **Should a connection that only some undisturbed runs have be required?** It isn't, since a stack
+  may choose its partners at random. The alternative is to refuse the stack, as for a role.
 - **Is the launched command itself a member?** It's taken to be one, so a stack whose top
   supervisor has nobody to restart it fails that one trial.
 - **Do a master and its forks share a role if they share a title?** They're taken not to, as with
@@ -33,10 +44,15 @@
 ## Other rules
 Roles
 - A role is a command line. Words that differed between the undisturbed runs are masked as `*`, and
-  for members that come and go, numbers are masked as `#`.
+  for members that come and go, numbers are masked as `#`. Where every run had a word of its own, an
+  unfamiliar word is `*` even if it's a number.
 - A fork that keeps its parent's command line has a role of its own, and keeps it if it's orphaned.
+  But where only forks had a command line undisturbed, a process that gets it by exec is a daemon's
+  launcher, and its forks move up when it leaves.
 - A newcomer whose command line differs from a vacant role's only in its numbers takes that role,
   and the report says so. If none is vacant, it's a duplicate.
+- Unfamiliar processes share a role if they differ only in words that have digits. It's named for the
+  first of them.
 - A process that changes its command line changes its role, unless it moves between that role's
   titles, or from one unfamiliar command line to another. A zombie is dead.
 - A process that's younger than 50 ms when it's last seen is ignored.
@@ -45,6 +61,8 @@ Titles
 - A role's *titles* are the command lines that an undisturbed member went back and forth between.
   One that it only started with, or only ended up in, isn't among them, and nor is a command line
   that's empty for a moment.
+- A member that lives through a run, and changes the numbers in its command line at least twice, has
+  those as titles too.
 - If the members live through their runs, one may show a change and another the change back. A
   member that comes and goes has to show both itself.
 - Any of the titles fills the role, and members that share a title share a role. The role is named
@@ -62,8 +80,10 @@ Titles
 What's normal
 - A role is *steady* if its members lasted through every undisturbed run. It *comes and goes* if
   any left but it kept returning to some count, and is otherwise *rare or brief*.
-- There are no trials if the stack ends by itself, if a role first appears after the warm-up and
-  stays, or if a steady role's count differs between runs.
+- There are no trials if the stack ends by itself, if a role or a connection between steady roles
+  first appears after the warm-up and stays, or if a steady role's count differs between runs. Nor
+  are there if a member lasts through one run and is gone for good in another, and its role never
+  gains one.
 - A connection is one writer and one other reader of one pipe. The number of connections between
   two roles has to hold, and so do the numbers of writers and of readers in them.
 - A steady role may never be short or doubled, and a steady connection may never be missing. Any
@@ -73,13 +93,16 @@ What's normal
 Trials
 - A role gets a trial for each member that it usually has, oldest first. A rare or brief one gets
   none.
-- A launch gets the deadline and the settling period to look normal with its victim present.
-  Otherwise the trial is "not tested".
-- The stack has to be normal from the deadline to the end of the settling period, with no steady
-  member replaced in that time. The victim's role has to have made up for it by the deadline.
+- A launch gets the deadline and the settling period to look normal with its victim present, and with
+  no more of anything than an undisturbed run had. Otherwise the trial is "not tested".
+- The stack has to be normal from the deadline to the end of the watch, with no steady member
+  replaced in that time. The victim's role has to have made up for it by the deadline.
+- The watch ends with the settling period, unless a dip or a surplus is by then 250 ms longer than
+  any undisturbed one. It then goes on until that would be abnormal. This is only for a count that
+  both rose and fell undisturbed.
 - In a role that comes and goes, if at least three undisturbed exits came at about the same age, a
-  casualty is a member that died well below that age. Otherwise the casualties are the members that
-  the role was abnormally short of.
+  casualty is a member that died well below that age. One that died well above it, or at any age if
+  there's no such pattern, is a casualty if the role was abnormally short of it.
 - A survivor is stranded if it holds the pipe through the settling period with nobody of the dead
   partner's role on the other side. If the dead one held both ends, any member that holds only the
   other side will do.

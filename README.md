@@ -36,6 +36,7 @@ back and forth between. The list of roles shows it as `worker: idle | worker: bu
 the rest of the report uses the first of them.
 
 Options go before the command. Each launch takes the warm-up, the deadline and the settling period.
+A trial takes longer if a job is overdue at the end, to see whether it's slow or has stopped.
 
 | Option | Default | Meaning |
 |-|-|-|
@@ -52,12 +53,17 @@ the stack and prints the trials that were finished.
 - It sees processes and pipes, named or not. It doesn't see sockets, or whether a process does its
   work, or processes that another daemon starts for the stack, as Docker and systemd do.
 - It doesn't reset the stack's files between launches, so have the command do that if it matters.
-- It looks every 20 ms, and about every 100 ms for a thousand processes.
+- It looks every 20 ms, and about every 100 ms for a thousand processes. If it's held up for over
+  two seconds, as by Ctrl-Z, that trial is "not tested". In an undisturbed run, it gives up.
 - A worker that's recycled less often than the deadline and settling period together looks steady,
   so lengthen those to cover its life.
 - A role that comes and goes is only missed once it has been short for three times its longest
-  undisturbed gap, and 250 ms more. So if its gaps are long, it can stop after another member's
-  death and still pass. Make the settling period longer than that.
+  undisturbed gap, and 250 ms more. It's waited for if it's already late when the settling period
+  ends, so make that period longer than its gaps.
+- A job that's away for over a third of a run at a time is "rare or brief", and is neither killed nor
+  missed. Lengthen the deadline or the settling period to have it checked.
+- A keeper process, `stet-exec`, tracks each launch. If that's killed with SIGKILL, a process that's
+  orphaned before a look has found it escapes. If this program is killed too, the stack stays.
 - A command line that first appears after the warm-up and then stays is refused, with the advice to
   lengthen the warm-up. A title that changes too seldom to be seen changing back looks like this.
   For that, lengthen the deadline or the settling period until a run sees it change back.
@@ -76,10 +82,12 @@ They say nothing of what happened between two looks.
   in a launch of its own. A role usually has at least its steady members, and at least the fewest
   that any undisturbed look found, if those runs lasted 50 ms or more.
 - A trial kills at most one member, which is the one in its target's role and place, and only after
-  a look at which every count was within its bounds. A trial that killed nobody has no verdict.
+  a look at which every count was within its bounds, and no higher than it ever was undisturbed. A
+  trial that killed nobody has no verdict.
 - The trials give exit code 0 only if there was at least one, and all of them recovered.
 
 **What's counted**
+- No look is recorded more than two seconds after the one before it.
 - A process that was 50 ms old or more is never left out as too brief.
 - The rules for titles and roles never add or drop a process or a pipe, at any moment. A stay in
   unfamiliar titles is excused for its first 250 ms at most.
@@ -99,6 +107,8 @@ They say nothing of what happened between two looks.
 - From then on, no look found a count outside its bounds, and no steady member was replaced. No pool
   stayed short or over for more than three times its longest undisturbed dip or peak and 250 ms,
   and no unfamiliar role stayed filled for more than 250 ms.
+- If a pool had been short or over for 250 ms longer than it ever was undisturbed when the settling
+  period ended, it was then seen to turn back. That's for a count that was learned to rise and fall.
 
 **Who is blamed**
 - A role that comes and goes only has casualties if a member was gone at a younger age than any that
@@ -114,6 +124,7 @@ recorded in order, and that a trial was watched for its full length.
   unless the program panics or is killed.
 - Which role a process gets. That includes learning titles, which of them are familiar, that they
   never fail a good stack, and that an unfamiliar process keeps one role as its title changes.
+- Which stacks are refused, which counts rise and fall, and that an overdue job is given its time.
 - The usual count of a role that's sometimes below it, and that each place in a role is a different
   member.
 - That a good stack passes, that real casualties are found, the duplicates, the stranded survivors

@@ -44,6 +44,12 @@ test "a role has as many seats as it had members at every look" {
   expect known.cast(recorded(trial)).scenes[0].actors.map(actor => actor.role) == [0, 1, 1]
 }
 
+test "a vacant seat stays so if a newcomer also fits a role that comes and goes" {
+  known = Roster.learn([recorded([life(2, "shard 1"), life(3, "shard 7", 1s, 2s)])])
+  play = known.cast(recorded([life(4, "shard 2")]))
+  expect play.roles[play.scenes[0].actors[0].role].name == "shard #"
+}
+
 test "a second copy of one shard doesn't stand in for the other" {
   expect roles_of(["shard 1", "shard 1"]) == ["shard 1", "shard 1"]
 }
