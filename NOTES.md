@@ -9,18 +9,19 @@
   member that still has another across from it, unless that one holds both ends too.
 - **Is a process that the undisturbed runs never showed a fault?** It's taken to be one, since its
   original count is zero.
-- **May a trial pass while a role that comes and goes is away?** It may, if at the end of the settling
-  period it's no more than 250 ms later than it ever was undisturbed. So a job that stops just before
-  then can pass. The alternative is to wait for every such role to return, in every trial.
+- **May a trial pass while a role that comes and goes is away?** It may, if at the end of the
+  settling period it's no more than 250 ms later than it ever was undisturbed. So a job that stops
+  just before then can pass. The alternative is to wait for every such role to return, in every
+  trial.
 - **May a run exit with 0 though a rare or brief role was never killed or missed?** It may, and the
   report says so. That includes a job that's away for over a third of a run at a time. The
   alternative is exit code 2 for every stack that has one.
 - **Is an endless retry loop a fault, if its processes are brief?** It's taken to be one only if an
   unfamiliar role stays filled for over 250 ms. A loop with gaps, or of different programs, passes.
   The alternative is to fail any unfamiliar process in the settling period.
-- **Whose replacement is `worker 9`, if `worker 1` is steady and other `worker #` come and go?** It's
-  taken for one of the others, so the trial of `worker 1` fails. Otherwise a passing job could hide
-  a missing member.
+- **Whose replacement is `worker 9`, if `worker 1` is steady and other `worker #` come and go?**
+  It's taken for one of the others, so the trial of `worker 1` fails. Otherwise a passing job could
+  hide a missing member.
 - **Should a connection that only some undisturbed runs have be required?** It isn't, since a stack
   may choose its partners at random. The alternative is to refuse the stack, as for a role.
 - **Is the launched command itself a member?** It's taken to be one, so a stack whose top
@@ -51,8 +52,8 @@ Roles
   launcher, and its forks move up when it leaves.
 - A newcomer whose command line differs from a vacant role's only in its numbers takes that role,
   and the report says so. If none is vacant, it's a duplicate.
-- Unfamiliar processes share a role if they differ only in words that have digits. It's named for the
-  first of them.
+- Unfamiliar processes share a role if they differ only in words that have digits. It's named for
+  the first of them.
 - A process that changes its command line changes its role, unless it moves between that role's
   titles, or from one unfamiliar command line to another. A zombie is dead.
 - A process that's younger than 50 ms when it's last seen is ignored.
@@ -93,8 +94,8 @@ What's normal
 Trials
 - A role gets a trial for each member that it usually has, oldest first. A rare or brief one gets
   none.
-- A launch gets the deadline and the settling period to look normal with its victim present, and with
-  no more of anything than an undisturbed run had. Otherwise the trial is "not tested".
+- A launch gets the deadline and the settling period to look normal with its victim present, and
+  with no more of anything than an undisturbed run had. Otherwise the trial is "not tested".
 - The stack has to be normal from the deadline to the end of the watch, with no steady member
   replaced in that time. The victim's role has to have made up for it by the deadline.
 - The watch ends with the settling period, unless a dip or a surplus is by then 250 ms longer than

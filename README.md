@@ -60,8 +60,8 @@ the stack and prints the trials that were finished.
 - A role that comes and goes is only missed once it has been short for three times its longest
   undisturbed gap, and 250 ms more. It's waited for if it's already late when the settling period
   ends, so make that period longer than its gaps.
-- A job that's away for over a third of a run at a time is "rare or brief", and is neither killed nor
-  missed. Lengthen the deadline or the settling period to have it checked.
+- A job that's away for over a third of a run at a time is "rare or brief", and is neither killed
+  nor missed. Lengthen the deadline or the settling period to have it checked.
 - A keeper process, `stet-exec`, tracks each launch. If that's killed with SIGKILL, a process that's
   orphaned before a look has found it escapes. If this program is killed too, the stack stays.
 - A command line that first appears after the warm-up and then stays is refused, with the advice to

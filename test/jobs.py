@@ -1,5 +1,5 @@
 #!/usr/bin/env python3
-"""A job that's late at the end of a trial is waited for, to tell a slow one from one that stopped."""
+"""A job that's late at the end of a trial is waited for, to see whether it has stopped."""
 import sys
 
 sys.dont_write_bytecode = True

@@ -36,6 +36,7 @@ proof fn normal_is_harmless(normal: Baseline, seen: Observation, time: Duration)
   } by {
     spec looks = census.looks(seen.scenes, feature)
     if not normal.habits.has(feature) {
+      // A stranger's stay is a peak above 0, where there was none undisturbed.
       prove normal.habit(feature).long_peaks_end_by(looks, 0, time)
       prove every start in 0..looks.size {
         not habit.Stretch { start, end: looks.size }.is_long_stay(
