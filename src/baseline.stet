@@ -30,6 +30,11 @@ pub fn NoBaseline.explanation(self) -> Text {
   })
 }
 
+// `runs` has all that the looks found, including what's too brief to count.
+pub fn Baseline.from_looks(runs: [Recording]) -> Baseline {
+  Baseline.learn(runs.map(run => run.without_glimpses()))
+}
+
 pub fn Baseline.learn(runs: [Recording]) -> Baseline {
   // What's normal is what was counted in these runs.
   claim if succeeds {

@@ -46,10 +46,9 @@ fn Experiment.observe(
   victim: ProcessId,
 ) -> Observation {
   var watch = Watch.new(before, victim)
-  recorded = watch.until(@allowance.watch(), edit running)
-  seen = Observation.new(normal, normal.roster.cast(recorded), victim)
+  seen = Observation.from_looks(normal, watch.until(@allowance.watch(), edit running), victim)
   length = verdict.overtime(normal, seen, @allowance) else return seen
-  Observation.new(normal, normal.roster.cast(watch.until(length, edit running)), victim)
+  Observation.from_looks(normal, watch.until(length, edit running), victim)
 }
 
 // Returns the last look before the kill, and who was killed. Returns none if there was no chance
@@ -107,7 +106,7 @@ fn Watch.until(edit self, length: Duration, edit running: Launch) -> Recording {
     @seen.add(at, members)
   }
 
-  @seen.without_glimpses()
+  @seen
 }
 
 // Calls `work` with a fresh launch that has warmed up, and stops the launch however that ends.

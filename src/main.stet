@@ -88,7 +88,7 @@ fn learn(plan: Experiment, run_count: Runs) -> Baseline {
     runs.push(plan.undisturbed_run())
   }
 
-  Baseline.learn(runs)
+  Baseline.from_looks(runs)
 }
 
 fn main() -> u8 {

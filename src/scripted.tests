@@ -1,8 +1,9 @@
 // Builds recordings from short descriptions, for the tests of other modules.
 import ./baseline { Baseline }
 import ./lineage { ProcessId }
-import ./recording { Member, PipeEnd, PipeId, Recording }
-import ./verdict { Observation }
+import ./recording { Member, PipeEnd, PipeId, Recording, look_interval }
+import ./trial { Findings }
+import ./verdict { Allowance, Observation }
 
 const origin = 1h
 
@@ -42,10 +43,9 @@ pub fn forked(lives: [Life]) -> List<Life> {
   lives.map(one => Life { ..one, member: Member { ..one.member, has_run_exec: false } })
 }
 
-// Looks at the lives every 100 ms, for 6 s.
-pub fn recorded(lives: [Life]) -> Recording {
+pub fn recorded(lives: [Life], interval: Duration = 100ms, length: Duration = 6s) -> Recording {
   var seen = Recording.new(origin, alive_at(lives, 0s))
-  for tick in 1..=60 { seen.add(100ms * tick, alive_at(lives, 100ms * tick)) }
+  for tick in 1..=length / interval { seen.add(interval * tick, alive_at(lives, interval * tick)) }
   seen
 }
 
@@ -109,4 +109,26 @@ pub fn observed(normal: Baseline, lives: [Life], victim: Int) -> Observation {
 
   killed = lives.first_where(one => one.member.id.pid == victim) else panic("no such victim")
   Observation.new(normal, normal.roster.cast(recorded(cut_short)), killed.member.id)
+}
+
+// The rest take every step that the program takes, and look as often as it does.
+const brisk = Allowance { deadline: 2s, settle: 2s }
+
+pub fn watched(lives: [Life]) -> Recording { recorded(lives, look_interval, brisk.watch()) }
+
+// A supervisor and its ledger, beside these.
+pub fn supervised(others: [Life]) -> List<Life> {
+  [life(2, "boss", -1s), life(3, "ledger", -1s, parent: 2)][..] + others
+}
+
+// `runs` has what runs beside the supervisor and the ledger, in each undisturbed run.
+pub fn baseline_beside(runs: [List<Life>]) -> Baseline {
+  Baseline.from_looks(runs.map(others => watched(supervised(others))))
+}
+
+// What's found if the ledger is killed and is back at 20 ms, while these do as they do.
+pub fn ledger_trial(normal: Baseline, others: [Life]) -> Findings {
+  var lives = supervised([life(4, "ledger", 20ms, parent: 2)][..] + others)
+  lives[1].until = 1ms
+  Findings.new(normal, Observation.from_looks(normal, watched(lives), lives[1].member.id), brisk)
 }

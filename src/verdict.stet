@@ -3,7 +3,7 @@ import ./baseline { Baseline }
 import ./census { Feature }
 import ./habit { Habit, Span }
 import ./lineage { ProcessId }
-import ./recording
+import ./recording { Recording }
 import ./roles { Play, Role, RoleId, Scene, frames_of }
 import ./steady
 
@@ -35,6 +35,11 @@ pub type Observation {
   claim every feature: Feature {
     @timelines.has(feature) or census.is_absent(@scenes, feature)
   }
+
+// `run` has all that the looks found, including what's too brief to count.
+pub fn Observation.from_looks(normal: Baseline, run: Recording, victim: ProcessId) -> Observation {
+  Observation.new(normal, normal.roster.cast(run.without_glimpses()), victim)
+}
 
 pub fn Observation.new(normal: Baseline, take play: Play, victim: ProcessId) -> Observation {
   proved require recording.are_in_order(frames_of(play.scenes))

@@ -1,5 +1,7 @@
 import ./census { Link, Measure }
-import ./scripted { Life, baseline_of, forked, life, observed, relay }
+import ./scripted {
+  Life, baseline_beside, baseline_of, forked, ledger_trial, life, observed, relay,
+}
 
 const allowance = Allowance { deadline: 4s, settle: 2s }
 
@@ -259,4 +261,12 @@ test "the verdict agrees with checking every look by hand" (newcomers: Newcomers
 
   verdict = after_api_dies(lives)
   expect (if verdict is :recovered(after) { some(after) } else { none }) == expected
+}
+
+test "a process that's gone before it's 50 ms old gets no role, undisturbed or in a trial" {
+  probes = relay(100, "probe", 300ms, 30ms)
+  normal = baseline_beside([probes, probes])
+  expect normal.roster.roles().map(role => role.name) == ["boss", "ledger"]
+  found = ledger_trial(normal, relay(100, "ping", 300ms, 50ms))
+  expect found.roles == normal.roster.roles() and found.verdict == :recovered(20ms)
 }
