@@ -1,4 +1,4 @@
-import ./scripted { Life, life, recorded }
+import ./scripted { Life, baseline_beside, ledger_trial, life, recorded, relay }
 
 fn shards(folder: Str) -> List<Life> {
   [
@@ -105,4 +105,17 @@ test "jobs that differ only in a random token have one role" (runs: [Tokens; 2],
   known = Roster.learn([jobs_with(first + ["3fa9c2"]), jobs_with(second + ["b7e01d"])])
   expect known.cast(jobs_with(spelled(trial))).roles.map(role => role.name)
     == ["boss", "job * -n #"]
+}
+
+test "jobs that are caught with no command line as they end have no other role" {
+  var jobs = List<Life>()
+  for slot in 0..8 {
+    series = relay(100 * (slot + 1), "job 0.3", 300ms, 300ms, from: 40ms * slot - 1s)
+    jobs += series.flat_map(job => job.blank_for(0s, 20ms))
+  }
+
+  normal = baseline_beside([jobs, jobs])
+  expect normal.roster.roles().map(role => role.name) == ["boss", "ledger", "job 0.3"]
+  found = ledger_trial(normal, jobs)
+  expect found.roles == normal.roster.roles() and found.verdict == :recovered(20ms)
 }

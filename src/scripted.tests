@@ -132,3 +132,13 @@ pub fn ledger_trial(normal: Baseline, others: [Life]) -> Findings {
   lives[1].until = 1ms
   Findings.new(normal, Observation.from_looks(normal, watched(lives), lives[1].member.id), brisk)
 }
+
+// The same life, with no command line for its first `start` and its last `end`.
+pub fn Life.blank_for(self, start: Duration, end: Duration) -> List<Life> {
+  blank = Member { ..@member, command: "[sleep]", is_blank: true }
+  [
+    Life { member: blank, from: @from, until: @from + start },
+    Life { ..self, from: @from + start, until: @until - end },
+    Life { member: blank, from: @until - end, until: @until },
+  ]
+}
