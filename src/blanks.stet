@@ -1,0 +1,1 @@
+// Deals with the processes that a look finds with no command line.
