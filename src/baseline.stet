@@ -1,5 +1,6 @@
 // What's normal for the stack, as the undisturbed runs show it.
 import printf
+import ./blanks
 import ./census { Feature }
 import ./habit { Bounds, Habit, Span }
 import ./lifespan { Lifespan }
@@ -32,7 +33,7 @@ pub fn NoBaseline.explanation(self) -> Text {
 
 // `runs` has all that the looks found, including what's too brief to count.
 pub fn Baseline.from_looks(runs: [Recording]) -> Baseline {
-  Baseline.learn(runs.map(run => run.without_glimpses()))
+  Baseline.learn(runs.map(run => blanks.resolved(run.without_glimpses(), is_vouched_for: false)))
 }
 
 pub fn Baseline.learn(runs: [Recording]) -> Baseline {

@@ -1,4 +1,6 @@
-import ./scripted { Life, baseline_beside, ledger_trial, life, relay }
+import ./baseline { Baseline }
+import ./scripted { Life, baseline_beside, ledger_trial, life, relay, supervised, watched }
+import ./verdict { Observation }
 
 type Looks = Int where 0 <= it <= 6
 type Length = Int where 16 <= it <= 40
@@ -35,4 +37,46 @@ test "moments with no command line make no difference to the roles, or to a verd
   jobs = jobs_in(pools[0], "job", true).filter(one => not one.member.is_blank or one.from > 0s)
   found = ledger_trial(normal, jobs)
   expect found.roles == plain.roster.roles() and found.verdict == :recovered(20ms)
+}
+
+fn nameless(lives: [Life]) -> List<Life> {
+  lives.flat_map(one => one.blank_for(one.until - one.from, 0s))
+}
+
+fn Baseline.names(self) -> List<Text> { @roster.roles().map(role => role.name) }
+
+test "processes that never have a command line keep a role in brackets, and are all counted" (
+  pool: Pool,
+) {
+  jobs = jobs_in(pool, "[sleep]", false)
+  normal = baseline_beside([nameless(jobs), nameless(jobs)])
+  expect normal.names() == ["boss", "ledger", "[sleep]"]
+  expect normal.habits == baseline_beside([jobs, jobs]).habits
+}
+
+test "a steady member with no command line isn't doubled by the jobs that are caught with none" {
+  jobs = relay(100, "job", 400ms, 400ms, from: -380ms).flat_map(job => job.blank_for(100ms, 20ms))
+  stack = nameless([life(5, "", -1s)]) + jobs
+  normal = baseline_beside([stack, stack])
+  expect normal.names() == ["boss", "ledger", "[sleep]", "job"]
+  expect normal.habit(:role(2)).most() == 1
+  expect ledger_trial(normal, stack.filter(one => one.until > 20ms)).verdict == :recovered(20ms)
+}
+
+test "such a member can be killed, though only the first look then finds it" {
+  victim = nameless([life(5, "", -1s)])
+  normal = baseline_beside([victim, victim])
+  lives = supervised([Life { ..victim[0], until: 1ms }])
+  expect Observation.from_looks(normal, watched(lives), victim[0].member.id).victim_role == 2
+}
+
+test "a brief helper that's only old enough to count as it ends gets no role" {
+  probes = relay(100, "probe", 300ms, 80ms).flat_map(probe => probe.blank_for(0s, 20ms))
+  expect baseline_beside([probes, probes]).names() == ["boss", "ledger"]
+}
+
+test "a member that loses its command line for longer than a moment is missed" {
+  normal = baseline_beside([[life(5, "api", -1s)], [life(5, "api", -1s)]])
+  api = life(5, "api", -1s, 5s).blank_for(0s, 1300ms)
+  expect ledger_trial(normal, api).verdict is :not_recovered(_)
 }

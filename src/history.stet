@@ -10,6 +10,10 @@ pub data Showing { command: Text, is_blank: Bool, first: Duration, last: Duratio
 // `run` is a position among the recordings. A process `lasts` if it lived through all of its run.
 pub data History { run: Int, id: ProcessId, lasts: Bool, showings: List<Showing> }
 
+// The times of the first look that found the process, and of the last.
+pub fn History.first(self) -> Duration { @showings[0].first }
+pub fn History.last(self) -> Duration { @showings[@showings.size - 1].last }
+
 pub fn histories(runs: [Recording]) -> List<History> {
   claim every one in result {
     0 <= one.run < runs.size and begin_at_changes(one.showings, runs[one.run].frames, one.id)

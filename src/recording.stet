@@ -136,6 +136,23 @@ pub fn Recording.without_glimpses(self) -> Recording {
   Recording { origin: @origin, frames }
 }
 
+// Leaves out these processes wherever they have no command line.
+pub fn Recording.without_blanks_of(self, ids: Set<ProcessId>) -> Recording {
+  claim result.frames.size == @frames.size
+  claim every at, frame in @frames {
+    every member in frame.members { member.is_blank or result.frames[at].members.has(member) }
+  }
+
+  frames = @frames.map(frame => {
+    Frame {
+      ..frame,
+      members: frame.members.filter(member => not member.is_blank or not ids.has(member.id)),
+    }
+  })
+
+  Recording { origin: @origin, frames }
+}
+
 // A time, from `first` to `last`, in which a process is taken to have had `command`.
 pub data Alias { id: ProcessId, command: Text, first: Duration, last: Duration }
 
@@ -145,7 +162,8 @@ pub spec fn Frame.is_part_of(self, whole: Frame) -> Bool {
   whole.first <= @first <= @last <= whole.last
     and @members.size == whole.members.size
     and every at, member in @members {
-      member.value == Member { ..whole.members[at].value, command: member.command }
+      member.value
+        == Member { ..whole.members[at].value, command: member.command, is_blank: member.is_blank }
     }
 }
 
@@ -206,7 +224,7 @@ fn Frame.with_aliases(self, aliases: [Alias]) -> List<Frame> {
     commands = Map.of(current, alias => (alias.id, alias.command))
     members = @members.map(member => {
       if commands.get(member.id) is some(command) {
-        Frozen.of(Member { ..member.value, command })
+        Frozen.of(Member { ..member.value, command, is_blank: false })
       } else {
         member
       }

@@ -1,4 +1,6 @@
-import ./scripted { Life, baseline_beside, ledger_trial, life, recorded, relay }
+import ./scripted {
+  Life, baseline_beside, ledger_trial, life, recorded, relay, supervised, watched,
+}
 
 fn shards(folder: Str) -> List<Life> {
   [
@@ -116,6 +118,9 @@ test "jobs that are caught with no command line as they end have no other role" 
 
   normal = baseline_beside([jobs, jobs])
   expect normal.roster.roles().map(role => role.name) == ["boss", "ledger", "job 0.3"]
-  found = ledger_trial(normal, jobs)
+
+  // Nobody is killed after a look that found one so, and the trial waits for another.
+  expect not normal.allows(normal.roster.cast(watched(supervised(jobs))).scenes[0])
+  found = ledger_trial(normal, jobs.filter(one => one.until > 20ms))
   expect found.roles == normal.roster.roles() and found.verdict == :recovered(20ms)
 }

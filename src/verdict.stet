@@ -1,5 +1,6 @@
 // Decides whether the stack recovered from one kill.
 import ./baseline { Baseline }
+import ./blanks
 import ./census { Feature }
 import ./habit { Habit, Span }
 import ./lineage { ProcessId }
@@ -38,7 +39,8 @@ pub type Observation {
 
 // `run` has all that the looks found, including what's too brief to count.
 pub fn Observation.from_looks(normal: Baseline, run: Recording, victim: ProcessId) -> Observation {
-  Observation.new(normal, normal.roster.cast(run.without_glimpses()), victim)
+  counted = blanks.resolved(run.without_glimpses(), is_vouched_for: true)
+  Observation.new(normal, normal.roster.cast(counted), victim)
 }
 
 pub fn Observation.new(normal: Baseline, take play: Play, victim: ProcessId) -> Observation {
