@@ -46,3 +46,9 @@ test "nor is it a copy when a supervisor in the stack has adopted it" {
   lives = [life(2, "init"), life(3, "sh", parent: 2)][..] + forked([life(4, "sh", 1s, 1200ms, 2)])
   expect depths(recorded(lives), command => command, _ => false)[1] == [0, 0, 1]
 }
+
+test "a job isn't a fork for having run exec between the reads of its status and its command line" {
+  job = life(4, "job", 1s, 2s, parent: 2)
+  lives = [life(2, "boss"), life(3, "job", parent: 2)][..] + job.caught_in_exec(100ms)
+  expect depths(recorded(lives), command => command, _ => false)[1] == [0, 0, 0]
+}

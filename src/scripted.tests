@@ -142,3 +142,9 @@ pub fn Life.blank_for(self, start: Duration, end: Duration) -> List<Life> {
     Life { member: blank, from: @until - end, until: @until },
   ]
 }
+
+// The same life, if for its first `time` its status is from before its exec, and the rest from
+// after.
+pub fn Life.caught_in_exec(self, time: Duration) -> List<Life> {
+  forked([Life { ..self, until: @from + time }]) + [Life { ..self, from: @from + time }]
+}
