@@ -80,3 +80,13 @@ test "a member that loses its command line for longer than a moment is missed" {
   api = life(5, "api", -1s, 5s).blank_for(0s, 1300ms)
   expect ledger_trial(normal, api).verdict is :not_recovered(_)
 }
+
+test "it makes no difference if the first look at each job is half from before its exec" (
+  pool: Pool,
+) {
+  jobs = jobs_in(pool, "job", false)
+  caught = jobs.flat_map(job => job.caught_in_exec(20ms))
+  (plain, normal) = (baseline_beside([jobs, jobs]), baseline_beside([caught, caught]))
+  expect normal.roster.roles() == plain.roster.roles() and normal.habits == plain.habits
+  expect ledger_trial(plain, caught) == ledger_trial(plain, jobs)
+}
