@@ -1,7 +1,7 @@
 // A fork that doesn't exec has its parent's command line, as a preforking server's workers do. This
 // tells the two apart by *depth*: how many forks lie between a process and the one that ran exec.
 import ./lineage { ProcessId }
-import ./recording { Member, Recording, blink }
+import ./recording { Frame, Member, Recording, blink }
 
 // A depth follows the tree until it has held for longer than a blink, and is then fixed. So a
 // daemon that forks to detach itself ends up at depth 0, but a worker isn't promoted when its
@@ -38,7 +38,9 @@ pub fn depths(
 
       // A fork on its way to an exec may already have lost its parent, or left its session. But one
       // that has a title which isn't its parent's, and which only forks have, chose that itself.
-      is_new_fork = not member.has_run_exec and member.id.age_at(run.origin + frame.last) <= blink
+      is_new_fork = not member.has_run_exec
+        and member.id.age_at(run.origin + frame.last) <= blink
+        and not was_in_exec(member, run.frames.get(index + 1))
       is_renamed = parent is some(above) and above.kin != kin and not programs.has(kin)
       if is_new_fork and commands.has(kin) and not is_renamed { depth = max(depth, 1) }
       commands.add(kin)
@@ -68,6 +70,12 @@ pub fn depths(
   }
 
   all_depths
+}
+
+// A look may read a process's status before its exec, and its command line after.
+fn was_in_exec(member: Member, next: Frame?) -> Bool {
+  later = next?.members.first_where(one => one.id == member.id) else return false
+  later.has_run_exec and later.command == member.command
 }
 
 // A fork that has started a session of its own has detached itself.
