@@ -3,6 +3,7 @@ import printf
 import ./blanks
 import ./census { Feature }
 import ./habit { Bounds, Habit, Span }
+import ./helpers { Helpers }
 import ./lifespan { Lifespan }
 import ./recording { Recording, blink }
 import ./roles { Play, Role, RoleId, Roster, Scene, frames_of }
@@ -10,6 +11,7 @@ import ./turnover { Turnover }
 
 pub data Baseline {
   roster: Roster,
+  helpers: Helpers,
   habits: Map<Feature, Habit>,
   lifespans: Map<RoleId, Lifespan>,  // For roles whose members exit at a regular age.
   hidden: Set<RoleId>,               // The roles whose pipes the kernel wouldn't show.
@@ -33,7 +35,8 @@ pub fn NoBaseline.explanation(self) -> Text {
 
 // `runs` has all that the looks found, including what's too brief to count.
 pub fn Baseline.from_looks(runs: [Recording]) -> Baseline {
-  Baseline.learn(runs.map(run => blanks.resolved(run.without_glimpses(), is_vouched_for: false)))
+  counted = runs.map(run => blanks.resolved(run.without_glimpses(), is_vouched_for: false))
+  Baseline { ..Baseline.learn(counted), helpers: Helpers.learn(runs) }
 }
 
 pub fn Baseline.learn(runs: [Recording]) -> Baseline {
@@ -87,7 +90,13 @@ pub fn Baseline.learn(runs: [Recording]) -> Baseline {
     if lifespan.learn(exits) is some(routine) { lifespans[id] = routine }
   }
 
-  Baseline { roster, habits: habits_of(plays, steady), lifespans, hidden }
+  Baseline {
+    roster,
+    helpers: Helpers.learn([]),
+    habits: habits_of(plays, steady),
+    lifespans,
+    hidden,
+  }
 }
 
 pub spec fn excuses_every_exit(lifespans: Map<RoleId, Lifespan>, plays: [Play]) -> Bool {

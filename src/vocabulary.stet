@@ -120,7 +120,7 @@ pub fn words_in_all(commands: [Text]) -> Set<Text> {
   common(commands.map(command => words_of(Set.of([command]))))
 }
 
-fn words_of(commands: Set<Text>) -> Set<Text> {
+pub fn words_of(commands: Set<Text>) -> Set<Text> {
   var words = Set<Text>()
   for command in commands {
     for word in words_in(command) { words.add(word) }
