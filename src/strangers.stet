@@ -1,0 +1,1 @@
+// Follows a trial's unfamiliar processes, all together.
