@@ -41,3 +41,33 @@ test "nor is a health check that has become slow enough to count" {
   slow = relay(100, "probe", 300ms, 120ms, from: 100ms)
   expect ledger_trial(baseline_beside([quick, quick]), slow).verdict == :recovered(20ms)
 }
+
+type Program = resolve | connect | notify
+type Start = Int where 80 <= it <= 135
+type Looks = Int where 1 <= it <= 13
+
+// Each is too brief to matter by itself, and they crowd around the deadline, which is look 100.
+data Visit { program: Program, start: Start, looks: Looks }
+type Visits = List<Visit> where it.size <= 4
+
+fn Visit.is_counted_at(self, look: Int) -> Bool { @looks > 3 and @start <= look < @start + @looks }
+
+test "unfamiliar processes get one stay of 250 ms after the deadline, whatever they are" (
+  visits: Visits,
+) {
+  var lives = List<Life>()
+  for at, one in visits {
+    lives.push(life(100 + at, one.program.name, 20ms * one.start, 20ms * (one.start + one.looks)))
+  }
+
+  var stays = List<List<Int>>()
+  for look in 0..=200 {
+    if not visits.any(one => one.is_counted_at(look)) { continue }
+    if stays.last()?.last() != look - 1 { stays.push([]) }
+    stays[stays.size - 1].push(look)
+  }
+
+  late = stays.filter(looks => looks.any(look => look >= 100))
+  is_allowed = late.size <= 1 and late.all(looks => 20ms * (looks.size - 1) <= 250ms)
+  expect (after_restart(lives).verdict is :recovered(_)) == is_allowed
+}
