@@ -6,7 +6,9 @@ import ./census { Feature, Measure }
 import ./habit { Habit }
 import ./leftovers { Duplicate, Stranding }
 import ./losses { Loss }
+import ./recording { blink }
 import ./roles { Role, RoleId }
+import ./strangers { Overstay }
 import ./trial { Findings, Target, Trial }
 import ./verdict { Lapse }
 
@@ -116,8 +118,9 @@ fn story(normal: Baseline, findings: Findings) -> List<Text> {
 
   for duplicate in findings.duplicates { lines.push(duplicate_line(roles, duplicate)) }
   for stranding, ids in findings.stranded { lines.push(stranded_line(roles, stranding, ids.size)) }
-  if findings.verdict is :not_recovered(lapses) {
-    for lapse in worth_telling(lapses) { lines.push(lapse_line(normal, roles, lapse)) }
+  if findings.verdict is :not_recovered(faults) {
+    for lapse in worth_telling(faults.lapses) { lines.push(lapse_line(normal, roles, lapse)) }
+    if faults.overstay is some(overstay) { lines.push(overstay_line(overstay)) }
   }
 
   lines
@@ -156,6 +159,15 @@ fn lapse_line(normal: Baseline, roles: [Role], lapse: Lapse) -> Text {
   if lapse.settled_at is some(time) { return "unsettled: {subject}, until {seconds(time)}" }
   usual = normal.habit(lapse.feature).usual()
   "not normal: {subject}, {lapse.final_count} at the end and usually {usual}"
+}
+
+fn overstay_line(overstay: Overstay) -> Text {
+  fault = match overstay {
+    :too_long(from, until) => "stayed from {seconds(from)} to {seconds(until)}"
+    :came_back(at) => "came back at {seconds(at)}"
+  }
+
+  "not normal: unfamiliar processes {fault}; after the deadline they get one stay of {blink}"
 }
 
 table measure_words(measure: Measure) -> Str {

@@ -3,7 +3,7 @@ import ./recording { Member }
 import ./roles { Role }
 import ./scripted { Life, baseline_of, life, observed, recorded, relay }
 import ./trial { Findings, Target }
-import ./verdict { Allowance, Lapse }
+import ./verdict { Allowance, Faults, Lapse }
 
 const allowance = Allowance { deadline: 4s, settle: 2s }
 const boss = life(2, "boss")
@@ -186,8 +186,9 @@ test "nor does it if the shards' titles only count their work" {
 test "an orphaned fork that changes its title doesn't become its master" {
   forks = life(3, "", parent: 2).cycling([("app", 300ms), ("app: busy", 300ms)])
   stack = [life(2, "app")][..] + forks
-  expect findings(baseline_of(stack), stack, 2).verdict
-    == :not_recovered([Lapse { feature: :role(0), final_count: 0, settled_at: none }])
+  expect findings(baseline_of(stack), stack, 2).verdict == :not_recovered(Faults {
+    lapses: [Lapse { feature: :role(0), final_count: 0, settled_at: none }],
+  })
 }
 
 test "workers that come and go have one role for their titles too" {

@@ -7,6 +7,7 @@ import ./lineage { ProcessId }
 import ./recording { Recording }
 import ./roles { Play, Role, RoleId, Scene, frames_of }
 import ./steady
+import ./strangers { Overstay }
 
 part proofs/verdict
 
@@ -19,7 +20,9 @@ pub fn Allowance.watch(self) -> Duration { @deadline + @settle }
 // A count that wasn't normal for good by the deadline. `settled_at` is none if it never was.
 pub data Lapse { feature: Feature, final_count: Int, settled_at: Duration? }
 
-pub type Verdict = recovered(after: Duration) | not_recovered(List<Lapse>)
+pub data Faults { lapses: List<Lapse>, overstay: Overstay? = none }
+
+pub type Verdict = recovered(after: Duration) | not_recovered(Faults)
 
 // What a trial saw. The first scene is from just before the kill, and times count from the kill.
 pub type Observation {
@@ -100,8 +103,15 @@ pub fn judge(normal: Baseline, seen: Observation, allowance: Allowance) -> Verdi
     }
   }
 
+  // From the deadline on, the unfamiliar processes had one stay between them, of 250 ms at most.
+  // They're only blamed if they had more.
+  claim strangers.keep_to_one_stay(strangers.only(normal, seen.scenes), allowance.deadline)
+    == if result is :not_recovered(faults) { faults.overstay is none }
+
   // A failure always comes with a reason.
-  claim if result is :not_recovered(lapses) { lapses.size > 0 }
+  claim if result is :not_recovered(faults) {
+    faults.lapses.size > 0 or faults.overstay is not none
+  }
 
   replacements = steady.last_replacements(normal, seen.scenes)
   var after = 0s, lapses = List<Lapse>()
@@ -128,7 +138,11 @@ pub fn judge(normal: Baseline, seen: Observation, allowance: Allowance) -> Verdi
     }
   }
 
-  if not lapses.is_empty() { return :not_recovered(lapses) }
+  overstay = strangers.overstay(strangers.only(normal, seen.scenes), allowance.deadline)
+  if not lapses.is_empty() or overstay is not none {
+    return :not_recovered(Faults { lapses, overstay })
+  }
+
   proof timelines_hide_nothing(normal, seen, after)
   proof normal_is_harmless(normal, seen, after)
   :recovered(after)

@@ -14,7 +14,7 @@ fn after_api_dies(newcomers: [Life]) -> Verdict {
 }
 
 fn Verdict.lapsed(self) -> List<Feature> {
-  if self is :not_recovered(lapses) { lapses.map(lapse => lapse.feature) } else { [] }
+  if self is :not_recovered(faults) { faults.lapses.map(lapse => lapse.feature) } else { [] }
 }
 
 test "a replacement on the same pipe is a recovery, up to the deadline" {
@@ -23,13 +23,13 @@ test "a replacement on the same pipe is a recovery, up to the deadline" {
 }
 
 test "a replacement after the deadline is late" {
-  expect after_api_dies([life(4, "api", 4100ms, writes: [1])]) is :not_recovered(lapses)
-    and lapses[0] == Lapse { feature: :role(0), final_count: 1, settled_at: 4100ms }
+  expect after_api_dies([life(4, "api", 4100ms, writes: [1])]) is :not_recovered(faults)
+    and faults.lapses[0] == Lapse { feature: :role(0), final_count: 1, settled_at: 4100ms }
 }
 
 test "a member that never returns is missed" {
-  expect after_api_dies([]) is :not_recovered(lapses)
-    and lapses[0] == Lapse { feature: :role(0), final_count: 0, settled_at: none }
+  expect after_api_dies([]) is :not_recovered(faults)
+    and faults.lapses[0] == Lapse { feature: :role(0), final_count: 0, settled_at: none }
 }
 
 test "a replacement that isn't connected is no recovery" {
@@ -51,18 +51,25 @@ test "a duplicate, however brief, or a lasting stranger spoils the settling peri
   expect after_api_dies([back, life(5, "logger", 5s, 5100ms)]) == :recovered(100ms)
 }
 
+fn stranger_stays() -> Faults {
+  Faults {
+    lapses: [Lapse { feature: :role(2), final_count: 1, settled_at: none }],
+    overstay: :too_long(1s, 6s),
+  }
+}
+
 test "a stranger that stays spoils it too, however often it changes its title" {
   titles = each([("restore: N%", 100ms)][..], [("paging", 200ms), ("waiting", 200ms)][..])
   stranger = life(5, "", 1s).cycling(titles)
   expect after_api_dies([life(4, "api", 100ms, writes: [1])] + stranger)
-    == :not_recovered([Lapse { feature: :role(2), final_count: 1, settled_at: none }])
+    == :not_recovered(stranger_stays())
 }
 
 test "so does an endless series of brief strangers, though each has a new number" {
   var retries = relay(100, "", 200ms, 200ms, from: 1s)
   for edit one in retries { one.member.command = "retry {one.member.id.pid}" }
   expect after_api_dies([life(4, "api", 100ms, writes: [1])] + retries)
-    == :not_recovered([Lapse { feature: :role(2), final_count: 1, settled_at: none }])
+    == :not_recovered(stranger_stays())
 }
 
 test "a crash loop is no recovery, even if its count is always right" {
