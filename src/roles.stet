@@ -95,6 +95,9 @@ fn daemons_in(runs: [Recording], titles: Titles) -> Set<Text> {
 
 pub fn Roster.roles(self) -> List<Role> { @ids.keys() }
 
+// Whether the undisturbed runs had this role.
+pub fn Roster.knows(self, role: RoleId) -> Bool { role < @ids.size }
+
 // Returns what fills a role: its name, and then any other titles.
 pub fn Roster.titles_of(self, role: RoleId) -> [Text] { @titles_by_role[role] }
 

@@ -1,33 +1,71 @@
 // Follows a trial's unfamiliar processes all together, since a retry loop fills no one role for
 // long. A *stay* is an unbroken stretch of looks that each find at least one of them.
 import ./baseline { Baseline }
-import ./recording { blink }
-import ./roles { Actor, Scene, frames_of }
+import ./lineage { ProcessId }
+import ./recording { blink, glimpse }
+import ./roles { Actor, Role, Scene, frames_of }
 
 // Returns the scenes with nobody in them but the unfamiliar processes.
-pub fn only(normal: Baseline, scenes: [Scene]) -> List<Scene> {
+pub fn only(normal: Baseline, roles: [Role], scenes: [Scene]) -> List<Scene> {
   claim result.size == scenes.size
   claim every at, scene in scenes {
     result[at].first == scene.first and result[at].last == scene.last
   }
 
-  // They're those that have no role of the undisturbed runs, and aren't helpers.
+  // Nobody is blamed while it has a role of the undisturbed runs, or a helper's command line.
   claim every at, scene in scenes {
-    every actor: Actor {
-      result[at].actors.has(actor)
-        == (scene.actors.has(actor)
-          and actor.role >= normal.roster.roles().size
-          and not normal.helpers.has(actor.member.command))
+    every actor in result[at].actors { scene.actors.has(actor) and not is_familiar(normal, actor) }
+  }
+
+  // And nobody is let off that never has either.
+  claim every at, scene in scenes {
+    every actor in scene.actors {
+      result[at].actors.has(actor) or any other in scenes {
+        any same in other.actors {
+          same.member.id == actor.member.id and is_familiar(normal, same)
+        }
+      }
     }
   }
 
-  known_roles = normal.roster.roles().size
+  passing = caught_in_passing(normal, roles, scenes)
   scenes.map(scene => Scene {
     ..scene,
     actors: scene.actors.filter(actor => {
-      actor.role >= known_roles and not normal.helpers.has(actor.member.command)
+      not passing.has(actor.member.id) and not is_familiar(normal, actor)
     }),
   })
+}
+
+fn is_familiar(normal: Baseline, actor: Actor) -> Bool {
+  claim result
+    == (actor.role < normal.roster.roles().size or normal.helpers.has(actor.member.command))
+
+  normal.roster.knows(actor.role) or normal.helpers.has(actor.member.command)
+}
+
+// A member may start as a fork of its parent, or show something else for a moment as it starts or
+// ends. Returns the processes that were familiar at some look, and only unfamiliar in those ways.
+fn caught_in_passing(normal: Baseline, roles: [Role], scenes: [Scene]) -> Set<ProcessId> {
+  claim every id in result {
+    any scene in scenes {
+      any actor in scene.actors { actor.member.id == id and is_familiar(normal, actor) }
+    }
+  }
+
+  var familiar = Set<ProcessId>(), lingering = Set<ProcessId>(), since = Map<ProcessId, Duration>()
+  for scene in scenes {
+    for actor in scene.actors {
+      id = actor.member.id
+      if is_familiar(normal, actor) {
+        familiar.add(id)
+      } else if actor.member.has_run_exec or roles[actor.role].depth == 0 {
+        if scene.last - since.get_or_insert(id, scene.first) >= glimpse { lingering.add(id) }
+      }
+    }
+  }
+
+  familiar.difference(lingering)
 }
 
 // The times are those of looks that found an unfamiliar process.

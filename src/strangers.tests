@@ -1,4 +1,4 @@
-import ./scripted { Life, baseline_beside, ledger_trial, life, relay }
+import ./scripted { Life, baseline_beside, forked, ledger_trial, life, relay }
 import ./trial { Findings }
 import ./verdict { Faults, Verdict }
 
@@ -88,4 +88,47 @@ test "a health check doesn't use up the one stay, or hide a loop, and it may not
   expect ledger_trial(normal, slow + reconnects()).verdict == failure(:came_back(2520ms))
   expect ledger_trial(normal, [life(1000, "probe", 3s)]).verdict is :not_recovered(faults)
     and faults.overstay is none
+}
+
+fn jobs() -> List<Life> { relay(100, "job", 600ms, 400ms, from: -200ms) }
+
+// What's found if each job that starts after the kill is replaced by these lives.
+fn with_jobs_as(lives_of: fn(Life) -> List<Life>) -> Findings {
+  later = jobs()[1..].flat_map(job => lives_of(job))
+  ledger_trial(baseline_beside([jobs(), jobs()]), jobs()[..1] + later)
+}
+
+// The same process, with another command line from `from` until `until` into its life.
+fn Life.showing(self, command: Str, from: Duration, until: Duration) -> List<Life> {
+  var other = Life { ..self, from: @from + from, until: @from + until }
+  other.member.command = command
+  other.member.parent_pid = 2
+  [other, Life { ..self, until: other.from }, Life { ..self, from: other.until }]
+}
+
+test "a job that's caught under another name as it starts or ends is nothing unfamiliar" {
+  (from, until) = each((0s, 80ms), (340ms, 400ms))
+  expect with_jobs_as(job => {
+    var lives = job.showing("job: changing", from, until)
+
+    // A look is seldom there at the very start.
+    lives[0].from = max(lives[0].from, job.from + 20ms)
+    lives
+  }).verdict == :recovered(20ms)
+}
+
+test "nor is one that's slow to get from its fork to its exec" {
+  expect with_jobs_as(job => {
+    lives = job.showing("boss", 0s, 120ms)
+    forked(lives[..1]) + lives[1..]
+  }).verdict == :recovered(20ms)
+}
+
+test "a retry is unfamiliar though it ends up as a job, or is a fork that never runs a program" {
+  expect with_jobs_as(job => job.showing("reconnect", 0s, 120ms)).verdict
+    == failure(:came_back(2800ms))
+
+  var retries = forked(relay(100, "boss", 500ms, 200ms, from: 20ms))
+  for edit one in retries { one.member.parent_pid = 2 }
+  expect after_restart(retries).verdict == failure(:came_back(2520ms))
 }

@@ -105,8 +105,10 @@ pub fn judge(normal: Baseline, seen: Observation, allowance: Allowance) -> Verdi
 
   // From the deadline on, the unfamiliar processes had one stay between them, of 250 ms at most.
   // They're only blamed if they had more.
-  claim strangers.keep_to_one_stay(strangers.only(normal, seen.scenes), allowance.deadline)
-    == if result is :not_recovered(faults) { faults.overstay is none }
+  claim strangers.keep_to_one_stay(
+    strangers.only(normal, seen.roles, seen.scenes),
+    allowance.deadline,
+  ) == if result is :not_recovered(faults) { faults.overstay is none }
 
   // A failure always comes with a reason.
   claim if result is :not_recovered(faults) {
@@ -138,7 +140,7 @@ pub fn judge(normal: Baseline, seen: Observation, allowance: Allowance) -> Verdi
     }
   }
 
-  overstay = strangers.overstay(strangers.only(normal, seen.scenes), allowance.deadline)
+  overstay = strangers.overstay(strangers.only(normal, seen.roles, seen.scenes), allowance.deadline)
   if not lapses.is_empty() or overstay is not none {
     return :not_recovered(Faults { lapses, overstay })
   }
