@@ -118,6 +118,7 @@ fn story(normal: Baseline, findings: Findings) -> List<Text> {
 
   for duplicate in findings.duplicates { lines.push(duplicate_line(roles, duplicate)) }
   for stranding, ids in findings.stranded { lines.push(stranded_line(roles, stranding, ids.size)) }
+  for role, ids in findings.unfamiliar { lines.push(unfamiliar_line(roles, role, ids.size)) }
   if findings.verdict is :not_recovered(faults) {
     for lapse in worth_telling(faults.lapses) { lines.push(lapse_line(normal, roles, lapse)) }
     if faults.overstay is some(overstay) { lines.push(overstay_line(overstay)) }
@@ -141,6 +142,12 @@ fn duplicate_line(roles: [Role], duplicate: Duplicate) -> Text {
 fn stranded_line(roles: [Role], stranding: Stranding, count: Int) -> Text {
   action = if stranding.side is :reading { "reading from" } else { "writing to" }
   "stranded: {count} of {label(roles, stranding.role)}, {action} a dead {label(roles, stranding.partner)}"
+}
+
+// The list of roles doesn't have this one, so its command is given in full.
+fn unfamiliar_line(roles: [Role], id: RoleId, count: Int) -> Text {
+  command = printf.replace_control_chars(roles[id].name)
+  "unfamiliar after the deadline: {count} of {tag(id)} {command}{fork_note(roles[id])}"
 }
 
 // Roles come first. If a link's connections are wrong, its writers and readers add nothing.

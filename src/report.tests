@@ -1,4 +1,6 @@
-import ./scripted { Life, baseline_of, life, observed, recorded, relay }
+import ./scripted {
+  Life, baseline_beside, baseline_of, ledger_trial, life, observed, recorded, relay,
+}
 import ./verdict { Allowance }
 
 fn stack() -> List<Life> {
@@ -125,6 +127,43 @@ test "the results count every casualty, and tell of readers that are left withou
     The stack recovered in 0 of 1 trial.
 
     """
+}
+
+// The details of the ledger's trial, apart from the line about the ledger itself.
+fn details(routine: [Life], lives: [Life]) -> List<Text> {
+  usual = baseline_beside([copy routine, copy routine])
+  copy story(usual, ledger_trial(usual, lives))[1..]
+}
+
+test "the details name and count what's unfamiliar after the deadline, also in a recovery" {
+  command = "/srv/bin/notify --channel operations --urgent"
+  lives = [
+    life(5, "restore", 100ms, 1s),
+    life(6, command, 1s, 1200ms),
+    life(7, command, 2500ms, 2620ms),
+  ]
+  expect details([], lives) == ["unfamiliar after the deadline: 1 of [4] {command}"]
+}
+
+test "they say why unfamiliar processes failed the trial" {
+  expect details([], relay(100, "notify", 700ms, 120ms, from: 2500ms, until: 3500ms)) == [
+    "unfamiliar after the deadline: 2 of [3] notify",
+    "not normal: unfamiliar processes came back at 3.20s; after the deadline they get one stay of 250ms",
+  ]
+
+  turns = relay(100, "resolve", 400ms, 200ms, 20ms) + relay(200, "connect", 400ms, 200ms, 220ms)
+  expect details([], turns) == [
+    "unfamiliar after the deadline: 6 of [4] connect",
+    "unfamiliar after the deadline: 5 of [3] resolve",
+    "not normal: unfamiliar processes stayed from 0.02s to 4.00s; after the deadline they get one stay of 250ms",
+  ]
+}
+
+test "they don't name a routine job, a helper, or what was over by the deadline" {
+  routine = relay(100, "reconnect", 500ms, 200ms)
+  expect details(routine, routine) == []
+  expect details(relay(100, "probe", 300ms, 30ms), relay(100, "probe", 300ms, 120ms, 100ms)) == []
+  expect details([], relay(100, "reconnect", 500ms, 200ms, from: 20ms, until: 1500ms)) == []
 }
 
 test "a label is short, and safe to print" {

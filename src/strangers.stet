@@ -3,7 +3,7 @@
 import ./baseline { Baseline }
 import ./lineage { ProcessId }
 import ./recording { blink, glimpse }
-import ./roles { Actor, Role, Scene, frames_of }
+import ./roles { Actor, Role, RoleId, Scene, frames_of }
 
 // Returns the scenes with nobody in them but the unfamiliar processes.
 pub fn only(normal: Baseline, roles: [Role], scenes: [Scene]) -> List<Scene> {
@@ -66,6 +66,19 @@ fn caught_in_passing(normal: Baseline, roles: [Role], scenes: [Scene]) -> Set<Pr
   }
 
   familiar.difference(lingering)
+}
+
+// Returns the processes that filled each role from `time` on.
+pub fn seen_from(scenes: [Scene], time: Duration) -> Map<RoleId, Set<ProcessId>> {
+  var by_role = Map<RoleId, Set<ProcessId>>()
+  for scene in scenes {
+    if scene.last < time { continue }
+    for actor in scene.actors {
+      by_role.get_or_insert(actor.role, Set()).add(actor.member.id)
+    }
+  }
+
+  by_role
 }
 
 // The times are those of looks that found an unfamiliar process.

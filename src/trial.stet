@@ -4,6 +4,7 @@ import ./leftovers { Duplicate, StandIn, Stranding }
 import ./lineage { ProcessId }
 import ./losses { Loss }
 import ./roles { Role, RoleId }
+import ./strangers
 import ./verdict { Allowance, Observation, Verdict }
 
 // A member, by its role and by its place in that role from the oldest, which is 0.
@@ -17,6 +18,7 @@ pub data Findings {
   duplicates: List<Duplicate>,
   stand_ins: List<StandIn>,
   stranded: Map<Stranding, Set<ProcessId>>,
+  unfamiliar: Map<RoleId, Set<ProcessId>>,  // Those that were seen from the deadline on.
 }
 
 // `findings` is none if the launch never looked normal with its target present, so nothing was
@@ -58,6 +60,7 @@ pub fn Findings.new(normal: Baseline, seen: Observation, allowance: Allowance) -
   claim result.verdict == verdict.judge(normal, seen, allowance)
 
   lost = losses.find(normal, seen)
+  unfamiliar = strangers.only(normal, seen.roles, seen.scenes)
   Findings {
     roles: seen.roles,
     verdict: verdict.judge(normal, seen, allowance),
@@ -65,6 +68,7 @@ pub fn Findings.new(normal: Baseline, seen: Observation, allowance: Allowance) -
     duplicates: leftovers.duplicates(normal, seen),
     stand_ins: leftovers.stand_ins(seen),
     stranded: leftovers.stranded(normal, seen, lost, allowance.settle),
+    unfamiliar: strangers.seen_from(unfamiliar, allowance.deadline),
   }
 }
 

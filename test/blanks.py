@@ -20,6 +20,6 @@ report = nameless.finish(1).out
 assert outcomes(report)[1] == ("[cat]", "ok", 0, 0, 0), report
 
 report = jobs.finish(1).out
-assert "[sleep]" not in report, report
+assert "[sleep]" not in report and "unfamiliar" not in report, report
 assert len(report.split("\n\n")[0].splitlines()[1:]) == 3, report
 assert [row[1] for row in outcomes(report)] == ["FAILED"] + ["ok"] * 9, report

@@ -1,0 +1,46 @@
+#!/usr/bin/env python3
+"""After the deadline, real unfamiliar processes get one brief stay between them."""
+import os
+import re
+import sys
+
+sys.dont_write_bytecode = True
+from harness import Run, table
+
+STACK = os.path.join(os.path.dirname(os.path.abspath(__file__)), "retrying_stack.py")
+OPTIONS = ["--warmup", "1s", "--deadline", "2s", "--settle", "2s"]
+
+
+def start(*arguments):
+    return Run(*OPTIONS, sys.executable, STACK, *arguments)
+
+
+def check(run, recovers):
+    """Checks the ledger's trial. Returns how many of each unfamiliar program its details name."""
+    report = run.finish(1).out
+    [recovery] = [row[1] for row in table(report) if row[0] == "ledger 309"]
+    details = re.search(r"\nKilling \[\d+\] ledger 309:\n(.*?)\n\n", report, re.S)[1]
+    if recovers:
+        assert f"ledger 309, back at {recovery}" in details, report
+    else:
+        assert recovery == "FAILED" and "they get one stay of 250ms" in details, report
+    named = re.findall(r"unfamiliar after the deadline: (\d+) of \[\d+\] (\S+)", details)
+    return {name: int(count) for count, name in named}
+
+
+# The stacks mostly sleep, so they all run at once.
+endless = start("--retry", "restart")
+turns = start("--turns")
+three_tries = start("--retry", "restart", "--retries", "3")
+once = start("--notify", "2.5")
+twice = start("--notify", "2.5", "3.2")
+routine = start("--retry", "launch")
+probed = start("--probe")
+
+assert set(check(endless, recovers=False)) == {"reconnect"}, endless.out
+assert set(check(turns, recovers=False)) == {"resolve", "connect"}, turns.out
+assert check(three_tries, recovers=True) == {}, three_tries.out
+assert check(once, recovers=True) == {"notify": 1}, once.out
+assert check(twice, recovers=False) == {"notify": 2}, twice.out
+assert check(routine, recovers=True) == {}, routine.out
+assert check(probed, recovers=True) == {}, probed.out
