@@ -1,33 +1,15 @@
 # Notes
 
 ## Open questions about the spec
-- **Does a survivor that holds a dead partner's pipe spoil a recovery?** The spec only asks that
-  counts and connections hold. So such a survivor is always reported, but by itself it doesn't fail
-  the trial.
-- **Is a supervisor that keeps both ends of a pipe a partner of the members that use it?** Its
-  connections are counted, so a replacement has to hold both ends again. But its death strands no
-  member that still has another across from it, unless that one holds both ends too.
-- **Is a process that the undisturbed runs never showed a fault?** It's taken to be one, since its
-  original count is zero.
-- **May a trial pass while a role that comes and goes is away?** It may, if at the end of the
-  settling period it's no more than 250 ms later than it ever was undisturbed. So a job that stops
-  just before then can pass. The alternative is to wait for every such role to return, in every
-  trial.
-- **May a run exit with 0 though a rare or brief role was never killed or missed?** It may, and the
-  report says so. That includes a job that's away for over a third of a run at a time. The
-  alternative is exit code 2 for every stack that has one.
-- **Is an endless retry loop a fault, if its processes are brief?** It's taken to be one only if an
-  unfamiliar role stays filled for over 250 ms. A loop with gaps, or of different programs, passes.
-  The alternative is to fail any unfamiliar process in the settling period.
-- **Whose replacement is `worker 9`, if `worker 1` is steady and other `worker #` come and go?**
-  It's taken for one of the others, so the trial of `worker 1` fails. Otherwise a passing job could
-  hide a missing member.
-- **Should a connection that only some undisturbed runs have be required?** It isn't, since a stack
-  may choose its partners at random. The alternative is to refuse the stack, as for a role.
-- **Is the launched command itself a member?** It's taken to be one, so a stack whose top
-  supervisor has nobody to restart it fails that one trial.
-- **Do a master and its forks share a role if they share a title?** They're taken not to, as with
-  any other command line, or an extra worker could hide a missing master.
+- **How long is a stay that's under way at the deadline?** It's measured from its first look, as one
+  unfamiliar role's stay is. So one from 1.8s to 2.1s fails a deadline of 2s. The alternative is to
+  count only the part after the deadline.
+- **How long may a member have no command line as it starts or ends?** It's taken to be 250 ms,
+  after which that's a change of command line like any other. Otherwise a member that's stuck there
+  would still fill its role.
+- **Should a rare role's masked word let in other programs?** It does. If only some undisturbed runs
+  count `python3 app.py cron`, its role is `python3 app.py *`, and a loop of `python3 app.py
+  reconnect` is then familiar. The alternative is to keep such words, as for helpers.
 
 ## Rules that must always hold
 1. Nothing is killed but processes that descend from the tool's own launch, even if a process ID is
@@ -41,22 +23,35 @@
 6. My stack is never failed or refused because a member moves between titles that it also moved
    between undisturbed.
 7. A missing, doubled or disconnected member fails the trial, whichever title it shows.
+8. My stack isn't called recovered if unfamiliar processes come back again, or stay for over 250 ms
+   between them, after the deadline.
+9. My stack never fails that rule for a job or helper that the undisturbed runs also showed, or for
+   a member that's caught as it starts or ends.
 
 ## Other rules
 Roles
+- The launched command is a member, so a top supervisor that nobody restarts fails its own trial.
 - A role is a command line. Words that differed between the undisturbed runs are masked as `*`, and
   for members that come and go, numbers are masked as `#`. Where every run had a word of its own, an
   unfamiliar word is `*` even if it's a number.
 - A fork that keeps its parent's command line has a role of its own, and keeps it if it's orphaned.
-  But where only forks had a command line undisturbed, a process that gets it by exec is a daemon's
-  launcher, and its forks move up when it leaves.
+  So a master and its forks have separate roles, even if they share a title. But where only forks
+  had a command line undisturbed, a process that gets it by exec is a daemon's launcher, and its
+  forks move up when it leaves.
 - A newcomer whose command line differs from a vacant role's only in its numbers takes that role,
   and the report says so. If none is vacant, it's a duplicate.
+- Where `worker 1` is steady among other `worker #` that come and go, a renumbered replacement is
+  taken for one of the others, and fails the trial.
 - Unfamiliar processes share a role if they differ only in words that have digits. It's named for
   the first of them.
 - A process that changes its command line changes its role, unless it moves between that role's
   titles, or from one unfamiliar command line to another. A zombie is dead.
 - A process that's younger than 50 ms when it's last seen is ignored.
+- A process that has no command line for up to 250 ms as it starts or ends is counted under the one
+  that it gets next, or else the one that it had.
+- A process that never has a command line gets a role in brackets, such as `[sleep]`. But it's
+  ignored if just one look found it, or just those in a watch's first or last 250 ms, unless others
+  of that name were seen for longer and left. A trial's first look is taken as it is.
 
 Titles
 - A role's *titles* are the command lines that an undisturbed member went back and forth between.
@@ -78,6 +73,20 @@ Titles
 - Any other member keeps its role through an unfamiliar title that's seen for under 50 ms, if it
   then changes back or the watch ends. The undisturbed runs may have missed one so brief.
 
+Unfamiliar processes
+- A process is *unfamiliar* if it fills no role of the undisturbed runs. README.md has the rule on
+  their stays. Before the deadline, a role of theirs that stays filled for over 250 ms only delays
+  the recovery.
+- A stay lasts from its first look to its last, and counts if that last look is at the deadline or
+  after it.
+- A *helper* has a command line that an undisturbed look caught in a process too young to count.
+  It's in no stay and isn't named, but its role may still not stay filled for over 250 ms.
+- A helper's numbers may differ, unless several runs caught it and it never had others. So may a
+  word that differs from launch to launch. What a process shows between its fork and its own command
+  line makes no helper.
+- A process that's familiar at some look is in no stay, if it's otherwise only a fork that hasn't
+  run exec, or is seen under other command lines for less than 50 ms.
+
 What's normal
 - A role is *steady* if its members lasted through every undisturbed run. It *comes and goes* if
   any left but it kept returning to some count, and is otherwise *rare or brief*.
@@ -87,24 +96,27 @@ What's normal
   gains one.
 - A connection is one writer and one other reader of one pipe. The number of connections between
   two roles has to hold, and so do the numbers of writers and of readers in them.
+- A connection that only some undisturbed runs have isn't required.
+- A restarted supervisor has to hold both ends of a kept pipe again.
 - A steady role may never be short or doubled, and a steady connection may never be missing. Any
   other dip or surplus, such as extra forks or an unfamiliar process, is abnormal once it has lasted
   three times as long as the longest undisturbed one, and 250 ms more.
 
 Trials
-- A role gets a trial for each member that it usually has, oldest first. A rare or brief one gets
-  none.
+- A role gets a trial for each member that it usually has, oldest first. A rare or brief one is
+  neither killed nor missed, and doesn't change the exit code.
 - A launch gets the deadline and the settling period to look normal with its victim present, and
   with no more of anything than an undisturbed run had. Otherwise the trial is "not tested".
 - The stack has to be normal from the deadline to the end of the watch, with no steady member
   replaced in that time. The victim's role has to have made up for it by the deadline.
 - The watch ends with the settling period, unless a dip or a surplus is by then 250 ms longer than
   any undisturbed one. It then goes on until that would be abnormal. This is only for a count that
-  both rose and fell undisturbed.
+  both rose and fell undisturbed. So a job that stops just before the settling period ends can pass.
 - In a role that comes and goes, if at least three undisturbed exits came at about the same age, a
   casualty is a member that died well below that age. One that died well above it, or at any age if
   there's no such pattern, is a casualty if the role was abnormally short of it.
 - A survivor is stranded if it holds the pipe through the settling period with nobody of the dead
   partner's role on the other side. If the dead one held both ends, any member that holds only the
   other side will do.
+- A stranded survivor alone doesn't fail a trial. An unfamiliar process that stays does.
 - After each launch, every member gets SIGTERM, and SIGKILL two seconds later.

@@ -35,6 +35,19 @@ A member that shows its state in its command line has one role for all of the ti
 back and forth between. The list of roles shows it as `worker: idle | worker: busy (2 titles)`, and
 the rest of the report uses the first of them.
 
+Processes that the undisturbed runs never had are *unfamiliar*, and are taken all together. A *stay*
+is an unbroken stretch of looks that each find at least one of them. From the deadline to the end of
+the watch they get one stay, of 250 ms at most, and one that's under way at the deadline is that
+one. A longer stay or a second fails the trial, so an endless retry loop is no recovery:
+
+    Killing [2] ledger 309:
+      killed: [2] ledger 309, back at 0.02s
+      unfamiliar after the deadline: 4 of [3] reconnect 0.2
+      not normal: unfamiliar processes came back at 2.53s; after the deadline they get one stay of 250ms
+
+The details name and count them in a trial that passes too. A helper that an undisturbed look
+caught, such as a quick health check, is left out of this.
+
 Options go before the command. Each launch takes the warm-up, the deadline and the settling period.
 A trial takes longer if a job is overdue at the end, to see whether it's slow or has stopped.
 
@@ -62,6 +75,8 @@ the stack and prints the trials that were finished.
   ends, so make that period longer than its gaps.
 - A job that's away for over a third of a run at a time is "rare or brief", and is neither killed
   nor missed. Lengthen the deadline or the settling period to have it checked.
+- A retry loop can still pass if its gaps are long beside the settling period, so lengthen that. One
+  whose processes are gone before they're 50 ms old isn't seen at all.
 - A keeper process, `stet-exec`, tracks each launch. If that's killed with SIGKILL, a process that's
   orphaned before a look has found it escapes. If this program is killed too, the stack stays.
 - A command line that first appears after the warm-up and then stays is refused, with the advice to
@@ -88,9 +103,10 @@ They say nothing of what happened between two looks.
 
 **What's counted**
 - No look is recorded more than two seconds after the one before it.
-- A process that was 50 ms old or more is never left out as too brief.
-- The rules for titles and roles never add or drop a process or a pipe, at any moment. A stay in
-  unfamiliar titles is excused for its first 250 ms at most.
+- A process that was 50 ms old or more is never left out as too brief. Placing or leaving out those
+  that are caught with no command line comes next, and is only tested.
+- After that, the rules for titles and roles never add or drop a process or a pipe, at any moment. A
+  stay in unfamiliar titles is excused for its first 250 ms at most.
 - The counts of members, connections, writers and readers are those of the processes and pipes that
   were seen. Joining them into timelines hides no dip or peak.
 
@@ -109,6 +125,10 @@ They say nothing of what happened between two looks.
   and no unfamiliar role stayed filled for more than 250 ms.
 - If a pool had been short or over for 250 ms longer than it ever was undisturbed when the settling
   period ended, it was then seen to turn back. That's for a count that was learned to rise and fall.
+- From the deadline on, the unfamiliar processes had one stay at most, of 250 ms at most. A trial is
+  only said to break that rule if they had more.
+- A process counts as unfamiliar if it never has a role of the undisturbed runs or a helper's
+  command line, and it never counts at a look at which it has either.
 
 **Who is blamed**
 - A role that comes and goes only has casualties if a member was gone at a younger age than any that
@@ -124,11 +144,13 @@ recorded in order, and that a trial was watched for its full length.
   unless the program panics or is killed.
 - Which role a process gets. That includes learning titles, which of them are familiar, that they
   never fail a good stack, and that an unfamiliar process keeps one role as its title changes.
+- Which command lines are helpers', and that a member that's caught as it starts or ends isn't
+  taken for something unfamiliar.
 - Which stacks are refused, which counts rise and fall, and that an overdue job is given its time.
 - The usual count of a role that's sometimes below it, and that each place in a role is a different
   member.
-- That a good stack passes, that real casualties are found, the duplicates, the stranded survivors
-  and the rest of the report.
+- That a good stack passes, that real casualties are found, the duplicates, the stranded survivors,
+  the unfamiliar processes that the details name, and the rest of the report.
 
 A process whose pipes this user may not read is named in the report. That's only tested on a made-up
 recording.
