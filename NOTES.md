@@ -1,19 +1,16 @@
 # Notes
 
 ## Open questions about the spec
-- **How long is a stay that's under way at the deadline?** It's measured from its first look, as one
-  unfamiliar role's stay is. So one from 1.8s to 2.1s fails a deadline of 2s. The alternative is to
-  count only the part after the deadline.
-- **How long may a member have no command line as it starts or ends?** It's taken to be 250 ms,
-  after which that's a change of command line like any other. Otherwise a member that's stuck there
-  would still fill its role.
-- **Should a rare role's masked word let in other programs?** It does. If only some undisturbed runs
-  count `python3 app.py cron`, its role is `python3 app.py *`, and a loop of `python3 app.py
-  reconnect` is then familiar. The alternative is to keep such words, as for helpers.
+- **What if the first check makes the stack start a process that then stays?** It belongs to the
+  stack, and first appears after the warm-up, so there are no trials. A longer warm-up can't help,
+  since no check runs in it. The alternative is to start watching after the first check.
+- **Did a check pass if the tool was paused across its timeout, and then finds exit code 0?** That
+  can't be told, so if the tool is over 50 ms late the trial is "not tested", and in an undisturbed
+  run it gives up. The alternative is to guess, which could pass a slow stack or fail a good one.
 
 ## Rules that must always hold
-1. Nothing is killed but processes that descend from the tool's own launch, even if a process ID is
-   reused.
+1. Nothing is killed but processes that descend from the tool's own launch of the stack or of a
+   check, even if a process ID is reused.
 2. Each trial kills one member of a fresh, normal launch, and every member gets its turn.
 3. My stack isn't called recovered unless its original role counts and connections held for the
    whole settling period.
@@ -27,6 +24,11 @@
    between them, after the deadline.
 9. My stack never fails that rule for a job or helper that the undisturbed runs also showed, or for
    a member that's caught as it starts or ends.
+10. With a check, my stack isn't called recovered unless one that began at the deadline or after
+    passed, and none that ended then or later failed.
+11. A passing check never excuses anything that fails a trial without one.
+12. A check's processes are never taken for members, and none is left running when the tool ends,
+    however it ends.
 
 ## Other rules
 Roles
@@ -34,6 +36,8 @@ Roles
 - A role is a command line. Words that differed between the undisturbed runs are masked as `*`, and
   for members that come and go, numbers are masked as `#`. Where every run had a word of its own, an
   unfamiliar word is `*` even if it's a number.
+- A rare role's masked word lets in other programs. If only some undisturbed runs count `python3
+  app.py cron`, its role is `python3 app.py *`, and `python3 app.py reconnect` is then familiar.
 - A fork that keeps its parent's command line has a role of its own, and keeps it if it's orphaned.
   So a master and its forks have separate roles, even if they share a title. But where only forks
   had a command line undisturbed, a process that gets it by exec is a daemon's launcher, and its
@@ -48,7 +52,7 @@ Roles
   titles, or from one unfamiliar command line to another. A zombie is dead.
 - A process that's younger than 50 ms when it's last seen is ignored.
 - A process that has no command line for up to 250 ms as it starts or ends is counted under the one
-  that it gets next, or else the one that it had.
+  that it gets next, or else the one that it had. Longer is a change of command line like any other.
 - A process that never has a command line gets a role in brackets, such as `[sleep]`. But it's
   ignored if just one look found it, or just those in a watch's first or last 250 ms, unless others
   of that name were seen for longer and left. A trial's first look is taken as it is.
@@ -78,7 +82,7 @@ Unfamiliar processes
   their stays. Before the deadline, a role of theirs that stays filled for over 250 ms only delays
   the recovery.
 - A stay lasts from its first look to its last, and counts if that last look is at the deadline or
-  after it.
+  after it. So one from 1.8s to 2.1s fails a deadline of 2s.
 - A *helper* has a command line that an undisturbed look caught in a process too young to count.
   It's in no stay and isn't named, but its role may still not stay filled for over 250 ms.
 - A helper's numbers may differ, unless several runs caught it and it never had others. So may a
@@ -120,3 +124,14 @@ Trials
   other side will do.
 - A stranded survivor alone doesn't fail a trial. An unfamiliar process that stays does.
 - After each launch, every member gets SIGTERM, and SIGKILL two seconds later.
+
+Checks
+- A check that can't be started has failed. Like the stack, it gets no `STET_` variables.
+- An undisturbed run ends at its first failed check.
+- A kill needs a finished check, so a check that outlasts the deadline and the settling period
+  together leaves every trial "not tested". A check that's under way when the tool gives up is killed.
+- A check that's under way at the kill counts in the trial.
+- Checks go on while a watch is lengthened for an overdue job. The looks end with the watch, even if
+  a check is still waited for.
+- A check's two outputs are read as one. Its last line is shown without the spaces around it.
+- If a check's output can't be added to the log, the tool stops with exit code 2.

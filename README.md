@@ -77,6 +77,8 @@ the stack and prints the trials that were finished.
   nor missed. Lengthen the deadline or the settling period to have it checked.
 - A retry loop can still pass if its gaps are long beside the settling period, so lengthen that. One
   whose processes are gone before they're 50 ms old isn't seen at all.
+- A rare role's masked word can hide a retry loop. If only some undisturbed runs have `python3 app.py
+  cron`, its role is `python3 app.py *`, and a loop of `python3 app.py reconnect` is then familiar.
 - A keeper process, `stet-exec`, tracks each launch. If that's killed with SIGKILL, a process that's
   orphaned before a look has found it escapes. If this program is killed too, the stack stays.
 - A command line that first appears after the warm-up and then stays is refused, with the advice to
