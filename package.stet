@@ -6,5 +6,5 @@ limits src/main.stet
   may read anything
   may edit $--log
   may run anything
-  only src/launch may use programs
-  only src/procfs may use files
+  only src/launch, src/checker may use programs
+  only src/procfs, src/checker may use files

@@ -1,4 +1,4 @@
-// One running copy of the stack. No other module starts or signals a process.
+// One running copy of the stack. No other module starts or signals any of its processes.
 import exec
 import system
 import tasks

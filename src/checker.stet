@@ -1,0 +1,92 @@
+// Runs the user's check. It has a keeper process of its own, beside the launch's, so nothing that
+// it starts descends from the launch or can be taken for a member.
+import exec
+import file_details
+import net
+import tasks
+import ./checks { Check, Ending, Outcome }
+import ./experiment { Interrupted }
+import ./last_line { LastLine }
+import ./recording { glimpse }
+
+const chunk_bytes = 64 * 1024
+
+// The most that Linux lets an ordinary user's pipe hold.
+const pipe_bytes = 1024 * 1024
+
+// `line` is for `sh -c`, and `log` is the file for its output.
+pub data Checker { line: Text, timeout: Duration, log: Path? }
+
+// A check exited with 0, and this program can't tell whether that was in time.
+pub data MissedTimeout {}
+
+pub MissedTimeout is Shown {
+  fn text(self) -> LogLine {
+    "this program was paused, or held up, past a check's timeout"
+  }
+}
+
+fn Checker.run(self) -> Check {
+  // Whatever it started is killed, however it ends.
+  claim after exec.start returned :started(_) { exec.stop(_, :kill, _) called }
+
+  began = Clock.monotonic()
+  options = exec.Start { output: :pipe, error: :same_as_output, group: :tree(0s) }
+  :started(child) = exec.start(exec.any_program("sh", ["-c", @line]), options) else {
+    if tasks.is_canceled() { fail Interrupted {} }
+    return Check { began, ended: Clock.monotonic(), outcome: Outcome { ending: :not_started } }
+  }
+
+  due = Clock.monotonic() + @timeout
+  pipe = Exec.stream(child, :output) else panic("the output is a pipe")
+  var output = Output { pipe, log: @log }
+  tasks.limit_waits(@timeout, () => output.relay_until_end(child)) catch e {
+    _ = exec.stop(child, :kill, 0s)
+    fail e
+  }
+
+  is_late = Clock.monotonic() > due + glimpse
+  ending = ending_of(Exec.has_ended(child), exec.stop(child, :kill, 0s))
+  ended = Clock.monotonic()
+  if tasks.is_canceled() { fail Interrupted {} }
+  output.drain()
+  if is_late and ending is :exited(0) { fail MissedTimeout {} }
+  Check { began, ended, outcome: Outcome { ending, last_line: output.last_line.text() } }
+}
+
+// A shell may have exited in time, though the keeper was still killing what it left.
+table ending_of(had_ended: Bool, status: exec.StopResult) -> Ending {
+  _    | :exited(code)   => :exited(code)
+  true | :killed(signal) => :killed(signal)
+  _    | _               => :timed_out
+}
+
+type Output { pipe: net.ConnId, log: Path?, last_line: LastLine = LastLine.new() }
+
+// The pipe may close before the check ends, or stay open after if the check has handed it on.
+fn Output.relay_until_end(edit self, child: exec.Child) {
+  tasks.cancel_when(() => @relay(), () => _ = Exec.wait_without_reaping(child))
+  _ = Exec.wait_without_reaping(child)
+}
+
+fn Output.relay(edit self) {
+  var chunk = List<u8>()
+
+  // A check that never stops writing mustn't hold up the looks.
+  while tasks.yield_now() and Net.read(@pipe, edit chunk, chunk_bytes) is :ok(_) {
+    @add(chunk)
+    chunk.clear()
+  }
+}
+
+// Takes what's left in the pipe.
+fn Output.drain(edit self) {
+  var rest = List<u8>()
+  while Net.read_some(@pipe, edit rest, pipe_bytes - rest.size) is :ok(count) and count > 0 {}
+  if not rest.is_empty() { @add(rest) }
+}
+
+fn Output.add(edit self, chunk: [u8]) {
+  @last_line.add(chunk)
+  if @log is some(log) { file_details.append(log, chunk, 0o666) }
+}

@@ -1,0 +1,49 @@
+import exec { FakeExec, FakeStreams, Script, Scripts }
+import io
+import sim
+import system { FakeDisk }
+
+with Exec, Scripts = FakeExec.new(), Net = FakeStreams.new()
+with Fs, Disk, FileInfo, FileControl = FakeDisk.new()
+
+const pay = Checker { line: "pay --test", timeout: 1s, log: none }
+
+fn outcome_of(script: Script, checker: Checker = pay) -> Outcome {
+  sim.set_max_delay(0ms)
+  Exec.register("sh", script)
+  checker.run().outcome
+}
+
+test "a check is a line for the shell, and passes if that exits with 0 in time" {
+  expect outcome_of(Script { steps: [:sleep(990ms)] }).has_passed()
+  expect Exec.calls == [["sh", "-c", "pay --test"]]
+}
+
+test "any other exit code fails it, and its last line is kept from either output" {
+  script = Script { code: 7, steps: [:stdout("paying\n"), :stderr("refused\n"), :stdout("\n")] }
+  expect outcome_of(script) == Outcome { ending: :exited(7), last_line: "refused" }
+}
+
+test "one that's too slow is killed at its timeout" {
+  start = Clock.monotonic()
+  script = Script { steps: [:stdout("paying"), :sleep(1h)], ignores_signals: true }
+  expect outcome_of(script) == Outcome { ending: :timed_out, last_line: "paying" }
+  expect Clock.monotonic() - start == 1s and Exec.signals.has(:kill)
+}
+
+test "one that can't be started has failed" {
+  expect outcome_of(Script { runnable: false }) == Outcome { ending: :not_started }
+}
+
+test "its output is added to the log" {
+  io.save("log", "stack\n")
+  script = Script { steps: [:stdout("paying\n"), :sleep(10ms), :stderr("paid\n")] }
+  expect outcome_of(script, Checker { ..pay, log: "log" }).has_passed()
+  expect io.read_text("log") == "stack\npaying\npaid\n"
+}
+
+test "one that's interrupted is killed, and has no outcome" {
+  script = Script { steps: [:sleep(500ms)] }
+  expect tasks.limit_waits(100ms, () => outcome_of(script)) fails Interrupted {}
+  expect Exec.signals.has(:kill)
+}
