@@ -2,6 +2,7 @@
 import printf
 import ./blanks
 import ./census { Feature }
+import ./checks { Outcome }
 import ./habit { Bounds, Habit, Span }
 import ./helpers { Helpers }
 import ./lifespan { Lifespan }
@@ -22,6 +23,7 @@ pub type NoBaseline =
   | still_starting(Role)
   | still_connecting(writer: Role, reader: Role)
   | counts_differ(Role, Int, Int)
+  | bad_check(run: Int, Outcome)
 
 pub fn NoBaseline.explanation(self) -> Text {
   printf.replace_control_chars(match self {
@@ -30,6 +32,8 @@ pub fn NoBaseline.explanation(self) -> Text {
       "`{role.name}` started after the warm-up and stayed; try a longer --warmup"
     :still_connecting(writer, reader) => "a pipe from `{writer.name}` to `{reader.name}` was opened after the warm-up and stayed; try a longer --warmup"
     :counts_differ(role, low, high) => "the stack has no one normal state: it kept {low} of `{role.name}` in one run and {high} in another"
+    :bad_check(run, outcome) =>
+      "in undisturbed run {run}, the check {outcome.description()}; the warm-up may be too short"
   })
 }
 

@@ -8,6 +8,10 @@ import ./checks { Check, Ending, Outcome }
 import ./experiment { Interrupted }
 import ./last_line { LastLine }
 import ./recording { glimpse }
+import ./schedule { Checks }
+
+// From the end of one check to the start of the next.
+const rest_time = 100ms
 
 const chunk_bytes = 64 * 1024
 
@@ -24,6 +28,24 @@ pub MissedTimeout is Shown {
   fn text(self) -> LogLine {
     "this program was paused, or held up, past a check's timeout"
   }
+}
+
+pub data BadCheck { outcome: Outcome }
+
+// Runs checks one at a time, for as long as they're due.
+pub fn Checker.repeat(self, must_pass: Bool) {
+  claim if succeeds and must_pass {
+    every Checker.run(_) returned check { check.outcome.has_passed() }
+  }
+
+  while Checks.is_due() {
+    check = @run()
+    if must_pass and not check.outcome.has_passed() { fail BadCheck { outcome: check.outcome } }
+    Checks.add(check)
+    if tasks.sleep(check.ended + rest_time - Clock.monotonic()) is not :woke { fail Interrupted {} }
+  }
+
+  Checks.end()
 }
 
 fn Checker.run(self) -> Check {

@@ -2,6 +2,7 @@ import exec { FakeExec, FakeStreams, Script, Scripts }
 import io
 import sim
 import system { FakeDisk }
+import ./schedule { Schedule }
 
 with Exec, Scripts = FakeExec.new(), Net = FakeStreams.new()
 with Fs, Disk, FileInfo, FileControl = FakeDisk.new()
@@ -46,4 +47,37 @@ test "one that's interrupted is killed, and has no outcome" {
   script = Script { steps: [:sleep(500ms)] }
   expect tasks.limit_waits(100ms, () => outcome_of(script)) fails Interrupted {}
   expect Exec.signals.has(:kill)
+}
+
+// When each check began and ended, in milliseconds, if the watch lasts for `length`.
+fn times_of(check_time: Duration, length: Duration) -> List<(Int, Int)> {
+  sim.set_max_delay(0ms)
+  Exec.register("sh", Script { steps: [:sleep(check_time)] })
+  start = Clock.monotonic()
+  with Checks = Schedule.new(has_check: true) {
+    _ = tasks.all(
+      () => pay.repeat(must_pass: true),
+      () => {
+        _ = tasks.sleep(length)
+        Checks.close()
+      },
+    )
+
+    Checks.finished().map(check => ((check.began - start).ms(), (check.ended - start).ms()))
+  }
+}
+
+test "checks run one at a time, 100 ms apart, until the watch ends" {
+  expect times_of(30ms, 350ms) == [(0, 30), (130, 160), (260, 290)]
+}
+
+test "one that's under way then is waited for" {
+  expect times_of(400ms, 600ms) == [(0, 400), (500, 900)]
+}
+
+test "where they must pass, the first that fails ends them" with Checks = Schedule.new(true) {
+  Exec.register_once("sh", Script {})
+  Exec.register("sh", Script { code: 1 })
+  expect pay.repeat(must_pass: true) fails BadCheck { outcome: Outcome { ending: :exited(1), .. } }
+  expect Exec.calls.size == 2
 }

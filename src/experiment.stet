@@ -2,20 +2,26 @@
 import tasks
 import unix
 import ./baseline { Baseline }
+import ./checker { Checker }
 import ./launch { Launch, Stack }
 import ./lineage { ProcessId }
 import ./recording { Member, Recording, longest_gap, look_interval }
+import ./schedule { Checks, Schedule }
 import ./trial { Findings, Target, Trial }
 import ./verdict { Allowance, Observation }
 
 // Undisturbed runs are watched for as long as trials are, so that the two can be compared.
-pub data Experiment { stack: Stack, warmup: Duration, allowance: Allowance }
+pub data Experiment { stack: Stack, warmup: Duration, allowance: Allowance, checker: Checker? }
 
 pub fn Experiment.undisturbed_run(self) -> Recording {
-  @with_launch(running => {
-    var watch = Watch.new(running.look(), victim: none)
-    watch.until(@allowance.watch(), edit running)
-  })
+  with Checks = Schedule.new(has_check: @checker is not none) {
+    @with_launch(running => @beside_checks(must_pass: true, () => {
+      var watch = Watch.new(running.look(), victim: none)
+      seen = watch.until(@allowance.watch(), edit running)
+      finish_checks(edit running)
+      seen
+    }))
+  }
 }
 
 // Each trial has a launch of its own, so that it can't inherit an earlier one's damage.
@@ -124,6 +130,22 @@ fn Experiment.with_launch<R: Owned, E>(self, work: fn(edit Launch) -> R fails E)
 
   as_cleanup(() => running.stop())
   outcome
+}
+
+// Runs the checks, if there are any, while `work` runs. If either side fails, the other is
+// canceled.
+fn Experiment.beside_checks<R: Owned, E>(self, must_pass: Bool, work: fn() -> R fails E) -> R {
+  checker = @checker else return work()
+  tasks.all(() => work(), () => checker.repeat(must_pass)).0
+}
+
+// Waits for the check that's under way.
+fn finish_checks(edit running: Launch) {
+  Checks.close()
+  while not Checks.has_ended() {
+    running.follow()
+    pause(look_interval)
+  }
 }
 
 fn warm_up(edit running: Launch, length: Duration) {

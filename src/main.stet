@@ -5,6 +5,7 @@ import sockets
 import system
 import tasks
 import ./baseline { Baseline, NoBaseline }
+import ./checker { BadCheck, Checker }
 import ./experiment { Experiment }
 import ./launch { Stack }
 import ./recording { Recording }
@@ -17,19 +18,26 @@ claim never uses ProcessControl except [launch.Launch.signal]
 
 type Wait = Duration where it > 0s, "has to be more than zero"
 type Runs = Int where it >= 2, "has to be at least 2, to show what differs between launches"
+type ShellLine = Text where not it.is_blank(), "can't be blank"
+
+const default_check_timeout = 1s
 
 // Launches a test stack, kills each of its processes in turn, and reports what recovers.
 data Options {
   command: cli.Setting,  // what starts the stack
   arguments: cli.Rest,
-  runs: Runs = 3,       // how many undisturbed runs to learn from
-  warmup: Wait = 2s,    // how long the stack needs to start
-  deadline: Wait = 5s,  // how long it has to get back to normal after a kill
-  settle: Wait = 2s,    // how long it then has to stay normal
-  log: cli.File?,       // append the stack's output to this file
-}
+  runs: Runs = 3,        // how many undisturbed runs to learn from
+  warmup: Wait = 2s,     // how long the stack needs to start
+  deadline: Wait = 5s,   // how long it has to get back to normal after a kill
+  settle: Wait = 2s,     // how long it then has to stay normal
+  log: cli.File?,        // append the stack's output to this file
+  check: ShellLine?,     // a line for sh -c that exits with 0 if the stack does its work
+  check_timeout: Wait?,  // how long a check may take, which is 1s by default
+} where check is not none or check_timeout is none, "--check-timeout needs a --check"
 
-Options is cli.Cli { command as "COMMAND", arguments as "ARGUMENT" }
+Options is cli.Cli {
+  command as "COMMAND", arguments as "ARGUMENT", check as "--check COMMAND"
+}
 
 fn run(options: Options) -> u8 {
   // It only reports success after a trial of each member, and a recovery in each.
@@ -44,7 +52,9 @@ fn run(options: Options) -> u8 {
   }
 
   allowance = Allowance { deadline: options.deadline, settle: options.settle }
-  plan = Experiment { stack, warmup: options.warmup, allowance }
+  timeout = options.check_timeout else default_check_timeout
+  check = options.check.map(line => Checker { line, timeout, log: stack.log })
+  plan = Experiment { stack, warmup: options.warmup, allowance, checker: check }
   normal = learn(plan, options.runs) catch NoBaseline(reason) {
     return io.report(2, "killwatch: {system.unquoted_line(reason.explanation())}")
   }
@@ -85,7 +95,11 @@ fn learn(plan: Experiment, run_count: Runs) -> Baseline {
   var runs = List<Recording>()
   for number in 1..=run_count {
     io.print_error("undisturbed run {number} of {run_count}")
-    runs.push(plan.undisturbed_run())
+    seen = plan.undisturbed_run() catch BadCheck(bad) {
+      fail NoBaseline.bad_check(number, bad.outcome)
+    }
+
+    runs.push(seen)
   }
 
   Baseline.from_looks(runs)

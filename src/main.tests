@@ -8,6 +8,10 @@ test "a wrong command line is refused before anything is launched" with scenario
       ("--runs 1 stack", "--runs: has to be at least 2"),
       ("--settle 0s stack", "--settle: has to be more than zero"),
       ("--deadline soon stack", "--deadline has to be a length of time"),
+      ("--check '' stack", "--check: can't be blank"),
+      ("--check ' \t' stack", "--check: can't be blank"),
+      ("--check-timeout 1s stack", "--check-timeout needs a --check"),
+      ("--check true --check-timeout 0s stack", "--check-timeout: has to be more than zero"),
     )
 
     refused = run_command(arguments)

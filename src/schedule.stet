@@ -1,0 +1,28 @@
+// The checks of one launch. One task runs them, while another looks at the stack and says when they
+// may stop.
+import ./checks { Check }
+
+pub shared port Checks = Schedule { add, finished, is_due, close, end, has_ended }
+
+type Stage = open | closed | ended
+
+pub type Schedule { checks: List<Check> = [], stage: Stage }
+
+pub fn Schedule.new(has_check: Bool) -> Schedule {
+  Schedule { stage: if has_check { :open } else { :ended } }
+}
+
+pub fn Schedule.add(edit self, take check: Check) { @checks.push(check) }
+pub fn Schedule.finished(self) -> List<Check> { @checks }
+
+// Whether another check is to be run.
+pub fn Schedule.is_due(self) -> Bool { @stage is :open }
+
+// Says that the watch is over.
+pub fn Schedule.close(edit self) {
+  if @stage is :open { @stage = :closed }
+}
+
+// Says that the last check is over.
+pub fn Schedule.end(edit self) { @stage = :ended }
+pub fn Schedule.has_ended(self) -> Bool { @stage is :ended }

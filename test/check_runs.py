@@ -1,0 +1,58 @@
+#!/usr/bin/env python3
+"""How real checks are run, and what's said of one that fails in an undisturbed run."""
+import os
+import signal
+import sys
+
+sys.dont_write_bytecode = True
+from harness import QUICK, Run, wait_until
+
+STACK = ["sleep", "310"]
+
+# It leaves a daemon in a session of its own, and one that ignores SIGTERM.
+ESCAPING = "(setsid sleep 311 &); (trap '' TERM; sleep 312 &)"
+
+
+def refusal(check, *options):
+    """Returns the message for a check that fails in an undisturbed run."""
+    run = Run(*QUICK, "--warmup", "100ms", "--check", check, *options, *STACK).finish(2)
+    message = run.err.splitlines()[-1]
+    assert run.out == "" and message.endswith("; the warm-up may be too short"), run.err
+    return message
+
+
+def stopped_in_a_check(number):
+    check = f"{ESCAPING}; sleep 313"
+    run = Run("--warmup", "100ms", "--check", check, "--check-timeout", "60s", *STACK)
+    wait_until(lambda: {"sleep 311", "sleep 312", "sleep 313"} <= set(run.marked()))
+    run.process.send_signal(number)
+    if number == signal.SIGKILL:
+        wait_until(lambda: run.marked() == [])
+    assert run.finish(-number).out == "" and "killwatch:" not in run.err, run.err
+
+
+assert "undisturbed run 1, the check ended with exit code 1;" in refusal("false")
+assert "was killed by signal 15;" in refusal(f"{ESCAPING}; kill 0")
+assert "timed out;" in refusal(f"{ESCAPING}; setsid sleep 313; exit 0")
+assert "timed out, and last wrote `y" in refusal("yes", "--check-timeout", "300ms")
+assert "timed out;" in refusal("exec > /dev/null 2>&1; kill -STOP $$", "--check-timeout", "300ms")
+
+# It has the tool's folder and environment, and no input.
+message = refusal('cat; test -n "$KILLWATCH_TEST" && pwd -P; echo; exit 3')
+assert f"exit code 3, and last wrote `{os.getcwd()}`" in message, message
+
+# More than a pipe holds, and then the other output. Both go to the log.
+message = refusal(r"seq 100000; printf 'no \033[2Jledger\r\n' >&2; exit 7", "--log", "both.log")
+assert "last wrote `no \ufffd[2Jledger`" in message, message
+numbers = "".join(f"{number}\n" for number in range(1, 100001))
+assert open("both.log", newline="").read() == numbers + "no \033[2Jledger\r\n"
+
+# One that's under way when the watch ends is waited for, and counts.
+assert "exit code 4;" in refusal("sleep 3; exit 4", "--check-timeout", "60s")
+
+# The stack adds a line at each launch, and the check fails in the second.
+STACK = ["sh", "-c", "echo >> launches; exec sleep 310"]
+assert "undisturbed run 2," in refusal("test $(wc -l < launches) = 1", "--warmup", "1s")
+
+for number in [signal.SIGINT, signal.SIGTERM, signal.SIGHUP, signal.SIGKILL]:
+    stopped_in_a_check(number)
