@@ -2,12 +2,12 @@
 import tasks
 import unix
 import ./baseline { Baseline }
-import ./checker { Checker }
+import ./checker { Checker, MissedTimeout }
 import ./launch { Launch, Stack }
 import ./lineage { ProcessId }
 import ./recording { Member, Recording, longest_gap, look_interval }
 import ./schedule { Checks, Schedule }
-import ./trial { Findings, Target, Trial }
+import ./trial { Findings, Obstacle, Target, Trial }
 import ./verdict { Allowance, Observation }
 
 // Undisturbed runs are watched for as long as trials are, so that the two can be compared.
@@ -28,19 +28,36 @@ pub fn Experiment.undisturbed_run(self) -> Recording {
 pub fn Experiment.run_trial(self, normal: Baseline, target: Target) -> Trial {
   claim if succeeds { result.target == target and Launch.start.calls.size == 1 }
   claim kill_when_normal.calls.size <= 1
-  claim before kill_when_normal(_, _, chosen, _) { chosen == target }
-  claim if succeeds and result.findings is not none { kill_when_normal returned some(_) }
-
-  outcome = @with_launch(running => {
-    (before, victim) =
-      kill_when_normal(edit running, normal, target, @allowance.watch()) else return none
-    @observe(edit running, normal, before, victim)
-  }) catch HeldUp(_) {
-    return Trial { target, findings: none, was_held_up: true }
+  claim before kill_when_normal(_, _, chosen, _, needs_check) {
+    chosen == target and needs_check == (@checker is not none)
   }
 
-  seen = outcome else return Trial { target, findings: none }
+  claim if succeeds and result.findings is not none { kill_when_normal returned _ }
+
+  seen = @disturbed_run(normal, target) catch e {
+    obstacle: Obstacle = match e {
+      Obstacle(met) => met
+      HeldUp(_) | MissedTimeout(_) => :held_up
+      else => fail e
+    }
+
+    return Trial { target, findings: none, obstacle }
+  }
+
   Trial { target, findings: Findings.new(normal, seen, @allowance) }
+}
+
+fn Experiment.disturbed_run(self, normal: Baseline, target: Target) -> Observation {
+  has_check = @checker is not none
+  with Checks = Schedule.new(has_check) {
+    @with_launch(running => @beside_checks(must_pass: false, () => {
+      (before, victim) =
+        kill_when_normal(edit running, normal, target, @allowance.watch(), has_check)
+      seen = @observe(edit running, normal, before, victim)
+      finish_checks(edit running)
+      seen
+    }))
+  }
 }
 
 // Watches from the kill to the end of the settling period, and for longer if that leaves a doubt.
@@ -57,14 +74,15 @@ fn Experiment.observe(
   Observation.from_looks(normal, watch.until(length, edit running), victim)
 }
 
-// Returns the last look before the kill, and who was killed. Returns none if there was no chance
-// within `patience`.
+// Returns the last look before the kill, and who was killed. Fails with an Obstacle if there was no
+// chance within `patience`.
 fn kill_when_normal(
   edit running: Launch,
   normal: Baseline,
   target: Target,
   patience: Duration,
-) -> (List<Member>, ProcessId)? {
+  needs_check: Bool,
+) -> (List<Member>, ProcessId) {
   // At most one member is killed, and only right after a look that found the stack normal.
   claim before Launch.signal(_, _, _) {
     Launch.signal never returned true and last Baseline.allows returned true
@@ -76,22 +94,31 @@ fn kill_when_normal(
       and scene.playing(target.role).get(target.place)?.id == id
   }
 
-  claim if succeeds and result is some((_, id)) { Launch.signal(_, id, :kill) returned true }
+  claim if succeeds and result is (_, id) { Launch.signal(_, id, :kill) returned true }
+
+  // And only while the latest finished check is one that passed.
+  claim before Launch.signal(_, _, _) {
+    not needs_check or (last Checks.latest returned some(check) and check.outcome.has_passed())
+  }
 
   give_up = Clock.monotonic() + patience
+  var obstacle = Obstacle.never_normal
   while Clock.monotonic() < give_up {
     members = running.look()
     scene = normal.roster.cast(Recording.new(uptime(), members).without_glimpses()).scenes[0]
-    if normal.allows(scene)
-        and scene.playing(target.role).get(target.place) is some(victim)
-        and running.signal(victim.id, :kill) {
-      return (members, victim.id)
+    if normal.allows(scene) and scene.playing(target.role).get(target.place) is some(victim) {
+      latest = Checks.latest()?.outcome
+      if needs_check and latest?.has_passed() != true {
+        obstacle = :no_passing_check(latest)
+      } else if running.signal(victim.id, :kill) {
+        return (members, victim.id)
+      }
     }
 
     pause(look_interval)
   }
 
-  none
+  fail obstacle
 }
 
 // A recording in progress. A victim can take a while to die, and is left out so that its

@@ -9,7 +9,7 @@ import ./losses { Loss }
 import ./recording { blink }
 import ./roles { Role, RoleId }
 import ./strangers { Overstay }
-import ./trial { Findings, Target, Trial }
+import ./trial { Findings, Obstacle, Target, Trial }
 import ./verdict { Lapse }
 
 const label_width = 36
@@ -74,7 +74,7 @@ pub fn results(normal: Baseline, trials: [Trial]) -> Text {
       story(normal, findings)
     } else {
       rows.push([killed, "not tested"])
-      [why_untested(trial)]
+      [why_untested(trial.obstacle)]
     }
 
     details.add("\nKilling {killed}:\n  {lines.join("\n  ")}\n")
@@ -85,12 +85,16 @@ pub fn results(normal: Baseline, trials: [Trial]) -> Text {
   "{unicode.format_table(rows, [])}{details}\n{summary}\n"
 }
 
-fn why_untested(trial: Trial) -> Text {
-  if trial.was_held_up {
-    return "there's no verdict, since this program was paused or held up"
+fn why_untested(obstacle: Obstacle) -> Text {
+  match obstacle {
+    :never_normal =>
+      "nothing was killed, since this launch never looked normal with that member present"
+    :no_passing_check(none) =>
+      "nothing was killed, since no check had finished when this launch looked normal"
+    :no_passing_check(some(outcome)) =>
+      "nothing was killed, since the latest check {outcome.description()}"
+    :held_up => "there's no verdict, since this program was paused or held up"
   }
-
-  "nothing was killed, since this launch never looked normal with that member present"
 }
 
 pub fn target_label(normal: Baseline, target: Target) -> Text {

@@ -2,7 +2,7 @@
 // may stop.
 import ./checks { Check }
 
-pub shared port Checks = Schedule { add, finished, is_due, close, end, has_ended }
+pub shared port Checks = Schedule { add, finished, latest, is_due, close, end, has_ended }
 
 type Stage = open | closed | ended
 
@@ -14,6 +14,8 @@ pub fn Schedule.new(has_check: Bool) -> Schedule {
 
 pub fn Schedule.add(edit self, take check: Check) { @checks.push(check) }
 pub fn Schedule.finished(self) -> List<Check> { @checks }
+
+pub fn Schedule.latest(self) -> Check? { @checks.last() }
 
 // Whether another check is to be run.
 pub fn Schedule.is_due(self) -> Bool { @stage is :open }

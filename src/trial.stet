@@ -1,5 +1,6 @@
 // Which members get a trial, and what a trial found.
 import ./baseline { Baseline }
+import ./checks { Outcome }
 import ./leftovers { Duplicate, StandIn, Stranding }
 import ./lineage { ProcessId }
 import ./losses { Loss }
@@ -21,9 +22,14 @@ pub data Findings {
   unfamiliar: Map<RoleId, Set<ProcessId>>,  // Those that were seen from the deadline on.
 }
 
-// `findings` is none if the launch never looked normal with its target present, so nothing was
-// killed, or if this program was held up while it watched.
-pub data Trial { target: Target, findings: Findings?, was_held_up: Bool = false }
+// Why a trial has no findings.
+pub type Obstacle =
+  | never_normal                // The launch never looked normal with its target present.
+  | no_passing_check(Outcome?)  // When it did, the latest check had failed, or none had finished.
+  | held_up                     // This program was held up while it watched.
+
+// `obstacle` only applies if `findings` is none.
+pub data Trial { target: Target, findings: Findings?, obstacle: Obstacle = :never_normal }
 
 // Returns one target for each member that the stack usually has.
 pub fn targets(normal: Baseline) -> List<Target> {

@@ -1,11 +1,11 @@
 #!/usr/bin/env python3
-"""How real checks are run, and what's said of one that fails in an undisturbed run."""
+"""How real checks are run, and what's said of one that fails before any kill."""
 import os
 import signal
 import sys
 
 sys.dont_write_bytecode = True
-from harness import QUICK, Run, wait_until
+from harness import QUICK, Run, table, wait_until
 
 STACK = ["sleep", "310"]
 
@@ -19,6 +19,19 @@ def refusal(check, *options):
     message = run.err.splitlines()[-1]
     assert run.out == "" and message.endswith("; the warm-up may be too short"), run.err
     return message
+
+
+def spared(in_trials, *options):
+    """Returns the report if the check passes in three launches, and then runs `in_trials`."""
+    with open("story", "w"):
+        pass
+    stack = "echo launched >> story; sleep 310 & trap 'echo stopped >> story; exit' TERM; wait"
+    check = f"test $(grep -c launched story) -le 3 || {{ {in_trials}; }}"
+    times = ["--warmup", "1s", "--deadline", "500ms", "--settle", "500ms"]
+    report = Run(*times, "--check", check, *options, "sh", "-c", stack).finish(2).out
+    assert [row[1] for row in table(report)] == ["not tested"] * 2, report
+    assert open("story").read() == "launched\nstopped\n" * 5
+    return report
 
 
 def stopped_in_a_check(number):
@@ -53,6 +66,10 @@ assert "exit code 4;" in refusal("sleep 3; exit 4", "--check-timeout", "60s")
 # The stack adds a line at each launch, and the check fails in the second.
 STACK = ["sh", "-c", "echo >> launches; exec sleep 310"]
 assert "undisturbed run 2," in refusal("test $(wc -l < launches) = 1", "--warmup", "1s")
+
+report = spared("echo no funds; exit 5")
+assert "the latest check ended with exit code 5, and last wrote `no funds`" in report, report
+assert "no check had finished" in spared("sleep 313", "--check-timeout", "1h")
 
 for number in [signal.SIGINT, signal.SIGTERM, signal.SIGHUP, signal.SIGKILL]:
     stopped_in_a_check(number)
