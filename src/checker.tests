@@ -50,7 +50,11 @@ test "one that's interrupted is killed, and has no outcome" {
 }
 
 // When each check began and ended, in milliseconds, if the watch lasts for `length`.
-fn times_of(check_time: Duration, length: Duration) -> List<(Int, Int)> {
+fn times_of(
+  check_time: Duration,
+  length: Duration,
+  deadline: Duration? = none,
+) -> List<(Int, Int)> {
   sim.set_max_delay(0ms)
   Exec.register("sh", Script { steps: [:sleep(check_time)] })
   start = Clock.monotonic()
@@ -59,7 +63,7 @@ fn times_of(check_time: Duration, length: Duration) -> List<(Int, Int)> {
       () => pay.repeat(must_pass: true),
       () => {
         _ = tasks.sleep(length)
-        Checks.close()
+        Checks.close(deadline.map(time => start + time))
       },
     )
 
@@ -73,6 +77,12 @@ test "checks run one at a time, 100 ms apart, until the watch ends" {
 
 test "one that's under way then is waited for" {
   expect times_of(400ms, 600ms) == [(0, 400), (500, 900)]
+}
+
+test "one more is run if none began at the deadline or after" {
+  expect times_of(400ms, 600ms, deadline: 500ms) == [(0, 400), (500, 900)]
+  expect times_of(400ms, 600ms, deadline: 501ms) == [(0, 400), (500, 900), (1000, 1400)]
+  expect times_of(400ms, 450ms, deadline: 1ms) == [(0, 400), (500, 900)]
 }
 
 test "where they must pass, the first that fails ends them" with Checks = Schedule.new(true) {

@@ -3,6 +3,7 @@ import tasks
 import unix
 import ./baseline { Baseline }
 import ./checker { Checker, MissedTimeout }
+import ./checks { Sample }
 import ./launch { Launch, Stack }
 import ./lineage { ProcessId }
 import ./recording { Member, Recording, longest_gap, look_interval }
@@ -18,7 +19,7 @@ pub fn Experiment.undisturbed_run(self) -> Recording {
     @with_launch(running => @beside_checks(must_pass: true, () => {
       var watch = Watch.new(running.look(), victim: none)
       seen = watch.until(@allowance.watch(), edit running)
-      finish_checks(edit running)
+      finish_checks(edit running, last_from: none)
       seen
     }))
   }
@@ -34,7 +35,15 @@ pub fn Experiment.run_trial(self, normal: Baseline, target: Target) -> Trial {
 
   claim if succeeds and result.findings is not none { kill_when_normal returned _ }
 
-  seen = @disturbed_run(normal, target) catch e {
+  // With a check, there's no recovery unless the checks show that the stack works.
+  claim if succeeds
+      and @checker is not none
+      and result.findings is some(found)
+      and found.verdict is :recovered(_) {
+    found.samples is some(all) and checks.show_work_after(all, @allowance.deadline)
+  }
+
+  (seen, samples) = @disturbed_run(normal, target) catch e {
     obstacle: Obstacle = match e {
       Obstacle(met) => met
       HeldUp(_) | MissedTimeout(_) => :held_up
@@ -44,18 +53,19 @@ pub fn Experiment.run_trial(self, normal: Baseline, target: Target) -> Trial {
     return Trial { target, findings: none, obstacle }
   }
 
-  Trial { target, findings: Findings.new(normal, seen, @allowance) }
+  Trial { target, findings: Findings.new(normal, seen, @allowance, @checker.map(_ => samples)) }
 }
 
-fn Experiment.disturbed_run(self, normal: Baseline, target: Target) -> Observation {
+fn Experiment.disturbed_run(self, normal: Baseline, target: Target) -> (Observation, List<Sample>) {
   has_check = @checker is not none
   with Checks = Schedule.new(has_check) {
     @with_launch(running => @beside_checks(must_pass: false, () => {
       (before, victim) =
         kill_when_normal(edit running, normal, target, @allowance.watch(), has_check)
+      killed_at = Clock.monotonic()
       seen = @observe(edit running, normal, before, victim)
-      finish_checks(edit running)
-      seen
+      finish_checks(edit running, last_from: killed_at + @allowance.deadline)
+      (seen, checks.since(killed_at, Checks.finished()))
     }))
   }
 }
@@ -166,9 +176,9 @@ fn Experiment.beside_checks<R: Owned, E>(self, must_pass: Bool, work: fn() -> R 
   tasks.all(() => work(), () => checker.repeat(must_pass)).0
 }
 
-// Waits for the check that's under way.
-fn finish_checks(edit running: Launch) {
-  Checks.close()
+// Waits for the check that's under way, and for one more if none has begun at `last_from` or after.
+fn finish_checks(edit running: Launch, last_from: MonotonicTime?) {
+  Checks.close(last_from)
   while not Checks.has_ended() {
     running.follow()
     pause(look_interval)

@@ -4,7 +4,7 @@ import ./checks { Check }
 
 pub shared port Checks = Schedule { add, finished, latest, is_due, close, end, has_ended }
 
-type Stage = open | closed | ended
+type Stage = open | closed(last_from: MonotonicTime?) | ended
 
 pub type Schedule { checks: List<Check> = [], stage: Stage }
 
@@ -18,11 +18,17 @@ pub fn Schedule.finished(self) -> List<Check> { @checks }
 pub fn Schedule.latest(self) -> Check? { @checks.last() }
 
 // Whether another check is to be run.
-pub fn Schedule.is_due(self) -> Bool { @stage is :open }
+pub fn Schedule.is_due(self) -> Bool {
+  match @stage {
+    :open => true
+    :closed(some(time)) => not (@checks.last() is some(check) and check.began >= time)
+    :closed(none) | :ended => false
+  }
+}
 
-// Says that the watch is over.
-pub fn Schedule.close(edit self) {
-  if @stage is :open { @stage = :closed }
+// Says that the watch is over. If no check has begun at `last_from` or after, one more is due.
+pub fn Schedule.close(edit self, last_from: MonotonicTime?) {
+  if @stage is :open { @stage = :closed(last_from) }
 }
 
 // Says that the last check is over.

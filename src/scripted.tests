@@ -1,5 +1,6 @@
 // Builds recordings from short descriptions, for the tests of other modules.
 import ./baseline { Baseline }
+import ./checks { Outcome, Sample }
 import ./lineage { ProcessId }
 import ./recording { Member, PipeEnd, PipeId, Recording, look_interval }
 import ./trial { Findings }
@@ -127,10 +128,21 @@ pub fn baseline_beside(runs: [List<Life>]) -> Baseline {
 }
 
 // What's found if the ledger is killed and is back at 20 ms, while these do as they do.
-pub fn ledger_trial(normal: Baseline, others: [Life]) -> Findings {
+pub fn ledger_trial(normal: Baseline, others: [Life], samples: List<Sample>? = none) -> Findings {
   var lives = supervised([life(4, "ledger", 20ms, parent: 2)][..] + others)
   lives[1].until = 1ms
-  Findings.new(normal, Observation.from_looks(normal, watched(lives), lives[1].member.id), brisk)
+  seen = Observation.from_looks(normal, watched(lives), lives[1].member.id)
+  Findings.new(normal, seen, brisk, samples)
+}
+
+// A trial's checks, which take 30 ms each. Those that end from `from` to `until` are refused.
+pub fn payments(from: Duration = 0s, until: Duration = 0s) -> List<Sample> {
+  List.filled_by(30, number => {
+    (began, ended) = (100ms + 130ms * number, 130ms + 130ms * number)
+    refusal = Outcome { ending: :exited(7), last_line: "ledger unreachable" }
+    outcome = if from <= ended <= until { refusal } else { Outcome { ending: :exited(0) } }
+    Sample { began, ended, outcome }
+  })
 }
 
 // The same life, with no command line for its first `start` and its last `end`.

@@ -1,6 +1,6 @@
 // Which members get a trial, and what a trial found.
 import ./baseline { Baseline }
-import ./checks { Outcome }
+import ./checks { Outcome, Sample }
 import ./leftovers { Duplicate, StandIn, Stranding }
 import ./lineage { ProcessId }
 import ./losses { Loss }
@@ -20,6 +20,7 @@ pub data Findings {
   stand_ins: List<StandIn>,
   stranded: Map<Stranding, Set<ProcessId>>,
   unfamiliar: Map<RoleId, Set<ProcessId>>,  // Those that were seen from the deadline on.
+  samples: List<Sample>?,                   // This is none if there's no check.
 }
 
 // Why a trial has no findings.
@@ -62,24 +63,44 @@ pub fn targets(normal: Baseline) -> List<Target> {
   all
 }
 
-pub fn Findings.new(normal: Baseline, seen: Observation, allowance: Allowance) -> Findings {
-  claim result.verdict == verdict.judge(normal, seen, allowance)
+pub fn Findings.new(
+  normal: Baseline,
+  seen: Observation,
+  allowance: Allowance,
+  take samples: List<Sample>? = none,
+) -> Findings {
+  claim result.samples == old samples
+  claim result.verdict
+    == if result.samples is some(all) {
+      checks.judge(verdict.judge(normal, seen, allowance), all, allowance.deadline)
+    } else {
+      verdict.judge(normal, seen, allowance)
+    }
 
+  processes = verdict.judge(normal, seen, allowance)
   lost = losses.find(normal, seen)
   unfamiliar = strangers.only(normal, seen.roles, seen.scenes)
   Findings {
     roles: seen.roles,
-    verdict: verdict.judge(normal, seen, allowance),
+    verdict: if samples is some(all) {
+      checks.judge(processes, all, allowance.deadline)
+    } else {
+      processes
+    },
     losses: lost,
     duplicates: leftovers.duplicates(normal, seen),
     stand_ins: leftovers.stand_ins(seen),
     stranded: leftovers.stranded(normal, seen, lost, allowance.settle),
     unfamiliar: strangers.seen_from(unfamiliar, allowance.deadline),
+    samples,
   }
 }
 
 pub fn Trial.has_recovered(self) -> Bool { @findings?.verdict is some(:recovered(_)) }
-pub fn Trial.has_failed(self) -> Bool { @findings?.verdict is some(:not_recovered(_)) }
+
+pub fn Trial.has_failed(self) -> Bool {
+  @findings?.verdict is some(:not_recovered(_) | :not_working(_))
+}
 
 // 0 if the stack repaired itself every time, 1 if it didn't, and 2 if the evidence is incomplete.
 pub fn exit_code(trials: [Trial]) -> u8 {

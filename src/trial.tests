@@ -1,4 +1,4 @@
-import ./scripted { baseline_of, life, observed, relay }
+import ./scripted { baseline_beside, baseline_of, ledger_trial, life, observed, payments, relay }
 
 test "each steady member and each usual worker gets a turn, but a rare process doesn't" {
   steady = [life(2, "boss"), life(3, "api"), life(4, "api"), life(5, "cron", 2s, 2500ms)]
@@ -19,4 +19,9 @@ test "a failure outweighs a trial that couldn't be made" {
   }
 
   expect exit_code([untested]) == 2 and exit_code([untested, failed]) == 1
+}
+
+test "a trial that only the checks failed is a failure" {
+  findings = ledger_trial(baseline_beside([[], []]), [], payments(until: 1h))
+  expect exit_code([Trial { target: Target { role: 1, place: 0 }, findings }]) == 1
 }

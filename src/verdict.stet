@@ -22,7 +22,10 @@ pub data Lapse { feature: Feature, final_count: Int, settled_at: Duration? }
 
 pub data Faults { lapses: List<Lapse>, overstay: Overstay? = none }
 
-pub type Verdict = recovered(after: Duration) | not_recovered(Faults)
+pub type Verdict =
+  | recovered(after: Duration)
+  | not_recovered(Faults)
+  | not_working(normal_at: Duration)  // The processes recovered, and only the checks failed.
 
 // What a trial saw. The first scene is from just before the kill, and times count from the kill.
 pub type Observation {
@@ -111,6 +114,7 @@ pub fn judge(normal: Baseline, seen: Observation, allowance: Allowance) -> Verdi
   ) == if result is :not_recovered(faults) { faults.overstay is none }
 
   // A failure always comes with a reason.
+  claim result is not :not_working(_)
   claim if result is :not_recovered(faults) {
     faults.lapses.size > 0 or faults.overstay is not none
   }
