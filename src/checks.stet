@@ -46,6 +46,10 @@ pub fn since(kill: MonotonicTime, checks: [Check]) -> List<Sample> {
   })
 }
 
+pub fn failures(samples: [Sample]) -> List<Sample> {
+  samples.filter(sample => not sample.outcome.has_passed())
+}
+
 // Returns the end of the first passing check after the last failed one. That's 0s if none failed,
 // and none if the last of all did.
 pub fn working_from(samples: [Sample]) -> Duration? {

@@ -14,8 +14,10 @@ import ./verdict { Allowance, Observation }
 // Undisturbed runs are watched for as long as trials are, so that the two can be compared.
 pub data Experiment { stack: Stack, warmup: Duration, allowance: Allowance, checker: Checker? }
 
+pub fn Experiment.has_check(self) -> Bool { @checker is not none }
+
 pub fn Experiment.undisturbed_run(self) -> Recording {
-  with Checks = Schedule.new(has_check: @checker is not none) {
+  with Checks = Schedule.new(@has_check()) {
     @with_launch(running => @beside_checks(must_pass: true, () => {
       var watch = Watch.new(running.look(), victim: none)
       seen = watch.until(@allowance.watch(), edit running)
@@ -30,14 +32,14 @@ pub fn Experiment.run_trial(self, normal: Baseline, target: Target) -> Trial {
   claim if succeeds { result.target == target and Launch.start.calls.size == 1 }
   claim kill_when_normal.calls.size <= 1
   claim before kill_when_normal(_, _, chosen, _, needs_check) {
-    chosen == target and needs_check == (@checker is not none)
+    chosen == target and needs_check == (@has_check())
   }
 
   claim if succeeds and result.findings is not none { kill_when_normal returned _ }
 
   // With a check, there's no recovery unless the checks show that the stack works.
   claim if succeeds
-      and @checker is not none
+      and @has_check()
       and result.findings is some(found)
       and found.verdict is :recovered(_) {
     found.samples is some(all) and checks.show_work_after(all, @allowance.deadline)
@@ -57,11 +59,10 @@ pub fn Experiment.run_trial(self, normal: Baseline, target: Target) -> Trial {
 }
 
 fn Experiment.disturbed_run(self, normal: Baseline, target: Target) -> (Observation, List<Sample>) {
-  has_check = @checker is not none
-  with Checks = Schedule.new(has_check) {
+  with Checks = Schedule.new(@has_check()) {
     @with_launch(running => @beside_checks(must_pass: false, () => {
       (before, victim) =
-        kill_when_normal(edit running, normal, target, @allowance.watch(), has_check)
+        kill_when_normal(edit running, normal, target, @allowance.watch(), @has_check())
       killed_at = Clock.monotonic()
       seen = @observe(edit running, normal, before, victim)
       finish_checks(edit running, last_from: killed_at + @allowance.deadline)

@@ -61,7 +61,7 @@ fn run(options: Options) -> u8 {
 
   io.write_stdout(report.normal_state(normal))
   trials = run_trials(plan, normal)
-  io.write_stdout("\n" + report.results(normal, trials))
+  io.write_stdout("\n" + report.results(normal, trials, plan.has_check()))
   trial.exit_code(trials)
 }
 
@@ -79,7 +79,8 @@ fn run_trials(plan: Experiment, normal: Baseline) -> List<Trial> {
       // The trials so far may have taken hours.
       if at > 0 {
         stopped = "The run was stopped after {at} of its {targets.size} trials.\n"
-        as_cleanup(() => io.write_stdout("\n{report.results(normal, trials)}{stopped}"))
+        results = report.results(normal, trials, plan.has_check())
+        as_cleanup(() => io.write_stdout("\n{results}{stopped}"))
       }
 
       fail e

@@ -3,6 +3,7 @@ import printf
 import unicode
 import ./baseline { Baseline }
 import ./census { Feature, Measure }
+import ./checks { Sample }
 import ./habit { Habit }
 import ./leftovers { Duplicate, Stranding }
 import ./losses { Loss }
@@ -60,12 +61,13 @@ fn link_table(normal: Baseline, roles: [Role]) -> Text {
 }
 
 // A row for each trial, then what happened in each, and a summary.
-pub fn results(normal: Baseline, trials: [Trial]) -> Text {
+pub fn results(normal: Baseline, trials: [Trial], has_check: Bool = false) -> Text {
   if trials.is_empty() {
     return "No member stays long enough, or often enough, to be killed.\n"
   }
 
   var rows: List<List<Text>> = [["KILLED", "RECOVERY", "KNOCK-ON", "DUPLICATES", "STRANDED"]]
+  if has_check { rows[0].push("BAD-CHECKS") }
   var details = ""
   for trial in trials {
     killed = target_label(normal, trial.target)
@@ -104,12 +106,15 @@ pub fn target_label(normal: Baseline, target: Target) -> Text {
 }
 
 fn cells(findings: Findings) -> List<Text> {
-  [
+  var row: List<Text> = [
     if findings.verdict is :recovered(after) { seconds(after) } else { "FAILED" },
     "{findings.losses.sum(loss => loss.casualties)}",
     "{findings.duplicates.sum(duplicate => duplicate.extra)}",
     "{Set.of(findings.stranded.values().flat_map(ids => ids.keys())).size}",
   ]
+
+  if findings.samples is some(samples) { row.push("{checks.failures(samples).size}") }
+  row
 }
 
 fn story(normal: Baseline, findings: Findings) -> List<Text> {
@@ -128,7 +133,27 @@ fn story(normal: Baseline, findings: Findings) -> List<Text> {
     if faults.overstay is some(overstay) { lines.push(overstay_line(overstay)) }
   }
 
+  if findings.samples is some(samples) { lines.append(check_lines(samples)) }
+  if findings.verdict is :not_working(normal_at) {
+    lines.push("only the checks failed: the processes were back to normal at {seconds(normal_at)}")
+  }
+
   lines
+}
+
+fn check_lines(samples: [Sample]) -> List<Text> {
+  bad = checks.failures(samples)
+  (some(first), some(last)) = (bad.first(), bad.last()) else return []
+  times = "the first ended at {seconds(first.ended)} and the last at {seconds(last.ended)}"
+  [
+    "bad checks: {bad.size} of {samples.size}; {times}",
+    "the last bad check {last.outcome.description()}",
+    if checks.working_from(samples) is some(time) {
+      "the stack worked again at {seconds(time)}"
+    } else {
+      "the stack never worked again"
+    },
+  ]
 }
 
 fn loss_line(roles: [Role], loss: Loss) -> Text {

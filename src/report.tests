@@ -1,5 +1,6 @@
+import ./checks { Outcome }
 import ./scripted {
-  Life, baseline_beside, baseline_of, ledger_trial, life, observed, recorded, relay,
+  Life, baseline_beside, baseline_of, ledger_trial, life, observed, payments, recorded, relay,
 }
 import ./verdict { Allowance }
 
@@ -164,6 +165,58 @@ test "they don't name a routine job, a helper, or what was over by the deadline"
   expect details(routine, routine) == []
   expect details(relay(100, "probe", 300ms, 30ms), relay(100, "probe", 300ms, 120ms, 100ms)) == []
   expect details([], relay(100, "reconnect", 500ms, 200ms, from: 20ms, until: 1500ms)) == []
+}
+
+test "with a check, the results count the bad ones, and say when the stack worked again" {
+  usual = baseline_beside([[], []])
+  target = Target { role: 1, place: 0 }
+  double = [life(5, "ledger", 20ms, parent: 2)]
+  trials = [
+    Trial { target, findings: ledger_trial(usual, [], payments()) },
+    Trial { target, findings: ledger_trial(usual, [], payments(until: 1s)) },
+    Trial { target, findings: ledger_trial(usual, [], payments(2800ms, 3200ms)) },
+    Trial { target, findings: ledger_trial(usual, double, payments(until: 1h)) },
+    Trial { target, findings: none, obstacle: :no_passing_check(Outcome { ending: :timed_out }) },
+  ]
+
+  expect results(usual, trials, has_check: true) == """
+    KILLED      RECOVERY    KNOCK-ON  DUPLICATES  STRANDED  BAD-CHECKS
+    [2] ledger  0.02s       0         0           0         0
+    [2] ledger  1.04s       0         0           0         7
+    [2] ledger  FAILED      0         0           0         3
+    [2] ledger  FAILED      0         1           0         30
+    [2] ledger  not tested
+
+    Killing [2] ledger:
+      killed: [2] ledger, back at 0.02s
+
+    Killing [2] ledger:
+      killed: [2] ledger, back at 0.02s
+      bad checks: 7 of 30; the first ended at 0.13s and the last at 0.91s
+      the last bad check ended with exit code 7, and last wrote `ledger unreachable`
+      the stack worked again at 1.04s
+
+    Killing [2] ledger:
+      killed: [2] ledger, back at 0.02s
+      bad checks: 3 of 30; the first ended at 2.86s and the last at 3.12s
+      the last bad check ended with exit code 7, and last wrote `ledger unreachable`
+      the stack worked again at 3.25s
+      only the checks failed: the processes were back to normal at 0.02s
+
+    Killing [2] ledger:
+      killed: [2] ledger, back at 0.02s
+      duplicated: 1 extra of [2] ledger, 1 still there at the end
+      not normal: [2] ledger, 2 at the end and usually 1
+      bad checks: 30 of 30; the first ended at 0.13s and the last at 3.90s
+      the last bad check ended with exit code 7, and last wrote `ledger unreachable`
+      the stack never worked again
+
+    Killing [2] ledger:
+      nothing was killed, since the latest check timed out
+
+    The stack recovered in 2 of 5 trials.
+
+    """
 }
 
 test "a label is short, and safe to print" {
