@@ -69,10 +69,12 @@ fn Checker.run(self) -> Check {
 
   is_late = Clock.monotonic() > due + glimpse
   ending = ending_of(Exec.has_ended(child), exec.stop(child, :kill, 0s))
-  ended = Clock.monotonic()
   if tasks.is_canceled() { fail Interrupted {} }
   output.drain()
   if is_late and ending is :exited(0) { fail MissedTimeout {} }
+
+  // Nothing may wait between this time and `Checks.add`, or a kill could overlook a failed check.
+  ended = Clock.monotonic()
   Check { began, ended, outcome: Outcome { ending, last_line: output.last_line.text() } }
 }
 

@@ -1,4 +1,5 @@
 // Runs the stack, either undisturbed or with one kill, and records it.
+import cores
 import tasks
 import unix
 import ./baseline { Baseline }
@@ -80,9 +81,14 @@ fn Experiment.observe(
   victim: ProcessId,
 ) -> Observation {
   var watch = Watch.new(before, victim)
-  seen = Observation.from_looks(normal, watch.until(@allowance.watch(), edit running), victim)
+  seen = interpret(normal, watch.until(@allowance.watch(), edit running), victim)
   length = verdict.overtime(normal, seen, @allowance) else return seen
-  Observation.from_looks(normal, watch.until(length, edit running), victim)
+  interpret(normal, watch.until(length, edit running), victim)
+}
+
+// This can take seconds after a long watch of a large stack, and a check still has to be timed.
+fn interpret(normal: Baseline, run: Recording, victim: ProcessId) -> Observation {
+  cores.compute(() => Observation.from_looks(normal, run, victim)) else fail Interrupted {}
 }
 
 // Returns the last look before the kill, and who was killed. Fails with an Obstacle if there was no

@@ -24,9 +24,9 @@ signal.pause()
 """)
 
 
-def pause(run):
+def pause(run, seconds=3):
     run.process.send_signal(signal.SIGSTOP)
-    time.sleep(3)
+    time.sleep(seconds)
     run.process.send_signal(signal.SIGCONT)
 
 
@@ -51,5 +51,16 @@ def paused_in_an_undisturbed_run():
     assert "was paused" in run.finish(2).err, run.err
 
 
+def paused_past_a_timeout():
+    # The check is too slow, but it exits with 0 before the program can see that.
+    check = ["--check", "sleep 1.3", "--check-timeout", "1s"]
+    run = Run("--warmup", "10ms", *check, "sleep", "308")
+    wait_until(lambda: "sleep 1.3" in run.marked())
+    time.sleep(0.1)
+    pause(run, 1.5)
+    assert "was paused" in run.finish(2).err, run.err
+
+
 paused_in_a_trial()
+paused_past_a_timeout()
 paused_in_an_undisturbed_run()
