@@ -4,9 +4,13 @@ import exec
 import file_details
 import net
 import tasks
+import unix
 import ./checks { Check, Ending, Outcome }
 import ./experiment { Interrupted }
 import ./last_line { LastLine }
+import ./launch
+import ./lineage { ProcessId }
+import ./procfs
 import ./recording { glimpse }
 import ./schedule { Checks }
 
@@ -62,13 +66,16 @@ fn Checker.run(self) -> Check {
   due = Clock.monotonic() + @timeout
   pipe = Exec.stream(child, :output) else panic("the output is a pipe")
   var output = Output { pipe, log: @log }
-  tasks.limit_waits(@timeout, () => output.relay_until_end(child)) catch e {
-    _ = exec.stop(child, :kill, 0s)
+  {
+    Checks.track(keeper_of(child))
+    tasks.limit_waits(due - Clock.monotonic(), () => output.relay_until_end(child))
+  } catch e {
+    _ = stop(child)
     fail e
   }
 
   is_late = Clock.monotonic() > due + glimpse
-  ending = ending_of(Exec.has_ended(child), exec.stop(child, :kill, 0s))
+  ending = stop(child)
   if tasks.is_canceled() { fail Interrupted {} }
   output.drain()
   if is_late and ending is :exited(0) { fail MissedTimeout {} }
@@ -76,6 +83,25 @@ fn Checker.run(self) -> Check {
   // Nothing may wait between this time and `Checks.add`, or a kill could overlook a failed check.
   ended = Clock.monotonic()
   Check { began, ended, outcome: Outcome { ending, last_line: output.last_line.text() } }
+}
+
+// Returns none if the shell has already gone.
+fn keeper_of(child: exec.Child) -> ProcessId? {
+  shell = try procfs.status_of(Exec.pid(child))
+  keeper = (try procfs.status_of(shell.entry.parent_pid)).entry
+  if keeper.parent_pid == Process.pid() { keeper.id } else { none }
+}
+
+// Kills what's left of a check, and returns how its shell ended.
+fn stop(take child: exec.Child) -> Ending {
+  ending = ending_of(Exec.has_ended(child), exec.stop(child, :kill, 0s))
+
+  // This is also what's seen if the keeper itself was killed.
+  if ending is :killed(9) and Checks.tracked() is some(lineage) {
+    launch.kill_rest_of(child, lineage)
+  }
+
+  ending
 }
 
 // A shell may have exited in time, though the keeper was still killing what it left.

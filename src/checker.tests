@@ -6,6 +6,7 @@ import ./schedule { Schedule }
 
 with Exec, Scripts = FakeExec.new(), Net = FakeStreams.new()
 with Fs, Disk, FileInfo, FileControl = FakeDisk.new()
+with Checks = Schedule.new(has_check: true)
 
 const pay = Checker { line: "pay --test", timeout: 1s, log: none }
 
@@ -58,17 +59,15 @@ fn times_of(
   sim.set_max_delay(0ms)
   Exec.register("sh", Script { steps: [:sleep(check_time)] })
   start = Clock.monotonic()
-  with Checks = Schedule.new(has_check: true) {
-    _ = tasks.all(
-      () => pay.repeat(must_pass: true),
-      () => {
-        _ = tasks.sleep(length)
-        Checks.close(deadline.map(time => start + time))
-      },
-    )
+  _ = tasks.all(
+    () => pay.repeat(must_pass: true),
+    () => {
+      _ = tasks.sleep(length)
+      Checks.close(deadline.map(time => start + time))
+    },
+  )
 
-    Checks.finished().map(check => ((check.began - start).ms(), (check.ended - start).ms()))
-  }
+  Checks.finished().map(check => ((check.began - start).ms(), (check.ended - start).ms()))
 }
 
 test "checks run one at a time, 100 ms apart, until the watch ends" {
@@ -80,12 +79,11 @@ test "one that's under way then is waited for" {
 }
 
 test "one more is run if none began at the deadline or after" {
-  expect times_of(400ms, 600ms, deadline: 500ms) == [(0, 400), (500, 900)]
-  expect times_of(400ms, 600ms, deadline: 501ms) == [(0, 400), (500, 900), (1000, 1400)]
-  expect times_of(400ms, 450ms, deadline: 1ms) == [(0, 400), (500, 900)]
+  (length, deadline, count) = each((600ms, 500ms, 2), (600ms, 501ms, 3), (450ms, 1ms, 2))
+  expect times_of(400ms, length, deadline) == [(0, 400), (500, 900), (1000, 1400)][..count]
 }
 
-test "where they must pass, the first that fails ends them" with Checks = Schedule.new(true) {
+test "where they must pass, the first that fails ends them" {
   Exec.register_once("sh", Script {})
   Exec.register("sh", Script { code: 1 })
   expect pay.repeat(must_pass: true) fails BadCheck { outcome: Outcome { ending: :exited(1), .. } }

@@ -1,4 +1,4 @@
-// One running copy of the stack. No other module starts or signals any of its processes.
+// One running copy of the stack. No other module starts it, or signals a process by its pid.
 import exec
 import system
 import tasks
@@ -6,6 +6,7 @@ import unix
 import ./lineage { Lineage, ProcessId }
 import ./procfs
 import ./recording { Member, PipeEnd, look_interval }
+import ./schedule { Checks }
 
 // How long the stack gets to remove its sockets and pid files after SIGTERM.
 pub const shutdown_grace = 2s
@@ -67,7 +68,9 @@ fn own_children() -> List<ProcessId> {
 
 // Notes who has joined the launch, without the cost of a look.
 pub fn Launch.follow(edit self) {
-  @lineage.update(procfs.statuses().map(status => status.entry))
+  entries = procfs.statuses().map(status => status.entry)
+  @lineage.update(entries)
+  Checks.follow(entries)
 }
 
 // Returns the living members, oldest first, with parents before their children.
@@ -76,6 +79,7 @@ pub fn Launch.look(edit self) -> List<Member> {
   by_id = Map.of(statuses, status => (status.entry.id, status))
   entries = statuses.map(status => status.entry)
   @lineage.update(entries)
+  Checks.follow(entries)
 
   // The youngest are read first, since they're the likeliest to be gone by the end of a long look.
   youngest_first = @lineage.members(entries).reversed()
@@ -122,8 +126,17 @@ pub fn Launch.stop(edit self) {
   for member in @look() { _ = @signal(member.id, :term) }
   _ = tasks.limit_waits(shutdown_grace, () => exec.wait_for_end(@child))
   _ = exec.stop(@child, :kill, 0s)
+  @kill_rest()
+}
 
-  // There can be some left if the keeper itself was killed. The next launch mustn't meet them.
+// Does for a check what `stop` does last for the stack.
+pub fn kill_rest_of(take child: exec.Child, take lineage: Lineage) {
+  var check = Launch { child, lineage }
+  as_cleanup(() => check.kill_rest())
+}
+
+// There can be some left if the keeper itself was killed. The next launch mustn't meet them.
+fn Launch.kill_rest(edit self) {
   give_up = Clock.monotonic() + 10s
   loop {
     left = @look()

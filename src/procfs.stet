@@ -81,15 +81,11 @@ fn numbers_in(folder: Path) -> List<Int> {
 }
 
 // Returns every process that this user may see, zombies included.
-pub fn statuses() -> List<Status> {
-  var found = List<Status>()
-  for pid in numbers_in("/proc") {
-    line = (read_if_there("/proc/{pid}/stat") catch io.Error { reason: :denied, .. } { none })
-      else continue
-    found.push(parse_status(line) else fail Unreadable { path: "/proc/{pid}/stat" })
-  }
+pub fn statuses() -> List<Status> { numbers_in("/proc").filter_map(pid => status_of(pid)) }
 
-  found
+pub fn status_of(pid: Int) -> Status? {
+  line = try (read_if_there("/proc/{pid}/stat") catch io.Error { reason: :denied, .. } { none })
+  parse_status(line) else fail Unreadable { path: "/proc/{pid}/stat" }
 }
 
 // Returns none if the process is dead, even if its parent hasn't collected it yet.

@@ -1,12 +1,25 @@
 // The checks of one launch. One task runs them, while another looks at the stack and says when they
 // may stop.
 import ./checks { Check }
+import ./lineage { Entry, Lineage, ProcessId }
 
-pub shared port Checks = Schedule { add, finished, latest, is_due, close, end, has_ended }
+pub shared port Checks = Schedule {
+  add,
+  finished,
+  latest,
+  is_due,
+  close,
+  end,
+  has_ended,
+  track,
+  follow,
+  tracked,
+}
 
 type Stage = open | closed(last_from: MonotonicTime?) | ended
 
-pub type Schedule { checks: List<Check> = [], stage: Stage }
+// `lineage` has the latest check's processes, in case its keeper is killed.
+pub type Schedule { checks: List<Check> = [], stage: Stage, lineage: Lineage? = none }
 
 pub fn Schedule.new(has_check: Bool) -> Schedule {
   Schedule { stage: if has_check { :open } else { :ended } }
@@ -34,3 +47,14 @@ pub fn Schedule.close(edit self, last_from: MonotonicTime?) {
 // Says that the last check is over.
 pub fn Schedule.end(edit self) { @stage = :ended }
 pub fn Schedule.has_ended(self) -> Bool { @stage is :ended }
+
+pub fn Schedule.track(edit self, keeper: ProcessId?) {
+  @lineage = keeper.map(id => Lineage.new(id))
+}
+
+pub fn Schedule.tracked(self) -> Lineage? { @lineage }
+
+// The looks pass on their snapshots, so that a check doesn't have to read all of /proc too.
+pub fn Schedule.follow(edit self, processes: [Entry]) {
+  if edit @lineage is some(known) { known.update(processes) }
+}

@@ -46,6 +46,8 @@ def stopped_in_a_check(number):
 
 assert "undisturbed run 1, the check ended with exit code 1;" in refusal("false")
 assert "was killed by signal 15;" in refusal(f"{ESCAPING}; kill 0")
+kills_keeper = "setsid sleep 311 & sleep 313 & sleep 1; kill -9 $PPID; wait"
+assert "was killed by signal 9;" in refusal(kills_keeper, "--check-timeout", "60s")
 assert "timed out;" in refusal(f"{ESCAPING}; setsid sleep 313; exit 0")
 assert "timed out, and last wrote `y" in refusal("yes", "--check-timeout", "300ms")
 assert "timed out;" in refusal("exec > /dev/null 2>&1; kill -STOP $$", "--check-timeout", "300ms")
