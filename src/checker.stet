@@ -2,6 +2,7 @@
 // it starts descends from the launch or can be taken for a member.
 import exec
 import file_details
+import io
 import net
 import tasks
 import unix
@@ -138,5 +139,15 @@ fn Output.drain(edit self) {
 
 fn Output.add(edit self, chunk: [u8]) {
   @last_line.add(chunk)
-  if @log is some(log) { file_details.append(log, chunk, 0o666) }
+  if @log is some(log) { as_cleanup(() => append(log, chunk)) }
+}
+
+// The log may be a named pipe or a terminal, as it may for the stack.
+fn append(log: Path, chunk: [u8]) {
+  file_details.append(log, chunk, 0o666) catch io.Error { reason: :not_file, .. } {
+    match Exec.open_stream(log, :writes) {
+      :ok(stream) => stream.add(chunk)
+      :failed(reason) => fail io.error(log, reason)
+    }
+  }
 }

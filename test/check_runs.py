@@ -62,6 +62,12 @@ assert "last wrote `no \ufffd[2Jledger`" in message, message
 numbers = "".join(f"{number}\n" for number in range(1, 100001))
 assert open("both.log", newline="").read() == numbers + "no \033[2Jledger\r\n"
 
+# The log may be a named pipe.
+os.mkfifo("pipe.log")
+reader = os.open("pipe.log", os.O_RDWR | os.O_NONBLOCK)
+refusal("echo refused; exit 7", "--log", "pipe.log")
+assert os.read(reader, 100) == b"refused\n"
+
 # One that's under way when the watch ends is waited for, and counts.
 assert "exit code 4;" in refusal("sleep 3; exit 4", "--check-timeout", "60s")
 
