@@ -129,9 +129,10 @@ Checks
 - A check that can't be started has failed. Like the stack, it gets no `STET_` variables.
 - An undisturbed run ends at its first failed check.
 - A kill needs a finished check, so a check that outlasts the deadline and the settling period
-  together leaves every trial "not tested". A check that's under way when the tool gives up is killed.
+  together leaves every trial "not tested". One that's under way when the tool gives up is killed.
 - A check that's under way at the kill counts in the trial.
 - Checks go on while a watch is lengthened for an overdue job. The looks end with the watch, even if
   a check is still waited for.
+- A check whose keeper is killed has failed, by signal 9.
 - A check's two outputs are read as one. Its last line is shown without the spaces around it.
 - If a check's output can't be added to the log, the tool stops with exit code 2.

@@ -57,17 +57,55 @@ A trial takes longer if a job is overdue at the end, to see whether it's slow or
 | `--warmup TIME` | 2s | How long the stack needs to start |
 | `--deadline TIME` | 5s | How long it has to get back to normal after a kill |
 | `--settle TIME` | 2s | How long it then has to stay normal |
-| `--log PATH` | | Append the stack's output to this file, in place of discarding it |
+| `--log PATH` | | Append the stack's and the checks' output to this file, in place of discarding it |
+| `--check COMMAND` | | A line for `sh -c` that exits with 0 if the stack does its work |
+| `--check-timeout TIME` | 1s | How long a check may take |
 
 It exits with 0 if every trial recovered, 1 if any didn't, and 2 if it couldn't tell. Ctrl-C stops
 the stack and prints the trials that were finished.
 
+## Checking that the stack does its work
+A stack can have all its processes back and still serve nobody. To catch that, give a check, such as
+a test payment. This one asks a supervised web server for a page:
+
+    tmp/main --warmup 1s --deadline 2s --settle 1s \
+      --check 'curl -fsS -o /dev/null http://127.0.0.1:8642/' \
+      sh -c 'while :; do python3 -m http.server -b 127.0.0.1 -d examples 8642; done'
+
+The table gains a column, and the details say what went wrong:
+
+    KILLED                                    RECOVERY  KNOCK-ON  DUPLICATES  STRANDED  BAD-CHECKS
+    [1] sh -c while :; do python3 -m http...  FAILED    0         0           0         0
+    [2] python3 -m http.server -b 127.0.0...  0.22s     0         0           0         1
+
+    Killing [2] python3 -m http.server -b 127.0.0...:
+      killed: [2] python3 -m http.server -b 127.0.0..., back at 0.08s
+      bad checks: 1 of 25; the first ended at 0.11s and the last at 0.11s
+      the last bad check ended with exit code 7, and last wrote `curl: (7) Failed to connect ...`
+      the stack worked again at 0.22s
+
+- Checks run in the tool's folder and environment, with no input, from the end of each warm-up to
+  the end of the watch. Each starts 100 ms after the last one ended.
+- One passes if its shell exits with 0 within the timeout. When it ends or times out, all that it
+  started is killed. Its processes aren't members, but what the stack starts to serve it is.
+- One that's under way when the watch ends is waited for. If a trial then has none that began at the
+  deadline or after, one more is run.
+- If one fails in an undisturbed run, there are no trials. A kill waits until the latest finished
+  check has passed, and if it can't, that trial is "not tested".
+- The stack works again at the end of the first passing check after the last failed one. The trial
+  fails if that's never, or past the deadline. Otherwise RECOVERY is the later of that time and the
+  processes' own. A passing check excuses nothing.
+
 ## What it can't see
-- It sees processes and pipes, named or not. It doesn't see sockets, or whether a process does its
-  work, or processes that another daemon starts for the stack, as Docker and systemd do.
+- It sees processes and pipes, named or not. It doesn't see sockets, or processes that another
+  daemon starts for the stack, as Docker and systemd do. Only a check shows whether work gets done.
+- An outage between two checks is missed.
+- A process that the first check makes the stack start, and that then stays, is refused as starting
+  after the warm-up. Have the command start it.
 - It doesn't reset the stack's files between launches, so have the command do that if it matters.
 - It looks every 20 ms, and about every 100 ms for a thousand processes. If it's held up for over
-  two seconds, as by Ctrl-Z, that trial is "not tested". In an undisturbed run, it gives up.
+  two seconds, as by Ctrl-Z, that trial is "not tested". In an undisturbed run, it gives up. The
+  same goes if it's held up past a check's timeout, and can't tell whether the check passed in time.
 - A worker that's recycled less often than the deadline and settling period together looks steady,
   so lengthen those to cover its life.
 - A role that comes and goes is only missed once it has been short for three times its longest
@@ -79,8 +117,8 @@ the stack and prints the trials that were finished.
   whose processes are gone before they're 50 ms old isn't seen at all.
 - A rare role's masked word can hide a retry loop. If only some undisturbed runs have `python3 app.py
   cron`, its role is `python3 app.py *`, and a loop of `python3 app.py reconnect` is then familiar.
-- A keeper process, `stet-exec`, tracks each launch. If that's killed with SIGKILL, a process that's
-  orphaned before a look has found it escapes. If this program is killed too, the stack stays.
+- A keeper process, `stet-exec`, tracks each launch and each check. If that's killed with SIGKILL, a
+  process that's orphaned before a look has found it escapes. If this program is killed too, all stay.
 - A command line that first appears after the warm-up and then stays is refused, with the advice to
   lengthen the warm-up. A title that changes too seldom to be seen changing back looks like this.
   For that, lengthen the deadline or the settling period until a run sees it change back.
@@ -101,6 +139,7 @@ They say nothing of what happened between two looks.
 - A trial kills at most one member, which is the one in its target's role and place, and only after
   a look at which every count was within its bounds, and no higher than it ever was undisturbed. A
   trial that killed nobody has no verdict.
+- With a check, a member is only killed while the latest recorded check is one that passed.
 - The trials give exit code 0 only if there was at least one, and all of them recovered.
 
 **What's counted**
@@ -132,18 +171,28 @@ They say nothing of what happened between two looks.
 - A process counts as unfamiliar if it never has a role of the undisturbed runs or a helper's
   command line, and it never counts at a look at which it has either.
 
+**What checks do to that,** given the times and endings that were recorded for them
+- With a check, there's no recovery unless one that began at the deadline or after passed, and none
+  that ended then or later failed. Every recorded check that ended after the kill counts.
+- A trial that the processes fail stays failed. If no check failed, the verdict is unchanged.
+- Checks only put a recovery off to the end of the one that followed the last failure, and they only
+  fail a trial if that's never, or past the deadline.
+
 **Who is blamed**
 - A role that comes and goes only has casualties if a member was gone at a younger age than any that
   left undisturbed, or if its count stayed low for longer than a recovery allows.
 
 **Checked at run time:** that the process being signaled has joined the launch, that looks are
-recorded in order, and that a trial was watched for its full length.
+recorded in order, and that a trial was watched for its full length. With a check, also that checks
+are recorded in order, and that a trial's last one began at the deadline or after.
 
 **Only tested,** on made-up recordings and on real stacks of up to a thousand processes:
 - Reading /proc, finding the launch in it, working out a process's age, and passing what was seen in
   a trial on to be judged.
-- That nothing is left running. It's proved only that the step which stops a launch is called,
-  unless the program panics or is killed.
+- That nothing is left running. It's proved only that the step which stops a launch or a check is
+  called, unless the program panics or is killed.
+- When checks run, how they're timed and how they ended, their output, that their processes aren't
+  taken for members, and that one which fails undisturbed stops the run.
 - Which role a process gets. That includes learning titles, which of them are familiar, that they
   never fail a good stack, and that an unfamiliar process keeps one role as its title changes.
 - Which command lines are helpers', and that a member that's caught as it starts or ends isn't

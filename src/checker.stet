@@ -40,7 +40,7 @@ pub data BadCheck { outcome: Outcome }
 // Runs checks one at a time, for as long as they're due.
 pub fn Checker.repeat(self, must_pass: Bool) {
   claim if succeeds and must_pass {
-    every Checker.run(_) returned check { check.outcome.has_passed() }
+    every Checker.run(_) returned check { check.outcome.ending is :exited(0) }
   }
 
   while Checks.is_due() {

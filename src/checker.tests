@@ -89,3 +89,23 @@ test "where they must pass, the first that fails ends them" {
   expect pay.repeat(must_pass: true) fails BadCheck { outcome: Outcome { ending: :exited(1), .. } }
   expect Exec.calls.size == 2
 }
+
+test "however the two tasks take turns, checks keep apart and the last begins after the deadline" {
+  Exec.register("sh", Script { code: each(0, 1), steps: [:stdout("paying"), :sleep(250ms)] })
+  deadline = Clock.monotonic() + 400ms
+  simulate(() => {
+    _ = tasks.all(
+      () => pay.repeat(must_pass: false),
+      () => {
+        _ = tasks.sleep(500ms)
+        Checks.close(deadline)
+      },
+    ) catch MissedTimeout(_) | io.Error(_) {
+      return  // The program gives no verdict if it's held up, or can't read /proc.
+    }
+
+    done = Checks.finished()
+    expect Checks.has_ended() and done[done.size - 1].began >= deadline
+    for at in 1..done.size { expect done[at].began >= done[at - 1].ended + 100ms }
+  })
+}

@@ -6,11 +6,7 @@ pub type Ending = exited(Int) | killed(Int) | timed_out | not_started
 // `last_line` is the last that it wrote which isn't blank, and is safe to print.
 pub data Outcome { ending: Ending, last_line: Text? = none }
 
-pub fn Outcome.has_passed(self) -> Bool {
-  claim result == (@ending is :exited(0))
-
-  @ending is :exited(0)
-}
+pub fn Outcome.has_passed(self) -> Bool { @ending is :exited(0) }
 
 // Continues a sentence that begins with "the check".
 pub fn Outcome.description(self) -> Text {
@@ -76,9 +72,15 @@ pub fn judge(processes: Verdict, samples: [Sample], deadline: Duration) -> Verdi
   }
 
   // They change nothing unless one failed.
-  claim if processes is not :recovered(_)
-      or (processes is :recovered(normal_at) and normal_at >= 0s) {
-    result == processes or any sample in samples { sample.outcome.ending is not :exited(0) }
+  claim if processes is :recovered(normal_at) and normal_at >= 0s and result != processes {
+    any sample in samples { sample.outcome.ending is not :exited(0) }
+  }
+
+  // They only put a recovery off until the end of the check that followed a failed one.
+  claim if result is :recovered(after) and after > 0s and result != processes {
+    any at in 1..samples.size {
+      samples[at].ended == after and samples[at - 1].outcome.ending is not :exited(0)
+    }
   }
 
   // No check failed at or after the time that's given for a recovery.

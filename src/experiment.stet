@@ -33,7 +33,7 @@ pub fn Experiment.run_trial(self, normal: Baseline, target: Target) -> Trial {
   claim if succeeds { result.target == target and Launch.start.calls.size == 1 }
   claim kill_when_normal.calls.size <= 1
   claim before kill_when_normal(_, _, chosen, _, needs_check) {
-    chosen == target and needs_check == (@has_check())
+    chosen == target and needs_check == @has_check()
   }
 
   claim if succeeds and result.findings is not none { kill_when_normal returned _ }
@@ -115,7 +115,8 @@ fn kill_when_normal(
 
   // And only while the latest finished check is one that passed.
   claim before Launch.signal(_, _, _) {
-    not needs_check or (last Checks.latest returned some(check) and check.outcome.has_passed())
+    not needs_check
+      or (last Checks.latest returned some(check) and check.outcome.ending is :exited(0))
   }
 
   give_up = Clock.monotonic() + patience

@@ -41,6 +41,7 @@ stale = paying("stale")
 hung = paying("hung", "--check-timeout", "300ms")
 late = paying("late")
 early = paying("early")
+printing = paying("printing")
 doubled = start("doubled", "--check", "true")
 unchecked = start("unchecked")
 
@@ -72,6 +73,9 @@ assert recovery is None and 7 <= counts[3] <= 11 and "check timed out" in detail
 recovery, counts, details = trial(late)
 assert recovery is None and 3.2 <= time_of("worked again", details) < 3.8, late.out
 assert 1.2 <= trial(early)[0] < 1.8, early.out
+
+# What the gateway starts for each payment is a member.
+assert re.search(r"^\[4\] .*  receipt 0.2$", printing.finish(1).out, re.M), printing.out
 
 assert trial(doubled)[:2] == (None, [0, 1, 0, 0]), doubled.out
 

@@ -4,6 +4,7 @@
 """
 import os
 import socket
+import subprocess
 import sys
 import time
 
@@ -59,6 +60,8 @@ def ledger():
 def gateway():
     partner = None
     for customer in clients("gateway"):
+        if os.environ["FAULT"] == "printing":
+            subprocess.run(["receipt", "0.2"], executable="sleep")
         time.sleep(0.03)
         try:
             with customer, connect("ledger") as connection:
