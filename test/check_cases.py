@@ -75,7 +75,7 @@ assert recovery is None and 3.2 <= time_of("worked again", details) < 3.8, late.
 assert 1.2 <= trial(early)[0] < 1.8, early.out
 
 # What the gateway starts for each payment is a member.
-assert re.search(r"^\[4\] .*  receipt 0.2$", printing.finish(1).out, re.M), printing.out
+assert re.search(r"^\[4\] .*  receipt #.#$", printing.finish(1).out, re.M), printing.out
 
 assert trial(doubled)[:2] == (None, [0, 1, 0, 0]), doubled.out
 
