@@ -71,14 +71,14 @@ fn Checker.run(self) -> Check {
     Checks.track(keeper_of(child))
     tasks.limit_waits(due - Clock.monotonic(), () => output.relay_until_end(child))
   } catch e {
-    _ = stop(child)
+    _ = stop(child, pipe)
     fail e
   }
 
   is_late = Clock.monotonic() > due + glimpse
-  ending = stop(child)
+  (ending, unread) = stop(child, pipe)
   if tasks.is_canceled() { fail Interrupted {} }
-  output.drain()
+  if not unread.is_empty() { output.add(unread) }
   if is_late and ending is :exited(0) { fail MissedTimeout {} }
 
   // Nothing may wait between this time and `Checks.add`, or a kill could overlook a failed check.
@@ -93,16 +93,19 @@ fn keeper_of(child: exec.Child) -> ProcessId? {
   if keeper.parent_pid == Process.pid() { keeper.id } else { none }
 }
 
-// Kills what's left of a check, and returns how its shell ended.
-fn stop(take child: exec.Child) -> Ending {
+// Kills what's left of a check, and returns how its shell ended. Dropping the child closes its
+// pipe, so this also returns what was still in that.
+fn stop(take child: exec.Child, pipe: net.ConnId) -> (Ending, List<u8>) {
   ending = ending_of(Exec.has_ended(child), exec.stop(child, :kill, 0s))
+  var unread = List<u8>()
+  while Net.read_some(pipe, edit unread, pipe_bytes - unread.size) is :ok(count) and count > 0 {}
 
   // This is also what's seen if the keeper itself was killed.
   if ending is :killed(9) and Checks.tracked() is some(lineage) {
     launch.kill_rest_of(child, lineage)
   }
 
-  ending
+  (ending, unread)
 }
 
 // A shell may have exited in time, though the keeper was still killing what it left.
@@ -128,13 +131,6 @@ fn Output.relay(edit self) {
     @add(chunk)
     chunk.clear()
   }
-}
-
-// Takes what's left in the pipe.
-fn Output.drain(edit self) {
-  var rest = List<u8>()
-  while Net.read_some(@pipe, edit rest, pipe_bytes - rest.size) is :ok(count) and count > 0 {}
-  if not rest.is_empty() { @add(rest) }
 }
 
 fn Output.add(edit self, chunk: [u8]) {

@@ -44,6 +44,10 @@ test "its output is added to the log" {
   expect io.read_text("log") == "stack\npaying\npaid\n"
 }
 
+test "what's still in the pipe when it ends is kept" {
+  expect outcome_of(Script { steps: [:stdout("paid")] }).last_line == "paid"
+}
+
 test "one that's interrupted is killed, and has no outcome" {
   script = Script { steps: [:sleep(500ms)] }
   expect tasks.limit_waits(100ms, () => outcome_of(script)) fails Interrupted {}

@@ -62,6 +62,11 @@ assert "last wrote `no \ufffd[2Jledger`" in message, message
 numbers = "".join(f"{number}\n" for number in range(1, 100001))
 assert open("both.log", newline="").read() == numbers + "no \033[2Jledger\r\n"
 
+# On a busy machine, a check may be over before any of its output has been read.
+crowd = [Run("--warmup", "10ms", "--check", "echo refused; exit 7", *STACK) for _ in range(30)]
+for run in crowd:
+    assert "last wrote `refused`" in run.finish(2).err, run.err
+
 # The log may be a named pipe.
 os.mkfifo("pipe.log")
 reader = os.open("pipe.log", os.O_RDWR | os.O_NONBLOCK)
