@@ -173,7 +173,7 @@ They say nothing of what happened between two looks.
 
 **What checks do to that,** given the times and endings that were recorded for them
 - With a check, there's no recovery unless one that began at the deadline or after passed, and none
-  that ended then or later failed. Every recorded check that ended after the kill counts.
+  that ended then or later failed.
 - A trial that the processes fail stays failed. If no check failed, the verdict is unchanged.
 - Checks only put a recovery off to the end of the one that followed the last failure, and they only
   fail a trial if that's never, or past the deadline.
@@ -191,8 +191,9 @@ are recorded in order, and that a trial's last one began at the deadline or afte
   a trial on to be judged.
 - That nothing is left running. It's proved only that the step which stops a launch or a check is
   called, unless the program panics or is killed.
-- When checks run, how they're timed and how they ended, their output, that their processes aren't
-  taken for members, and that one which fails undisturbed stops the run.
+- When checks run, how they're timed and how they ended, which of them count in a trial, their
+  output, that their processes aren't taken for members, and that one which fails undisturbed stops
+  the run.
 - Which role a process gets. That includes learning titles, which of them are familiar, that they
   never fail a good stack, and that an unfamiliar process keeps one role as its title changes.
 - Which command lines are helpers', and that a member that's caught as it starts or ends isn't
