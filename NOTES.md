@@ -1,17 +1,19 @@
 # Notes
 
 ## Open questions about the spec
-- **What if the first check makes the stack start a process that then stays?** It belongs to the
-  stack, and first appears after the warm-up, so there are no trials. A longer warm-up can't help,
-  since no check runs in it. The alternative is to start watching after the first check.
-- **Did a check pass if the tool was paused across its timeout, and then finds exit code 0?** That
-  can't be told, so if the tool is over 50 ms late the trial is "not tested", and in an undisturbed
-  run it gives up. The alternative is to guess, which could pass a slow stack or fail a good one.
+- **What if a spared member falls with another trial's victim, and nothing restarts it?** The ticket
+  says that it "isn't held against the stack", but rules 3 and 7 say that a missing member fails a
+  trial. They're kept, so that trial fails. The alternative is to leave spared roles and their
+  connections out of every verdict, which would pass a stack that has lost its supervisor.
+- **Does a pattern match a role's titles as the list joins them?** No, only one title at a time, so
+  `worker: idle | worker: busy (2 titles)` is refused as matching no role. The alternative is to
+  accept that too, which would let `*idle*busy*` spare a role though it matches none of its titles.
 
 ## Rules that must always hold
 1. Nothing is killed but processes that descend from the tool's own launch of the stack or of a
    check, even if a process ID is reused.
-2. Each trial kills one member of a fresh, normal launch, and every member gets its turn.
+2. Each trial kills one member of a fresh, normal launch, and every member gets its turn, unless I
+   spared it.
 3. My stack isn't called recovered unless its original role counts and connections held for the
    whole settling period.
 4. A worker that routinely comes and goes isn't called a casualty without evidence from the
@@ -29,10 +31,13 @@
 11. A passing check never excuses anything that fails a trial without one.
 12. A check's processes are never taken for members, and none is left running when the tool ends,
     however it ends.
+13. No trial's victim is a member that I spared.
+14. The exit code is 0 only if at least one trial was run, and all of them recovered.
 
 ## Other rules
 Roles
-- The launched command is a member, so a top supervisor that nobody restarts fails its own trial.
+- The launched command is a member, so a top supervisor that nobody restarts fails its own trial,
+  unless it's spared.
 - A role is a command line. Words that differed between the undisturbed runs are masked as `*`, and
   for members that come and go, numbers are masked as `#`. Where every run had a word of its own, an
   unfamiliar word is `*` even if it's a number.
@@ -97,7 +102,7 @@ What's normal
 - There are no trials if the stack ends by itself, if a role or a connection between steady roles
   first appears after the warm-up and stays, or if a steady role's count differs between runs. Nor
   are there if a member lasts through one run and is gone for good in another, and its role never
-  gains one.
+  gains one. With a check, read "after the first check" for "after the warm-up".
 - A connection is one writer and one other reader of one pipe. The number of connections between
   two roles has to hold, and so do the numbers of writers and of readers in them.
 - A connection that only some undisturbed runs have isn't required.
@@ -107,8 +112,8 @@ What's normal
   three times as long as the longest undisturbed one, and 250 ms more.
 
 Trials
-- A role gets a trial for each member that it usually has, oldest first. A rare or brief one is
-  neither killed nor missed, and doesn't change the exit code.
+- A role that isn't spared gets a trial for each member that it usually has, oldest first. A rare or
+  brief one is neither killed nor missed, and doesn't change the exit code.
 - A launch gets the deadline and the settling period to look normal with its victim present, and
   with no more of anything than an undisturbed run had. Otherwise the trial is "not tested".
 - The stack has to be normal from the deadline to the end of the watch, with no steady member
@@ -125,9 +130,20 @@ Trials
 - A stranded survivor alone doesn't fail a trial. An unfamiliar process that stays does.
 - After each launch, every member gets SIGTERM, and SIGKILL two seconds later.
 
+Sparing
+- A pattern is matched against what the list of roles shows, so a masked number is `#`, and a
+  control character is U+FFFD. Capitals and spaces count.
+- The refusal quotes every pattern that matches no role.
+- A rare or brief role can be spared, and gets its line. But if no undisturbed run catches it, its
+  pattern is refused.
+- If there would have been no trial without sparing either, the report gives that reason.
+
 Checks
 - A check that can't be started has failed. Like the stack, it gets no `STET_` variables.
-- An undisturbed run ends at its first failed check.
+- An undisturbed run's watch begins when its first check ends, and the run ends at its first failed
+  check.
+- If the tool is paused across a check's timeout, is over 50 ms late and then finds exit code 0, the
+  trial is "not tested". In an undisturbed run, it gives up.
 - A kill needs a finished check, so a check that outlasts the deadline and the settling period
   together leaves every trial "not tested". One that's under way when the tool gives up is killed.
 - A check that's under way at the kill counts in the trial.
