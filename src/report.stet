@@ -8,7 +8,7 @@ import ./habit { Habit }
 import ./leftovers { Duplicate, Stranding }
 import ./losses { Loss }
 import ./recording { blink }
-import ./roles { Role, RoleId }
+import ./roles { Role, RoleId, Roster }
 import ./strangers { Overstay }
 import ./trial { Findings, Obstacle, Target, Trial }
 import ./verdict { Lapse }
@@ -39,6 +39,16 @@ fn role_table(normal: Baseline, roles: [Role]) -> Text {
   }
 
   unicode.format_table(rows, [])
+}
+
+// Each role's COMMAND as the list of roles shows it, but with each of its titles by itself. A table
+// changes the characters that aren't safe to print, so these go through one too.
+pub fn listed_commands(roster: Roster) -> List<List<Text>> {
+  roles = roster.roles()
+  List.filled_by(roles.size, id => {
+    rows: List<List<Text>> = roster.titles_of(id).map(title => [title + fork_note(roles[id])])
+    unicode.format_table(rows, []).lines().map(line => copy line)
+  })
 }
 
 fn titles_text(titles: [Text]) -> Text {
