@@ -10,6 +10,8 @@ import ./experiment { Experiment }
 import ./launch { Stack }
 import ./recording { Recording }
 import ./report
+import ./roles { RoleId }
+import ./sparing
 import ./trial { Trial }
 import ./verdict { Allowance }
 
@@ -18,7 +20,7 @@ claim never uses ProcessControl except [launch.Launch.signal]
 
 type Wait = Duration where it > 0s, "has to be more than zero"
 type Runs = Int where it >= 2, "has to be at least 2, to show what differs between launches"
-type ShellLine = Text where not it.is_blank(), "can't be blank"
+type NotBlank = Text where not it.is_blank(), "can't be blank"
 
 const default_check_timeout = 1s
 
@@ -26,23 +28,27 @@ const default_check_timeout = 1s
 data Options {
   command: cli.Setting,  // what starts the stack
   arguments: cli.Rest,
-  runs: Runs = 3,        // how many undisturbed runs to learn from
-  warmup: Wait = 2s,     // how long the stack needs to start
-  deadline: Wait = 5s,   // how long it has to get back to normal after a kill
-  settle: Wait = 2s,     // how long it then has to stay normal
-  log: cli.File?,        // append the stack's output to this file
-  check: ShellLine?,     // a line for sh -c that exits with 0 if the stack does its work
-  check_timeout: Wait?,  // how long a check may take, which is 1s by default
+  runs: Runs = 3,         // how many undisturbed runs to learn from
+  warmup: Wait = 2s,      // how long the stack needs to start
+  deadline: Wait = 5s,    // how long it has to get back to normal after a kill
+  settle: Wait = 2s,      // how long it then has to stay normal
+  log: cli.File?,         // append the stack's output to this file
+  check: NotBlank?,       // a line for sh -c that exits with 0 if the stack does its work
+  check_timeout: Wait?,   // how long a check may take, which is 1s by default
+  spare: List<NotBlank>,  // don't kill the roles that match, where * stands for any text
 } where check is not none or check_timeout is none, "--check-timeout needs a --check"
 
 Options is cli.Cli {
-  command as "COMMAND", arguments as "ARGUMENT", check as "--check COMMAND"
+  command as "COMMAND",
+  arguments as "ARGUMENT",
+  check as "--check COMMAND",
+  spare as "--spare PATTERN"
 }
 
 fn run(options: Options) -> u8 {
-  // It only reports success after a trial of each member, and a recovery in each.
+  // It only reports success after a trial of each member that isn't spared, and a recovery in each.
   claim if succeeds and result == 0 {
-    any run_trials(_, _) returned trials { trial.exit_code(trials) == 0 }
+    any run_trials(_, _, _) returned trials { trial.exit_code(trials) == 0 }
   }
 
   stack = Stack {
@@ -60,18 +66,19 @@ fn run(options: Options) -> u8 {
   }
 
   io.write_stdout(report.normal_state(normal))
-  trials = run_trials(plan, normal)
-  io.write_stdout("\n" + report.results(normal, trials, plan.has_check()))
+  spared = sparing.roles_matching(report.listed_commands(normal.roster), options.spare)
+  trials = run_trials(plan, normal, spared)
+  io.write_stdout("\n" + report.results(normal, trials, plan.has_check(), spared))
   trial.exit_code(trials)
 }
 
-fn run_trials(plan: Experiment, normal: Baseline) -> List<Trial> {
+fn run_trials(plan: Experiment, normal: Baseline, spared: [RoleId]) -> List<Trial> {
   claim if succeeds {
-    result.map(one => one.target) == trial.targets(normal)
+    result.map(one => one.target) == trial.targets(normal, spared)
       and Experiment.run_trial.calls.size == result.size
   }
 
-  targets = trial.targets(normal)
+  targets = trial.targets(normal, spared)
   var trials = List<Trial>()
   for at, target in targets {
     io.print_error("trial {at + 1} of {targets.size}: {report.target_label(normal, target)}")
@@ -79,7 +86,7 @@ fn run_trials(plan: Experiment, normal: Baseline) -> List<Trial> {
       // The trials so far may have taken hours.
       if at > 0 {
         stopped = "The run was stopped after {at} of its {targets.size} trials.\n"
-        results = report.results(normal, trials, plan.has_check())
+        results = report.results(normal, trials, plan.has_check(), spared)
         as_cleanup(() => io.write_stdout("\n{results}{stopped}"))
       }
 

@@ -10,6 +10,8 @@ test "a wrong command line is refused before anything is launched" with scenario
       ("--deadline soon stack", "--deadline has to be a length of time"),
       ("--check '' stack", "--check: can't be blank"),
       ("--check ' \t' stack", "--check: can't be blank"),
+      ("--spare '' stack", "--spare: can't be blank"),
+      ("--spare 'sh *' --spare ' ' stack", "--spare: can't be blank"),
       ("--check-timeout 1s stack", "--check-timeout needs a --check"),
       ("--check true --check-timeout 0s stack", "--check-timeout: has to be more than zero"),
     )

@@ -70,11 +70,16 @@ fn link_table(normal: Baseline, roles: [Role]) -> Text {
   unicode.format_table(rows, [])
 }
 
-// A row for each trial, then what happened in each, and a summary.
-pub fn results(normal: Baseline, trials: [Trial], has_check: Bool = false) -> Text {
-  if trials.is_empty() {
-    return "No member stays long enough, or often enough, to be killed.\n"
-  }
+// A row for each trial, then what happened in each, the spared roles, and a summary.
+pub fn results(
+  normal: Baseline,
+  trials: [Trial],
+  has_check: Bool = false,
+  spared: [RoleId] = [],
+) -> Text {
+  roles = normal.roster.roles()
+  spared_lines = spared.map(id => "Spared: {label(roles, id)}\n").join("")
+  if trials.is_empty() { return "{spared_lines}{why_no_trials(normal, spared)}\n" }
 
   var rows: List<List<Text>> = [["KILLED", "RECOVERY", "KNOCK-ON", "DUPLICATES", "STRANDED"]]
   if has_check { rows[0].push("BAD-CHECKS") }
@@ -94,7 +99,15 @@ pub fn results(normal: Baseline, trials: [Trial], has_check: Bool = false) -> Te
 
   recovered = trials.count(trial => trial.has_recovered())
   summary = "The stack recovered in {recovered} of {trials.size.with_noun("trial", "trials")}."
-  "{unicode.format_table(rows, [])}{details}\n{summary}\n"
+  "{unicode.format_table(rows, [])}{details}\n{spared_lines}{summary}\n"
+}
+
+fn why_no_trials(normal: Baseline, spared: [RoleId]) -> Text {
+  if spared.any(id => normal.habit(:role(id)).usual() > 0) {
+    "Sparing left no trial to run."
+  } else {
+    "No member stays long enough, or often enough, to be killed."
+  }
 }
 
 fn why_untested(obstacle: Obstacle) -> Text {

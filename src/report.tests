@@ -130,6 +130,35 @@ test "the results count every casualty, and tell of readers that are left withou
     """
 }
 
+test "each spared role has a line just above the summary, even a rare one" {
+  restarted = stack() + [life(5, "/srv/bin/ledger", 300ms, reads: [1])]
+  expect results(normal(), [trial_of(2, restarted, 4)], spared: [0, 1, 3, 4]) == """
+    KILLED      RECOVERY  KNOCK-ON  DUPLICATES  STRANDED
+    [3] ledger  0.30s     0         0           0
+
+    Killing [3] ledger:
+      killed: [3] ledger, back at 0.30s
+
+    Spared: [1] boss
+    Spared: [2] api
+    Spared: [4] job #
+    Spared: [5] cron
+    The stack recovered in 1 of 1 trial.
+
+    """
+}
+
+test "with no trials, the results say whether sparing is why" {
+  pair = baseline_of([life(2, "api"), life(3, "api")])
+  expect results(pair, [], spared: [0]) == "Spared: [1] api\nSparing left no trial to run.\n"
+
+  rare =
+    baseline_of([life(2, "setup", until: 1s), life(3, "cron", 2s, 3s), life(4, "cron", 5500ms)])
+  too_brief = "No member stays long enough, or often enough, to be killed.\n"
+  expect results(rare, []) == too_brief
+  expect results(rare, [], spared: [0]) == "Spared: [1] setup\n{too_brief}"
+}
+
 // The details of the ledger's trial, apart from the line about the ledger itself.
 fn details(routine: [Life], lives: [Life]) -> List<Text> {
   usual = baseline_beside([copy routine, copy routine])

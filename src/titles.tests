@@ -31,7 +31,7 @@ test "a worker that shows its state is one steady member, and is back as soon as
   stack = [boss][..] + worker(3, idle, busy)
   normal = baseline_of(stack)
   expect normal.steady_counts() == [1, 1]
-  expect trial.targets(normal) == [Target { role: 0, place: 0 }, Target { role: 1, place: 0 }]
+  expect trial.targets(normal, []) == [Target { role: 0, place: 0 }, Target { role: 1, place: 0 }]
   expect findings(normal, stack + worker(4, idle, busy, from: 100ms), 3).verdict
     == :recovered(100ms)
 }

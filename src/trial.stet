@@ -32,11 +32,12 @@ pub type Obstacle =
 // `obstacle` only applies if `findings` is none.
 pub data Trial { target: Target, findings: Findings?, obstacle: Obstacle = :never_normal }
 
-// Returns one target for each member that the stack usually has.
-pub fn targets(normal: Baseline) -> List<Target> {
+// Returns one target for each member that the stack usually has, unless its role is spared.
+pub fn targets(normal: Baseline, spared: [RoleId]) -> List<Target> {
   claim every target: Target {
     result.count_of(target) == Int(
       0 <= target.role < normal.roster.roles().size
+        and not spared.has(target.role)
         and 0 <= target.place < normal.habit(:role(target.role)).usual()
     )
   }
@@ -45,10 +46,13 @@ pub fn targets(normal: Baseline) -> List<Target> {
   for role in 0..normal.roster.roles().size {
     invariant every target: Target {
       all.count_of(target) == Int(
-        0 <= target.role < role and 0 <= target.place < normal.habit(:role(target.role)).usual()
+        0 <= target.role < role
+          and not spared.has(target.role)
+          and 0 <= target.place < normal.habit(:role(target.role)).usual()
       )
     }
 
+    if spared.has(role) { continue }
     spec before = all
     for place in 0..normal.habit(:role(role)).usual() {
       invariant every target: Target {
