@@ -140,8 +140,9 @@ Sparing
 
 Checks
 - A check that can't be started has failed. Like the stack, it gets no `STET_` variables.
-- An undisturbed run's watch begins when its first check ends, and the run ends at its first failed
-  check.
+- An undisturbed run's watch begins when its first check ends. The first look is 50 ms after that,
+  and so before the second check, to let what was just started get its own command line.
+- An undisturbed run ends at its first failed check.
 - If the tool is paused across a check's timeout, is over 50 ms late and then finds exit code 0, the
   trial is "not tested". In an undisturbed run, it gives up.
 - A kill needs a finished check, so a check that outlasts the deadline and the settling period

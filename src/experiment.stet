@@ -7,7 +7,7 @@ import ./checker { Checker, MissedTimeout }
 import ./checks { Sample }
 import ./launch { Launch, Stack }
 import ./lineage { ProcessId }
-import ./recording { Member, Recording, longest_gap, look_interval }
+import ./recording { Member, Recording, glimpse, longest_gap, look_interval }
 import ./schedule { Checks, Schedule }
 import ./trial { Findings, Obstacle, Target, Trial }
 import ./verdict { Allowance, Observation }
@@ -20,6 +20,7 @@ pub fn Experiment.has_check(self) -> Bool { @checker is not none }
 pub fn Experiment.undisturbed_run(self) -> Recording {
   with Checks = Schedule.new(@has_check()) {
     @with_launch(running => @beside_checks(must_pass: true, () => {
+      if @has_check() { await_first_check(time => warm_up(edit running, time)) }
       var watch = Watch.new(running.look(), victim: none)
       seen = watch.until(@allowance.watch(), edit running)
       finish_checks(edit running, last_from: none)
@@ -182,6 +183,15 @@ fn Experiment.with_launch<R: Owned, E>(self, work: fn(edit Launch) -> R fails E)
 fn Experiment.beside_checks<R: Owned, E>(self, must_pass: Bool, work: fn() -> R fails E) -> R {
   checker = @checker else return work()
   tasks.all(() => work(), () => checker.repeat(must_pass)).0
+}
+
+// What the first check makes the stack start is a part of its normal state. The stack may answer
+// before that has run exec, so the wait ends a glimpse after the check, and before the next begins.
+fn await_first_check<E>(wait: fn(Duration) fails E) {
+  loop {
+    if Checks.latest() is some(first) { return wait(first.ended + glimpse - Clock.monotonic()) }
+    wait(look_interval)
+  }
 }
 
 // Waits for the check that's under way, and for one more if none has begun at `last_from` or after.

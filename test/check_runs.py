@@ -74,6 +74,10 @@ refusal("echo refused; exit 7", "--log", "pipe.log")
 assert os.read(reader, 100) == b"refused\n"
 
 # One that's under way when the watch ends is waited for, and counts.
+slow_second = "mkdir checked 2> /dev/null || { sleep 3; exit 4; }"
+assert "run 1, the check ended with exit code 4;" in refusal(slow_second, "--check-timeout", "60s")
+
+# So is a first one that's longer than the watch.
 assert "exit code 4;" in refusal("sleep 3; exit 4", "--check-timeout", "60s")
 
 # The stack adds a line at each launch, and the check fails in the second.
