@@ -51,6 +51,17 @@ fn run(options: Options) -> u8 {
     any run_trials(_, _, _) returned trials { trial.exit_code(trials) == 0 }
   }
 
+  // The roles that are left out are just those that the user's patterns match.
+  claim before run_trials(_, learned, left_out) {
+    sparing.are_spared(left_out, report.listed_commands(learned.roster), options.spare)
+  }
+
+  // So no trial is ever begun for a role that the user asked to spare.
+  claim before Experiment.run_trial(_, learned, chosen) {
+    report.listed_commands(learned.roster).get(chosen.role) is some(commands)
+      and every pattern in options.spare { not sparing.spares(pattern, commands) }
+  }
+
   stack = Stack {
     program: options.command.text(),
     arguments: options.arguments.texts(),
@@ -77,6 +88,9 @@ fn run_trials(plan: Experiment, normal: Baseline, spared: [RoleId]) -> List<Tria
     result.map(one => one.target) == trial.targets(normal, spared)
       and Experiment.run_trial.calls.size == result.size
   }
+
+  // No spared member is a target, even if the trials are cut short.
+  claim before Experiment.run_trial(_, _, chosen) { not spared.has(chosen.role) }
 
   targets = trial.targets(normal, spared)
   var trials = List<Trial>()

@@ -15,10 +15,27 @@ pub Unmatched is Shown {
 // Returns the spared roles, in order, or fails if a pattern matches none. `listed` has each role's
 // commands.
 pub fn roles_matching(listed: [List<Text>], patterns: [Text]) -> List<RoleId> {
+  claim if succeeds { are_spared(result, listed, patterns) }
+  claim succeeds == every pattern in patterns {
+    any commands in listed {
+      any command in commands { matches(pattern, command) }
+    }
+  }
+
   unmatched = patterns.filter(pattern => not listed.any(commands => spares(pattern, commands)))
   if not unmatched.is_empty() { fail Unmatched { patterns: unmatched } }
   ids = List.filled_by(listed.size, id => id)
   ids.filter(id => patterns.any(pattern => spares(pattern, listed[id])))
+}
+
+// Whether `spared` has just the roles of which some pattern matches some command.
+pub spec fn are_spared(spared: [RoleId], listed: [List<Text>], patterns: [Text]) -> Bool {
+  every id: RoleId {
+    spared.has(id)
+      == (0 <= id < listed.size and any pattern in patterns {
+        any command in listed[id] { matches(pattern, command) }
+      })
+  }
 }
 
 pub fn spares(pattern: Str, commands: [Text]) -> Bool {
