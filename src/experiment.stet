@@ -8,7 +8,9 @@ import ./checks { Sample }
 import ./launch { Launch, Stack }
 import ./lineage { ProcessId }
 import ./recording { Member, Recording, glimpse, longest_gap, look_interval }
+import ./roles { RoleId }
 import ./schedule { Checks, Schedule }
+import ./suspects { Suspects }
 import ./trial { Findings, Obstacle, Target, Trial }
 import ./verdict { Allowance, Observation }
 
@@ -30,11 +32,11 @@ pub fn Experiment.undisturbed_run(self) -> Recording {
 }
 
 // Each trial has a launch of its own, so that it can't inherit an earlier one's damage.
-pub fn Experiment.run_trial(self, normal: Baseline, target: Target) -> Trial {
+pub fn Experiment.run_trial(self, normal: Baseline, target: Target, spared: [RoleId]) -> Trial {
   claim if succeeds { result.target == target and Launch.start.calls.size == 1 }
   claim kill_when_normal.calls.size <= 1
-  claim before kill_when_normal(_, _, chosen, _, needs_check) {
-    chosen == target and needs_check == @has_check()
+  claim before kill_when_normal(_, _, chosen, left_out, _, needs_check) {
+    chosen == target and left_out == spared and needs_check == @has_check()
   }
 
   claim if succeeds and result.findings is not none { kill_when_normal returned _ }
@@ -47,7 +49,7 @@ pub fn Experiment.run_trial(self, normal: Baseline, target: Target) -> Trial {
     found.samples is some(all) and checks.show_work_after(all, @allowance.deadline)
   }
 
-  (seen, samples) = @disturbed_run(normal, target) catch e {
+  (seen, samples) = @disturbed_run(normal, target, spared) catch e {
     obstacle: Obstacle = match e {
       Obstacle(met) => met
       HeldUp(_) | MissedTimeout(_) => :held_up
@@ -60,11 +62,16 @@ pub fn Experiment.run_trial(self, normal: Baseline, target: Target) -> Trial {
   Trial { target, findings: Findings.new(normal, seen, @allowance, @checker.map(_ => samples)) }
 }
 
-fn Experiment.disturbed_run(self, normal: Baseline, target: Target) -> (Observation, List<Sample>) {
+fn Experiment.disturbed_run(
+  self,
+  normal: Baseline,
+  target: Target,
+  spared: [RoleId],
+) -> (Observation, List<Sample>) {
   with Checks = Schedule.new(@has_check()) {
     @with_launch(running => @beside_checks(must_pass: false, () => {
       (before, victim) =
-        kill_when_normal(edit running, normal, target, @allowance.watch(), @has_check())
+        kill_when_normal(edit running, normal, target, spared, @allowance.watch(), @has_check())
       killed_at = Clock.monotonic()
       seen = @observe(edit running, normal, before, victim)
       finish_checks(edit running, last_from: killed_at + @allowance.deadline)
@@ -98,6 +105,7 @@ fn kill_when_normal(
   edit running: Launch,
   normal: Baseline,
   target: Target,
+  spared: [RoleId],
   patience: Duration,
   needs_check: Bool,
 ) -> (List<Member>, ProcessId) {
@@ -109,7 +117,12 @@ fn kill_when_normal(
   // It's the target, and no victim is reported unless it was sent SIGKILL.
   claim before Launch.signal(_, id, _) {
     last Baseline.allows(_, scene) returned true
-      and scene.playing(target.role).get(target.place)?.id == id
+      and scene.playing(target.role).any(member => member.id == id)
+      and last Suspects.candidates(_, _) returned members
+      and members.get(target.place)?.id == id
+      and if suspects.spared_forks(normal, spared, target.role).is_empty() {
+        scene.playing(target.role).get(target.place)?.id == id
+      }
   }
 
   claim if succeeds and result is (_, id) { Launch.signal(_, id, :kill) returned true }
@@ -121,11 +134,15 @@ fn kill_when_normal(
   }
 
   give_up = Clock.monotonic() + patience
-  var obstacle = Obstacle.never_normal
+  var obstacle = Obstacle.never_normal, orphans = Suspects.new(normal, spared, target.role)
   while Clock.monotonic() < give_up {
+    invariant orphans.role == target.role
+      and orphans.forks == suspects.spared_forks(normal, spared, target.role)
+
     members = running.look()
     scene = normal.roster.cast(Recording.new(uptime(), members).without_glimpses()).scenes[0]
-    if normal.allows(scene) and scene.playing(target.role).get(target.place) is some(victim) {
+    candidates = orphans.candidates(scene)
+    if normal.allows(scene) and candidates.get(target.place) is some(victim) {
       latest = Checks.latest()?.outcome
       if needs_check and latest?.has_passed() != true {
         obstacle = :no_passing_check(latest)

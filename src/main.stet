@@ -57,7 +57,7 @@ fn run(options: Options) -> u8 {
   }
 
   // So no trial is ever begun for a role that the user asked to spare.
-  claim before Experiment.run_trial(_, learned, chosen) {
+  claim before Experiment.run_trial(_, learned, chosen, _) {
     report.listed_commands(learned.roster).get(chosen.role) is some(commands)
       and every pattern in options.spare { not sparing.spares(pattern, commands) }
   }
@@ -90,13 +90,15 @@ fn run_trials(plan: Experiment, normal: Baseline, spared: [RoleId]) -> List<Tria
   }
 
   // No spared member is a target, even if the trials are cut short.
-  claim before Experiment.run_trial(_, _, chosen) { not spared.has(chosen.role) }
+  claim before Experiment.run_trial(_, _, chosen, left_out) {
+    not spared.has(chosen.role) and left_out == spared
+  }
 
   targets = trial.targets(normal, spared)
   var trials = List<Trial>()
   for at, target in targets {
     io.print_error("trial {at + 1} of {targets.size}: {report.target_label(normal, target)}")
-    finished = plan.run_trial(normal, target) catch e {
+    finished = plan.run_trial(normal, target, spared) catch e {
       // The trials so far may have taken hours.
       if at > 0 {
         stopped = "The run was stopped after {at} of its {targets.size} trials.\n"

@@ -46,6 +46,7 @@ pub type Roster {
   ids: Map<Role, RoleId>,
   seats_by_family: Map<Role, List<Seat>>,
   titles_by_role: Map<RoleId, List<Text>>,
+  families: Map<RoleId, Role>,
 }
 
 pub fn Roster.learn(runs: [Recording]) -> Roster {
@@ -66,18 +67,21 @@ pub fn Roster.learn(runs: [Recording]) -> Roster {
 
   always_filled = fewest else Map()
   var ids = Map<Role, RoleId>(), seats_by_family = Map<Role, List<Seat>>()
-  var titles_by_role = Map<RoleId, List<Text>>()
+  var titles_by_role = Map<RoleId, List<Text>>(), families = Map<RoleId, Role>()
   for names in seen {
     if always_filled.get(names.exact) is some(count) {
       role = id_of(edit ids, names.exact)
       seats_by_family.get_or_insert(names.family, []).push_unique(Seat { role, count })
       titles_by_role[role] = titles.known_as(names.exact.name)
+      families[role] = names.family
     } else {
-      titles_by_role[id_of(edit ids, names.family)] = titles.families_known_as(names.family.name)
+      role = id_of(edit ids, names.family)
+      titles_by_role[role] = titles.families_known_as(names.family.name)
+      families[role] = names.family
     }
   }
 
-  Roster { titles, daemons, ids, seats_by_family, titles_by_role }
+  Roster { titles, daemons, ids, seats_by_family, titles_by_role, families }
 }
 
 // Returns the families that only forks had once the stack had started.
@@ -100,6 +104,11 @@ pub fn Roster.knows(self, role: RoleId) -> Bool { role < @ids.size }
 
 // Returns what fills a role: its name, and then any other titles.
 pub fn Roster.titles_of(self, role: RoleId) -> [Text] { @titles_by_role[role] }
+
+// Whether `fork` is for the forks of `role`'s members, at any depth.
+pub fn Roster.is_fork_of(self, fork: RoleId, role: RoleId) -> Bool {
+  @families[fork].name == @families[role].name and @families[fork].depth > @families[role].depth
+}
 
 // Gives a role to each member of each frame. A member that fits no known role gets a new one.
 pub fn Roster.cast(self, run: Recording) -> Play {

@@ -9,7 +9,8 @@ sys.dont_write_bytecode = True
 from harness import Run, outcomes
 
 OPTIONS = ["--warmup", "1s", "--deadline", "2s", "--settle", "1s"]
-TITLED_STACK = os.path.join(os.path.dirname(os.path.abspath(__file__)), "titled_stack.py")
+HERE = os.path.dirname(os.path.abspath(__file__))
+TITLED_STACK = os.path.join(HERE, "titled_stack.py")
 
 os.mkdir("programs")
 os.environ["PATH"] += ":" + os.path.abspath("programs")
@@ -52,6 +53,12 @@ unmatched = {pattern: start("sh stack.sh", pattern) for pattern in ["tailer", "t
 blank = start(" ", options=["--log", "blank.log"])
 everyone = start("*")
 fragile = start("sh *", "tailer*", stack=["sh", "stack.sh", "fragile"])
+orphaning = start(
+    "* boss",
+    "* job (fork)",
+    options=["--log", "orphaning.log"],
+    stack=[sys.executable, "-S", os.path.join(HERE, "orphaning_stack.py"), "boss"],
+)
 titled = [
     start("*titled_stack.py*", title, stack=[sys.executable, TITLED_STACK, "0.6,0.1", "--ledger"])
     for title in ["worker: busy", "worker: idle"]
@@ -99,6 +106,10 @@ assert progress(everyone) == [] and "KILLED" not in everyone.out, everyone.out
 
 # A spared member that falls with another, and stays away, still fails that one's trial.
 assert outcomes(fragile.finish(1).out) == [("ledger 999", "FAILED", 1, 0, 0)], fragile.out
+
+# A spared fork that has lost its parent isn't killed in the parent's place.
+orphaning.finish(0)
+assert open("orphaning.log").read() == "killed a job\n", orphaning.out
 
 for run in titled:
     report = run.finish(0).out
