@@ -49,7 +49,8 @@ The details name and count them in a trial that passes too. A helper that an und
 caught, such as a quick health check, is left out of this.
 
 Options go before the command. Each launch takes the warm-up, the deadline and the settling period.
-A trial takes longer if a job is overdue at the end, to see whether it's slow or has stopped.
+A trial takes longer if a job is overdue at the end, to see whether it's slow or has stopped. With a
+check, a launch also waits for the first one.
 
 | Option | Default | Meaning |
 |-|-|-|
@@ -60,9 +61,39 @@ A trial takes longer if a job is overdue at the end, to see whether it's slow or
 | `--log PATH` | | Append the stack's and the checks' output to this file, in place of discarding it |
 | `--check COMMAND` | | A line for `sh -c` that exits with 0 if the stack does its work |
 | `--check-timeout TIME` | 1s | How long a check may take |
+| `--spare PATTERN` | | Give no trial to the roles that match. It may be given several times |
 
-It exits with 0 if every trial recovered, 1 if any didn't, and 2 if it couldn't tell. Ctrl-C stops
-the stack and prints the trials that were finished.
+It exits with 0 if there were trials and every one recovered, 1 if any didn't, and 2 if it couldn't
+tell. Ctrl-C stops the stack and prints the trials that were finished.
+
+## Sparing the members that nothing restarts
+A supervisor that nothing restarts always fails its own trial. Spare it, and the run can exit with
+0, as this one does:
+
+    tmp/main --warmup 1s --deadline 2s --settle 1s --spare 'sh -c *' \
+      sh -c 'while :; do python3 -m http.server -b 127.0.0.1 -d examples 8642; done'
+
+The report ends like this:
+
+    KILLED                                    RECOVERY  KNOCK-ON  DUPLICATES  STRANDED
+    [2] python3 -m http.server -b 127.0.0...  0.07s     0         0           0
+
+    Killing [2] python3 -m http.server -b 127.0.0...:
+      killed: [2] python3 -m http.server -b 127.0.0..., back at 0.07s
+
+    Spared: [1] sh -c while :; do python3 -m http...
+    The stack recovered in 1 of 1 trial.
+
+- A pattern spares all of a role's members if it matches the whole COMMAND in the list of roles, and
+  not the shortened label. `*` stands for any run of characters, or none, and any other character
+  stands for itself.
+- A `(fork)` note is a part of the COMMAND. In the payments example, `'*mailer'` spares the mailer,
+  `'*mailer (fork)'` its two forks, and `'*mailer*'` all three.
+- A role with titles is matched by each title with that note, and one is enough.
+- A blank pattern is refused before any launch, and one that matches no role before any trial. Both
+  exit with 2, and so does sparing that leaves no trial.
+- A spared member is still watched. If it falls with another trial's victim and doesn't come back,
+  that trial fails.
 
 ## Checking that the stack does its work
 A stack can have all its processes back and still serve nobody. To catch that, give a check, such as
@@ -88,8 +119,10 @@ The table gains a column, and the details say what went wrong:
   the end of the watch. Each starts 100 ms after the last one ended.
 - One passes if its shell exits with 0 within the timeout. When it ends or times out, all that it
   started is killed. Its processes aren't members, but what the stack starts to serve it is.
-- One that's under way when the watch ends is waited for. If a trial then has none that began at the
-  deadline or after, one more is run.
+- An undisturbed run's watch begins when its first check ends, so a process that this check makes
+  the stack start, and that stays, is an ordinary member.
+- A check that's under way when the watch ends is waited for. If a trial then has none that began at
+  the deadline or after, one more is run.
 - If one fails in an undisturbed run, there are no trials. A kill waits until the latest finished
   check has passed, and if it can't, that trial is "not tested".
 - The stack works again at the end of the first passing check after the last failed one. The trial
@@ -100,8 +133,12 @@ The table gains a column, and the details say what went wrong:
 - It sees processes and pipes, named or not. It doesn't see sockets, or processes that another
   daemon starts for the stack, as Docker and systemd do. Only a check shows whether work gets done.
 - An outage between two checks is missed.
-- A process that the first check makes the stack start, and that then stays, is refused as starting
-  after the warm-up. Have the command start it.
+- A process that a later check than the first makes the stack start, and that then stays, is refused
+  as starting after the warm-up. So is one that only appears over 50 ms after the first check has
+  ended. Have the command start it, or have the first check cause it and wait for it.
+- A fork that has lost its parent before a watch begins looks like that parent. If they come and go,
+  the parent's trial may kill such a fork, unless the forks are spared, and a fork's trial may be
+  "not tested".
 - It doesn't reset the stack's files between launches, so have the command do that if it matters.
 - It looks every 20 ms, and about every 100 ms for a thousand processes. If it's held up for over
   two seconds, as by Ctrl-Z, that trial is "not tested". In an undisturbed run, it gives up. The
@@ -133,12 +170,16 @@ They say nothing of what happened between two looks.
 - A process only joins a launch if a snapshot shows it as the child of the launch or of one of its
   descendants, and no older than that parent. A signal to a member names its start time as well as
   its pid.
-- Unless they're cut short, the trials are exactly one for each member that a role usually has, each
-  in a launch of its own. A role usually has at least its steady members, and at least the fewest
-  that any undisturbed look found, if those runs lasted 50 ms or more.
-- A trial kills at most one member, which is the one in its target's role and place, and only after
-  a look at which every count was within its bounds, and no higher than it ever was undisturbed. A
-  trial that killed nobody has no verdict.
+- Unless they're cut short, the trials are exactly one for each member that a role usually has,
+  unless it's spared, each in a launch of its own. A role usually has at least its steady members,
+  and at least the fewest that any undisturbed look found, if those runs lasted 50 ms or more.
+- A role is spared just if one of the patterns matches one of its listed commands, and then no trial
+  is begun for it. The patterns are refused just if one of them matches no role. What's listed for a
+  role, and whether a pattern matches that, are only tested.
+- A trial kills at most one member, which has its target's role, and only after a look at which
+  every count was within its bounds, and no higher than it ever was undisturbed. It's the one in the
+  target's place, unless the role comes and goes and its forks are spared. A trial that killed
+  nobody has no verdict.
 - With a check, a member is only killed while the latest recorded check is one that passed.
 - The trials give exit code 0 only if there was at least one, and all of them recovered.
 
@@ -192,8 +233,9 @@ are recorded in order, and that a trial's last one began at the deadline or afte
 - That nothing is left running. It's proved only that the step which stops a launch or a check is
   called, unless the program panics or is killed.
 - When checks run, how they're timed and how they ended, which of them count in a trial, their
-  output, that their processes aren't taken for members, and that one which fails undisturbed stops
-  the run.
+  output, that their processes aren't taken for members, that one which fails undisturbed stops the
+  run, and that an undisturbed watch begins after the first.
+- That a spared fork which has lost its parent isn't killed in that parent's place.
 - Which role a process gets. That includes learning titles, which of them are familiar, that they
   never fail a good stack, and that an unfamiliar process keeps one role as its title changes.
 - Which command lines are helpers', and that a member that's caught as it starts or ends isn't
