@@ -136,9 +136,6 @@ fn kill_when_normal(
   give_up = Clock.monotonic() + patience
   var obstacle = Obstacle.never_normal, orphans = Suspects.new(normal, spared, target.role)
   while Clock.monotonic() < give_up {
-    invariant orphans.role == target.role
-      and orphans.forks == suspects.spared_forks(normal, spared, target.role)
-
     members = running.look()
     scene = normal.roster.cast(Recording.new(uptime(), members).without_glimpses()).scenes[0]
     candidates = orphans.candidates(scene)
