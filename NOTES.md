@@ -137,8 +137,8 @@ Sparing
 - A rare or brief role can be spared, and gets its line. But if no undisturbed run catches it, its
   pattern is refused.
 - A fork that has lost its parent can look like it. So if a role comes and goes and its forks are
-  spared, its victims are taken from the members that start after the trial's first look, and weren't
-  seen as those forks. If too few start in time, the trial is "not tested".
+  spared, its victims are taken from the members that start after the trial's first look, and
+  weren't seen as those forks. If too few start in time, the trial is "not tested".
 - If there would have been no trial without sparing either, the report gives that reason.
 
 Checks
