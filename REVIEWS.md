@@ -1,0 +1,90 @@
+# Reviews
+
+## 2027-01-09, at 116ebea
+Every run had `--warmup 1s --deadline 2s --settle 1s`, and used the built program on real processes.
+`ledger` is a copy of `sleep`.
+
+These held: sparing on the payments example and on README.md's web server with its check; patterns
+and commands with control characters, `?`, `\`, `[`, and bytes that aren't UTF-8; 1,001 spared roles
+(17 s); checks that hang, leave a child or kill their own group; a log that's a folder or a full
+disk; the tool inside itself; and SIGTERM and SIGKILL during a check, which left nothing running. I
+didn't try pipes that the user may not read, or a killed keeper.
+
+### Bugs, worst first
+
+**1. If a number in the command lines changes after the undisturbed runs, members get each other's
+roles. A broken stack exits with 0, and a spared member is killed.** I saw all of this with a real
+`%H%M` stamp, when the minute turned during the run. This shards.sh does the same on demand. Remove
+the file `launches` before each run.
+
+    echo >> launches; at=1447 order="1 2"
+    if (( $(wc -l < launches) > 3 )); then at=1448 order=${ORDER:-1 2}; fi
+    shard() { (exec -a "shard $1 --started $at" sleep inf); echo "shard $1 ended with $?"; }
+    for n in $order; do { shard $n; shard ${AGAIN:-$n}; } & sleep 0.1; done; wait
+
+- `AGAIN=2 tmp/main --spare 'bash shards.sh*' bash shards.sh` replaces shard 1 with a second shard 2.
+  That trial has to fail, by rules 3 and 7, and does if the stamp stays the same. The program said
+  `shard 1 … back at 0.02s`, no duplicates, and `recovered in 2 of 2 trials`, and exited with 0. Its
+  details count the surviving shard 2, which is no newcomer, as a renumbered shard 1.
+- `ORDER='2 1' tmp/main --log log --spare 'bash shards.sh*' --spare 'shard 1 *' bash shards.sh`
+  starts the shards in the other order, as a race would. Shard 2 has to be the victim, by rules 2
+  and 13. The log says `shard 1 ended with 137`, and shard 2 was never killed. The report says
+  `Killing [4] shard 2` and `Spared: [3] shard 1`, and the exit code is 0.
+- With a pipe from shard 1 to shard 2, and a supervisor that restarts each correctly on that pipe,
+  shard 1's trial has to recover, and does if the stamp stays the same. It was FAILED, with 2
+  stranded.
+
+**2. A healthy pool of Python's standard library fails.** The stack is this pool.py, under Python
+3.11, with `--spare '*pool.py' --spare '*resource_tracker*'`:
+
+    import multiprocessing, time
+    if __name__ == "__main__":
+        pool = multiprocessing.get_context("spawn").Pool(3)
+        time.sleep(999)
+
+The workers differ only in a descriptor's number, `pipe_handle=12`, `14` and `16`, and the pool
+replaces each at once. All three trials should recover, since the count and the pipes are back, and
+NOTES.md gives a vacant role to a newcomer that differs from it only in its numbers. But the first
+worker's replacement happens to get `pipe_handle=14`. That trial was FAILED, with `never came back`,
+1 duplicate and 2 stranded, and the exit code was 1. The second's got `15`, and recovered. A second
+`shard 2` looks much the same and has to fail, so the owner may have to choose a rule.
+
+**3. Workers that are numbered in their first word are failed or refused.** The stack is
+`bash -c 'while :; do n=$((n+1)); (exec -a worker-$n sleep inf); done'`, with `--spare 'bash -c *'`.
+`worker-2` differs from the vacant `worker-1` only in its number, so by NOTES.md it takes that role,
+and the exit code is 0. That's what happens with `"worker $n"`. The program said FAILED and
+`never came back`, called `worker-2` unfamiliar, and exited with 1. With `sleep 0.7`, these workers
+routinely come and go, but the stack was refused: `` `worker-6 #.#` started after the warm-up and
+stayed``.
+
+**4. A pool with random hex ids is refused, or split into roles, by chance.** The stack is
+`bash -c 'for i in $(seq 40); do (exec -a "worker --id $(printf %08x $SRANDOM)" sleep inf) & done;
+wait'`. Words that differ between runs are masked as `*`, so that's 40 of `worker --id * inf` every
+time. Just 2 of 10 runs said so. Three exited with 2 and `no one normal state: it kept 38 of … in
+one run and 39 in another`, though it always has 40. Five listed extra roles, such as one of
+`worker --id #c# inf`.
+
+**5. The same `--spare` on the same stack is accepted or refused by chance.** The stack is
+`sh -c 'while :; do ledger 999; done & while :; do sleep 0.7; done'`, with `--spare 'sh -c *' --spare
+'sleep #.#'`. NOTES.md says that numbers are masked for members that come and go, so the role is
+`sleep #.#`, and the exit code is 0. That held in 5 of 10 runs. The other five listed
+`comes and goes  sleep 0.7`, refused the pattern, and exited with 2. So a pattern that's copied from
+the list of roles makes CI flaky.
+
+### For the owner to decide
+I saw each of these. README.md or NOTES.md names or allows them, but they could hurt a user.
+- **A crash loop in a role that comes and goes is a recovery.** After the ledger's kill, every job
+  that had lived for 0.8 s was killed at 0.1 s and replaced at once, to the end of the watch. The
+  report had 1 knock-on and `back at 0.02s`, and the exit code was 0. README.md's limits omit this.
+- **A job's trial can kill its orphaned fork, and still count as the job's recovery.** With
+  test/orphaning_stack.py and only the boss spared, no job was killed in either of two runs, but the
+  job's row said `0.02s`. One fork's trial was "not tested" both times, so this good stack exits
+  with 2. That falls short of rule 2.
+- **A replacement with a wrong number is a recovery.** `ledger --port 0` for `ledger --port 8000`
+  exits with 0, with only a `renumbered` line. So does a replacement that's stopped by SIGSTOP, with
+  no line at all. Only a check would catch either.
+- **Three kinds of endless retry loop exit with 0:** one whose processes live for 10 ms, one with
+  gaps of 2 s, and `python3 app.py reconnect` after one undisturbed run had `python3 app.py cron`.
+  Only the second is mentioned in the details.
+- **A spared tailer that falls with the ledger fails the ledger's trial,** though the ticket says
+  that a spared member "isn't held against the stack". This is NOTES.md's first open question.
