@@ -163,50 +163,56 @@ The table gains a column, and the details say what went wrong:
 NOTES.md has the other rules by which it judges.
 
 ## What's proved, and what's tested
-The proofs are about the looks that were taken, and the role that each process was given in them.
-They say nothing of what happened between two looks.
+A *look* is one reading of the stack from /proc. The proofs say nothing of what happened between two
+looks, and they take each process's role as given. Giving it the right role is only tested, and
+REVIEWS.md has cases where that goes wrong. Then a spared member can be killed, another can miss its
+turn, and a broken stack can pass.
 
 **Who is killed**
-- A process only joins a launch if a snapshot shows it as the child of the launch or of one of its
+- A process only joins a launch if /proc shows it as the child of the launch or of one of its
   descendants, and no older than that parent. A signal to a member names its start time as well as
   its pid.
-- Unless they're cut short, the trials are exactly one for each member that a role usually has,
-  unless it's spared, each in a launch of its own. A role usually has at least its steady members,
-  and at least the fewest that any undisturbed look found, if those runs lasted 50 ms or more.
-- A role is spared just if one of the patterns matches one of its listed commands, and then no trial
-  is begun for it. The patterns are refused just if one of them matches no role. What's listed for a
-  role, and whether a pattern matches that, are only tested.
-- A trial kills at most one member, which has its target's role, and only after a look at which
-  every count was within its bounds, and no higher than it ever was undisturbed. It's the one in the
-  target's place, unless the role comes and goes and its forks are spared. A trial that killed
-  nobody has no verdict.
-- With a check, a member is only killed while the latest recorded check is one that passed.
+- Each role that isn't spared gets one trial for each member that it usually has, unless the run is
+  cut short. It usually has at least its steady members, and at least the fewest that any
+  undisturbed look found, if those runs lasted 50 ms or more. Each trial has a launch of its own.
+- A role is spared if a pattern matches it, and only then, and no trial is begun for it. The
+  patterns are refused if one matches no role, and only then. Whether a pattern matches a role is
+  only tested.
+- A trial kills at most one member, and has no verdict if it kills none. It only kills after a look
+  that found no steady member or connection missing, and no more of anything than an undisturbed run
+  had.
+- The victim has the trial's role at that look. The trial "2 of 3" kills the second member in that
+  role, unless the role comes and goes and its forks are spared.
+- With a check, a trial only kills while the latest recorded check is one that passed.
 - The trials give exit code 0 only if there was at least one, and all of them recovered.
 
 **What's counted**
 - No look is recorded more than two seconds after the one before it.
-- A process that was 50 ms old or more is never left out as too brief. Placing or leaving out those
-  that are caught with no command line comes next, and is only tested.
-- After that, the rules for titles and roles never add or drop a process or a pipe, at any moment. A
-  stay in unfamiliar titles is excused for its first 250 ms at most.
+- A process that was 50 ms old or more is never left out as too brief. One that's caught with no
+  command line may still be left out, by a rule that's only tested.
+- The rules for titles and roles never add or drop a process or a pipe. A member that shows
+  unfamiliar titles is excused for their first 250 ms at most.
 - The counts of members, connections, writers and readers are those of the processes and pipes that
-  were seen. Joining them into timelines hides no dip or peak.
+  were seen. No dip or peak in a count is lost.
 
 **What's normal**
-- A role's floor is the number of members that lasted through each undisturbed run, or 0 if one
-  left after more than 250 ms. That's its ceiling too, if it's above 0, no look found another number
-  and the role isn't a fork's. The floor of a connection between steady roles is its lowest count.
+- A role's *minimum* is the number of members that lasted through each undisturbed run, or 0 if any
+  left after more than 250 ms in the role. A role is *steady* if its minimum is above 0.
+- That's a steady role's *maximum* too, unless it's a role of forks or some look found another
+  number. Nothing else has a maximum.
+- The minimum for the connections between two steady roles is the fewest that any look found.
 - The longest dips and peaks that are learned are those of the undisturbed runs, to within a look at
   each end.
 
 **What's called a recovery**
 - It's within the deadline, and a whole settling period was watched after it. By then the victim's
   role was back to its count from before the kill, or to its usual one.
-- From then on, no look found a count outside its bounds, and no steady member was replaced. No pool
-  stayed short or over for more than three times its longest undisturbed dip or peak and 250 ms,
-  and no unfamiliar role stayed filled for more than 250 ms.
-- If a pool had been short or over for 250 ms longer than it ever was undisturbed when the settling
-  period ended, it was then seen to turn back. That's for a count that was learned to rise and fall.
+- From then on, no look found a count below its minimum or above its maximum, and no steady member
+  was replaced. Other members may be replaced at any rate, so a crash loop among them can pass.
+- Nor did a count stay below or above its usual one for more than three times its longest
+  undisturbed dip or peak, plus 250 ms. No unfamiliar role stayed filled for more than 250 ms.
+- If the settling period ended in a dip or peak that was already 250 ms longer than any undisturbed
+  one, the count was then seen to turn back. This is only for counts that normally rise and fall.
 - From the deadline on, the unfamiliar processes had one stay at most, of 250 ms at most. A trial is
   only said to break that rule if they had more.
 - A process counts as unfamiliar if it never has a role of the undisturbed runs or a helper's
@@ -228,8 +234,9 @@ recorded in order, and that a trial was watched for its full length. With a chec
 are recorded in order, and that a trial's last one began at the deadline or after.
 
 **Only tested,** on made-up recordings and on real stacks of up to a thousand processes:
-- Reading /proc, finding the launch in it, working out a process's age, and passing what was seen in
-  a trial on to be judged.
+- Reading /proc, finding the launch in it, and working out a process's age.
+- That the proved code is handed what was really seen, in the undisturbed runs and in the trials,
+  and the deadline and settling period that you gave.
 - That nothing is left running. It's proved only that the step which stops a launch or a check is
   called, unless the program panics or is killed.
 - When checks run, how they're timed and how they ended, which of them count in a trial, their
