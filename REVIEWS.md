@@ -88,3 +88,75 @@ I saw each of these. README.md or NOTES.md names or allows them, but they could 
   Only the second is mentioned in the details.
 - **A spared tailer that falls with the ledger fails the ledger's trial,** though the ticket says
   that a spared member "isn't held against the stack". This is NOTES.md's first open question.
+
+## 2027-01-09, at 0a801f1
+This one left the naming of roles alone, and looked at who is killed, at pools whose members come
+and go, and at launching and stopping. The bugs had the default times unless others are given.
+`ledger` and `job` are copies of `sleep`.
+
+These held: the stack's arguments, environment and limits; its two seconds after SIGTERM;
+`kill -9 0` in the stack; `nohup`, closed streams and an ignored SIGCHLD; Ctrl-C, Ctrl-\ and a
+hang-up on a real terminal, which left nothing running; a log behind a link; odd descriptors, such
+as a dead process's /proc files; pipes that can't be read (as root without CAP_SYS_PTRACE); short
+jobs that could end before their kill (71 trials, each a real kill); 1,000 members, or 300 roles, on
+one named pipe (under a minute); and healthy stacks of `make -j`, `xargs -P`, Perl, Java and
+Python's forking pool. I didn't try a stack that changes its user.
+
+### Bugs, worst first
+
+**1. A pool that never replaces a dead worker exits with 0.** Each thread of this pool.py ends for
+good when its job is killed:
+
+    import subprocess, threading, time
+    def lane():
+        while True:
+            subprocess.run(["job", "0.8"], check=True); time.sleep(0.2)
+    for _ in range(8):
+        threading.Thread(target=lane).start(); time.sleep(0.125)
+
+Run `tmp/main --log log --spare '*pool.py' python3 pool.py`. Every trial has to fail, since SPEC.md
+and rules 3 and 7 require the original counts. The pool goes back and forth between 6 and 7 jobs
+undisturbed, and between 5 and 6 from the kill on. The log has a dead thread for each trial, but the
+program said `back at 0.05s` or sooner and `recovered in 6 of 6 trials`, and exited with 0, in 5 of
+5 runs. `--runs 5 --deadline 10s --settle 10s` gave the same.
+
+It doesn't take even timing, or a large pool. With 16 threads, jobs of 0.3 to 1.5 s and rests of up
+to 0.5 s at random, 21 of 29 such trials passed, and one of the two runs exited with 0. With three
+threads that start 0.2 s apart, and run `reconcile --shard N` for 0.4 s with rests of 0.2 s, shard 3
+was killed and never ran again, and 2 of 3 runs exited with 0.
+
+**2. Where members of one role start at the same time, one is killed twice and another never. A
+broken stack exits with 0 by chance.** This lane.py restarts its ledger in lane a, but not in b:
+
+    import os, subprocess, time
+    while subprocess.run(["ledger", "999"]).returncode == -9:
+        print("killed in", os.environ["LANE"], flush=True)
+        if os.environ["LANE"] == "b": time.sleep(999)
+
+    tmp/main --warmup 1s --deadline 2s --settle 1s --log log --spare '*lane.py*' \
+      sh -c 'LANE=a python3 lane.py & LANE=b python3 lane.py & wait'
+
+By SPEC.md and rule 2, each ledger gets its turn, so the log has `a` and `b`, one trial fails, and
+the exit code is 1. That happened in just 7 of 20 runs, on an idle machine. Three killed a's ledger
+twice, said `recovered in 2 of 2 trials`, and exited with 0. Ten killed b's twice, and said
+`0 of 2`. Each report has the rows `1 of 2` and `2 of 2`, and no warning. The ledgers are steady,
+and their role is right.
+
+### For the owner to decide
+I saw each of these. README.md or NOTES.md allows them or is silent, but they could hurt a user.
+- **A healthy pool fails if the kill shifts its workers' timing.** Two threads start 0.5 s apart,
+  and each runs `job 1` and rests for 0.4 s, however the job ended. After one kill their rests
+  overlap, which they never did undisturbed. With `--warmup 1500ms` that trial was FAILED, as
+  `unsettled`, in 7 of 7 runs, three of them with `--deadline 10s --settle 5s`. With the default
+  warm-up, 7 of 7 passed. A stricter rule for bug 1 could make this worse.
+- **A job that hangs for good is a recovery.** Each job had taken 0.3 s. After the ledger's kill the
+  next one never ended, and the exit code was 0, with no line about it.
+- **A job that rests can miss its turn.** Three shards that each run for 0.8 s and rest for 0.4 s
+  usually have two jobs, and so got two trials. Shard 3 wasn't killed in any of 6 runs.
+- **A killed keeper is blamed on the stack.** SIGKILL to `stet-exec` during a trial also ended the
+  launched command, which was reported as `fell with it`. The trial was FAILED, and not "not
+  tested".
+- **A second Ctrl-C loses the finished trials,** if it comes while a member is slow to stop.
+- **`--log /dev/stderr` and `--log >(…)` are refused,** with
+  `the command couldn't be started, or its log opened` and a line of advice that's meant for a
+  programmer.
