@@ -160,3 +160,11 @@ pub fn Life.blank_for(self, start: Duration, end: Duration) -> List<Life> {
 pub fn Life.caught_in_exec(self, time: Duration) -> List<Life> {
   forked([Life { ..self, until: @from + time }]) + [Life { ..self, from: @from + time }]
 }
+
+// Lanes that start `stagger` apart, and each run a job and rest, over and over. The first lane's
+// pids start at 100, the second's at 200, and so on.
+pub fn lanes(count: Int, stagger: Duration, work: Duration, rest: Duration) -> List<List<Life>> {
+  List.filled_by(count, at => {
+    relay(100 * (at + 1), "job", work + rest, work, from: stagger * at - (work + rest))
+  })
+}

@@ -1,6 +1,6 @@
 import ./census { Link, Measure }
 import ./scripted {
-  Life, baseline_beside, baseline_of, forked, ledger_trial, life, observed, relay,
+  Life, baseline_beside, baseline_of, forked, lanes, ledger_trial, life, observed, relay,
 }
 
 const allowance = Allowance { deadline: 4s, settle: 2s }
@@ -127,6 +127,17 @@ test "a killed job has to be followed by another, even where long gaps are norma
     == [Feature.role(1)]
   expect judge(normal, observed(normal, [api] + relay(100, "job", 2900ms, 1s), 100), allowance)
     == :recovered(2900ms)
+}
+
+test "a pool that never replaces a dead worker is no recovery, though it often has its usual count" {
+  pool = lanes(8, 125ms, 800ms, 200ms)
+  jobs = pool.flat_map(lane => lane)
+  normal = baseline_beside([jobs, jobs])
+  expect ledger_trial(normal, jobs).verdict == :recovered(20ms)
+
+  lost = each(0..8)
+  others = (pool[..lost] + pool[lost + 1..]).flat_map(lane => lane)
+  expect ledger_trial(normal, others).verdict is :not_recovered(_)
 }
 
 test "a fork that renames itself is back at once, however busy the rest of the stack is" {
