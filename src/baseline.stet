@@ -121,7 +121,7 @@ pub spec fn are_habits_of(habits: Map<Feature, Habit>, plays: [Play]) -> Bool {
 pub spec fn is_habit_of(usually: Habit, plays: [Play], feature: Feature) -> Bool {
   runs = timelines_in(plays, feature)
   Bounds { floor, ceiling } = usually.bounds
-  usually.is_learned_from(runs) and match feature {
+  usually.is_learned_from(runs) and usually.runs.value == runs and match feature {
     :role(id) => is_steady_count(floor, plays, id)
       and if is_exact(plays, id, floor) { ceiling == floor } else { ceiling is none }
     :link(link, _) => ceiling is none

@@ -252,7 +252,7 @@ fn count_text(habit: Habit) -> Text {
 fn behavior(habit: Habit) -> Text {
   if habit.bounds.floor > 0 {
     "steady"
-  } else if habit.usual() > 0 {
+  } else if habit.comes_and_goes() {
     "comes and goes"
   } else {
     "rare or brief"

@@ -1,4 +1,5 @@
 // Decides whether the stack recovered from one kill.
+import ./averages
 import ./baseline { Baseline }
 import ./blanks
 import ./census { Feature }
@@ -95,6 +96,16 @@ pub fn judge(normal: Baseline, seen: Observation, allowance: Allowance) -> Verdi
 
   // So no look in the settling period found a steady member or connection missing.
   claim if result is :recovered(_) { seen.keeps_floors_after(normal, allowance.deadline) }
+
+  // No role that comes and goes was short on average in the settling period.
+  claim if result is :recovered(_) {
+    every feature, spans in seen.timelines {
+      usually = normal.habit(feature)
+      if feature is :role(_) and usually.comes_and_goes() {
+        averages.keeps_up(spans, usually.runs.value, allowance.deadline, allowance.settle)
+      }
+    }
+  }
 
   // And nothing that the undisturbed runs never had was there for over 250 ms at the end.
   claim if result is :recovered(_) { seen.ends_without_strangers(normal) }
