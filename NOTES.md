@@ -33,6 +33,7 @@
     however it ends.
 13. No trial's victim is a member that I spared.
 14. The exit code is 0 only if at least one trial was run, and all of them recovered.
+15. A pool that's short on average, by README.md's rule, is never called recovered.
 
 ## Other rules
 Roles

@@ -48,6 +48,13 @@ one. A longer stay or a second fails the trial, so an endless retry loop is no r
 The details name and count them in a trial that passes too. A helper that an undisturbed look
 caught, such as a quick health check, is left out of this.
 
+A role that comes and goes also has to keep up its average count, by time. That's taken over every
+stretch of an undisturbed run that's as long as the settling period. A trial fails if its average
+over the settling period is below the lowest of those by more than their range plus half a member.
+The details give that average, and then that of the whole undisturbed runs:
+
+    not normal: [2] job 0.8, 5.6 on average and usually 6.4
+
 Options go before the command. Each launch takes the warm-up, the deadline and the settling period.
 A trial takes longer if a job is overdue at the end, to see whether it's slow or has stopped. With a
 check, a launch also waits for the first one.
@@ -148,6 +155,8 @@ The table gains a column, and the details say what went wrong:
 - A role that comes and goes is only missed once it has been short for three times its longest
   undisturbed gap, and 250 ms more. It's waited for if it's already late when the settling period
   ends, so make that period longer than its gaps.
+- Uneven timing can hide a pool's lost worker, since it widens the range of the averages. And a kill
+  that shifts a healthy pool's timing can fail it.
 - A job that's away for over a third of a run at a time is "rare or brief", and is neither killed
   nor missed. Lengthen the deadline or the settling period to have it checked.
 - A retry loop can still pass if its gaps are long beside the settling period, so lengthen that. One

@@ -5,6 +5,76 @@
 // of the microseconds that each was there. A look's count holds until the next look.
 import ./habit { Span }
 
+pub data Average { served: Int, time: Duration }
+
+pub fn Average.members(self) -> F64 { F64(@served) / F64(@time.micros()) }
+
+// `usual` is the average of the whole undisturbed runs.
+pub data Shortage { average: Average, usual: Average }
+
+// Finds whether a count's average from `from` on, for `length`, is below the lowest such average in
+// the undisturbed `runs` by more than their range and half a member.
+pub fn shortage(spans: [Span], runs: [List<Span>], from: Duration, length: Duration) -> Shortage? {
+  claim if result is none { keeps_up(spans, runs, from, length) }
+
+  undisturbed = runs.flat_map(run => Service.new(run).turning_points(length))
+  (some(low), some(high)) = (undisturbed.min(), undisturbed.max())
+    else panic("an undisturbed run is longer than the settling period")
+  served = Service.new(spans).within(from, length)
+  if 2 * (low - served) <= 2 * (high - low) + length.micros() { return none }
+
+  var usual = Average { served: 0, time: 0s }
+  for run in runs {
+    (first, last) = (run[0].first, run[run.size - 1].last)
+    usual.served += Service.new(run).within(first, last - first)
+    usual.time += last - first
+  }
+
+  Shortage { average: Average { served, time: length }, usual }
+}
+
+// `totals` has what was served before each span.
+type Service { spans: List<Span>, totals: List<Int> }
+  claim @totals.size == @spans.size
+  claim every at, span in @spans { @totals[at] == served_by(@spans[..at], span.first) }
+
+fn Service.new(spans: [Span]) -> Service {
+  claim result.spans == spans
+
+  var totals = List<Int>()
+  for at, span in spans {
+    invariant totals.size == at
+    invariant every done in 0..at { totals[done] == served_by(spans[..done], spans[done].first) }
+
+    totals.push(if at == 0 { 0 } else { totals[at - 1] + served_since(spans[at - 1], span.first) })
+  }
+
+  Service { spans: copy spans, totals }
+}
+
+fn served_since(span: Span, time: Duration) -> Int { span.count * (time - span.first).micros() }
+
+fn Service.by(self, time: Duration) -> Int {
+  claim result == served_by(@spans, time)
+
+  begun = @spans.partition_point(span => span.first <= time)
+  if begun == 0 { 0 } else { @totals[begun - 1] + served_since(@spans[begun - 1], time) }
+}
+
+fn Service.within(self, from: Duration, length: Duration) -> Int {
+  claim result == served_in(@spans, from, length)
+
+  @by(from + length) - @by(from)
+}
+
+// Returns what was served in the stretches that begin or end where the run does or the count
+// changes. Between those it only rises or only falls, so they include the least and the most.
+fn Service.turning_points(self, length: Duration) -> List<Int> {
+  (first, last) = (@spans[0].first, @spans[@spans.size - 1].last)
+  starts = @spans.flat_map(span => [span.first, span.first - length]) + [last - length]
+  starts.filter(from => first <= from and from + length <= last).map(from => @within(from, length))
+}
+
 pub spec fn served_by(spans: [Span], time: Duration) -> Int {
   span = spans.last() else return 0
   earlier = spans[..spans.size - 1]

@@ -35,13 +35,41 @@ fn Pool.is_short(self, lost: Int, settle: Settle) -> Bool {
   2 * (lowest - tally(@lives(2, lost), 30, settle)) > 2 * (highest - lowest) + settle
 }
 
-test "no pool that's short on average is called recovered" (pool: Pool, settle: Settle) {
+test "a pool fails for its average just when a slow model says that it's short" (
+  pool: Pool,
+  settle: Settle,
+) {
   normal = Baseline.learn([recorded(pool.lives(0)), recorded(pool.lives(1))])
   for lost in 0..=2 {
     seen = observed(normal, pool.lives(2, lost) + [life(3, "api", 100ms)], 2)
     found = verdict.judge(normal, seen, Allowance { deadline: 3s, settle: 100ms * settle })
-    if normal.habit(:role(1)).comes_and_goes() and pool.is_short(lost, settle) {
-      expect found is :not_recovered(_)
-    }
+    is_blamed = found is :not_recovered(faults) and not faults.shortages.is_empty()
+    expect is_blamed == (normal.habit(:role(1)).comes_and_goes() and pool.is_short(lost, settle))
   }
+}
+
+// A count that changes at these times, in a watch of 6 s.
+fn changing(counts: [(Duration, Int)]) -> List<Span> {
+  List.filled_by(counts.size, at => {
+    Span {
+      count: counts[at].1,
+      first: counts[at].0,
+      last: (counts.get(at + 1)?.0 else 6020ms) - 20ms,
+    }
+  })
+}
+
+test "an average may be below the lowest by the range and half a member, and no more" {
+  runs = [changing([(0s, 4)]), changing([(0s, 4), (5800ms, 3)])]
+  expect shortage(changing([(0s, 3), (5400ms, 4)]), runs, 4s, 2s) is none
+  expect shortage(changing([(0s, 3), (5400001us, 4)]), runs, 4s, 2s) == Shortage {
+    average: Average { served: 6_599_999, time: 2s },
+    usual: Average { served: 47_800_000, time: 12s },
+  }
+}
+
+test "only the settling period counts, though the watch goes on" {
+  runs = [changing([(0s, 4)])]
+  expect shortage(changing([(0s, 0), (2s, 4), (3s, 0)]), runs, 2s, 1s) is none
+  expect shortage(changing([(0s, 9), (2s, 3), (3s, 9)]), runs, 2s, 1s) is not none
 }

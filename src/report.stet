@@ -1,6 +1,7 @@
 // Words the results.
 import printf
 import unicode
+import ./averages { Shortage }
 import ./baseline { Baseline }
 import ./census { Feature, Measure }
 import ./checks { Sample }
@@ -153,6 +154,7 @@ fn story(normal: Baseline, findings: Findings) -> List<Text> {
   for role, ids in findings.unfamiliar { lines.push(unfamiliar_line(roles, role, ids.size)) }
   if findings.verdict is :not_recovered(faults) {
     for lapse in worth_telling(faults.lapses) { lines.push(lapse_line(normal, roles, lapse)) }
+    for (role, shortage) in faults.shortages { lines.push(shortage_line(roles, role, shortage)) }
     if faults.overstay is some(overstay) { lines.push(overstay_line(overstay)) }
   }
 
@@ -218,6 +220,11 @@ fn lapse_line(normal: Baseline, roles: [Role], lapse: Lapse) -> Text {
   if lapse.settled_at is some(time) { return "unsettled: {subject}, until {seconds(time)}" }
   usual = normal.habit(lapse.feature).usual()
   "not normal: {subject}, {lapse.final_count} at the end and usually {usual}"
+}
+
+fn shortage_line(roles: [Role], id: RoleId, shortage: Shortage) -> Text {
+  (average, usual) = (shortage.average.members(), shortage.usual.members())
+  "not normal: {label(roles, id)}, {average.to_fixed(1)} on average and usually {usual.to_fixed(1)}"
 }
 
 fn overstay_line(overstay: Overstay) -> Text {

@@ -1,6 +1,7 @@
 import ./checks { Outcome }
 import ./scripted {
-  Life, baseline_beside, baseline_of, ledger_trial, life, observed, payments, recorded, relay,
+  Life, baseline_beside, baseline_of, lanes, ledger_trial, life, observed, payments, recorded,
+  relay,
 }
 import ./verdict { Allowance }
 
@@ -194,6 +195,12 @@ test "they don't name a routine job, a helper, or what was over by the deadline"
   expect details(routine, routine) == []
   expect details(relay(100, "probe", 300ms, 30ms), relay(100, "probe", 300ms, 120ms, 100ms)) == []
   expect details([], relay(100, "reconnect", 500ms, 200ms, from: 20ms, until: 1500ms)) == []
+}
+
+test "they give the average of a pool that's short, and its usual one" {
+  pool = lanes(8, 125ms, 800ms, 200ms)
+  expect details(pool.flat_map(lane => lane), pool[1..].flat_map(lane => lane))
+    == ["not normal: [3] job, 5.6 on average and usually 6.4"]
 }
 
 test "with a check, the results count the bad ones, and say when the stack worked again" {

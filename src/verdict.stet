@@ -1,5 +1,5 @@
 // Decides whether the stack recovered from one kill.
-import ./averages
+import ./averages { Shortage }
 import ./baseline { Baseline }
 import ./blanks
 import ./census { Feature }
@@ -21,7 +21,11 @@ pub fn Allowance.watch(self) -> Duration { @deadline + @settle }
 // A count that wasn't normal for good by the deadline. `settled_at` is none if it never was.
 pub data Lapse { feature: Feature, final_count: Int, settled_at: Duration? }
 
-pub data Faults { lapses: List<Lapse>, overstay: Overstay? = none }
+pub data Faults {
+  lapses: List<Lapse>,
+  shortages: List<(RoleId, Shortage)> = [],
+  overstay: Overstay? = none,
+}
 
 pub type Verdict =
   | recovered(after: Duration)
@@ -98,14 +102,7 @@ pub fn judge(normal: Baseline, seen: Observation, allowance: Allowance) -> Verdi
   claim if result is :recovered(_) { seen.keeps_floors_after(normal, allowance.deadline) }
 
   // No role that comes and goes was short on average in the settling period.
-  claim if result is :recovered(_) {
-    every feature, spans in seen.timelines {
-      usually = normal.habit(feature)
-      if feature is :role(_) and usually.comes_and_goes() {
-        averages.keeps_up(spans, usually.runs.value, allowance.deadline, allowance.settle)
-      }
-    }
-  }
+  claim if result is :recovered(_) { seen.keeps_averages(normal, allowance) }
 
   // And nothing that the undisturbed runs never had was there for over 250 ms at the end.
   claim if result is :recovered(_) { seen.ends_without_strangers(normal) }
@@ -127,7 +124,7 @@ pub fn judge(normal: Baseline, seen: Observation, allowance: Allowance) -> Verdi
   // A failure always comes with a reason.
   claim result is not :not_working(_)
   claim if result is :not_recovered(faults) {
-    faults.lapses.size > 0 or faults.overstay is not none
+    faults.lapses.size > 0 or faults.shortages.size > 0 or faults.overstay is not none
   }
 
   replacements = steady.last_replacements(normal, seen.scenes)
@@ -155,9 +152,10 @@ pub fn judge(normal: Baseline, seen: Observation, allowance: Allowance) -> Verdi
     }
   }
 
+  shortages = shortages_in(normal, seen, allowance)
   overstay = strangers.overstay(strangers.only(normal, seen.roles, seen.scenes), allowance.deadline)
-  if not lapses.is_empty() or overstay is not none {
-    return :not_recovered(Faults { lapses, overstay })
+  if not lapses.is_empty() or not shortages.is_empty() or overstay is not none {
+    return :not_recovered(Faults { lapses, shortages, overstay })
   }
 
   proof timelines_hide_nothing(normal, seen, after)
@@ -195,6 +193,31 @@ pub spec fn Observation.ends_without_strangers(self, normal: Baseline) -> Bool {
         or any at in start..@scenes.size { census.count_in(@scenes[at], feature) == 0 }
     }
   }
+}
+
+pub spec fn Observation.keeps_averages(self, normal: Baseline, allowance: Allowance) -> Bool {
+  every feature, spans in @timelines {
+    usually = normal.habit(feature)
+    if feature is :role(_) and usually.comes_and_goes() {
+      averages.keeps_up(spans, usually.runs.value, allowance.deadline, allowance.settle)
+    }
+  }
+}
+
+// Returns the roles that come and go, and were short on average in the settling period.
+fn shortages_in(
+  normal: Baseline,
+  seen: Observation,
+  allowance: Allowance,
+) -> List<(RoleId, Shortage)> {
+  claim if result.is_empty() { seen.keeps_averages(normal, allowance) }
+
+  seen.timelines.filter_map((feature, spans) => {
+    :role(role) = feature else return none
+    usually = normal.habit(feature)
+    if not usually.comes_and_goes() { return none }
+    (role, try averages.shortage(spans, usually.runs.value, allowance.deadline, allowance.settle))
+  })
 }
 
 // Returns the time from which one count needs no more repair, or none if it does to the end.
