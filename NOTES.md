@@ -111,6 +111,8 @@ What's normal
 - A steady role may never be short or doubled, and a steady connection may never be missing. Any
   other dip or surplus, such as extra forks or an unfamiliar process, is abnormal once it has lasted
   three times as long as the longest undisturbed one, and 250 ms more.
+- For an average, a rise in a count is dated by the newcomer's start time, and a fall is put halfway
+  between two looks. Only the settling period counts, even if the watch goes on.
 
 Trials
 - A role that isn't spared gets a trial for each member that it usually has, oldest first. A rare or

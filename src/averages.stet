@@ -2,7 +2,7 @@
 // dips is long. Its average count is lower, though.
 //
 // Averages over equal times are compared exactly, by the time that members have *served*: the sum
-// of the microseconds that each was there. A look's count holds until the next look.
+// of the microseconds that each was there. A span's count holds until the next span begins.
 import ./habit { Span }
 
 pub data Average { served: Int, time: Duration }

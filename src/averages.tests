@@ -16,23 +16,21 @@ fn Pool.lives(self, launch: Int, lost: Int = 0) -> List<Life> {
   [life(2, "api")][..] + all[lost..].flat_map(lane => lane)
 }
 
-// The sum of the counts at these looks.
-fn tally(lives: [Life], first: Int, looks: Int) -> Int {
-  List
-    .filled_by(looks, at => {
-      lives[1..].count(job => job.from <= 100ms * (first + at) < job.until)
-    })
-    .sum()
+// The count in each 50 ms of a watch. Jobs start at a look, and a fall is put halfway between two.
+fn counts(lives: [Life]) -> List<Int> {
+  looks = List.filled_by(61, at => lives[1..].count(job => job.from <= 100ms * at < job.until))
+  List.filled_by(120, at => min(looks[at / 2], looks[(at + 1) / 2]))
 }
 
-// The ticket's rule, a look at a time. A run has 60 of them before its last.
+// The ticket's rule, tried on every stretch.
 fn Pool.is_short(self, lost: Int, settle: Settle) -> Bool {
-  tallies = [@lives(0), @lives(1)].flat_map(lives => {
-    List.filled_by(61 - settle, first => tally(lives, first, settle))
+  length = 2 * settle
+  totals = [counts(@lives(0)), counts(@lives(1))].flat_map(run => {
+    List.filled_by(run.size - length + 1, first => run[first..first + length].sum())
   })
 
-  (some(lowest), some(highest)) = (tallies.min(), tallies.max()) else panic("a run has a stretch")
-  2 * (lowest - tally(@lives(2, lost), 30, settle)) > 2 * (highest - lowest) + settle
+  (some(lowest), some(highest)) = (totals.min(), totals.max()) else panic("a run has a stretch")
+  lowest - counts(@lives(2, lost))[60..60 + length].sum() > highest - lowest + length / 2
 }
 
 test "a pool fails for its average just when a slow model says that it's short" (

@@ -3,6 +3,7 @@ import printf
 import ./blanks
 import ./census { Feature }
 import ./checks { Outcome }
+import ./dating { Starts }
 import ./habit { Bounds, Habit, Span }
 import ./helpers { Helpers }
 import ./lifespan { Lifespan }
@@ -16,6 +17,7 @@ pub data Baseline {
   habits: Map<Feature, Habit>,
   lifespans: Map<RoleId, Lifespan>,  // For roles whose members exit at a regular age.
   hidden: Set<RoleId>,               // The roles whose pipes the kernel wouldn't show.
+  starts: List<Starts>,              // For each undisturbed run.
 }
 
 pub type NoBaseline =
@@ -100,6 +102,7 @@ pub fn Baseline.learn(runs: [Recording]) -> Baseline {
     habits: habits_of(plays, steady),
     lifespans,
     hidden,
+    starts: plays.map(play => Starts.new(play.origin, play.scenes)),
   }
 }
 
@@ -294,6 +297,12 @@ pub fn Baseline.habit(self, feature: Feature) -> Habit {
   }
 
   @habits.get(feature) else Habit {}
+}
+
+// A role's count in each undisturbed run, with its changes dated between the looks.
+pub fn Baseline.dated_runs(self, role: RoleId) -> List<List<Span>> {
+  runs = @habit(:role(role)).runs
+  List.filled_by(runs.value.size, at => @starts[at].dated(role, runs.value[at]))
 }
 
 // How many members the role keeps for good, which is 0 if its members come and go.

@@ -3,6 +3,7 @@ import ./averages { Shortage }
 import ./baseline { Baseline }
 import ./blanks
 import ./census { Feature }
+import ./dating { Starts }
 import ./habit { Habit, Span }
 import ./lineage { ProcessId }
 import ./recording { Recording }
@@ -40,6 +41,7 @@ pub type Observation {
   pub readonly roles: List<Role>,
   pub readonly scenes: List<Scene>,
   pub readonly timelines: Map<Feature, List<Span>>,
+  pub readonly starts: Starts,
 }
   claim recording.are_in_order(frames_of(@scenes))
   claim @timelines.has(:role(@victim_role))
@@ -62,7 +64,8 @@ pub fn Observation.new(normal: Baseline, take play: Play, victim: ProcessId) -> 
   victim_role = scenes[0].actors.first_where(actor => actor.member.id == victim)?.role
     else panic("the victim was chosen from the first scene")
   timelines = census.timelines(scenes, normal.habits.keys())
-  Observation { victim, victim_role, origin, roles, scenes, timelines }
+  starts = Starts.new(origin, scenes)
+  Observation { victim, victim_role, origin, roles, scenes, timelines, starts }
 }
 
 pub fn Observation.last_scene(self) -> read Scene { @scenes[@scenes.size - 1] }
@@ -197,9 +200,9 @@ pub spec fn Observation.ends_without_strangers(self, normal: Baseline) -> Bool {
 
 pub spec fn Observation.keeps_averages(self, normal: Baseline, allowance: Allowance) -> Bool {
   every feature, spans in @timelines {
-    usually = normal.habit(feature)
-    if feature is :role(_) and usually.comes_and_goes() {
-      averages.keeps_up(spans, usually.runs.value, allowance.deadline, allowance.settle)
+    if feature is :role(role) and normal.habit(feature).comes_and_goes() {
+      (dated, runs) = (@starts.dated(role, spans), normal.dated_runs(role))
+      averages.keeps_up(dated, runs, allowance.deadline, allowance.settle)
     }
   }
 }
@@ -214,9 +217,9 @@ fn shortages_in(
 
   seen.timelines.filter_map((feature, spans) => {
     :role(role) = feature else return none
-    usually = normal.habit(feature)
-    if not usually.comes_and_goes() { return none }
-    (role, try averages.shortage(spans, usually.runs.value, allowance.deadline, allowance.settle))
+    if not normal.habit(feature).comes_and_goes() { return none }
+    (dated, runs) = (seen.starts.dated(role, spans), normal.dated_runs(role))
+    (role, try averages.shortage(dated, runs, allowance.deadline, allowance.settle))
   })
 }
 
