@@ -17,7 +17,13 @@ pub data Shortage { average: Average, usual: Average }
 pub fn shortage(spans: [Span], runs: [List<Span>], from: Duration, length: Duration) -> Shortage? {
   claim if result is none { keeps_up(spans, runs, from, length) }
 
-  undisturbed = runs.flat_map(run => Service.new(run).turning_points(length))
+  var undisturbed = List<Int>()
+  for run in runs {
+    invariant every served in undisturbed { was_served(served, runs, length) }
+
+    undisturbed.append(Service.new(run).turning_points(length))
+  }
+
   (some(low), some(high)) = (undisturbed.min(), undisturbed.max())
     else panic("an undisturbed run is longer than the settling period")
   served = Service.new(spans).within(from, length)
@@ -35,10 +41,11 @@ pub fn shortage(spans: [Span], runs: [List<Span>], from: Duration, length: Durat
 
 // `totals` has what was served before each span.
 type Service { spans: List<Span>, totals: List<Int> }
-  claim @totals.size == @spans.size
+  claim @totals.size == @spans.size and begin_in_order(@spans)
   claim every at, span in @spans { @totals[at] == served_by(@spans[..at], span.first) }
 
 fn Service.new(spans: [Span]) -> Service {
+  require every at in 1..spans.size { spans[at - 1].first <= spans[at].first }
   claim result.spans == spans
 
   var totals = List<Int>()
@@ -58,6 +65,7 @@ fn Service.by(self, time: Duration) -> Int {
   claim result == served_by(@spans, time)
 
   begun = @spans.partition_point(span => span.first <= time)
+  proof later_spans_add_nothing(@spans, begun, time)
   if begun == 0 { 0 } else { @totals[begun - 1] + served_since(@spans[begun - 1], time) }
 }
 
@@ -70,6 +78,8 @@ fn Service.within(self, from: Duration, length: Duration) -> Int {
 // Returns what was served in the stretches that begin or end where the run does or the count
 // changes. Between those it only rises or only falls, so they include the least and the most.
 fn Service.turning_points(self, length: Duration) -> List<Int> {
+  claim every served in result { was_served(served, [@spans], length) }
+
   (first, last) = (@spans[0].first, @spans[@spans.size - 1].last)
   starts = @spans.flat_map(span => [span.first, span.first - length]) + [last - length]
   starts.filter(from => first <= from and from + length <= last).map(from => @within(from, length))
@@ -106,4 +116,17 @@ pub spec fn keeps_up(spans: [Span], runs: [[Span]], from: Duration, length: Dura
         and 2 * (low - served_in(spans, from, length)) <= 2 * (high - low) + length.micros()
     }
   }
+}
+
+spec fn begin_in_order(spans: [Span]) -> Bool {
+  every at in 1..spans.size { spans[at - 1].first <= spans[at].first }
+}
+
+proof fn later_spans_add_nothing(spans: [Span], begun: Int, time: Duration) {
+  require begin_in_order(spans), 0 <= begun <= spans.size
+  require begun == spans.size or time < spans[begun].first
+  decreases spans.size - begun
+  claim served_by(spans, time) == served_by(spans[..begun], time)
+
+  if begun < spans.size { later_spans_add_nothing(spans, begun + 1, time) }
 }
