@@ -8,6 +8,7 @@ import uuid
 
 PROGRAM = os.environ["PROGRAM"]
 QUICK = ["--runs", "2", "--warmup", "1s", "--deadline", "1500ms", "--settle", "1s"]
+BRISK = ["--warmup", "1s", "--deadline", "2s", "--settle", "1s"]
 
 # A script in the background may start with these signals ignored, and would pass that on.
 signal.signal(signal.SIGINT, signal.default_int_handler)
