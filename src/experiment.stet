@@ -5,7 +5,8 @@ import unix
 import ./baseline { Baseline }
 import ./checker { Checker, MissedTimeout }
 import ./checks { Sample }
-import ./launch { Launch, Stack }
+import ./descent { Descent }
+import ./launch { Launch, Stack, uptime }
 import ./lineage { ProcessId }
 import ./recording { Member, Recording, glimpse, longest_gap, look_interval }
 import ./roles { RoleId }
@@ -119,9 +120,12 @@ fn kill_when_normal(
     last Baseline.allows(_, scene) returned true
       and scene.playing(target.role).any(member => member.id == id)
       and last Suspects.candidates(_, _) returned members
-      and members.get(target.place)?.id == id
+      and last Descent.numbered(_, given, steady) returned turns
+      and given == members
+      and steady == normal.steady(target.role)
+      and turns.get(target.place)?.id == id
       and if suspects.spared_forks(normal, spared, target.role).is_empty() {
-        scene.playing(target.role).get(target.place)?.id == id
+        members == scene.playing(target.role)
       }
   }
 
@@ -138,8 +142,8 @@ fn kill_when_normal(
   while Clock.monotonic() < give_up {
     members = running.look()
     scene = normal.roster.cast(Recording.new(uptime(), members).without_glimpses()).scenes[0]
-    candidates = orphans.candidates(scene)
-    if normal.allows(scene) and candidates.get(target.place) is some(victim) {
+    turns = running.descent.numbered(orphans.candidates(scene), normal.steady(target.role))
+    if normal.allows(scene) and turns.get(target.place) is some(victim) {
       latest = Checks.latest()?.outcome
       if needs_check and latest?.has_passed() != true {
         obstacle = :no_passing_check(latest)
@@ -224,8 +228,6 @@ fn warm_up(edit running: Launch, length: Duration) {
     pause(min(look_interval, end - Clock.monotonic()))
   }
 }
-
-fn uptime() -> Duration { 1us * (Process.read_clock(:since_boot) / 1000) }
 
 pub data HeldUp {}
 

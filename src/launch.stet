@@ -3,7 +3,8 @@ import exec
 import system
 import tasks
 import unix
-import ./lineage { Lineage, ProcessId }
+import ./descent { Descent }
+import ./lineage { Entry, Lineage, ProcessId }
 import ./procfs
 import ./recording { Member, PipeEnd, look_interval }
 import ./schedule { Checks }
@@ -39,7 +40,12 @@ pub LaunchError is Shown {
 // The runtime starts the command below a keeper process, which adopts the stack's orphans and kills
 // what's left if this program dies. The keeper is the lineage's root, and isn't a member. `held`
 // has the pipes that each member had at the last look.
-pub type Launch { child: exec.Child, lineage: Lineage, held: Map<ProcessId, List<PipeEnd>> = Map() }
+pub type Launch {
+  child: exec.Child,
+  lineage: Lineage,
+  pub readonly descent: Descent = Descent.new(),
+  held: Map<ProcessId, List<PipeEnd>> = Map(),
+}
 
 pub fn Launch.start(stack: Stack) -> Launch {
   options = exec.Start {
@@ -67,22 +73,25 @@ fn own_children() -> List<ProcessId> {
 }
 
 // Notes who has joined the launch, without the cost of a look.
-pub fn Launch.follow(edit self) {
-  entries = procfs.statuses().map(status => status.entry)
+pub fn Launch.follow(edit self) { _ = @note(procfs.statuses()) }
+
+// Returns the members among these, oldest first, with parents before their children.
+fn Launch.note(edit self, statuses: [procfs.Status]) -> List<Entry> {
+  entries = statuses.map(status => status.entry)
   @lineage.update(entries)
   Checks.follow(entries)
+  members = @lineage.members(entries)
+  @descent.update(members, uptime())
+  members
 }
 
 // Returns the living members, oldest first, with parents before their children.
 pub fn Launch.look(edit self) -> List<Member> {
   statuses = procfs.statuses()
   by_id = Map.of(statuses, status => (status.entry.id, status))
-  entries = statuses.map(status => status.entry)
-  @lineage.update(entries)
-  Checks.follow(entries)
 
   // The youngest are read first, since they're the likeliest to be gone by the end of a long look.
-  youngest_first = @lineage.members(entries).reversed()
+  youngest_first = @note(statuses).reversed()
   var members = youngest_first.filter_map(entry => procfs.member(by_id[entry.id])).reversed()
 
   // A process may move a pipe to another descriptor while they're being read, as a shell does for
@@ -103,6 +112,7 @@ fn Launch.has_let_go(self, member: Member) -> Bool {
   member.pipe_ends is some(ends) and ends != before and not Set.of(ends).has_all(Set.of(before))
 }
 
+pub fn uptime() -> Duration { 1us * (Process.read_clock(:since_boot) / 1000) }
 fn cpu_time() -> Duration { 1us * (Process.read_clock(:thread) / 1000) }
 
 // Returns false if the process had already gone.
