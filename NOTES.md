@@ -12,8 +12,8 @@
 ## Rules that must always hold
 1. Nothing is killed but processes that descend from the tool's own launch of the stack or of a
    check, even if a process ID is reused.
-2. Each trial kills one member of a fresh, normal launch, and every member gets its turn, unless I
-   spared it.
+2. Each trial kills the one member that its row names, in a fresh, normal launch, and every member
+   gets its turn unless I spared it, within README.md's limits.
 3. My stack isn't called recovered unless its original role counts and connections held for the
    whole settling period.
 4. A worker that routinely comes and goes isn't called a casualty without evidence from the
@@ -115,8 +115,12 @@ What's normal
   between two looks. Only the settling period counts, even if the watch goes on.
 
 Trials
-- A role that isn't spared gets a trial for each member that it usually has, oldest first. A rare or
-  brief one is neither killed nor missed, and doesn't change the exit code.
+- A role that isn't spared gets a trial for each member that it usually has. A rare or brief one is
+  neither killed nor missed, and doesn't change the exit code.
+- A steady role's members are numbered by descent, as README.md says, and any that it has beyond its
+  steady ones come last. Other roles go oldest first.
+- For that, a process's parent is the one that it has when it's 50 ms old, even if that later leaves.
+  So daemons whose launchers leave at once go oldest first.
 - A launch gets the deadline and the settling period to look normal with its victim present, and
   with no more of anything than an undisturbed run had. Otherwise the trial is "not tested".
 - The stack has to be normal from the deadline to the end of the watch, with no steady member

@@ -30,6 +30,8 @@ supervisor. This is part of the report:
 - KNOCK-ON counts the other members that died, and DUPLICATES the members too many at the worst.
 - STRANDED counts the survivors that still hold a pipe to a dead partner. A supervisor that only
   kept both ends open isn't one, for members that still have each other.
+- "1 of 2" numbers a steady role's members by descent. Where two members' lines of ancestors part,
+  the branch that started first goes first, so one parent's children go oldest first.
 
 A member that shows its state in its command line has one role for all of the titles that it goes
 back and forth between. The list of roles shows it as `worker: idle | worker: busy (2 titles)`, and
@@ -146,6 +148,8 @@ The table gains a column, and the details say what went wrong:
 - A fork that has lost its parent before a watch begins looks like that parent. If they come and go,
   the parent's trial may kill such a fork, unless the forks are spared, and a fork's trial may be
   "not tested".
+- Like members can't be told apart if their branches themselves start in a changing order. One may
+  then be killed twice, and another never.
 - It doesn't reset the stack's files between launches, so have the command do that if it matters.
 - It looks every 20 ms, and about every 100 ms for a thousand processes. If it's held up for over
   two seconds, as by Ctrl-Z, that trial is "not tested". In an undisturbed run, it gives up. The

@@ -40,8 +40,9 @@ fn Descent.line_of(self, id: ProcessId) -> [Branch] { @lines[id].branches }
 // Returns a role's members in the order of their turns. They're given oldest first, and the first
 // `steady` of them are the ones that are meant to stay.
 pub fn Descent.numbered(self, members: [Frozen<Member>], steady: Size) -> List<Frozen<Member>> {
-  // Each has one turn, and one that's only passing through takes no steady member's.
   spec staying = min(steady, members.size)
+
+  // Each has one turn, and one that's only passing through takes no steady member's.
   claim result.size == members.size and result[staying..] == members[staying..]
   claim is_permutation(result[..staying], members[..staying])
 
@@ -50,5 +51,6 @@ pub fn Descent.numbered(self, members: [Frozen<Member>], steady: Size) -> List<F
     every earlier in 0..later { @line_of(result[earlier].id) <= @line_of(result[later].id) }
   }
 
-  copy members
+  oldest = members.first_items(steady)
+  oldest.sorted_by(member => @line_of(member.id)) + members[oldest.size..]
 }
