@@ -124,3 +124,10 @@ test "jobs that are caught with no command line as they end have no other role" 
   found = ledger_trial(normal, jobs.filter(one => one.until > 20ms))
   expect found.roles == normal.roster.roles() and found.verdict == :recovered(20ms)
 }
+
+test "shards keep their roles when a number that they share changes" {
+  known = Roster.learn([recorded([life(2, "shard 1 at 1447"), life(3, "shard 2 at 1447")])])
+  later = [life(2, "shard 2 at 1448"), life(3, "shard 2 at 1448"), life(4, "shard 1 at 1448")]
+  expect known.cast(recorded(later)).scenes[0].actors.map(actor => (actor.role, actor.is_stand_in))
+    == [(1, true), (1, true), (0, true)]
+}

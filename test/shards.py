@@ -1,0 +1,56 @@
+#!/usr/bin/env python3
+"""Shards keep their roles when a stamp that they share changes after the undisturbed runs."""
+import re
+import sys
+
+sys.dont_write_bytecode = True
+from harness import BRISK, Run, outcomes
+
+with open("boss.py", "w") as file:
+    file.write("""
+import os, subprocess, sys, threading, time
+way = sys.argv[1]
+print("launch", flush=True)
+is_late = open(f"{way}.log").read().count("launch") > 3
+reading, writing = os.pipe() if way == "piped" else (None, None)
+
+def supervise(number):
+    while True:
+        name = f"shard {number} --started {1448 if is_late else 1447}"
+        ends = {"stdout": writing} if number == 1 else {"stdin": reading}
+        if subprocess.call([name, "inf"], executable="sleep", **ends) == -9:
+            print("killed", number, flush=True)
+        if way == "doubling":
+            number = 2
+
+for number in [2, 1] if way == "swapped" and is_late else [1, 2]:
+    threading.Thread(target=supervise, args=[number]).start()
+    time.sleep(0.1)
+""")
+
+
+def start(way, *options):
+    spare = "--spare=*boss.py*"
+    return Run(*BRISK, spare, "--log", f"{way}.log", *options, sys.executable, "boss.py", way)
+
+
+def killed(way):
+    return re.findall(r"killed (\d)", open(f"{way}.log").read())
+
+
+FIRST, SECOND = "shard 1 --started 1447 inf", "shard 2 --started 1447 inf"
+doubling, swapped, piped = start("doubling"), start("swapped", "--spare=shard 1 *"), start("piped")
+
+report = doubling.finish(1).out
+assert outcomes(report) == [(FIRST, "FAILED", 0, 1, 0), (SECOND, "ok", 0, 0, 0)], report
+assert f"killed: [2] {FIRST}, never came back" in report, report
+assert f"duplicated: 1 extra of [3] {SECOND}" in report, report
+
+report = swapped.finish(0).out
+assert outcomes(report) == [(SECOND, "ok", 0, 0, 0)] and killed("swapped") == ["2"], report
+assert f"renumbered: `shard 2 --started 1448 inf` is counted as [3] {SECOND}" in report, report
+
+report = piped.finish(0).out
+assert outcomes(report) == [(FIRST, "ok", 0, 0, 0), (SECOND, "ok", 0, 0, 0)], report
+assert re.search(r"\[2\] shard 1 .* \[3\] shard 2 .* 1 +steady", report), report
+assert killed("piped") == ["1", "2"], report
