@@ -34,6 +34,7 @@
 13. No trial's victim is a member that I spared.
 14. The exit code is 0 only if at least one trial was run, and all of them recovered.
 15. A pool that's short on average, by README.md's rule, is never called recovered.
+16. A change in a number that my shards all share changes no victim and no verdict.
 
 ## Other rules
 Roles
@@ -48,8 +49,13 @@ Roles
   So a master and its forks have separate roles, even if they share a title. But where only forks
   had a command line undisturbed, a process that gets it by exec is a daemon's launcher, and its
   forks move up when it leaves.
-- A newcomer whose command line differs from a vacant role's only in its numbers takes that role,
-  and the report says so. If none is vacant, it's a duplicate.
+- Among roles that differ only in their numbers, one that they all share says nothing about which is
+  which, and nor does one that changed within a role undisturbed. A member whose other numbers are
+  those of one role has that role, vacant or not, and is reported as renumbered.
+- A shared number that changes between the undisturbed runs is masked, but a number in the same word
+  that tells the members apart isn't, as in `shard-1-#`.
+- Any other newcomer whose command line differs from a vacant role's only in its numbers takes that
+  role, and the report says so. If none is vacant, it's a duplicate.
 - Where `worker 1` is steady among other `worker #` that come and go, a renumbered replacement is
   taken for one of the others, and fails the trial.
 - Unfamiliar processes share a role if they differ only in words that have digits. It's named for

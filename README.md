@@ -150,6 +150,8 @@ The table gains a column, and the details say what went wrong:
   "not tested".
 - Like members can't be told apart if their branches themselves start in a changing order. One may
   then be killed twice, and another never.
+- Shards keep their roles when a number that they all share changes, such as the time of the launch.
+  But if the numbers that tell them apart change too, members can be mistaken for each other.
 - It doesn't reset the stack's files between launches, so have the command do that if it matters.
 - It looks every 20 ms, and about every 100 ms for a thousand processes. If it's held up for over
   two seconds, as by Ctrl-Z, that trial is "not tested". In an undisturbed run, it gives up. The

@@ -2,6 +2,7 @@
 // new.
 import ./forks
 import ./lineage { ProcessId }
+import ./numbers { Telltale }
 import ./recording { Frame, Member, Recording }
 import ./titles { Naming, Titles }
 import ./vocabulary { Vocabulary, without_numbers }
@@ -39,7 +40,8 @@ data Names { exact: Role, family: Role }
 // apart. `count` is the fewest members that it had.
 data Seat { role: RoleId, count: Int }
 
-// The roles of the undisturbed runs, in the order in which they first appeared.
+// The roles of the undisturbed runs, in the order in which they first appeared. `telltales` has one
+// for each title of a family that has seats.
 pub type Roster {
   titles: Titles,
   daemons: Set<Text>,
@@ -47,18 +49,19 @@ pub type Roster {
   seats_by_family: Map<Role, List<Seat>>,
   titles_by_role: Map<RoleId, List<Text>>,
   families: Map<RoleId, Role>,
+  telltales: Map<Role, Telltale>,
 }
 
 pub fn Roster.learn(runs: [Recording]) -> Roster {
   titles = Titles.learn(runs, Vocabulary.learn(runs.map(run => run.commands())))
   daemons = daemons_in(runs, titles)
-  var fewest: Map<Role, Int>? = none, seen = Set<Names>()
+  var fewest: Map<Role, Int>? = none, seen = Map<Names, Set<Text>>()
   for run in runs {
-    each_named_frame(titles, daemons, titles.with_grace(run), (_, names) => {
+    each_named_frame(titles, daemons, titles.with_grace(run), (frame, names) => {
       var counts = Map<Role, Int>()
-      for one in names {
+      for at, one in names {
         counts.increment(one.exact)
-        seen.add(one)
+        seen.get_or_insert(one, Set()).add(frame.members[at].command)
       }
 
       fewest = if fewest is some(so_far) { lower_of(so_far, counts) } else { counts }
@@ -68,20 +71,41 @@ pub fn Roster.learn(runs: [Recording]) -> Roster {
   always_filled = fewest else Map()
   var ids = Map<Role, RoleId>(), seats_by_family = Map<Role, List<Seat>>()
   var titles_by_role = Map<RoleId, List<Text>>(), families = Map<RoleId, Role>()
-  for names in seen {
+  var sightings = Map<Role, List<(RoleId, Text)>>()
+  for names, commands in seen {
+    role = id_of(edit ids, if always_filled.has(names.exact) { names.exact } else { names.family })
     if always_filled.get(names.exact) is some(count) {
-      role = id_of(edit ids, names.exact)
       seats_by_family.get_or_insert(names.family, []).push_unique(Seat { role, count })
       titles_by_role[role] = titles.known_as(names.exact.name)
-      families[role] = names.family
     } else {
-      role = id_of(edit ids, names.family)
       titles_by_role[role] = titles.families_known_as(names.family.name)
-      families[role] = names.family
+    }
+
+    families[role] = names.family
+    sightings.get_or_insert(names.family, []).append(commands.map(command => (role, command)))
+  }
+
+  telltales = learn_telltales(titles, seats_by_family, sightings)
+  Roster { titles, daemons, ids, seats_by_family, titles_by_role, families, telltales }
+}
+
+// A title that some of a family's roles never showed can't tell which of them has it.
+fn learn_telltales(
+  titles: Titles,
+  seats_by_family: Map<Role, List<Seat>>,
+  sightings: Map<Role, List<(RoleId, Text)>>,
+) -> Map<Role, Telltale> {
+  var telltales = Map<Role, Telltale>()
+  for family, seats in seats_by_family {
+    all_roles = Set.of(sightings[family].map(one => one.0))
+    for form, alike in sightings[family].group_by(one => titles.form_of(one.1)) {
+      if Set.of(alike.map(one => one.0)) != all_roles { continue }
+      telltales[Role { ..family, name: form }] =
+        Telltale.learn(alike, Set.of(seats.map(seat => seat.role)))
     }
   }
 
-  Roster { titles, daemons, ids, seats_by_family, titles_by_role, families }
+  telltales
 }
 
 // Returns the families that only forks had once the stack had started.
@@ -121,19 +145,24 @@ pub fn Roster.cast(self, run: Recording) -> Play {
 
   graced = @titles.with_grace(run)
   var ids = copy @ids, strangers = Strangers {}, scenes = List<Scene>()
+  var parts = Map<(Text, Int), Part?>()
   each_named_frame(@titles, @daemons, graced, (frame, names) => {
     invariant scenes.size <= graced.frames.size
       and identical(frames_of(scenes), graced.frames[..scenes.size])
 
-    known = names.map(one => @ids.get(one.exact) else @ids.get(one.family))
+    known = List.filled_by(names.size, at => {
+      command = frame.members[at].command
+      parts.get_or_insert_by((command, names[at].exact.depth), () => @part_for(command, names[at]))
+    })
+
     var filled = Map<RoleId, Int>(), actors = List<Actor>()
-    for role in known.filter_map(found => found) { filled.increment(role) }
+    for found in known.filter_map(found => found) { filled.increment(found.role) }
 
     for at, member in frame.members {
       invariant identical(actors.map(actor => actor.member), frame.members[..at])
 
-      if known[at] is some(role) {
-        actors.push(Actor { member, role, is_stand_in: false })
+      if known[at] is some(Part { role, is_stand_in }) {
+        actors.push(Actor { member, role, is_stand_in })
       } else if @seats_by_family.get(names[at].family) is some(seats) {
         // With no seat vacant, it's a duplicate.
         seat = seats.first_where(one => (filled.get(one.role) else 0) < one.count) else seats[0]
@@ -149,6 +178,20 @@ pub fn Roster.cast(self, run: Recording) -> Play {
   })
 
   Play { origin: run.origin, roles: ids.keys(), scenes }
+}
+
+data Part { role: RoleId, is_stand_in: Bool }
+
+// Returns the role that a command line has, whichever seats are vacant.
+fn Roster.part_for(self, command: Str, names: Names) -> Part? {
+  if names.exact != names.family and @ids.get(names.exact) is some(role) {
+    return Part { role, is_stand_in: false }
+  }
+
+  of_family = @ids.get(names.family)
+  telltale = @telltales.get(Role { ..names.family, name: @titles.form_of(command) })
+  role = try (telltale?.role_of(command) else of_family)
+  Part { role, is_stand_in: role != of_family }
 }
 
 // The roles of the members that fit no known one. A stranger keeps its first role, and shares it

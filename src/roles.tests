@@ -131,3 +131,40 @@ test "shards keep their roles when a number that they share changes" {
   expect known.cast(recorded(later)).scenes[0].actors.map(actor => (actor.role, actor.is_stand_in))
     == [(1, true), (1, true), (0, true)]
 }
+
+test "a newcomer whose own number is new still takes the vacant seat, whatever its stamp" {
+  known = Roster.learn([recorded([life(2, "shard 1 at 1447"), life(3, "shard 2 at 1447")])])
+  later = [life(2, "shard 3 at {each(1447, 1448)}"), life(3, "shard 1 at 1448")]
+  expect known.cast(recorded(later)).scenes[0].actors.map(actor => actor.role) == [1, 0]
+}
+
+test "a title that only one shard showed doesn't make another shard that one" {
+  first = life(2, "").cycling([("shard 1: idle", 1s), ("shard 1: busy", 1s)])
+  second = life(3, "").cycling([("shard 2: idle", 1s), ("shard 2: saving", 1s)])
+  known = Roster.learn([recorded(first + second)])
+  later = [life(2, "shard 1: idle"), life(3, "shard 2: busy")]
+  expect known.cast(recorded(later)).scenes[0].actors.map(actor => actor.role) == [0, 1]
+}
+
+test "a shard's number isn't a stamp for being the only one in a run's rare titles" {
+  runs = [1, 2].map(busy => {
+    titles = [
+      ("shard {busy}: idle", 2s),
+      ("shard {busy}: step 1", 1s),
+      ("shard {busy}: step 2", 1s),
+    ]
+    working = life(2, "").cycling(titles.map(one => (one.0[..], one.1)))
+    recorded(working + [life(3, "shard {3 - busy}: idle")])
+  })
+
+  expect Roster.learn(runs).roles().map(role => role.name) == ["shard 1: idle", "shard 2: idle"]
+}
+
+test "a stamp that changes between the undisturbed runs is masked, and a shard's number isn't" {
+  runs = [1, 2].map(stamp => {
+    recorded([1, 2].map(shard => life(shard + 1, "app {stamp} v7-{stamp} shard-{shard}-{stamp}")))
+  })
+
+  expect Roster.learn(runs).roles().map(role => role.name)
+    == ["app * v#-# shard-1-#", "app * v#-# shard-2-#"]
+}

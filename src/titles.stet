@@ -2,6 +2,7 @@
 // together, and gives them one name, so that nothing else has to know of them.
 import ./history { History, Showing }
 import ./lineage { ProcessId }
+import ./numbers
 import ./recording { Alias, Frame, Recording, blink, glimpse }
 import ./states
 import ./vocabulary { Vocabulary, words_in, words_in_all }
@@ -28,7 +29,8 @@ data Sighting { command: Text, mask: List<Int>, time: Duration }
 
 pub fn Titles.learn(runs: [Recording], common: Vocabulary) -> Titles {
   histories = history.histories(runs).map(one => one.without_blanks())
-  vocabulary = common.including(states.state_words(histories, common, runs.size))
+  with_states = common.including(states.state_words(histories, common, runs.size))
+  vocabulary = with_states.with_stamps(numbers.stamps(histories, with_states, runs.size))
   cycles = history.cycles(histories, vocabulary)
   by_cycle = cycles.map(cycle => sightings_in(cycle, vocabulary))
   var masks = Set<List<Int>>(), known = Set<Text>()
@@ -125,6 +127,9 @@ pub fn Titles.naming(self, command: Str) -> Naming {
     kin: main_title else main_family else command,
   }
 }
+
+// A command's own family, which may be that of any of its role's titles.
+pub fn Titles.form_of(self, command: Str) -> Text { @vocabulary.family_name(command) }
 
 fn Titles.is_title(self, command: Str) -> Bool {
   @main_families.has(@vocabulary.family_name(command)) or @main_title(command) is not none

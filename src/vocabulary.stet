@@ -1,14 +1,20 @@
 // Names commands in a way that's the same from one launch to the next. A temporary folder or a pid
 // in a command line differs each time, and comparing the undisturbed runs shows which words those
 // are.
+import ./numbers { Stamps }
 
 const separators = ascii_set(" \t\n/=:,")
 const any_word = "*"
 const any_number = "#"
 
 // The words that every run had, and the shapes that every run had. `tokens` has the families in
-// which every run had a word of its own, by the positions of those words.
-pub type Vocabulary { words: Set<Text>, shapes: Set<Text>, tokens: Map<List<Int>, Set<Text>> }
+// which every run had a word of its own, by the positions of those words. `stamps` is by family.
+pub type Vocabulary {
+  words: Set<Text>,
+  shapes: Set<Text>,
+  tokens: Map<List<Int>, Set<Text>>,
+  stamps: Map<Text, Stamps> = Map(),
+}
 
 // `runs` has the commands that were seen in each run.
 pub fn Vocabulary.learn(runs: [Set<Text>]) -> Vocabulary {
@@ -37,8 +43,13 @@ pub fn Vocabulary.including(self, words: Set<Text>) -> Vocabulary {
   }
 }
 
+// A stamp is masked even if it's a word that every run had, and the rest of its word may be kept.
+pub fn Vocabulary.with_stamps(self, take stamps: Map<Text, Stamps>) -> Vocabulary {
+  Vocabulary { ..self, stamps }
+}
+
 // Masks the words that differed between runs.
-pub fn Vocabulary.exact_name(self, command: Str) -> Text { @masked(command, _ => true) }
+pub fn Vocabulary.exact_name(self, command: Str) -> Text { @name_with_mask(command, []) }
 
 // Masks every number too, so that `worker 1` and `worker 2` have one name. A random token is still
 // one when it happens to be all digits, or to have a familiar shape.
@@ -53,7 +64,8 @@ pub fn Vocabulary.family_name(self, command: Str) -> Text {
 
 // Masks the numbers in just those words whose positions are in `mask`.
 pub fn Vocabulary.name_with_mask(self, command: Str, mask: [Int]) -> Text {
-  @masked(command, position => not mask.has(position))
+  stamps = @stamps.get(@family_name(command)) else Map()
+  @masked(command, position => not mask.has(position), stamps: stamps)
 }
 
 // Whether every run had this word.
@@ -64,6 +76,7 @@ fn Vocabulary.masked(
   command: Str,
   keeps_numbers_at: fn(Int) -> Bool,
   tokens: [Int] = [],
+  stamps: Stamps = Map(),
 ) -> Text {
   // The program's own name is never hidden, or every unfamiliar program would look alike.
   program_end = command.find_or_end(' ')
@@ -72,7 +85,14 @@ fn Vocabulary.masked(
     keeps_numbers = keeps_numbers_at(position)
     end = at + word.size
     shape = shape_of(word)
-    if @words.has(word) and (keeps_numbers or end <= program_end) {
+    if keeps_numbers
+        and stamps.get(position) is some(telling)
+        and shape != any_number
+        and @shapes.has(shape) {
+      name.add(keeping(word, telling))
+    } else if @words.has(word)
+        and not stamps.has(position)
+        and (keeps_numbers or end <= program_end) {
       name.add(word)
     } else if tokens.has(position) and not @words.has(word) {
       name.add(any_word)
@@ -104,6 +124,27 @@ fn shape_of(word: Str) -> Text {
   shape
 }
 
+// Returns a word's numbers, by their offsets in its shape.
+pub fn numbers_of(word: Str) -> Map<Int, Text> {
+  var found = Map<Int, Text>(), offset = 0
+  for piece in word.bytes.chunks_by(byte => byte.is_digit()) {
+    if piece[0].is_digit() { found[offset] = piece.utf8_lossy() }
+    offset += if piece[0].is_digit() { any_number.size } else { piece.size }
+  }
+
+  found
+}
+
+// A word's shape, but with the numbers at these offsets left in.
+fn keeping(word: Str, offsets: [Int]) -> Text {
+  var name = shape_of(word)
+  for (offset, number) in reverse numbers_of(word).map((offset, number) => (offset, number)) {
+    if offsets.has(offset) { name = "{name[..offset]}{number}{name[offset + 1..]}" }
+  }
+
+  name
+}
+
 // Masks each argument that has a digit. This needs no vocabulary, so it suits unfamiliar commands.
 pub fn without_numbers(command: Str) -> Text {
   (program, arguments) = command.cut(' ')
@@ -129,7 +170,7 @@ pub fn words_of(commands: Set<Text>) -> Set<Text> {
   words
 }
 
-fn common(sets: [Set<Text>]) -> Set<Text> {
+pub fn common(sets: [Set<Text>]) -> Set<Text> {
   first = sets.first() else return Set()
   first.filter(word => sets.all(other => other.has(word)))
 }
