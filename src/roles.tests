@@ -168,3 +168,10 @@ test "a stamp that changes between the undisturbed runs is masked, and a shard's
   expect Roster.learn(runs).roles().map(role => role.name)
     == ["app * v#-# shard-1-#", "app * v#-# shard-2-#"]
 }
+
+test "a worker that's numbered in its first word is replaced by the next" {
+  known = Roster.learn([recorded([life(2, "worker-1 inf")])])
+  expect known.cast(recorded([life(3, "worker-2 inf")])).scenes[0].actors
+      .map(actor => (actor.role, actor.is_stand_in))
+    == [(0, true)]
+}
