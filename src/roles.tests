@@ -1,6 +1,8 @@
 import ./scripted {
-  Life, baseline_beside, ledger_trial, life, recorded, relay, supervised, watched,
+  Life, baseline_beside, ledger_trial, life, observed, recorded, relay, supervised, watched,
 }
+import ./habit { Habit }
+import ./baseline { Baseline }
 
 fn shards(folder: Str) -> List<Life> {
   [
@@ -174,4 +176,52 @@ test "a worker that's numbered in its first word is replaced by the next" {
   expect known.cast(recorded([life(3, "worker-2 inf")])).scenes[0].actors
       .map(actor => (actor.role, actor.is_stand_in))
     == [(0, true)]
+}
+
+// Ways to number a worker, `W`, in its first word. `N` is a job's number.
+table Numbering | resting: Str            | working: Str {
+  suffix        | "worker-W inf"          | "worker-W inf"
+  folder        | "/srv/W/python3 app.py" | "/srv/W/python3 app.py"
+  alone         | "W"                     | "W"
+  titled        | "worker-W: idle"        | "worker-W: busy"
+  counting      | "N/W done"              | "N/W done"
+}
+
+type Number = Int where 1 <= it <= 9
+
+// Workers that follow one another with rising numbers, each for this long.
+data Workers { numbering: Numbering, prefix: Text, count: Int, each_lives: Duration }
+
+fn Workers.lives(self, first: Int, pid: Int = 10, from: Duration = 0s) -> List<Life> {
+  var lives = List<Life>(), number = first
+  for lane in 0..@count {
+    for one in relay(pid + 100 * lane, "", @each_lives, @each_lives, from) {
+      titles = [@numbering.resting, @numbering.working].map(title => {
+        @prefix + title.replace("W", "{number}")
+      })
+
+      lives += one.cycling([(titles[0][..], 300ms), (titles[1][..], 200ms)], job: 20)
+      number += 1
+    }
+  }
+
+  lives
+}
+
+// Returns how each role behaves, and who has which role once the first worker has been replaced.
+fn Workers.casting(self, firsts: [Number; 3], newcomer: Int) -> (List<Habit>, List<List<Int>>) {
+  normal = Baseline.learn(firsts[..2].map(first => recorded(@lives(first))))
+  lives = @lives(firsts[2]) + Workers { ..self, count: 1 }.lives(newcomer, pid: 900, from: 100ms)
+  scenes = observed(normal, lives, 10).scenes
+  (normal.habits.values(), scenes.map(scene => scene.actors.map(actor => actor.role)))
+}
+
+test "a number counts the same in the first word as in a later one" (
+  numbering: Numbering,
+  firsts: [Number; 3],
+  newcomer: Number,
+) {
+  workers = Workers { numbering, prefix: "", count: each(1, 2), each_lives: each(1200ms, 1h) }
+  expect workers.casting(firsts, newcomer)
+    == Workers { ..workers, prefix: "run " }.casting(firsts, newcomer)
 }
