@@ -43,6 +43,8 @@ Roles
 - A role is a command line. Words that differed between the undisturbed runs are masked as `*`, and
   for members that come and go, numbers are masked as `#`. Where every run had a word of its own, an
   unfamiliar word is `*` even if it's a number.
+- Numbers in the first word count like any others. But a first word that never varied undisturbed is
+  listed as it is, so `python3` keeps its 3.
 - A rare role's masked word lets in other programs. If only some undisturbed runs count `python3
   app.py cron`, its role is `python3 app.py *`, and `python3 app.py reconnect` is then familiar.
 - A fork that keeps its parent's command line has a role of its own, and keeps it if it's orphaned.

@@ -121,7 +121,11 @@ fn daemons_in(runs: [Recording], titles: Titles) -> Set<Text> {
   of_forks.difference(of_programs)
 }
 
-pub fn Roster.roles(self) -> List<Role> { @ids.keys() }
+pub fn Roster.roles(self) -> List<Role> { @listed(@ids.keys()) }
+
+fn Roster.listed(self, all: [Role]) -> List<Role> {
+  all.map(role => Role { ..role, name: @titles.listed(role.name) })
+}
 
 // Whether the undisturbed runs had this role.
 pub fn Roster.knows(self, role: RoleId) -> Bool { role < @ids.size }
@@ -177,7 +181,7 @@ pub fn Roster.cast(self, run: Recording) -> Play {
     scenes.push(Scene { first: frame.first, last: frame.last, actors })
   })
 
-  Play { origin: run.origin, roles: ids.keys(), scenes }
+  Play { origin: run.origin, roles: @listed(ids.keys()), scenes }
 }
 
 data Part { role: RoleId, is_stand_in: Bool }

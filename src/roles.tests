@@ -225,3 +225,16 @@ test "a number counts the same in the first word as in a later one" (
   expect workers.casting(firsts, newcomer)
     == Workers { ..workers, prefix: "run " }.casting(firsts, newcomer)
 }
+
+test "a first word is only listed with its numbers masked if it varied" {
+  lives = relay(100, "/opt/v2/python3 job 7", 1s, 800ms)
+    + life(2, "").cycling([("s3sync idle", 4s), ("copying 5", 4s)])
+    + life(3, "").cycling([("copying 5", 4s), ("s3sync idle", 4s)])
+    + [life(4, "worker-1 0.7", until: 1s), life(5, "worker-2 0.7", 1s, 2s)]
+  known = Roster.learn([recorded(lives), recorded(lives)])
+  expect known.roles().map(role => role.name)
+    == ["s3sync idle", "worker-# #.#", "/opt/v2/python3 job #"]
+  expect known.titles_of(0) == ["s3sync idle", "copying #"]
+  expect known.titles_of(2) == ["/opt/v2/python3 job #"]
+  expect known.cast(recorded(lives)).roles == known.roles()
+}

@@ -85,14 +85,10 @@ fn Vocabulary.masked(
     keeps_numbers = keeps_numbers_at(position)
     end = at + word.size
     shape = shape_of(word)
-    if keeps_numbers
-        and stamps.get(position) is some(telling)
-        and shape != any_number
-        and @shapes.has(shape) {
+    stamp = if keeps_numbers { stamps.get(position) } else { none }
+    if stamp is some(telling) and shape != any_number and @shapes.has(shape) {
       name.add(keeping(word, telling))
-    } else if @words.has(word)
-        and not stamps.has(position)
-        and (keeps_numbers or end <= program_end) {
+    } else if keeps_numbers and stamp is none and @words.has(word) {
       name.add(word)
     } else if tokens.has(position) and not @words.has(word) {
       name.add(any_word)
@@ -185,7 +181,7 @@ test "what differs between launches is masked, and the rest is kept" {
     == "python3 api.py --dir=/tmp/*/api --parent *"
   expect known.exact_name("shard 1 run-9.sock") == "shard 1 run-#.sock"
   expect known.family_name("shard 1 run-9.sock") == "shard # run-#.sock"
-  expect known.family_name("python3 api.py") == "python3 api.py"
+  expect known.family_name("python3 api.py") == "python# api.py"
   expect known.exact_name("/opt/pager naïve") == "/*/pager *"
 }
 
