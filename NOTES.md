@@ -48,9 +48,12 @@ Roles
 - A rare role's masked word lets in other programs. If only some undisturbed runs count `python3
   app.py cron`, its role is `python3 app.py *`, and `python3 app.py reconnect` is then familiar.
 - A fork that keeps its parent's command line has a role of its own, and keeps it if it's orphaned.
-  So a master and its forks have separate roles, even if they share a title. But where only forks
-  had a command line undisturbed, a process that gets it by exec is a daemon's launcher, and its
-  forks move up when it leaves.
+  So a master and its forks have separate roles, even if they share a title, and even if the master
+  left during the warm-up. But where only forks had a command line undisturbed, a process that gets
+  it by exec is a daemon's launcher, and its forks move up when it leaves.
+- Any other fork also moves up if its parent leaves within 250 ms, or if it starts a session in that
+  time. But none becomes a job: where undisturbed processes got a command line by exec, and left
+  when they were over 250 ms old, one that has it without an exec is always a fork.
 - Among roles that differ only in their numbers, one that they all share says nothing about which is
   which, and nor does one that changed within a role undisturbed. A member whose other numbers are
   those of one role has that role, vacant or not, and is reported as renumbered.

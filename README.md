@@ -145,9 +145,8 @@ The table gains a column, and the details say what went wrong:
 - A process that a later check than the first makes the stack start, and that then stays, is refused
   as starting after the warm-up. So is one that only appears over 50 ms after the first check has
   ended. Have the command start it, or have the first check cause it and wait for it.
-- A fork that has lost its parent before a watch begins looks like that parent. If they come and go,
-  the parent's trial may kill such a fork, unless the forks are spared, and a fork's trial may be
-  "not tested".
+- If a job is itself a fork, and ends within 250 ms of forking, its own fork looks like a daemon and
+  takes its place in the tree. The job's trial may then kill that fork, unless the forks are spared.
 - Like members can't be told apart if their branches themselves start in a changing order. One may
   then be killed twice, and another never.
 - Shards keep their roles when a number that they all share changes, such as the time of the launch.

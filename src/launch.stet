@@ -4,7 +4,8 @@ import system
 import tasks
 import unix
 import ./descent { Descent }
-import ./lineage { Entry, Lineage, ProcessId }
+import ./forebears { Forebears }
+import ./lineage { Lineage, ProcessId }
 import ./procfs
 import ./recording { Member, PipeEnd, look_interval }
 import ./schedule { Checks }
@@ -44,6 +45,7 @@ pub type Launch {
   child: exec.Child,
   lineage: Lineage,
   pub readonly descent: Descent = Descent.new(),
+  forebears: Forebears = Forebears.new(),
   held: Map<ProcessId, List<PipeEnd>> = Map(),
 }
 
@@ -73,26 +75,29 @@ fn own_children() -> List<ProcessId> {
 }
 
 // Notes who has joined the launch, without the cost of a look.
-pub fn Launch.follow(edit self) { _ = @note(procfs.statuses()) }
+pub fn Launch.follow(edit self) { _ = @survey() }
 
-// Returns the members among these, oldest first, with parents before their children.
-fn Launch.note(edit self, statuses: [procfs.Status]) -> List<Entry> {
+// Returns the members, oldest first, with parents before their children.
+fn Launch.survey(edit self) -> List<procfs.Status> {
+  statuses = procfs.statuses()
+  by_id = Map.of(statuses, status => (status.entry.id, status))
   entries = statuses.map(status => status.entry)
   @lineage.update(entries)
   Checks.follow(entries)
-  members = @lineage.members(entries)
-  @descent.update(members, uptime())
-  members
+
+  (members, now) = (@lineage.members(entries), uptime())
+  @descent.update(members, now)
+  @forebears.update(members, now, id => procfs.forebear(by_id[id]))
+  members.map(entry => by_id[entry.id])
 }
 
 // Returns the living members, oldest first, with parents before their children.
 pub fn Launch.look(edit self) -> List<Member> {
-  statuses = procfs.statuses()
+  statuses = @survey()
   by_id = Map.of(statuses, status => (status.entry.id, status))
 
   // The youngest are read first, since they're the likeliest to be gone by the end of a long look.
-  youngest_first = @note(statuses).reversed()
-  var members = youngest_first.filter_map(entry => procfs.member(by_id[entry.id])).reversed()
+  var members = statuses.reversed().filter_map(status => procfs.member(status)).reversed()
 
   // A process may move a pipe to another descriptor while they're being read, as a shell does for
   // each redirection. So look again before believing that it has closed one.
@@ -104,6 +109,7 @@ pub fn Launch.look(edit self) -> List<Member> {
   }
 
   @held = Map.of(members, member => (member.id, member.pipe_ends else []))
+  @forebears.add_to(edit members)
   members
 }
 

@@ -4,7 +4,7 @@ import file_details
 import io
 import system
 import ./lineage { Entry, ProcessId }
-import ./recording { Member, PipeEnd, PipeId, Side }
+import ./recording { Forebear, Member, PipeEnd, PipeId, Side }
 
 // What /proc/PID/stat says. `has_exited` is about the main thread alone.
 pub data Status {
@@ -92,7 +92,7 @@ pub fn status_of(pid: Int) -> Status? {
 pub fn member(status: Status) -> Member? {
   pid = status.entry.id.pid
   thread = try living_thread(status)
-  command = parse_command(try read_if_there("/proc/{pid}/task/{thread}/cmdline"))
+  command = try command_of(pid, thread)
   Member {
     id: status.entry.id,
     parent_pid: status.entry.parent_pid,
@@ -102,6 +102,18 @@ pub fn member(status: Status) -> Member? {
     has_run_exec: status.has_run_exec,
     pipe_ends: pipe_ends(pid, thread) catch io.Error { reason: :denied, .. } { none },
   }
+}
+
+// Returns none if the process is dead, or has no command line just now.
+pub fn forebear(status: Status) -> Forebear? {
+  id = status.entry.id
+  command = try command_of(id.pid, try living_thread(status))
+  if command.is_empty() { return none }
+  Forebear { id, session: status.session, command, has_run_exec: status.has_run_exec }
+}
+
+fn command_of(pid: Int, thread: Int) -> Text? {
+  parse_command(try read_if_there("/proc/{pid}/task/{thread}/cmdline"))
 }
 
 // A process lives on if its main thread exits alone, and only the others show its details then.

@@ -22,15 +22,19 @@ pub fn Side.opposite(self) -> Side {
   if self is :reading { :writing } else { :reading }
 }
 
+// An ancestor of a member, as it was early in that member's life.
+pub data Forebear { id: ProcessId, session: Int, command: Text, has_run_exec: Bool }
+
 // One living process of the stack.
 pub data Member {
   id: ProcessId,
   parent_pid: Int,
   session: Int,
   command: Text,
-  is_blank: Bool = false,     // If the command line is empty, `command` is the kernel's name.
-  has_run_exec: Bool,         // This is false from a fork until its first exec.
+  is_blank: Bool = false,  // If the command line is empty, `command` is the kernel's name.
+  has_run_exec: Bool,  // This is false from a fork until its first exec.
   pipe_ends: List<PipeEnd>?,  // This is none if the kernel won't show them.
+  forebears: List<Frozen<Forebear>> = [],  // From its parent up, if the look doesn't show that one.
 }
 
 // A series of looks that all found the same members, oldest first. The times are those of the first

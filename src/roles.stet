@@ -1,9 +1,9 @@
 // Gives each member a role, so that a replacement is recognized although its pid and its parent are
 // new.
-import ./forks
+import ./forks { Usage }
 import ./lineage { ProcessId }
 import ./numbers { Telltale }
-import ./recording { Frame, Member, Recording }
+import ./recording { Frame, Member, Recording, blink }
 import ./titles { Naming, Titles }
 import ./vocabulary { Vocabulary, without_numbers }
 
@@ -44,7 +44,7 @@ data Seat { role: RoleId, count: Int }
 // for each title of a family that has seats.
 pub type Roster {
   titles: Titles,
-  daemons: Set<Text>,
+  usages: Map<Text, Usage>,
   ids: Map<Role, RoleId>,
   seats_by_family: Map<Role, List<Seat>>,
   titles_by_role: Map<RoleId, List<Text>>,
@@ -54,10 +54,10 @@ pub type Roster {
 
 pub fn Roster.learn(runs: [Recording]) -> Roster {
   titles = Titles.learn(runs, Vocabulary.learn(runs.map(run => run.commands())))
-  daemons = daemons_in(runs, titles)
+  usages = usages_in(runs, titles)
   var fewest: Map<Role, Int>? = none, seen = Map<Names, Set<Text>>()
   for run in runs {
-    each_named_frame(titles, daemons, titles.with_grace(run), (frame, names) => {
+    each_named_frame(titles, usages, titles.with_grace(run), (frame, names) => {
       var counts = Map<Role, Int>()
       for at, one in names {
         counts.increment(one.exact)
@@ -72,7 +72,7 @@ pub fn Roster.learn(runs: [Recording]) -> Roster {
   var ids = Map<Role, RoleId>(), seats_by_family = Map<Role, List<Seat>>()
   var titles_by_role = Map<RoleId, List<Text>>(), families = Map<RoleId, Role>()
   var sightings = Map<Role, List<(RoleId, Text)>>()
-  for names, commands in seen {
+  for names in parents_first(seen.keys()) {
     role = id_of(edit ids, if always_filled.has(names.exact) { names.exact } else { names.family })
     if always_filled.get(names.exact) is some(count) {
       seats_by_family.get_or_insert(names.family, []).push_unique(Seat { role, count })
@@ -82,11 +82,24 @@ pub fn Roster.learn(runs: [Recording]) -> Roster {
     }
 
     families[role] = names.family
-    sightings.get_or_insert(names.family, []).append(commands.map(command => (role, command)))
+    sightings.get_or_insert(names.family, []).append(seen[names].map(command => (role, command)))
   }
 
   telltales = learn_telltales(titles, seats_by_family, sightings)
-  Roster { titles, daemons, ids, seats_by_family, titles_by_role, families, telltales }
+  Roster { titles, usages, ids, seats_by_family, titles_by_role, families, telltales }
+}
+
+// An orphan may be seen before any job, and its role still goes after its parent's.
+fn parents_first(all: [Names]) -> List<Names> {
+  var first_at = Map<Role, Int>(), places = Map<Names, Int>()
+  for at, names in all { _ = first_at.get_or_insert(names.family, at) }
+  for at, names in all {
+    family = names.family
+    above = List.filled_by(family.depth, depth => first_at.get(Role { ..family, depth }) else at)
+    places[names] = max(at, above.max() else at)
+  }
+
+  all.sorted_by(names => (places[names], names.family.depth))
 }
 
 // A title that some of a family's roles never showed can't tell which of them has it.
@@ -108,17 +121,37 @@ fn learn_telltales(
   telltales
 }
 
-// Returns the families that only forks had once the stack had started.
-fn daemons_in(runs: [Recording], titles: Titles) -> Set<Text> {
-  var of_forks = Set<Text>(), of_programs = Set<Text>()
+// Returns the families that only forks had once the stack had started, and those of jobs.
+fn usages_in(runs: [Recording], titles: Titles) -> Map<Text, Usage> {
+  var of_forks = Set<Text>(), of_programs = Set<Text>(), of_jobs = Set<Text>()
   for run in runs {
     for member in run.frames[0].members {
       edit families = if member.has_run_exec { of_programs } else { of_forks }
       families.add(titles.naming(member.command).family)
     }
+
+    for command in job_commands(run) { of_jobs.add(titles.naming(command).family) }
   }
 
-  of_forks.difference(of_programs)
+  var usages = Map.of(of_forks.difference(of_programs).keys(), family => (family, Usage.daemon))
+  for family in of_jobs { usages[family] = :job }
+  usages
+}
+
+// The command lines of the processes that ran exec, grew older than a blink, and left.
+fn job_commands(run: Recording) -> Set<Text> {
+  staying = Set.of(run.frames[run.frames.size - 1].members.map(member => member.id))
+  var commands = Set<Text>()
+  for frame in run.frames {
+    for member in frame.members {
+      is_old = member.id.age_at(run.origin + frame.last) > blink
+      if member.has_run_exec and is_old and not staying.has(member.id) {
+        commands.add(member.command)
+      }
+    }
+  }
+
+  commands
 }
 
 pub fn Roster.roles(self) -> List<Role> { @listed(@ids.keys()) }
@@ -150,7 +183,7 @@ pub fn Roster.cast(self, run: Recording) -> Play {
   graced = @titles.with_grace(run)
   var ids = copy @ids, strangers = Strangers {}, scenes = List<Scene>()
   var parts = Map<(Text, Int), Part?>()
-  each_named_frame(@titles, @daemons, graced, (frame, names) => {
+  each_named_frame(@titles, @usages, graced, (frame, names) => {
     invariant scenes.size <= graced.frames.size
       and identical(frames_of(scenes), graced.frames[..scenes.size])
 
@@ -228,10 +261,20 @@ fn id_of(edit ids: Map<Role, RoleId>, role: Role) -> RoleId {
 }
 
 // Passes each frame to `visit`, along with the names of its members.
-fn each_named_frame(titles: Titles, daemons: Set<Text>, run: Recording, visit: fn(Frame, [Names])) {
-  named = Map.of_pairs(run.commands().map(command => (command, titles.naming(command))))
-  by_frame =
-    forks.depths(run, command => named[command].kin, command => daemons.has(named[command].family))
+fn each_named_frame(
+  titles: Titles,
+  usages: Map<Text, Usage>,
+  run: Recording,
+  visit: fn(Frame, [Names]),
+) {
+  var commands = run.commands()
+  for member in run.frames[0].members { commands.extend(member.forebears.map(one => one.command)) }
+  named = Map.of_pairs(commands.map(command => (command, titles.naming(command))))
+  by_frame = forks.depths(
+    run,
+    command => named[command].kin,
+    command => usages.get(named[command].family) else :other,
+  )
 
   for index, depths in by_frame {
     frame = run.frames[index]
