@@ -154,9 +154,9 @@ Sparing
 - The refusal quotes every pattern that matches no role.
 - A rare or brief role can be spared, and gets its line. But if no undisturbed run catches it, its
   pattern is refused.
-- A fork that has lost its parent can look like it. So if a role comes and goes and its forks are
-  spared, its victims are taken from the members that start after the trial's first look, and
-  weren't seen as those forks. If too few start in time, the trial is "not tested".
+- A fork that has moved up can look like its parent. So if a role comes and goes and its forks are
+  spared, its victims are taken from the members that have run exec or start after the trial's first
+  look, and weren't seen as those forks. If there are too few in time, the trial is "not tested".
 - If there would have been no trial without sparing either, the report gives that reason.
 
 Checks

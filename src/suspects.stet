@@ -1,5 +1,5 @@
-// A victim is chosen from one look, in which a fork that has lost its parent seems to have the
-// parent's role. So if those forks are spared, the victim has to be one that was seen to start.
+// If a job is itself a fork, and ends just after it forks, its own fork takes over its role. So if
+// those forks are spared, a victim has to have run exec, or to have been seen to start.
 import ./baseline { Baseline }
 import ./lineage { ProcessId }
 import ./recording { Member }
@@ -31,7 +31,8 @@ pub fn Suspects.candidates(edit self, scene: Scene) -> List<Frozen<Member>> {
   is_first = @ids is none
   var ids = @ids.take() else Set<ProcessId>()
   for actor in scene.actors {
-    if is_first or @forks.has(actor.role) { ids.add(actor.member.id) }
+    is_unknown = is_first and not actor.member.has_run_exec
+    if is_unknown or @forks.has(actor.role) { ids.add(actor.member.id) }
   }
 
   cleared = scene.playing(@role).filter(member => not ids.has(member.id))

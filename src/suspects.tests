@@ -31,11 +31,16 @@ fn candidates_at(
 }
 
 test "a spared fork isn't killed in its parent's place, whenever it was orphaned" {
-  expect candidates_at(jobs(), [1], 0, [400ms, 800ms, 1400ms, 1800ms]) == [[], [102], [], [104]]
+  lives = each(jobs(), forked(jobs()))
+  expect candidates_at(lives, [1], 0, [400ms, 800ms, 1400ms, 1800ms]) == [[], [102], [], [104]]
+}
+
+test "a job that ran exec is killed at once, though its forks are spared" {
+  expect candidates_at(jobs(), [1], 0, [0s]) == [[100]]
 }
 
 test "nobody is passed over unless the role's own forks are spared" {
-  lives = [life(2, "boss"), life(3, "boss", parent: 2)][..] + jobs()
+  lives = [life(2, "boss"), life(3, "boss", parent: 2)][..] + each(jobs(), forked(jobs()))
   spared: List<RoleId> = each([], [0], [1])
   expect candidates_at(lives, spared, 2, [0s]) == [[100]]
   expect candidates_at(lives, [2], 3, [0s]) == [[101]]
