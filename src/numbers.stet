@@ -2,7 +2,7 @@
 // they all share, such as the time of the launch, says nothing about which is which.
 import ./history { History }
 import ./roles { RoleId }
-import ./vocabulary { Vocabulary, numbers_of, words_in, words_in_all }
+import ./vocabulary { Vocabulary, any_word, numbers_of, words_in, words_in_all }
 
 // Where a number is: by its word's position, and by its own in that word's shape.
 data Place { word: Int, offset: Int }
@@ -29,16 +29,20 @@ fn agree_on(commands: [Numbers], place: Place) -> Bool {
 pub type Telltale { places: List<Place>, roles: Map<List<Text?>, Set<RoleId>> }
 
 // `sightings` has the family's undisturbed command lines, and `seats` the roles that keep their
-// numbers. A number tells if it's not the same in all of them, but never changed in any seat.
-pub fn Telltale.learn(sightings: [(RoleId, Text)], seats: Set<RoleId>) -> Telltale {
+// numbers. A number tells if it's not the same in all of them, but never changed in any seat, and
+// isn't a part of a random word.
+pub fn Telltale.learn(family: Str, sightings: [(RoleId, Text)], seats: Set<RoleId>) -> Telltale {
   all = sightings.map(((role, command)) => (role, numbers_in(command, _ => true)))
   commands = all.map(one => one.1)
   by_seat = all
     .filter(one => seats.has(one.0))
     .group_by(one => one.0)
     .map((_, own) => own.map(one => one.1))
+  words = words_in(family)
   places = places_in(commands).keys().filter(place => {
-    not agree_on(commands, place) and by_seat.all(own => agree_on(own, place))
+    words[place.word] != any_word
+      and not agree_on(commands, place)
+      and by_seat.all(own => agree_on(own, place))
   })
 
   var roles = Map<List<Text?>, Set<RoleId>>()

@@ -114,7 +114,7 @@ fn learn_telltales(
     for form, alike in sightings[family].group_by(one => titles.form_of(one.1)) {
       if Set.of(alike.map(one => one.0)) != all_roles { continue }
       telltales[Role { ..family, name: form }] =
-        Telltale.learn(alike, Set.of(seats.map(seat => seat.role)))
+        Telltale.learn(form, alike, Set.of(seats.map(seat => seat.role)))
     }
   }
 

@@ -238,3 +238,13 @@ test "a first word is only listed with its numbers masked if it varied" {
   expect known.titles_of(2) == ["/opt/v2/python3 job #"]
   expect known.cast(recorded(lives)).roles == known.roles()
 }
+
+test "a digit that happens to recur in a random word tells no shard apart" {
+  runs = [["a7c", "qrs"], ["x7yz9", "tuv"]].map(tokens => {
+    recorded([life(2, "shard 1 at 1447 {tokens[0]}"), life(3, "shard 2 at 1447 {tokens[1]}")])
+  })
+
+  later = [life(2, "shard 2 at 1448 k5m"), life(3, "shard 1 at 1448 fgh")]
+  expect Roster.learn(runs).cast(recorded(later)).scenes[0].actors.map(actor => actor.role)
+    == [1, 0]
+}

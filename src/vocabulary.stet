@@ -4,7 +4,7 @@
 import ./numbers { Stamps }
 
 const separators = ascii_set(" \t\n/=:,")
-const any_word = "*"
+pub const any_word = "*"
 const any_number = "#"
 
 // The words that every run had, and the shapes that every run had. `tokens` has the families in
