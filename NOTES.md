@@ -1,13 +1,7 @@
 # Notes
 
 ## Open questions about the spec
-- **What if a spared member falls with another trial's victim, and nothing restarts it?** The ticket
-  says that it "isn't held against the stack", but rules 3 and 7 say that a missing member fails a
-  trial. They're kept, so that trial fails. The alternative is to leave spared roles and their
-  connections out of every verdict, which would pass a stack that has lost its supervisor.
-- **Does a pattern match a role's titles as the list joins them?** No, only one title at a time, so
-  `worker: idle | worker: busy (2 titles)` is refused as matching no role. The alternative is to
-  accept that too, which would let `*idle*busy*` spare a role though it matches none of its titles.
+None.
 
 ## Rules that must always hold
 1. Nothing is killed but processes that descend from the tool's own launch of the stack or of a
@@ -34,7 +28,8 @@
 13. No trial's victim is a member that I spared.
 14. The exit code is 0 only if at least one trial was run, and all of them recovered.
 15. A pool that's short on average, by README.md's rule, is never called recovered.
-16. A change in a number that my shards all share changes no victim and no verdict.
+16. A change in a number that my shards all share changes no victim and no verdict, within
+    README.md's limits.
 
 ## Other rules
 Roles
@@ -151,6 +146,9 @@ Trials
 Sparing
 - A pattern is matched against what the list of roles shows, so a masked number is `#`, and a
   control character is U+FFFD. Capitals and spaces count.
+- A pattern matches one title at a time, so `worker: idle | worker: busy (2 titles)` is refused as
+  matching no role.
+- A spared member that falls with another trial's victim, and stays away, fails that trial.
 - The refusal quotes every pattern that matches no role.
 - A rare or brief role can be spared, and gets its line. But if no undisturbed run catches it, its
   pattern is refused.

@@ -150,7 +150,8 @@ The table gains a column, and the details say what went wrong:
 - Like members can't be told apart if their branches themselves start in a changing order. One may
   then be killed twice, and another never.
 - Shards keep their roles when a number that they all share changes, such as the time of the launch.
-  But if the numbers that tell them apart change too, members can be mistaken for each other.
+  But if the numbers that tell them apart change too, members can be mistaken for each other. So
+  can they if the shared number changes partway through an undisturbed launch.
 - It doesn't reset the stack's files between launches, so have the command do that if it matters.
 - It looks every 20 ms, and about every 100 ms for a thousand processes. If it's held up for over
   two seconds, as by Ctrl-Z, that trial is "not tested". In an undisturbed run, it gives up. The
@@ -179,8 +180,8 @@ NOTES.md has the other rules by which it judges.
 ## What's proved, and what's tested
 A *look* is one reading of the stack from /proc. The proofs say nothing of what happened between two
 looks, and they take each process's role as given. Giving it the right role is only tested, and
-REVIEWS.md has cases where that goes wrong. Then a spared member can be killed, another can miss its
-turn, and a broken stack can pass.
+the limits above say where that can go wrong. Then a spared member can be killed, another can miss
+its turn, and a broken stack can pass.
 
 **Who is killed**
 - A process only joins a launch if /proc shows it as the child of the launch or of one of its
@@ -197,6 +198,8 @@ turn, and a broken stack can pass.
   had.
 - The victim has the trial's role at that look. The trial "2 of 3" kills the second member in that
   role, unless the role comes and goes and its forks are spared.
+- That counts a steady role's members in the order of the lines of ancestors that were recorded for
+  them, with any beyond its steady ones last. Recording those lines is only tested.
 - With a check, a trial only kills while the latest recorded check is one that passed.
 - The trials give exit code 0 only if there was at least one, and all of them recovered.
 
@@ -225,6 +228,8 @@ turn, and a broken stack can pass.
   was replaced. Other members may be replaced at any rate, so a crash loop among them can pass.
 - Nor did a count stay below or above its usual one for more than three times its longest
   undisturbed dip or peak, plus 250 ms. No unfamiliar role stayed filled for more than 250 ms.
+- No role that comes and goes was short on average in the settling period, by the rule above. Each
+  change in its count is dated between the two looks around it, and just where is only tested.
 - If the settling period ended in a dip or peak that was already 250 ms longer than any undisturbed
   one, the count was then seen to turn back. This is only for counts that normally rise and fall.
 - From the deadline on, the unfamiliar processes had one stay at most, of 250 ms at most. A trial is
@@ -256,7 +261,10 @@ are recorded in order, and that a trial's last one began at the deadline or afte
 - When checks run, how they're timed and how they ended, which of them count in a trial, their
   output, that their processes aren't taken for members, that one which fails undisturbed stops the
   run, and that an undisturbed watch begins after the first.
-- That a spared fork which has lost its parent isn't killed in that parent's place.
+- That a fork which has lost its parent keeps its role, and isn't killed in that parent's place.
+- That a member has the same number in each launch, and that shards keep their roles when a number
+  that they share changes.
+- That a pool only fails for its average if it's short by the rule, and the averages that are shown.
 - Which role a process gets. That includes learning titles, which of them are familiar, that they
   never fail a good stack, and that an unfamiliar process keeps one role as its title changes.
 - Which command lines are helpers', and that a member that's caught as it starts or ends isn't
@@ -269,3 +277,6 @@ are recorded in order, and that a trial's last one began at the deadline or afte
 
 A process whose pipes this user may not read is named in the report. That's only tested on a made-up
 recording.
+
+slow/pools.py tries real pools with the default times. It takes 90 seconds, so `stet test` leaves it
+out. Run it with `stet build && PROGRAM=tmp/main slow/pools.py`.
