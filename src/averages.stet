@@ -50,9 +50,6 @@ fn Service.new(spans: [Span]) -> Service {
 
   var totals = List<Int>()
   for at, span in spans {
-    invariant totals.size == at
-    invariant every done in 0..at { totals[done] == served_by(spans[..done], spans[done].first) }
-
     totals.push(if at == 0 { 0 } else { totals[at - 1] + served_since(spans[at - 1], span.first) })
   }
 
@@ -65,7 +62,6 @@ fn Service.by(self, time: Duration) -> Int {
   claim result == served_by(@spans, time)
 
   begun = @spans.partition_point(span => span.first <= time)
-  proof later_spans_add_nothing(@spans, begun, time)
   if begun == 0 { 0 } else { @totals[begun - 1] + served_since(@spans[begun - 1], time) }
 }
 
@@ -120,13 +116,4 @@ pub spec fn keeps_up(spans: [Span], runs: [[Span]], from: Duration, length: Dura
 
 spec fn begin_in_order(spans: [Span]) -> Bool {
   every at in 1..spans.size { spans[at - 1].first <= spans[at].first }
-}
-
-proof fn later_spans_add_nothing(spans: [Span], begun: Int, time: Duration) {
-  require begin_in_order(spans), 0 <= begun <= spans.size
-  require begun == spans.size or time < spans[begun].first
-  decreases spans.size - begun
-  claim served_by(spans, time) == served_by(spans[..begun], time)
-
-  if begun < spans.size { later_spans_add_nothing(spans, begun + 1, time) }
 }

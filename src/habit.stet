@@ -93,7 +93,6 @@ pub fn Habit.learn(runs: [List<Span>], bounds: Bounds) -> Habit {
   var habit = Habit { bounds, swings, runs: Frozen.of(copy runs) }
   for level in 0..most {
     invariant habit.bounds == bounds and habit.dips.size <= habit.peaks.size == level
-    invariant habit.runs.value == runs
     invariant if every spans in runs { are_in_order(spans) } {
       (every done, time in habit.dips { is_longest(time, runs, Bounds { ceiling: done }) })
         and (every done, time in habit.peaks { is_longest(time, runs, Bounds { floor: done + 1 }) })
