@@ -125,8 +125,8 @@ Trials
   neither killed nor missed, and doesn't change the exit code.
 - A steady role's members are numbered by descent, as README.md says, and any that it has beyond its
   steady ones come last. Other roles go oldest first.
-- For that, a process's parent is the one that it has when it's 50 ms old, even if that later leaves.
-  So daemons whose launchers leave at once go oldest first.
+- For that, a process's parent is the one that it has when it's 50 ms old, even if that later
+  leaves. So daemons whose launchers leave at once go oldest first.
 - A launch gets the deadline and the settling period to look normal with its victim present, and
   with no more of anything than an undisturbed run had. Otherwise the trial is "not tested".
 - The stack has to be normal from the deadline to the end of the watch, with no steady member

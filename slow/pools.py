@@ -21,7 +21,7 @@ def start(*arguments):
 def check_short(run, average, usual):
     """Checks that every trial failed for about this average. Returns how many there were."""
     report = run.finish(1).out
-    found = re.findall(r"\n  not normal: \[2\] .*, ([\d.]+) on average and usually ([\d.]+)\n", report)
+    found = re.findall(r"not normal: \[2\] .*, ([\d.]+) on average and usually ([\d.]+)\n", report)
     assert [row[1] for row in outcomes(report)] == ["FAILED"] * len(found), report
     for pair in found:
         assert abs(float(pair[0]) - average) < 0.15 and abs(float(pair[1]) - usual) < 0.15, report

@@ -129,7 +129,7 @@ test "a killed job has to be followed by another, even where long gaps are norma
     == :recovered(2900ms)
 }
 
-test "a pool that never replaces a dead worker is no recovery, though it often has its usual count" {
+test "a pool that never replaces a dead worker is no recovery, though it's often at full count" {
   pool = lanes(8, 125ms, 800ms, 200ms)
   jobs = pool.flat_map(lane => lane)
   normal = baseline_beside([jobs, jobs])

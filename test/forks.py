@@ -8,11 +8,13 @@ from harness import BRISK, Run, outcomes
 
 STACK = os.path.join(os.path.dirname(os.path.abspath(__file__)), "orphaning_stack.py")
 
-runs = {
-    log: Run(*BRISK, "--log", log, f"--spare=* {' '.join(boss)}", sys.executable, "-S", STACK, *boss)
-    for log, boss in {"exec.log": ["boss"], "fork.log": ["boss", "forking"]}.items()
-}
 
+def start(log, *boss):
+    spare = f"--spare=* {' '.join(boss)}"
+    return Run(*BRISK, "--log", log, spare, sys.executable, "-S", STACK, *boss)
+
+
+runs = {"exec.log": start("exec.log", "boss"), "fork.log": start("fork.log", "boss", "forking")}
 for log, run in runs.items():
     assert [row[1] for row in outcomes(run.finish(0).out)] == ["ok"] * 3, run.out
     killed = open(log).read().splitlines()
