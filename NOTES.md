@@ -1,47 +1,36 @@
 # Notes
 
-## Open questions about the spec
-None.
-
 ## Rules that must always hold
 1. Nothing is killed but processes that descend from the tool's own launch of the stack or of a
    check, even if a process ID is reused.
-2. Each trial kills the one member that its row names, in a fresh, normal launch, and every member
-   gets its turn unless I spared it, within README.md's limits.
+2. Each trial kills the one member that its row names, in a fresh, normal launch, and never one that
+   I spared. Every other member gets its turn, within README.md's limits.
 3. My stack isn't called recovered unless its original role counts and connections held for the
-   whole settling period.
+   whole settling period. So a missing, doubled or disconnected member fails the trial, whichever
+   title it shows, and so does a pool that's short on average, by README.md's rule.
 4. A worker that routinely comes and goes isn't called a casualty without evidence from the
    undisturbed runs.
-5. Nothing that the tool launched is left running when it ends, however it ends.
+5. Nothing that the tool launched, for the stack or for a check, is left running when it ends,
+   however it ends. A check's processes are never taken for members.
 6. My stack is never failed or refused because a member moves between titles that it also moved
    between undisturbed.
-7. A missing, doubled or disconnected member fails the trial, whichever title it shows.
-8. My stack isn't called recovered if unfamiliar processes come back again, or stay for over 250 ms
-   between them, after the deadline.
-9. My stack never fails that rule for a job or helper that the undisturbed runs also showed, or for
-   a member that's caught as it starts or ends.
-10. With a check, my stack isn't called recovered unless one that began at the deadline or after
-    passed, and none that ended then or later failed.
-11. A passing check never excuses anything that fails a trial without one.
-12. A check's processes are never taken for members, and none is left running when the tool ends,
-    however it ends.
-13. No trial's victim is a member that I spared.
-14. The exit code is 0 only if at least one trial was run, and all of them recovered.
-15. A pool that's short on average, by README.md's rule, is never called recovered.
-16. A change in a number that my shards all share changes no victim and no verdict, within
+7. My stack isn't called recovered if unfamiliar processes come back again, or stay for over 250 ms
+   between them, after the deadline. It never fails this rule for a job or helper that the
+   undisturbed runs also showed, or for a member that's caught as it starts or ends.
+8. With a check, my stack isn't called recovered unless one that began at the deadline or after
+   passed, and none that ended then or later failed. A passing check excuses nothing else.
+9. The exit code is 0 only if at least one trial was run, and all of them recovered.
+10. A change in a number that my shards all share changes no victim and no verdict, within
     README.md's limits.
 
 ## Other rules
 Roles
-- The launched command is a member, so a top supervisor that nobody restarts fails its own trial,
-  unless it's spared.
-- A role is a command line. Words that differed between the undisturbed runs are masked as `*`, and
-  for members that come and go, numbers are masked as `#`. Where every run had a word of its own, an
-  unfamiliar word is `*` even if it's a number.
+- A role is a command line. Words that differed between the undisturbed runs are masked as `*`.
+  Where every run had a word of its own, an unfamiliar word is `*` even if it's a number.
+- A role that's filled at every undisturbed look keeps its numbers, even if its members come and go.
+  In any other role, numbers are masked as `#`.
 - Numbers in the first word count like any others. But a first word that never varied undisturbed is
   listed as it is, so `python3` keeps its 3.
-- A rare role's masked word lets in other programs. If only some undisturbed runs count `python3
-  app.py cron`, its role is `python3 app.py *`, and `python3 app.py reconnect` is then familiar.
 - A fork that keeps its parent's command line has a role of its own, and keeps it if it's orphaned.
   So a master and its forks have separate roles, even if they share a title, and even if the master
   left during the warm-up. But where only forks had a command line undisturbed, a process that gets
@@ -90,9 +79,7 @@ Titles
   then changes back or the watch ends. The undisturbed runs may have missed one so brief.
 
 Unfamiliar processes
-- A process is *unfamiliar* if it fills no role of the undisturbed runs. README.md has the rule on
-  their stays. Before the deadline, a role of theirs that stays filled for over 250 ms only delays
-  the recovery.
+- Before the deadline, an unfamiliar role that stays filled for over 250 ms only delays the recovery.
 - A stay lasts from its first look to its last, and counts if that last look is at the deadline or
   after it. So one from 1.8s to 2.1s fails a deadline of 2s.
 - A *helper* has a command line that an undisturbed look caught in a process too young to count.
@@ -114,23 +101,15 @@ What's normal
   two roles has to hold, and so do the numbers of writers and of readers in them.
 - A connection that only some undisturbed runs have isn't required.
 - A restarted supervisor has to hold both ends of a kept pipe again.
-- A steady role may never be short or doubled, and a steady connection may never be missing. Any
-  other dip or surplus, such as extra forks or an unfamiliar process, is abnormal once it has lasted
-  three times as long as the longest undisturbed one, and 250 ms more.
 - For an average, a rise in a count is dated by the newcomer's start time, and a fall is put halfway
   between two looks. Only the settling period counts, even if the watch goes on.
 
 Trials
-- A role that isn't spared gets a trial for each member that it usually has. A rare or brief one is
-  neither killed nor missed, and doesn't change the exit code.
-- A steady role's members are numbered by descent, as README.md says, and any that it has beyond its
-  steady ones come last. Other roles go oldest first.
-- For that, a process's parent is the one that it has when it's 50 ms old, even if that later
-  leaves. So daemons whose launchers leave at once go oldest first.
+- When a steady role's members are numbered by descent, a process's parent is the one that it has
+  when it's 50 ms old, even if that later leaves. So daemons whose launchers leave at once go oldest
+  first, as the members of any other role do.
 - A launch gets the deadline and the settling period to look normal with its victim present, and
   with no more of anything than an undisturbed run had. Otherwise the trial is "not tested".
-- The stack has to be normal from the deadline to the end of the watch, with no steady member
-  replaced in that time. The victim's role has to have made up for it by the deadline.
 - The watch ends with the settling period, unless a dip or a surplus is by then 250 ms longer than
   any undisturbed one. It then goes on until that would be abnormal. This is only for a count that
   both rose and fell undisturbed. So a job that stops just before the settling period ends can pass.
@@ -140,30 +119,26 @@ Trials
 - A survivor is stranded if it holds the pipe through the settling period with nobody of the dead
   partner's role on the other side. If the dead one held both ends, any member that holds only the
   other side will do.
-- A stranded survivor alone doesn't fail a trial. An unfamiliar process that stays does.
+- A stranded survivor alone doesn't fail a trial.
 - After each launch, every member gets SIGTERM, and SIGKILL two seconds later.
 
 Sparing
 - A pattern is matched against what the list of roles shows, so a masked number is `#`, and a
   control character is U+FFFD. Capitals and spaces count.
-- A pattern matches one title at a time, so `worker: idle | worker: busy (2 titles)` is refused as
-  matching no role.
-- A spared member that falls with another trial's victim, and stays away, fails that trial.
 - The refusal quotes every pattern that matches no role.
 - A rare or brief role can be spared, and gets its line. But if no undisturbed run catches it, its
   pattern is refused.
 - A fork that has moved up can look like its parent. So if a role comes and goes and its forks are
   spared, its victims are taken from the members that have run exec or start after the trial's first
   look, and weren't seen as those forks. If there are too few in time, the trial is "not tested".
-- If there would have been no trial without sparing either, the report gives that reason.
 
 Checks
 - A check that can't be started has failed. Like the stack, it gets no `STET_` variables.
-- An undisturbed run's watch begins when its first check ends. The first look is 50 ms after that,
-  and so before the second check, to let what was just started get its own command line.
+- An undisturbed run's first look is 50 ms after its first check ends, and so before the second
+  check, to let what was just started get its own command line.
 - An undisturbed run ends at its first failed check.
-- If the tool is paused across a check's timeout, is over 50 ms late and then finds exit code 0, the
-  trial is "not tested". In an undisturbed run, it gives up.
+- The tool can't tell whether a check passed in time if it finds exit code 0 over 50 ms after the
+  timeout.
 - A kill needs a finished check, so a check that outlasts the deadline and the settling period
   together leaves every trial "not tested". One that's under way when the tool gives up is killed.
 - A check that's under way at the kill counts in the trial.
