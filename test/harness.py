@@ -6,7 +6,7 @@ import subprocess
 import time
 import uuid
 
-PROGRAM = os.environ["PROGRAM"]
+PROGRAM = os.path.abspath(os.environ["PROGRAM"])
 QUICK = ["--runs", "2", "--warmup", "1s", "--deadline", "1500ms", "--settle", "1s"]
 BRISK = ["--warmup", "1s", "--deadline", "2s", "--settle", "1s"]
 
@@ -18,10 +18,11 @@ signal.signal(signal.SIGHUP, signal.SIG_DFL)
 class Run:
     """One run of the program. All that it launches inherits a mark in its environment."""
 
-    def __init__(self, *arguments, prefix=()):
+    def __init__(self, *arguments, prefix=(), folder=None):
         self.mark = uuid.uuid4().hex
         self.process = subprocess.Popen(
             [*prefix, PROGRAM, *arguments],
+            cwd=folder,
             env={**os.environ, "KILLWATCH_TEST": self.mark},
             stdout=subprocess.PIPE,
             stderr=subprocess.PIPE,
