@@ -2,10 +2,10 @@
 import cores
 import tasks
 import unix
+import ./ancestry { Ancestry }
 import ./baseline { Baseline }
 import ./checker { Checker, MissedTimeout }
 import ./checks { Sample }
-import ./descent { Descent }
 import ./launch { Launch, Stack, uptime }
 import ./lineage { ProcessId }
 import ./recording { Member, Recording, glimpse, longest_gap, look_interval }
@@ -120,7 +120,7 @@ fn kill_when_normal(
     last Baseline.allows(_, scene) returned true
       and scene.playing(target.role).any(member => member.id == id)
       and last Suspects.candidates(_, _) returned members
-      and last Descent.numbered(_, given, steady) returned turns
+      and last Ancestry.numbered(_, given, steady) returned turns
       and given == members
       and steady == normal.steady(target.role)
       and turns.get(target.place)?.id == id
@@ -142,7 +142,7 @@ fn kill_when_normal(
   while Clock.monotonic() < give_up {
     members = running.look()
     scene = normal.roster.cast(Recording.new(uptime(), members).without_glimpses()).scenes[0]
-    turns = running.descent.numbered(orphans.candidates(scene), normal.steady(target.role))
+    turns = running.ancestry.numbered(orphans.candidates(scene), normal.steady(target.role))
     if normal.allows(scene) and turns.get(target.place) is some(victim) {
       latest = Checks.latest()?.outcome
       if needs_check and latest?.has_passed() != true {

@@ -3,8 +3,7 @@ import exec
 import system
 import tasks
 import unix
-import ./descent { Descent }
-import ./forebears { Forebears }
+import ./ancestry { Ancestry }
 import ./lineage { Lineage, ProcessId }
 import ./procfs
 import ./recording { Member, PipeEnd, look_interval }
@@ -44,8 +43,7 @@ pub LaunchError is Shown {
 pub type Launch {
   child: exec.Child,
   lineage: Lineage,
-  pub readonly descent: Descent = Descent.new(),
-  forebears: Forebears = Forebears.new(),
+  pub readonly ancestry: Ancestry = Ancestry.new(),
   held: Map<ProcessId, List<PipeEnd>> = Map(),
 }
 
@@ -85,9 +83,8 @@ fn Launch.survey(edit self) -> List<procfs.Status> {
   @lineage.update(entries)
   Checks.follow(entries)
 
-  (members, now) = (@lineage.members(entries), uptime())
-  @descent.update(members, now)
-  @forebears.update(members, now, id => procfs.forebear(by_id[id]))
+  members = @lineage.members(entries)
+  @ancestry.update(members, uptime(), id => procfs.forebear(by_id[id]))
   members.map(entry => by_id[entry.id])
 }
 
@@ -109,7 +106,7 @@ pub fn Launch.look(edit self) -> List<Member> {
   }
 
   @held = Map.of(members, member => (member.id, member.pipe_ends else []))
-  @forebears.add_to(edit members)
+  @ancestry.add_forebears(edit members)
   members
 }
 

@@ -8,7 +8,7 @@ import ./roles { Role, RoleId }
 import ./strangers
 import ./verdict { Allowance, Observation, Verdict }
 
-// A member, by its role and by its place in that role from 0, as src/descent.stet numbers them.
+// A member, by its role and by its place in that role from 0, as src/ancestry.stet numbers them.
 pub data Target { role: RoleId, place: Int }
 
 // `roles` has the undisturbed runs' roles, and then any that only this trial saw.

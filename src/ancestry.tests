@@ -1,3 +1,4 @@
+// What forebears are for is tested in src/forks.tests.
 import ./scripted { life }
 
 // A process, from its start to its end in ticks of 10 ms. `parent` is a position among the others,
@@ -10,7 +11,7 @@ fn Planned.id(self) -> ProcessId { ProcessId { pid: @pid, started: @start } }
 
 // Follows a launch with a look every 20 ms, and returns the turns of the processes at `places`.
 fn turns(plan: [Planned], places: [Int], steady: Size, first_look: Int = 0) -> List<Int> {
-  var descent = Descent.new()
+  var known = Ancestry.new()
   for now in first_look..400 by 2 {
     entries = plan.filter(one => one.start <= now < one.end).map(one => {
       has_parent = one.parent is some(at) and now < plan[at].end
@@ -20,13 +21,13 @@ fn turns(plan: [Planned], places: [Int], steady: Size, first_look: Int = 0) -> L
       }
     })
 
-    descent.update(entries, 10ms * now)
+    known.update(entries, 10ms * now, _ => none)
   }
 
   oldest_first = places.sorted_by(at => plan[at].start)
   members =
     oldest_first.map(at => Frozen.of(Member { ..life(0, "ledger").member, id: plan[at].id() }))
-  descent.numbered(members, steady).map(member => {
+  known.numbered(members, steady).map(member => {
     plan.find_where(one => one.id() == member.id) else panic("it's in the plan")
   })
 }
