@@ -5,8 +5,14 @@ import ./recording { Forebear }
 import ./roles { Role }
 import ./scripted { Life, forked, life, recorded, relay }
 
+// No command line is another's title, and nothing is known of how they're used.
+fn depths_of(lives: [Life]) -> List<List<Int>> {
+  run = recorded(lives)
+  depths(run, Map.of(run.commands().keys(), kin => (kin, Kind { kin, usage: :other })))
+}
+
 fn last_depths(lives: [Life]) -> List<Int> {
-  all_depths = depths(recorded(lives), command => command, _ => :other)
+  all_depths = depths_of(lives)
   all_depths[all_depths.size - 1]
 }
 
@@ -44,18 +50,18 @@ test "an orphaned fork is no copy of an older member, unless it runs exec or sta
   (has_run_exec, until, depth) = each((false, 1200ms, 1), (true, 1200ms, 0), (false, 2s, 0))
   var orphan = life(3, "sh", 1s, until)
   orphan.member.has_run_exec = has_run_exec
-  expect depths(recorded([life(2, "sh"), orphan]), command => command, _ => :other)[1] == [0, depth]
+  expect depths_of([life(2, "sh"), orphan])[1] == [0, depth]
 }
 
 test "nor is it a copy when a supervisor in the stack has adopted it" {
   lives = [life(2, "init"), life(3, "sh", parent: 2)][..] + forked([life(4, "sh", 1s, 1200ms, 2)])
-  expect depths(recorded(lives), command => command, _ => :other)[1] == [0, 0, 1]
+  expect depths_of(lives)[1] == [0, 0, 1]
 }
 
 test "a job isn't a fork for having run exec between the reads of its status and its command line" {
   job = life(4, "job", 1s, 2s, parent: 2)
   lives = [life(2, "boss"), life(3, "job", parent: 2)][..] + job.caught_in_exec(100ms)
-  expect depths(recorded(lives), command => command, _ => :other)[1] == [0, 0, 0]
+  expect depths_of(lives)[1] == [0, 0, 0]
 }
 
 // These times count looks, which are 100 ms apart.

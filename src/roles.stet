@@ -1,9 +1,9 @@
 // Gives each member a role, so that a replacement is recognized although its pid and its parent are
 // new.
-import ./forks { Usage }
+import ./forks { Kind, Usage }
 import ./lineage { ProcessId }
 import ./numbers { Telltale }
-import ./recording { Frame, Member, Recording, blink }
+import ./recording { Frame, Member, Recording }
 import ./titles { Naming, Titles }
 import ./vocabulary { Vocabulary, without_numbers }
 
@@ -54,7 +54,7 @@ pub type Roster {
 
 pub fn Roster.learn(runs: [Recording]) -> Roster {
   titles = Titles.learn(runs, Vocabulary.learn(runs.map(run => run.commands())))
-  usages = usages_in(runs, titles)
+  usages = forks.usages_in(runs, titles)
   var fewest: Map<Role, Int>? = none, seen = Map<Names, Set<Text>>()
   for run in runs {
     each_named_frame(titles, usages, titles.with_grace(run), (frame, names) => {
@@ -119,39 +119,6 @@ fn learn_telltales(
   }
 
   telltales
-}
-
-// Returns the families that only forks had once the stack had started, and those of jobs.
-fn usages_in(runs: [Recording], titles: Titles) -> Map<Text, Usage> {
-  var of_forks = Set<Text>(), of_programs = Set<Text>(), of_jobs = Set<Text>()
-  for run in runs {
-    for member in run.frames[0].members {
-      edit families = if member.has_run_exec { of_programs } else { of_forks }
-      families.add(titles.naming(member.command).family)
-    }
-
-    for command in job_commands(run) { of_jobs.add(titles.naming(command).family) }
-  }
-
-  var usages = Map.of(of_forks.difference(of_programs).keys(), family => (family, Usage.daemon))
-  for family in of_jobs { usages[family] = :job }
-  usages
-}
-
-// The command lines of the processes that ran exec, grew older than a blink, and left.
-fn job_commands(run: Recording) -> Set<Text> {
-  staying = Set.of(run.frames[run.frames.size - 1].members.map(member => member.id))
-  var commands = Set<Text>()
-  for frame in run.frames {
-    for member in frame.members {
-      is_old = member.id.age_at(run.origin + frame.last) > blink
-      if member.has_run_exec and is_old and not staying.has(member.id) {
-        commands.add(member.command)
-      }
-    }
-  }
-
-  commands
 }
 
 pub fn Roster.roles(self) -> List<Role> { @listed(@ids.keys()) }
@@ -270,13 +237,11 @@ fn each_named_frame(
   var commands = run.commands()
   for member in run.frames[0].members { commands.extend(member.forebears.map(one => one.command)) }
   named = Map.of_pairs(commands.map(command => (command, titles.naming(command))))
-  by_frame = forks.depths(
-    run,
-    command => named[command].kin,
-    command => usages.get(named[command].family) else :other,
-  )
+  kinds = Map.of_pairs(named.map((command, names) => {
+    (command, Kind { kin: names.kin, usage: usages.get(names.family) else :other })
+  }))
 
-  for index, depths in by_frame {
+  for index, depths in forks.depths(run, kinds) {
     frame = run.frames[index]
     var names = List<Names>()
     for at, member in frame.members {
