@@ -3,7 +3,8 @@
 import ./history
 import ./recording { Recording, glimpse }
 import ./states
-import ./vocabulary { Vocabulary, without_numbers, words_of }
+import ./vocabulary { Vocabulary }
+import ./words { without_numbers, words_of }
 
 // `kinds` has the helpers' command lines with whatever may vary masked.
 pub type Helpers { vocabulary: Vocabulary, commands: Set<Text>, kinds: Set<Text> }

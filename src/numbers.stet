@@ -2,22 +2,8 @@
 // they all share, such as the time of the launch, says nothing about which is which.
 import ./history { History }
 import ./roles { RoleId }
-import ./vocabulary { Vocabulary, any_word, numbers_of, words_in, words_in_all }
-
-// Where a number is: by its word's position, and by its own in that word's shape.
-data Place { word: Int, offset: Int }
-
-type Numbers = Map<Place, Text>
-
-fn numbers_in(command: Str, counts: fn(Str) -> Bool) -> Numbers {
-  var found: Numbers = Map()
-  for position, word in words_in(command) {
-    if not counts(word) { continue }
-    for offset, number in numbers_of(word) { found[Place { word: position, offset }] = number }
-  }
-
-  found
-}
+import ./vocabulary { Stamps, Vocabulary }
+import ./words { Numbers, Place, any_word, common, numbers_by_place, words_in, words_in_all }
 
 fn places_in(commands: [Numbers]) -> Set<Place> { Set.of(commands.flat_map(one => one.keys())) }
 
@@ -32,7 +18,7 @@ pub type Telltale { places: List<Place>, roles: Map<List<Text?>, Set<RoleId>> }
 // numbers. A number tells if it's not the same in all of them, but never changed in any seat, and
 // isn't a part of a random word.
 pub fn Telltale.learn(family: Str, sightings: [(RoleId, Text)], seats: Set<RoleId>) -> Telltale {
-  all = sightings.map(((role, command)) => (role, numbers_in(command, _ => true)))
+  all = sightings.map(((role, command)) => (role, numbers_by_place(command)))
   commands = all.map(one => one.1)
   by_seat = all
     .filter(one => seats.has(one.0))
@@ -55,18 +41,14 @@ pub fn Telltale.learn(family: Str, sightings: [(RoleId, Text)], seats: Set<RoleI
 
 // Returns the role whose telling numbers this command has, if there's just one.
 pub fn Telltale.role_of(self, command: Str) -> RoleId? {
-  [role] =
-    (try @roles.get(numbers_at(@places, numbers_in(command, _ => true)))).keys() else return none
+  roles = try @roles.get(numbers_at(@places, numbers_by_place(command)))
+  [role] = roles.keys() else return none
   role
 }
 
 fn numbers_at(places: [Place], numbers: Numbers) -> List<Text?> {
   places.map(place => numbers.get(place))
 }
-
-// A *stamp* is a number that a family's members shared in each undisturbed run, but that changed
-// from one run to another. For each word that has one, this has the offsets of its telling numbers.
-pub type Stamps = Map<Int, List<Int>>
 
 // Returns the stamps of each family whose members are told apart by other numbers. Only what a
 // process shows all its life counts, since the rest is its state.
@@ -76,27 +58,27 @@ pub fn stamps(histories: [History], vocabulary: Vocabulary, run_count: Int) -> M
     commands = Set.of(one.showings.map(showing => showing.command)).keys()
     lifelong = words_in_all(commands)
     for command in commands {
+      var numbers = numbers_by_place(command)
+      words = words_in(command)
+      numbers.retain((place, _) => lifelong.has(words[place.word]))
       edit runs =
         by_family.get_or_insert(vocabulary.family_name(command), List.filled(run_count, []))
-      runs[one.run].push(numbers_in(command, word => lifelong.has(word)))
+      runs[one.run].push(numbers)
     }
   }
 
-  found = by_family.map((family, runs) => (family, stamps_in(runs)))
-  Map.of_pairs(found.filter(one => not one.1.is_empty()))
+  Map.of_pairs(by_family.filter_map((family, runs) => (family, try stamps_in(runs))))
 }
 
-fn stamps_in(runs: [List<Numbers>]) -> Stamps {
+fn stamps_in(runs: [List<Numbers>]) -> Stamps? {
   all = runs.flat_map(commands => commands)
   places = places_in(all).keys()
   telling = places.filter(place => {
-    vocabulary.common(runs.map(run => Set.of(run.filter_map(one => one.get(place))))).size > 1
+    common(runs.map(run => Set.of(run.filter_map(one => one.get(place))))).size > 1
   })
 
-  if telling.is_empty() { return Map() }
+  if telling.is_empty() { return none }
   changed =
     places.filter(place => runs.all(run => agree_on(run, place)) and not agree_on(all, place))
-  Map.of(changed, stamp => {
-    (stamp.word, telling.filter(place => place.word == stamp.word).map(place => place.offset))
-  })
+  Stamps { changed, telling }
 }

@@ -71,7 +71,7 @@ fn read_if_there(path: Path) -> List<u8>? {
   }
 }
 
-fn numbers_in(folder: Path) -> List<Int> {
+fn numbered_entries(folder: Path) -> List<Int> {
   names = io.list_names(folder) catch e {
     if e.reason is :missing or not io.exists(folder) { return [] }
     fail e
@@ -81,7 +81,7 @@ fn numbers_in(folder: Path) -> List<Int> {
 }
 
 // Returns every process that this user may see, zombies included.
-pub fn statuses() -> List<Status> { numbers_in("/proc").filter_map(pid => status_of(pid)) }
+pub fn statuses() -> List<Status> { numbered_entries("/proc").filter_map(pid => status_of(pid)) }
 
 pub fn status_of(pid: Int) -> Status? {
   line = try (read_if_there("/proc/{pid}/stat") catch io.Error { reason: :denied, .. } { none })
@@ -121,7 +121,7 @@ fn living_thread(status: Status) -> Int? {
   pid = status.entry.id.pid
   if not status.has_exited { return pid }
   if status.threads <= 1 { return none }
-  for thread in numbers_in("/proc/{pid}/task") {
+  for thread in numbered_entries("/proc/{pid}/task") {
     line = read_if_there("/proc/{pid}/task/{thread}/stat") else continue
     other = parse_status(line) else fail Unreadable { path: "/proc/{pid}/task/{thread}/stat" }
     if not other.has_exited { return thread }
@@ -134,7 +134,7 @@ fn living_thread(status: Status) -> Int? {
 fn pipe_ends(pid: Int, thread: Int) -> List<PipeEnd>? {
   folder: Path = "/proc/{pid}/task/{thread}"
   var ends = Set<PipeEnd>()
-  for fd in numbers_in("{folder}/fd") {
+  for fd in numbered_entries("{folder}/fd") {
     pipe = pipe_at(folder, fd) else continue
     fdinfo = read_if_there("{folder}/fdinfo/{fd}") else continue
 

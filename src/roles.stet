@@ -5,7 +5,8 @@ import ./lineage { ProcessId }
 import ./numbers { Telltale }
 import ./recording { Frame, Member, Recording }
 import ./titles { Naming, Titles }
-import ./vocabulary { Vocabulary, without_numbers }
+import ./vocabulary { Vocabulary }
+import ./words { without_numbers }
 
 // `name` is a command line with its changing parts masked, or the main one of several titles.
 // `depth` is as src/forks.stet has it.

@@ -2,7 +2,8 @@
 // missed, and if `worker: busy` became `worker: *`, any title at all would pass for it. This finds
 // the words that name such states.
 import ./history { History }
-import ./vocabulary { Vocabulary, words_in, words_in_all }
+import ./vocabulary { Vocabulary }
+import ./words { words_in, words_in_all }
 
 // A masked word of a command, with the name that the command has while it's masked.
 data Use { run: Int, word: Text, name: Text }

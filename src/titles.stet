@@ -5,7 +5,8 @@ import ./lineage { ProcessId }
 import ./numbers
 import ./recording { Alias, Frame, Recording, blink, glimpse }
 import ./states
-import ./vocabulary { Vocabulary, words_in, words_in_all }
+import ./vocabulary { Vocabulary }
+import ./words { any_number, words_in, words_in_all }
 
 part grace
 
@@ -119,7 +120,7 @@ fn title_of(
   is_title: fn(Str) -> Bool,
 ) -> Text? {
   names = masks.map(mask => vocabulary.name_with_mask(command, mask))
-  names.filter(name => is_title(name)).max_by(title => title.count("#"))
+  names.filter(name => is_title(name)).max_by(title => title.count(any_number))
 }
 
 // Groups the names that share a cycle, and leads from each to the one of its group that was shown

@@ -1,11 +1,14 @@
 // Names commands in a way that's the same from one launch to the next. A temporary folder or a pid
 // in a command line differs each time, and comparing the undisturbed runs shows which words those
 // are.
-import ./numbers { Stamps }
+import ./words {
+  Place, Word, any_number, any_word, common, rewritten, shape_of, words_in, words_of,
+}
 
-const separators = ascii_set(" \t\n/=:,")
-pub const any_word = "*"
-const any_number = "#"
+// A *stamp* is a number that a family's members shared in each undisturbed run, but that changed
+// from one run to another. `changed` has a family's stamps, and `telling` the numbers that tell its
+// members apart.
+pub data Stamps { changed: List<Place> = [], telling: List<Place> = [] }
 
 // The words that every run had, and the shapes that every run had. `tokens` has the families in
 // which every run had a word of its own, by the positions of those words. `stamps` is by family.
@@ -55,120 +58,47 @@ pub fn Vocabulary.exact_name(self, command: Str) -> Text { @name_with_mask(comma
 // one when it happens to be all digits, or to have a familiar shape.
 pub fn Vocabulary.family_name(self, command: Str) -> Text {
   with_tokens = @tokens.filter_map((positions, families) => {
-    name = @masked(command, _ => false, tokens: positions)
+    name = rewritten(command, word => {
+      is_token = positions.has(word.position) and not @knows(word.text)
+      if is_token { any_word } else { @family_word(word) }
+    })
+
     if families.has(name) { name } else { none }
   })
 
-  copy with_tokens.max_by(name => name.count(any_word)) else @masked(command, _ => false)
+  copy with_tokens.max_by(name => name.count(any_word))
+    else rewritten(command, word => @family_word(word))
 }
 
 // Masks the numbers in just those words whose positions are in `mask`.
 pub fn Vocabulary.name_with_mask(self, command: Str, mask: [Int]) -> Text {
-  stamps = @stamps.get(@family_name(command)) else Map()
-  @masked(command, position => not mask.has(position), stamps: stamps)
+  stamps = @stamps.get(@family_name(command)) else Stamps {}
+  rewritten(command, word => {
+    if mask.has(word.position) { @family_word(word) } else { @exact_word(word, stamps) }
+  })
 }
 
 // Whether every run had this word.
 pub fn Vocabulary.knows(self, word: Str) -> Bool { @words.has(word) }
 
-fn Vocabulary.masked(
-  self,
-  command: Str,
-  keeps_numbers_at: fn(Int) -> Bool,
-  tokens: [Int] = [],
-  stamps: Stamps = Map(),
-) -> Text {
-  // The program's own name is never hidden, or every unfamiliar program would look alike.
-  program_end = command.find_or_end(' ')
-  var name = "", at = 0
-  for position, word in words_in(command) {
-    keeps_numbers = keeps_numbers_at(position)
-    end = at + word.size
-    shape = shape_of(word)
-    stamp = if keeps_numbers { stamps.get(position) } else { none }
-    if stamp is some(telling) and shape != any_number and @shapes.has(shape) {
-      name.add(keeping(word, telling))
-    } else if keeps_numbers and stamp is none and @words.has(word) {
-      name.add(word)
-    } else if tokens.has(position) and not @words.has(word) {
-      name.add(any_word)
-    } else if shape == any_number {
-      // A random token may happen to be all digits in one launch.
-      name.add(if keeps_numbers { any_word } else { any_number })
-    } else if @shapes.has(shape) or end == program_end or word.is_empty() {
-      name.add(shape)
-    } else {
-      name.add(any_word)
-    }
-
-    if end < command.size { name.add(command[end..end + 1]) }
-    at = end + 1
-  }
-
-  name
+// Masks a word's numbers, or all of it if its shape differed between runs too. The program's own
+// name is never hidden, or every unfamiliar program would look alike.
+fn Vocabulary.family_word(self, word: Word) -> Text {
+  shape = shape_of(word.text)
+  is_shown = @shapes.has(shape) or shape == any_number or shape.is_empty() or word.is_program
+  if is_shown { shape } else { any_word }
 }
 
-// Replaces each run of digits with one mark.
-fn shape_of(word: Str) -> Text {
-  var shape = "", was_digit = false
-  for char in word.chars {
-    if not char.is_digit() { shape.push_char(char) } else if not was_digit { shape.add(any_number) }
+// Keeps a word that every run had, unless it has a stamp. Then only its telling numbers are kept.
+fn Vocabulary.exact_word(self, word: Word, stamps: Stamps) -> Text {
+  has_stamp = stamps.changed.any(place => place.word == word.position)
+  if not has_stamp and @knows(word.text) { return word.text }
 
-    was_digit = char.is_digit()
-  }
-
-  shape
-}
-
-// Returns a word's numbers, by their offsets in its shape.
-pub fn numbers_of(word: Str) -> Map<Int, Text> {
-  var found = Map<Int, Text>(), offset = 0
-  for piece in word.bytes.chunks_by(byte => byte.is_digit()) {
-    if piece[0].is_digit() { found[offset] = piece.utf8_lossy() }
-    offset += if piece[0].is_digit() { any_number.size } else { piece.size }
-  }
-
-  found
-}
-
-// A word's shape, but with the numbers at these offsets left in.
-fn keeping(word: Str, offsets: [Int]) -> Text {
-  var name = shape_of(word)
-  for (offset, number) in reverse numbers_of(word).map((offset, number) => (offset, number)) {
-    if offsets.has(offset) { name = "{name[..offset]}{number}{name[offset + 1..]}" }
-  }
-
-  name
-}
-
-// Masks each argument that has a digit. This needs no vocabulary, so it suits unfamiliar commands.
-pub fn without_numbers(command: Str) -> Text {
-  (program, arguments) = command.cut(' ')
-  words = words_in(arguments else "").map(word => {
-    if word.chars.any(char => char.is_digit()) { any_number } else { word }
-  })
-
-  "{shape_of(program)} {words.join(" ")}"
-}
-
-pub fn words_in(command: Str) -> List<Str> { command.split_in(separators).list() }
-
-pub fn words_in_all(commands: [Text]) -> Set<Text> {
-  common(commands.map(command => words_of(Set.of([command]))))
-}
-
-pub fn words_of(commands: Set<Text>) -> Set<Text> {
-  var words = Set<Text>()
-  for command in commands {
-    for word in words_in(command) { words.add(word) }
-  }
-
-  words
-}
-
-pub fn common(sets: [Set<Text>]) -> Set<Text> {
-  first = sets.first() else return Set()
-  first.filter(word => sets.all(other => other.has(word)))
+  // A random token may happen to be all digits in one launch.
+  shape = shape_of(word.text)
+  if shape == any_number { return any_word }
+  if has_stamp and @shapes.has(shape) { return word.shape_keeping(stamps.telling) }
+  @family_word(word)
 }
 
 test "what differs between launches is masked, and the rest is kept" {
