@@ -154,10 +154,10 @@ pub fn usages_in(runs: [Recording], titles: Titles) -> Map<Text, Usage> {
   for run in runs {
     for member in run.frames[0].members {
       edit families = if member.has_run_exec { of_programs } else { of_forks }
-      families.add(titles.naming(member.command).family)
+      families.add(titles.names_of(member.command).family)
     }
 
-    for command in job_commands(run) { of_jobs.add(titles.naming(command).family) }
+    for command in job_commands(run) { of_jobs.add(titles.names_of(command).family) }
   }
 
   var usages = Map.of(of_forks.difference(of_programs).keys(), family => (family, Usage.daemon))

@@ -2,9 +2,10 @@
 // new.
 import ./forks { Kind, Usage }
 import ./lineage { ProcessId }
+import ./listing { Listing }
 import ./numbers { Telltale }
 import ./recording { Frame, Member, Recording }
-import ./titles { Naming, Titles }
+import ./titles { CommandNames, Titles }
 import ./vocabulary { Vocabulary }
 import ./words { without_numbers }
 
@@ -35,7 +36,7 @@ pub spec fn frames_of(scenes: [Scene]) -> [Frame] {
 }
 
 // The two roles that a member could have: with its numbers kept, and with them masked.
-data Names { exact: Role, family: Role }
+data RoleChoice { exact: Role, family: Role }
 
 // A role that was filled at every look keeps its numbers, so that `shard 1` and `shard 2` are told
 // apart. `count` is the fewest members that it had.
@@ -46,6 +47,7 @@ data Seat { role: RoleId, count: Int }
 pub type Roster {
   titles: Titles,
   usages: Map<Text, Usage>,
+  listing: Listing,
   ids: Map<Role, RoleId>,
   seats_by_family: Map<Role, List<Seat>>,
   titles_by_role: Map<RoleId, List<Text>>,
@@ -56,7 +58,7 @@ pub type Roster {
 pub fn Roster.learn(runs: [Recording]) -> Roster {
   titles = Titles.learn(runs, Vocabulary.learn(runs.map(run => run.commands())))
   usages = forks.usages_in(runs, titles)
-  var fewest: Map<Role, Int>? = none, seen = Map<Names, Set<Text>>()
+  var fewest: Map<Role, Int>? = none, seen = Map<RoleChoice, Set<Text>>()
   for run in runs {
     each_named_frame(titles, usages, titles.with_grace(run), (frame, names) => {
       var counts = Map<Role, Int>()
@@ -87,12 +89,13 @@ pub fn Roster.learn(runs: [Recording]) -> Roster {
   }
 
   telltales = learn_telltales(titles, seats_by_family, sightings)
-  Roster { titles, usages, ids, seats_by_family, titles_by_role, families, telltales }
+  listing = Listing.learn(Set.of(runs.flat_map(run => run.commands().keys())), titles)
+  Roster { titles, usages, listing, ids, seats_by_family, titles_by_role, families, telltales }
 }
 
 // An orphan may be seen before any job, and its role still goes after its parent's.
-fn parents_first(all: [Names]) -> List<Names> {
-  var first_at = Map<Role, Int>(), places = Map<Names, Int>()
+fn parents_first(all: [RoleChoice]) -> List<RoleChoice> {
+  var first_at = Map<Role, Int>(), places = Map<RoleChoice, Int>()
   for at, names in all { _ = first_at.get_or_insert(names.family, at) }
   for at, names in all {
     family = names.family
@@ -112,7 +115,7 @@ fn learn_telltales(
   var telltales = Map<Role, Telltale>()
   for family, seats in seats_by_family {
     all_roles = Set.of(sightings[family].map(one => one.0))
-    for form, alike in sightings[family].group_by(one => titles.form_of(one.1)) {
+    for form, alike in sightings[family].group_by(one => titles.vocabulary.family_name(one.1)) {
       if Set.of(alike.map(one => one.0)) != all_roles { continue }
       telltales[Role { ..family, name: form }] =
         Telltale.learn(form, alike, Set.of(seats.map(seat => seat.role)))
@@ -125,14 +128,16 @@ fn learn_telltales(
 pub fn Roster.roles(self) -> List<Role> { @listed(@ids.keys()) }
 
 fn Roster.listed(self, all: [Role]) -> List<Role> {
-  all.map(role => Role { ..role, name: @titles.listed(role.name) })
+  all.map(role => Role { ..role, name: @listing.show(role.name) })
 }
 
 // Whether the undisturbed runs had this role.
 pub fn Roster.knows(self, role: RoleId) -> Bool { role < @ids.size }
 
 // Returns what fills a role: its name, and then any other titles.
-pub fn Roster.titles_of(self, role: RoleId) -> [Text] { @titles_by_role[role] }
+pub fn Roster.titles_of(self, role: RoleId) -> List<Text> {
+  @titles_by_role[role].map(title => @listing.show(title))
+}
 
 // Whether `fork` is for the forks of `role`'s members, at any depth.
 pub fn Roster.is_fork_of(self, fork: RoleId, role: RoleId) -> Bool {
@@ -188,13 +193,13 @@ pub fn Roster.cast(self, run: Recording) -> Play {
 data Part { role: RoleId, is_stand_in: Bool }
 
 // Returns the role that a command line has, whichever seats are vacant.
-fn Roster.part_for(self, command: Str, names: Names) -> Part? {
+fn Roster.part_for(self, command: Str, names: RoleChoice) -> Part? {
   if names.exact != names.family and @ids.get(names.exact) is some(role) {
     return Part { role, is_stand_in: false }
   }
 
   of_family = @ids.get(names.family)
-  telltale = @telltales.get(Role { ..names.family, name: @titles.form_of(command) })
+  telltale = @telltales.get(Role { ..names.family, name: @titles.vocabulary.family_name(command) })
   role = try (telltale?.role_of(command) else of_family)
   Part { role, is_stand_in: role != of_family }
 }
@@ -233,22 +238,25 @@ fn each_named_frame(
   titles: Titles,
   usages: Map<Text, Usage>,
   run: Recording,
-  visit: fn(Frame, [Names]),
+  visit: fn(Frame, [RoleChoice]),
 ) {
   var commands = run.commands()
   for member in run.frames[0].members { commands.extend(member.forebears.map(one => one.command)) }
-  named = Map.of_pairs(commands.map(command => (command, titles.naming(command))))
+  named = Map.of_pairs(commands.map(command => (command, titles.names_of(command))))
   kinds = Map.of_pairs(named.map((command, names) => {
     (command, Kind { kin: names.kin, usage: usages.get(names.family) else :other })
   }))
 
   for index, depths in forks.depths(run, kinds) {
     frame = run.frames[index]
-    var names = List<Names>()
+    var names = List<RoleChoice>()
     for at, member in frame.members {
-      Naming { exact, family, .. } = named[member.command]
+      CommandNames { exact, family, .. } = named[member.command]
       depth = depths[at]
-      names.push(Names { exact: Role { name: exact, depth }, family: Role { name: family, depth } })
+      names.push(RoleChoice {
+        exact: Role { name: exact, depth },
+        family: Role { name: family, depth },
+      })
     }
 
     visit(frame, names)

@@ -12,19 +12,17 @@ part grace
 
 // A command's names, as src/vocabulary.stet has them, but with each title taken for its group's
 // main one. `kin` is the same for the titles of a group, and is otherwise the command itself.
-pub data Naming { exact: Text, family: Text, kin: Text }
+pub data CommandNames { exact: Text, family: Text, kin: Text }
 
 // A title is a command's name with the numbers masked in some of its words, and `masks` has the
 // positions of those. The maps lead from each title, and each title's family, to the main one.
-// `familiar` has the families of the commands that the undisturbed runs had. `listings` has the
-// names that are shown in another way.
+// `familiar` has the families of the commands that the undisturbed runs had.
 pub type Titles {
-  vocabulary: Vocabulary,
+  pub readonly vocabulary: Vocabulary,
   masks: Set<List<Int>>,
   main_titles: Map<Text, Text>,
   main_families: Map<Text, Text>,
   familiar: Set<Text>,
-  listings: Map<Text, Text>,
 }
 
 // A command that one process had in a cycle, and for how long in all.
@@ -52,34 +50,8 @@ pub fn Titles.learn(runs: [Recording], common: Vocabulary) -> Titles {
   main_families = main_names(by_cycle, command => vocabulary.family_name(command))
   familiar =
     Set.of(telling_commands(histories, runs).map(command => vocabulary.family_name(command)))
-  listings = listings_of(runs, vocabulary, masks)
-  Titles { vocabulary, masks, main_titles, main_families, familiar, listings }
+  Titles { vocabulary, masks, main_titles, main_families, familiar }
 }
-
-// A first word that never varied is shown with its numbers, so that `python3` keeps its 3.
-fn listings_of(
-  runs: [Recording],
-  vocabulary: Vocabulary,
-  masks: Set<List<Int>>,
-) -> Map<Text, Text> {
-  var programs = Map<Text, Set<Text>>()
-  for command in Set.of(runs.flat_map(run => run.commands().keys())) {
-    exact = vocabulary.exact_name(command)
-    names = masks.map(mask => vocabulary.name_with_mask(command, mask))
-    for name in names + [vocabulary.family_name(command)] {
-      programs.get_or_insert(name, Set()).add(exact.cut(' ').0)
-    }
-  }
-
-  Map.of_pairs(programs.filter_map((name, seen) => {
-    [program] = seen.keys() else return none
-    if not program.chars.any(char => char.is_digit()) { return none }
-    (name, program + name[name.find_or_end(' ')..])
-  }))
-}
-
-// How the user sees a name.
-pub fn Titles.listed(self, name: Str) -> Text { @listings.get(name) else name }
 
 // What's only seen at the edge of a run is left out, so that it gets the grace of an unfamiliar
 // title. It may be a rare title, which mustn't unsettle the role, or one from the member's start,
@@ -146,19 +118,21 @@ fn Titles.main_title(self, command: Str) -> Text? {
   @main_titles[try title_of(command, @vocabulary, @masks, name => @main_titles.has(name))]
 }
 
-pub fn Titles.naming(self, command: Str) -> Naming {
+pub fn Titles.names_of(self, command: Str) -> CommandNames {
   main_title = @main_title(command)
   family = @vocabulary.family_name(command)
   main_family = @main_families.get(family)
-  Naming {
+  CommandNames {
     exact: main_title else @vocabulary.exact_name(command),
     family: main_family else family,
     kin: main_title else main_family else command,
   }
 }
 
-// A command's own family, which may be that of any of its role's titles.
-pub fn Titles.form_of(self, command: Str) -> Text { @vocabulary.family_name(command) }
+// Returns each name that a command could have with some of its numbers masked, or all of them.
+pub fn Titles.masked_names(self, command: Str) -> List<Text> {
+  @masks.map(mask => @vocabulary.name_with_mask(command, mask)) + [@vocabulary.family_name(command)]
+}
 
 fn Titles.is_title(self, command: Str) -> Bool {
   @main_families.has(@vocabulary.family_name(command)) or @main_title(command) is not none
@@ -170,19 +144,18 @@ pub fn Titles.familiar_in(self, run: Recording) -> Set<Text> {
     .filter(command => @familiar.has(@vocabulary.family_name(command)) or @is_title(command))
 }
 
-// Each of these returns a name, and then the other titles that are taken for it, as they're
-// listed.
-pub fn Titles.known_as(self, exact: Str) -> List<Text> { @group_named(exact, @main_titles) }
+// Each of these returns a name, and then the other titles that are taken for it.
+pub fn Titles.known_as(self, exact: Str) -> List<Text> { group_named(exact, @main_titles) }
 
 pub fn Titles.families_known_as(self, family: Str) -> List<Text> {
-  @group_named(family, @main_families)
+  group_named(family, @main_families)
 }
 
-fn Titles.group_named(self, name: Str, mains: Map<Text, Text>) -> List<Text> {
+fn group_named(name: Str, mains: Map<Text, Text>) -> List<Text> {
   var group: List<Text> = [name]
   for title, main in mains {
     if main == name and title != name { group.push(title) }
   }
 
-  group.map(title => @listed(title))
+  group
 }
