@@ -42,87 +42,106 @@ data RoleChoice { exact: Role, family: Role }
 // apart. `count` is the fewest members that it had.
 data Seat { role: RoleId, count: Int }
 
-// The roles of the undisturbed runs, in the order in which they first appeared. `telltales` has one
-// for each title of a family that has seats.
+// A family's seats, and what tells them apart under each of its titles.
+data Seating { seats: List<Seat>, telltales: Map<Text, Telltale> }
+
+// `titles` is what fills the role, as it's listed.
+data Profile { family: Role, titles: List<Text> }
+
+// The roles of the undisturbed runs, in the order in which they first appeared.
 pub type Roster {
   titles: Titles,
   usages: Map<Text, Usage>,
   listing: Listing,
   ids: Map<Role, RoleId>,
-  seats_by_family: Map<Role, List<Seat>>,
-  titles_by_role: Map<RoleId, List<Text>>,
-  families: Map<RoleId, Role>,
-  telltales: Map<Role, Telltale>,
+  profiles: Map<RoleId, Profile>,
+  seatings: Map<Role, Seating>,  // For each family that has seats.
 }
 
 pub fn Roster.learn(runs: [Recording]) -> Roster {
-  titles = Titles.learn(runs, Vocabulary.learn(runs.map(run => run.commands())))
+  commands = runs.map(run => run.commands())
+  titles = Titles.learn(runs, Vocabulary.learn(commands))
   usages = forks.usages_in(runs, titles)
+  listing = Listing.learn(Set.of(commands.flat_map(run => run.keys())), titles)
+
+  seen = appearances_in(runs, titles, usages)
+  var ids = Map<Role, RoleId>()
+  for one in seen { _ = id_of(edit ids, one.role()) }
+
+  profiles = Map.of(seen, one => (ids[one.role()], one.profile(titles, listing)))
+  seatings = seen
+    .group_by(one => one.choice.family)
+    .filter_map((family, alike) => { (family, try Seating.learn(alike, ids, titles.vocabulary)) })
+
+  Roster { titles, usages, listing, ids, profiles, seatings: Map.of_pairs(seatings) }
+}
+
+// The command lines that had one choice of roles in the undisturbed runs. `fewest` is the lowest
+// count of the exact role, and is none unless every look found it.
+data Appearance { choice: RoleChoice, commands: List<Text>, fewest: Int? }
+
+fn Appearance.role(self) -> Role {
+  if @fewest is none { @choice.family } else { @choice.exact }
+}
+
+fn Appearance.profile(self, titles: Titles, listing: Listing) -> Profile {
+  names = if @fewest is none {
+    titles.families_known_as(@choice.family.name)
+  } else {
+    titles.known_as(@choice.exact.name)
+  }
+
+  Profile { family: @choice.family, titles: names.map(name => listing.show(name)) }
+}
+
+fn appearances_in(runs: [Recording], titles: Titles, usages: Map<Text, Usage>) -> List<Appearance> {
   var fewest: Map<Role, Int>? = none, seen = Map<RoleChoice, Set<Text>>()
   for run in runs {
-    each_named_frame(titles, usages, titles.with_grace(run), (frame, names) => {
+    each_frame_with_choices(titles, usages, titles.with_grace(run), (frame, choices) => {
       var counts = Map<Role, Int>()
-      for at, one in names {
-        counts.increment(one.exact)
-        seen.get_or_insert(one, Set()).add(frame.members[at].command)
+      for at, choice in choices {
+        counts.increment(choice.exact)
+        seen.get_or_insert(choice, Set()).add(frame.members[at].command)
       }
 
       fewest = if fewest is some(so_far) { lower_of(so_far, counts) } else { counts }
     })
   }
 
-  always_filled = fewest else Map()
-  var ids = Map<Role, RoleId>(), seats_by_family = Map<Role, List<Seat>>()
-  var titles_by_role = Map<RoleId, List<Text>>(), families = Map<RoleId, Role>()
-  var sightings = Map<Role, List<(RoleId, Text)>>()
-  for names in parents_first(seen.keys()) {
-    role = id_of(edit ids, if always_filled.has(names.exact) { names.exact } else { names.family })
-    if always_filled.get(names.exact) is some(count) {
-      seats_by_family.get_or_insert(names.family, []).push_unique(Seat { role, count })
-      titles_by_role[role] = titles.known_as(names.exact.name)
-    } else {
-      titles_by_role[role] = titles.families_known_as(names.family.name)
-    }
-
-    families[role] = names.family
-    sightings.get_or_insert(names.family, []).append(seen[names].map(command => (role, command)))
-  }
-
-  telltales = learn_telltales(titles, seats_by_family, sightings)
-  listing = Listing.learn(Set.of(runs.flat_map(run => run.commands().keys())), titles)
-  Roster { titles, usages, listing, ids, seats_by_family, titles_by_role, families, telltales }
+  parents_first(seen.keys()).map(choice => {
+    Appearance { choice, commands: seen[choice].keys(), fewest: fewest?.get(choice.exact) }
+  })
 }
 
 // An orphan may be seen before any job, and its role still goes after its parent's.
 fn parents_first(all: [RoleChoice]) -> List<RoleChoice> {
   var first_at = Map<Role, Int>(), places = Map<RoleChoice, Int>()
-  for at, names in all { _ = first_at.get_or_insert(names.family, at) }
-  for at, names in all {
-    family = names.family
+  for at, choice in all { _ = first_at.get_or_insert(choice.family, at) }
+  for at, choice in all {
+    family = choice.family
     above = List.filled_by(family.depth, depth => first_at.get(Role { ..family, depth }) else at)
-    places[names] = max(at, above.max() else at)
+    places[choice] = max(at, above.max() else at)
   }
 
-  all.sorted_by(names => (places[names], names.family.depth))
+  all.sorted_by(choice => (places[choice], choice.family.depth))
 }
 
-// A title that some of a family's roles never showed can't tell which of them has it.
-fn learn_telltales(
-  titles: Titles,
-  seats_by_family: Map<Role, List<Seat>>,
-  sightings: Map<Role, List<(RoleId, Text)>>,
-) -> Map<Role, Telltale> {
-  var telltales = Map<Role, Telltale>()
-  for family, seats in seats_by_family {
-    all_roles = Set.of(sightings[family].map(one => one.0))
-    for form, alike in sightings[family].group_by(one => titles.vocabulary.family_name(one.1)) {
-      if Set.of(alike.map(one => one.0)) != all_roles { continue }
-      telltales[Role { ..family, name: form }] =
-        Telltale.learn(form, alike, Set.of(seats.map(seat => seat.role)))
+// Returns none if the family has no seats.
+fn Seating.learn(family: [Appearance], ids: Map<Role, RoleId>, vocabulary: Vocabulary) -> Seating? {
+  seats = Set.of(family.filter_map(one => Seat { role: ids[one.role()], count: try one.fewest }))
+  if seats.is_empty() { return none }
+
+  sightings = family.flat_map(one => one.commands.map(command => (ids[one.role()], command)))
+  (all_roles, seated) = (Set.of(sightings.map(one => one.0)), Set.of(seats.map(seat => seat.role)))
+  var telltales = Map<Text, Telltale>()
+  for title, alike in sightings.group_by(one => vocabulary.family_name(one.1)) {
+    // A title that some of the family's roles never showed can't tell which of them has it.
+    if Set.of(alike.map(one => one.0)) == all_roles {
+      telltales[title] = Telltale.learn(title, alike, seated)
     }
   }
 
-  telltales
+  Seating { seats: seats.keys(), telltales }
 }
 
 pub fn Roster.roles(self) -> List<Role> { @listed(@ids.keys()) }
@@ -135,13 +154,12 @@ fn Roster.listed(self, all: [Role]) -> List<Role> {
 pub fn Roster.knows(self, role: RoleId) -> Bool { role < @ids.size }
 
 // Returns what fills a role: its name, and then any other titles.
-pub fn Roster.titles_of(self, role: RoleId) -> List<Text> {
-  @titles_by_role[role].map(title => @listing.show(title))
-}
+pub fn Roster.titles_of(self, role: RoleId) -> [Text] { @profiles[role].titles }
 
 // Whether `fork` is for the forks of `role`'s members, at any depth.
 pub fn Roster.is_fork_of(self, fork: RoleId, role: RoleId) -> Bool {
-  @families[fork].name == @families[role].name and @families[fork].depth > @families[role].depth
+  (below, above) = (@profiles[fork].family, @profiles[role].family)
+  below.name == above.name and below.depth > above.depth
 }
 
 // Gives a role to each member of each frame. A member that fits no known role gets a new one.
@@ -156,13 +174,16 @@ pub fn Roster.cast(self, run: Recording) -> Play {
   graced = @titles.with_grace(run)
   var ids = copy @ids, strangers = Strangers {}, scenes = List<Scene>()
   var parts = Map<(Text, Int), Part?>()
-  each_named_frame(@titles, @usages, graced, (frame, names) => {
+  each_frame_with_choices(@titles, @usages, graced, (frame, choices) => {
     invariant scenes.size <= graced.frames.size
       and identical(frames_of(scenes), graced.frames[..scenes.size])
 
-    known = List.filled_by(names.size, at => {
+    known = List.filled_by(choices.size, at => {
       command = frame.members[at].command
-      parts.get_or_insert_by((command, names[at].exact.depth), () => @part_for(command, names[at]))
+      parts.get_or_insert_by(
+        (command, choices[at].exact.depth),
+        () => @part_for(command, choices[at]),
+      )
     })
 
     var filled = Map<RoleId, Int>(), actors = List<Actor>()
@@ -173,13 +194,13 @@ pub fn Roster.cast(self, run: Recording) -> Play {
 
       if known[at] is some(Part { role, is_stand_in }) {
         actors.push(Actor { member, role, is_stand_in })
-      } else if @seats_by_family.get(names[at].family) is some(seats) {
+      } else if @seatings.get(choices[at].family) is some(Seating { seats, .. }) {
         // With no seat vacant, it's a duplicate.
         seat = seats.first_where(one => (filled.get(one.role) else 0) < one.count) else seats[0]
         filled.increment(seat.role)
         actors.push(Actor { member, role: seat.role, is_stand_in: true })
       } else {
-        role = strangers.role_of(member, names[at].exact.depth, edit ids)
+        role = strangers.role_of(member, choices[at].exact.depth, edit ids)
         actors.push(Actor { member, role, is_stand_in: false })
       }
     }
@@ -193,13 +214,13 @@ pub fn Roster.cast(self, run: Recording) -> Play {
 data Part { role: RoleId, is_stand_in: Bool }
 
 // Returns the role that a command line has, whichever seats are vacant.
-fn Roster.part_for(self, command: Str, names: RoleChoice) -> Part? {
-  if names.exact != names.family and @ids.get(names.exact) is some(role) {
+fn Roster.part_for(self, command: Str, choice: RoleChoice) -> Part? {
+  if choice.exact != choice.family and @ids.get(choice.exact) is some(role) {
     return Part { role, is_stand_in: false }
   }
 
-  of_family = @ids.get(names.family)
-  telltale = @telltales.get(Role { ..names.family, name: @titles.vocabulary.family_name(command) })
+  of_family = @ids.get(choice.family)
+  telltale = @seatings.get(choice.family)?.telltales.get(@titles.vocabulary.family_name(command))
   role = try (telltale?.role_of(command) else of_family)
   Part { role, is_stand_in: role != of_family }
 }
@@ -233,8 +254,8 @@ fn id_of(edit ids: Map<Role, RoleId>, role: Role) -> RoleId {
   ids.get_or_insert(role, next)
 }
 
-// Passes each frame to `visit`, along with the names of its members.
-fn each_named_frame(
+// Passes each frame to `visit`, along with the roles that each of its members could have.
+fn each_frame_with_choices(
   titles: Titles,
   usages: Map<Text, Usage>,
   run: Recording,
@@ -249,17 +270,17 @@ fn each_named_frame(
 
   for index, depths in forks.depths(run, kinds) {
     frame = run.frames[index]
-    var names = List<RoleChoice>()
+    var choices = List<RoleChoice>()
     for at, member in frame.members {
       CommandNames { exact, family, .. } = named[member.command]
       depth = depths[at]
-      names.push(RoleChoice {
+      choices.push(RoleChoice {
         exact: Role { name: exact, depth },
         family: Role { name: family, depth },
       })
     }
 
-    visit(frame, names)
+    visit(frame, choices)
   }
 }
 
