@@ -40,12 +40,12 @@ pub fn Experiment.run_trial(self, normal: Baseline, target: Target, spared: [Rol
     chosen == target and left_out == spared and needs_check == @has_check()
   }
 
-  claim if succeeds and result.findings is not none { kill_when_normal returned _ }
+  claim if succeeds and result.conclusion is :tested(_) { kill_when_normal returned _ }
 
   // With a check, there's no recovery unless the checks show that the stack works.
   claim if succeeds
       and @has_check()
-      and result.findings is some(found)
+      and result.conclusion is :tested(found)
       and found.verdict is :recovered(_) {
     found.samples is some(all) and checks.show_work_after(all, @allowance.deadline)
   }
@@ -57,10 +57,11 @@ pub fn Experiment.run_trial(self, normal: Baseline, target: Target, spared: [Rol
       else => fail e
     }
 
-    return Trial { target, findings: none, obstacle }
+    return Trial { target, conclusion: :not_tested(obstacle) }
   }
 
-  Trial { target, findings: Findings.new(normal, seen, @allowance, @checker.map(_ => samples)) }
+  findings = Findings.new(normal, seen, @allowance, @checker.map(_ => samples))
+  Trial { target, conclusion: :tested(findings) }
 }
 
 fn Experiment.disturbed_run(

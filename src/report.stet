@@ -87,14 +87,12 @@ pub fn results(
   var details = ""
   for trial in trials {
     killed = target_label(normal, trial.target)
-    lines = if trial.findings is some(findings) {
-      rows.push([killed] + cells(findings))
-      story(normal, findings)
-    } else {
-      rows.push([killed, "not tested"])
-      [why_untested(trial.obstacle)]
+    (row, lines): (List<Text>, List<Text>) = match trial.conclusion {
+      :tested(findings) => (cells(findings), story(normal, findings))
+      :not_tested(obstacle) => (["not tested"], [why_untested(obstacle)])
     }
 
+    rows.push([killed] + row)
     details.add("\nKilling {killed}:\n  {lines.join("\n  ")}\n")
   }
 

@@ -59,7 +59,7 @@ test "a role with several titles lists them, the longest shown first" {
 fn trial_of(role: RoleId, lives: [Life], victim: Int) -> Trial {
   seen = observed(normal(), lives, victim)
   findings = Findings.new(normal(), seen, Allowance { deadline: 4s, settle: 2s })
-  Trial { target: Target { role, place: 0 }, findings }
+  Trial { target: Target { role, place: 0 }, conclusion: :tested(findings) }
 }
 
 test "the results have a row for each trial, and say what went wrong" {
@@ -75,7 +75,7 @@ test "the results have a row for each trial, and say what went wrong" {
     ),
     trial_of(1, both_restart, 3),
     trial_of(2, stack() + [life(5, "/srv/bin/ledger", 300ms, reads: [2])], 4),
-    Trial { target: Target { role: 3, place: 0 }, findings: none },
+    Trial { target: Target { role: 3, place: 0 }, conclusion: :not_tested(:never_normal) },
   ]
 
   expect results(normal(), trials) == """
@@ -116,7 +116,8 @@ test "the results count every casualty, and tell of readers that are left withou
     + [life(6, "cache", until: 1s), life(7, "cache", until: 1s)]
     + [life(8, "source", 1s, writes: [1]), life(9, "cache", 2s), life(10, "cache", 2s)]
   found = Findings.new(usual, observed(usual, lives, 5), Allowance { deadline: 4s, settle: 2s })
-  expect results(usual, [Trial { target: Target { role: 1, place: 1 }, findings: found }]) == """
+  tried = Trial { target: Target { role: 1, place: 1 }, conclusion: :tested(found) }
+  expect results(usual, [tried]) == """
     KILLED              RECOVERY  KNOCK-ON  DUPLICATES  STRANDED
     [2] source, 2 of 2  FAILED    2         0           1
 
@@ -208,11 +209,11 @@ test "with a check, the results count the bad ones, and say when the stack worke
   target = Target { role: 1, place: 0 }
   double = [life(5, "ledger", 20ms, parent: 2)]
   trials = [
-    Trial { target, findings: ledger_trial(usual, [], payments()) },
-    Trial { target, findings: ledger_trial(usual, [], payments(until: 1s)) },
-    Trial { target, findings: ledger_trial(usual, [], payments(2800ms, 3200ms)) },
-    Trial { target, findings: ledger_trial(usual, double, payments(until: 1h)) },
-    Trial { target, findings: none, obstacle: :no_passing_check(Outcome { ending: :timed_out }) },
+    Trial { target, conclusion: :tested(ledger_trial(usual, [], payments())) },
+    Trial { target, conclusion: :tested(ledger_trial(usual, [], payments(until: 1s))) },
+    Trial { target, conclusion: :tested(ledger_trial(usual, [], payments(2800ms, 3200ms))) },
+    Trial { target, conclusion: :tested(ledger_trial(usual, double, payments(until: 1h))) },
+    Trial { target, conclusion: :not_tested(:no_passing_check(Outcome { ending: :timed_out })) },
   ]
 
   expect results(usual, trials, has_check: true) == """

@@ -29,8 +29,9 @@ pub type Obstacle =
   | no_passing_check(Outcome?)  // When it did, the latest check had failed, or none had finished.
   | held_up                     // This program was held up while it watched.
 
-// `obstacle` only applies if `findings` is none.
-pub data Trial { target: Target, findings: Findings?, obstacle: Obstacle = :never_normal }
+pub type Conclusion = tested(Findings) | not_tested(Obstacle)
+
+pub data Trial { target: Target, conclusion: Conclusion }
 
 // Returns one target for each member that the stack usually has, unless its role is spared.
 pub fn targets(normal: Baseline, spared: [RoleId]) -> List<Target> {
@@ -100,19 +101,21 @@ pub fn Findings.new(
   }
 }
 
-pub fn Trial.has_recovered(self) -> Bool { @findings?.verdict is some(:recovered(_)) }
+pub fn Trial.has_recovered(self) -> Bool {
+  @conclusion is :tested(findings) and findings.verdict is :recovered(_)
+}
 
 pub fn Trial.has_failed(self) -> Bool {
-  @findings?.verdict is some(:not_recovered(_) | :not_working(_))
+  @conclusion is :tested(findings) and findings.verdict is :not_recovered(_) | :not_working(_)
 }
 
 // 0 if the stack repaired itself every time, 1 if it didn't, and 2 if the evidence is incomplete.
 pub fn exit_code(trials: [Trial]) -> u8 {
   claim (result == 0)
     == (trials.size > 0 and every trial in trials {
-      trial.findings is some(findings) and findings.verdict is :recovered(_)
+      trial.conclusion is :tested(findings) and findings.verdict is :recovered(_)
     })
 
   if trials.any(trial => trial.has_failed()) { return 1 }
-  if trials.is_empty() or trials.any(trial => trial.findings is none) { 2 } else { 0 }
+  if trials.is_empty() or trials.any(trial => trial.conclusion is :not_tested(_)) { 2 } else { 0 }
 }

@@ -17,12 +17,12 @@ test "no member of a spared role gets a turn, and the rest keep theirs" {
 
 test "a failure outweighs a trial that couldn't be made" {
   target = Target { role: 0, place: 0 }
-  untested = Trial { target, findings: none }
+  untested = Trial { target, conclusion: :not_tested(:never_normal) }
   normal = baseline_of([life(2, "api")])
   seen = observed(normal, [life(2, "api")], 2)
   failed = Trial {
     target,
-    findings: Findings.new(normal, seen, Allowance { deadline: 4s, settle: 2s }),
+    conclusion: :tested(Findings.new(normal, seen, Allowance { deadline: 4s, settle: 2s })),
   }
 
   expect exit_code([untested]) == 2 and exit_code([untested, failed]) == 1
@@ -30,5 +30,6 @@ test "a failure outweighs a trial that couldn't be made" {
 
 test "a trial that only the checks failed is a failure" {
   findings = ledger_trial(baseline_beside([[], []]), [], payments(until: 1h))
-  expect exit_code([Trial { target: Target { role: 1, place: 0 }, findings }]) == 1
+  failed = Trial { target: Target { role: 1, place: 0 }, conclusion: :tested(findings) }
+  expect exit_code([failed]) == 1
 }
