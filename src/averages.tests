@@ -1,5 +1,5 @@
-import ./baseline { Baseline }
-import ./scripted { Life, lanes, life, observed, recorded }
+import ./scripted { Life, lanes, life }
+import ./shortcut
 import ./verdict { Allowance }
 
 type Lanes = Int where 2 <= it <= 9
@@ -37,9 +37,10 @@ test "a pool fails for its average just when a slow model says that it's short" 
   pool: Pool,
   settle: Settle,
 ) {
-  normal = Baseline.learn([recorded(pool.lives(0)), recorded(pool.lives(1))])
+  normal =
+    shortcut.baseline_from([shortcut.recorded(pool.lives(0)), shortcut.recorded(pool.lives(1))])
   for lost in 0..=2 {
-    seen = observed(normal, pool.lives(2, lost) + [life(3, "api", 100ms)], 2)
+    seen = shortcut.observed(normal, pool.lives(2, lost) + [life(3, "api", 100ms)], 2)
     found = verdict.judge(normal, seen, Allowance { deadline: 3s, settle: 100ms * settle })
     is_blamed = found is :not_recovered(faults) and not faults.shortages.is_empty()
     expect is_blamed == (normal.habit(:role(1)).comes_and_goes() and pool.is_short(lost, settle))

@@ -1,8 +1,9 @@
 import ./census { Link }
-import ./scripted { Life, life, recorded }
+import ./scripted { Life, life }
+import ./shortcut
 
 fn learned(first: [Life], second: [Life]) -> Baseline {
-  Baseline.learn([recorded(first), recorded(second)])
+  shortcut.baseline_from([shortcut.recorded(first), shortcut.recorded(second)])
 }
 
 test "members that last are steady, and so are the pipes between them" {
@@ -16,7 +17,7 @@ test "members that last are steady, and so are the pipes between them" {
   expect normal.habit(:link(Link { from: 0, to: 1 }, :connections)).bounds.floor == 2
 
   allows = [lives[..], lives[..2], [life(2, "api"), lives[1], lives[2]]].map(some_lives => {
-    normal.allows(normal.roster.cast(recorded(some_lives)).scenes[0])
+    normal.allows(normal.roster.cast(shortcut.recorded(some_lives)).scenes[0])
   })
 
   expect allows == [true, false, false]
@@ -26,7 +27,7 @@ test "a launch with a spare fork, or with a stranger, isn't fit for a trial" {
   lives = [life(2, "web"), life(3, "web", parent: 2)]
   normal = learned(lives, lives)
   extra = life(4, each("web", "restore"), parent: 2)
-  expect not normal.allows(normal.roster.cast(recorded(lives + [extra])).scenes[0])
+  expect not normal.allows(normal.roster.cast(shortcut.recorded(lives + [extra])).scenes[0])
 }
 
 test "a role comes and goes if a member left in any run, though its count never moved" {
@@ -107,8 +108,8 @@ fn with_visitors(visits: Visits, first_exit: Duration) -> List<Life> {
 }
 
 test "nothing that an undisturbed run did is abnormal" (first: Visits, second: Visits, exit: Tick) {
-  runs = [first, second].map(visits => recorded(with_visitors(visits, 100ms * exit)))
-  normal = Baseline.learn(runs)
+  runs = [first, second].map(visits => shortcut.recorded(with_visitors(visits, 100ms * exit)))
+  normal = shortcut.baseline_from(runs)
   for run in runs {
     for feature, spans in census.timelines(normal.roster.cast(run).scenes, normal.habits.keys()) {
       expect normal.habit(feature).normal_from(spans) == 0s
@@ -128,11 +129,11 @@ test "unless they're refused, members that nothing replaces are all tried if the
       lives.push(life(3 + at, "ledger", until: 100ms * (death else 99)))
     }
 
-    recorded(lives)
+    shortcut.recorded(lives)
   })
 
   lasting = runs.map(deaths => deaths.count(death => death is none))
-  normal = Baseline.learn(recordings) catch _ {
+  normal = shortcut.baseline_from(recordings) catch _ {
     expect lasting[0] != lasting[1]
     return
   }
@@ -151,6 +152,6 @@ test "a connection that stays once it's made is missed if it's lost, or else the
     return
   }
 
-  lost = census.absent_from(normal.roster.cast(recorded(connected([]))).scenes)
+  lost = census.absent_from(normal.roster.cast(shortcut.recorded(connected([]))).scenes)
   expect normal.habit(:link(Link { from: 0, to: 1 }, :connections)).normal_from(lost) is none
 }

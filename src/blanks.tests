@@ -1,5 +1,6 @@
 import ./baseline { Baseline }
-import ./scripted { Life, baseline_beside, ledger_trial, life, relay, supervised, watched }
+import ./faithful
+import ./scripted { Life, life, relay, supervised }
 import ./verdict { Observation }
 
 type Looks = Int where 0 <= it <= 6
@@ -29,13 +30,13 @@ test "moments with no command line make no difference to the roles, or to a verd
   pools: [Pool; 2],
   is_caught_undisturbed: Bool,
 ) {
-  plain = baseline_beside(pools.map(pool => jobs_in(pool, "job", false)))
-  normal = baseline_beside(pools.map(pool => jobs_in(pool, "job", is_caught_undisturbed)))
+  plain = faithful.baseline_beside(pools.map(pool => jobs_in(pool, "job", false)))
+  normal = faithful.baseline_beside(pools.map(pool => jobs_in(pool, "job", is_caught_undisturbed)))
   expect normal.roster.roles() == plain.roster.roles()
 
   // The first look of a trial has found the stack normal, so it has no blank.
   jobs = jobs_in(pools[0], "job", true).filter(one => not one.member.is_blank or one.from > 0s)
-  found = ledger_trial(normal, jobs)
+  found = faithful.ledger_trial(normal, jobs)
   expect found.roles == plain.roster.roles() and found.verdict == :recovered(20ms)
 }
 
@@ -49,36 +50,38 @@ test "processes that never have a command line keep a role in brackets, and are 
   pool: Pool,
 ) {
   jobs = jobs_in(pool, "[sleep]", false)
-  normal = baseline_beside([nameless(jobs), nameless(jobs)])
+  normal = faithful.baseline_beside([nameless(jobs), nameless(jobs)])
   expect normal.names() == ["boss", "ledger", "[sleep]"]
-  expect normal.habits == baseline_beside([jobs, jobs]).habits
+  expect normal.habits == faithful.baseline_beside([jobs, jobs]).habits
 }
 
 test "a steady member with no command line isn't doubled by the jobs that are caught with none" {
   jobs = relay(100, "job", 400ms, 400ms, from: -380ms).flat_map(job => job.blank_for(100ms, 20ms))
   stack = nameless([life(5, "", -1s)]) + jobs
-  normal = baseline_beside([stack, stack])
+  normal = faithful.baseline_beside([stack, stack])
   expect normal.names() == ["boss", "ledger", "[sleep]", "job"]
   expect normal.habit(:role(2)).most() == 1
-  expect ledger_trial(normal, stack.filter(one => one.until > 20ms)).verdict == :recovered(20ms)
+  expect faithful.ledger_trial(normal, stack.filter(one => one.until > 20ms)).verdict
+    == :recovered(20ms)
 }
 
 test "such a member can be killed, though only the first look then finds it" {
   victim = nameless([life(5, "", -1s)])
-  normal = baseline_beside([victim, victim])
+  normal = faithful.baseline_beside([victim, victim])
   lives = supervised([Life { ..victim[0], until: 1ms }])
-  expect Observation.from_looks(normal, watched(lives), victim[0].member.id).victim_role == 2
+  expect Observation.from_looks(normal, faithful.recorded(lives), victim[0].member.id).victim_role
+    == 2
 }
 
 test "a brief helper that's only old enough to count as it ends gets no role" {
   probes = relay(100, "probe", 300ms, 80ms).flat_map(probe => probe.blank_for(0s, 20ms))
-  expect baseline_beside([probes, probes]).names() == ["boss", "ledger"]
+  expect faithful.baseline_beside([probes, probes]).names() == ["boss", "ledger"]
 }
 
 test "a member that loses its command line for longer than a moment is missed" {
-  normal = baseline_beside([[life(5, "api", -1s)], [life(5, "api", -1s)]])
+  normal = faithful.baseline_beside([[life(5, "api", -1s)], [life(5, "api", -1s)]])
   api = life(5, "api", -1s, 5s).blank_for(0s, 1300ms)
-  expect ledger_trial(normal, api).verdict is :not_recovered(_)
+  expect faithful.ledger_trial(normal, api).verdict is :not_recovered(_)
 }
 
 test "it makes no difference if the first look at each job is half from before its exec" (
@@ -86,7 +89,8 @@ test "it makes no difference if the first look at each job is half from before i
 ) {
   jobs = jobs_in(pool, "job", false)
   caught = jobs.flat_map(job => job.caught_in_exec(20ms))
-  (plain, normal) = (baseline_beside([jobs, jobs]), baseline_beside([caught, caught]))
+  (plain, normal) =
+    (faithful.baseline_beside([jobs, jobs]), faithful.baseline_beside([caught, caught]))
   expect normal.roster.roles() == plain.roster.roles() and normal.habits == plain.habits
-  expect ledger_trial(plain, caught) == ledger_trial(plain, jobs)
+  expect faithful.ledger_trial(plain, caught) == faithful.ledger_trial(plain, jobs)
 }

@@ -1,8 +1,9 @@
 import ./roles { Roster }
-import ./scripted { Life, life, recorded }
+import ./scripted { Life, life }
+import ./shortcut
 
 fn scenes_of(lives: [Life]) -> List<Scene> {
-  Roster.learn([recorded(lives)]).cast(recorded(lives)).scenes
+  Roster.learn([shortcut.recorded(lives)]).cast(shortcut.recorded(lives)).scenes
 }
 
 test "a timeline covers the whole recording, even for what's never seen" {

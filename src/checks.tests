@@ -1,8 +1,9 @@
-import ./scripted { baseline_beside, ledger_trial, life, payments }
+import ./faithful
+import ./scripted { life, payments }
 
 // The ledger is back at 20 ms, and the deadline is 2s.
 fn verdict_with(samples: List<Sample>) -> Verdict {
-  ledger_trial(baseline_beside([[], []]), [], samples).verdict
+  faithful.ledger_trial(faithful.baseline_beside([[], []]), [], samples).verdict
 }
 
 fn sample(began: Duration, ended: Duration, ending: Ending = :exited(0)) -> Sample {
@@ -37,9 +38,10 @@ test "a check after the watch counts" {
 }
 
 test "passing checks don't excuse a duplicate" {
-  (normal, double) = (baseline_beside([[], []]), [life(5, "ledger", 20ms, parent: 2)])
-  expect ledger_trial(normal, double).verdict is :not_recovered(_)
-  expect ledger_trial(normal, double, payments()).verdict == ledger_trial(normal, double).verdict
+  (normal, double) = (faithful.baseline_beside([[], []]), [life(5, "ledger", 20ms, parent: 2)])
+  expect faithful.ledger_trial(normal, double).verdict is :not_recovered(_)
+  expect faithful.ledger_trial(normal, double, payments()).verdict
+    == faithful.ledger_trial(normal, double).verdict
 }
 
 test "a check that ended before the kill doesn't count, and one that's under way does" {

@@ -1,13 +1,13 @@
 import ./ancestry { Ancestry }
-import ./baseline { Baseline }
 import ./lineage { Entry }
 import ./recording { Forebear }
 import ./roles { Role }
-import ./scripted { Life, forked, life, recorded, relay }
+import ./scripted { Life, forked, life, relay }
+import ./shortcut
 
 // No command line is another's title, and nothing is known of how they're used.
 fn depths_of(lives: [Life]) -> List<List<Int>> {
-  run = recorded(lives)
+  run = shortcut.recorded(lives)
   depths(run, Map.of(run.commands().keys(), kin => (kin, Kind { kin, usage: :other })))
 }
 
@@ -148,7 +148,7 @@ test "a job is a job and its fork is a fork, whenever a watch begins and however
   stack: Stack,
   warm_ups: [Phase; 3],
 ) {
-  normal = Baseline.learn(warm_ups[..2].map(ticks => stack.watched(ticks, 60)))
+  normal = shortcut.baseline_from(warm_ups[..2].map(ticks => stack.watched(ticks, 60)))
   expect normal.roster.roles() == Set.of(stack.plan().map(one => one.1)).keys()
   expected = Map.of(stack.plan(), one => (one.0.member.id, one.1))
   for length in [0, 60] {

@@ -1,4 +1,5 @@
-import ./scripted { Life, forked, life, supervised, watched }
+import ./faithful
+import ./scripted { Life, forked, life, supervised }
 
 // Each run has a helper of 30 ms for each of its command lines, beside the `others`.
 fn learned(runs: [List<Text>], others: [Life] = []) -> Helpers {
@@ -8,7 +9,7 @@ fn learned(runs: [List<Text>], others: [Life] = []) -> Helpers {
       lives.push(life(100 + at, command, 100ms * at, 100ms * at + 30ms))
     }
 
-    watched(lives)
+    faithful.recorded(lives)
   }))
 }
 
@@ -34,7 +35,7 @@ test "so may a word that's new in every run" {
 test "and so may a launch's folder, though only one run caught the helper" {
   first = supervised([life(5, "api /tmp/abc", -1s), life(6, "probe /tmp/abc", 1s, 1030ms)])
   second = supervised([life(5, "api /tmp/xyz", -1s)])
-  expect Helpers.learn([watched(first), watched(second)]).has("probe /tmp/new")
+  expect Helpers.learn([faithful.recorded(first), faithful.recorded(second)]).has("probe /tmp/new")
 }
 
 test "a job that's caught on its way from a fork to its own command line is no helper" {

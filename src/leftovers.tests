@@ -1,18 +1,19 @@
-import ./scripted { Life, baseline_of, life, observed, relay }
+import ./scripted { Life, life, relay }
+import ./shortcut
 
 fn pair() -> List<Life> {
   [life(2, "api 1", writes: [1]), life(3, "ledger", reads: [1])]
 }
 
 fn duplicates_after(newcomers: [Life]) -> List<Duplicate> {
-  normal = baseline_of(pair())
-  duplicates(normal, observed(normal, pair() + newcomers, 2))
+  normal = shortcut.baseline_of(pair())
+  duplicates(normal, shortcut.observed(normal, pair() + newcomers, 2))
 }
 
 // Who is stranded when process 2 is killed.
 fn strandings(undisturbed: [Life], trial: [Life]) -> List<Stranding> {
-  normal = baseline_of(undisturbed)
-  seen = observed(normal, trial, 2)
+  normal = shortcut.baseline_of(undisturbed)
+  seen = shortcut.observed(normal, trial, 2)
   stranded(normal, seen, losses.find(normal, seen), 2s).keys()
 }
 
@@ -29,14 +30,14 @@ test "a duplicate is reported whether or not it stays, and a replacement or a st
 
 test "a routine extra at the last look isn't a duplicate that's still there" {
   pool = [life(2, "api")][..] + relay(100, "job", 1s, 1s)
-  normal = baseline_of(pool)
+  normal = shortcut.baseline_of(pool)
   trial = pool + [life(200, "job", 1s, 3s), life(201, "job", 6s)]
-  expect duplicates(normal, observed(normal, trial, 2))
+  expect duplicates(normal, shortcut.observed(normal, trial, 2))
     == [Duplicate { role: 1, extra: 1, left: 0 }]
 }
 
 test "a replacement with another number is pointed out" {
-  seen = observed(baseline_of(pair()), pair() + [life(4, "api 2", 1s)], 2)
+  seen = shortcut.observed(shortcut.baseline_of(pair()), pair() + [life(4, "api 2", 1s)], 2)
   expect stand_ins(seen) == [StandIn { role: 0, command: "api 2" }]
 }
 

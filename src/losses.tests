@@ -1,9 +1,10 @@
-import ./scripted { Life, baseline_of, life, observed, relay }
+import ./scripted { Life, life, relay }
+import ./shortcut
 
 // Each loss when process 2 is killed, as its role's name, its casualties and when it was back.
 fn losses_of(undisturbed: [Life], trial: [Life]) -> List<(Text, Int, Duration?)> {
-  normal = baseline_of(undisturbed)
-  seen = observed(normal, trial, 2)
+  normal = shortcut.baseline_of(undisturbed)
+  seen = shortcut.observed(normal, trial, 2)
   find(normal, seen).map(loss => (copy seen.roles[loss.role].name, loss.casualties, loss.back_at))
 }
 
@@ -64,15 +65,15 @@ test "workers with irregular lives are casualties only if their number falls unu
 }
 
 test "a pool that's only short of the victim, or was short already, has no casualties" {
-  normal = baseline_of(uneven_pool())
+  normal = shortcut.baseline_of(uneven_pool())
   one_slot = [api] + relay(100, "worker", 400ms, 300ms)
   (lives, victim) = each((one_slot + [life(200, "worker")], 200), (one_slot, 2))
-  expect find(normal, observed(normal, lives, victim)).map(loss => loss.casualties) == [0]
+  expect find(normal, shortcut.observed(normal, lives, victim)).map(loss => loss.casualties) == [0]
 }
 
 test "a pool's casualties fell when its number did" {
-  normal = baseline_of(uneven_pool())
-  expect find(normal, observed(normal, uneven_pool(until: 1s), 2))[1]
+  normal = shortcut.baseline_of(uneven_pool())
+  expect find(normal, shortcut.observed(normal, uneven_pool(until: 1s), 2))[1]
     == Loss { role: 1, casualties: 2, fell_at: 1s, back_at: none }
 }
 

@@ -1,7 +1,6 @@
-import ./baseline { Baseline }
-import ./scripted { Life, life, observed, recorded, relay }
+import ./scripted { Life, life, relay }
+import ./shortcut
 import ./trial { Findings }
-import ./verdict { Allowance }
 
 // Ways to show a shard's number, `W`, and a stamp, `S`. `N` is a job's number.
 table Style   | resting: Str                   | working: Str {
@@ -59,7 +58,9 @@ fn Stack.lives(self, stamp: Int, is_trial: Bool) -> List<Life> {
 // `stamps` has those of two undisturbed runs, of a trial's launch, and of what's started in it.
 // Returns each process's role at each look, and what's found apart from how things are spelled.
 fn Stack.trial(self, stamps: [Int], victim: Int, fate: Fate) -> (List<List<Int>>, Findings) {
-  normal = Baseline.learn(stamps[..2].map(stamp => recorded(@lives(stamp, is_trial: false))))
+  normal = shortcut.baseline_from(
+    stamps[..2].map(stamp => shortcut.recorded(@lives(stamp, is_trial: false)))
+  )
   again = @shard(20, victim, stamps[3], 200ms)
   newcomers: List<Life> = match fate {
     :replaced => again
@@ -70,8 +71,8 @@ fn Stack.trial(self, stamps: [Int], victim: Int, fate: Fate) -> (List<List<Int>>
   }
 
   lives = @lives(stamps[2], is_trial: true) + newcomers
-  seen = observed(normal, lives, @pid_of(victim, is_trial: true))
-  found = Findings.new(normal, seen, Allowance { deadline: 4s, settle: 2s })
+  seen = shortcut.observed(normal, lives, @pid_of(victim, is_trial: true))
+  found = Findings.new(normal, seen, shortcut.allowance)
   cast = seen.scenes.map(scene => scene.actors.map(actor => actor.role))
   (cast, Findings { ..found, roles: [], stand_ins: [] })
 }

@@ -1,9 +1,7 @@
 import ./checks { Outcome }
-import ./scripted {
-  Life, baseline_beside, baseline_of, lanes, ledger_trial, life, observed, payments, recorded,
-  relay,
-}
-import ./verdict { Allowance }
+import ./faithful
+import ./scripted { Life, lanes, life, payments, relay }
+import ./shortcut
 
 fn stack() -> List<Life> {
   var lives: List<Life> = [
@@ -20,7 +18,10 @@ fn stack() -> List<Life> {
 }
 
 fn normal() -> Baseline {
-  Baseline.learn([recorded(stack()), recorded(stack() + [life(200, "cron", 2s, 3s)])])
+  shortcut.baseline_from([
+    shortcut.recorded(stack()),
+    shortcut.recorded(stack() + [life(200, "cron", 2s, 3s)]),
+  ])
 }
 
 test "the normal state lists roles and connections" {
@@ -46,7 +47,7 @@ test "a role with several titles lists them, the longest shown first" {
     one.cycling([("mailer 1: idle", 200ms), ("mailer 1: sending", 400ms)])
   })
 
-  expect normal_state(baseline_of(worker + mailers)) == """
+  expect normal_state(shortcut.baseline_of(worker + mailers)) == """
     ROLE  COUNT  BEHAVIOR        COMMAND
     [1]   1      steady          worker 1: idle | worker 1: job # (2 titles)
     [2]   1      comes and goes  mailer #: sending | mailer #: idle (2 titles)
@@ -57,8 +58,7 @@ test "a role with several titles lists them, the longest shown first" {
 }
 
 fn trial_of(role: RoleId, lives: [Life], victim: Int) -> Trial {
-  seen = observed(normal(), lives, victim)
-  findings = Findings.new(normal(), seen, Allowance { deadline: 4s, settle: 2s })
+  findings = shortcut.findings(normal(), lives, victim)
   Trial { target: Target { role, place: 0 }, conclusion: :tested(findings) }
 }
 
@@ -110,12 +110,12 @@ test "the results have a row for each trial, and say what went wrong" {
 test "the results count every casualty, and tell of readers that are left without a writer" {
   readers = [life(2, "sink", reads: [1]), life(3, "sink", reads: [2])]
   writers = [life(4, "source", writes: [1]), life(5, "source", writes: [2])]
-  usual = baseline_of(readers[..] + writers + [life(6, "cache"), life(7, "cache")])
+  usual = shortcut.baseline_of(readers[..] + writers + [life(6, "cache"), life(7, "cache")])
   lives = readers[..]
     + writers
     + [life(6, "cache", until: 1s), life(7, "cache", until: 1s)]
     + [life(8, "source", 1s, writes: [1]), life(9, "cache", 2s), life(10, "cache", 2s)]
-  found = Findings.new(usual, observed(usual, lives, 5), Allowance { deadline: 4s, settle: 2s })
+  found = shortcut.findings(usual, lives, 5)
   tried = Trial { target: Target { role: 1, place: 1 }, conclusion: :tested(found) }
   expect results(usual, [tried]) == """
     KILLED              RECOVERY  KNOCK-ON  DUPLICATES  STRANDED
@@ -151,11 +151,14 @@ test "each spared role has a line just above the summary, even a rare one" {
 }
 
 test "with no trials, the results say whether sparing is why" {
-  pair = baseline_of([life(2, "api"), life(3, "api")])
+  pair = shortcut.baseline_of([life(2, "api"), life(3, "api")])
   expect results(pair, [], spared: [0]) == "Spared: [1] api\nSparing left no trial to run.\n"
 
-  rare =
-    baseline_of([life(2, "setup", until: 1s), life(3, "cron", 2s, 3s), life(4, "cron", 5500ms)])
+  rare = shortcut.baseline_of([
+    life(2, "setup", until: 1s),
+    life(3, "cron", 2s, 3s),
+    life(4, "cron", 5500ms),
+  ])
   too_brief = "No member stays long enough, or often enough, to be killed.\n"
   expect results(rare, []) == too_brief
   expect results(rare, [], spared: [0]) == "Spared: [1] setup\n{too_brief}"
@@ -163,8 +166,8 @@ test "with no trials, the results say whether sparing is why" {
 
 // The details of the ledger's trial, apart from the line about the ledger itself.
 fn details(routine: [Life], lives: [Life]) -> List<Text> {
-  usual = baseline_beside([copy routine, copy routine])
-  copy story(usual, ledger_trial(usual, lives))[1..]
+  usual = faithful.baseline_beside([copy routine, copy routine])
+  copy story(usual, faithful.ledger_trial(usual, lives))[1..]
 }
 
 test "the details name and count what's unfamiliar after the deadline, also in a recovery" {
@@ -205,14 +208,20 @@ test "they give the average of a pool that's short, and its usual one" {
 }
 
 test "with a check, the results count the bad ones, and say when the stack worked again" {
-  usual = baseline_beside([[], []])
+  usual = faithful.baseline_beside([[], []])
   target = Target { role: 1, place: 0 }
   double = [life(5, "ledger", 20ms, parent: 2)]
   trials = [
-    Trial { target, conclusion: :tested(ledger_trial(usual, [], payments())) },
-    Trial { target, conclusion: :tested(ledger_trial(usual, [], payments(until: 1s))) },
-    Trial { target, conclusion: :tested(ledger_trial(usual, [], payments(2800ms, 3200ms))) },
-    Trial { target, conclusion: :tested(ledger_trial(usual, double, payments(until: 1h))) },
+    Trial { target, conclusion: :tested(faithful.ledger_trial(usual, [], payments())) },
+    Trial { target, conclusion: :tested(faithful.ledger_trial(usual, [], payments(until: 1s))) },
+    Trial {
+      target,
+      conclusion: :tested(faithful.ledger_trial(usual, [], payments(2800ms, 3200ms))),
+    },
+    Trial {
+      target,
+      conclusion: :tested(faithful.ledger_trial(usual, double, payments(until: 1h))),
+    },
     Trial { target, conclusion: :not_tested(:no_passing_check(Outcome { ending: :timed_out })) },
   ]
 

@@ -1,8 +1,7 @@
-import ./scripted {
-  Life, baseline_beside, ledger_trial, life, observed, recorded, relay, supervised, watched,
-}
+import ./faithful
 import ./habit { Habit }
-import ./baseline { Baseline }
+import ./scripted { Life, life, relay, supervised }
+import ./shortcut
 
 fn shards(folder: Str) -> List<Life> {
   [
@@ -15,14 +14,14 @@ fn shards(folder: Str) -> List<Life> {
 }
 
 fn roster() -> Roster {
-  Roster.learn([recorded(shards("aXb")), recorded(shards("cYd"))])
+  Roster.learn([shortcut.recorded(shards("aXb")), shortcut.recorded(shards("cYd"))])
 }
 
 // Returns the role of each member, with a question mark after a stand-in's.
 fn roles_of(commands: [Str]) -> List<Text> {
   var lives = List<Life>()
   for at, command in commands { lives.push(life(100 + at, command)) }
-  play = roster().cast(recorded(lives))
+  play = roster().cast(shortcut.recorded(lives))
   play.scenes[0].actors.map(actor => {
     play.roles[actor.role].name + if actor.is_stand_in { "?" } else { "" }
   })
@@ -43,14 +42,14 @@ test "a replacement with a new number takes the vacant seat" {
 
 test "a role has as many seats as it had members at every look" {
   lives = [life(2, "shard 1"), life(3, "shard 2"), life(4, "shard 2"), life(5, "shard 1", 1s, 2s)]
-  known = Roster.learn([recorded(lives)])
+  known = Roster.learn([shortcut.recorded(lives)])
   trial = [life(2, "shard 1"), life(3, "shard 2"), life(6, "shard 3")]
-  expect known.cast(recorded(trial)).scenes[0].actors.map(actor => actor.role) == [0, 1, 1]
+  expect known.cast(shortcut.recorded(trial)).scenes[0].actors.map(actor => actor.role) == [0, 1, 1]
 }
 
 test "a vacant seat stays so if a newcomer also fits a role that comes and goes" {
-  known = Roster.learn([recorded([life(2, "shard 1"), life(3, "shard 7", 1s, 2s)])])
-  play = known.cast(recorded([life(4, "shard 2")]))
+  known = Roster.learn([shortcut.recorded([life(2, "shard 1"), life(3, "shard 7", 1s, 2s)])])
+  play = known.cast(shortcut.recorded([life(4, "shard 2")]))
   expect play.roles[play.scenes[0].actors[0].role].name == "shard #"
 }
 
@@ -67,14 +66,14 @@ test "an unfamiliar program gets a role of its own" {
 }
 
 test "an unfamiliar fork doesn't fill its parent's role" {
-  play = roster().cast(recorded([life(2, "job 1"), life(3, "job 1", parent: 2)]))
+  play = roster().cast(shortcut.recorded([life(2, "job 1"), life(3, "job 1", parent: 2)]))
   expect play.scenes[0].actors.map(actor => play.roles[actor.role])
     == [Role { name: "job #", depth: 0 }, Role { name: "job 1", depth: 1 }]
 }
 
 test "a master and its forks have different roles" {
   lives = [life(2, "web"), life(3, "web", parent: 2), life(4, "web", parent: 2)]
-  expect Roster.learn([recorded(lives), recorded(lives)]).roles()
+  expect Roster.learn([shortcut.recorded(lives), shortcut.recorded(lives)]).roles()
     == [Role { name: "web", depth: 0 }, Role { name: "web", depth: 1 }]
 }
 
@@ -85,7 +84,7 @@ fn jobs_with(tokens: [Text]) -> Recording {
     lives.push(life(10 + at, "job {token} -n 5", 1s * at, 1s * at + 800ms))
   }
 
-  recorded(lives)
+  shortcut.recorded(lives)
 }
 
 test "a job has its role though its random token happens to be all digits" {
@@ -118,34 +117,37 @@ test "jobs that are caught with no command line as they end have no other role" 
     jobs += series.flat_map(job => job.blank_for(0s, 20ms))
   }
 
-  normal = baseline_beside([jobs, jobs])
+  normal = faithful.baseline_beside([jobs, jobs])
   expect normal.roster.roles().map(role => role.name) == ["boss", "ledger", "job 0.3"]
 
   // Nobody is killed after a look that found one so, and the trial waits for another.
-  expect not normal.allows(normal.roster.cast(watched(supervised(jobs))).scenes[0])
-  found = ledger_trial(normal, jobs.filter(one => one.until > 20ms))
+  expect not normal.allows(normal.roster.cast(faithful.recorded(supervised(jobs))).scenes[0])
+  found = faithful.ledger_trial(normal, jobs.filter(one => one.until > 20ms))
   expect found.roles == normal.roster.roles() and found.verdict == :recovered(20ms)
 }
 
 test "shards keep their roles when a number that they share changes" {
-  known = Roster.learn([recorded([life(2, "shard 1 at 1447"), life(3, "shard 2 at 1447")])])
+  known =
+    Roster.learn([shortcut.recorded([life(2, "shard 1 at 1447"), life(3, "shard 2 at 1447")])])
   later = [life(2, "shard 2 at 1448"), life(3, "shard 2 at 1448"), life(4, "shard 1 at 1448")]
-  expect known.cast(recorded(later)).scenes[0].actors.map(actor => (actor.role, actor.is_stand_in))
+  expect known.cast(shortcut.recorded(later)).scenes[0].actors
+      .map(actor => (actor.role, actor.is_stand_in))
     == [(1, true), (1, true), (0, true)]
 }
 
 test "a newcomer whose own number is new still takes the vacant seat, whatever its stamp" {
-  known = Roster.learn([recorded([life(2, "shard 1 at 1447"), life(3, "shard 2 at 1447")])])
+  known =
+    Roster.learn([shortcut.recorded([life(2, "shard 1 at 1447"), life(3, "shard 2 at 1447")])])
   later = [life(2, "shard 3 at {each(1447, 1448)}"), life(3, "shard 1 at 1448")]
-  expect known.cast(recorded(later)).scenes[0].actors.map(actor => actor.role) == [1, 0]
+  expect known.cast(shortcut.recorded(later)).scenes[0].actors.map(actor => actor.role) == [1, 0]
 }
 
 test "a title that only one shard showed doesn't make another shard that one" {
   first = life(2, "").cycling([("shard 1: idle", 1s), ("shard 1: busy", 1s)])
   second = life(3, "").cycling([("shard 2: idle", 1s), ("shard 2: saving", 1s)])
-  known = Roster.learn([recorded(first + second)])
+  known = Roster.learn([shortcut.recorded(first + second)])
   later = [life(2, "shard 1: idle"), life(3, "shard 2: busy")]
-  expect known.cast(recorded(later)).scenes[0].actors.map(actor => actor.role) == [0, 1]
+  expect known.cast(shortcut.recorded(later)).scenes[0].actors.map(actor => actor.role) == [0, 1]
 }
 
 test "a shard's number isn't a stamp for being the only one in a run's rare titles" {
@@ -156,7 +158,7 @@ test "a shard's number isn't a stamp for being the only one in a run's rare titl
       ("shard {busy}: step 2", 1s),
     ]
     working = life(2, "").cycling(titles.map(one => (one.0[..], one.1)))
-    recorded(working + [life(3, "shard {3 - busy}: idle")])
+    shortcut.recorded(working + [life(3, "shard {3 - busy}: idle")])
   })
 
   expect Roster.learn(runs).roles().map(role => role.name) == ["shard 1: idle", "shard 2: idle"]
@@ -164,7 +166,9 @@ test "a shard's number isn't a stamp for being the only one in a run's rare titl
 
 test "a stamp that changes between the undisturbed runs is masked, and a shard's number isn't" {
   runs = [1, 2].map(stamp => {
-    recorded([1, 2].map(shard => life(shard + 1, "app {stamp} v7-{stamp} shard-{shard}-{stamp}")))
+    shortcut.recorded(
+      [1, 2].map(shard => life(shard + 1, "app {stamp} v7-{stamp} shard-{shard}-{stamp}"))
+    )
   })
 
   expect Roster.learn(runs).roles().map(role => role.name)
@@ -172,8 +176,8 @@ test "a stamp that changes between the undisturbed runs is masked, and a shard's
 }
 
 test "a worker that's numbered in its first word is replaced by the next" {
-  known = Roster.learn([recorded([life(2, "worker-1 inf")])])
-  expect known.cast(recorded([life(3, "worker-2 inf")])).scenes[0].actors
+  known = Roster.learn([shortcut.recorded([life(2, "worker-1 inf")])])
+  expect known.cast(shortcut.recorded([life(3, "worker-2 inf")])).scenes[0].actors
       .map(actor => (actor.role, actor.is_stand_in))
     == [(0, true)]
 }
@@ -210,9 +214,9 @@ fn Workers.lives(self, first: Int, pid: Int = 10, from: Duration = 0s) -> List<L
 
 // Returns how each role behaves, and who has which role once the first worker has been replaced.
 fn Workers.casting(self, firsts: [Number; 3], newcomer: Int) -> (List<Habit>, List<List<Int>>) {
-  normal = Baseline.learn(firsts[..2].map(first => recorded(@lives(first))))
+  normal = shortcut.baseline_from(firsts[..2].map(first => shortcut.recorded(@lives(first))))
   lives = @lives(firsts[2]) + Workers { ..self, count: 1 }.lives(newcomer, pid: 900, from: 100ms)
-  scenes = observed(normal, lives, 10).scenes
+  scenes = shortcut.observed(normal, lives, 10).scenes
   (normal.habits.values(), scenes.map(scene => scene.actors.map(actor => actor.role)))
 }
 
@@ -231,20 +235,23 @@ test "a first word is only listed with its numbers masked if it varied" {
     + life(2, "").cycling([("s3sync idle", 4s), ("copying 5", 4s)])
     + life(3, "").cycling([("copying 5", 4s), ("s3sync idle", 4s)])
     + [life(4, "worker-1 0.7", until: 1s), life(5, "worker-2 0.7", 1s, 2s)]
-  known = Roster.learn([recorded(lives), recorded(lives)])
+  known = Roster.learn([shortcut.recorded(lives), shortcut.recorded(lives)])
   expect known.roles().map(role => role.name)
     == ["s3sync idle", "worker-# #.#", "/opt/v2/python3 job #"]
   expect known.titles_of(0) == ["s3sync idle", "copying #"]
   expect known.titles_of(2) == ["/opt/v2/python3 job #"]
-  expect known.cast(recorded(lives)).roles == known.roles()
+  expect known.cast(shortcut.recorded(lives)).roles == known.roles()
 }
 
 test "a digit that happens to recur in a random word tells no shard apart" {
   runs = [["a7c", "qrs"], ["x7yz9", "tuv"]].map(tokens => {
-    recorded([life(2, "shard 1 at 1447 {tokens[0]}"), life(3, "shard 2 at 1447 {tokens[1]}")])
+    shortcut.recorded([
+      life(2, "shard 1 at 1447 {tokens[0]}"),
+      life(3, "shard 2 at 1447 {tokens[1]}"),
+    ])
   })
 
   later = [life(2, "shard 2 at 1448 k5m"), life(3, "shard 1 at 1448 fgh")]
-  expect Roster.learn(runs).cast(recorded(later)).scenes[0].actors.map(actor => actor.role)
+  expect Roster.learn(runs).cast(shortcut.recorded(later)).scenes[0].actors.map(actor => actor.role)
     == [1, 0]
 }

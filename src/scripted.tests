@@ -1,10 +1,8 @@
-// Builds recordings from short descriptions, for the tests of other modules.
-import ./baseline { Baseline }
+// Describes the lives of made-up processes, for the tests of other modules. Two kits take them on
+// to a verdict: src/faithful.tests as the program does, and src/shortcut.tests with steps skipped.
 import ./checks { Outcome, Sample }
 import ./lineage { ProcessId }
-import ./recording { Member, PipeEnd, PipeId, Recording, look_interval }
-import ./trial { Findings }
-import ./verdict { Allowance, Observation }
+import ./recording { Member, PipeEnd, PipeId, Recording }
 
 const origin = 1h
 
@@ -44,13 +42,13 @@ pub fn forked(lives: [Life]) -> List<Life> {
   lives.map(one => Life { ..one, member: Member { ..one.member, has_run_exec: false } })
 }
 
-pub fn recorded(lives: [Life], interval: Duration = 100ms, length: Duration = 6s) -> Recording {
+pub fn looks_at(lives: [Life], interval: Duration, length: Duration) -> Recording {
   var seen = Recording.new(origin, alive_at(lives, 0s))
   for tick in 1..=length / interval { seen.add(interval * tick, alive_at(lives, interval * tick)) }
   seen
 }
 
-fn alive_at(lives: [Life], time: Duration) -> List<Member> {
+pub fn alive_at(lives: [Life], time: Duration) -> List<Member> {
   lives
     .filter(one => one.from <= time < one.until)
     .map(one => one.member)
@@ -98,41 +96,26 @@ pub fn Life.cycling(
   parts
 }
 
-pub fn baseline_of(lives: [Life]) -> Baseline { Baseline.learn([recorded(lives), recorded(lives)]) }
-
-// A trial in which the process with the pid `victim` is killed after the first look.
-pub fn observed(normal: Baseline, lives: [Life], victim: Int) -> Observation {
-  cut_short = lives.map(one => if one.member.id.pid == victim {
-    Life { ..one, until: min(one.until, 1ms) }
-  } else {
-    one
+// Ends the process with this pid just after the first look. Returns the lives, and that process.
+pub fn killing(lives: [Life], pid: Int) -> (List<Life>, ProcessId) {
+  victim = lives.first_where(one => one.member.id.pid == pid) else panic("no such victim")
+  cut_short = lives.map(one => {
+    if one.member.id.pid == pid { Life { ..one, until: min(one.until, 1ms) } } else { one }
   })
 
-  killed = lives.first_where(one => one.member.id.pid == victim) else panic("no such victim")
-  Observation.new(normal, normal.roster.cast(recorded(cut_short)), killed.member.id)
+  (cut_short, victim.member.id)
 }
 
-// The rest take every step that the program takes, and look as often as it does.
-const brisk = Allowance { deadline: 2s, settle: 2s }
-
-pub fn watched(lives: [Life]) -> Recording { recorded(lives, look_interval, brisk.watch()) }
+pub const ledger_pid = 3
 
 // A supervisor and its ledger, beside these.
 pub fn supervised(others: [Life]) -> List<Life> {
-  [life(2, "boss", -1s), life(3, "ledger", -1s, parent: 2)][..] + others
+  [life(2, "boss", -1s), life(ledger_pid, "ledger", -1s, parent: 2)][..] + others
 }
 
-// `runs` has what runs beside the supervisor and the ledger, in each undisturbed run.
-pub fn baseline_beside(runs: [List<Life>]) -> Baseline {
-  Baseline.from_looks(runs.map(others => watched(supervised(others))))
-}
-
-// What's found if the ledger is killed and is back at 20 ms, while these do as they do.
-pub fn ledger_trial(normal: Baseline, others: [Life], samples: List<Sample>? = none) -> Findings {
-  var lives = supervised([life(4, "ledger", 20ms, parent: 2)][..] + others)
-  lives[1].until = 1ms
-  seen = Observation.from_looks(normal, watched(lives), lives[1].member.id)
-  Findings.new(normal, seen, brisk, samples)
+// The same, with a replacement for the ledger that has the pid 4 and starts at 20 ms.
+pub fn ledger_restart(others: [Life]) -> List<Life> {
+  supervised([life(4, "ledger", 20ms, parent: 2)][..] + others)
 }
 
 // A trial's checks, which take 30 ms each. Those that end from `from` to `until` are refused.

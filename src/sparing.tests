@@ -1,5 +1,6 @@
 import ./report
-import ./scripted { Life, baseline_of, forked, life, relay }
+import ./scripted { Life, forked, life, relay }
+import ./shortcut
 
 test "a star stands for any run of characters, and the whole command has to match" {
   expect matches(each("tailer 999", "tailer*", "*999", "*", "t*r*9", "*tailer 999**"), "tailer 999")
@@ -38,7 +39,7 @@ test "every short pattern matches just what a slow model says" {
 }
 
 fn spared(lives: [Life], patterns: [Text]) -> List<RoleId> {
-  roles_matching(report.listed_commands(baseline_of(lives).roster), patterns)
+  roles_matching(report.listed_commands(shortcut.baseline_of(lives).roster), patterns)
 }
 
 fn stack() -> List<Life> {

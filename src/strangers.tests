@@ -1,9 +1,12 @@
-import ./scripted { Life, baseline_beside, forked, ledger_trial, life, relay }
+import ./faithful
+import ./scripted { Life, forked, life, relay }
 import ./trial { Findings }
 import ./verdict { Faults, Verdict }
 
 // What's found if these run after the ledger's death, and nothing like them does undisturbed.
-fn after_restart(lives: [Life]) -> Findings { ledger_trial(baseline_beside([[], []]), lives) }
+fn after_restart(lives: [Life]) -> Findings {
+  faithful.ledger_trial(faithful.baseline_beside([[], []]), lives)
+}
 
 fn reconnects(from: Duration = 20ms, until: Duration = 5s) -> List<Life> {
   relay(100, "reconnect", 500ms, 200ms, from, until)
@@ -41,13 +44,15 @@ test "a stay that's under way at the deadline is the one, and one that's just ov
 
 test "a loop that the undisturbed runs had too is nothing unfamiliar" {
   routine = reconnects(from: -1s)
-  expect ledger_trial(baseline_beside([routine, routine]), routine).verdict == :recovered(20ms)
+  expect faithful.ledger_trial(faithful.baseline_beside([routine, routine]), routine).verdict
+    == :recovered(20ms)
 }
 
 test "nor is a health check that has become slow enough to count" {
   quick = relay(100, "probe", 300ms, 30ms)
   slow = relay(100, "probe", 300ms, 120ms, from: 100ms)
-  expect ledger_trial(baseline_beside([quick, quick]), slow).verdict == :recovered(20ms)
+  expect faithful.ledger_trial(faithful.baseline_beside([quick, quick]), slow).verdict
+    == :recovered(20ms)
 }
 
 type Program = resolve | connect | notify
@@ -82,11 +87,11 @@ test "unfamiliar processes get one stay of 250 ms after the deadline, whatever t
 
 test "a health check doesn't use up the one stay, or hide a loop, and it may not hang" {
   quick = relay(1000, "probe", 300ms, 30ms)
-  normal = baseline_beside([quick, quick])
+  normal = faithful.baseline_beside([quick, quick])
   slow = relay(1000, "probe", 300ms, 120ms, from: 100ms)
-  expect ledger_trial(normal, slow + [notify(2520ms)]).verdict == :recovered(20ms)
-  expect ledger_trial(normal, slow + reconnects()).verdict == failure(:came_back(2520ms))
-  expect ledger_trial(normal, [life(1000, "probe", 3s)]).verdict is :not_recovered(faults)
+  expect faithful.ledger_trial(normal, slow + [notify(2520ms)]).verdict == :recovered(20ms)
+  expect faithful.ledger_trial(normal, slow + reconnects()).verdict == failure(:came_back(2520ms))
+  expect faithful.ledger_trial(normal, [life(1000, "probe", 3s)]).verdict is :not_recovered(faults)
     and faults.overstay is none
 }
 
@@ -95,7 +100,7 @@ fn jobs() -> List<Life> { relay(100, "job", 600ms, 400ms, from: -200ms) }
 // What's found if each job that starts after the kill is replaced by these lives.
 fn with_jobs_as(lives_of: fn(Life) -> List<Life>) -> Findings {
   later = jobs()[1..].flat_map(job => lives_of(job))
-  ledger_trial(baseline_beside([jobs(), jobs()]), jobs()[..1] + later)
+  faithful.ledger_trial(faithful.baseline_beside([jobs(), jobs()]), jobs()[..1] + later)
 }
 
 // The same process, with another command line from `from` until `until` into its life.

@@ -1,4 +1,5 @@
-import ./scripted { Life, baseline_of, forked, life, recorded }
+import ./scripted { Life, forked, life }
+import ./shortcut
 
 // Each job lasts 600 ms, and its fork outlives it by 300 ms. The next job begins after 1 s.
 fn jobs() -> List<Life> {
@@ -19,11 +20,11 @@ fn candidates_at(
   role: RoleId,
   times: [Duration],
 ) -> List<List<Int>> {
-  normal = baseline_of(lives)
+  normal = shortcut.baseline_of(lives)
   var suspects = Suspects.new(normal, spared, role), found = List<List<Int>>()
   for time in times {
     look = lives.map(one => Life { ..one, from: one.from - time, until: one.until - time })
-    scene = normal.roster.cast(recorded(look, length: 0s)).scenes[0]
+    scene = normal.roster.cast(shortcut.recorded(look, length: 0s)).scenes[0]
     found.push(suspects.candidates(scene).map(member => member.id.pid))
   }
 
@@ -53,7 +54,7 @@ test "a steady member is killed at once, though its forks are spared" {
 
 test "a fork is its parent's, even if only one of their roles keeps its numbers" {
   always_there = List.filled_by(7, at => life(200 + at, "job 7", 1s * at, 1s * at + 1s))
-  normal = baseline_of(jobs() + always_there)
+  normal = shortcut.baseline_of(jobs() + always_there)
   expect normal.roster.roles().map(role => role.name) == ["job 7", "job #"]
   expect spared_forks(normal, [1], 0) == [1]
 }

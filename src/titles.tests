@@ -1,11 +1,11 @@
 import ./baseline { Baseline, NoBaseline }
 import ./recording { Member }
 import ./roles { Role }
-import ./scripted { Life, baseline_of, life, observed, recorded, relay }
+import ./scripted { Life, life, relay }
+import ./shortcut
 import ./trial { Findings, Target }
 import ./verdict { Allowance, Faults, Lapse }
 
-const allowance = Allowance { deadline: 4s, settle: 2s }
 const boss = life(2, "boss")
 
 fn worker(
@@ -22,23 +22,19 @@ fn Baseline.steady_counts(self) -> List<Int> {
   List.filled_by(@roster.roles().size, role => @steady(role))
 }
 
-fn findings(normal: Baseline, lives: [Life], victim: Int) -> Findings {
-  Findings.new(normal, observed(normal, lives, victim), allowance)
-}
-
 test "a worker that shows its state is one steady member, and is back as soon as it's replaced" {
   (idle, busy) = each((600ms, 100ms), (550ms, 300ms), (1500ms, 400ms))
   stack = [boss][..] + worker(3, idle, busy)
-  normal = baseline_of(stack)
+  normal = shortcut.baseline_of(stack)
   expect normal.steady_counts() == [1, 1]
   expect trial.targets(normal, []) == [Target { role: 0, place: 0 }, Target { role: 1, place: 0 }]
-  expect findings(normal, stack + worker(4, idle, busy, from: 100ms), 3).verdict
+  expect shortcut.findings(normal, stack + worker(4, idle, busy, from: 100ms), 3).verdict
     == :recovered(100ms)
 }
 
 test "a title that comes after the warm-up and stays is refused" {
   api = life(3, "").cycling([("api: starting", 700ms), ("api: ready", 1h)])
-  expect baseline_of([boss][..] + api) fails NoBaseline.still_starting(_)
+  expect shortcut.baseline_of([boss][..] + api) fails NoBaseline.still_starting(_)
 }
 
 // Ways in which real programs show their state. `W` is the worker's number, and `N` a job's. With
@@ -90,7 +86,10 @@ fn Pool.stack(self, shift: Int) -> List<Life> {
 }
 
 fn Pool.baseline(self, shifts: [Shift; 3]) -> Baseline {
-  Baseline.learn([recorded(@stack(shifts[0])), recorded(@stack(shifts[1]))])
+  shortcut.baseline_from([
+    shortcut.recorded(@stack(shifts[0])),
+    shortcut.recorded(@stack(shifts[1])),
+  ])
 }
 
 // What's found when the first worker is killed, apart from how roles are spelled.
@@ -104,7 +103,7 @@ fn Pool.findings(self, shifts: [Shift; 3], fate: Fate, delay: Duration) -> Findi
     :disconnected => @worker(20, 1, shift + 1, delay, pipe: 2)
   }
 
-  found = findings(@baseline(shifts), @stack(shift) + newcomers, 10)
+  found = shortcut.findings(@baseline(shifts), @stack(shift) + newcomers, 10)
   Findings { ..found, roles: [], stand_ins: [] }
 }
 
@@ -143,22 +142,22 @@ fn showing(titles: [(Str, Duration)]) -> List<Life> { life(3, "").cycling(titles
 
 test "a title that a worker starts with, or ends up in, isn't one that it moves between" {
   back_and_forth = [("idle", 500ms), ("busy", 500ms), ("idle", 500ms), ("busy", 500ms)]
-  expect baseline_of(
+  expect shortcut.baseline_of(
     showing([("starting", 700ms)][..] + back_and_forth + [("idle", 1h)])
   ) fails NoBaseline.still_starting(Role { name: "idle", .. })
-  expect baseline_of(showing(back_and_forth[..] + [("stuck", 1h)])) fails NoBaseline.still_starting(
-    Role { name: "stuck", .. }
-  )
+  expect shortcut.baseline_of(
+    showing(back_and_forth[..] + [("stuck", 1h)])
+  ) fails NoBaseline.still_starting(Role { name: "stuck", .. })
 }
 
 test "one run may show a change of title, and another the change back" {
   runs = [showing([("idle", 4s), ("busy", 4s)]), showing([("busy", 3s), ("idle", 4s)])]
-  expect Baseline.learn(runs.map(run => recorded(run))).steady_counts() == [1]
+  expect shortcut.baseline_from(runs.map(run => shortcut.recorded(run))).steady_counts() == [1]
 }
 
 test "members that share a title share a role, though one of them never changes its own" {
   saver = life(4, "").cycling([("worker: idle", 1s), ("worker: saving", 1s)])
-  expect baseline_of(worker(3) + saver + [life(5, "worker: idle")]).steady_counts() == [3]
+  expect shortcut.baseline_of(worker(3) + saver + [life(5, "worker: idle")]).steady_counts() == [3]
 }
 
 test "a second copy of one shard doesn't make up for another, whichever title it shows" (
@@ -168,7 +167,7 @@ test "a second copy of one shard doesn't make up for another, whichever title it
   style = each(Style.all.filter(one => one.resting.contains("W")))
   pool = Pool { style, rhythms: [rhythms[0], rhythms[1]], changes_titles: true }
   lives = pool.stack(shifts[2]) + pool.worker(20, 2, 40, 100ms)
-  found = findings(pool.baseline(shifts), lives, 10)
+  found = shortcut.findings(pool.baseline(shifts), lives, 10)
   expect found.verdict is :not_recovered(_)
   expect found.duplicates.map(duplicate => (duplicate.role, duplicate.extra)) == [(3, 1)]
 }
@@ -179,27 +178,29 @@ fn counting(pid: Int, shard: Int, from: Duration = 0s) -> List<Life> {
 
 test "nor does it if the shards' titles only count their work" {
   stack = counting(3, 1) + counting(4, 2)
-  found = findings(baseline_of(stack), stack + counting(5, 2, from: 100ms), 3)
+  found = shortcut.findings(shortcut.baseline_of(stack), stack + counting(5, 2, from: 100ms), 3)
   expect found.verdict is :not_recovered(_)
 }
 
 test "an orphaned fork that changes its title doesn't become its master" {
   forks = life(3, "", parent: 2).cycling([("app", 300ms), ("app: busy", 300ms)])
   stack = [life(2, "app")][..] + forks
-  expect findings(baseline_of(stack), stack, 2).verdict == :not_recovered(Faults {
+  expect shortcut.findings(shortcut.baseline_of(stack), stack, 2).verdict == :not_recovered(Faults {
     lapses: [Lapse { feature: :role(0), final_count: 0, settled_at: none }],
   })
 }
 
 test "workers that come and go have one role for their titles too" {
   shifts = relay(100, "", 1s, 1s).flat_map(one => one.cycling([("idle", 300ms), ("busy", 200ms)]))
-  expect baseline_of(shifts).habits == baseline_of(relay(100, "idle", 1s, 1s)).habits
+  expect shortcut.baseline_of(shifts).habits
+    == shortcut.baseline_of(relay(100, "idle", 1s, 1s)).habits
 }
 
 test "two programs that start one another keep their own roles" {
   starts_right = life(4, "", 1s, 2s).cycling([("left", 100ms), ("right", 1h)])
   starts_left = life(5, "", 3s, 4s).cycling([("right", 100ms), ("left", 1h)])
-  normal = baseline_of([life(2, "left"), life(3, "right")][..] + starts_right + starts_left)
+  normal =
+    shortcut.baseline_of([life(2, "left"), life(3, "right")][..] + starts_right + starts_left)
   expect normal.roster.roles().map(role => role.name) == ["left", "right"]
 }
 
@@ -216,7 +217,7 @@ fn beside_ledger(lives: [Life]) -> List<Life> { [boss, life(9, "ledger")][..] + 
 
 // What's found if the ledger is killed and comes back, while these do as they do.
 fn after_ledger_dies(normal: Baseline, lives: [Life]) -> Findings {
-  findings(normal, beside_ledger(lives) + [life(10, "ledger", 100ms)], 9)
+  shortcut.findings(normal, beside_ledger(lives) + [life(10, "ledger", 100ms)], 9)
 }
 
 type Tick = Int where 1 <= it <= 60
@@ -226,7 +227,7 @@ test "an unfamiliar title is allowed for as long as an unfamiliar process is" (
   length: Ticks,
 ) {
   (from, until) = (100ms * start, 100ms * (start + length))
-  normal = baseline_of(beside_ledger(worker(3)))
+  normal = shortcut.baseline_of(beside_ledger(worker(3)))
   retitled = after_ledger_dies(normal, interrupted(worker(3), "worker: reconnecting", from, until))
   stranger = after_ledger_dies(normal, worker(3) + [life(4, "pager", from, until)])
   expect retitled.losses == stranger.losses and retitled.duplicates == []
@@ -240,8 +241,8 @@ test "an unfamiliar title is allowed for as long as an unfamiliar process is" (
 test "a member keeps its role for 250 ms of unfamiliar titles, however many, and then loses it" {
   one_title = interrupted(worker(3), "worker: reconnecting", 5s, 1h)
   lives = each(one_title, interrupted(one_title, "worker: giving up", 5200ms, 1h))
-  normal = baseline_of(beside_ledger(worker(3)))
-  spans = observed(normal, beside_ledger(lives), 9).timelines[:role(1)]
+  normal = shortcut.baseline_of(beside_ledger(worker(3)))
+  spans = shortcut.observed(normal, beside_ledger(lives), 9).timelines[:role(1)]
   expect spans.map(span => (span.count, span.first, span.last))
     == [(1, 0s, 5250ms), (0, 5250ms, 6s)]
   expect after_ledger_dies(normal, lives).verdict is :not_recovered(_)
@@ -249,7 +250,7 @@ test "a member keeps its role for 250 ms of unfamiliar titles, however many, and
 
 test "there's no grace for a member that has one title, or for another role's command" {
   (lives, title) = each((showing([("worker", 1h)]), "worker: odd"), (worker(3), "boss"))
-  normal = baseline_of(beside_ledger(lives))
+  normal = shortcut.baseline_of(beside_ledger(lives))
   expect after_ledger_dies(normal, interrupted(lives, title, 5s, 5200ms)).verdict
     is :not_recovered(_)
 }
@@ -258,33 +259,35 @@ test "a title that's so brief that every undisturbed run missed it doesn't fail 
   idle = [life(3, "worker: idle")]
   look = each(100ms, 5s, 6s)
   caught = interrupted(idle, "worker: busy", look, look + 20ms)
-  expect after_ledger_dies(baseline_of(beside_ledger(idle)), caught).verdict == :recovered(100ms)
+  expect after_ledger_dies(shortcut.baseline_of(beside_ledger(idle)), caught).verdict
+    == :recovered(100ms)
 }
 
 test "a brief title isn't excused if the member doesn't change back" {
-  normal = baseline_of(beside_ledger([life(3, "worker: idle")]))
+  normal = shortcut.baseline_of(beside_ledger([life(3, "worker: idle")]))
   lives = each(
     interrupted([life(3, "worker: idle", until: 5020ms)], "worker: odd", 5s, 5020ms),
     showing([("worker: idle", 5s), ("worker: odd", 20ms), ("boss", 1h)]),
   )
 
-  spans = observed(normal, beside_ledger(lives), 9).timelines[:role(1)]
+  spans = shortcut.observed(normal, beside_ledger(lives), 9).timelines[:role(1)]
   expect spans.map(span => (span.count, span.first)) == [(1, 0s), (0, 5s)]
 }
 
 test "a long stay at a watch's start doesn't take the role of the title that follows it" {
-  normal = baseline_of(beside_ledger(worker(3)))
+  normal = shortcut.baseline_of(beside_ledger(worker(3)))
   lives = interrupted(worker(3), "worker: starting", 0s, 1s)
-  spans = observed(normal, beside_ledger(lives), 9).timelines[:role(1)]
+  spans = shortcut.observed(normal, beside_ledger(lives), 9).timelines[:role(1)]
   expect spans.map(span => (span.count, span.first)) == [(0, 0s), (1, 1s)]
 }
 
 test "a title that's only caught at the edge of a run doesn't unsettle the role, or fill it" {
   (from, until) = each((0s, 200ms), (5800ms, 1h))
-  normal = baseline_of(beside_ledger(interrupted(worker(3), "worker: starting", from, until)))
+  normal =
+    shortcut.baseline_of(beside_ledger(interrupted(worker(3), "worker: starting", from, until)))
   expect normal.steady_counts() == [1, 1, 1]
   stuck = beside_ledger(worker(3)) + [life(4, "worker: starting", 100ms)]
-  expect findings(normal, stuck, 3).verdict is :not_recovered(_)
+  expect shortcut.findings(normal, stuck, 3).verdict is :not_recovered(_)
 }
 
 // An idle worker that shows each of these titles in turn, for 400 ms a second.
@@ -298,7 +301,7 @@ fn errands(titles: [Text]) -> List<Life> {
 }
 
 fn learned_from(runs: [List<Text>]) -> Baseline {
-  Baseline.learn(runs.map(titles => recorded(beside_ledger(errands(titles)))))
+  shortcut.baseline_from(runs.map(titles => shortcut.recorded(beside_ledger(errands(titles)))))
 }
 
 type Errand = busy | saving
@@ -325,7 +328,9 @@ test "a word that's new in every run, or has a digit, is still masked in a title
 test "a launch's folder is still masked, though a rare title has it" {
   first = errands(["worker: saving /tmp/abc"]) + [life(4, "api /tmp/abc")]
   second = errands([]) + [life(4, "api /tmp/xyz")]
-  expect Baseline.learn([recorded(first), recorded(second)]).roster.roles().map(role => role.name)
+  expect shortcut.baseline_from([shortcut.recorded(first), shortcut.recorded(second)]).roster
+      .roles()
+      .map(role => role.name)
     == ["worker: idle", "api /tmp/*"]
 }
 
@@ -337,11 +342,11 @@ test "members don't share a role for having both been caught with an empty comma
   }
 
   for edit one in stack { one.member.is_blank = one.member.command == "[app]" }
-  expect baseline_of(stack).steady_counts() == [1, 1]
+  expect shortcut.baseline_of(stack).steady_counts() == [1, 1]
 }
 
 test "a command line that stays empty for longer than a moment is a title" {
   var stack = showing([("mailer", 1s), ("[app]", 1s)])
   for edit one in stack { one.member.is_blank = one.member.command == "[app]" }
-  expect baseline_of(stack).steady_counts() == [1]
+  expect shortcut.baseline_of(stack).steady_counts() == [1]
 }

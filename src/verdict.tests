@@ -1,16 +1,14 @@
 import ./census { Link, Measure }
-import ./scripted {
-  Life, baseline_beside, baseline_of, forked, lanes, ledger_trial, life, observed, relay,
-}
-
-const allowance = Allowance { deadline: 4s, settle: 2s }
+import ./faithful
+import ./scripted { Life, forked, lanes, life, relay }
+import ./shortcut
 
 fn pair() -> List<Life> { [life(2, "api", writes: [1]), life(3, "ledger", reads: [1])] }
 
 // The verdict when the api is killed, and then these appear.
 fn after_api_dies(newcomers: [Life]) -> Verdict {
-  normal = baseline_of(pair())
-  judge(normal, observed(normal, pair() + newcomers, 2), allowance)
+  normal = shortcut.baseline_of(pair())
+  judge(normal, shortcut.observed(normal, pair() + newcomers, 2), shortcut.allowance)
 }
 
 fn Verdict.lapsed(self) -> List<Feature> {
@@ -73,24 +71,24 @@ test "so does an endless series of brief strangers, though each has a new number
 }
 
 test "a crash loop is no recovery, even if its count is always right" {
-  normal = baseline_of([life(2, "api")])
-  seen = observed(normal, relay(2, "api", 500ms, 500ms, from: -400ms), 2)
+  normal = shortcut.baseline_of([life(2, "api")])
+  seen = shortcut.observed(normal, relay(2, "api", 500ms, 500ms, from: -400ms), 2)
   expect seen.timelines[:role(0)].size == 1
-  expect judge(normal, seen, allowance).lapsed() == [Feature.role(0)]
+  expect judge(normal, seen, shortcut.allowance).lapsed() == [Feature.role(0)]
 }
 
 test "two writers that come back sharing one reader are no recovery" {
   readers = [life(2, "sink", reads: [1]), life(3, "sink", reads: [2])]
   lives = readers[..] + [life(4, "source", writes: [1]), life(5, "source", writes: [2])]
-  normal = baseline_of(lives)
-  seen = observed(normal, lives + [life(6, "source", 1s, writes: [1])], 5)
-  expect judge(normal, seen, allowance).lapsed()
+  normal = shortcut.baseline_of(lives)
+  seen = shortcut.observed(normal, lives + [life(6, "source", 1s, writes: [1])], 5)
+  expect judge(normal, seen, shortcut.allowance).lapsed()
     == [Feature.link(Link { from: 1, to: 0 }, :readers)]
 }
 
 test "a supervisor that kept both ends of a pipe has to come back with both" {
   stack = pair() + [life(4, "boss", writes: [1], reads: [1])]
-  normal = baseline_of(stack)
+  normal = shortcut.baseline_of(stack)
   (writes, reads, lost): (List<Int>, List<Int>, List<Link>) = each(
     ([1], [1], []),
     ([1], [], [Link { from: 0, to: 2 }]),
@@ -98,54 +96,58 @@ test "a supervisor that kept both ends of a pipe has to come back with both" {
     ([2], [2], [Link { from: 0, to: 2 }, Link { from: 2, to: 1 }]),
   )
 
-  seen = observed(normal, stack + [life(5, "boss", 1s, writes: writes, reads: reads)], 4)
-  expect Set.of(judge(normal, seen, allowance).lapsed())
+  seen = shortcut.observed(normal, stack + [life(5, "boss", 1s, writes: writes, reads: reads)], 4)
+  expect Set.of(judge(normal, seen, shortcut.allowance).lapsed())
     == Set.of(lost.flat_map(link => Measure.all.map(measure => Feature.link(link, measure))))
 }
 
 test "jobs may come and go through the settling period, but not stop" {
   api = life(2, "api")
-  normal = baseline_of([api] + relay(100, "job", 700ms, 400ms))
+  normal = shortcut.baseline_of([api] + relay(100, "job", 700ms, 400ms))
   back = [api, life(3, "api", 200ms)]
-  goes_on = observed(normal, back + relay(100, "job", 900ms, 300ms), 2)
-  expect judge(normal, goes_on, allowance) == :recovered(200ms)
-  stops = observed(normal, back + relay(100, "job", 700ms, 400ms, until: 1s), 2)
-  expect judge(normal, stops, allowance).lapsed() == [Feature.role(1)]
+  goes_on = shortcut.observed(normal, back + relay(100, "job", 900ms, 300ms), 2)
+  expect judge(normal, goes_on, shortcut.allowance) == :recovered(200ms)
+  stops = shortcut.observed(normal, back + relay(100, "job", 700ms, 400ms, until: 1s), 2)
+  expect judge(normal, stops, shortcut.allowance).lapsed() == [Feature.role(1)]
 }
 
 test "nor may they stop where long gaps are normal" {
   api = life(2, "api")
-  normal = baseline_of([api] + relay(100, "job", 2800ms, 1s))
-  stops = observed(normal, [api, life(3, "api", 200ms), life(100, "job", until: 1s)], 2)
-  expect judge(normal, stops, allowance).lapsed() == [Feature.role(1)]
+  normal = shortcut.baseline_of([api] + relay(100, "job", 2800ms, 1s))
+  stops = shortcut.observed(normal, [api, life(3, "api", 200ms), life(100, "job", until: 1s)], 2)
+  expect judge(normal, stops, shortcut.allowance).lapsed() == [Feature.role(1)]
 }
 
 test "a killed job has to be followed by another, even where long gaps are normal" {
   api = life(2, "api")
-  normal = baseline_of([api] + relay(100, "job", 2900ms, 1s))
-  expect judge(normal, observed(normal, [api, life(100, "job")], 100), allowance).lapsed()
+  normal = shortcut.baseline_of([api] + relay(100, "job", 2900ms, 1s))
+  expect judge(normal, shortcut.observed(normal, [api, life(100, "job")], 100), shortcut.allowance)
+      .lapsed()
     == [Feature.role(1)]
-  expect judge(normal, observed(normal, [api] + relay(100, "job", 2900ms, 1s), 100), allowance)
-    == :recovered(2900ms)
+  expect judge(
+    normal,
+    shortcut.observed(normal, [api] + relay(100, "job", 2900ms, 1s), 100),
+    shortcut.allowance,
+  ) == :recovered(2900ms)
 }
 
 test "a pool that never replaces a dead worker is no recovery, though it's often at full count" {
   pool = lanes(8, 125ms, 800ms, 200ms)
   jobs = pool.flat_map(lane => lane)
-  normal = baseline_beside([jobs, jobs])
-  expect ledger_trial(normal, jobs).verdict == :recovered(20ms)
+  normal = faithful.baseline_beside([jobs, jobs])
+  expect faithful.ledger_trial(normal, jobs).verdict == :recovered(20ms)
 
   lost = each(0..8)
   others = (pool[..lost] + pool[lost + 1..]).flat_map(lane => lane)
-  expect ledger_trial(normal, others).verdict is :not_recovered(_)
+  expect faithful.ledger_trial(normal, others).verdict is :not_recovered(_)
 }
 
 test "a fork that renames itself is back at once, however busy the rest of the stack is" {
   workers = forked([life(3, "worker", parent: 2), life(4, "worker", parent: 2)])
   stack = [life(2, "boss")][..] + workers + relay(100, "job", 100ms, 100ms)
-  normal = baseline_of(stack)
-  seen = observed(normal, stack + forked([life(5, "worker", 100ms, parent: 2)]), 3)
-  expect judge(normal, seen, allowance) == :recovered(100ms)
+  normal = shortcut.baseline_of(stack)
+  seen = shortcut.observed(normal, stack + forked([life(5, "worker", 100ms, parent: 2)]), 3)
+  expect judge(normal, seen, shortcut.allowance) == :recovered(100ms)
 }
 
 type Phase = Int where 3 <= it <= 17
@@ -154,8 +156,12 @@ type Rounds = Int where 1 <= it <= 10
 // The verdict when the api is killed and comes back, beside these jobs.
 fn beside_jobs(routine: [Life], jobs: [Life]) -> Verdict {
   api = life(2, "api")
-  normal = baseline_of([api] + routine)
-  judge(normal, observed(normal, [api, life(3, "api", 200ms)][..] + jobs, 2), allowance)
+  normal = shortcut.baseline_of([api] + routine)
+  judge(
+    normal,
+    shortcut.observed(normal, [api, life(3, "api", 200ms)][..] + jobs, 2),
+    shortcut.allowance,
+  )
 }
 
 test "a job that stops for good is missed, if the next is 500 ms late by the end" (
@@ -204,16 +210,19 @@ test "the numbers in strangers' command lines make no difference to a verdict" (
 
 test "a daemon is back, though its launcher waits for it to be ready" {
   stack = [life(2, "boss")][..] + forked([life(3, "db")])
-  normal = baseline_of(stack)
+  normal = shortcut.baseline_of(stack)
   restart = [life(4, "db", 100ms, 600ms, parent: 2)][..] + forked([life(5, "db", 200ms, parent: 4)])
-  expect judge(normal, observed(normal, stack + restart, 3), allowance) == :recovered(600ms)
+  expect judge(normal, shortcut.observed(normal, stack + restart, 3), shortcut.allowance)
+    == :recovered(600ms)
 }
 
 test "a worker isn't taken for a daemon, if its master is started again and crashes" {
   stack = [life(2, "boss"), life(3, "web", parent: 2)][..] + forked([life(4, "web", parent: 3)])
-  normal = baseline_of(stack)
+  normal = shortcut.baseline_of(stack)
   crash = [life(5, "web", 100ms, 1s, parent: 2)][..] + forked([life(6, "web", 200ms, parent: 5)])
-  expect judge(normal, observed(normal, stack + crash, 3), allowance).lapsed().has(:role(1))
+  expect judge(normal, shortcut.observed(normal, stack + crash, 3), shortcut.allowance)
+    .lapsed()
+    .has(:role(1))
 }
 
 type Linger = Int where 0 <= it <= 12
@@ -240,13 +249,13 @@ test "a daemon that's started again has the roles that it had, however slowly it
 ) {
   old_workers = List.filled_by(workers, at => life(4 + at, "db", parent: 3))
   stack = [life(2, "boss")][..] + forked([life(3, "db")][..] + old_workers)
-  normal = baseline_of(stack)
+  normal = shortcut.baseline_of(stack)
   fallen =
     stack.map(one => if one.member.parent_pid == 3 { Life { ..one, until: 1ms } } else { one })
-  seen = observed(normal, fallen + daemon_start(launchers, workers), 3)
+  seen = shortcut.observed(normal, fallen + daemon_start(launchers, workers), 3)
   expect seen.last_scene().actors.map(actor => actor.role)
     == seen.scenes[0].actors.map(actor => actor.role)
-  expect judge(normal, seen, allowance) is :recovered(_)
+  expect judge(normal, seen, shortcut.allowance) is :recovered(_)
 }
 
 type Tick = Int where 1 <= it <= 70
@@ -283,8 +292,8 @@ test "the verdict agrees with checking every look by hand" (newcomers: Newcomers
 
 test "a process that's gone before it's 50 ms old gets no role, undisturbed or in a trial" {
   probes = relay(100, "probe", 300ms, 30ms)
-  normal = baseline_beside([probes, probes])
+  normal = faithful.baseline_beside([probes, probes])
   expect normal.roster.roles().map(role => role.name) == ["boss", "ledger"]
-  found = ledger_trial(normal, relay(100, "ping", 300ms, 50ms))
+  found = faithful.ledger_trial(normal, relay(100, "ping", 300ms, 50ms))
   expect found.roles == normal.roster.roles() and found.verdict == :recovered(20ms)
 }
