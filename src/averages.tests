@@ -22,7 +22,7 @@ fn counts(lives: [Life]) -> List<Int> {
   List.filled_by(120, at => min(looks[at / 2], looks[(at + 1) / 2]))
 }
 
-// The ticket's rule, tried on every stretch.
+// README.md's rule for a role's average count, tried on every stretch.
 fn Pool.is_short(self, lost: Int, settle: Settle) -> Bool {
   length = 2 * settle
   totals = [counts(@lives(0)), counts(@lives(1))].flat_map(run => {

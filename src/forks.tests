@@ -2,7 +2,7 @@ import ./ancestry { Ancestry }
 import ./lineage { Entry }
 import ./recording { Forebear }
 import ./roles { Role }
-import ./scripted { Life, forked, life, relay }
+import ./scripted { Life, alive_at, forked, life, relay }
 import ./shortcut
 
 // No command line is another's title, and nothing is known of how they're used.
@@ -126,7 +126,7 @@ fn Stack.watched(self, warm_up: Int, length: Int) -> Recording {
   lives = @plan().map(one => one.0)
   var known = Ancestry.new(), seen: Recording? = none
   for tick in 0..=warm_up + length {
-    alive = lives.filter(one => one.from <= 100ms * tick < one.until).map(one => one.member)
+    alive = alive_at(lives, 100ms * tick)
     var members = alive.map(member => {
       has_parent = member.id.pid == 2 or alive.any(other => other.id.pid == member.parent_pid)
       if has_parent {
@@ -163,7 +163,7 @@ test "a job is a job and its fork is a fork, whenever a watch begins and however
 fn roles_after(lives: [Life]) -> List<Role> {
   var known = Ancestry.new(), members = List<Member>()
   for tick in 0..=20 {
-    members = lives.filter(one => one.from <= 100ms * tick < one.until).map(one => one.member)
+    members = alive_at(lives, 100ms * tick)
     known.note(edit members, 1h + 100ms * tick)
   }
 

@@ -96,6 +96,17 @@ pub fn Life.cycling(
   parts
 }
 
+// One process's lives, with `title` in place of its own from `from` until `until`. That life is the
+// first in the result.
+pub fn retitled(lives: [Life], title: Str, from: Duration, until: Duration) -> List<Life> {
+  around = lives.flat_map(one => [
+    Life { ..one, until: min(one.until, from) },
+    Life { ..one, from: max(one.from, until) },
+  ])
+
+  [Life { member: Member { ..lives[0].member, command: title }, from, until }][..] + around
+}
+
 // Ends the process with this pid just after the first look. Returns the lives, and that process.
 pub fn killing(lives: [Life], pid: Int) -> (List<Life>, ProcessId) {
   victim = lives.first_where(one => one.member.id.pid == pid) else panic("no such victim")

@@ -13,7 +13,7 @@ test "any other character stands for itself" {
   expect matches(`a\*`, `a\b`) and not matches(`a\*`, "a*")
 }
 
-// The ticket's rule, a character at a time.
+// README.md's rule for a pattern, a character at a time.
 fn slowly_matches(pattern: [Char], command: [Char]) -> Bool {
   first = pattern.first() else return command.is_empty()
   if first == '*' {

@@ -1,5 +1,5 @@
 import ./faithful
-import ./scripted { Life, forked, life, relay }
+import ./scripted { Life, forked, life, relay, retitled }
 import ./trial { Findings }
 import ./verdict { Faults, Verdict }
 
@@ -95,7 +95,11 @@ test "a health check doesn't use up the one stay, or hide a loop, and it may not
     and faults.overstay is none
 }
 
-fn jobs() -> List<Life> { relay(100, "job", 600ms, 400ms, from: -200ms) }
+fn jobs() -> List<Life> {
+  var lives = relay(100, "job", 600ms, 400ms, from: -200ms)
+  for edit job in lives { job.member.parent_pid = 2 }
+  lives
+}
 
 // What's found if each job that starts after the kill is replaced by these lives.
 fn with_jobs_as(lives_of: fn(Life) -> List<Life>) -> Findings {
@@ -103,18 +107,10 @@ fn with_jobs_as(lives_of: fn(Life) -> List<Life>) -> Findings {
   faithful.ledger_trial(faithful.baseline_beside([jobs(), jobs()]), jobs()[..1] + later)
 }
 
-// The same process, with another command line from `from` until `until` into its life.
-fn Life.showing(self, command: Str, from: Duration, until: Duration) -> List<Life> {
-  var other = Life { ..self, from: @from + from, until: @from + until }
-  other.member.command = command
-  other.member.parent_pid = 2
-  [other, Life { ..self, until: other.from }, Life { ..self, from: other.until }]
-}
-
 test "a job that's caught under another name as it starts or ends is nothing unfamiliar" {
   (from, until) = each((0s, 80ms), (340ms, 400ms))
   expect with_jobs_as(job => {
-    var lives = job.showing("job: changing", from, until)
+    var lives = retitled([job], "job: changing", job.from + from, job.from + until)
 
     // A look is seldom there at the very start.
     lives[0].from = max(lives[0].from, job.from + 20ms)
@@ -124,13 +120,13 @@ test "a job that's caught under another name as it starts or ends is nothing unf
 
 test "nor is one that's slow to get from its fork to its exec" {
   expect with_jobs_as(job => {
-    lives = job.showing("boss", 0s, 120ms)
+    lives = retitled([job], "boss", job.from, job.from + 120ms)
     forked(lives[..1]) + lives[1..]
   }).verdict == :recovered(20ms)
 }
 
 test "a retry is unfamiliar though it ends up as a job, or is a fork that never runs a program" {
-  expect with_jobs_as(job => job.showing("reconnect", 0s, 120ms)).verdict
+  expect with_jobs_as(job => retitled([job], "reconnect", job.from, job.from + 120ms)).verdict
     == failure(:came_back(2800ms))
 
   var retries = forked(relay(100, "boss", 500ms, 200ms, from: 20ms))

@@ -1,10 +1,9 @@
 import ./baseline { Baseline, NoBaseline }
-import ./recording { Member }
 import ./roles { Role }
-import ./scripted { Life, life, relay }
+import ./scripted { Life, ledger_pid, life, relay, retitled, supervised }
 import ./shortcut
 import ./trial { Findings, Target }
-import ./verdict { Allowance, Faults, Lapse }
+import ./verdict { Faults, Lapse }
 
 const boss = life(2, "boss")
 
@@ -138,7 +137,7 @@ test "it makes no difference whether a worker got its command line by exec" (
   expect pool.findings(shifts, fate, 100ms * delay) == other.findings(shifts, fate, 100ms * delay)
 }
 
-fn showing(titles: [(Str, Duration)]) -> List<Life> { life(3, "").cycling(titles) }
+fn showing(titles: [(Str, Duration)]) -> List<Life> { life(5, "").cycling(titles) }
 
 test "a title that a worker starts with, or ends up in, isn't one that it moves between" {
   back_and_forth = [("idle", 500ms), ("busy", 500ms), ("idle", 500ms), ("busy", 500ms)]
@@ -204,22 +203,6 @@ test "two programs that start one another keep their own roles" {
   expect normal.roster.roles().map(role => role.name) == ["left", "right"]
 }
 
-// The lives, with `title` in place of their own for a time.
-fn interrupted(lives: [Life], title: Str, from: Duration, until: Duration) -> List<Life> {
-  around = lives.flat_map(one => [
-    Life { ..one, until: min(one.until, from) },
-    Life { ..one, from: max(one.from, until) },
-  ])
-  around + [Life { member: Member { ..lives[0].member, command: title }, from, until }]
-}
-
-fn beside_ledger(lives: [Life]) -> List<Life> { [boss, life(9, "ledger")][..] + lives }
-
-// What's found if the ledger is killed and comes back, while these do as they do.
-fn after_ledger_dies(normal: Baseline, lives: [Life]) -> Findings {
-  shortcut.findings(normal, beside_ledger(lives) + [life(10, "ledger", 100ms)], 9)
-}
-
 type Tick = Int where 1 <= it <= 60
 
 test "an unfamiliar title is allowed for as long as an unfamiliar process is" (
@@ -227,81 +210,80 @@ test "an unfamiliar title is allowed for as long as an unfamiliar process is" (
   length: Ticks,
 ) {
   (from, until) = (100ms * start, 100ms * (start + length))
-  normal = shortcut.baseline_of(beside_ledger(worker(3)))
-  retitled = after_ledger_dies(normal, interrupted(worker(3), "worker: reconnecting", from, until))
-  stranger = after_ledger_dies(normal, worker(3) + [life(4, "pager", from, until)])
-  expect retitled.losses == stranger.losses and retitled.duplicates == []
+  normal = shortcut.baseline_of(supervised(worker(5)))
+  titled = shortcut.ledger_trial(normal, retitled(worker(5), "worker: reconnecting", from, until))
+  stranger = shortcut.ledger_trial(normal, worker(5) + [life(6, "pager", from, until)])
+  expect titled.losses == stranger.losses and titled.duplicates == []
   if stranger.verdict is :recovered(_) {
-    expect retitled.verdict == stranger.verdict
+    expect titled.verdict == stranger.verdict
   } else {
-    expect retitled.verdict is :not_recovered(_)
+    expect titled.verdict is :not_recovered(_)
   }
 }
 
 test "a member keeps its role for 250 ms of unfamiliar titles, however many, and then loses it" {
-  one_title = interrupted(worker(3), "worker: reconnecting", 5s, 1h)
-  lives = each(one_title, interrupted(one_title, "worker: giving up", 5200ms, 1h))
-  normal = shortcut.baseline_of(beside_ledger(worker(3)))
-  spans = shortcut.observed(normal, beside_ledger(lives), 9).timelines[:role(1)]
+  one_title = retitled(worker(5), "worker: reconnecting", 5s, 1h)
+  lives = each(one_title, retitled(one_title, "worker: giving up", 5200ms, 1h))
+  normal = shortcut.baseline_of(supervised(worker(5)))
+  spans = shortcut.observed(normal, supervised(lives), ledger_pid).timelines[:role(2)]
   expect spans.map(span => (span.count, span.first, span.last))
     == [(1, 0s, 5250ms), (0, 5250ms, 6s)]
-  expect after_ledger_dies(normal, lives).verdict is :not_recovered(_)
+  expect shortcut.ledger_trial(normal, lives).verdict is :not_recovered(_)
 }
 
 test "there's no grace for a member that has one title, or for another role's command" {
-  (lives, title) = each((showing([("worker", 1h)]), "worker: odd"), (worker(3), "boss"))
-  normal = shortcut.baseline_of(beside_ledger(lives))
-  expect after_ledger_dies(normal, interrupted(lives, title, 5s, 5200ms)).verdict
+  (lives, title) = each((showing([("worker", 1h)]), "worker: odd"), (worker(5), "boss"))
+  normal = shortcut.baseline_of(supervised(lives))
+  expect shortcut.ledger_trial(normal, retitled(lives, title, 5s, 5200ms)).verdict
     is :not_recovered(_)
 }
 
 test "a title that's so brief that every undisturbed run missed it doesn't fail a trial" {
-  idle = [life(3, "worker: idle")]
+  idle = [life(5, "worker: idle")]
   look = each(100ms, 5s, 6s)
-  caught = interrupted(idle, "worker: busy", look, look + 20ms)
-  expect after_ledger_dies(shortcut.baseline_of(beside_ledger(idle)), caught).verdict
+  caught = retitled(idle, "worker: busy", look, look + 20ms)
+  expect shortcut.ledger_trial(shortcut.baseline_of(supervised(idle)), caught).verdict
     == :recovered(100ms)
 }
 
 test "a brief title isn't excused if the member doesn't change back" {
-  normal = shortcut.baseline_of(beside_ledger([life(3, "worker: idle")]))
+  normal = shortcut.baseline_of(supervised([life(5, "worker: idle")]))
   lives = each(
-    interrupted([life(3, "worker: idle", until: 5020ms)], "worker: odd", 5s, 5020ms),
+    retitled([life(5, "worker: idle", until: 5020ms)], "worker: odd", 5s, 5020ms),
     showing([("worker: idle", 5s), ("worker: odd", 20ms), ("boss", 1h)]),
   )
 
-  spans = shortcut.observed(normal, beside_ledger(lives), 9).timelines[:role(1)]
+  spans = shortcut.observed(normal, supervised(lives), ledger_pid).timelines[:role(2)]
   expect spans.map(span => (span.count, span.first)) == [(1, 0s), (0, 5s)]
 }
 
 test "a long stay at a watch's start doesn't take the role of the title that follows it" {
-  normal = shortcut.baseline_of(beside_ledger(worker(3)))
-  lives = interrupted(worker(3), "worker: starting", 0s, 1s)
-  spans = shortcut.observed(normal, beside_ledger(lives), 9).timelines[:role(1)]
+  normal = shortcut.baseline_of(supervised(worker(5)))
+  lives = retitled(worker(5), "worker: starting", 0s, 1s)
+  spans = shortcut.observed(normal, supervised(lives), ledger_pid).timelines[:role(2)]
   expect spans.map(span => (span.count, span.first)) == [(0, 0s), (1, 1s)]
 }
 
 test "a title that's only caught at the edge of a run doesn't unsettle the role, or fill it" {
   (from, until) = each((0s, 200ms), (5800ms, 1h))
-  normal =
-    shortcut.baseline_of(beside_ledger(interrupted(worker(3), "worker: starting", from, until)))
+  normal = shortcut.baseline_of(supervised(retitled(worker(5), "worker: starting", from, until)))
   expect normal.steady_counts() == [1, 1, 1]
-  stuck = beside_ledger(worker(3)) + [life(4, "worker: starting", 100ms)]
-  expect shortcut.findings(normal, stuck, 3).verdict is :not_recovered(_)
+  stuck = supervised(worker(5)) + [life(6, "worker: starting", 100ms)]
+  expect shortcut.findings(normal, stuck, 5).verdict is :not_recovered(_)
 }
 
 // An idle worker that shows each of these titles in turn, for 400 ms a second.
 fn errands(titles: [Text]) -> List<Life> {
-  var lives: List<Life> = [life(3, "worker: idle")]
+  var lives: List<Life> = [life(5, "worker: idle")]
   for at, title in titles {
-    lives = interrupted(lives, title, 1s * (at + 1), 1s * (at + 1) + 400ms)
+    lives = retitled(lives, title, 1s * (at + 1), 1s * (at + 1) + 400ms)
   }
 
   lives
 }
 
 fn learned_from(runs: [List<Text>]) -> Baseline {
-  shortcut.baseline_from(runs.map(titles => shortcut.recorded(beside_ledger(errands(titles)))))
+  shortcut.baseline_from(runs.map(titles => shortcut.recorded(supervised(errands(titles)))))
 }
 
 type Errand = busy | saving
@@ -313,21 +295,22 @@ test "a title that only some runs caught is familiar, and makes no other title s
   normal = learned_from(runs.map(run => run.map(errand => "worker: {errand.name}")))
   expect normal.steady_counts() == [1, 1, 1]
   is_familiar = runs.any(run => run.has(shown))
-  expect after_ledger_dies(normal, errands(["worker: {shown.name}"])).verdict
+  expect shortcut.ledger_trial(normal, errands(["worker: {shown.name}"])).verdict
     == :recovered(if is_familiar { 100ms } else { 1400ms })
-  expect after_ledger_dies(normal, errands(["worker: reconnecting"])).verdict == :recovered(1400ms)
+  expect shortcut.ledger_trial(normal, errands(["worker: reconnecting"])).verdict
+    == :recovered(1400ms)
 }
 
 test "a word that's new in every run, or has a digit, is still masked in a title" {
   (first, second) =
     each(("worker: job abc", "worker: job xyz"), ("worker: job a7c", "worker: idle"))
   normal = learned_from([[first], [second]])
-  expect after_ledger_dies(normal, errands(["worker: job new"])).verdict == :recovered(100ms)
+  expect shortcut.ledger_trial(normal, errands(["worker: job new"])).verdict == :recovered(100ms)
 }
 
 test "a launch's folder is still masked, though a rare title has it" {
-  first = errands(["worker: saving /tmp/abc"]) + [life(4, "api /tmp/abc")]
-  second = errands([]) + [life(4, "api /tmp/xyz")]
+  first = errands(["worker: saving /tmp/abc"]) + [life(6, "api /tmp/abc")]
+  second = errands([]) + [life(6, "api /tmp/xyz")]
   expect shortcut.baseline_from([shortcut.recorded(first), shortcut.recorded(second)]).roster
       .roles()
       .map(role => role.name)
