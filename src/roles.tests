@@ -27,6 +27,8 @@ fn roles_of(commands: [Str]) -> List<Text> {
   })
 }
 
+// ---- Who has which role ----
+
 test "members that stay keep their numbers, and those that come and go share a role" {
   expect roster().roles().map(role => role.name) == ["boss /tmp/*", "shard 1", "shard 2", "job #"]
 }
@@ -34,6 +36,40 @@ test "members that stay keep their numbers, and those that come and go share a r
 test "a replacement has its role whatever its pid, parent and temporary folder" {
   expect roles_of(["shard 2", "boss /tmp/new", "job 99"]) == ["shard 2", "boss /tmp/*", "job #"]
 }
+
+test "an unfamiliar program gets a role of its own" {
+  expect roles_of(["pager --urgent", "job 1 retry"]) == ["pager --urgent", "job 1 retry"]
+}
+
+test "a master and its forks have different roles" {
+  lives = [life(2, "web"), life(3, "web", parent: 2), life(4, "web", parent: 2)]
+  expect Roster.learn([shortcut.recorded(lives), shortcut.recorded(lives)]).roles()
+    == [Role { name: "web", depth: 0 }, Role { name: "web", depth: 1 }]
+}
+
+test "an unfamiliar fork doesn't fill its parent's role" {
+  play = roster().cast(shortcut.recorded([life(2, "job 1"), life(3, "job 1", parent: 2)]))
+  expect play.scenes[0].actors.map(actor => play.roles[actor.role])
+    == [Role { name: "job #", depth: 0 }, Role { name: "job 1", depth: 1 }]
+}
+
+test "jobs that are caught with no command line as they end have no other role" {
+  var jobs = List<Life>()
+  for slot in 0..8 {
+    series = relay(100 * (slot + 1), "job 0.3", 300ms, 300ms, from: 40ms * slot - 1s)
+    jobs += series.flat_map(job => job.blank_for(0s, 20ms))
+  }
+
+  normal = faithful.baseline_beside([jobs, jobs])
+  expect normal.roster.roles().map(role => role.name) == ["boss", "ledger", "job 0.3"]
+
+  // Nobody is killed after a look that found one so, and the trial waits for another.
+  expect not normal.allows(normal.roster.cast(faithful.recorded(supervised(jobs))).scenes[0])
+  found = faithful.ledger_trial(normal, jobs.filter(one => one.until > 20ms))
+  expect found.roles == normal.roster.roles() and found.verdict == :recovered(20ms)
+}
+
+// ---- Seats and stand-ins ----
 
 test "a replacement with a new number takes the vacant seat" {
   expect roles_of(["shard 3", "shard 1"]) == ["shard 2?", "shard 1"]
@@ -61,21 +97,7 @@ test "a word in a number's place is no replacement" {
   expect roles_of(["shard 1", "shard repair"]) == ["shard 1", "shard repair"]
 }
 
-test "an unfamiliar program gets a role of its own" {
-  expect roles_of(["pager --urgent", "job 1 retry"]) == ["pager --urgent", "job 1 retry"]
-}
-
-test "an unfamiliar fork doesn't fill its parent's role" {
-  play = roster().cast(shortcut.recorded([life(2, "job 1"), life(3, "job 1", parent: 2)]))
-  expect play.scenes[0].actors.map(actor => play.roles[actor.role])
-    == [Role { name: "job #", depth: 0 }, Role { name: "job 1", depth: 1 }]
-}
-
-test "a master and its forks have different roles" {
-  lives = [life(2, "web"), life(3, "web", parent: 2), life(4, "web", parent: 2)]
-  expect Roster.learn([shortcut.recorded(lives), shortcut.recorded(lives)]).roles()
-    == [Role { name: "web", depth: 0 }, Role { name: "web", depth: 1 }]
-}
+// ---- Random tokens ----
 
 // Jobs with gaps between them, each with a random token.
 fn jobs_with(tokens: [Text]) -> Recording {
@@ -110,21 +132,7 @@ test "jobs that differ only in a random token have one role" (runs: [Tokens; 2],
     == ["boss", "job * -n #"]
 }
 
-test "jobs that are caught with no command line as they end have no other role" {
-  var jobs = List<Life>()
-  for slot in 0..8 {
-    series = relay(100 * (slot + 1), "job 0.3", 300ms, 300ms, from: 40ms * slot - 1s)
-    jobs += series.flat_map(job => job.blank_for(0s, 20ms))
-  }
-
-  normal = faithful.baseline_beside([jobs, jobs])
-  expect normal.roster.roles().map(role => role.name) == ["boss", "ledger", "job 0.3"]
-
-  // Nobody is killed after a look that found one so, and the trial waits for another.
-  expect not normal.allows(normal.roster.cast(faithful.recorded(supervised(jobs))).scenes[0])
-  found = faithful.ledger_trial(normal, jobs.filter(one => one.until > 20ms))
-  expect found.roles == normal.roster.roles() and found.verdict == :recovered(20ms)
-}
+// ---- Stamps, and the numbers that tell shards apart ----
 
 test "shards keep their roles when a number that they share changes" {
   known =
@@ -142,12 +150,15 @@ test "a newcomer whose own number is new still takes the vacant seat, whatever i
   expect known.cast(shortcut.recorded(later)).scenes[0].actors.map(actor => actor.role) == [1, 0]
 }
 
-test "a title that only one shard showed doesn't make another shard that one" {
-  first = life(2, "").cycling([("shard 1: idle", 1s), ("shard 1: busy", 1s)])
-  second = life(3, "").cycling([("shard 2: idle", 1s), ("shard 2: saving", 1s)])
-  known = Roster.learn([shortcut.recorded(first + second)])
-  later = [life(2, "shard 1: idle"), life(3, "shard 2: busy")]
-  expect known.cast(shortcut.recorded(later)).scenes[0].actors.map(actor => actor.role) == [0, 1]
+test "a stamp that changes between the undisturbed runs is masked, and a shard's number isn't" {
+  runs = [1, 2].map(stamp => {
+    shortcut.recorded(
+      [1, 2].map(shard => life(shard + 1, "app {stamp} v7-{stamp} shard-{shard}-{stamp}"))
+    )
+  })
+
+  expect Roster.learn(runs).roles().map(role => role.name)
+    == ["app * v#-# shard-1-#", "app * v#-# shard-2-#"]
 }
 
 test "a shard's number isn't a stamp for being the only one in a run's rare titles" {
@@ -164,16 +175,28 @@ test "a shard's number isn't a stamp for being the only one in a run's rare titl
   expect Roster.learn(runs).roles().map(role => role.name) == ["shard 1: idle", "shard 2: idle"]
 }
 
-test "a stamp that changes between the undisturbed runs is masked, and a shard's number isn't" {
-  runs = [1, 2].map(stamp => {
-    shortcut.recorded(
-      [1, 2].map(shard => life(shard + 1, "app {stamp} v7-{stamp} shard-{shard}-{stamp}"))
-    )
+test "a title that only one shard showed doesn't make another shard that one" {
+  first = life(2, "").cycling([("shard 1: idle", 1s), ("shard 1: busy", 1s)])
+  second = life(3, "").cycling([("shard 2: idle", 1s), ("shard 2: saving", 1s)])
+  known = Roster.learn([shortcut.recorded(first + second)])
+  later = [life(2, "shard 1: idle"), life(3, "shard 2: busy")]
+  expect known.cast(shortcut.recorded(later)).scenes[0].actors.map(actor => actor.role) == [0, 1]
+}
+
+test "a digit that happens to recur in a random word tells no shard apart" {
+  runs = [["a7c", "qrs"], ["x7yz9", "tuv"]].map(tokens => {
+    shortcut.recorded([
+      life(2, "shard 1 at 1447 {tokens[0]}"),
+      life(3, "shard 2 at 1447 {tokens[1]}"),
+    ])
   })
 
-  expect Roster.learn(runs).roles().map(role => role.name)
-    == ["app * v#-# shard-1-#", "app * v#-# shard-2-#"]
+  later = [life(2, "shard 2 at 1448 k5m"), life(3, "shard 1 at 1448 fgh")]
+  expect Roster.learn(runs).cast(shortcut.recorded(later)).scenes[0].actors.map(actor => actor.role)
+    == [1, 0]
 }
+
+// ---- Numbers in the first word ----
 
 test "a worker that's numbered in its first word is replaced by the next" {
   known = Roster.learn([shortcut.recorded([life(2, "worker-1 inf")])])
@@ -241,17 +264,4 @@ test "a first word is only listed with its numbers masked if it varied" {
   expect known.titles_of(0) == ["s3sync idle", "copying #"]
   expect known.titles_of(2) == ["/opt/v2/python3 job #"]
   expect known.cast(shortcut.recorded(lives)).roles == known.roles()
-}
-
-test "a digit that happens to recur in a random word tells no shard apart" {
-  runs = [["a7c", "qrs"], ["x7yz9", "tuv"]].map(tokens => {
-    shortcut.recorded([
-      life(2, "shard 1 at 1447 {tokens[0]}"),
-      life(3, "shard 2 at 1447 {tokens[1]}"),
-    ])
-  })
-
-  later = [life(2, "shard 2 at 1448 k5m"), life(3, "shard 1 at 1448 fgh")]
-  expect Roster.learn(runs).cast(shortcut.recorded(later)).scenes[0].actors.map(actor => actor.role)
-    == [1, 0]
 }

@@ -15,6 +15,8 @@ fn Verdict.lapsed(self) -> List<Feature> {
   if self is :not_recovered(faults) { faults.lapses.map(lapse => lapse.feature) } else { [] }
 }
 
+// ---- Steady members ----
+
 test "a replacement on the same pipe is a recovery, up to the deadline" {
   delay = each(100ms, 700ms, 4s)
   expect after_api_dies([life(4, "api", delay, writes: [1])]) == :recovered(delay)
@@ -30,17 +32,84 @@ test "a member that never returns is missed" {
     and faults.lapses[0] == Lapse { feature: :role(0), final_count: 0, settled_at: none }
 }
 
+test "a recovery counts from the last relapse" {
+  tries = [life(4, "api", 100ms, 3s, writes: [1]), life(5, "api", 3500ms, writes: [1])]
+  expect after_api_dies(tries) == :recovered(3500ms)
+  expect after_api_dies([life(4, "api", 100ms, 5900ms, writes: [1])]).lapsed().has(:role(0))
+}
+
+test "a crash loop is no recovery, even if its count is always right" {
+  normal = shortcut.baseline_of([life(2, "api")])
+  seen = shortcut.observed(normal, relay(2, "api", 500ms, 500ms, from: -400ms), 2)
+  expect seen.timelines[:role(0)].size == 1
+  expect judge(normal, seen, shortcut.allowance).lapsed() == [Feature.role(0)]
+}
+
+type Tick = Int where 1 <= it <= 70
+data Newcomer { from: Tick, ticks: Tick, is_connected: Bool }
+type Newcomers = List<Newcomer> where it.size <= 3
+
+test "the verdict agrees with checking every look by hand" (newcomers: Newcomers) {
+  var lives = List<Life>()
+  for at, one in newcomers {
+    pipe = if one.is_connected { 1 } else { 2 }
+    lives.push(life(4 + at, "api", 100ms * one.from, 100ms * (one.from + one.ticks * 2), writes: [
+      pipe,
+    ]))
+  }
+
+  // Find the earliest look from which one connected api, the same one, runs alone to the end.
+  var expected: Duration? = none
+  for start in reverse 1..41 {
+    for candidate, one in newcomers {
+      var holds = true
+      for tick in start..=60 {
+        for at, other in lives {
+          if (other.from <= 100ms * tick < other.until) != (at == candidate) { holds = false }
+        }
+      }
+
+      if holds and one.is_connected { expected = 100ms * start }
+    }
+  }
+
+  verdict = after_api_dies(lives)
+  expect (if verdict is :recovered(after) { some(after) } else { none }) == expected
+}
+
+// ---- Connections ----
+
 test "a replacement that isn't connected is no recovery" {
   link = Link { from: 0, to: 1 }
   expect after_api_dies([life(4, "api", 1s, writes: [2])]).lapsed()
     == Measure.all.map(measure => Feature.link(link, measure))
 }
 
-test "a recovery counts from the last relapse" {
-  tries = [life(4, "api", 100ms, 3s, writes: [1]), life(5, "api", 3500ms, writes: [1])]
-  expect after_api_dies(tries) == :recovered(3500ms)
-  expect after_api_dies([life(4, "api", 100ms, 5900ms, writes: [1])]).lapsed().has(:role(0))
+test "two writers that come back sharing one reader are no recovery" {
+  readers = [life(2, "sink", reads: [1]), life(3, "sink", reads: [2])]
+  lives = readers[..] + [life(4, "source", writes: [1]), life(5, "source", writes: [2])]
+  normal = shortcut.baseline_of(lives)
+  seen = shortcut.observed(normal, lives + [life(6, "source", 1s, writes: [1])], 5)
+  expect judge(normal, seen, shortcut.allowance).lapsed()
+    == [Feature.link(Link { from: 1, to: 0 }, :readers)]
 }
+
+test "a supervisor that kept both ends of a pipe has to come back with both" {
+  stack = pair() + [life(4, "boss", writes: [1], reads: [1])]
+  normal = shortcut.baseline_of(stack)
+  (writes, reads, lost): (List<Int>, List<Int>, List<Link>) = each(
+    ([1], [1], []),
+    ([1], [], [Link { from: 0, to: 2 }]),
+    ([], [1], [Link { from: 2, to: 1 }]),
+    ([2], [2], [Link { from: 0, to: 2 }, Link { from: 2, to: 1 }]),
+  )
+
+  seen = shortcut.observed(normal, stack + [life(5, "boss", 1s, writes: writes, reads: reads)], 4)
+  expect Set.of(judge(normal, seen, shortcut.allowance).lapsed())
+    == Set.of(lost.flat_map(link => Measure.all.map(measure => Feature.link(link, measure))))
+}
+
+// ---- Duplicates and strangers ----
 
 test "a duplicate, however brief, or a lasting stranger spoils the settling period" {
   back = life(4, "api", 100ms, writes: [1])
@@ -70,36 +139,35 @@ test "so does an endless series of brief strangers, though each has a new number
     == :not_recovered(stranger_stays())
 }
 
-test "a crash loop is no recovery, even if its count is always right" {
-  normal = shortcut.baseline_of([life(2, "api")])
-  seen = shortcut.observed(normal, relay(2, "api", 500ms, 500ms, from: -400ms), 2)
-  expect seen.timelines[:role(0)].size == 1
-  expect judge(normal, seen, shortcut.allowance).lapsed() == [Feature.role(0)]
+type Stay = Int where 1 <= it <= 4
+data Attempt { stay: Stay, gap: Bool, number: u16 }
+
+test "the numbers in strangers' command lines make no difference to a verdict" (
+  attempts: List<Attempt>,
+  is_hex: Bool,
+) {
+  var start = 3s, alike = List<Life>(), numbered = List<Life>()
+  for at, one in attempts {
+    end = start + 100ms * one.stay
+    number = if is_hex { Int(one.number).hex(4) + "0" } else { "{one.number}" }
+    alike.push(life(100 + at, "retry --id 1", start, end))
+    numbered.push(life(100 + at, "retry --id {number}", start, end))
+    start = if one.gap { end + 100ms } else { end }
+  }
+
+  back = life(4, "api", 100ms, writes: [1])
+  expect after_api_dies([back] + numbered) == after_api_dies([back] + alike)
 }
 
-test "two writers that come back sharing one reader are no recovery" {
-  readers = [life(2, "sink", reads: [1]), life(3, "sink", reads: [2])]
-  lives = readers[..] + [life(4, "source", writes: [1]), life(5, "source", writes: [2])]
-  normal = shortcut.baseline_of(lives)
-  seen = shortcut.observed(normal, lives + [life(6, "source", 1s, writes: [1])], 5)
-  expect judge(normal, seen, shortcut.allowance).lapsed()
-    == [Feature.link(Link { from: 1, to: 0 }, :readers)]
+test "a process that's gone before it's 50 ms old gets no role, undisturbed or in a trial" {
+  probes = relay(100, "probe", 300ms, 30ms)
+  normal = faithful.baseline_beside([probes, probes])
+  expect normal.roster.roles().map(role => role.name) == ["boss", "ledger"]
+  found = faithful.ledger_trial(normal, relay(100, "ping", 300ms, 50ms))
+  expect found.roles == normal.roster.roles() and found.verdict == :recovered(20ms)
 }
 
-test "a supervisor that kept both ends of a pipe has to come back with both" {
-  stack = pair() + [life(4, "boss", writes: [1], reads: [1])]
-  normal = shortcut.baseline_of(stack)
-  (writes, reads, lost): (List<Int>, List<Int>, List<Link>) = each(
-    ([1], [1], []),
-    ([1], [], [Link { from: 0, to: 2 }]),
-    ([], [1], [Link { from: 2, to: 1 }]),
-    ([2], [2], [Link { from: 0, to: 2 }, Link { from: 2, to: 1 }]),
-  )
-
-  seen = shortcut.observed(normal, stack + [life(5, "boss", 1s, writes: writes, reads: reads)], 4)
-  expect Set.of(judge(normal, seen, shortcut.allowance).lapsed())
-    == Set.of(lost.flat_map(link => Measure.all.map(measure => Feature.link(link, measure))))
-}
+// ---- Jobs and pools ----
 
 test "jobs may come and go through the settling period, but not stop" {
   api = life(2, "api")
@@ -129,25 +197,6 @@ test "a killed job has to be followed by another, even where long gaps are norma
     shortcut.observed(normal, [api] + relay(100, "job", 2900ms, 1s), 100),
     shortcut.allowance,
   ) == :recovered(2900ms)
-}
-
-test "a pool that never replaces a dead worker is no recovery, though it's often at full count" {
-  pool = lanes(8, 125ms, 800ms, 200ms)
-  jobs = pool.flat_map(lane => lane)
-  normal = faithful.baseline_beside([jobs, jobs])
-  expect faithful.ledger_trial(normal, jobs).verdict == :recovered(20ms)
-
-  lost = each(0..8)
-  others = (pool[..lost] + pool[lost + 1..]).flat_map(lane => lane)
-  expect faithful.ledger_trial(normal, others).verdict is :not_recovered(_)
-}
-
-test "a fork that renames itself is back at once, however busy the rest of the stack is" {
-  workers = forked([life(3, "worker", parent: 2), life(4, "worker", parent: 2)])
-  stack = [life(2, "boss")][..] + workers + relay(100, "job", 100ms, 100ms)
-  normal = shortcut.baseline_of(stack)
-  seen = shortcut.observed(normal, stack + forked([life(5, "worker", 100ms, parent: 2)]), 3)
-  expect judge(normal, seen, shortcut.allowance) == :recovered(100ms)
 }
 
 type Phase = Int where 3 <= it <= 17
@@ -188,32 +237,25 @@ test "a rare job that hangs is one too many, if it's 500 ms late by the end" (
   expect beside_jobs(routine, jobs) is :not_recovered(_)
 }
 
-type Stay = Int where 1 <= it <= 4
-data Attempt { stay: Stay, gap: Bool, number: u16 }
+test "a pool that never replaces a dead worker is no recovery, though it's often at full count" {
+  pool = lanes(8, 125ms, 800ms, 200ms)
+  jobs = pool.flat_map(lane => lane)
+  normal = faithful.baseline_beside([jobs, jobs])
+  expect faithful.ledger_trial(normal, jobs).verdict == :recovered(20ms)
 
-test "the numbers in strangers' command lines make no difference to a verdict" (
-  attempts: List<Attempt>,
-  is_hex: Bool,
-) {
-  var start = 3s, alike = List<Life>(), numbered = List<Life>()
-  for at, one in attempts {
-    end = start + 100ms * one.stay
-    number = if is_hex { Int(one.number).hex(4) + "0" } else { "{one.number}" }
-    alike.push(life(100 + at, "retry --id 1", start, end))
-    numbered.push(life(100 + at, "retry --id {number}", start, end))
-    start = if one.gap { end + 100ms } else { end }
-  }
-
-  back = life(4, "api", 100ms, writes: [1])
-  expect after_api_dies([back] + numbered) == after_api_dies([back] + alike)
+  lost = each(0..8)
+  others = (pool[..lost] + pool[lost + 1..]).flat_map(lane => lane)
+  expect faithful.ledger_trial(normal, others).verdict is :not_recovered(_)
 }
 
-test "a daemon is back, though its launcher waits for it to be ready" {
-  stack = [life(2, "boss")][..] + forked([life(3, "db")])
+// ---- Forks and daemons ----
+
+test "a fork that renames itself is back at once, however busy the rest of the stack is" {
+  workers = forked([life(3, "worker", parent: 2), life(4, "worker", parent: 2)])
+  stack = [life(2, "boss")][..] + workers + relay(100, "job", 100ms, 100ms)
   normal = shortcut.baseline_of(stack)
-  restart = [life(4, "db", 100ms, 600ms, parent: 2)][..] + forked([life(5, "db", 200ms, parent: 4)])
-  expect judge(normal, shortcut.observed(normal, stack + restart, 3), shortcut.allowance)
-    == :recovered(600ms)
+  seen = shortcut.observed(normal, stack + forked([life(5, "worker", 100ms, parent: 2)]), 3)
+  expect judge(normal, seen, shortcut.allowance) == :recovered(100ms)
 }
 
 test "a worker isn't taken for a daemon, if its master is started again and crashes" {
@@ -223,6 +265,14 @@ test "a worker isn't taken for a daemon, if its master is started again and cras
   expect judge(normal, shortcut.observed(normal, stack + crash, 3), shortcut.allowance)
     .lapsed()
     .has(:role(1))
+}
+
+test "a daemon is back, though its launcher waits for it to be ready" {
+  stack = [life(2, "boss")][..] + forked([life(3, "db")])
+  normal = shortcut.baseline_of(stack)
+  restart = [life(4, "db", 100ms, 600ms, parent: 2)][..] + forked([life(5, "db", 200ms, parent: 4)])
+  expect judge(normal, shortcut.observed(normal, stack + restart, 3), shortcut.allowance)
+    == :recovered(600ms)
 }
 
 type Linger = Int where 0 <= it <= 12
@@ -256,44 +306,4 @@ test "a daemon that's started again has the roles that it had, however slowly it
   expect seen.last_scene().actors.map(actor => actor.role)
     == seen.scenes[0].actors.map(actor => actor.role)
   expect judge(normal, seen, shortcut.allowance) is :recovered(_)
-}
-
-type Tick = Int where 1 <= it <= 70
-data Newcomer { from: Tick, ticks: Tick, is_connected: Bool }
-type Newcomers = List<Newcomer> where it.size <= 3
-
-test "the verdict agrees with checking every look by hand" (newcomers: Newcomers) {
-  var lives = List<Life>()
-  for at, one in newcomers {
-    pipe = if one.is_connected { 1 } else { 2 }
-    lives.push(life(4 + at, "api", 100ms * one.from, 100ms * (one.from + one.ticks * 2), writes: [
-      pipe,
-    ]))
-  }
-
-  // Find the earliest look from which one connected api, the same one, runs alone to the end.
-  var expected: Duration? = none
-  for start in reverse 1..41 {
-    for candidate, one in newcomers {
-      var holds = true
-      for tick in start..=60 {
-        for at, other in lives {
-          if (other.from <= 100ms * tick < other.until) != (at == candidate) { holds = false }
-        }
-      }
-
-      if holds and one.is_connected { expected = 100ms * start }
-    }
-  }
-
-  verdict = after_api_dies(lives)
-  expect (if verdict is :recovered(after) { some(after) } else { none }) == expected
-}
-
-test "a process that's gone before it's 50 ms old gets no role, undisturbed or in a trial" {
-  probes = relay(100, "probe", 300ms, 30ms)
-  normal = faithful.baseline_beside([probes, probes])
-  expect normal.roster.roles().map(role => role.name) == ["boss", "ledger"]
-  found = faithful.ledger_trial(normal, relay(100, "ping", 300ms, 50ms))
-  expect found.roles == normal.roster.roles() and found.verdict == :recovered(20ms)
 }
