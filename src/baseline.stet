@@ -17,7 +17,24 @@ pub data Baseline {
   habits: Map<Feature, Habit>,
   lifespans: Map<RoleId, Lifespan>,  // For roles whose members exit at a regular age.
   hidden: Set<RoleId>,               // The roles whose pipes the kernel wouldn't show.
-  starts: List<Starts>,              // For each undisturbed run.
+  runs: List<RunCounts>,
+}
+
+// How the counts changed in one undisturbed run, and the starts by which those changes are dated.
+pub data RunCounts { timelines: Map<Feature, List<Span>>, starts: Starts }
+
+fn RunCounts.new(play: Play) -> RunCounts {
+  claim result.is_counted_from(play.scenes)
+
+  RunCounts {
+    timelines: census.timelines(play.scenes),
+    starts: Starts.new(play.origin, play.scenes),
+  }
+}
+
+pub spec fn RunCounts.is_counted_from(self, scenes: [Scene]) -> Bool {
+  (every feature, spans in @timelines { spans == habit.merged(census.looks(scenes, feature)) })
+    and every feature: Feature { @timelines.has(feature) or census.is_absent(scenes, feature) }
 }
 
 pub type NoBaseline =
@@ -42,13 +59,18 @@ pub fn NoBaseline.explanation(self) -> Text {
 // `runs` has all that the looks found, including what's too brief to count.
 pub fn Baseline.from_looks(runs: [Recording]) -> Baseline {
   counted = runs.map(run => blanks.resolved(run.without_glimpses(), is_vouched_for: false))
-  Baseline { ..Baseline.learn(counted), helpers: Helpers.learn(runs) }
+  Baseline.learn(counted, Helpers.learn(runs))
 }
 
-pub fn Baseline.learn(runs: [Recording]) -> Baseline {
+// `runs` has only the processes that count, and `helpers` is from the rest.
+pub fn Baseline.learn(runs: [Recording], take helpers: Helpers) -> Baseline {
   // What's normal is what was counted in these runs.
   claim if succeeds {
     are_habits_of(result.habits, runs.map(run => result.roster.cast(run)))
+  }
+
+  claim if succeeds {
+    are_counts_of(result.runs, runs.map(run => result.roster.cast(run)))
   }
 
   // Each role that has a habit is in the roster, from which the trials are planned.
@@ -96,14 +118,13 @@ pub fn Baseline.learn(runs: [Recording]) -> Baseline {
     if lifespan.learn(exits) is some(routine) { lifespans[id] = routine }
   }
 
-  Baseline {
-    roster,
-    helpers: Helpers.learn([]),
-    habits: habits_of(plays, steady),
-    lifespans,
-    hidden,
-    starts: plays.map(play => Starts.new(play.origin, play.scenes)),
-  }
+  counts = plays.map(play => RunCounts.new(play))
+  habits = habits_of(plays, counts, steady)
+  Baseline { roster, helpers, habits, lifespans, hidden, runs: counts }
+}
+
+pub spec fn are_counts_of(runs: [RunCounts], plays: [Play]) -> Bool {
+  runs.size == plays.size and every at, run in runs { run.is_counted_from(plays[at].scenes) }
 }
 
 pub spec fn excuses_every_exit(lifespans: Map<RoleId, Lifespan>, plays: [Play]) -> Bool {
@@ -124,7 +145,7 @@ pub spec fn are_habits_of(habits: Map<Feature, Habit>, plays: [Play]) -> Bool {
 pub spec fn is_habit_of(usually: Habit, plays: [Play], feature: Feature) -> Bool {
   runs = timelines_in(plays, feature)
   Bounds { floor, ceiling } = usually.bounds
-  usually.is_learned_from(runs) and usually.runs.value == runs and match feature {
+  usually.is_learned_from(runs) and match feature {
     :role(id) => is_steady_count(floor, plays, id)
       and if is_exact(plays, id, floor) { ceiling == floor } else { ceiling is none }
     :link(link, _) => ceiling is none
@@ -168,7 +189,8 @@ pub spec fn is_least(count: Int, runs: [[Span]]) -> Bool {
     }
 }
 
-fn habits_of(plays: [Play], steady: [Int]) -> Map<Feature, Habit> {
+fn habits_of(plays: [Play], counts: [RunCounts], steady: [Int]) -> Map<Feature, Habit> {
+  proved require are_counts_of(counts, plays)
   proved require every play in plays { recording.are_in_order(frames_of(play.scenes)) }
   proved require every role, count in steady { is_steady_count(count, plays, role) }
   claim if succeeds { are_habits_of(result, plays) }
@@ -178,10 +200,9 @@ fn habits_of(plays: [Play], steady: [Int]) -> Map<Feature, Habit> {
     }
   }
 
-  lines = plays.map(play => census.timelines(play.scenes))
-  features = Set.of(lines.flat_map(by_feature => by_feature.keys()))
-  prove every by_feature in lines {
-    every feature, _ in by_feature { features.has(feature) }
+  features = Set.of(counts.flat_map(run => run.timelines.keys()))
+  prove every run in counts {
+    every feature, _ in run.timelines { features.has(feature) }
   }
 
   var habits = Map<Feature, Habit>()
@@ -190,7 +211,7 @@ fn habits_of(plays: [Play], steady: [Int]) -> Map<Feature, Habit> {
     invariant every done in features { _rest.has(done) or habits.has(done) }
 
     runs = List.filled_by(plays.size, run => {
-      copy lines[run].get(feature) else census.absent_from(plays[run].scenes)
+      copy counts[run].timelines.get(feature) else census.absent_from(plays[run].scenes)
     })
 
     prove every run in 0..plays.size {
@@ -299,10 +320,13 @@ pub fn Baseline.habit(self, feature: Feature) -> Habit {
   @habits.get(feature) else Habit {}
 }
 
-// A role's count in each undisturbed run, with its changes dated between the looks.
+// The count of a role that comes and goes, in each undisturbed run, with its changes dated between
+// the looks.
 pub fn Baseline.dated_runs(self, role: RoleId) -> List<List<Span>> {
-  runs = @habit(:role(role)).runs
-  List.filled_by(runs.value.size, at => @starts[at].dated(role, runs.value[at]))
+  @runs.map(run => {
+    spans = run.timelines.get(:role(role)) else panic("a role that comes and goes is in every run")
+    run.starts.dated(role, spans)
+  })
 }
 
 // How many members the role keeps for good, which is 0 if its members come and go.

@@ -1,6 +1,6 @@
 import ./baseline { Baseline }
 import ./faithful
-import ./scripted { Life, life, relay, supervised }
+import ./scripted { Behavior, Life, life, relay, supervised }
 import ./verdict { Observation }
 
 type Looks = Int where 0 <= it <= 6
@@ -52,7 +52,7 @@ test "processes that never have a command line keep a role in brackets, and are 
   jobs = jobs_in(pool, "[sleep]", false)
   normal = faithful.baseline_beside([nameless(jobs), nameless(jobs)])
   expect normal.names() == ["boss", "ledger", "[sleep]"]
-  expect normal.habits == faithful.baseline_beside([jobs, jobs]).habits
+  expect Behavior.of(normal) == Behavior.of(faithful.baseline_beside([jobs, jobs]))
 }
 
 test "a steady member with no command line isn't doubled by the jobs that are caught with none" {
@@ -91,6 +91,6 @@ test "it makes no difference if the first look at each job is half from before i
   caught = jobs.flat_map(job => job.caught_in_exec(20ms))
   (plain, normal) =
     (faithful.baseline_beside([jobs, jobs]), faithful.baseline_beside([caught, caught]))
-  expect normal.roster.roles() == plain.roster.roles() and normal.habits == plain.habits
+  expect normal.roster.roles() == plain.roster.roles() and Behavior.of(normal) == Behavior.of(plain)
   expect faithful.ledger_trial(plain, caught) == faithful.ledger_trial(plain, jobs)
 }

@@ -56,13 +56,12 @@ pub fn Bounds.allow(self, count: Int) -> Bool {
 
 // `dips[n]` is the longest time that the count spent at n or below, for each n below the count that
 // it keeps returning to. `peaks[n]` is the longest time above n, for each n below the most seen.
-// It `swings` if it was seen both to rise and to fall. `runs` has each undisturbed run's spans.
+// It `swings` if it was seen both to rise and to fall.
 pub data Habit {
   bounds: Bounds = Bounds {},
   dips: List<Duration> = [],
   peaks: List<Duration> = [],
   swings: Bool = false,
-  runs: Frozen<List<List<Span>>> = Frozen.of([]),
 }
 
 // The count that it keeps returning to. That's 0 for something rare or very brief.
@@ -83,14 +82,14 @@ pub fn Habit.most(self) -> Int { @peaks.size }
 
 // `runs` has the spans of each undisturbed run.
 pub fn Habit.learn(runs: [List<Span>], bounds: Bounds) -> Habit {
-  claim result.bounds == bounds and result.runs.value == runs
+  claim result.bounds == bounds
   claim if every spans in runs { are_in_order(spans) } { result.is_learned_from(runs) }
 
   most = runs.filter_map(spans => highest_count(spans)).max() else 0
   counts = runs.map(spans => spans.map(span => span.count))
   swings =
     counts.any(run => not run.is_sorted()) and counts.any(run => not run.reversed().is_sorted())
-  var habit = Habit { bounds, swings, runs: Frozen.of(copy runs) }
+  var habit = Habit { bounds, swings }
   for level in 0..most {
     invariant habit.bounds == bounds and habit.dips.size <= habit.peaks.size == level
     invariant if every spans in runs { are_in_order(spans) } {

@@ -1,6 +1,5 @@
 import ./faithful
-import ./habit { Habit }
-import ./scripted { Life, life, relay, supervised }
+import ./scripted { Behavior, Life, life, relay, supervised }
 import ./shortcut
 
 fn shards(folder: Str) -> List<Life> {
@@ -236,11 +235,11 @@ fn Workers.lives(self, first: Int, pid: Int = 10, from: Duration = 0s) -> List<L
 }
 
 // Returns how each role behaves, and who has which role once the first worker has been replaced.
-fn Workers.casting(self, firsts: [Number; 3], newcomer: Int) -> (List<Habit>, List<List<Int>>) {
+fn Workers.casting(self, firsts: [Number; 3], newcomer: Int) -> (Behavior, List<List<Int>>) {
   normal = shortcut.baseline_from(firsts[..2].map(first => shortcut.recorded(@lives(first))))
   lives = @lives(firsts[2]) + Workers { ..self, count: 1 }.lives(newcomer, pid: 900, from: 100ms)
   scenes = shortcut.observed(normal, lives, 10).scenes
-  (normal.habits.values(), scenes.map(scene => scene.actors.map(actor => actor.role)))
+  (Behavior.of(normal), scenes.map(scene => scene.actors.map(actor => actor.role)))
 }
 
 test "a number counts the same in the first word as in a later one" (

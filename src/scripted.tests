@@ -1,6 +1,9 @@
 // Describes the lives of made-up processes, for the tests of other modules. Two kits take them on
 // to a verdict: src/faithful.tests as the program does, and src/shortcut.tests with steps skipped.
+import ./baseline { Baseline }
+import ./census { Feature }
 import ./checks { Outcome, Sample }
+import ./habit { Habit, Span }
 import ./lineage { ProcessId }
 import ./recording { Member, PipeEnd, PipeId, Recording }
 
@@ -161,4 +164,12 @@ pub fn lanes(count: Int, stagger: Duration, work: Duration, rest: Duration) -> L
   List.filled_by(count, at => {
     relay(100 * (at + 1), "job", work + rest, work, from: stagger * at - (work + rest))
   })
+}
+
+// All that a baseline knows of the counts, for comparing two whose roles may be spelled
+// differently.
+pub data Behavior { habits: Map<Feature, Habit>, runs: List<Map<Feature, List<Span>>> }
+
+pub fn Behavior.of(normal: Baseline) -> Behavior {
+  Behavior { habits: normal.habits, runs: normal.runs.map(run => run.timelines) }
 }

@@ -2,6 +2,7 @@
 // in the processes that are too young to count, resolves no blank command line, and learns no
 // helpers. It looks every 100 ms. src/faithful.tests skips nothing.
 import ./baseline { Baseline }
+import ./helpers { Helpers }
 import ./recording { Recording }
 import ./scripted { Life, ledger_pid, ledger_restart, looks_at }
 import ./trial { Findings }
@@ -13,7 +14,7 @@ pub fn recorded(lives: [Life], length: Duration = 6s) -> Recording {
   looks_at(lives, 100ms, length)
 }
 
-pub fn baseline_from(runs: [Recording]) -> Baseline { Baseline.learn(runs) }
+pub fn baseline_from(runs: [Recording]) -> Baseline { Baseline.learn(runs, Helpers.learn([])) }
 
 // Two undisturbed runs that are alike.
 pub fn baseline_of(lives: [Life]) -> Baseline { baseline_from([recorded(lives), recorded(lives)]) }

@@ -1,6 +1,6 @@
 import ./baseline { Baseline, NoBaseline }
 import ./roles { Role }
-import ./scripted { Life, ledger_pid, life, relay, retitled, supervised }
+import ./scripted { Behavior, Life, ledger_pid, life, relay, retitled, supervised }
 import ./shortcut
 import ./trial { Findings, Target }
 import ./verdict { Faults, Lapse }
@@ -115,7 +115,7 @@ test "changing titles makes no difference to what's learned, or to what a trial 
 ) {
   changing = Pool { style, rhythms, changes_titles: true }
   fixed = Pool { ..changing, changes_titles: false }
-  expect changing.baseline(shifts).habits == fixed.baseline(shifts).habits
+  expect Behavior.of(changing.baseline(shifts)) == Behavior.of(fixed.baseline(shifts))
 
   found = changing.findings(shifts, fate, 100ms * delay)
   expect found == fixed.findings(shifts, fate, 100ms * delay)
@@ -133,7 +133,7 @@ test "it makes no difference whether a worker got its command line by exec" (
   delay: Ticks,
 ) {
   other = Pool { ..pool, runs_exec: not pool.runs_exec }
-  expect pool.baseline(shifts).habits == other.baseline(shifts).habits
+  expect Behavior.of(pool.baseline(shifts)) == Behavior.of(other.baseline(shifts))
   expect pool.findings(shifts, fate, 100ms * delay) == other.findings(shifts, fate, 100ms * delay)
 }
 
@@ -191,8 +191,8 @@ test "an orphaned fork that changes its title doesn't become its master" {
 
 test "workers that come and go have one role for their titles too" {
   shifts = relay(100, "", 1s, 1s).flat_map(one => one.cycling([("idle", 300ms), ("busy", 200ms)]))
-  expect shortcut.baseline_of(shifts).habits
-    == shortcut.baseline_of(relay(100, "idle", 1s, 1s)).habits
+  expect Behavior.of(shortcut.baseline_of(shifts))
+    == Behavior.of(shortcut.baseline_of(relay(100, "idle", 1s, 1s)))
 }
 
 test "two programs that start one another keep their own roles" {
