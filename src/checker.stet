@@ -7,13 +7,13 @@ import net
 import tasks
 import unix
 import ./checks { Check, Ending, Outcome }
-import ./experiment { Interrupted }
 import ./last_line { LastLine }
 import ./launch
 import ./lineage { ProcessId }
 import ./procfs
 import ./recording { glimpse }
-import ./schedule { Checks }
+import ./schedule { CheckSchedule }
+import ./waiting { Interrupted }
 
 // From the end of one check to the start of the next.
 const rest_time = 100ms
@@ -43,14 +43,14 @@ pub fn Checker.repeat(self, must_pass: Bool) {
     every Checker.run(_) returned check { check.outcome.ending is :exited(0) }
   }
 
-  while Checks.is_due() {
+  while CheckSchedule.is_due() {
     check = @run()
     if must_pass and not check.outcome.has_passed() { fail BadCheck { outcome: check.outcome } }
-    Checks.add(check)
-    if tasks.sleep(check.ended + rest_time - Clock.monotonic()) is not :woke { fail Interrupted {} }
+    CheckSchedule.add(check)
+    waiting.sleep(check.ended + rest_time - Clock.monotonic())
   }
 
-  Checks.end()
+  CheckSchedule.end()
 }
 
 fn Checker.run(self) -> Check {
@@ -68,7 +68,7 @@ fn Checker.run(self) -> Check {
   pipe = Exec.stream(child, :output) else panic("the output is a pipe")
   var output = Output { pipe, log: @log }
   {
-    Checks.track(keeper_of(child))
+    CheckSchedule.track(keeper_of(child))
     tasks.limit_waits(due - Clock.monotonic(), () => output.relay_until_end(child))
   } catch e {
     _ = stop(child, pipe)
@@ -101,7 +101,7 @@ fn stop(take child: exec.Child, pipe: net.ConnId) -> (Ending, List<u8>) {
   while Net.read_some(pipe, edit unread, pipe_bytes - unread.size) is :ok(count) and count > 0 {}
 
   // This is also what's seen if the keeper itself was killed.
-  if ending is :killed(9) and Checks.tracked() is some(lineage) {
+  if ending is :killed(9) and CheckSchedule.tracked() is some(lineage) {
     launch.kill_rest_of(child, lineage)
   }
 

@@ -6,7 +6,7 @@ import ./schedule { Schedule }
 
 with Exec, Scripts = FakeExec.new(), Net = FakeStreams.new()
 with Fs, Disk, FileInfo, FileControl = FakeDisk.new()
-with Checks = Schedule.new(has_check: true)
+with CheckSchedule = Schedule.new(has_check: true)
 
 const pay = Checker { line: "pay --test", timeout: 1s, log: none }
 
@@ -67,11 +67,11 @@ fn times_of(
     () => pay.repeat(must_pass: true),
     () => {
       _ = tasks.sleep(length)
-      Checks.close(deadline.map(time => start + time))
+      CheckSchedule.close(deadline.map(time => start + time))
     },
   )
 
-  Checks.finished().map(check => ((check.began - start).ms(), (check.ended - start).ms()))
+  CheckSchedule.finished().map(check => ((check.began - start).ms(), (check.ended - start).ms()))
 }
 
 test "checks run one at a time, 100 ms apart, until the watch ends" {
@@ -102,14 +102,14 @@ test "however the two tasks take turns, checks keep apart and the last begins af
       () => pay.repeat(must_pass: false),
       () => {
         _ = tasks.sleep(500ms)
-        Checks.close(deadline)
+        CheckSchedule.close(deadline)
       },
     ) catch MissedTimeout(_) | io.Error(_) {
       return  // The program gives no verdict if it's held up, or can't read /proc.
     }
 
-    done = Checks.finished()
-    expect Checks.has_ended() and done[done.size - 1].began >= deadline
+    done = CheckSchedule.finished()
+    expect CheckSchedule.has_ended() and done[done.size - 1].began >= deadline
     for at in 1..done.size { expect done[at].began >= done[at - 1].ended + 100ms }
   })
 }

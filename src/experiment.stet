@@ -10,10 +10,11 @@ import ./launch { Launch, Stack, uptime }
 import ./lineage { ProcessId }
 import ./recording { Member, Recording, glimpse, longest_gap, look_interval }
 import ./roles { RoleId }
-import ./schedule { Checks, Schedule }
+import ./schedule { CheckSchedule, Schedule }
 import ./suspects { Suspects }
 import ./trial { Findings, Obstacle, Target, Trial }
 import ./verdict { Allowance, Observation }
+import ./waiting { Interrupted }
 
 // Undisturbed runs are watched for as long as trials are, so that the two can be compared.
 pub data Experiment { stack: Stack, warmup: Duration, allowance: Allowance, checker: Checker? }
@@ -21,7 +22,7 @@ pub data Experiment { stack: Stack, warmup: Duration, allowance: Allowance, chec
 pub fn Experiment.has_check(self) -> Bool { @checker is not none }
 
 pub fn Experiment.undisturbed_run(self) -> Recording {
-  with Checks = Schedule.new(@has_check()) {
+  with CheckSchedule = Schedule.new(@has_check()) {
     @with_launch(running => @beside_checks(must_pass: true, () => {
       if @has_check() { await_first_check(time => warm_up(edit running, time)) }
       var watch = Watch.new(running.look(), victim: none)
@@ -70,14 +71,14 @@ fn Experiment.disturbed_run(
   target: Target,
   spared: [RoleId],
 ) -> (Observation, List<Sample>) {
-  with Checks = Schedule.new(@has_check()) {
+  with CheckSchedule = Schedule.new(@has_check()) {
     @with_launch(running => @beside_checks(must_pass: false, () => {
       (before, victim) =
         kill_when_normal(edit running, normal, target, spared, @allowance.watch(), @has_check())
       killed_at = Clock.monotonic()
       seen = @observe(edit running, normal, before, victim)
       finish_checks(edit running, last_from: killed_at + @allowance.deadline)
-      (seen, checks.since(killed_at, Checks.finished()))
+      (seen, checks.since(killed_at, CheckSchedule.finished()))
     }))
   }
 }
@@ -135,7 +136,7 @@ fn kill_when_normal(
   // And only while the latest finished check is one that passed.
   claim before Launch.signal(_, _, _) {
     not needs_check
-      or (last Checks.latest returned some(check) and check.outcome.ending is :exited(0))
+      or (last CheckSchedule.latest returned some(check) and check.outcome.ending is :exited(0))
   }
 
   give_up = Clock.monotonic() + patience
@@ -145,7 +146,7 @@ fn kill_when_normal(
     scene = normal.roster.cast(Recording.new(uptime(), members).without_glimpses()).scenes[0]
     turns = running.ancestry.numbered(orphans.candidates(scene), normal.steady(target.role))
     if normal.allows(scene) and turns.get(target.place) is some(victim) {
-      latest = Checks.latest()?.outcome
+      latest = CheckSchedule.latest()?.outcome
       if needs_check and latest?.has_passed() != true {
         obstacle = :no_passing_check(latest)
       } else if running.signal(victim.id, :kill) {
@@ -208,15 +209,18 @@ fn Experiment.beside_checks<R: Owned, E>(self, must_pass: Bool, work: fn() -> R 
 // before that has run exec, so the wait ends a glimpse after the check, and before the next begins.
 fn await_first_check<E>(wait: fn(Duration) fails E) {
   loop {
-    if Checks.latest() is some(first) { return wait(first.ended + glimpse - Clock.monotonic()) }
+    if CheckSchedule.latest() is some(first) {
+      return wait(first.ended + glimpse - Clock.monotonic())
+    }
+
     wait(look_interval)
   }
 }
 
 // Waits for the check that's under way, and for one more if none has begun at `last_from` or after.
 fn finish_checks(edit running: Launch, last_from: MonotonicTime?) {
-  Checks.close(last_from)
-  while not Checks.has_ended() {
+  CheckSchedule.close(last_from)
+  while not CheckSchedule.has_ended() {
     running.follow()
     pause(look_interval)
   }
@@ -238,11 +242,9 @@ pub HeldUp is Shown {
   }
 }
 
-pub data Interrupted {}
-
 fn pause(time: Duration) {
   // A launch is never left alone for long, or its members could be lost with its keeper.
   proved require time <= look_interval
 
-  if tasks.sleep(time) is not :woke { fail Interrupted {} }
+  waiting.sleep(time)
 }

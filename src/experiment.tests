@@ -5,7 +5,7 @@ import system { FakeDisk }
 
 with Exec, Scripts = FakeExec.new(), Net = FakeStreams.new()
 with Fs, Disk, FileInfo, FileControl = FakeDisk.new()
-with Checks = Schedule.new(has_check: true)
+with CheckSchedule = Schedule.new(has_check: true)
 
 test "an undisturbed run's first look is 50 ms after its first check, and before the second" {
   check_time = each(1ms, 19ms, 20ms, 21ms, 30s)
@@ -17,7 +17,7 @@ test "an undisturbed run's first look is 50 ms after its first check, and before
     () => {
       await_first_check(time => _ = tasks.sleep(time))
       expect Clock.monotonic() - start == check_time + 50ms and Exec.calls.size == 1
-      Checks.close(none)
+      CheckSchedule.close(none)
     },
   )
 }

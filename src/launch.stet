@@ -7,7 +7,7 @@ import ./ancestry { Ancestry }
 import ./lineage { Lineage, ProcessId }
 import ./procfs
 import ./recording { Member, PipeEnd, look_interval }
-import ./schedule { Checks }
+import ./schedule { CheckSchedule }
 
 // How long the stack gets to remove its sockets and pid files after SIGTERM.
 pub const shutdown_grace = 2s
@@ -81,7 +81,7 @@ fn Launch.survey(edit self) -> List<procfs.Status> {
   by_id = Map.of(statuses, status => (status.entry.id, status))
   entries = statuses.map(status => status.entry)
   @lineage.update(entries)
-  Checks.follow(entries)
+  CheckSchedule.follow(entries)
 
   members = @lineage.members(entries)
   @ancestry.update(members, uptime(), id => procfs.forebear(by_id[id]))

@@ -3,7 +3,7 @@
 import ./checks { Check }
 import ./lineage { Entry, Lineage, ProcessId }
 
-pub shared port Checks = Schedule {
+pub shared port CheckSchedule = Schedule {
   add,
   finished,
   latest,
