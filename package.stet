@@ -6,5 +6,6 @@ limits src/main.stet
   may read anything
   may edit $--log
   may run anything
-  only src/launch, src/checker may use programs
+  only src/launch, src/checker may use programs except ProcessControl
+  only src/killing may use ProcessControl
   only src/procfs, src/checker may use files

@@ -7,8 +7,8 @@ import net
 import tasks
 import unix
 import ./checks { Check, Ending, Outcome }
+import ./killing
 import ./last_line { LastLine }
-import ./launch
 import ./lineage { ProcessId }
 import ./procfs
 import ./recording { glimpse }
@@ -81,7 +81,7 @@ fn Checker.run(self) -> Check {
   if not unread.is_empty() { output.add(unread) }
   if is_late and ending is :exited(0) { fail MissedTimeout {} }
 
-  // Nothing may wait between this time and `Checks.add`, or a kill could overlook a failed check.
+  // Nothing may wait between this time and adding the check, or a kill could overlook a failed one.
   ended = Clock.monotonic()
   Check { began, ended, outcome: Outcome { ending, last_line: output.last_line.text() } }
 }
@@ -101,8 +101,9 @@ fn stop(take child: exec.Child, pipe: net.ConnId) -> (Ending, List<u8>) {
   while Net.read_some(pipe, edit unread, pipe_bytes - unread.size) is :ok(count) and count > 0 {}
 
   // This is also what's seen if the keeper itself was killed.
-  if ending is :killed(9) and CheckSchedule.tracked() is some(lineage) {
-    launch.kill_rest_of(child, lineage)
+  if ending is :killed(9) and CheckSchedule.tracked() is some(tracked) {
+    var lineage = copy tracked
+    as_cleanup(() => killing.kill_rest(edit lineage))
   }
 
   (ending, unread)

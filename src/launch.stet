@@ -1,12 +1,13 @@
-// One running copy of the stack. No other module starts it, or signals a process by its pid.
+// One running copy of the stack. No other module starts it.
 import exec
 import system
 import tasks
 import unix
 import ./ancestry { Ancestry }
+import ./killing
 import ./lineage { Lineage, ProcessId }
 import ./procfs
-import ./recording { Member, PipeEnd, look_interval }
+import ./recording { Member, PipeEnd }
 import ./schedule { CheckSchedule }
 
 // How long the stack gets to remove its sockets and pid files after SIGTERM.
@@ -18,12 +19,7 @@ const recheck_time = 5ms
 // `log` is the file for the stack's output, which is otherwise discarded.
 pub data Stack { program: Text, arguments: List<Text>, log: Path? }
 
-pub type LaunchError =
-  | not_runnable
-  | not_started(system.FsError)
-  | lost_track
-  | not_killed(system.FsError)
-  | not_stopped
+pub type LaunchError = not_runnable | not_started(system.FsError) | lost_track
 
 pub LaunchError is Shown {
   fn text(self) -> LogLine {
@@ -31,8 +27,6 @@ pub LaunchError is Shown {
       :not_runnable => "the command isn't a program, or a script with a #! line"
       :not_started(reason) => "the command couldn't be started, or its log opened: {reason}"
       :lost_track => "the launch can't be found in /proc"
-      :not_killed(reason) => "a member couldn't be killed: {reason}"
-      :not_stopped => "some of the stack's processes couldn't be stopped, and are still running"
     }
   }
 }
@@ -124,14 +118,7 @@ pub fn Launch.signal(self, id: ProcessId, signal: unix.SignalKind) -> Bool {
     @lineage.has(ProcessId { pid, started })
   }
 
-  claim never uses ProcessControl except [ProcessControl.signal_exact]
-
-  if not @lineage.has(id) { panic("only a member of this launch may be signaled") }
-  match ProcessControl.signal_exact(id.pid, id.started, signal) {
-    :done => true
-    :failed(:missing) => false
-    :failed(reason) => fail LaunchError.not_killed(reason)
-  }
+  killing.signal(@lineage, id, signal)
 }
 
 // Asks every member to end, and then has the keeper kill those that haven't.
@@ -139,24 +126,5 @@ pub fn Launch.stop(edit self) {
   for member in @look() { _ = @signal(member.id, :term) }
   _ = tasks.limit_waits(shutdown_grace, () => exec.wait_for_end(@child))
   _ = exec.stop(@child, :kill, 0s)
-  @kill_rest()
-}
-
-// Does for a check what `stop` does last for the stack.
-pub fn kill_rest_of(take child: exec.Child, take lineage: Lineage) {
-  var check = Launch { child, lineage }
-  as_cleanup(() => check.kill_rest())
-}
-
-// There can be some left if the keeper itself was killed. The next launch mustn't meet them.
-fn Launch.kill_rest(edit self) {
-  give_up = Clock.monotonic() + 10s
-  loop {
-    left = @look()
-    if left.is_empty() { return }
-    for member in left { _ = @signal(member.id, :kill) }
-    if Clock.monotonic() > give_up or tasks.sleep(look_interval) is not :woke {
-      fail LaunchError.not_stopped
-    }
-  }
+  killing.kill_rest(edit @lineage)
 }

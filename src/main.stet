@@ -7,6 +7,7 @@ import tasks
 import ./baseline { Baseline, NoBaseline }
 import ./checker { BadCheck, Checker }
 import ./experiment { Experiment }
+import ./killing
 import ./launch { Stack }
 import ./recording { Recording }
 import ./report
@@ -16,7 +17,7 @@ import ./trial { Trial }
 import ./verdict { Allowance }
 
 // Every signal that's sent by pid goes through the check that it's for a member.
-claim never uses ProcessControl except [launch.Launch.signal]
+claim never uses ProcessControl except [killing.signal]
 
 type Wait = Duration where it > 0s, "has to be more than zero"
 type Runs = Int where it >= 2, "has to be at least 2, to show what differs between launches"
