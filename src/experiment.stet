@@ -2,18 +2,18 @@
 import cores
 import tasks
 import unix
-import ./ancestry { Ancestry }
 import ./baseline { Baseline }
 import ./checker { Checker, MissedTimeout }
 import ./checks { Sample }
+import ./killing
 import ./launch { Launch, Stack, uptime }
 import ./lineage { ProcessId }
 import ./recording { Member, Recording, glimpse, longest_gap, look_interval }
-import ./roles { RoleId }
+import ./roles { RoleId, Scene }
 import ./schedule { CheckSchedule, Schedule }
-import ./suspects { Suspects }
 import ./trial { Findings, Obstacle, Target, Trial }
 import ./verdict { Allowance, Observation }
+import ./victims { Chooser }
 import ./waiting { Interrupted }
 
 // Undisturbed runs are watched for as long as trials are, so that the two can be compared.
@@ -36,12 +36,14 @@ pub fn Experiment.undisturbed_run(self) -> Recording {
 // Each trial has a launch of its own, so that it can't inherit an earlier one's damage.
 pub fn Experiment.run_trial(self, normal: Baseline, target: Target, spared: [RoleId]) -> Trial {
   claim if succeeds { result.target == target and Launch.start.calls.size == 1 }
-  claim kill_when_normal.calls.size <= 1
-  claim before kill_when_normal(_, _, chosen, left_out, _, needs_check) {
-    chosen == target and left_out == spared and needs_check == @has_check()
+  claim Experiment.kill_when_normal.calls.size <= 1
+  claim before Experiment.kill_when_normal(plan, _, _, chooser) {
+    chooser.target == target
+      and chooser.spared_forks == victims.spared_forks(normal, spared, target.role)
+      and plan.has_check() == @has_check()
   }
 
-  claim if succeeds and result.conclusion is :tested(_) { kill_when_normal returned _ }
+  claim if succeeds and result.conclusion is :tested(_) { Experiment.kill_when_normal returned _ }
 
   // With a check, there's no recovery unless the checks show that the stack works.
   claim if succeeds
@@ -73,8 +75,8 @@ fn Experiment.disturbed_run(
 ) -> (Observation, List<Sample>) {
   with CheckSchedule = Schedule.new(@has_check()) {
     @with_launch(running => @beside_checks(must_pass: false, () => {
-      (before, victim) =
-        kill_when_normal(edit running, normal, target, spared, @allowance.watch(), @has_check())
+      chooser = Chooser.new(normal, target, spared)
+      (before, victim) = @kill_when_normal(edit running, normal, chooser)
       killed_at = Clock.monotonic()
       seen = @observe(edit running, normal, before, victim)
       finish_checks(edit running, last_from: killed_at + @allowance.deadline)
@@ -103,54 +105,42 @@ fn interpret(normal: Baseline, run: Recording, victim: ProcessId) -> Observation
 }
 
 // Returns the last look before the kill, and who was killed. Fails with an Obstacle if there was no
-// chance within `patience`.
-fn kill_when_normal(
+// chance in the time that a watch takes.
+fn Experiment.kill_when_normal(
+  self,
   edit running: Launch,
   normal: Baseline,
-  target: Target,
-  spared: [RoleId],
-  patience: Duration,
-  needs_check: Bool,
+  take chooser: Chooser,
 ) -> (List<Member>, ProcessId) {
-  // At most one member is killed, and only right after a look that found the stack normal.
-  claim before Launch.signal(_, _, _) {
-    Launch.signal never returned true and last Baseline.allows returned true
+  // At most one member is killed, and it's the one that was chosen from the latest look.
+  claim before killing.signal(_, _, _) { killing.signal never returned true }
+  claim before killing.signal(_, id, _) {
+    last Chooser.choose(asked, learned, _, _) returned some(chosen)
+      and chosen == id
+      and asked.target == (old chooser).target
+      and asked.spared_forks == (old chooser).spared_forks
+      and identical(learned, normal)
   }
 
-  // It's the target, and no victim is reported unless it was sent SIGKILL.
-  claim before Launch.signal(_, id, _) {
-    last Baseline.allows(_, scene) returned true
-      and scene.playing(target.role).any(member => member.id == id)
-      and last Suspects.candidates(_, _) returned members
-      and last Ancestry.numbered(_, given, steady) returned turns
-      and given == members
-      and steady == normal.steady(target.role)
-      and turns.get(target.place)?.id == id
-      and if suspects.spared_forks(normal, spared, target.role).is_empty() {
-        members == scene.playing(target.role)
-      }
-  }
+  // No victim is reported unless it was sent SIGKILL.
+  claim if succeeds and result is (_, id) { killing.signal(_, id, :kill) returned true }
 
-  claim if succeeds and result is (_, id) { Launch.signal(_, id, :kill) returned true }
-
-  // And only while the latest finished check is one that passed.
-  claim before Launch.signal(_, _, _) {
-    not needs_check
+  // Nobody is killed unless the latest finished check is one that passed.
+  claim before killing.signal(_, _, _) {
+    not @has_check()
       or (last CheckSchedule.latest returned some(check) and check.outcome.ending is :exited(0))
   }
 
-  give_up = Clock.monotonic() + patience
-  var obstacle = Obstacle.never_normal, orphans = Suspects.new(normal, spared, target.role)
+  give_up = Clock.monotonic() + @allowance.watch()
+  var obstacle = Obstacle.never_normal
   while Clock.monotonic() < give_up {
     members = running.look()
-    scene = normal.roster.cast(Recording.new(uptime(), members).without_glimpses()).scenes[0]
-    turns = running.ancestry.numbered(orphans.candidates(scene), normal.steady(target.role))
-    if normal.allows(scene) and turns.get(target.place) is some(victim) {
+    if chooser.choose(normal, scene_of(normal, members), running.ancestry) is some(victim) {
       latest = CheckSchedule.latest()?.outcome
-      if needs_check and latest?.has_passed() != true {
+      if @has_check() and latest?.has_passed() != true {
         obstacle = :no_passing_check(latest)
-      } else if running.signal(victim.id, :kill) {
-        return (members, victim.id)
+      } else if running.signal(victim, :kill) {
+        return (members, victim)
       }
     }
 
@@ -158,6 +148,11 @@ fn kill_when_normal(
   }
 
   fail obstacle
+}
+
+// Gives roles to the members of a look that has just been taken.
+fn scene_of(normal: Baseline, members: [Member]) -> Scene {
+  normal.roster.cast(Recording.new(uptime(), members).without_glimpses()).scenes[0]
 }
 
 // A recording in progress. A victim can take a while to die, and is left out so that its

@@ -9,7 +9,7 @@
 //    promoted when its master dies, but a daemon that forks to detach itself ends up at depth 0.
 //
 // These miss the fork of a job that's itself a fork, and that ends within a blink of forking. It
-// takes the job's role, and all that src/suspects.stet can do is not to kill it if it's spared.
+// takes the job's role, and all that src/victims.stet can do is not to kill it if it's spared.
 import ./lineage { ProcessId }
 import ./recording { Frame, Member, Recording, blink }
 import ./titles { Titles }

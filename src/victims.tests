@@ -21,11 +21,11 @@ fn candidates_at(
   times: [Duration],
 ) -> List<List<Int>> {
   normal = shortcut.baseline_of(lives)
-  var suspects = Suspects.new(normal, spared, role), found = List<List<Int>>()
+  var chooser = Chooser.new(normal, Target { role, place: 0 }, spared), found = List<List<Int>>()
   for time in times {
     look = lives.map(one => Life { ..one, from: one.from - time, until: one.until - time })
     scene = normal.roster.cast(shortcut.recorded(look, length: 0s)).scenes[0]
-    found.push(suspects.candidates(scene).map(member => member.id.pid))
+    found.push(chooser.candidates(scene).map(member => member.id.pid))
   }
 
   found
