@@ -4,7 +4,7 @@ import os
 import sys
 
 sys.dont_write_bytecode = True
-from harness import QUICK, Run, outcomes
+from harness import QUICK, Run, outcomes, roles
 
 STACK = os.path.join(os.path.dirname(os.path.abspath(__file__)), "retrying_stack.py")
 jobs = Run(*QUICK, "--runs", "5", sys.executable, STACK, "--jobs", "8")
@@ -21,5 +21,5 @@ assert outcomes(report)[1] == ("[cat]", "ok", 0, 0, 0), report
 
 report = jobs.finish(1).out
 assert "[sleep]" not in report and "unfamiliar" not in report, report
-assert len(report.split("\n\n")[0].splitlines()[1:]) == 3, report
+assert len(roles(report)) == 3, report
 assert [row[1] for row in outcomes(report)] == ["FAILED"] + ["ok"] * 9, report

@@ -13,15 +13,15 @@ STACK = ["sleep", "310"]
 ESCAPING = "(setsid sleep 311 &); (trap '' TERM; sleep 312 &)"
 
 
-def refusal(check, *options):
+def refusal(check, *options, stack=STACK):
     """Returns the message for a check that fails in an undisturbed run."""
-    run = Run(*QUICK, "--warmup", "100ms", "--check", check, *options, *STACK).finish(2)
+    run = Run(*QUICK, "--warmup", "100ms", "--check", check, *options, *stack).finish(2)
     message = run.err.splitlines()[-1]
     assert run.out == "" and message.endswith("; the warm-up may be too short"), run.err
     return message
 
 
-def spared(in_trials, *options):
+def untested(in_trials, *options):
     """Returns the report if the check passes in three launches, and then runs `in_trials`."""
     with open("story", "w"):
         pass
@@ -81,12 +81,13 @@ assert "run 1, the check ended with exit code 4;" in refusal(slow_second, "--che
 assert "exit code 4;" in refusal("sleep 3; exit 4", "--check-timeout", "60s")
 
 # The stack adds a line at each launch, and the check fails in the second.
-STACK = ["sh", "-c", "echo >> launches; exec sleep 310"]
-assert "undisturbed run 2," in refusal("test $(wc -l < launches) = 1", "--warmup", "1s")
+counting = ["sh", "-c", "echo >> launches; exec sleep 310"]
+message = refusal("test $(wc -l < launches) = 1", "--warmup", "1s", stack=counting)
+assert "undisturbed run 2," in message, message
 
-report = spared("echo no funds; exit 5")
+report = untested("echo no funds; exit 5")
 assert "the latest check ended with exit code 5, and last wrote `no funds`" in report, report
-assert "no check had finished" in spared("sleep 313", "--check-timeout", "1h")
+assert "no check had finished" in untested("sleep 313", "--check-timeout", "1h")
 
 for number in [signal.SIGINT, signal.SIGTERM, signal.SIGHUP, signal.SIGKILL]:
     stopped_in_a_check(number)

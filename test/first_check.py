@@ -1,21 +1,19 @@
 #!/usr/bin/env python3
 """What the first check makes a real stack start is a member. What a later one starts is refused."""
 import os
-import re
 import sys
 
 sys.dont_write_bytecode = True
-from harness import Run, outcomes, table
+from harness import BRISK, Run, outcomes, roles, table
 
 SCRIPT = os.path.join(os.path.dirname(os.path.abspath(__file__)), "lazy_stack.py")
-OPTIONS = ["--warmup", "1s", "--deadline", "2s", "--settle", "1s"]
 BACKEND = ("backend 999", "ok", 0, 0, 0, 0)
 
 
 def start(name, *options, request=1, delay=0):
     check = f"sleep {delay}; bash -c 'read answer < /dev/tcp/127.0.0.1/$(< {name})'"
     stack = [sys.executable, "-S", SCRIPT, name, str(request)]
-    return Run(*OPTIONS, "--check", check, *options, *stack)
+    return Run(*BRISK, "--check", check, *options, *stack)
 
 
 # The stacks mostly sleep, so they all run at once.
@@ -25,7 +23,7 @@ slow = start("slow", "--spare", "*lazy_stack.py*", "--check-timeout", "5s", dela
 second = start("second", request=2)
 
 report = whole.finish(1).out
-assert re.search(r"^\[2\] +1 +steady +backend 999$", report, re.M), report
+assert roles(report)[1] == (2, "1", "steady", "backend 999"), report
 assert outcomes(report)[0][1] == "FAILED" and outcomes(report)[1:] == [BACKEND], report
 assert float(table(report)[1][1][:-1]) < 0.6, report
 

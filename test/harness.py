@@ -1,4 +1,5 @@
-"""What the scripts share: running the built program, and finding what it left behind."""
+"""What the scripts share: running the program, reading its report, and finding what it left."""
+import collections
 import os
 import re
 import signal
@@ -54,6 +55,21 @@ def wait_until(condition):
     while not condition():
         assert time.monotonic() < give_up, "it never happened"
         time.sleep(0.02)
+
+
+Role = collections.namedtuple("Role", "number count behavior command")
+
+
+def roles(report):
+    """Returns the list of roles."""
+    rows = report.split("\n\n")[0].splitlines()[1:]
+    fields = (re.fullmatch(r"\[(\d+)\]  +(.+?)  +(.+?)  +(.*)", row).groups() for row in rows)
+    return [Role(int(number), *rest) for number, *rest in fields]
+
+
+def details(report, number):
+    """Returns the lines about the first trial of the role that has this number."""
+    return re.search(rf"\nKilling \[{number}\] [^\n]*\n(.*?)\n\n", report, re.S)[1]
 
 
 def table(report):

@@ -1,10 +1,9 @@
 #!/usr/bin/env python3
 """Workers that are numbered in their first word replace one another."""
-import re
 import sys
 
 sys.dont_write_bytecode = True
-from harness import BRISK, Run, outcomes
+from harness import BRISK, Run, outcomes, roles
 
 
 def start(life):
@@ -19,5 +18,5 @@ assert outcomes(report) == [("worker-1 inf", "ok", 0, 0, 0)], report
 assert "renumbered: `worker-2 inf` is counted as [2] worker-1 inf\n" in report, report
 
 report = passing.finish(0).out
-assert re.search(r"\[2\] +1 +comes and goes +worker-# #\.#\n", report), report
+assert roles(report)[1] == (2, "1", "comes and goes", "worker-# #.#"), report
 assert outcomes(report) == [("worker-# #.#", "ok", 0, 0, 0)], report

@@ -5,26 +5,26 @@ import re
 import sys
 
 sys.dont_write_bytecode = True
-from harness import Run, table
+from harness import BRISK, Run, details, roles, table
 
 STACK = os.path.join(os.path.dirname(os.path.abspath(__file__)), "retrying_stack.py")
-OPTIONS = ["--warmup", "1s", "--deadline", "2s", "--settle", "2s"]
 
 
 def start(*arguments):
-    return Run(*OPTIONS, sys.executable, STACK, *arguments)
+    return Run(*BRISK, "--settle", "2s", sys.executable, STACK, *arguments)
 
 
 def check(run, recovers):
     """Checks the ledger's trial. Returns how many of each unfamiliar program its details name."""
     report = run.finish(1).out
     [recovery] = [row[1] for row in table(report) if row[0] == "ledger 309"]
-    details = re.search(r"\nKilling \[\d+\] ledger 309:\n(.*?)\n\n", report, re.S)[1]
+    [number] = [role.number for role in roles(report) if role.command == "ledger 309"]
+    story = details(report, number)
     if recovers:
-        assert f"ledger 309, back at {recovery}" in details, report
+        assert f"ledger 309, back at {recovery}" in story, report
     else:
-        assert recovery == "FAILED" and "they get one stay of 250ms" in details, report
-    named = re.findall(r"unfamiliar after the deadline: (\d+) of \[\d+\] (\S+)", details)
+        assert recovery == "FAILED" and "they get one stay of 250ms" in story, report
+    named = re.findall(r"unfamiliar after the deadline: (\d+) of \[\d+\] (\S+)", story)
     return {name: int(count) for count, name in named}
 
 

@@ -6,9 +6,8 @@ import signal
 import sys
 
 sys.dont_write_bytecode = True
-from harness import Run, outcomes
+from harness import BRISK, Run, outcomes, roles
 
-OPTIONS = ["--warmup", "1s", "--deadline", "2s", "--settle", "1s"]
 HERE = os.path.dirname(os.path.abspath(__file__))
 TITLED_STACK = os.path.join(HERE, "titled_stack.py")
 
@@ -30,11 +29,7 @@ with open("stack.sh", "w") as file:
 
 
 def start(*patterns, options=(), stack=("sh", "stack.sh")):
-    return Run(*OPTIONS, *options, *(f"--spare={pattern}" for pattern in patterns), *stack)
-
-
-def roles(report):
-    return report.split("\n\n")[0].splitlines()[1:]
+    return Run(*BRISK, *options, *(f"--spare={pattern}" for pattern in patterns), *stack)
 
 
 def ending(report):

@@ -5,21 +5,18 @@ import re
 import sys
 
 sys.dont_write_bytecode = True
-from harness import Run, outcomes, table
+from harness import BRISK, Run, details, outcomes, roles, table
 
 STACK = os.path.join(os.path.dirname(os.path.abspath(__file__)), "titled_stack.py")
-OPTIONS = ["--warmup", "1s", "--deadline", "2s", "--settle", "1s"]
 TITLES = "worker: idle | worker: busy (2 titles)\n"
 
 
 def start(*arguments):
-    return Run(*OPTIONS, sys.executable, STACK, *arguments)
+    return Run(*BRISK, sys.executable, STACK, *arguments)
 
 
-def roles(report):
-    """Returns each role's count and behavior."""
-    rows = report.split("\n\n")[0].splitlines()[1:]
-    return [tuple(re.split(r"  +", row)[1:3]) for row in rows]
+def habits(report):
+    return [(role.count, role.behavior) for role in roles(report)]
 
 
 def check_quick_recoveries(report, name, count):
@@ -31,10 +28,10 @@ def check_quick_recoveries(report, name, count):
 
 def check_healthy(run, workers):
     report = run.finish(1).out
-    assert roles(report) == [("1", "steady"), (str(workers), "steady")], report
+    assert habits(report) == [("1", "steady"), (str(workers), "steady")], report
     check_quick_recoveries(report, "worker", workers)
     assert outcomes(report)[0][1:] == ("FAILED", 0, 0, 0), report
-    complaints = report.split("\nKilling [1]")[1].split("\n\n")[0].splitlines()[1:]
+    complaints = details(report, 1).splitlines()
     assert [line.split(" [1] ")[0] for line in complaints] == ["  killed:", "  not normal:"], report
     assert f"recovered in {workers} of {workers + 1} trials" in report, report
     return report
@@ -59,7 +56,7 @@ with open("by_exec.sh", "w") as file:
     exec -a "$NAME: $STATE" bash < by_exec.sh
     """)
 os.mkfifo("nap")
-by_exec = Run(*OPTIONS, "sh", "-c", """
+by_exec = Run(*BRISK, "sh", "-c", """
     export STATE=idle
     NAME=mailer bash < by_exec.sh &
     NAME=billing bash < by_exec.sh
@@ -89,7 +86,7 @@ assert outcomes(report)[1] == ("ledger", "FAILED", 0, 0, 0), report
 assert re.search(r"not normal: \[\d+\] restore: \d+ rows, 1 at the end and usually 0", report), report
 
 report = by_exec.finish(1).out
-assert roles(report) == [("1", "steady")] * 3 and report.count("(2 titles)") == 2, report
+assert habits(report) == [("1", "steady")] * 3 and report.count("(2 titles)") == 2, report
 
 slow_start.finish(2)
 assert slow_start.out == "" and "try a longer --warmup" in slow_start.err, slow_start.err
