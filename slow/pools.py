@@ -10,11 +10,11 @@ import sys
 TESTS = os.path.join(os.path.dirname(os.path.abspath(__file__)), "..", "test")
 sys.path.insert(0, TESTS)
 sys.dont_write_bytecode = True
-from harness import Run, outcomes
+from harness import Run, outcomes, stack_file
 
 
 def start(*arguments):
-    stack = os.path.join(TESTS, "pool_stack.py")
+    stack = stack_file("pool_stack.py")
     return Run("--spare=*pool_stack.py*", sys.executable, stack, *arguments)
 
 

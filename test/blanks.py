@@ -1,20 +1,13 @@
 #!/usr/bin/env python3
 """The kernel shows no command line for a process that's starting or ending. That's no role."""
-import os
 import sys
 
 sys.dont_write_bytecode = True
-from harness import QUICK, Run, outcomes, roles
+from harness import QUICK, Run, outcomes, roles, stack_file
 
-STACK = os.path.join(os.path.dirname(os.path.abspath(__file__)), "retrying_stack.py")
+STACK = stack_file("retrying_stack.py")
 jobs = Run(*QUICK, "--runs", "5", sys.executable, STACK, "--jobs", "8")
-
-# This one has no command line for its whole life.
-nameless = Run(*QUICK, sys.executable, "-c", """if True:
-    import subprocess
-    while True:
-        subprocess.Popen([""], executable="cat", stdin=subprocess.PIPE).wait()
-""")
+nameless = Run(*QUICK, sys.executable, stack_file("nameless_stack.py"))
 
 report = nameless.finish(1).out
 assert outcomes(report)[1] == ("[cat]", "ok", 0, 0, 0), report

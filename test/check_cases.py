@@ -5,9 +5,9 @@ import re
 import sys
 
 sys.dont_write_bytecode = True
-from harness import BRISK, Run, details, roles, table
+from harness import BRISK, Run, details, roles, stack_file, table
 
-SCRIPT = os.path.join(os.path.dirname(os.path.abspath(__file__)), "paying_stack.py")
+SCRIPT = stack_file("paying_stack.py")
 STACK = [sys.executable, "-S", SCRIPT]
 
 

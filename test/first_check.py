@@ -1,12 +1,11 @@
 #!/usr/bin/env python3
 """What the first check makes a real stack start is a member. What a later one starts is refused."""
-import os
 import sys
 
 sys.dont_write_bytecode = True
-from harness import BRISK, Run, outcomes, roles, table
+from harness import BRISK, Run, outcomes, roles, stack_file, table
 
-SCRIPT = os.path.join(os.path.dirname(os.path.abspath(__file__)), "lazy_stack.py")
+SCRIPT = stack_file("lazy_stack.py")
 BACKEND = ("backend 999", "ok", 0, 0, 0, 0)
 
 

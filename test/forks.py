@@ -1,12 +1,11 @@
 #!/usr/bin/env python3
 """A job's trial kills a job, and not the fork that an earlier job left behind."""
-import os
 import sys
 
 sys.dont_write_bytecode = True
-from harness import BRISK, Run, outcomes
+from harness import BRISK, Run, outcomes, stack_file
 
-STACK = os.path.join(os.path.dirname(os.path.abspath(__file__)), "orphaning_stack.py")
+STACK = stack_file("orphaning_stack.py")
 
 
 def start(log, *boss):

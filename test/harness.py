@@ -8,6 +8,7 @@ import time
 import uuid
 
 PROGRAM = os.path.abspath(os.environ["PROGRAM"])
+HERE = os.path.dirname(os.path.abspath(__file__))
 QUICK = ["--runs", "2", "--warmup", "1s", "--deadline", "1500ms", "--settle", "1s"]
 BRISK = ["--warmup", "1s", "--deadline", "2s", "--settle", "1s"]
 
@@ -48,6 +49,11 @@ class Run:
         assert self.process.returncode == exit_code, (self.process.returncode, self.out, self.err)
         assert self.marked() == list(leaves), self.marked()
         return self
+
+
+def stack_file(name):
+    """Returns the path of one of the Python stacks, which are the files here named *_stack.py."""
+    return os.path.join(HERE, name)
 
 
 def wait_until(condition):

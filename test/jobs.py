@@ -3,26 +3,13 @@
 import sys
 
 sys.dont_write_bytecode = True
-from harness import Run, outcomes
+from harness import Run, outcomes, stack_file
 
-# The job has gaps of 1.4 s. The one that follows the api's death is as long as the operand says.
-with open("jobs.py", "w") as file:
-    file.write("""
-import subprocess, sys, threading, time
-gaps = [1.4]
-def api():
-    while True:
-        subprocess.run(["tail", "-f", "/dev/null"])
-        gaps.append(float(sys.argv[1]))
-threading.Thread(target=api).start()
-for seconds in ["4.5"] + ["1.0"] * 100:
-    subprocess.run(["sleep", seconds])
-    time.sleep(gaps.pop() if len(gaps) > 1 else gaps[0])
-""")
+STACK = stack_file("resting_stack.py")
 
 # The first job ends 2.5 s into a trial of 5.5 s, and the next is missed 4.5 s after that.
 OPTIONS = ["--runs", "2", "--warmup", "2s", "--deadline", "3500ms", "--settle", "2s"]
-slow, stopped = (Run(*OPTIONS, sys.executable, "jobs.py", gap) for gap in ["3.6", "1000"])
+slow, stopped = (Run(*OPTIONS, sys.executable, STACK, gap) for gap in ["3.6", "1000"])
 
 report = slow.finish(1).out
 assert ("tail -f /dev/null", "ok", 0, 0, 0) in outcomes(report), report

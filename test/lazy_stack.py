@@ -1,4 +1,4 @@
-"""A server that only starts its backend for a request. It's a stack for first_check.py.
+"""A server that only starts its backend for a request. It's for first_check.py.
 
 `lazy_stack.py NAME NUMBER` leaves its port in the file NAME. From that number of requests on, each
 one starts the backend if it's gone.

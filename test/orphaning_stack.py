@@ -1,6 +1,6 @@
-"""A supervisor whose jobs each leave a fork behind. It says who was killed.
+"""A supervisor whose jobs each leave a fork behind. It's for forks.py and sparing.py.
 
-With `forking`, the jobs are forks of the supervisor themselves.
+It says who was killed. With `forking`, the jobs are forks of the supervisor themselves.
 """
 import ctypes
 import os

@@ -5,23 +5,10 @@ import sys
 import time
 
 sys.dont_write_bytecode = True
-from harness import QUICK, Run, table, wait_until
+from harness import QUICK, Run, stack_file, table, wait_until
 
 # After the kill, the worker is doubled for a part of the settling period.
-with open("boss.py", "w") as file:
-    file.write("""
-import signal, subprocess, time
-def start():
-    return subprocess.Popen(["tail", "-f", "/dev/null"])
-start().wait()
-start()
-print("restarted", flush=True)
-time.sleep(1.7)
-double = start()
-time.sleep(0.5)
-double.kill()
-signal.pause()
-""")
+STACK = stack_file("doubling_stack.py")
 
 
 def pause(run, seconds=3):
@@ -31,7 +18,7 @@ def pause(run, seconds=3):
 
 
 def paused_in_a_trial():
-    run = Run(*QUICK, "--log", "boss.log", sys.executable, "boss.py")
+    run = Run(*QUICK, "--log", "boss.log", sys.executable, STACK)
     for line in run.process.stderr:
         if line.startswith("trial 2"):
             break

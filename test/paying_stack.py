@@ -1,4 +1,4 @@
-"""A supervisor that restarts its ledger or its gateway at once. It's a stack for check_cases.py.
+"""A supervisor that restarts its ledger or its gateway at once. It's for check_cases.py.
 
 `paying_stack.py FAULT` runs it in the folder FAULT, where each member leaves its port in a file.
 """

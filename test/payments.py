@@ -4,9 +4,9 @@ import os
 import sys
 
 sys.dont_write_bytecode = True
-from harness import QUICK, Run, outcomes
+from harness import HERE, QUICK, Run, outcomes
 
-stack = os.path.join(os.path.dirname(os.path.abspath(__file__)), "..", "examples", "payments.py")
+stack = os.path.join(HERE, "..", "examples", "payments.py")
 
 
 def start(*patterns):

@@ -1,4 +1,4 @@
-"""A supervisor whose lanes each run a job and rest, over and over.
+"""A supervisor whose lanes each run a job and rest, over and over. It's for slow/pools.py.
 
 Its operands are the number of lanes, the time between their starts, and the lengths of a job and
 of a rest. With --fragile, a lane ends for good if its job is killed. With --shards, each lane's

@@ -1,13 +1,12 @@
 #!/usr/bin/env python3
 """After the deadline, real unfamiliar processes get one brief stay between them."""
-import os
 import re
 import sys
 
 sys.dont_write_bytecode = True
-from harness import BRISK, Run, details, roles, table
+from harness import BRISK, Run, details, roles, stack_file, table
 
-STACK = os.path.join(os.path.dirname(os.path.abspath(__file__)), "retrying_stack.py")
+STACK = stack_file("retrying_stack.py")
 
 
 def start(*arguments):

@@ -1,4 +1,4 @@
-"""A supervisor that restarts its ledger at once. It's a stack for blanks.py and retries.py.
+"""A supervisor that restarts its ledger at once. It's for blanks.py and retries.py.
 
 Every member but the supervisor is the program sleep, under another name.
 """

@@ -4,34 +4,14 @@ import re
 import sys
 
 sys.dont_write_bytecode = True
-from harness import BRISK, Run, outcomes
+from harness import BRISK, Run, outcomes, stack_file
 
-with open("boss.py", "w") as file:
-    file.write("""
-import os, subprocess, sys, threading, time
-way = sys.argv[1]
-print("launch", flush=True)
-is_late = open(f"{way}.log").read().count("launch") > 3
-reading, writing = os.pipe() if way == "piped" else (None, None)
-
-def supervise(number):
-    while True:
-        name = f"shard {number} --started {1448 if is_late else 1447}"
-        ends = {"stdout": writing} if number == 1 else {"stdin": reading}
-        if subprocess.call([name, "inf"], executable="sleep", **ends) == -9:
-            print("killed", number, flush=True)
-        if way == "doubling":
-            number = 2
-
-for number in [2, 1] if way == "swapped" and is_late else [1, 2]:
-    threading.Thread(target=supervise, args=[number]).start()
-    time.sleep(0.1)
-""")
+STACK = stack_file("sharded_stack.py")
 
 
 def start(way, *options):
-    spare = "--spare=*boss.py*"
-    return Run(*BRISK, spare, "--log", f"{way}.log", *options, sys.executable, "boss.py", way)
+    spare = "--spare=*sharded_stack.py*"
+    return Run(*BRISK, spare, "--log", f"{way}.log", *options, sys.executable, STACK, way)
 
 
 def killed(way):

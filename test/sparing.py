@@ -6,10 +6,9 @@ import signal
 import sys
 
 sys.dont_write_bytecode = True
-from harness import BRISK, Run, outcomes, roles
+from harness import BRISK, Run, outcomes, roles, stack_file
 
-HERE = os.path.dirname(os.path.abspath(__file__))
-TITLED_STACK = os.path.join(HERE, "titled_stack.py")
+TITLED_STACK = stack_file("titled_stack.py")
 
 os.mkdir("programs")
 os.environ["PATH"] += ":" + os.path.abspath("programs")
@@ -52,7 +51,7 @@ orphaning = start(
     "* boss",
     "* job (fork)",
     options=["--log", "orphaning.log"],
-    stack=[sys.executable, "-S", os.path.join(HERE, "orphaning_stack.py"), "boss"],
+    stack=[sys.executable, "-S", stack_file("orphaning_stack.py"), "boss"],
 )
 titled = [
     start("*titled_stack.py*", title, stack=[sys.executable, TITLED_STACK, "0.6,0.1", "--ledger"])

@@ -1,4 +1,4 @@
-"""A supervisor whose workers show their state in their titles. It's a stack for titles.py.
+"""A supervisor whose workers show their state in their titles. It's for sparing.py and titles.py.
 
 Each operand is one worker's idle and busy times, as in 0.6,0.1.
 """

@@ -5,9 +5,9 @@ import re
 import sys
 
 sys.dont_write_bytecode = True
-from harness import BRISK, Run, details, outcomes, roles, table
+from harness import BRISK, Run, details, outcomes, roles, stack_file, table
 
-STACK = os.path.join(os.path.dirname(os.path.abspath(__file__)), "titled_stack.py")
+STACK = stack_file("titled_stack.py")
 TITLES = "worker: idle | worker: busy (2 titles)\n"
 
 

@@ -3,25 +3,12 @@
 import sys
 
 sys.dont_write_bytecode = True
-from harness import QUICK, Run
+from harness import QUICK, Run, stack_file
 
 # The three workers look alike, so only their supervisor can tell which of them was killed.
-with open("boss.py", "w") as file:
-    file.write("""
-import os, signal, time
-print("launch", flush=True)
-workers = {}
-for number in [1, 2, 3]:
-    workers[os.spawnlp(os.P_NOWAIT, "sleep", "sleep", "307")] = number
-    time.sleep(0.05)
-while True:
-    pid, status = os.wait()
-    if status == signal.SIGKILL:
-        print("killed", workers[pid], flush=True)
-        workers[os.spawnlp(os.P_NOWAIT, "sleep", "sleep", "307")] = workers[pid]
-""")
+STACK = stack_file("triplet_stack.py")
 
-report = Run(*QUICK, "--warmup", "2s", "--log", "boss.log", sys.executable, "boss.py").finish(1).out
+report = Run(*QUICK, "--warmup", "2s", "--log", "boss.log", sys.executable, STACK).finish(1).out
 assert "recovered in 3 of 4 trials" in report, report
 
 # There are two undisturbed runs, and then the supervisor's own trial.

@@ -4,31 +4,22 @@
 An operand gives the number of runs.
 """
 import os
+import shlex
 import shutil
 import sys
 
 sys.dont_write_bytecode = True
-from harness import BRISK, Run, outcomes
+from harness import BRISK, Run, outcomes, stack_file
+
+STACK = stack_file("lane_stack.py")
 
 os.symlink(shutil.which("sleep"), "ledger")
 
-# Only a restarts its ledger. It waits for as long as it's told to before it starts the first.
-with open("lane.py", "w") as file:
-    file.write("""
-import os, subprocess, time
-lane = os.environ["LANE"]
-time.sleep(float(os.environ["WAIT"]))
-while subprocess.call(["./ledger", "999"]) == -9:
-    print(lane, flush=True)
-    if lane == "b":
-        time.sleep(999)
-""")
-
 
 def start(log, wait):
-    lane = f"{sys.executable} -S lane.py"
+    lane = shlex.join([sys.executable, "-S", STACK])
     stack = f"LANE=a WAIT={wait} {lane} & LANE=b WAIT=0 {lane} & wait"
-    return Run(*BRISK, "--log", log, "--spare=*lane.py*", "sh", "-c", stack)
+    return Run(*BRISK, "--log", log, "--spare=*lane_stack.py*", "sh", "-c", stack)
 
 
 waits = [0.2] + [0] * int(sys.argv[1] if len(sys.argv) > 1 else 2)
