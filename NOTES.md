@@ -25,16 +25,16 @@
 
 ## Other rules
 Roles
-- A role is a command line. Words that differed between the undisturbed runs are masked as `*`.
-  Where every run had a word of its own, an unfamiliar word is `*` even if it's a number.
+- Words that differed between the undisturbed runs are masked as `*`. Where every run had a word of
+  its own, an unfamiliar word is `*` even if it's a number.
 - A role that's filled at every undisturbed look keeps its numbers, even if its members come and go.
   In any other role, numbers are masked as `#`.
 - Numbers in the first word count like any others. But a first word that never varied undisturbed is
   listed as it is, so `python3` keeps its 3.
-- A fork that keeps its parent's command line has a role of its own, and keeps it if it's orphaned.
-  So a master and its forks have separate roles, even if they share a title, and even if the master
-  left during the warm-up. But where only forks had a command line undisturbed, a process that gets
-  it by exec is a daemon's launcher, and its forks move up when it leaves.
+- A fork keeps its role if it's orphaned. So a master and its forks have separate roles, even if
+  they share a title, and even if the master left during the warm-up. But where only forks had a
+  command line undisturbed, a process that gets it by exec is a daemon's launcher, and its forks
+  move up when it leaves.
 - Any other fork also moves up if its parent leaves within 250 ms, or if it starts a session in that
   time. But none becomes a job: where undisturbed processes got a command line by exec, and left
   when they were over 250 ms old, one that has it without an exec is always a fork.
@@ -79,7 +79,8 @@ Titles
   then changes back or the watch ends. The undisturbed runs may have missed one so brief.
 
 Unfamiliar processes
-- Before the deadline, an unfamiliar role that stays filled for over 250 ms only delays the recovery.
+- Before the deadline, an unfamiliar role that stays filled for over 250 ms only delays the
+  recovery.
 - A stay lasts from its first look to its last, and counts if that last look is at the deadline or
   after it. So one from 1.8s to 2.1s fails a deadline of 2s.
 - A *helper* has a command line that an undisturbed look caught in a process too young to count.
@@ -91,8 +92,6 @@ Unfamiliar processes
   run exec, or is seen under other command lines for less than 50 ms.
 
 What's normal
-- A role is *steady* if its members lasted through every undisturbed run. It *comes and goes* if
-  any left but it kept returning to some count, and is otherwise *rare or brief*.
 - There are no trials if the stack ends by itself, if a role or a connection between steady roles
   first appears after the warm-up and stays, or if a steady role's count differs between runs. Nor
   are there if a member lasts through one run and is gone for good in another, and its role never
@@ -139,8 +138,8 @@ Checks
 - An undisturbed run ends at its first failed check.
 - The tool can't tell whether a check passed in time if it finds exit code 0 over 50 ms after the
   timeout.
-- A kill needs a finished check, so a check that outlasts the deadline and the settling period
-  together leaves every trial "not tested". One that's under way when the tool gives up is killed.
+- A check that outlasts the deadline and the settling period together leaves every trial "not
+  tested". One that's under way when the tool gives up is killed.
 - A check that's under way at the kill counts in the trial.
 - Checks go on while a watch is lengthened for an overdue job. The looks end with the watch, even if
   a check is still waited for.

@@ -1,17 +1,22 @@
 # killwatch
 
-Gives evidence of whether a test stack repairs itself after any one of its processes dies. It
-launches the stack a few times and learns its normal roles, counts and pipe connections from /proc.
-Then it launches it once more for each member, kills that member with SIGKILL, and reports who fell
-with it, who came back, and what never returned to normal. It's for Linux.
+killwatch tells you whether a test stack repairs itself after any one of its processes dies. You
+give it the command that starts the stack, and it calls each of the stack's processes a *member*.
+
+It first launches the stack a few times and leaves it alone, to learn its normal roles, counts and
+pipe connections from /proc. Then it runs one *trial* for each member: it launches the stack again,
+kills that member with SIGKILL, and watches. The report says who fell with it, who came back, and
+what never returned to normal. It runs on Linux, and only kills processes that it launched.
 
 ## Running it
+Build the program, and try it on the example stack:
 
     stet build
     tmp/main --warmup 1s --deadline 2s --settle 1s python3 examples/payments.py
 
-That takes about 40 seconds. The example has two bugs on purpose, and nothing restarts its
-supervisor. This is part of the report:
+That takes about 40 seconds, and exits with 1, because the example has two bugs on purpose and
+nothing restarts its supervisor. The report lists the roles and the pipes, and then gives a row and
+some details for each trial. This is a part of it, and your times will differ a little:
 
     KILLED                                         RECOVERY  KNOCK-ON  DUPLICATES  STRANDED
     [1] python3 payments.py                        FAILED    0         0           0
@@ -30,36 +35,13 @@ supervisor. This is part of the report:
 - KNOCK-ON counts the other members that died, and DUPLICATES the members too many at the worst.
 - STRANDED counts the survivors that still hold a pipe to a dead partner. A supervisor that only
   kept both ends open isn't one, for members that still have each other.
-- "1 of 2" numbers a steady role's members by descent. Where two members' lines of ancestors part,
-  the branch that started first goes first, so one parent's children go oldest first.
+- "1 of 2" says which of a role's members was killed.
 
-A member that shows its state in its command line has one role for all of the titles that it goes
-back and forth between. The list of roles shows it as `worker: idle | worker: busy (2 titles)`, and
-the rest of the report uses the first of them.
+The exit code is 0 if there were trials and every one recovered, 1 if any didn't, and 2 if the
+program couldn't tell. Ctrl-C stops the stack and prints the trials that were finished.
 
-Processes that the undisturbed runs never had are *unfamiliar*, and are taken all together. A *stay*
-is an unbroken stretch of looks that each find at least one of them. From the deadline to the end of
-the watch they get one stay, of 250 ms at most, and one that's under way at the deadline is that
-one. A longer stay or a second fails the trial, so an endless retry loop is no recovery:
-
-    Killing [2] ledger 309:
-      killed: [2] ledger 309, back at 0.02s
-      unfamiliar after the deadline: 4 of [3] reconnect 0.2
-      not normal: unfamiliar processes came back at 2.53s; after the deadline they get one stay of 250ms
-
-The details name and count them in a trial that passes too. A helper that an undisturbed look
-caught, such as a quick health check, is left out of this.
-
-A role that comes and goes also has to keep up its average count, by time. That's taken over every
-stretch of an undisturbed run that's as long as the settling period. A trial fails if its average
-over the settling period is below the lowest of those by more than their range plus half a member.
-The details give that average, and then that of the whole undisturbed runs:
-
-    not normal: [2] job 0.8, 5.6 on average and usually 6.4
-
-Options go before the command. Each launch takes the warm-up, the deadline and the settling period.
-A trial takes longer if a job is overdue at the end, to see whether it's slow or has stopped. With a
-check, a launch also waits for the first one.
+### Options
+Options go before the command, and all that follows the command is passed to it.
 
 | Option | Default | Meaning |
 |-|-|-|
@@ -72,12 +54,14 @@ check, a launch also waits for the first one.
 | `--check-timeout TIME` | 1s | How long a check may take |
 | `--spare PATTERN` | | Give no trial to the roles that match. It may be given several times |
 
-It exits with 0 if there were trials and every one recovered, 1 if any didn't, and 2 if it couldn't
-tell. Ctrl-C stops the stack and prints the trials that were finished.
+Each launch takes the warm-up, and then a *watch* as long as the deadline and the settling period
+together. A trial takes longer if a job is overdue at the end, to see whether it's slow or has
+stopped. With a check, a launch also waits for the first one. The stack's files aren't reset between
+launches, so have the command do that if it matters.
 
 ## Sparing the members that nothing restarts
-A supervisor that nothing restarts always fails its own trial. Spare it, and the run can exit with
-0, as this one does:
+The launched command is a member too, so a supervisor that nothing restarts always fails its own
+trial. Spare it, and the run can exit with 0, as this one does:
 
     tmp/main --warmup 1s --deadline 2s --settle 1s --spare 'sh -c *' \
       sh -c 'while :; do python3 -m http.server -b 127.0.0.1 -d examples 8642; done'
@@ -138,50 +122,138 @@ The table gains a column, and the details say what went wrong:
   fails if that's never, or past the deadline. Otherwise RECOVERY is the later of that time and the
   processes' own. A passing check excuses nothing.
 
-## What it can't see
-- It sees processes and pipes, named or not. It doesn't see sockets, or processes that another
-  daemon starts for the stack, as Docker and systemd do. Only a check shows whether work gets done.
-- An outage between two checks is missed.
-- A process that a later check than the first makes the stack start, and that then stays, is refused
-  as starting after the warm-up. So is one that only appears over 50 ms after the first check has
-  ended. Have the command start it, or have the first check cause it and wait for it.
-- If a job is itself a fork, and ends within 250 ms of forking, its own fork looks like a daemon and
-  takes its place in the tree. The job's trial may then kill that fork, unless the forks are spared.
-- Like members can't be told apart if their branches themselves start in a changing order. One may
-  then be killed twice, and another never.
-- Shards keep their roles when a number that they all share changes, such as the time of the launch.
-  But if the numbers that tell them apart change too, members can be mistaken for each other. So
-  can they if the shared number changes partway through an undisturbed launch.
-- It doesn't reset the stack's files between launches, so have the command do that if it matters.
-- It looks every 20 ms, and about every 100 ms for a thousand processes. If it's held up for over
-  two seconds, as by Ctrl-Z, that trial is "not tested". In an undisturbed run, it gives up. The
-  same goes if it's held up past a check's timeout, and can't tell whether the check passed in time.
-- A worker that's recycled less often than the deadline and settling period together looks steady,
-  so lengthen those to cover its life.
+## How it judges
+A *look* is one reading of the stack from /proc. The program looks every 20 ms, and about every
+100 ms for a thousand processes. A stack has recovered if its counts of members and of pipe
+connections are normal again by the deadline, and stay so for the settling period. NOTES.md has the
+finer rules.
+
+### Roles
+A replacement has a new pid, so members are matched by their *roles*, which are their command lines
+with the changing parts masked as `*` or `#`. A fork that keeps its parent's command line has a role
+of its own, which is marked `(fork)`. The list of roles gives each one of three behaviors:
+- A role is *steady* if its members lasted through every undisturbed run. In the settling period it
+  may never be short or doubled, or have a member replaced, though a brief extra fork is allowed.
+- It *comes and goes* if any member left, but it kept returning to some count. Its dips and peaks
+  are compared with the undisturbed ones.
+- Any other role is *rare or brief*, and is neither killed nor missed.
+
+A steady role's members take their turns by descent. Where two members' lines of ancestors part, the
+branch that started first goes first, so one parent's children go oldest first.
+
+### Titles
+A member that shows its state in its command line has one role for all of the titles that it goes
+back and forth between. The list of roles shows it as `worker: idle | worker: busy (2 titles)`, and
+the rest of the report uses the first of them.
+
+### Unfamiliar processes
+Processes that the undisturbed runs never had are *unfamiliar*, and are taken all together. A *stay*
+is an unbroken stretch of looks that each find at least one of them. From the deadline to the end of
+the watch they get one stay, of 250 ms at most, and one that's under way at the deadline is that
+one. A longer stay or a second fails the trial, so an endless retry loop is no recovery:
+
+    Killing [2] ledger 309:
+      killed: [2] ledger 309, back at 0.02s
+      unfamiliar after the deadline: 4 of [3] reconnect 0.2
+      not normal: unfamiliar processes came back at 2.53s; after the deadline they get one stay of 250ms
+
+The details name and count them in a trial that passes too. A helper that an undisturbed look
+caught, such as a quick health check, is left out of this.
+
+### Averages
+A role that comes and goes also has to keep up its average count, by time. That's taken over every
+stretch of an undisturbed run that's as long as the settling period. A trial fails if its average
+over the settling period is below the lowest of those by more than their range plus half a member.
+The details give that average, and then that of the whole undisturbed runs:
+
+    not normal: [2] job 0.8, 5.6 on average and usually 6.4
+
+## Limits
+### A broken stack can pass
+Only a check shows whether work gets done, so giving one is the best way around these.
+- The program sees processes and pipes, named or not. It doesn't see sockets, or processes that
+  another daemon starts for the stack, as Docker and systemd do.
+- A member that's there but stuck counts as healthy, such as a replacement that's stopped by
+  SIGSTOP, or a job that hangs for good while no other is started.
+- A replacement with a wrong number, such as `ledger --port 0` for `ledger --port 8000`, takes the
+  vacant role. Look for a `renumbered` line in the details.
+- A crash loop passes in a role that comes and goes, if each job is replaced at once.
+- Two kinds of worker that share an idle title are one role, so one can stand in for the other. Put
+  the kind in each of their titles.
+- A title that's only an id is learned as `worker: *`, and a worker that's stuck in
+  `worker: reconnecting` then passes. Put a word before the id, as in `worker: job ID`.
+- A rare role's masked word can hide a retry loop. If only some undisturbed runs have `python3
+  app.py cron`, its role is `python3 app.py *`, and a loop of `python3 app.py reconnect` is then
+  familiar.
+- A retry loop can also pass if its gaps are long beside the settling period, so lengthen that. One
+  whose processes are gone before they're 50 ms old isn't seen at all.
 - A role that comes and goes is only missed once it has been short for three times its longest
   undisturbed gap, and 250 ms more. It's waited for if it's already late when the settling period
   ends, so make that period longer than its gaps.
-- Uneven timing can hide a pool's lost worker, since it widens the range of the averages. And a kill
-  that shifts a healthy pool's timing can fail it.
-- A job that's away for over a third of a run at a time is "rare or brief", and is neither killed
-  nor missed. Lengthen the deadline or the settling period to have it checked.
-- A retry loop can still pass if its gaps are long beside the settling period, so lengthen that. One
-  whose processes are gone before they're 50 ms old isn't seen at all.
-- A rare role's masked word can hide a retry loop. If only some undisturbed runs have `python3 app.py
-  cron`, its role is `python3 app.py *`, and a loop of `python3 app.py reconnect` is then familiar.
-- A keeper process, `stet-exec`, tracks each launch and each check. If that's killed with SIGKILL, a
-  process that's orphaned before a look has found it escapes. If this program is killed too, all stay.
+- Uneven timing can hide a pool's lost worker, since it widens the range of the averages.
+- Shards keep their roles when a number that they all share changes, such as the time of the launch.
+  But if the numbers that tell them apart change too, they can be mistaken for each other. So can
+  they if the shared number changes partway through an undisturbed launch. That can also fail a good
+  stack, or kill the wrong shard.
+- An outage between two checks is missed.
+
+### A good stack can fail, or be refused
 - A command line that first appears after the warm-up and then stays is refused, with the advice to
   lengthen the warm-up. A title that changes too seldom to be seen changing back looks like this.
   For that, lengthen the deadline or the settling period until a run sees it change back.
+- A process that a later check than the first makes the stack start, and that then stays, is refused
+  in the same way. So is one that only appears over 50 ms after the first check has ended. Have the
+  command start it, or have the first check cause it and wait for it.
+- A worker that's recycled less often than the deadline and settling period together looks steady,
+  so lengthen those to cover its life.
+- A kill that shifts a healthy pool's timing can fail it, as when two workers' rests come to
+  overlap. Longer times may not help, but you can spare the pool's role.
+- Where workers differ only in a number, a replacement that gets another worker's number is a
+  duplicate of that one. This fails the `spawn` pool of Python's multiprocessing, whose workers
+  differ in `pipe_handle=14`. Use its `fork` pool in the test stack, or spare the workers.
+- Steady workers with random hex ids, as in `worker --id 3fa9c2d1`, are split into several roles or
+  refused, by chance. Number them in order, or keep the ids out of their command lines.
+- A job that's replaced at once is listed as `sleep 0.7` or as `sleep #.#` by chance, and a pattern
+  that's copied from the list is then sometimes refused. Spare it by `sleep *`.
+- Sparing a member doesn't excuse it. If it falls with a victim and stays away, that trial fails, so
+  leave such a member out of the test stack.
+- If the program is held up for over two seconds, as by Ctrl-Z, that trial is "not tested". In an
+  undisturbed run, it gives up. The same goes if it's held up past a check's timeout, and can't tell
+  whether the check passed in time.
+- A keeper process, `stet-exec`, tracks each launch and each check. If a launch's keeper is killed,
+  the launched command dies with it, and the stack is blamed for that. Run the trials again.
 
-NOTES.md has the other rules by which it judges.
+### A member can miss its turn
+- A job that's away for over a third of a run at a time is "rare or brief", and is neither killed
+  nor missed. Lengthen the deadline or the settling period to have it checked.
+- A role only gets a trial for each member that it usually has. If three shards rest between their
+  jobs, and two are usually running, one shard may never be killed.
+- Like members can't be told apart if their branches themselves start in a changing order. One may
+  then be killed twice, and another never. Start them in a fixed order, or give them different
+  command lines.
+- If a job is itself a fork, and ends within 250 ms of forking, its own fork looks like a daemon and
+  takes its place in the tree. The job's trial may then kill that fork, unless the forks are spared.
+
+### Other rough edges
+- A shortened label can lose what tells two roles apart. Look up its number, such as `[3]`, in the
+  list of roles, which has the whole command.
+- A check that leaves a process behind puts a line from the runtime on standard error, which begins
+  with `Exec:`. It doesn't change the verdict, and you can avoid it by having the check wait.
+- `--log /dev/stderr` and `--log >(…)` are refused, with a line of advice that's meant for a
+  programmer. Give a file or a named pipe.
+- A second Ctrl-C loses the finished trials, if it comes while a member is slow to stop. Press it
+  once, and wait a few seconds.
+- If a keeper is killed with SIGKILL, a process that's orphaned before a look has found it is left
+  running. If this program is killed too, all of them are.
 
 ## What's proved, and what's tested
-A *look* is one reading of the stack from /proc. The proofs say nothing of what happened between two
-looks, and they take each process's role as given. Giving it the right role is only tested, and
-the limits above say where that can go wrong. Then a spared member can be killed, another can miss
-its turn, and a broken stack can pass.
+In short, the rules for who may be killed and for what's called a recovery are proved, given what
+was recorded. Reading /proc, giving each process its role, stopping the stack and wording the report
+are only tested. `stet prove` checks the proofs, and `stet test --scripts` runs the tests.
+
+The proofs say nothing of what happened between two looks, and they take each process's role as
+given. The limits above say where giving it the right role can go wrong. Then a spared member can be
+killed, another can miss its turn, and a broken stack can pass.
 
 **Who is killed**
 - A process only joins a launch if /proc shows it as the child of the launch or of one of its
