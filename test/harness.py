@@ -1,5 +1,6 @@
 """What the scripts share: running the program, reading its report, and finding what it left."""
 import collections
+import fcntl
 import os
 import re
 import signal
@@ -54,6 +55,11 @@ class Run:
 def stack_file(name):
     """Returns the path of one of the Python stacks, which are the files here named *_stack.py."""
     return os.path.join(HERE, name)
+
+
+def take_turn():
+    """Waits until any other script that has called this has ended."""
+    fcntl.flock(os.open(PROGRAM, os.O_RDONLY), fcntl.LOCK_EX)
 
 
 def wait_until(condition):

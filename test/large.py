@@ -5,7 +5,9 @@ import signal
 import sys
 
 sys.dont_write_bytecode = True
-from harness import QUICK, Run, outcomes
+from harness import QUICK, Run, outcomes, take_turn
+
+take_turn()  # This much load would disturb payments.py.
 
 # When the first process dies, the end of input passes down the whole pipeline.
 pipeline = "exec sleep 306 > >(cat" + " | cat" * 997 + ")"

@@ -4,7 +4,11 @@ import os
 import sys
 
 sys.dont_write_bytecode = True
-from harness import HERE, QUICK, Run, outcomes
+from harness import HERE, QUICK, Run, outcomes, take_turn
+
+# Beside large.py, the jobs' lives are irregular, and one that ends on time then counts as a casualty
+# if no other follows it.
+take_turn()
 
 stack = os.path.join(HERE, "..", "examples", "payments.py")
 
